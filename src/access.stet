@@ -1,8 +1,24 @@
 // Who may do what. A server is one newsroom, whose members may all read everything.
+import error
+import json { Json }
+import server/http { Staff }
 
 // A higher role may do all that a lower one may. Its rank is what server/members stores.
 pub table Role | rank: Int {
   reporter     | 0
   editor       | 1
   admin        | 2
+}
+
+pub Role is Json
+
+pub fn Role.of_rank(rank: Int) -> Role {
+  Role.all.first_where(role => role.rank == rank) else panic("only a Role's rank is ever stored")
+}
+
+// The lowest role that a route which takes `Staff` lets in.
+pub const staff_role = Role.editor
+
+pub fn require_admin(caller: Staff<Text>) {
+  if caller.role < Role.admin.rank { fail error.forbidden("only an admin manages members") }
 }
