@@ -2,6 +2,8 @@
 import error
 import json { Json }
 import server/http { Staff }
+import server/saved_state { Tx }
+import ./state { Batch }
 
 // A higher role may do all that a lower one may. Its rank is what server/members stores.
 pub table Role | rank: Int {
@@ -21,4 +23,8 @@ pub const staff_role = Role.editor
 
 pub fn require_admin(caller: Staff<Text>) {
   if caller.role < Role.admin.rank { fail error.forbidden("only an admin manages members") }
+}
+
+pub fn require_reporter_of(batch: Batch, tx: Tx) {
+  if batch.reporter != tx.user_id { fail error.forbidden("only its reporter adds to a batch") }
 }

@@ -1,15 +1,27 @@
 // The routes for batches.
+import error
 import json { Json }
 import server/http { Created, Reply, Request, Response, SignedIn }
 import server/verbs { Verbs }
+import ./paging { Page, Wanted }
 import ./state { Batch, database, Title }
 
-pub fn add_routes(edit router: http.Router<Text>) { router.write("POST /batches", create) }
+pub fn add_routes(edit router: http.Router<Text>) {
+  router.write("POST /batches", create)
+  router.read("GET /batches", list)
+  router.read("GET /batches/:id", show)
+}
 
-data BatchReply is Json { id: Text, title: Text, reporter: Text, created_at: Moment }
+data BatchReply is Json { id: Text, title: Text, reporter: Text, created_at: Moment, messages: Int }
 
 fn batch_reply(id: Str, batch: Batch) -> BatchReply {
-  BatchReply { id, title: batch.title, reporter: batch.reporter, created_at: batch.created_at }
+  BatchReply {
+    id,
+    title: batch.title,
+    reporter: batch.reporter,
+    created_at: batch.created_at,
+    messages: batch.message_count,
+  }
 }
 
 data NewBatch is Json { title: Title }
@@ -21,4 +33,16 @@ fn create(caller: SignedIn<Text>, request: Request, new: NewBatch) -> Response {
     state.batches.insert(id, batch)
     Created(batch_reply(id, batch)).respond()
   })
+}
+
+fn list(_: SignedIn<Text>, request: Request, wanted: Wanted) -> Page<BatchReply> {
+  database.read(request, state => {
+    Page.of(
+      state.batches.all().page(wanted.from, wanted.limit, (id, batch) => batch_reply(id, batch))
+    )
+  })
+}
+
+fn show(_: SignedIn<Text>, request: Request, id: Str) -> BatchReply {
+  database.read(request, state => batch_reply(id, error.found(state.batches.get(id))))
 }

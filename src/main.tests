@@ -1,5 +1,6 @@
 // These tests run the real server on a simulated network, disk and clock.
 import json
+import tasks
 import server/scenarios { Reply, TestClient, anonymous, as_user, kill, start }
 
 fn with_server(scene: fn()) {
@@ -54,5 +55,55 @@ test "a batch is begun once for each idempotency key, even across a crash" with 
     start([])
     expect chief.post("/batches", `{"title":"Harbor"}`).text_at("id") == id
     expect anonymous().post("/batches", `{"title":"Harbor"}`).status() == 401
+  })
+}
+
+// Returns the new batch's path.
+fn begin_batch(reporter: TestClient) -> Text {
+  "/batches/{reporter.post("/batches", `{"title":"Harbor"}`).text_at("id")}"
+}
+
+fn upload(reporter: TestClient, batch: Str, texts: [Str]) -> Reply {
+  messages = texts.map(text => json.object().put("text", text).finish()).join(",")
+  reporter.post("{batch}/messages", `{"messages":[` + messages + `]}`)
+}
+
+test "a message comes back exactly as it was uploaded" with scenarios {
+  with_server(() => {
+    (ann, ed) = (hire("ann", :reporter), hire("ed", :editor))
+    batch = begin_batch(ann)
+    text = "From: Zoë\r\n\r\n  odd   spacing\t\n>\n"
+    id = upload(ann, batch, [text, ""]).text_at("ids.0")
+    expect ed.get("/messages/{id}").body == text
+    expect ed.get("{batch}/messages").text_at("items.0.id") == id
+    expect ed.get("/batches").int_at("items.0.messages") == 2
+
+    expect upload(ed, batch, [text]).status() == 403
+    expect upload(ann, batch, []).status() == 400
+    expect upload(ann, "/batches/none", [text]).status() == 404
+    expect anonymous().get("/messages/{id}").status() == 401
+  })
+}
+
+// This runs many times, each with a different crash, power loss or disk fault.
+test "whatever fails, an acknowledged upload is kept and a retry doesn't save it twice"
+    with scenarios {
+  with_server(() => {
+    ann = hire("ann", :reporter)
+    batch = begin_batch(ann)
+    senders = List.filled_by(3, i => ann.with_header("idempotency-key", "key-{i}"))
+    replies = simulate(() => tasks.map_index(3, i => upload(senders[i], batch, ["note {i}", "b"])))
+    for i, reply in replies {
+      if reply.end is :status(201) {
+        expect ann.get("/messages/{reply.text_at("ids.0")}").body == "note {i}"
+      }
+    }
+
+    for i, sender in senders {
+      expect upload(sender, batch, ["note {i}", "b"]).status() == 201
+    }
+
+    expect ann.get(batch).int_at("messages") == 6
+    expect ann.get("{batch}/messages").int_at("items.size") == 6
   })
 }
