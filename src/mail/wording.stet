@@ -1,0 +1,68 @@
+// The words of a text, without its line wrapping. Case and punctuation are part of a word.
+import diff
+import json { Json }
+import unicode
+
+// `spaced` has one space before and after each word, so a search of it matches only whole words.
+pub type Wording { pub readonly spaced: Text = " " }
+
+pub fn Wording.new(text: Str) -> Wording {
+  var wording = Wording {}
+  wording.add_text(text)
+  wording
+}
+
+// A word ends wherever a mail program might wrap a line, whether or not one did.
+pub fn Wording.add_text(edit self, text: Str) {
+  var follows_letter = false
+  for c in text.chars {
+    if c.is_space() or is_unspaced_script(c) { @end_word() }
+    if not c.is_space() { @spaced.push_char(c) }
+    if is_unspaced_script(c) or (c == '-' and follows_letter) { @end_word() }
+    follows_letter = unicode.is_letter(c)
+  }
+
+  @end_word()
+}
+
+fn Wording.end_word(edit self) {
+  if not @spaced.ends_with(" ") { @spaced.push(' ') }
+}
+
+// Chinese and Japanese have no spaces, and are wrapped between any two characters.
+fn is_unspaced_script(c: Char) -> Bool {
+  c is '\u{3001}'..='\u{30ff}' | '\u{3400}'..='\u{9fff}' | '\u{ff01}'..='\u{ff60}'
+}
+
+pub fn Wording.add(edit self, more: Wording) { @spaced.add(more.spaced[1..]) }
+
+pub fn Wording.is_empty(self) -> Bool { @spaced == " " }
+
+pub fn Wording.words(self) -> List<Str> { @spaced.split(' ').filter(word => not word.is_empty()) }
+
+// Whether all of `part`'s words are here, one after another.
+pub fn Wording.contains(self, part: Wording) -> Bool { @spaced.contains(part.spaced) }
+
+pub type ChangeKind = same | removed | added
+pub data Change is Json { kind: ChangeKind, text: Text }
+
+// The runs of words that `quoted` shares with `original`, leaves out and adds.
+pub fn changes(original: Wording, quoted: Wording) -> List<Change> {
+  (before, after) = (original.words(), quoted.words())
+  var runs = List<Change>()
+  for step in diff.items(before, after) {
+    (kind, word) = match step {
+      :same(at, _) => (ChangeKind.same, before[at])
+      :removed(at) => (ChangeKind.removed, before[at])
+      :added(at) => (ChangeKind.added, after[at])
+    }
+
+    if runs.last()?.kind == kind {
+      runs[runs.size - 1].text.add(" {word}")
+    } else {
+      runs.push(Change { kind, text: word })
+    }
+  }
+
+  runs
+}

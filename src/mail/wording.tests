@@ -1,0 +1,46 @@
+expect Wording("Pay the\r\n  invoice\u{a0}today.\n") == Wording("Pay\nthe invoice today.")
+expect Wording("a well-\nknown firm") == Wording("a well-known firm")
+expect Wording("請求書を\n支払う") == Wording("請求書を支払う")
+expect Wording(" \n\t").is_empty()
+
+test "case, punctuation and the spaces between words are part of the wording" {
+  (one, other) = each(
+    ("the US", "the us"),
+    ("No, pay it", "No pay it"),
+    ("now here", "nowhere"),
+    ("owes -5", "owes - 5"),
+  )
+  expect Wording(one) != Wording(other)
+}
+
+test "only whole words are contained" {
+  whole = Wording("It was illegal to pay 5000")
+  expect whole.contains(Wording("illegal\nto")) and whole.contains(Wording(""))
+  expect not whole.contains(Wording("legal")) and not whole.contains(Wording("pay 500"))
+}
+
+test "nothing but white space is lost" (text: Text) {
+  kept = Wording(text).spaced.char_list().filter(c => c != ' ')
+  expect kept == text.char_list().filter(c => not c.is_space())
+}
+
+test "a line break makes no difference" (first: Text, second: Text) {
+  var joined = Wording(first)
+  joined.add(Wording(second))
+  expect joined == Wording("{first} {second}") and joined == Wording("{first}\r\n{second}")
+}
+
+expect changes(Wording("Do not pay the bill"), Wording("Do pay\nthe whole bill")) == [
+  Change { kind: :same, text: "Do" },
+  Change { kind: :removed, text: "not" },
+  Change { kind: :same, text: "pay the" },
+  Change { kind: :added, text: "whole" },
+  Change { kind: :same, text: "bill" },
+]
+
+test "both wordings can be read from their changes" (one: Text, other: Text) {
+  runs = changes(Wording(one), Wording(other))
+  before = runs.filter(run => run.kind != :added).map(run => run.text).join(" ")
+  after = runs.filter(run => run.kind != :removed).map(run => run.text).join(" ")
+  expect Wording(before) == Wording(one) and Wording(after) == Wording(other)
+}
