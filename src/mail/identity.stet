@@ -1,0 +1,147 @@
+// Who sent a message, when, and about what. Each mail program writes these in its own way, so two
+// spellings may agree, conflict, or leave it open.
+import unicode
+import zone
+import ./wording { Wording }
+
+pub type Agreement = agrees | unknown | conflicts
+
+// The addresses and the words of the names in a From or a To field, in lower case.
+pub type People { addresses: Set<Text> = Set(), names: Set<Text> = Set() }
+
+const around_names = ascii_set("<>[](),;\"*")
+
+pub fn People.new(field: Str) -> People {
+  var people = People {}
+  for word in unicode.words(unicode.lower(field)) {
+    for piece in word.split_in(around_names) {
+      part = piece.trim_prefix("mailto:").trim_chars(ascii_set(".'"))
+      if part.has('@') {
+        people.addresses.add(part)
+      } else if not part.is_empty() {
+        people.names.add(part)
+      }
+    }
+  }
+
+  people
+}
+
+pub fn People.is_empty(self) -> Bool { @addresses.is_empty() and @names.is_empty() }
+
+pub fn People.compare(self, other: People) -> Agreement {
+  if @addresses.has_any(other.addresses) { return :agrees }
+  both_have_addresses = not @addresses.is_empty() and not other.addresses.is_empty()
+  if @names.is_empty() or other.names.is_empty() {
+    return if both_have_addresses { :conflicts } else { :unknown }
+  }
+
+  if not @names.has_all(other.names) and not other.names.has_all(@names) { return :conflicts }
+
+  // One name at two addresses may be one person or two.
+  if both_have_addresses { :unknown } else { :agrees }
+}
+
+const minutes_a_day = 24 * 60
+
+// A time as the writer's clock showed it, in minutes since 1970.
+pub type Sent {
+  pub readonly minute: Int,
+  minute_if_day_first: Int,  // 3/4/2021 is read as March 4, but it may be April 3.
+  offset: Int?,
+  has_time: Bool,
+}
+
+pub fn Sent.parse(written: Str) -> Sent? {
+  text = unicode.trim(written)
+  readings = spell_out_months(text).filter_map(each => zone.parse_email_date(each))
+  parsed = try (readings.first() else zone.parse_iso8601(text))
+  Sent {
+    minute: local_minute(parsed),
+    minute_if_day_first: local_minute(readings.last() else parsed),
+    offset: parsed.offset.map(seconds => seconds / 60),
+    has_time: text.has(':'),
+  }
+}
+
+const months: List<Text> = [
+  "Jan", "Feb", "Mar", "Apr", "May", "Jun", "Jul", "Aug", "Sep", "Oct", "Nov", "Dec",
+]
+
+// Returns each way to read a date such as 3/4/21 or 2021-03-04, or else the text as it is.
+fn spell_out_months(text: Str) -> List<Text> {
+  (date, after) = text.cut(' ')
+  clock = after else ""
+  parts = date.trim_suffix(",").split_in(ascii_set("/.-")).list()
+  [a, b, c] = parts else return [text]
+  if parts.any(part => part.to_u64() is none) { return [text] }
+  orders: List<(Str, Str, Str)> = if a.size == 4 { [(b, c, a)] } else { [(a, b, c), (b, a, c)] }
+  orders.filter_map(((month, day, year)) => {
+    number = try month.to_int()
+    "{day} {try months.get(number - 1)} {year} {clock}"
+  })
+}
+
+fn local_minute(parsed: zone.ParsedTime) -> Int {
+  local = parsed.local_time()
+  local.date.at(local.time).seconds().floor_div(60)
+}
+
+// For sorting. A time that names no zone is taken as UTC.
+pub fn Sent.order(self) -> Int { @minute - (@offset else 0) }
+
+// Whether this is the later time, whatever zones the two were written in.
+pub fn Sent.is_surely_after(self, other: Sent) -> Bool {
+  min(@minute, @minute_if_day_first)
+    > max(other.minute, other.minute_if_day_first) + 2 * minutes_a_day
+}
+
+pub fn Sent.compare(self, other: Sent) -> Agreement {
+  var best = Agreement.conflicts
+  for mine in [@minute, @minute_if_day_first] {
+    for theirs in [other.minute, other.minute_if_day_first] {
+      match @compare_gap(other, mine - theirs) {
+        :agrees => return :agrees
+        :unknown => best = :unknown
+        :conflicts => {}
+      }
+    }
+  }
+
+  best
+}
+
+// A quotation's time is on the quoter's clock, which may be in another zone or a minute out.
+fn Sent.compare_gap(self, other: Sent, gap: Int) -> Agreement {
+  if not @has_time or not other.has_time {
+    return if gap.abs() < 2 * minutes_a_day { :unknown } else { :conflicts }
+  }
+
+  if @offset is some(mine) and other.offset is some(theirs) {
+    real_gap = (gap - mine + theirs).abs()
+    return if real_gap == 0 { :agrees } else if real_gap == 1 { :unknown } else { :conflicts }
+  }
+
+  if gap == 0 { return :agrees }
+  if gap.abs() <= 26 * 60 and (gap.abs() + 1) % 15 <= 2 { :unknown } else { :conflicts }
+}
+
+const reply_marks: List<Text> = ["re:", "fw:", "fwd:", "aw:", "wg:", "sv:"]
+const gateway_marks: List<Text> = ["[external]", "[ext]"]
+
+// A subject without what mail programs put in front of it, and whether that made it a reply or a
+// forward.
+pub fn topic_of(subject: Str) -> (Wording, Bool) {
+  var rest = subject.trim(), is_reply = false
+  loop {
+    start = rest.first_bytes(10).lower_ascii()
+    if reply_marks.first_where(mark => start.starts_with(mark)) is some(mark) {
+      is_reply = true
+      rest = rest[mark.size..].trim_start()
+    } else if gateway_marks.first_where(mark => start.starts_with(mark)) is some(mark) {
+      rest = rest[mark.size..].trim_start()
+    } else {
+      return (Wording(rest), is_reply)
+    }
+  }
+}
