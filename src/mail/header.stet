@@ -1,0 +1,169 @@
+// A message's header, and the forms in which mail programs print one above a quotation.
+import unicode
+import ./identity { People, Sent }
+
+// The fields are as they were written, and are empty if they're missing.
+pub data Header {
+  from: Text = "",
+  to: Text = "",
+  cc: Text = "",
+  bcc: Text = "",
+  date: Text = "",
+  subject: Text = "",
+  attachments: Text = "",
+}
+
+// A header, and how many lines it took.
+pub data Printed { header: Header, line_count: Size }
+
+type Field = from | to | cc | bcc | date | subject | attachments | importance | reply_to
+
+table field_named(name: Str) -> Field? {
+  "from"           => :from
+  "to"             => :to
+  "cc"             => :cc
+  "bcc"            => :bcc
+  "date" or "sent" => :date
+  "subject"        => :subject
+  "attachments"    => :attachments
+  "importance"     => :importance
+  "reply-to"       => :reply_to
+  else             => none
+}
+
+// Reads "From: Ann", or "*From:* Ann" as bold type comes out in plain text.
+fn read_field(line: Str) -> (Field, Str)? {
+  text = line.trim().trim_prefix("*")
+  colon = try text.first_bytes(12).find(':')
+  (try field_named(text[..colon].lower_ascii()), text[colon + 1..].trim_prefix("*").trim())
+}
+
+// A line this long may have been wrapped by a mail program.
+pub const full_line_bytes = 60
+
+// How far to look past a long list of recipients for the next field.
+const max_wrapped_lines = 50
+
+// Reads the fields that `lines` begin with, if there are any.
+pub fn read_fields(lines: [Str]) -> Printed? {
+  var values = Map<Field, Text>(), at = 0
+  while lines.get(at) is some(line)
+      and read_field(line) is some((field, value))
+      and not values.has(field) {
+    end = end_of_field(lines, at, field, values)
+    values[field] = ([value] + lines[at + 1..end].map(more => more.trim())).join(" ")
+    at = end
+  }
+
+  if values.is_empty() { return none }
+  header = Header {
+    from: values.get(:from) else "",
+    to: values.get(:to) else "",
+    cc: values.get(:cc) else "",
+    bcc: values.get(:bcc) else "",
+    date: values.get(:date) else "",
+    subject: values.get(:subject) else "",
+    attachments: values.get(:attachments) else "",
+  }
+
+  Printed { header, line_count: at }
+}
+
+// Returns the line after the field that begins at `start`. Rewrapping leaves the rest of a field
+// without an indent, so it's told from the body by the field or the blank line that follows it.
+fn end_of_field(lines: [Str], start: Size, field: Field, earlier: Map<Field, Text>) -> Size {
+  for at in start + 1..min(start + max_wrapped_lines, lines.size) {
+    if read_field(lines[at]) is some((next, _)) {
+      if next != field and not earlier.has(next) { return at }
+      break
+    }
+
+    if lines[at].is_blank() {
+      if field is :subject and at == start + 2 and lines[start].size >= full_line_bytes {
+        return at
+      }
+
+      break
+    }
+  }
+
+  start + 1
+}
+
+// Whether the line is one such as "-----Original Message-----" or "Begin forwarded message:".
+pub fn is_separator(line: Str) -> Bool {
+  text = line.trim()
+  if text.size > 200 or not text.starts_with("--") and not text.ends_with(":") { return false }
+  words = text.trim_chars(ascii_set("- :")).lower_ascii()
+  words is "original message" | "forwarded message" | "begin forwarded message"
+    or words.starts_with("forwarded by ") and text.ends_with("--")
+}
+
+// Whether the line is just a rule, as Outlook draws above a header.
+pub fn is_rule(line: Str) -> Bool {
+  text = line.trim()
+  text.size >= 10 and text.trim_chars(ascii_set("_-")).is_empty()
+}
+
+const max_attribution_bytes = 300
+
+// Reads a line such as "On March 4, 2021, Ann Lee wrote:", which may be wrapped onto three.
+pub fn read_attribution(lines: [Str]) -> Printed? {
+  var text = ""
+  for at, line in lines.first_items(3) {
+    part = line.trim()
+    if part.is_empty() or text.size + part.size > max_attribution_bytes { return none }
+    if at > 0 and (not text.starts_with("On ") or part.starts_with("On ")) { return none }
+    text.add(if at == 0 { part } else { " {part}" })
+    if text.strip_suffix(" wrote:") is some(start) {
+      header = try if start.strip_prefix("On ") is some(rest) {
+        date_and_sender(rest)
+      } else {
+        only_sender(start)
+      }
+
+      return Printed { header, line_count: at + 1 }
+    }
+  }
+
+  none
+}
+
+// Nothing marks where the date ends, so this takes the most words that read as one.
+fn date_and_sender(text: Str) -> Header? {
+  words = unicode.words(text)
+  for count in reverse 1..min(words.size, 11) {
+    if not may_end_date(words[count - 1].trim_suffix(",")) { continue }
+    date = words[..count].join(" ")
+    if Sent.parse(date.trim_suffix(",")) is not none {
+      return Header { date: date.trim_suffix(","), from: sender_named(words[count..].join(" ")) }
+    }
+  }
+
+  // We can't read its date, but it may end with an address, or with a name after a comma.
+  last = try words.last()
+  if last.has('@') { Header { from: last } } else { only_sender((try text.cut_last(',').1).trim()) }
+}
+
+// The date parser would take any last word for a zone, even a name such as Ann.
+fn may_end_date(word: Str) -> Bool {
+  if word.has('@') { return false }
+  word.bytes.any(byte => byte.is_digit())
+    or word is "am" | "pm" | "a.m." | "p.m."
+    or word.size <= 4 and word.bytes.all(byte => byte is 'A'..='Z')
+}
+
+// Tells "Ann Lee wrote:" from a sentence such as "This is what the auditor wrote:".
+fn only_sender(text: Str) -> Header? {
+  words = unicode.words(text)
+  is_name = words.all(word => word.has('@') or not starts_in_lower_case(word))
+  if words.size <= 5 and is_name { Header { from: sender_named(text) } } else { none }
+}
+
+fn sender_named(name: Str) -> Text {
+  if name is "you" | "You" | "I" { "" } else { name }
+}
+
+pub fn starts_in_lower_case(text: Str) -> Bool {
+  text.bytes.decode_char(0) is some((first, _)) and unicode.is_lower(first)
+}

@@ -1,0 +1,60 @@
+test "printed fields are read, even if they've been rewrapped" {
+  text = """
+    *From:* Lee, Ann
+    Sent: Thursday, March 4, 2021 9:05 AM
+    To: Ray, Bo; Fox,
+    Cy
+    Subject: RE: The contract for dredging the harbor at Pier 9 and
+    Pier 10
+
+    Agreed.
+    """
+  header = Header {
+    from: "Lee, Ann",
+    date: "Thursday, March 4, 2021 9:05 AM",
+    to: "Ray, Bo; Fox, Cy",
+    subject: "RE: The contract for dredging the harbor at Pier 9 and Pier 10",
+  }
+
+  expect read_fields(text.lines()) == Printed { header, line_count: 6 }
+}
+
+test "a body isn't taken for part of a field" {
+  body = each("Agreed.\n\nAnn", "Agreed.\nFrom: Bo", "From: Bo", "Note: it's late\n")
+  expect read_fields("From: Ann\nSubject: Pier 9\n{body}".lines())?.line_count == 2
+}
+
+expect read_fields(["Tomorrow: the vote"]) is none
+
+test "an attribution gives a date and a sender" {
+  (text, date, from) = each(
+    ("On Mar 4, 2021, at 9:05 AM, Ann Lee wrote:", "Mar 4, 2021, at 9:05 AM", "Ann Lee"),
+    (
+      "On Thu, Mar 4, 2021 at 9:05 AM Ann <\na@b.example>\nwrote:",
+      "Thu, Mar 4, 2021 at 9:05 AM",
+      "Ann < a@b.example>",
+    ),
+    ("On 3/4/21 09:05, ann1@b.example wrote:", "3/4/21 09:05", "ann1@b.example"),
+    ("On 4 March 2021, you wrote:", "4 March 2021", ""),
+    ("On Thursday, Ann Lee wrote:", "", "Ann Lee"),
+    ("On the 4th <a@b.example> wrote:", "", "<a@b.example>"),
+    ("Ann Lee wrote:", "", "Ann Lee"),
+  )
+  lines = text.lines()
+  expect read_attribution(lines)
+    == Printed { header: Header { date, from }, line_count: lines.size }
+}
+
+test "a sentence isn't an attribution" {
+  text = each(
+    "This is what the auditor wrote:",
+    "On reflection, here is what she wrote:",
+    "On Monday we vote.\nOn 4 March 2021, Ann wrote:",
+    "Thanks\nAnn wrote:",
+  )
+  expect read_attribution(text.lines()) is none
+}
+
+expect is_separator(" -----Original Message-----") and is_separator("Begin forwarded message:")
+expect not is_separator("original message") and not is_separator("-- ")
+expect is_rule("________________________________") and not is_rule("")
