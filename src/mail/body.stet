@@ -1,0 +1,208 @@
+// Splits a message's body into voices: its writer's, and one for each message that it quotes.
+import ./header { full_line_bytes, Header, starts_in_lower_case }
+import ./wording { Wording }
+
+// `wording` is what this voice says itself, without its heading or what it quotes in turn.
+pub data Voice { quoted_by: Size?, header: Header = Header {}, wording: Wording = Wording("") }
+
+// Lines in a row from one voice, without their quote marks. A heading introduces its voice.
+data Block { voice: Size, is_heading: Bool, text: Text }
+
+// The first voice is the writer's. Each is followed by the voices that it quotes, at any depth.
+pub type Body { pub readonly voices: List<Voice>, blocks: List<Block> = [] }
+
+// The text of one voice, with a blank line wherever another interrupts it.
+pub fn Body.text_of(self, voice: Size) -> Text {
+  own = @blocks.filter(block => block.voice == voice and not block.is_heading)
+  own.map(block => block.text.trim()).filter(text => not text.is_empty()).join("\n\n")
+}
+
+// The words of a voice and of all that it quotes, with their headings, in the order written.
+pub fn Body.wording_from(self, voice: Size) -> Wording {
+  var end = voice + 1, all = Wording("")
+  while @voices.get(end)?.quoted_by is some(quoter) and quoter >= voice { end += 1 }
+  for block in @blocks {
+    if voice <= block.voice < end { all.add_text(block.text) }
+  }
+
+  all
+}
+
+// Further marks are left in the text, so that a row of them can't make a million voices.
+const max_depth = 1_000
+
+// `depth` counts the > marks that were before `text`.
+data Line { depth: Size, text: Str }
+
+fn read_line(line: Str) -> Line {
+  var depth = 0, rest = line
+  while depth < max_depth and rest.trim_start().strip_prefix(">") is some(after) {
+    depth += 1
+    rest = after.trim_prefix(" ")
+  }
+
+  Line { depth, text: rest }
+}
+
+// Wrapping a quoted line that's too long leaves its last words on a line with too few marks.
+fn is_overflow(above: Line, line: Line, below: Line?) -> Bool {
+  (start, rest) = (above.text.trim(), line.text.trim())
+  if line.depth >= above.depth or rest.is_empty() or rest.size > 30 or rest.ends_with(":") {
+    return false
+  }
+
+  if 2 * above.depth + start.size < full_line_bytes { return false }
+  next = if below is some(quoted) and quoted.depth == above.depth {
+    some(quoted.text)
+  } else {
+    none
+  }
+
+  if not ends_sentence(start) { return starts_in_lower_case(rest) or next is not none }
+  not ends_sentence(rest) and next is some(text) and starts_in_lower_case(text)
+}
+
+fn ends_sentence(text: Str) -> Bool { text.bytes.last() is some('.' | '?' | '!' | ':') }
+
+fn read_lines(text: Str) -> List<Line> {
+  var lines = text.lines().map(line => read_line(line))
+  for at in 1..lines.size {
+    if is_overflow(lines[at - 1], lines[at], lines.get(at + 1)) {
+      lines[at].depth = lines[at - 1].depth
+    }
+  }
+
+  lines
+}
+
+// A voice that later lines may continue, if they have `depth` marks.
+data Open { voice: Size, depth: Size, is_silent: Bool = true, has_heading: Bool = false }
+
+// `path` goes from the writer to the newest voice. It outlasts a return to fewer marks, so a
+// quotation that's broken up by answers stays one voice.
+type Splitter { body: Body, path: List<Open> }
+
+pub fn Body.new(text: Str) -> Body {
+  lines = read_lines(text)
+  var splitter = Splitter {
+    body: Body { voices: [Voice { quoted_by: none }] },
+    path: [Open { voice: 0, depth: 0, is_silent: false }],
+  }
+
+  var end = 0
+  for run in lines.chunks_by(line => line.depth) {
+    end += run.size
+    splitter.add_run(run.map(line => line.text), run[0].depth, lines[end..])
+  }
+
+  splitter.body
+}
+
+// Adds lines that all have the same depth. `later` is the rest of the body.
+fn Splitter.add_run(edit self, run: [Str], depth: Size, later: [Line]) {
+  var at = 0
+  while at < run.size {
+    if run[at].is_blank() {
+      @add_line(@path[@place_of(depth)].voice, run[at], is_heading: false)
+      at += 1
+    } else if read_heading(run[at..], depth, later) is some(heading) {
+      voice = @begin_quotation(heading, depth)
+      for line in run[at..at + heading.line_count] { @add_line(voice, line, is_heading: true) }
+      at += heading.line_count
+    } else {
+      place = @open_down_to(depth)
+      @path[place].is_silent = false
+      @add_line(@path[place].voice, run[at], is_heading: false)
+      at += 1
+    }
+  }
+}
+
+// `is_marked` says that the quotation has more marks than its heading. If it hasn't, as in Outlook,
+// it takes all the later lines at that depth.
+data Heading { header: Header, line_count: Size, is_marked: Bool }
+
+fn read_heading(run: [Str], depth: Size, later: [Line]) -> Heading? {
+  (printed, needs_marks) = if header.is_separator(run[0])
+      or header.is_rule(run[0]) and has_fields(run[1..]) {
+    (header.Printed { header: Header {}, line_count: 1 }, false)
+  } else if read_quoted_fields(run) is some(fields) {
+    (fields, false)
+  } else {
+    // Without a date, "Ann wrote:" could be anyone's sentence.
+    attribution = try header.read_attribution(run)
+    (attribution, attribution.header.date.is_empty())
+  }
+
+  is_marked = run[printed.line_count..].all(line => line.is_blank())
+    and later.first_where(line => not line.text.is_blank()) is some(next)
+    and next.depth > depth
+  if needs_marks and not is_marked { return none }
+  Heading { header: printed.header, line_count: printed.line_count, is_marked }
+}
+
+// A memo in a body may well have "From:" or "To:", so one field isn't enough.
+fn read_quoted_fields(lines: [Str]) -> header.Printed? {
+  printed = try header.read_fields(lines)
+  Header { from, date, subject, .. } = printed.header
+  if from.is_empty() or date.is_empty() and subject.is_empty() { none } else { printed }
+}
+
+fn has_fields(lines: [Str]) -> Bool {
+  lines.find_where(line => not line.is_blank()) is some(at)
+    and read_quoted_fields(lines[at..]) is not none
+}
+
+// Returns the voice that the heading introduces.
+fn Splitter.begin_quotation(edit self, heading: Heading, depth: Size) -> Size {
+  var place = @open_down_to(depth)
+
+  // A separator or a > mark may have begun the voice already, and left it to be named.
+  open = @path[place]
+  is_begun =
+    open.is_silent and place == @path.size - 1 and @body.voices[open.voice].header.from.is_empty()
+  is_nested = heading.is_marked and not open.has_heading
+  if not is_begun or is_nested {
+    @open_under(place, depth)
+    place += 1
+  }
+
+  @path[place].has_heading = true
+  if heading.is_marked { @path[place].depth = depth + 1 }
+  voice = @path[place].voice
+  @body.voices[voice].header = heading.header
+  voice
+}
+
+// The place in `path` of the innermost voice that has at most this many marks.
+fn Splitter.place_of(self, depth: Size) -> Size {
+  @path.partition_point(open => open.depth <= depth) - 1
+}
+
+// The same, once a voice has been begun for each mark that hasn't one.
+fn Splitter.open_down_to(edit self, depth: Size) -> Size {
+  var place = @place_of(depth)
+  while @path[place].depth < depth {
+    @open_under(place, @path[place].depth + 1)
+    place += 1
+  }
+
+  place
+}
+
+fn Splitter.open_under(edit self, place: Size, depth: Size) {
+  @path.truncate(place + 1)
+  @body.voices.push(Voice { quoted_by: @path[place].voice })
+  @path.push(Open { voice: @body.voices.size - 1, depth })
+}
+
+fn Splitter.add_line(edit self, voice: Size, line: Str, is_heading: Bool) {
+  if not is_heading { @body.voices[voice].wording.add_text(line) }
+  if not (@body.blocks.last() is some(last)
+      and last.voice == voice
+      and last.is_heading == is_heading) {
+    @body.blocks.push(Block { voice, is_heading, text: "" })
+  }
+
+  @body.blocks[@body.blocks.size - 1].text.add("{line}\n")
+}

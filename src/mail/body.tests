@@ -1,0 +1,90 @@
+// Each voice as "who quotes it, its sender: its words".
+fn voices(text: Str) -> List<Text> {
+  Body(text).voices.map(voice => {
+    quoter = if voice.quoted_by is some(at) { "{at}" } else { "-" }
+    "{quoter} {voice.header.from}:{voice.wording.spaced.trim_end()}"
+  })
+}
+
+test "marks nest, and the writer may go on below them" {
+  text = """
+    Done.
+
+    On Mar 4, 2021, at 10:00 AM, Bo wrote:
+    > Pay it.
+    >
+    > Ann wrote:
+    >> It's due.
+
+    Cy
+    """
+  expect voices(text) == ["- : Done. Cy", "0 Bo: Pay it.", "1 Ann: It's due."]
+  expect Body(text).text_of(0) == "Done.\n\nCy"
+  expect Body(text).wording_from(1)
+    == Wording("On Mar 4, 2021, at 10:00 AM, Bo wrote: Pay it. Ann wrote: It's due.")
+}
+
+test "a quotation that's broken up by answers is one voice" {
+  text = "Ann wrote:\n> Who signed?\nI did.\n\n> When?\nToday."
+  expect voices(text) == ["- : I did. Today.", "0 Ann: Who signed? When?"]
+  expect Body(text).wording_from(1) == Wording("Ann wrote: Who signed? When?")
+}
+
+test "each of Outlook's headers begins a quotation inside the one above" {
+  above = each("-----Original Message-----\n", "________________________________\n\n", "")
+  text = "Done.\n\n{above}From: Bo\nSubject: RE: Bill\n\nPay it.\n\n{above}From: Ann\nSent: 3/4/21\n\nIt's due."
+  expect voices(text) == ["- : Done.", "0 Bo: Pay it.", "1 Ann: It's due."]
+}
+
+test "a heading may be outside the marks, inside them, or have none" {
+  quotation = each(
+    "> On Mar 4, 2021, at 9:05 AM, Ann wrote:\n>\n> It's due.",
+    "On Mar 4, 2021, at 9:05 AM, Ann wrote:\nIt's due.",
+    "Begin forwarded message:\n\n> From: Ann\n> Subject: Bill\n>\n> It's due.",
+    "-----Original Message-----\nFrom: Ann\nSubject: Bill\n\n> It's due.",
+  )
+  expect voices("See below.\n\n{quotation}") == ["- : See below.", "0 Ann: It's due."]
+}
+
+expect voices("> Ann wrote:\n> > It's due.\n> Pay it.\nDone.")
+  == ["- : Done.", "0 : Pay it.", "1 Ann: It's due."]
+
+expect voices("> Yes\nand\nBo wrote:\n> No") == ["- : and", "0 : Yes", "0 Bo: No"]
+expect voices("Ann wrote:\nnothing at all.\nFrom: here on, we wait.").size == 1
+
+test "the overflow of a long quoted line stays in the quotation, but a short answer doesn't" {
+  long = "The harbor board has agreed to pay the whole of the invoice from the"
+  expect voices("> > {long}\n> Delta\n> > company.") == ["- :", "0 :", "1 : {long} Delta company."]
+  expect voices("> {long}\ncompany.") == ["- :", "0 : {long} company."]
+  expect voices("> {long} firm?\nyes\n> When?") == ["- : yes", "0 : {long} firm? When?"]
+}
+
+table Piece   | text: Str {
+  blank       | ""
+  answer      | "yes it is"
+  long        | "The harbor board has agreed to pay the whole of the invoice from the"
+  attribution | "On Mar 4, 2021, at 9:05 AM, Ann wrote:"
+  short_one   | "Bo wrote:"
+  separator   | "-----Original Message-----"
+  rule        | "________________________________"
+  sender      | "From: Ann"
+  subject     | "Subject: Bill"
+}
+
+type Marks = Int where 0 <= it <= 3
+
+test "however a body is split, it has all of its words in order" (lines: List<(Marks, Piece)>) {
+  body = Body(lines.map(((marks, piece)) => "> ".repeat(marks) + piece.text).join("\n"))
+  expect body.wording_from(0) == Wording(lines.map(((_, piece)) => piece.text).join(" "))
+  for at, voice in body.voices {
+    expect voice.wording == Wording(body.text_of(at))
+    expect if voice.quoted_by is some(quoter) { quoter < at } else { at == 0 }
+  }
+}
+
+test "only quote marks are dropped from any text" (text: Text) {
+  expect Body(text).wording_from(0).spaced.replace(">", "").replace(" ", "")
+    == Wording(text).spaced.replace(">", "").replace(" ", "")
+}
+
+expect Body(">".repeat(5_000) + "deep").voices.size == 1_001
