@@ -1,0 +1,47 @@
+test "raw mail is decoded" {
+  mail = """
+    From: =?utf-8?Q?Zo=C3=AB?= <zoe@city.example>
+    Subject: Re: Bill
+    Message-ID: <3@city>
+    References: <1@city> <2@city>
+    In-Reply-To: <2@city>
+    Content-Type: multipart/mixed; boundary=b
+
+    --b
+    Content-Type: text/plain; charset=iso-8859-1
+    Content-Transfer-Encoding: quoted-printable
+
+    Pay the caf=E9's in=
+    voice.
+    --b
+    Content-Type: application/pdf; name=bill.pdf
+    Content-Transfer-Encoding: base64
+
+    JVBERg==
+    --b--
+    """
+  decoded = decode(mail)
+  expect decoded.header == Header { from: "Zoë <zoe@city.example>", subject: "Re: Bill" }
+  expect decoded.id == "3@city" and decoded.ancestors == ["1@city", "2@city"]
+  expect decoded.text == "Pay the café's invoice." and decoded.is_fully_read
+  expect decoded.files.map(file => file.name) == ["bill.pdf"]
+
+  // It's been cut short, so a part may be missing.
+  expect not decode(mail.replace("--b--", "")).is_fully_read
+}
+
+test "a printed message is decoded" {
+  decoded =
+    decode("\u{feff}\r\nFrom: Lee, Ann\r\nSent: 3/4/21 9:05 AM\r\nNote: it's due\r\nPay it.")
+  expect decoded.header == Header { from: "Lee, Ann", date: "3/4/21 9:05 AM" }
+  expect decoded.text == "Note: it's due\nPay it."
+}
+
+expect decode("Date: tomorrow at five").text == "Date: tomorrow at five"
+expect decode("Message-ID: 1@city\n\nHi").id == "1@city"
+expect decode("Content-Type: text/plain; charset=iso-8859-1\n\ncafé").text == "café"
+expect not decode(concat(["From: Ann\n\ncaf", [u8(0xe9)]])).is_fully_read
+
+test "any bytes can be decoded" (bytes: List<u8>) {
+  _ = (decode(bytes), decode(concat(["Message-ID: <1@city>\n", bytes])))
+}
