@@ -3,6 +3,7 @@ import codec
 import sha256
 import extra/mime
 import ./header { Header }
+import ./html_text
 
 // An attached file. Two with the same digest have the same contents.
 pub data File { name: Text, digest: Text }
@@ -29,8 +30,16 @@ pub fn decode(upload: [u8]) -> Decoded {
   var texts = List<Text>(), is_fully_read = problems.is_empty()
   for part in mail.body_parts("text/plain") {
     (text, is_exact) = text_of(part)
-    texts.push(text)
+    texts.push(if is_html(part) { html_text.plain_text(text) } else { text })
     is_fully_read = is_fully_read and is_exact
+  }
+
+  // The plain version of a message may be just a stub, such as "View this in HTML".
+  text = texts.join("\n")
+  in_html =
+    mail.body_parts("text/html").filter(part => is_html(part)).map(part => part.text_lossy())
+  if not in_html.is_empty() and not html_text.adds_nothing(in_html.join("\n"), text) {
+    is_fully_read = false
   }
 
   var ancestors = ids_in(mail.headers, "references")
@@ -41,7 +50,7 @@ pub fn decode(upload: [u8]) -> Decoded {
 
   Decoded {
     header: header_of(mail.headers),
-    text: texts.join("\n"),
+    text,
     id: ids_in(mail.headers, "message-id").first(),
     ancestors,
     files: mail.attachments().map(part => file_of(part)),
@@ -91,6 +100,8 @@ fn ids_in(fields: mime.Headers, name: Str) -> List<Text> {
   if not bracketed.is_empty() { return bracketed }
   value.words().filter(word => word.has('@')).map(word => word.utf8_lossy())
 }
+
+fn is_html(part: mime.Part) -> Bool { part.headers.content_type() == "text/html" }
 
 // Returns the part's text, and whether all of it could be decoded.
 fn text_of(part: mime.Part) -> (Text, Bool) {

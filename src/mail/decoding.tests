@@ -45,3 +45,23 @@ expect not decode(concat(["From: Ann\n\ncaf", [u8(0xe9)]])).is_fully_read
 test "any bytes can be decoded" (bytes: List<u8>) {
   _ = (decode(bytes), decode(concat(["Message-ID: <1@city>\n", bytes])))
 }
+
+test "HTML is read as text, with its quotations and links" {
+  source = `<style>p {}</style><div>See <a href="http://a.example">this</a> &amp; pay.</div>`
+    + `<blockquote><div>It's<br><b>due</b>.</div></blockquote>Bo`
+  expect decode("Content-Type: text/html\n\n{source}").text
+    == "See this <http://a.example> & pay.\n> It's\n> due.\nBo"
+}
+
+test "a message isn't fully read if its HTML says more than its plain version" {
+  (source, is_fully_read) = each(("<p>Pay <b>it</b>.</p>", true), ("<p>Don't pay it.</p>", false))
+  decoded = decode(
+    "Content-Type: multipart/alternative; boundary=b\n\n--b\n\nPay *it*.\n"
+      + "--b\nContent-Type: text/html\n\n{source}\n--b--\n"
+  )
+  expect decoded.text == "Pay *it*." and decoded.is_fully_read == is_fully_read
+}
+
+test "any text can be read as HTML" (text: Text) {
+  _ = decode("Content-Type: text/html\n\n<blockquote><a href=x>{text}</blockquote></a>{text}")
+}

@@ -1,0 +1,71 @@
+// The text of a message that's written in HTML.
+import html
+import unicode
+
+const line_tags: List<Text> = [
+  "br", "p", "div", "li", "tr", "hr", "pre", "h1", "h2", "h3", "h4", "h5", "h6",
+]
+
+// Deeper quotations share a level, so that each line's marks stay few.
+const max_marks = 100
+
+// Each blockquote becomes a > mark, and a link is followed by its address unless it shows that.
+pub fn plain_text(source: Str) -> Text {
+  var text = "", depth = 0, is_code = false, link = "", label = ""
+  for token in html.tokenizer(source) {
+    match token {
+      :start(tag) => {
+        is_code = tag.name is "style" | "script"
+        if tag.name == "blockquote" { depth += 1 }
+        if tag.name == "a" {
+          link = (tag.get("href") else "").trim_prefix("mailto:")
+          label = ""
+        }
+
+        separate(edit text, tag.name, depth)
+      }
+      :end(name) => {
+        is_code = false
+        if name == "blockquote" and depth > 0 { depth -= 1 }
+        if name == "a" {
+          if not label.contains(link) { text.add(" <{link}>") }
+          link = ""
+        }
+
+        separate(edit text, name, depth)
+      }
+      :text(words) => if not is_code {
+        text.add(words.replace("\r", " ").replace("\n", " "))
+        if not link.is_empty() { label.add(words) }
+      }
+      :comment(_) => {}
+    }
+  }
+
+  text
+}
+
+fn separate(edit text: Text, tag: Str, depth: Int) {
+  if tag is "td" | "th" { text.push(' ') }
+  if tag != "blockquote" and line_tags.all(name => name != tag) { return }
+
+  // Several tags in a row make one line break, apart from those that ask for a blank line.
+  line_start = (text.find_last('\n') else -1) + 1
+  if tag is not "br" | "p" and text.bytes[line_start..].all(byte => byte is '>' | ' ') {
+    text.truncate(line_start)
+  } else {
+    text.push('\n')
+  }
+
+  text.add("> ".repeat(min(depth, max_marks)))
+}
+
+// Whether every word and number in the HTML version of a message is in its plain version too.
+pub fn adds_nothing(source: Str, plain: Str) -> Bool {
+  Set.of(bare_words(plain)).has_all(Set.of(bare_words(plain_text(source))))
+}
+
+fn bare_words(text: Str) -> List<Str> {
+  pieces = unicode.split_where(text, c => not unicode.is_letter(c) and not unicode.is_digit(c))
+  pieces.filter(piece => not piece.is_empty())
+}
