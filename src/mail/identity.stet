@@ -111,6 +111,11 @@ pub fn Sent.compare(self, other: Sent) -> Agreement {
   best
 }
 
+// Whether the two clocks show the same minutes, as most zones do.
+pub fn Sent.differs_by_whole_hours(self, other: Sent) -> Bool {
+  not @has_time or not other.has_time or (@minute - other.minute) % 60 == 0
+}
+
 // A quotation's time is on the quoter's clock, which may be in another zone or a minute out.
 fn Sent.compare_gap(self, other: Sent, gap: Int) -> Agreement {
   if not @has_time or not other.has_time {
