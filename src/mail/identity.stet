@@ -46,7 +46,7 @@ const minutes_a_day = 24 * 60
 
 // A time as the writer's clock showed it, in minutes since 1970.
 pub type Sent {
-  pub readonly minute: Int,
+  minute: Int,
   minute_if_day_first: Int,  // 3/4/2021 is read as March 4, but it may be April 3.
   offset: Int?,
   has_time: Bool,
@@ -85,6 +85,11 @@ fn spell_out_months(text: Str) -> List<Text> {
 fn local_minute(parsed: zone.ParsedTime) -> Int {
   local = parsed.local_time()
   local.date.at(local.time).seconds().floor_div(60)
+}
+
+// The one or two minutes that it may mean.
+pub fn Sent.readings(self) -> List<Int> {
+  if @minute == @minute_if_day_first { [@minute] } else { [@minute, @minute_if_day_first] }
 }
 
 // For sorting. A time that names no zone is taken as UTC.

@@ -1,0 +1,215 @@
+// Works out which message each upload and each quotation is of. Such a message is a source: it was
+// sent once, but may have been uploaded several times, or only quoted.
+import ../mail/header { Header }
+import ../mail/identity { People, Sent }
+import ../mail/message { Message, Place }
+import ../mail/wording { Wording }
+import ./catalog { Catalog }
+import ./likeness { Evidence, Grounds, Traits }
+
+// `place` is where its words are read from: its first upload, or else its longest quotation.
+pub data Source { place: Place, header: Header, traits: Traits }
+
+pub fn Source.is_reconstructed(self) -> Bool { @place.voice != 0 }
+
+// A quotation and its source. There are no `grounds` if the source was reconstructed from it.
+pub data Quotation { place: Place, source: Size, grounds: Grounds? }
+
+pub data Sources {
+  all: List<Source> = [],
+  of_upload: List<Size> = [],
+  quotations: List<Quotation> = [],  // in the order of their places
+  by_id: Map<Text, Size> = Map(),
+}
+
+type Finder { found: Sources, catalog: Catalog }
+
+data Unmatched { place: Place, traits: Traits }
+
+pub fn find(messages: [Message]) -> Sources {
+  var finder = Finder { found: Sources {}, catalog: Catalog() }
+  for at in 0..messages.size { finder.add_upload(messages, at) }
+
+  var unmatched = List<Unmatched>()
+  for at, message in messages {
+    for (voice, traits) in take finder.quoted_traits(message) {
+      place = Place { message: at, voice }
+      match finder.best_match(messages, place, traits, first_source: 0) {
+        some(quotation) => finder.found.quotations.push(quotation)
+        none => unmatched.push(Unmatched { place, traits })
+      }
+    }
+  }
+
+  // The longest goes first, so that a message isn't reconstructed from an excerpt.
+  unmatched.sort_by_int(quoted => -quoted.place.wording(messages).spaced.size)
+  first_reconstructed = finder.found.all.size
+  for quoted in unmatched { finder.reconstruct(messages, quoted, first_reconstructed) }
+
+  finder.found.quotations.sort_by(quotation => (quotation.place.message, quotation.place.voice))
+  finder.found
+}
+
+fn Finder.add_upload(edit self, messages: [Message], at: Size) {
+  message = messages[at]
+  place = Place { message: at, voice: 0 }
+  traits = Traits {
+    sender: People(message.header.from),
+    sent: Sent.parse(message.header.date),
+    topic: message.topic,
+    id: message.id,
+  }
+
+  candidates = @catalog.lookup(traits, place.wording(messages))
+  earlier = candidates.first_where(source => is_copy(messages, @found.all[source], message, traits))
+  source = earlier else @add_source(messages, Source { place, header: message.header, traits })
+  @found.of_upload.push(source)
+  if message.id is some(id) { @name_source(messages, source, id) }
+}
+
+// A dump often has a message from both its sender's mailbox and its recipient's.
+fn is_copy(messages: [Message], source: Source, message: Message, traits: Traits) -> Bool {
+  first = source.header
+  messages[source.place.message].wording == message.wording
+    and source.place.wording(messages) == message.body.voices[0].wording
+    and source.traits.topic == traits.topic
+    and (first.from == message.header.from
+      or source.traits.sender.compare(traits.sender) is :agrees)
+    and (first.date == message.header.date or source.traits.compare_times(traits) is :agrees)
+}
+
+fn Finder.add_source(edit self, messages: [Message], take source: Source) -> Size {
+  at = @found.all.size
+  @catalog.add(at, source.traits, source.place.wording(messages))
+  @found.all.push(source)
+  at
+}
+
+// Gives the source that id, unless another has it already.
+fn Finder.name_source(edit self, messages: [Message], at: Size, id: Str) {
+  if @found.by_id.has(id) { return }
+  @found.by_id[id] = at
+  edit source = @found.all[at]
+  if source.traits.id is none {
+    source.traits.id = id
+    @catalog.add(at, source.traits, source.place.wording(messages))
+  }
+}
+
+// Returns each of the message's quotations that says anything, with what's known of it.
+fn Finder.quoted_traits(self, message: Message) -> List<(Size, Traits)> {
+  voices = message.body.voices
+  var quoted_count = List.filled(voices.size, 0)
+  for voice in voices {
+    if voice.quoted_by is some(quoter) { quoted_count[quoter] += 1 }
+  }
+
+  // While each voice quotes just one other, they follow the header's list of ancestors.
+  var ancestors_left: Int = message.ancestors.size
+  var topics: List<Wording> = [message.topic], found = List<(Size, Traits)>()
+  for at, voice in voices {
+    quoter = voice.quoted_by else continue
+    Header { from, date, subject, .. } = voice.header
+    topics.push(if subject.is_empty() { topics[quoter] } else { identity.topic_of(subject).0 })
+    ancestors_left = if quoted_count[quoter] == 1 { ancestors_left - 1 } else { -1 }
+    is_only_a_forward = quoted_count[at] > 0 and not from.is_empty()
+    if voice.wording.is_empty() and subject.is_empty() and not is_only_a_forward { continue }
+
+    id = message.ancestors.get(ancestors_left).map(written => @usual_id(written))
+    found.push((at, Traits { sender: People(from), sent: Sent.parse(date), topic: topics[at], id }))
+  }
+
+  found
+}
+
+// Copies of a message may each have their own id.
+fn Finder.usual_id(self, id: Str) -> Text {
+  if @found.by_id.get(id) is some(source) and @found.all[source].traits.id is some(usual) {
+    usual
+  } else {
+    id
+  }
+}
+
+// Looks among the sources from `first_source` on.
+fn Finder.best_match(
+  self,
+  messages: [Message],
+  place: Place,
+  traits: Traits,
+  first_source: Size,
+) -> Quotation? {
+  quoted = place.wording(messages)
+  var candidates = @catalog.lookup(traits, quoted).filter(source => source >= first_source)
+
+  // Most quotations are exact, so look for that before comparing any others word by word.
+  exact = candidates.filter(source => @found.all[source].place.wording(messages) == quoted)
+  if @best_of(messages, place, traits, exact) is some(quotation)
+      and quotation.grounds == :headers_and_words {
+    return quotation
+  }
+
+  for source in @catalog.most_similar(quoted) {
+    if source >= first_source { candidates.push_unique(source) }
+  }
+
+  @best_of(messages, place, traits, candidates)
+}
+
+fn Finder.best_of(
+  self,
+  messages: [Message],
+  place: Place,
+  traits: Traits,
+  candidates: [Size],
+) -> Quotation? {
+  quoted = place.wording(messages)
+  matches = candidates.filter_map(at => {
+    source = @found.all[at]
+    evidence = Evidence(traits, source.traits)
+    if evidence.rules_out() or not @could_quote(place.message, at) { return none }
+    fit = likeness.fit(quoted, source.place.wording(messages))
+    grounds = try likeness.grounds(evidence, fit, quoted)
+    rank = (Int(grounds), Int(fit), evidence.time is :agrees, evidence.is_same_topic, -at)
+    some((rank, Quotation { place, source: at, grounds }))
+  })
+
+  matches.max_by(((rank, _)) => rank).map(((_, quotation)) => quotation)
+}
+
+// A message can't quote itself, or one that came later.
+fn Finder.could_quote(self, message: Size, source: Size) -> Bool {
+  own = @found.of_upload[message]
+  is_later = @found.all[source].traits.sent is some(quoted)
+    and @found.all[own].traits.sent is some(sent)
+    and quoted.is_surely_after(sent)
+  source != own and not is_later
+}
+
+fn Finder.reconstruct(
+  edit self,
+  messages: [Message],
+  quoted: Unmatched,
+  first_reconstructed: Size,
+) {
+  Unmatched { place, traits } = quoted
+  header = messages[place.message].body.voices[place.voice].header
+  quotation = @best_match(messages, place, traits, first_reconstructed) else {
+    source = @add_source(messages, Source { place, header, traits: Traits { ..traits, id: none } })
+    Quotation { place, source, grounds: none }
+  }
+
+  // One quotation may say who wrote the message, where a longer one didn't.
+  edit source = @found.all[quotation.source]
+  if source.header.from.is_empty() and not header.from.is_empty() {
+    source.header = header
+    source.traits = Traits { ..traits, id: source.traits.id }
+    @catalog.add(quotation.source, source.traits, source.place.wording(messages))
+  }
+
+  if traits.id is some(id) and source.traits.id is none {
+    @name_source(messages, quotation.source, id)
+  }
+
+  @found.quotations.push(quotation)
+}

@@ -1,0 +1,57 @@
+import ./samples { mail, marked, quote, read_all, request }
+
+fn sources_of(texts: [Text]) -> Sources { find(read_all(texts)) }
+
+fn quoted_sources(texts: [Text]) -> List<Size> {
+  sources_of(texts).quotations.map(quoted => quoted.source)
+}
+
+test "a quotation finds its original, whether it's rewrapped, shortened or altered" {
+  words =
+    each(request.replace("the ", "the\n"), "the Delta invoice", request.replace("500", "5000"))
+  quotation = each(quote("Ann", "09:05", words), quote("Ann", "06:05", words), marked(words))
+  expect quoted_sources([mail("Bo", "10:00", "Done.\n{quotation}"), mail("Ann", "09:05", request)])
+    == [1]
+}
+
+test "In-Reply-To and References name the originals of bare quotations" {
+  texts = [
+    mail("Ann", "09:05", "Yes", "Message-ID: <1@city>"),
+    mail("Bo", "09:10", "Sure?", "Message-ID: <2@city>"),
+    mail("Cy", "09:20", "Oh.\n> Really?\n> > No", "In-Reply-To: <2@city>\nReferences: <1@city>"),
+  ]
+  expect quoted_sources(texts) == [1, 0]
+}
+
+test "among many messages with the same words, the quoted one is found" {
+  var texts = List.filled_by(50, minute => mail("Ann", "09:{minute.zero_pad(2)}", "Thanks"))
+  texts.push(mail("Bo", "11:00", quote("Ann", "09:47", "Thanks")))
+  expect quoted_sources(texts) == [47]
+}
+
+test "one person's yes isn't taken for another's" {
+  found =
+    sources_of([mail("Ann", "09:05", "Yes"), mail("Bo", "10:00", quote("Cy", "09:05", "Yes"))])
+  expect found.all[found.quotations[0].source].is_reconstructed()
+}
+
+test "copies are one source, but the same words on another day aren't" {
+  raw = mail("Ann Lee <ann@city.example>", "09:05", request, "Subject: Bill\nMessage-ID: <1@city>")
+  printed = "From: Lee, Ann\nSent: Thursday, March 4, 2021 9:05 AM\nSubject: Bill\n\n{request}"
+  expect sources_of([printed, raw, raw.replace("4 Mar", "11 Mar")]).of_upload == [0, 0, 1]
+}
+
+test "a missing message is reconstructed once, from its longest quotation" {
+  found = sources_of([
+    mail("Bo", "10:00", "Which?\n{quote("Ann", "09:05", "pay the Delta invoice")}"),
+    mail("Cy", "10:10", "Done.\n{marked(request)}"),
+  ])
+  expect found.quotations.map(quoted => quoted.source) == [2, 2]
+  expect found.all[2].place == Place { message: 1, voice: 1 } and found.all[2].header.from == "Ann"
+}
+
+test "a message doesn't quote itself, or the future" {
+  expect quoted_sources([mail("Ann", "09:05", "{request}\n{marked(request)}")]) == [1]
+  later = mail("Ann", "09:05", request).replace("2021", "2999")
+  expect quoted_sources([later, mail("Bo", "10:00", marked(request))]) == [2]
+}
