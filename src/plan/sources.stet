@@ -22,6 +22,11 @@ pub data Sources {
   by_id: Map<Text, Size> = Map(),
 }
 
+// Whether the quotation's wording isn't exactly its source's.
+pub fn Sources.differs(self, messages: [Message], quotation: Quotation) -> Bool {
+  quotation.place.wording(messages) != @all[quotation.source].place.wording(messages)
+}
+
 type Finder { found: Sources, catalog: Catalog }
 
 data Unmatched { place: Place, traits: Traits }

@@ -1,0 +1,57 @@
+import ./samples { mail, quote, read_all, request }
+
+// For each message, the one that's read for it.
+fn stand_ins(texts: [Text]) -> List<Int> {
+  messages = read_all(texts)
+  found = keepers(messages, sources.find(messages))
+  List.filled_by(texts.size, at => found[at]?.message else at)
+}
+
+const first = mail("Ann", "09:05", request)
+const answer = "Why?\n{quote("Ann", "09:05", request.replace("the ", "the\n"))}"
+
+test "only the end of each branch is kept" {
+  expect stand_ins([
+    first,
+    mail("Bo", "10:00", answer),
+    mail("Ann", "10:10", "Because it's due.\n{quote("Bo", "10:00", answer)}"),
+    mail("Cy", "10:20", "No.\n{quote("Ann", "09:05", request)}"),
+  ]) == [3, 2, 2, 3]
+}
+
+test "of identical copies, exactly one is kept" {
+  expect stand_ins([first, first, first]) == [0, 0, 0]
+  expect stand_ins(["", ""]) == [0, 0]
+}
+
+test "a message that's misquoted or quoted in part is kept" {
+  words = each(request.replace("500", "5000"), "Please pay", "Don't. {request}")
+  expect stand_ins([first, mail("Bo", "10:00", quote("Ann", "09:05", words))]) == [0, 1]
+}
+
+test "a message is kept if a reply leaves out what it quoted" {
+  texts = [
+    mail("Bo", "10:00", answer),
+    mail(
+      "Cy",
+      "10:10",
+      "It was due on the first of the month, as you well know, and we're now in arrears.\n{quote("Bo", "10:00", "Why?")}",
+    ),
+  ]
+  expect stand_ins(texts) == [0, 1]
+}
+
+test "a message is kept if a quotation moves its answer to another question" {
+  (written, moved) =
+    ("> Was it late?\nYes.\n> Was it a bribe?", "> Was it late?\n> Was it a bribe?\nYes.")
+  texts = [mail("Bo", "10:00", written), mail("Cy", "10:10", quote("Bo", "10:00", moved))]
+  expect stand_ins(texts) == [0, 1]
+}
+
+expect stand_ins([mail("Mayor", "09:05", "Yes"), mail("Bo", "10:00", "Yes we have no coffee")])
+  == [0, 1]
+
+test "the copy that has the attachment is the one that's kept" {
+  with_file = mail("Ann", "09:05", request, "Subject: Bill\nAttachments: bill.pdf")
+  expect stand_ins([first, with_file, mail("Bo", "10:00", answer)]) == [1, 1, 2]
+}
