@@ -27,7 +27,9 @@ pub fn People.new(field: Str) -> People {
   people
 }
 
-pub fn People.is_empty(self) -> Bool { @addresses.is_empty() and @names.is_empty() }
+pub fn People.includes(self, person: People) -> Bool {
+  @addresses.has_any(person.addresses) or (not person.names.is_empty() and @names.has_all(person.names))
+}
 
 pub fn People.compare(self, other: People) -> Agreement {
   if @addresses.has_any(other.addresses) { return :agrees }
