@@ -65,7 +65,7 @@ fn is_overflow(above: Line, line: Line, below: Line?) -> Bool {
 fn ends_sentence(text: Str) -> Bool { text.bytes.last() is some('.' | '?' | '!' | ':') }
 
 fn read_lines(text: Str) -> List<Line> {
-  var lines = text.lines().map(line => read_line(line))
+  var lines = text.split('\n').map(line => read_line(line.trim_suffix("\r")))
   for at in 1..lines.size {
     if is_overflow(lines[at - 1], lines[at], lines.get(at + 1)) {
       lines[at].depth = lines[at - 1].depth

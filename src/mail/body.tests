@@ -88,3 +88,4 @@ test "only quote marks are dropped from any text" (text: Text) {
 }
 
 expect Body(">".repeat(5_000) + "deep").voices.size == 1_001
+expect Body("\u{feff}").wording_from(0) == Wording("\u{feff}")

@@ -99,6 +99,8 @@ pub fn Sent.order(self) -> Int { @minute - (@offset else 0) }
 
 // Whether this is the later time, whatever zones the two were written in.
 pub fn Sent.is_surely_after(self, other: Sent) -> Bool {
+  // Allow an hour for a clock that's wrong.
+  if @offset is not none and other.offset is not none { return @order() > other.order() + 60 }
   min(@minute, @minute_if_day_first)
     > max(other.minute, other.minute_if_day_first) + 2 * minutes_a_day
 }

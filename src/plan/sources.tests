@@ -55,3 +55,8 @@ test "a message doesn't quote itself, or the future" {
   later = mail("Ann", "09:05", request).replace("2021", "2999")
   expect quoted_sources([later, mail("Bo", "10:00", marked(request))]) == [2]
 }
+
+test "a similar message from later that day isn't taken for the original" {
+  later = mail("Ann", "15:05", request.replace("500", "700"))
+  expect quoted_sources([later, mail("Bo", "10:00", quote("Ann", "09:05", request))]) == [2]
+}
