@@ -1,4 +1,5 @@
 // A message's header, and the forms in which mail programs print one above a quotation.
+import json { Json }
 import unicode
 import ./identity { People, Sent }
 
@@ -12,6 +13,8 @@ pub data Header {
   subject: Text = "",
   attachments: Text = "",
 }
+
+pub Header is Json
 
 // A header, and how many lines it took.
 pub data Printed { header: Header, line_count: Size }

@@ -43,6 +43,17 @@ pub fn Wording.words(self) -> List<Str> { @spaced.split(' ').filter(word => not 
 // Whether all of `part`'s words are here, one after another.
 pub fn Wording.contains(self, part: Wording) -> Bool { @spaced.contains(part.spaced) }
 
+// Whether leaving out some words would make this `shorter`.
+pub fn Wording.shortens_to(self, shorter: Wording) -> Bool {
+  wanted = shorter.words()
+  var found = 0
+  for word in @words() {
+    if wanted.get(found) == word { found += 1 }
+  }
+
+  found == wanted.size
+}
+
 pub type ChangeKind = same | removed | added
 pub data Change is Json { kind: ChangeKind, text: Text }
 
@@ -65,4 +76,14 @@ pub fn changes(original: Wording, quoted: Wording) -> List<Change> {
   }
 
   runs
+}
+
+const context_words = 12
+
+// Leaves out the middle of a long run of the original's words, which the reader has already.
+pub fn Change.abridged(self) -> Change {
+  words = @text.split(' ').list()
+  if @kind is :added or words.size <= 3 * context_words { return self }
+  (start, end) = (words.first_items(context_words), words.last_items(context_words))
+  Change { kind: @kind, text: "{start.join(" ")} […] {end.join(" ")}" }
 }

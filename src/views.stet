@@ -1,0 +1,149 @@
+// How threads are shown, both in a proposal and in the reading list.
+import error
+import json { Json }
+import ./mail/body { Body }
+import ./mail/decoding
+import ./mail/header { Header }
+import ./mail/wording { Change, Wording }
+import ./paging { Wanted }
+import ./plan/threads { Basis, Difference, Entry, Thread }
+import ./state { State }
+
+pub data Counts is Json {
+  kept: Int = 0,
+  set_aside: Int = 0,
+  reconstructed: Int = 0,
+  differences: Int = 0,
+}
+
+pub fn Counts.add(edit self, thread: Thread) {
+  for entry in thread.entries {
+    @differences += entry.differences.size
+    match entry.standing {
+      :kept => @kept += 1
+      :set_aside(_) => @set_aside += 1
+      :reconstructed(_) => @reconstructed += 1
+    }
+  }
+}
+
+pub data ThreadSummary is Json { id: Text, subject: Text, counts: Counts }
+
+pub fn summary(id: Str, thread: Thread) -> ThreadSummary {
+  var counts = Counts {}
+  counts.add(thread)
+  ThreadSummary { id, subject: thread.subject, counts }
+}
+
+pub type Status = kept | set_aside | reconstructed
+pub type DifferenceKind = shortened | reworded
+
+pub data DifferenceView {
+  kind: DifferenceKind,
+  text: Text,
+  changes: List<Change>,
+  quoted_in: List<Text>,
+  matched_by: Basis,
+}
+
+pub data EntryView is Json {
+  id: Text,
+  status: Status,
+  notice: Text? = none,
+  replies_to: Text?,
+  header: Header,
+  files: List<Text> = [],
+  text: Text?,
+  contained_in: Text? = none,
+  quoted_in: List<Text>? = none,
+  differences: List<DifferenceView> = [],
+}
+
+pub const reconstruction_notice =
+  "Reconstructed from quotations. The message itself wasn't uploaded."
+
+const partly_read_notice = "The upload may say more than is shown here."
+
+pub fn entry_view(state: State, entry: Entry) -> EntryView {
+  claim (result.status is :reconstructed) == (entry.standing is :reconstructed(_))
+  claim if entry.standing is :reconstructed(_) { result.notice == reconstruction_notice }
+  claim if entry.standing is :kept { result.status is :kept and result.text is not none }
+  claim result.differences.size == entry.differences.size
+  claim every at, shown in result.differences { shown.text == entry.differences[at].text }
+
+  (id, replies_to) = (entry.id, entry.replies_to)
+  if entry.standing is :reconstructed(found) {
+    return EntryView {
+      id,
+      status: :reconstructed,
+      notice: reconstruction_notice,
+      replies_to,
+      header: found.header,
+      text: found.text,
+      quoted_in: found.quoted_in,
+      differences: difference_views(Wording(found.text), entry.differences),
+    }
+  }
+
+  upload = state.uploads.get(id) else panic("no upload is ever removed")
+  decoded = decoding.decode(upload.bytes)
+  contained_in = if entry.standing is :set_aside(keeper) { some(keeper) } else { none }
+
+  // A message that's set aside is still shown beside any quotation that differs from it.
+  is_shown = contained_in is none or not entry.differences.is_empty()
+  EntryView {
+    id,
+    status: if contained_in is none { :kept } else { :set_aside },
+    notice: if decoded.is_fully_read { none } else { partly_read_notice },
+    replies_to,
+    header: decoded.header,
+    files: decoded.files.map(file => file.name),
+    text: if is_shown { decoded.text } else { none },
+    contained_in,
+    differences: difference_views(Body(decoded.text).voices[0].wording, entry.differences),
+  }
+}
+
+fn difference_views(original: Wording, differences: [Difference]) -> List<DifferenceView> {
+  differences.map(difference => {
+    quoted = Wording(difference.text)
+    DifferenceView {
+      kind: if original.shortens_to(quoted) { :shortened } else { :reworded },
+      text: difference.text,
+      changes: wording.changes(original, quoted).map(change => change.abridged()),
+      quoted_in: difference.quoted_in,
+      matched_by: difference.matched_by,
+    }
+  })
+}
+
+pub data ThreadView { id: Text, subject: Text, items: List<EntryView>, next: Text? }
+pub ThreadView is Json { writes_null = true }
+
+// A page ends early once it has this much text.
+const page_bytes = 4 << 20
+
+// The cursor is an entry's id, and not its position, which a new batch could change.
+pub fn thread_view(state: State, id: Str, thread: Thread, wanted: Wanted) -> ThreadView {
+  start = if wanted.from.is_empty() {
+    0
+  } else {
+    thread.entries.find_where(entry => entry.id == wanted.from)
+      else fail error.bad_request("the thread has no such entry", code: "bad_cursor")
+  }
+
+  var items = List<EntryView>(), bytes = 0
+  for entry in thread.entries[start..].first_items(wanted.limit) {
+    if bytes >= page_bytes { break }
+    view = entry_view(state, entry)
+    bytes += (view.text?.size else 0) + view.differences.sum(difference => difference.text.size)
+    items.push(view)
+  }
+
+  ThreadView {
+    id,
+    subject: thread.subject,
+    next: thread.entries.get(start + items.size)?.id,
+    items,
+  }
+}

@@ -1,0 +1,62 @@
+import ./plan/threads { Reconstruction }
+import ./state { Upload }
+
+fn state_with(text: Str) -> State {
+  var state = State {}
+  state.uploads.insert("m0", Upload { batch: "harbor", name: "", bytes: copy text.bytes })
+  state
+}
+
+fn quoted_as(text: Str) -> Difference {
+  Difference { text, quoted_in: ["m1"], matched_by: :headers }
+}
+
+test "a message that's set aside keeps its header, and has its text only beside a difference" {
+  state = state_with("From: Ann\nBcc: Mayor\n\nDo not pay it.\n> Shall I?")
+  var entry = Entry { id: "m0", replies_to: none, standing: :set_aside("m1") }
+  view = entry_view(state, entry)
+  expect view.header.bcc == "Mayor" and view.contained_in == "m1" and view.text is none
+
+  entry.differences = [quoted_as("Do pay\nit."), quoted_as("Do now pay it.")]
+  differing = entry_view(state, entry)
+  expect differing.text == "\nDo not pay it.\n> Shall I?"
+  expect differing.differences.map(each => each.kind) == [:shortened, :reworded]
+  expect differing.differences[0].changes.filter(change => change.kind != :same)
+    == [Change { kind: :removed, text: "not" }]
+}
+
+test "a long run of unchanged words is abridged" {
+  long = "word ".repeat(100)
+  [shown] =
+    difference_views(Wording("{long} yes"), [quoted_as("{long} no")]) else panic("one is shown")
+  expect shown.changes[0].text == "word ".repeat(12) + "[…]" + " word".repeat(12)
+  expect shown.text == "{long} no"
+}
+
+test "a reconstruction says so in its JSON" {
+  standing = threads.Standing.reconstructed(Reconstruction {
+    header: Header {},
+    text: "Hi",
+    quoted_in: ["m0"],
+  })
+
+  sent = json.encode(entry_view(State {}, Entry { id: "m0.1", replies_to: none, standing }))
+  expect sent.contains(`"status":"reconstructed"`) and sent.contains(reconstruction_notice)
+}
+
+test "a thread's pages have each entry once" {
+  var state = State {}, thread = Thread { subject: "", entries: [] }
+  for at in 0..5 {
+    state.uploads.insert("m{at}", Upload { batch: "harbor", name: "", bytes: [] })
+    thread.entries.push(Entry { id: "m{at}", replies_to: none, standing: :kept })
+  }
+
+  first = thread_view(state, "m0", thread, Wanted { limit: 3 })
+  rest = thread_view(state, "m0", thread, Wanted { from: first.next else "", limit: 3 })
+  expect (first.items + rest.items).map(item => item.id) == ["m0", "m1", "m2", "m3", "m4"]
+  expect rest.next is none
+  expect thread_view(state, "m0", thread, Wanted { from: "m9" }) fails error.Error {
+    status: 400,
+    ..,
+  }
+}
