@@ -1,7 +1,7 @@
 // Who may do what. A server is one newsroom, whose members may all read everything.
 import error
 import json { Json }
-import server/http { Staff }
+import server/http { SignedIn, Staff }
 import server/saved_state { Tx }
 import ./state { Batch }
 
@@ -27,4 +27,11 @@ pub fn require_admin(caller: Staff<Text>) {
 
 pub fn require_reporter_of(batch: Batch, tx: Tx) {
   if batch.reporter != tx.user_id { fail error.forbidden("only its reporter adds to a batch") }
+}
+
+// A new proposal replaces the one that an editor may be reading, so not everyone may ask for one.
+pub fn require_proposer(batch: Batch, caller: SignedIn<Text>) {
+  if batch.reporter != caller.id and caller.role < Role.editor.rank {
+    fail error.forbidden("only its reporter or an editor asks for a batch's proposal")
+  }
 }

@@ -2,6 +2,7 @@
 // be read.
 
 import cores
+import semaphore { Semaphore }
 import settings
 import system
 import server/auth
@@ -12,6 +13,7 @@ import server/saved_state
 import ./access { Role }
 import ./accounts
 import ./batches
+import ./proposals { Planning }
 import ./state { database }
 import ./uploads
 
@@ -19,6 +21,7 @@ fn add_routes(edit router: http.Router<Text>) {
   accounts.add_routes(edit router)
   batches.add_routes(edit router)
   uploads.add_routes(edit router)
+  proposals.add_routes(edit router)
   router.health("/healthz", () => true)
 }
 
@@ -38,7 +41,7 @@ fn main() {
 
   // Check the settings first, since opening the data may upgrade it, and that can't be undone.
   http_config.validate(host)
-  with saved_state.Store = database.open() {
+  with saved_state.Store = database.open(), Planning = Semaphore(1) {
     members.add_admin_from_env("ADMIN_NAME", "ADMIN_PASSWORD", database, role: Role.admin.rank)
     cores.each(config.core_count(port), _ => {
       http.serve(

@@ -2,6 +2,7 @@
 import json
 import tasks
 import server/scenarios { Reply, TestClient, anonymous, as_user, kill, start }
+import ./plan/samples { mail, quote, request }
 
 fn with_server(scene: fn()) {
   scenarios.run(main, settings: ["ADMIN_NAME=chief", "ADMIN_PASSWORD=chief password"], scene)
@@ -105,5 +106,53 @@ test "whatever fails, an acknowledged upload is kept and a retry doesn't save it
 
     expect ann.get(batch).int_at("messages") == 6
     expect ann.get("{batch}/messages").int_at("items.size") == 6
+  })
+}
+
+const asked = mail("Ann", "09:05", request)
+const why = "Why?\n{quote("Ann", "09:05", request)}"
+const questioned = mail("Bo", "10:00", why)
+const answered = mail("Cy", "10:10", "It's due.\n{quote("Bo", "10:00", why)}")
+
+const misquoted =
+  mail("Di", "10:20", "No.\n{quote("Ann", "09:05", request.replace("500", "5000"))}")
+
+fn propose(member: TestClient, batch: Str) -> Reply { member.post("{batch}/proposal", "") }
+
+test "a proposal sets aside, reconstructs and shows differences" with scenarios {
+  with_server(() => {
+    ann = hire("ann", :reporter)
+    batch = begin_batch(ann)
+    added = upload(ann, batch, [asked, answered, misquoted])
+    expect propose(ann, batch).json_at("counts")
+      == `{"kept":2,"set_aside":1,"reconstructed":1,"differences":1}`
+
+    kill()
+    start([])
+    thread = ann.get(
+      "{batch}/proposal/threads/{ann.get("{batch}/proposal/threads").text_at("items.0.id")}"
+    )
+    expect List.filled_by(4, at => thread.text_at("items.{at}.status"))
+      == ["set_aside", "reconstructed", "kept", "kept"]
+    expect thread.text_at("items.0.contained_in") == added.text_at("ids.1")
+    expect thread.text_at("items.0.differences.0.quoted_in.0") == added.text_at("ids.2")
+    expect thread.text_at("items.1.text") == "Why?"
+      and thread.text_at("items.1.header.from") == "Bo"
+    expect ann.get("/messages/{added.text_at("ids.0")}").body == asked
+  })
+}
+
+test "a proposal goes out of date when its batch grows, and a new one replaces it" with scenarios {
+  with_server(() => {
+    (ann, bo, ed) = (hire("ann", :reporter), hire("bo", :reporter), hire("ed", :editor))
+    batch = begin_batch(ann)
+    expect propose(ann, batch).status() == 409 and ann.get("{batch}/proposal").status() == 404
+    _ = upload(ann, batch, [asked, mail("Cy", "10:10", "Well?", "In-Reply-To: <2@city>")])
+    expect propose(bo, batch).status() == 403 and propose(ann, batch).int_at("threads") == 2
+
+    _ = upload(ann, batch, [mail("Bo", "10:00", why, "Message-ID: <2@city>")])
+    expect bo.get("{batch}/proposal").text_at("status") == "out_of_date"
+    expect propose(ed, batch).text_at("status") == "current"
+    expect bo.get("{batch}/proposal/threads").int_at("items.size") == 1
   })
 }

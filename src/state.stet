@@ -1,6 +1,7 @@
 // The stored data, and the rules that it follows.
 import server/saved_state { Tx }
 import server/store
+import ./plan/threads { Counts, Thread }
 
 pub const max_message_bytes = 8 << 20
 pub const max_batch_bytes = 64 << 20
@@ -28,12 +29,24 @@ pub UploadIndexes is store.Indexes<Text, Upload> {
   fn add_keys(edit self, _id: Text, upload: Upload) { @batch.add(upload.batch) }
 }
 
+// What accepting a batch would do. `message_count` is the batch's when this was worked out.
+pub data Proposal { id: Text, message_count: Size, counts: Counts }
+
 pub type State {
   pub batches: store.Table<Text, Batch> = store.Table(),
   pub uploads: store.Table<Text, Upload, store.InMemory, UploadIndexes> = store.Table(),
+
+  // Each batch's latest proposal, and that proposal's threads by batch and id.
+  pub proposals: store.Table<Text, Proposal> = store.Table(),
+  pub threads: store.Table<(Text, Text), Frozen<Thread>> = store.Table(),
 }
 
 pub State is store.Tables
+
+// Whether nothing has happened since the proposal was worked out that could change it.
+pub fn State.is_current(self, batch_id: Str, proposal: Proposal) -> Bool {
+  @batches.get(batch_id) is some(batch) and batch.message_count == proposal.message_count
+}
 
 pub const database = saved_state.Database<State>.new()
 
@@ -42,7 +55,7 @@ pub State is saved_state.Stored {
 
   fn rules(before: State, after: State, edit tx: Tx) {
     // A new table won't compile until it's listed here.
-    State { batches, uploads } = after
+    State { batches, uploads, proposals: _, threads: _ } = after
 
     uploads_are_fixed = uploads.all_old_rows(before.uploads, _ => false)
     kept_uploads = tx.keeps_rule("no uploaded message is changed or removed", uploads_are_fixed)

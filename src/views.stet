@@ -6,26 +6,8 @@ import ./mail/decoding
 import ./mail/header { Header }
 import ./mail/wording { Change, Wording }
 import ./paging { Wanted }
-import ./plan/threads { Basis, Difference, Entry, Thread }
+import ./plan/threads { Basis, Counts, Difference, Entry, Thread }
 import ./state { State }
-
-pub data Counts is Json {
-  kept: Int = 0,
-  set_aside: Int = 0,
-  reconstructed: Int = 0,
-  differences: Int = 0,
-}
-
-pub fn Counts.add(edit self, thread: Thread) {
-  for entry in thread.entries {
-    @differences += entry.differences.size
-    match entry.standing {
-      :kept => @kept += 1
-      :set_aside(_) => @set_aside += 1
-      :reconstructed(_) => @reconstructed += 1
-    }
-  }
-}
 
 pub data ThreadSummary is Json { id: Text, subject: Text, counts: Counts }
 

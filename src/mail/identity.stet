@@ -28,7 +28,8 @@ pub fn People.new(field: Str) -> People {
 }
 
 pub fn People.includes(self, person: People) -> Bool {
-  @addresses.has_any(person.addresses) or (not person.names.is_empty() and @names.has_all(person.names))
+  @addresses.has_any(person.addresses)
+    or (not person.names.is_empty() and @names.has_all(person.names))
 }
 
 pub fn People.compare(self, other: People) -> Agreement {

@@ -30,6 +30,24 @@ pub Basis is Json
 
 pub fn Entry.is_upload(self) -> Bool { @standing is not :reconstructed(_) }
 
+pub data Counts is Json {
+  kept: Int = 0,
+  set_aside: Int = 0,
+  reconstructed: Int = 0,
+  differences: Int = 0,
+}
+
+pub fn Counts.add(edit self, thread: Thread) {
+  for entry in thread.entries {
+    @differences += entry.differences.size
+    match entry.standing {
+      :kept => @kept += 1
+      :set_aside(_) => @set_aside += 1
+      :reconstructed(_) => @reconstructed += 1
+    }
+  }
+}
+
 // A thread has the id of its earliest upload, so it keeps that as it grows. `originals` gives the
 // upload that each quotation is of, by the id that a reconstruction from it would have.
 pub data Rebuilt { threads: Map<Text, Thread>, originals: Map<Text, Text> }

@@ -1,0 +1,119 @@
+// The routes that work out and show what accepting a batch would do.
+import error
+import json { Json }
+import semaphore { Semaphore }
+import tasks
+import server/http { Created, Reply, Request, Response, SignedIn }
+import server/verbs { Verbs }
+import ./access
+import ./mail/message { Message }
+import ./paging { Page, Wanted }
+import ./plan/threads { Counts, Thread }
+import ./state { database, Proposal, State }
+import ./views { ThreadSummary, ThreadView }
+
+// Working out a proposal takes a lot of memory, so they take turns.
+pub locked port Planning = Semaphore
+
+const long_work = http.Options { memory: 4 << 30, cpu: 10s, time_limit: 10m }
+
+pub fn add_routes(edit router: http.Router<Text>) {
+  router.with(long_work, group => group.write("POST /batches/:id/proposal", propose))
+  router.read("GET /batches/:id/proposal", show)
+  router.read("GET /batches/:id/proposal/threads", list_threads)
+  router.read("GET /batches/:id/proposal/threads/:thread", show_thread)
+}
+
+// A proposal that isn't saved yet, and so has no id.
+data Draft { proposal: Proposal, threads: List<(Text, Frozen<Thread>)> }
+
+fn draft_for(state: State, batch_id: Str) -> Draft {
+  var ids = List<Text>(), messages = List<Message>()
+  for row in state.uploads.all_with_key(it => it.batch, batch_id) {
+    ids.push(row.key())
+    messages.push(row.read(upload => Message(upload.bytes)))
+  }
+
+  var counts = Counts {}, proposed = List<(Text, Frozen<Thread>)>()
+  for id, thread in threads.rebuild(ids, messages).threads {
+    counts.add(thread)
+    proposed.push((id, Frozen.of(thread)))
+  }
+
+  Draft { proposal: Proposal { id: "", message_count: ids.size, counts }, threads: proposed }
+}
+
+fn propose(caller: SignedIn<Text>, request: Request, id: Str) -> Response {
+  batch = error.found(database.state().batches.get(id))
+  access.require_proposer(batch, caller)
+  if batch.message_count == 0 {
+    fail error.conflict("the batch has no messages", code: "empty_batch")
+  }
+
+  draft = semaphore.with_permit(
+    Planning,
+    () => database.read(request, state => draft_for(state, id)),
+  ) catch tasks.CancelReason(_) {
+    fail error.unavailable("other proposals are being worked out")
+  }
+
+  database.write(request, caller, (state, tx) => {
+    if not state.is_current(id, draft.proposal) { fail out_of_date() }
+    proposal = Proposal { ..draft.proposal, id: tx.new_id() }
+    state.proposals.put(id, proposal)
+    _ = state.threads.remove_range(:under(id))
+    for (thread_id, thread) in draft.threads { state.threads.put((id, thread_id), thread) }
+    Created(proposal_reply(state, id, proposal)).respond()
+  })
+}
+
+pub fn out_of_date() -> error.Error {
+  error.conflict("things have changed, so ask for a new proposal", code: "out_of_date")
+}
+
+type Status = current | out_of_date
+data ProposalReply is Json { id: Text, status: Status, threads: Int, counts: Counts }
+
+fn proposal_reply(state: State, batch_id: Str, proposal: Proposal) -> ProposalReply {
+  ProposalReply {
+    id: proposal.id,
+    status: if state.is_current(batch_id, proposal) { :current } else { :out_of_date },
+    threads: state.threads.count_under(batch_id),
+    counts: proposal.counts,
+  }
+}
+
+fn show(_: SignedIn<Text>, request: Request, id: Str) -> ProposalReply {
+  database.read(request, state => proposal_reply(state, id, error.found(state.proposals.get(id))))
+}
+
+fn list_threads(
+  _: SignedIn<Text>,
+  request: Request,
+  id: Str,
+  wanted: Wanted,
+) -> Page<ThreadSummary> {
+  database.read(request, state => {
+    _ = error.found(state.proposals.get(id))
+    rows = state.threads.all().under(id)
+    Page.of(
+      rows.page(
+        wanted.from,
+        wanted.limit,
+        ((_, thread_id), thread) => views.summary(thread_id, thread.value),
+      )
+    )
+  })
+}
+
+fn show_thread(
+  _: SignedIn<Text>,
+  request: Request,
+  id: Str,
+  thread: Str,
+  wanted: Wanted,
+) -> ThreadView {
+  database.read(request, state => {
+    views.thread_view(state, thread, error.found(state.threads.get((id, thread))).value, wanted)
+  })
+}
