@@ -14,6 +14,7 @@ import ./access { Role }
 import ./accounts
 import ./batches
 import ./proposals { Planning }
+import ./reading_list
 import ./state { database }
 import ./uploads
 
@@ -22,6 +23,7 @@ fn add_routes(edit router: http.Router<Text>) {
   batches.add_routes(edit router)
   uploads.add_routes(edit router)
   proposals.add_routes(edit router)
+  reading_list.add_routes(edit router)
   router.health("/healthz", () => true)
 }
 

@@ -156,3 +156,57 @@ test "a proposal goes out of date when its batch grows, and a new one replaces i
     expect bo.get("{batch}/proposal/threads").int_at("items.size") == 1
   })
 }
+
+fn accept(editor: TestClient, batch: Str, proposal: Reply) -> Reply {
+  editor.post("{batch}/accept", json.object().put("proposal", proposal.text_at("id")).finish())
+}
+
+fn batch_of(reporter: TestClient, texts: [Str]) -> Text {
+  batch = begin_batch(reporter)
+  expect upload(reporter, batch, texts).status() == 201
+  batch
+}
+
+test "a later batch fills a gap, once an editor accepts it" with scenarios {
+  with_server(() => {
+    (ann, ed) = (hire("ann", :reporter), hire("ed", :editor))
+    first = batch_of(ann, [questioned, mail("Ed", "12:00", "Noon?", "Subject: Lunch")])
+    proposal = propose(ann, first)
+    expect accept(ann, first, proposal).status() == 403
+    expect ann.get("/reading-list").int_at("items.size") == 0
+    expect accept(ed, first, proposal).status() == 200
+    id = ann.get("/reading-list").text_at("items.0.id")
+    gap = ann.get("/reading-list/{id}")
+    expect gap.text_at("items.0.status") == "reconstructed"
+
+    // The proposal has only the thread that changes.
+    second = batch_of(ann, [asked, answered])
+    filling = propose(ann, second)
+    expect filling.int_at("threads") == 1 and filling.json_at("replaces") == json.encode([id])
+    expect filling.text_at("gaps_filled.0.reconstruction") == gap.text_at("items.0.id")
+    expect ann.get("/reading-list/{id}").body == gap.body
+
+    expect accept(ed, second, filling).status() == 200
+    listed = ann.get("/reading-list")
+    expect listed.int_at("items.size") == 2
+    expect listed.json_at("items.0.counts")
+      == `{"kept":1,"set_aside":2,"reconstructed":0,"differences":0}`
+    expect ann.get("/reading-list/{id}").body == ann.get("{second}/proposal/threads/{id}").body
+  })
+}
+
+test "only the latest proposal is accepted, while it's current, and that's final" with scenarios {
+  with_server(() => {
+    ed = hire("ed", :editor)
+    batch = batch_of(ed, [asked])
+    early = propose(ed, batch)
+    _ = upload(ed, batch, [questioned])
+    expect accept(ed, batch, early).text_at("error") == "out_of_date"
+    latest = propose(ed, batch)
+    expect accept(ed, batch, early).text_at("error") == "wrong_proposal"
+    expect accept(ed, batch, latest).status() == 200
+    for reply in [accept(ed, batch, latest), propose(ed, batch), upload(ed, batch, [answered])] {
+      expect reply.status() == 409 and reply.text_at("error") == "accepted"
+    }
+  })
+}

@@ -9,11 +9,15 @@ import ./access
 import ./mail/message { Message }
 import ./paging { Page, Wanted }
 import ./plan/threads { Counts, Thread }
-import ./state { database, Proposal, State }
+import ./state { database, FilledGap, Proposal, State }
 import ./views { ThreadSummary, ThreadView }
 
 // Working out a proposal takes a lot of memory, so they take turns.
 pub locked port Planning = Semaphore
+
+// Each proposal reads all of the reading list's messages, so these keep it within `long_work`.
+const max_list_messages = 100_000
+const max_list_bytes = 256 << 20
 
 const long_work = http.Options { memory: 4 << 30, cpu: 10s, time_limit: 10m }
 
@@ -27,20 +31,68 @@ pub fn add_routes(edit router: http.Router<Text>) {
 // A proposal that isn't saved yet, and so has no id.
 data Draft { proposal: Proposal, threads: List<(Text, Frozen<Thread>)> }
 
+// Rebuilds the whole reading list with the batch in it, and keeps the threads that come out
+// changed.
 fn draft_for(state: State, batch_id: Str) -> Draft {
-  var ids = List<Text>(), messages = List<Message>()
-  for row in state.uploads.all_with_key(it => it.batch, batch_id) {
-    ids.push(row.key())
-    messages.push(row.read(upload => Message(upload.bytes)))
+  state.require_open(batch_id)
+  accepted = state.acceptances.all().to_list().sorted_by(((_, acceptance)) => acceptance.edition)
+  (ids, messages) = read_messages(state, accepted.map(((id, _)) => id) + [batch_id])
+  listed = Map.of(
+    state.reading_list.all().to_list(),
+    ((id, listing)) => (id, state.listed_thread(id, listing)),
+  )
+  var gaps = Set<Text>()
+  for _, thread in listed {
+    for entry in thread.entries {
+      if not entry.is_upload() { gaps.add(entry.id) }
+    }
   }
 
+  rebuilt = threads.rebuild(ids, messages, gaps)
+  unchanged = Set.of(listed.filter_map((id, thread) => if rebuilt.threads.get(id) == thread.value {
+    some(id)
+  } else {
+    none
+  }))
+
   var counts = Counts {}, proposed = List<(Text, Frozen<Thread>)>()
-  for id, thread in threads.rebuild(ids, messages).threads {
+  for id, thread in rebuilt.threads {
+    if unchanged.has(id) { continue }
     counts.add(thread)
     proposed.push((id, Frozen.of(thread)))
   }
 
-  Draft { proposal: Proposal { id: "", message_count: ids.size, counts }, threads: proposed }
+  proposal = Proposal {
+    id: "",
+    edition: state.edition(),
+    message_count: state.uploads.count_by(it => it.batch, batch_id),
+    counts,
+    replaces: listed.keys().filter(id => not unchanged.has(id)),
+    gaps_filled: rebuilt.originals.map((reconstruction, message) => FilledGap {
+      reconstruction,
+      message,
+    }),
+  }
+
+  Draft { proposal, threads: proposed }
+}
+
+fn read_messages(state: State, batch_ids: [Text]) -> (List<Text>, List<Message>) {
+  batches = batch_ids.map(id => state.batches.get(id) else panic("no batch is ever removed"))
+  if batches.sum(batch => batch.message_count) > max_list_messages
+      or batches.sum(batch => batch.byte_count) > max_list_bytes {
+    fail error.conflict("the reading list may hold 100,000 messages and 256 MiB", code: "list_full")
+  }
+
+  var ids = List<Text>(), messages = List<Message>()
+  for batch_id in batch_ids {
+    for row in state.uploads.all_with_key(it => it.batch, batch_id) {
+      ids.push(row.key())
+      messages.push(row.read(upload => Message(upload.bytes)))
+    }
+  }
+
+  (ids, messages)
 }
 
 fn propose(caller: SignedIn<Text>, request: Request, id: Str) -> Response {
@@ -71,15 +123,33 @@ pub fn out_of_date() -> error.Error {
   error.conflict("things have changed, so ask for a new proposal", code: "out_of_date")
 }
 
-type Status = current | out_of_date
-data ProposalReply is Json { id: Text, status: Status, threads: Int, counts: Counts }
+type Status = current | out_of_date | accepted
+
+data ProposalReply is Json {
+  id: Text,
+  status: Status,
+  threads: Int,
+  counts: Counts,
+  replaces: List<Text>,
+  gaps_filled: List<FilledGap>,
+}
 
 fn proposal_reply(state: State, batch_id: Str, proposal: Proposal) -> ProposalReply {
+  status: Status = if state.acceptances.has(batch_id) {
+    :accepted
+  } else if state.is_current(batch_id, proposal) {
+    :current
+  } else {
+    :out_of_date
+  }
+
   ProposalReply {
     id: proposal.id,
-    status: if state.is_current(batch_id, proposal) { :current } else { :out_of_date },
+    status,
     threads: state.threads.count_under(batch_id),
     counts: proposal.counts,
+    replaces: proposal.replaces,
+    gaps_filled: proposal.gaps_filled,
   }
 }
 

@@ -1,6 +1,9 @@
 // The stored data, and the rules that it follows.
+import error
+import json { Json }
 import server/saved_state { Tx }
 import server/store
+import ./access { Role }
 import ./plan/threads { Counts, Thread }
 
 pub const max_message_bytes = 8 << 20
@@ -29,8 +32,26 @@ pub UploadIndexes is store.Indexes<Text, Upload> {
   fn add_keys(edit self, _id: Text, upload: Upload) { @batch.add(upload.batch) }
 }
 
-// What accepting a batch would do. `message_count` is the batch's when this was worked out.
-pub data Proposal { id: Text, message_count: Size, counts: Counts }
+// What accepting a batch would do: take the threads in `replaces` off the reading list, and add the
+// proposal's own. `edition` is the list's when this was worked out, and `message_count` the
+// batch's.
+pub data Proposal {
+  id: Text,
+  edition: Size,
+  message_count: Size,
+  counts: Counts,
+  replaces: List<Text>,
+  gaps_filled: List<FilledGap>,
+}
+
+// A reconstructed message on the reading list, and the upload that takes its place.
+pub data FilledGap is Json { reconstruction: Text, message: Text }
+
+// `edition` is the one that it made.
+pub data Acceptance { editor: Text, accepted_at: Moment, edition: Size, message_count: Size }
+
+// A thread on the reading list, which is kept with the proposal of `batch`.
+pub data Listing { batch: Text, upload_count: Size }
 
 pub type State {
   pub batches: store.Table<Text, Batch> = store.Table(),
@@ -39,13 +60,30 @@ pub type State {
   // Each batch's latest proposal, and that proposal's threads by batch and id.
   pub proposals: store.Table<Text, Proposal> = store.Table(),
   pub threads: store.Table<(Text, Text), Frozen<Thread>> = store.Table(),
+  pub acceptances: store.Table<Text, Acceptance> = store.Table(),  // by batch
+  pub reading_list: store.Table<Text, Listing> = store.Table(),    // by thread
 }
 
 pub State is store.Tables
 
 // Whether nothing has happened since the proposal was worked out that could change it.
 pub fn State.is_current(self, batch_id: Str, proposal: Proposal) -> Bool {
-  @batches.get(batch_id) is some(batch) and batch.message_count == proposal.message_count
+  proposal.edition == @edition()
+    and @batches.get(batch_id) is some(batch)
+    and batch.message_count == proposal.message_count
+}
+
+// The reading list's edition counts the batches that have been accepted.
+pub fn State.edition(self) -> Size { @acceptances.size() }
+
+pub fn State.listed_thread(self, id: Str, listing: Listing) -> Frozen<Thread> {
+  @threads.get((listing.batch, id)) else panic("an accepted proposal's threads are never removed")
+}
+
+pub fn State.require_open(self, batch_id: Str) {
+  if @acceptances.has(batch_id) {
+    fail error.conflict("the batch has been accepted", code: "accepted")
+  }
 }
 
 pub const database = saved_state.Database<State>.new()
@@ -55,7 +93,7 @@ pub State is saved_state.Stored {
 
   fn rules(before: State, after: State, edit tx: Tx) {
     // A new table won't compile until it's listed here.
-    State { batches, uploads, proposals: _, threads: _ } = after
+    State { batches, uploads, proposals, threads, acceptances, reading_list } = after
 
     uploads_are_fixed = uploads.all_old_rows(before.uploads, _ => false)
     kept_uploads = tx.keeps_rule("no uploaded message is changed or removed", uploads_are_fixed)
@@ -77,5 +115,41 @@ pub State is saved_state.Stored {
       },
     )
     tx.guard_rule("only its reporter adds to a batch", into_own_batch)
+
+    acceptances_are_fixed = acceptances.all_old_rows(before.acceptances, _ => false)
+    kept_acceptances = tx.keeps_rule("an acceptance is final", acceptances_are_fixed)
+    proved require kept_acceptances
+
+    accepted_is_fixed = uploads.all_new_values(
+      before.uploads,
+      upload => upload.batch,
+      id => not acceptances.has(id),
+    )
+      and proposals.all_changes(before.proposals, (id, _, _) => not acceptances.has(id))
+      and threads.all_changes(before.threads, ((id, _), _, _) => not acceptances.has(id))
+    tx.guard_rule("an accepted batch and its proposal never change", accepted_is_fixed)
+
+    by_editor = acceptances.all_changes(before.acceptances, (id, _, _) => {
+      tx.role >= Role.editor.rank
+        and before.proposals.get(id) is some(proposal)
+        and before.is_current(id, proposal)
+    })
+
+    tx.guard_rule("only an editor accepts, and only a current proposal", by_editor)
+
+    as_proposed = reading_list.all_changes(before.reading_list, (id, _, listed) => match listed {
+      some(listing) => acceptances.has(listing.batch)
+        and not before.acceptances.has(listing.batch)
+        and threads.has((listing.batch, id))
+      none => after.edition() > before.edition()
+    })
+
+    tx.guard_rule("the reading list changes only by a proposal that's accepted", as_proposed)
+
+    none_is_dropped = reading_list.total_change(
+      before.reading_list,
+      listing => listing.upload_count,
+    ) == acceptances.total_change(before.acceptances, acceptance => acceptance.message_count)
+    tx.guard_rule("the reading list has as many uploads as the accepted batches", none_is_dropped)
   }
 }

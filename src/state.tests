@@ -33,3 +33,74 @@ test "only its reporter adds to a batch" {
   expect is_allowed("ann", state => state.uploads.insert("second", note("More")))
   expect not is_allowed("bo", state => state.uploads.insert("second", note("More")))
 }
+
+const harbor_proposal = Proposal {
+  id: "p",
+  edition: 0,
+  message_count: 1,
+  counts: Counts {},
+  replaces: [],
+  gaps_filled: [],
+}
+
+fn no_thread() -> Frozen<Thread> { Frozen.of(Thread { subject: "", entries: [] }) }
+
+fn proposed() -> State {
+  var state = State {}
+  state.batches.insert("harbor", Batch { ..anns_batch(), message_count: 1 })
+  state.proposals.insert("harbor", harbor_proposal)
+  state.threads.insert(("harbor", "first"), no_thread())
+  state
+}
+
+fn accept(edit state: State, thread: Str = "first", upload_count: Size = 1) {
+  acceptance = Acceptance {
+    editor: "ann",
+    accepted_at: Moment.epoch(),
+    edition: 1,
+    message_count: 1,
+  }
+
+  state.acceptances.insert("harbor", acceptance)
+  state.reading_list.insert(thread, Listing { batch: "harbor", upload_count })
+}
+
+// Returns the name of a rule that Ann would break by this edit, if she had that role.
+fn broken_rule(before: State, role: Role, make_edit: fn(edit State)) -> Text {
+  var after = copy before, tx = saved_state.fake_tx("ann", Moment.epoch(), role.rank)
+  make_edit(edit after)
+  saved_state.run_rules(before, after, edit tx)
+  if tx.broken_rule is some(failure) { "{failure.text()}" } else { "" }
+}
+
+test "only an editor accepts, and only a current proposal" {
+  var state = proposed()
+  expect broken_rule(state, :editor, after => accept(edit after)) == ""
+  expect broken_rule(state, :reporter, after => accept(edit after)).contains("only an editor")
+  state.proposals.put("harbor", Proposal { ..harbor_proposal, message_count: 0 })
+  expect broken_rule(state, :editor, after => accept(edit after)).contains("current proposal")
+}
+
+test "the reading list gets just the accepted proposal's threads, and all of its uploads" {
+  listing = Listing { batch: "harbor", upload_count: 0 }
+  expect broken_rule(proposed(), :editor, after => after.reading_list.insert("first", listing))
+    .contains("only by a proposal")
+  expect broken_rule(proposed(), :editor, after => accept(edit after, "other"))
+    .contains("only by a proposal")
+  expect broken_rule(proposed(), :editor, after => accept(edit after, upload_count: 0))
+    .contains("as many uploads")
+}
+
+test "what's been accepted stays as it is" {
+  var state = proposed()
+  accept(edit state)
+  expect broken_rule(state, :admin, after => after.acceptances.remove("harbor")).contains("final")
+  expect broken_rule(state, :admin, after => after.reading_list.remove("first"))
+    .contains("only by a proposal")
+  expect broken_rule(state, :admin, after => after.proposals.remove("harbor"))
+    .contains("never change")
+  expect broken_rule(state, :admin, after => after.threads.remove(("harbor", "first")))
+    .contains("never change")
+  expect broken_rule(state, :admin, after => after.uploads.insert("late", note("More")))
+    .contains("never change")
+}

@@ -37,6 +37,7 @@ fn add(caller: SignedIn<Text>, request: Request, batch_id: Str, uploads: [Upload
   database.write(request, caller, (state, tx) => {
     var batch = error.found(state.batches.get(batch_id))
     access.require_reporter_of(batch, tx)
+    state.require_open(batch_id)
     batch.message_count += uploads.size
     batch.byte_count += uploads.sum(upload => upload.bytes.size)
     if batch.message_count > max_batch_messages or batch.byte_count > max_batch_bytes {

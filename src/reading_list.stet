@@ -1,0 +1,62 @@
+// The routes that accept a batch into the newsroom's reading list, and that show the list.
+import error
+import json { Json }
+import server/http { Request, Response, SignedIn, Staff }
+import server/verbs { Verbs }
+import ./batches
+import ./paging { Page, Wanted }
+import ./proposals
+import ./state { Acceptance, database, Listing }
+import ./views { ThreadSummary, ThreadView }
+
+pub fn add_routes(edit router: http.Router<Text>) {
+  router.with(http.Options { cpu: 5s }, group => group.write("POST /batches/:id/accept", accept))
+  router.read("GET /reading-list", list)
+  router.read("GET /reading-list/:id", show_thread)
+}
+
+// The editor names the proposal that they read, so that they can't accept one that replaced it.
+data Decision is Json { proposal: Text }
+
+fn accept(caller: Staff<Text>, request: Request, id: Str, decision: Decision) -> Response {
+  database.write(request, caller, (state, tx) => {
+    _ = error.found(state.batches.get(id))
+    state.require_open(id)
+    proposal = state.proposals.get(id)
+      else fail error.conflict("the batch has no proposal", code: "no_proposal")
+    if proposal.id != decision.proposal {
+      fail error.conflict("that isn't the batch's latest proposal", code: "wrong_proposal")
+    }
+
+    if not state.is_current(id, proposal) { fail proposals.out_of_date() }
+    for thread_id in proposal.replaces { state.reading_list.remove(thread_id) }
+    for ((_, thread_id), thread) in state.threads.all().under(id).to_list() {
+      upload_count = thread.entries.count(entry => entry.is_upload())
+      state.reading_list.insert(thread_id, Listing { batch: id, upload_count })
+    }
+
+    state.acceptances.insert(id, Acceptance {
+      editor: tx.user_id,
+      accepted_at: tx.now,
+      edition: state.edition() + 1,
+      message_count: proposal.message_count,
+    })
+
+    http.json_of(200, batches.batch_reply(state, id))
+  })
+}
+
+fn list(_: SignedIn<Text>, request: Request, wanted: Wanted) -> Page<ThreadSummary> {
+  database.read(request, state => {
+    Page.of(state.reading_list.all().page(wanted.from, wanted.limit, (id, listing) => {
+      views.summary(id, state.listed_thread(id, listing).value)
+    }))
+  })
+}
+
+fn show_thread(_: SignedIn<Text>, request: Request, id: Str, wanted: Wanted) -> ThreadView {
+  database.read(request, state => {
+    listing = error.found(state.reading_list.get(id))
+    views.thread_view(state, id, state.listed_thread(id, listing).value, wanted)
+  })
+}
