@@ -210,3 +210,23 @@ test "only the latest proposal is accepted, while it's current, and that's final
     }
   })
 }
+
+test "a file is an mbox or one message" with scenarios {
+  with_server(() => {
+    ann = hire("ann", :reporter)
+    batch = begin_batch(ann)
+    separator = "From ann@city.example Thu Mar  4 09:05:00 2021"
+    mbox = "{separator}\n{asked}\n>From now on.\n\n{separator}\n{questioned}\n"
+    added = ann.post("{batch}/files?name=harbor.mbox", mbox, :text)
+    expect added.int_at("ids.size") == 2
+    expect ann.get("/messages/{added.text_at("ids.0")}").body == "{asked}\nFrom now on.\n"
+    expect ann.get("{batch}/messages").text_at("items.1.name") == "harbor.mbox"
+
+    for single in [concat([asked, [u8(0xe9)]]), concat(["From here on, we wait.\n\n"])] {
+      id = ann.call_with_bytes("POST", "{batch}/files", single).text_at("ids.0")
+      expect ann.get("/messages/{id}").bytes() == single
+    }
+
+    expect ann.post("{batch}/files", "", :text).status() == 400
+  })
+}

@@ -1,6 +1,7 @@
 // The routes that add messages to a batch, and that give them back as they were uploaded.
 import error
 import json { Json }
+import extra/mbox
 import server/http { Created, Reply, Request, Response, SignedIn }
 import server/verbs { Verbs }
 import ./access
@@ -10,7 +11,10 @@ import ./state { database, FileName, max_batch_bytes, max_batch_messages, Messag
 const large_upload = http.Options { max_body: 32 << 20, memory: 1 << 30, cpu: 5s, time_limit: 2m }
 
 pub fn add_routes(edit router: http.Router<Text>) {
-  router.with(large_upload, group => { group.write("POST /batches/:id/messages", add_texts) })
+  router.with(large_upload, group => {
+    group.write("POST /batches/:id/messages", add_texts)
+    group.write("POST /batches/:id/files", add_file)
+  })
 
   router.read("GET /batches/:id/messages", list)
   router.read("GET /messages/:id", download)
@@ -21,6 +25,31 @@ data NewMessages is Json { messages: List<NewMessage> }
 
 fn add_texts(caller: SignedIn<Text>, request: Request, id: Str, new: NewMessages) -> Response {
   add(caller, request, id, new.messages.map(message => new_upload(id, message.name, message.text)))
+}
+
+data FileQuery is http.Query { name: FileName = "" }
+
+// The body is an mbox file or a single message. It needn't be UTF-8.
+fn add_file(
+  caller: SignedIn<Text>,
+  request: Request,
+  id: Str,
+  query: FileQuery,
+  file: http.Body,
+) -> Response {
+  add(caller, request, id, messages_in(file.bytes).map(bytes => new_upload(id, query.name, bytes)))
+}
+
+fn messages_in(file: [u8]) -> List<List<u8>> {
+  var reader = mbox.Reader.new(), unread = some(copy file), messages = List<List<u8>>()
+
+  // A sender could choose a Content-Length that takes in the next message.
+  reader.trusts_content_length = false
+  while (reader.next(() => unread.take()) catch _ { return [copy file] }) is some(message) {
+    messages.push(message.bytes)
+  }
+
+  messages
 }
 
 fn new_upload(batch: Str, name: FileName, given: [u8]) -> Upload {
