@@ -1,6 +1,8 @@
 // These tests run the real server on a simulated network, disk and clock.
 import json
 import tasks
+import server/access_test { Customer }
+import server/request_search
 import server/scenarios { Reply, TestClient, anonymous, as_user, kill, start }
 import ./plan/samples { mail, quote, request }
 
@@ -229,4 +231,84 @@ test "a file is an mbox or one message" with scenarios {
 
     expect ann.post("{batch}/files", "", :text).status() == 400
   })
+}
+
+// With `only: []` there are no faults, and just the order of the server's tasks changes.
+test "of two batches that are accepted at once, one needs a new proposal" with scenarios {
+  with_server(() => {
+    ed = hire("ed", :editor)
+    paths = [batch_of(ed, [asked]), batch_of(ed, [questioned])]
+    offers = paths.map(batch => propose(ed, batch))
+    statuses =
+      simulate(only: [], () => tasks.map_index(2, i => accept(ed, paths[i], offers[i]).status()))
+    expect statuses.sorted() == [200, 409]
+
+    late = paths[if statuses[0] == 409 { 0 } else { 1 }]
+    expect accept(ed, late, propose(ed, late)).status() == 200
+    expect ed.get("/reading-list").json_at("items.0.counts")
+      == `{"kept":1,"set_aside":1,"reconstructed":0,"differences":0}`
+  })
+}
+
+test "a message that's uploaded during an acceptance is on the list, or else refused"
+    with scenarios {
+  with_server(() => {
+    ed = hire("ed", :editor)
+    batch = batch_of(ed, [asked])
+    offer = propose(ed, batch)
+    replies = simulate(only: [], () => tasks.map_index(3, i => match i {
+      0 => accept(ed, batch, offer)
+      1 => upload(ed, batch, [misquoted])
+      else => propose(ed, batch)
+    }))
+
+    is_accepted = replies[0].status() == 200
+    expect replies[1].status() == if is_accepted { 409 } else { 201 }
+    if not is_accepted { expect accept(ed, batch, propose(ed, batch)).status() == 200 }
+    expect ed.get("/reading-list").int_at("items.0.counts.kept") == ed.get(batch).int_at("messages")
+  })
+}
+
+test "whatever fails, a batch is accepted whole or not at all" with scenarios {
+  with_server(() => {
+    ed = hire("ed", :editor)
+    first = batch_of(ed, [questioned])
+    expect accept(ed, first, propose(ed, first)).status() == 200
+    second = batch_of(ed, [asked, answered])
+    offer = propose(ed, second)
+    (before, after) = (ed.get("/reading-list").body, ed.get("{second}/proposal/threads").body)
+
+    reply = simulate(() => accept(ed, second, offer))
+    is_accepted = ed.get("{second}/proposal").text_at("status") == "accepted"
+    expect is_accepted or reply.end is not :status(200)
+    expect ed.get("/reading-list").body == if is_accepted { after } else { before }
+  })
+}
+
+// The next two tests find each route by themselves. This gives every route something to work on.
+fn set_up_desk(name: Str) -> Customer {
+  (editor, reporter) = (hire(name, :editor), hire("{name}-reporter", :reporter))
+  text = mail(name, "10:00", "From the desk of {name}.\n{quote("Ann", "09:05", request)}")
+  done = batch_of(editor, [text])
+  _ = accept(editor, done, propose(editor, done))
+  pending = batch_of(editor, [text, misquoted])
+  _ = editor.post("{pending}/files", asked, :text)
+  _ = propose(editor, pending)
+  Customer {
+    people: [editor, reporter],
+    staff: [log_in("chief")],
+    staff_only: ["POST /members", "DELETE /members/:id"],
+    refused: [(reporter, "POST /batches/:id/accept")],
+  }
+}
+
+test "nobody outside the newsroom reads or adds anything" with scenarios {
+  set_time_limit(5m)
+  access_test.run(with_server, set_up_desk, [:shared("/*")])
+}
+
+// This sends thousands of generated requests, and fails if one breaks a rule in state.stet, causes
+// a panic or gets a 500.
+test "no sequence of requests breaks a rule" (seed: request_search.Seed) with scenarios {
+  request_search.run(with_server, seed, set_up_desk)
 }
