@@ -18,6 +18,9 @@ import ./reading_list
 import ./state { database }
 import ./uploads
 
+// A proposal is saved in one change, and may touch every thread on the reading list.
+const store_options = saved_state.Options { max_change_bytes: 1 << 30 }
+
 fn add_routes(edit router: http.Router<Text>) {
   accounts.add_routes(edit router)
   batches.add_routes(edit router)
@@ -43,7 +46,7 @@ fn main() {
 
   // Check the settings first, since opening the data may upgrade it, and that can't be undone.
   http_config.validate(host)
-  with saved_state.Store = database.open(), Planning = Semaphore(1) {
+  with saved_state.Store = database.open(store_options), Planning = Semaphore(1) {
     members.add_admin_from_env("ADMIN_NAME", "ADMIN_PASSWORD", database, role: Role.admin.rank)
     cores.each(config.core_count(port), _ => {
       http.serve(

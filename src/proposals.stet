@@ -25,7 +25,10 @@ pub fn add_routes(edit router: http.Router<Text>) {
   router.with(long_work, group => group.write("POST /batches/:id/proposal", propose))
   router.read("GET /batches/:id/proposal", show)
   router.read("GET /batches/:id/proposal/threads", list_threads)
-  router.read("GET /batches/:id/proposal/threads/:thread", show_thread)
+  router.with(
+    views.large_reply,
+    group => group.read("GET /batches/:id/proposal/threads/:thread", show_thread),
+  )
 }
 
 // A proposal that isn't saved yet, and so has no id.

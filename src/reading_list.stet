@@ -12,7 +12,7 @@ import ./views { ThreadSummary, ThreadView }
 pub fn add_routes(edit router: http.Router<Text>) {
   router.with(http.Options { cpu: 5s }, group => group.write("POST /batches/:id/accept", accept))
   router.read("GET /reading-list", list)
-  router.read("GET /reading-list/:id", show_thread)
+  router.with(views.large_reply, group => group.read("GET /reading-list/:id", show_thread))
 }
 
 // The editor names the proposal that they read, so that they can't accept one that replaced it.

@@ -1,6 +1,7 @@
 // How threads are shown, both in a proposal and in the reading list.
 import error
 import json { Json }
+import server/http
 import ./mail/body { Body }
 import ./mail/decoding
 import ./mail/header { Header }
@@ -21,9 +22,9 @@ pub type Status = kept | set_aside | reconstructed
 pub type DifferenceKind = shortened | reworded
 
 pub data DifferenceView {
-  kind: DifferenceKind,
+  kind: DifferenceKind? = none,
   text: Text,
-  changes: List<Change>,
+  changes: List<Change>? = none,
   quoted_in: List<Text>,
   matched_by: Basis,
 }
@@ -82,22 +83,37 @@ pub fn entry_view(state: State, entry: Entry) -> EntryView {
     files: decoded.files.map(file => file.name),
     text: if is_shown { decoded.text } else { none },
     contained_in,
-    differences: difference_views(Body(decoded.text).voices[0].wording, entry.differences),
+    differences: if entry.differences.is_empty() {
+      []
+    } else {
+      difference_views(Body(decoded.text).voices[0].wording, entry.differences)
+    },
   }
 }
 
+// Each comparison reads the whole original, so if a long one has very many differences, the later
+// ones are shown without one.
+const max_compared_bytes = 32 << 20
+
 fn difference_views(original: Wording, differences: [Difference]) -> List<DifferenceView> {
-  differences.map(difference => {
-    quoted = Wording(difference.text)
-    DifferenceView {
-      kind: if original.shortens_to(quoted) { :shortened } else { :reworded },
-      text: difference.text,
-      changes: wording.changes(original, quoted).map(change => change.abridged()),
-      quoted_in: difference.quoted_in,
-      matched_by: difference.matched_by,
-    }
+  var shown = differences.map(difference => DifferenceView {
+    text: difference.text,
+    quoted_in: difference.quoted_in,
+    matched_by: difference.matched_by,
   })
+
+  for at, edit view in shown {
+    if at * original.spaced.size > max_compared_bytes { break }
+    quoted = Wording(view.text)
+    view.kind = if original.shortens_to(quoted) { :shortened } else { :reworded }
+    view.changes = wording.changes(original, quoted).map(change => change.abridged())
+  }
+
+  shown
 }
+
+// For the routes that show a thread, whose messages may take megabytes each.
+pub const large_reply = http.Options { memory: 2 << 30, time_limit: 2m }
 
 pub data ThreadView { id: Text, subject: Text, items: List<EntryView>, next: Text? }
 pub ThreadView is Json { writes_null = true }

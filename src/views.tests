@@ -21,7 +21,7 @@ test "a message that's set aside keeps its header, and has its text only beside 
   differing = entry_view(state, entry)
   expect differing.text == "\nDo not pay it.\n> Shall I?"
   expect differing.differences.map(each => each.kind) == [:shortened, :reworded]
-  expect differing.differences[0].changes.filter(change => change.kind != :same)
+  expect (differing.differences[0].changes else []).filter(change => change.kind != :same)
     == [Change { kind: :removed, text: "not" }]
 }
 
@@ -29,8 +29,15 @@ test "a long run of unchanged words is abridged" {
   long = "word ".repeat(100)
   [shown] =
     difference_views(Wording("{long} yes"), [quoted_as("{long} no")]) else panic("one is shown")
-  expect shown.changes[0].text == "word ".repeat(12) + "[…]" + " word".repeat(12)
+  expect shown.changes?.first()?.text == "word ".repeat(12) + "[…]" + " word".repeat(12)
   expect shown.text == "{long} no"
+}
+
+test "every difference is shown, even if there are too many to compare" {
+  shown =
+    difference_views(Wording("a".repeat(1 << 20)), List.filled_by(40, at => quoted_as("{at}")))
+  expect shown.size == 40 and shown[0].kind == :reworded
+  expect shown[39].text == "39" and shown[39].changes is none
 }
 
 test "a reconstruction says so in its JSON" {

@@ -17,26 +17,26 @@ pub fn Body.text_of(self, voice: Size) -> Text {
   own.map(block => block.text.trim()).filter(text => not text.is_empty()).join("\n\n")
 }
 
-// The words of a voice and of all that it quotes, with their headings, in the order written.
-pub fn Body.wording_from(self, voice: Size) -> Wording {
+// The body of the message that a voice wrote: its words and all that it quotes, with their
+// headings, in the order written. This may stop early once it has `enough` bytes.
+pub fn Body.wording_from(self, voice: Size, enough: Int = Int.max_value()) -> Wording {
   var end = voice + 1, all = Wording("")
   while @voices.get(end)?.quoted_by is some(quoter) and quoter >= voice { end += 1 }
   for block in @blocks {
-    if voice <= block.voice < end { all.add_text(block.text) }
+    if all.spaced.size >= enough { break }
+    is_own_heading = block.voice == voice and block.is_heading
+    if voice <= block.voice < end and not is_own_heading { all.add_text(block.text) }
   }
 
   all
 }
-
-// Further marks are left in the text, so that a row of them can't make a million voices.
-const max_depth = 1_000
 
 // `depth` counts the > marks that were before `text`.
 data Line { depth: Size, text: Str }
 
 fn read_line(line: Str) -> Line {
   var depth = 0, rest = line
-  while depth < max_depth and rest.trim_start().strip_prefix(">") is some(after) {
+  while rest.trim_start().strip_prefix(">") is some(after) {
     depth += 1
     rest = after.trim_prefix(" ")
   }
@@ -80,13 +80,16 @@ data Open { voice: Size, depth: Size, is_silent: Bool = true, has_heading: Bool 
 
 // `path` goes from the writer to the newest voice. It outlasts a return to fewer marks, so a
 // quotation that's broken up by answers stays one voice.
-type Splitter { body: Body, path: List<Open> }
+type Splitter { body: Body, path: List<Open>, max_voices: Int }
 
 pub fn Body.new(text: Str) -> Body {
   lines = read_lines(text)
   var splitter = Splitter {
     body: Body { voices: [Voice { quoted_by: none }] },
     path: [Open { voice: 0, depth: 0, is_silent: false }],
+
+    // No real mail has more. Rows of marks could otherwise make a voice for each byte.
+    max_voices: 100 + text.size / 32,
   }
 
   var end = 0
@@ -182,7 +185,7 @@ fn Splitter.place_of(self, depth: Size) -> Size {
 // The same, once a voice has been begun for each mark that hasn't one.
 fn Splitter.open_down_to(edit self, depth: Size) -> Size {
   var place = @place_of(depth)
-  while @path[place].depth < depth {
+  while @path[place].depth < depth and @body.voices.size < @max_voices {
     @open_under(place, @path[place].depth + 1)
     place += 1
   }

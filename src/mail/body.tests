@@ -20,14 +20,13 @@ test "marks nest, and the writer may go on below them" {
     """
   expect voices(text) == ["- : Done. Cy", "0 Bo: Pay it.", "1 Ann: It's due."]
   expect Body(text).text_of(0) == "Done.\n\nCy"
-  expect Body(text).wording_from(1)
-    == Wording("On Mar 4, 2021, at 10:00 AM, Bo wrote: Pay it. Ann wrote: It's due.")
+  expect Body(text).wording_from(1) == Wording("Pay it. Ann wrote: It's due.")
 }
 
 test "a quotation that's broken up by answers is one voice" {
   text = "Ann wrote:\n> Who signed?\nI did.\n\n> When?\nToday."
   expect voices(text) == ["- : I did. Today.", "0 Ann: Who signed? When?"]
-  expect Body(text).wording_from(1) == Wording("Ann wrote: Who signed? When?")
+  expect Body(text).wording_from(1) == Wording("Who signed? When?")
 }
 
 test "each of Outlook's headers begins a quotation inside the one above" {
@@ -87,5 +86,9 @@ test "only quote marks are dropped from any text" (text: Text) {
     == Wording(text).spaced.replace(">", "").replace(" ", "")
 }
 
-expect Body(">".repeat(5_000) + "deep").voices.size == 1_001
+test "a long row of marks makes few voices, and loses no word" {
+  body = Body(">".repeat(6_396) + "deep")
+  expect body.voices.size == 300 and body.wording_from(0) == Wording("deep")
+}
+
 expect Body("\u{feff}").wording_from(0) == Wording("\u{feff}")

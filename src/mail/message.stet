@@ -45,7 +45,7 @@ pub fn Place.wording(self, messages: [Message]) -> read Wording {
 pub fn Message.has_all_text(self, voice: Size, other: Message) -> Bool {
   listed_files = Wording(other.header.attachments)
   other.is_fully_read
-    and @body.wording_from(voice).contains(other.wording)
+    and @body.wording_from(voice, other.wording.spaced.size).contains(other.wording)
     and (@topic.contains(other.topic) or @wording.contains(other.topic))
     and (Wording(@header.attachments).contains(listed_files) or @wording.contains(listed_files))
     and other.files.all(file => @files.has(file))
