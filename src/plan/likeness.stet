@@ -83,7 +83,11 @@ pub type Grounds = likely_words | headers | distinctive_words | headers_and_word
 pub fn grounds(evidence: Evidence, closeness: Fit, quoted: Wording) -> Grounds? {
   if evidence.rules_out() { return none }
   if evidence.names_it() {
-    return if closeness is :unlike { :headers } else { :headers_and_words }
+    if closeness is not :unlike { return :headers_and_words }
+
+    // Someone may send two messages in a minute, but seldom on one subject.
+    is_sure = evidence.id is :agrees or evidence.is_same_topic or evidence.has_no_topic
+    return if is_sure { :headers } else { none }
   }
 
   is_distinctive = quoted.spaced.count(" ") > distinctive_words

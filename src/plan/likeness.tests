@@ -22,9 +22,14 @@ fn judge(quoted: Traits, closeness: Fit, text: Str) -> Grounds? {
 }
 
 test "headers that name a message match it, whatever the quotation says" {
-  named = each(traits(id: "1@city"), traits("Ann", "9:05"))
+  named = each(traits(id: "1@city"), traits("Ann", "9:05", "Bill"))
   expect judge(named, :unlike, "No") == :headers
   expect judge(named, :equal, "Yes") == :headers_and_words
+}
+
+test "another subject in the same minute is another message, unless the words are alike" {
+  expect judge(traits("Ann", "9:05", "Lunch"), :unlike, "No") is none
+  expect judge(traits("Ann", "9:05", "Lunch"), :similar, original) == :headers_and_words
 }
 
 test "another sender or another time rules a message out" {
