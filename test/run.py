@@ -1,9 +1,15 @@
 #!/usr/bin/env python3
-"""Tries the built server with real sockets and files."""
+"""Takes the largest batch that's allowed through the built server, with real sockets and files."""
 import json
 import os
+import random
 import subprocess
+import textwrap
+import time
+import urllib.error
 import urllib.request
+
+MIB = 1 << 20
 
 
 class Server:
@@ -34,11 +40,82 @@ class Server:
     def post(self, path, body):
         return json.loads(self.send(path, json.dumps(body).encode()))
 
+    def get(self, path):
+        return json.loads(self.send(path))
+
+    def upload(self, texts):
+        """Returns the path of a new batch that has these messages, and their ids."""
+        batch, ids = "/batches/" + self.post("/batches", {"title": "Harbor"})["id"], []
+        step = -(-len(texts) // 4)
+        for start in range(0, len(texts), step):
+            messages = [{"text": text} for text in texts[start : start + step]]
+            ids += self.post(batch + "/messages", {"messages": messages})["ids"]
+        return batch, ids
+
+    def accept(self, batch):
+        """Returns the proposal that was accepted."""
+        began = time.monotonic()
+        proposal = self.post(batch + "/proposal", {})
+        self.post(batch + "/accept", {"proposal": proposal["id"]})
+        print(f"{time.monotonic() - began:.1f} s for {proposal['counts']}", flush=True)
+        return proposal
+
+    def refusal(self, path, body):
+        try:
+            self.post(path, body)
+        except urllib.error.HTTPError as reply:
+            return json.load(reply)["error"]
+
+
+def office_thread(number, words):
+    """Ten messages, each of which quotes the whole of the one before."""
+    rng, texts, history = random.Random(number), [], ""
+    for turn in range(10):
+        sender, date = f"Clerk{rng.randrange(50)}", f"{1 + number % 28} Mar 2021 {9 + turn}:{number % 60:02}"
+        said = " ".join(f"w{rng.randrange(5000)}" for _ in range(words))
+        body = textwrap.fill(said, 72) + "\n\n" + history
+        texts.append(f"From: {sender}\nSent: {date}\nSubject: Job {number}\n\n{body}")
+        rewrapped = textwrap.fill(said, 60) + "\n\n" + history
+        if number % 2:
+            history = f"On {date}, {sender} wrote:\n" + textwrap.indent(rewrapped, "> ")
+        else:
+            history = f"From: {sender}\nSent: {date}\nSubject: Job {number}\n\n{rewrapped}"
+    return texts
+
+
+def office_dump(first_thread, words):
+    """20,000 messages. The fourth of each thread is withheld, and the last comes twice."""
+    texts = []
+    for number in range(first_thread, first_thread + 2_000):
+        thread = office_thread(number, words)
+        texts += thread[:3] + thread[4:] + thread[-1:]
+    return texts
+
 
 def main():
     server = Server()
     try:
-        assert server.post("/batches", {"title": "Harbor"})["title"] == "Harbor"
+        texts = office_dump(0, words=78)
+        assert 60 * MIB < sum(map(len, texts)) <= 64 * MIB, sum(map(len, texts)) / MIB
+        batch, ids = server.upload(texts)
+        assert server.refusal(batch + "/messages", {"messages": [{"text": ""}]}) == "batch_full"
+        too_large = {"messages": [{"text": "a" * (8 * MIB + 1)}]}
+        assert server.refusal(batch + "/messages", too_large) == "message_too_large"
+
+        proposal = server.accept(batch)
+        counts = {"kept": 2_000, "set_aside": 18_000, "reconstructed": 2_000, "differences": 0}
+        assert (proposal["threads"], proposal["counts"]) == (2_000, counts), proposal["counts"]
+
+        # It's really on the disk.
+        server.kill()
+        server.start()
+        assert server.send("/messages/" + ids[-1]).decode() == texts[-1]
+        later, _ = server.upload([office_thread(0, words=78)[3]])
+        proposal = server.accept(later)
+        assert len(proposal["gaps_filled"]) == 1 and proposal["replaces"] == [ids[0]]
+        statuses = [entry["status"] for entry in server.get("/reading-list/" + ids[0])["items"]]
+        assert statuses == ["set_aside"] * 9 + ["kept", "set_aside"], statuses
+
         server.process.terminate()
         assert server.process.wait(30) == 0, "the server didn't stop cleanly"
     finally:

@@ -1,0 +1,80 @@
+#!/usr/bin/env python3
+"""Fills the reading list to its limit, and tries dumps of awkward shapes.
+
+Set PROGRAM to the built server, and PORT to a free port. Arguments choose among the cases.
+"""
+import os
+import sys
+import tempfile
+import time
+
+sys.path.insert(0, os.path.join(os.path.dirname(__file__), "..", "test"))
+from run import MIB, Server, office_dump
+
+
+def full_list(server):
+    for batch in range(5):
+        counts = server.accept(server.upload(office_dump(2_000 * batch, words=61))[0])["counts"]
+        assert counts == {"kept": 2_000, "set_aside": 18_000, "reconstructed": 2_000, "differences": 0}
+    assert server.refusal(server.upload(["one more"])[0] + "/proposal", {}) == "list_full"
+
+
+def words(seed, count):
+    return " ".join(f"w{seed}x{at}" for at in range(count))
+
+
+def printed(number, body):
+    date = f"{1 + number // 1440} Mar 2021 {number // 60 % 24}:{number % 60:02}"
+    return f"From: Ann\nTo: Ann\nSent: {date}\nSubject: RE: Bill\n\n{body}\n\n"
+
+
+def long_chain():
+    history = ""
+    for number in range(900):
+        history = printed(number, words(number, 10)) + history
+        yield history
+
+
+# Each gives its messages, and how many of them are kept.
+SHAPES = {
+    "copies": lambda: ([printed(0, words(0, 400))] * 20_000, 1),
+    "thanks": lambda: ([printed(n, "Thanks\n> Thanks") for n in range(20_000)], None),
+    "long_chain": lambda: (list(long_chain()), 1),
+    "all_missing": lambda: (
+        [printed(n, "Hi\n\n" + "".join(printed(0, words(f"{n}y{k}", 20)).replace("Ann", f"C{n}y{k}") for k in range(8)))
+         for n in range(20_000)], 20_000),
+    "all_misquoted": lambda: (
+        [printed(0, words(0, 400))]
+        + [printed(n, "No\n\n" + printed(0, f"{words(0, 400)} {n}")) for n in range(1, 20_000)], 20_000),
+    "largest_messages": lambda: (
+        [printed(0, words(0, 750_000))]
+        + [printed(n, "No\n\n" + printed(0, f"{n} {words(0, 750_000)}")) for n in range(1, 8)], 8),
+    "digest": lambda: (
+        [printed(n, words(n, 40)) for n in range(5_000)]
+        + ["Subject: Digest\n\n" + "".join(printed(n, words(n, 40)) for n in range(5_000))], 1),
+    "excerpts": lambda: (
+        [printed(0, words(0, 100_000))]
+        + [printed(n, "No\n\n" + printed(0, f"w0x{n} is wrong")) for n in range(1, 2_000)], 2_000),
+    "blank_lines": lambda: (["\n".join(["a"] + [">", ""] * (2 * MIB))], 1),
+    "many_marks": lambda: ([("Ann wrote:\n" + ">" * 1_000 + " a\n") * 8_000], 1),
+}
+
+
+def try_shape(server, name):
+    texts, kept = SHAPES[name]()
+    counts = server.accept(server.upload(texts)[0])["counts"]
+    assert counts["kept"] + counts["set_aside"] == len(texts) and kept in (None, counts["kept"])
+    began = time.monotonic()
+    server.get("/reading-list/" + server.get("/reading-list")["items"][0]["id"])
+    print(f"{time.monotonic() - began:.1f} s to read its first thread")
+
+
+for name in sys.argv[1:] or [*SHAPES, "full_list"]:
+    print(name, flush=True)
+    with tempfile.TemporaryDirectory() as folder:
+        os.environ.update(DATA=folder, URL="http://127.0.0.1:" + os.environ["PORT"])
+        server = Server()
+        try:
+            full_list(server) if name == "full_list" else try_shape(server, name)
+        finally:
+            server.kill()
