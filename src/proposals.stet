@@ -113,6 +113,7 @@ fn propose(caller: SignedIn<Text>, request: Request, id: Str) -> Response {
   }
 
   database.write(request, caller, (state, tx) => {
+    state.require_open(id)
     if not state.is_current(id, draft.proposal) { fail out_of_date() }
     proposal = Proposal { ..draft.proposal, id: tx.new_id() }
     state.proposals.put(id, proposal)

@@ -127,7 +127,9 @@ pub State is saved_state.Stored {
     )
       and proposals.all_changes(before.proposals, (id, _, _) => not acceptances.has(id))
       and threads.all_changes(before.threads, ((id, _), _, _) => not acceptances.has(id))
-    tx.guard_rule("an accepted batch and its proposal never change", accepted_is_fixed)
+    kept_accepted =
+      tx.keeps_rule("an accepted batch and its proposal never change", accepted_is_fixed)
+    proved require kept_accepted
 
     by_editor = acceptances.all_changes(before.acceptances, (id, _, _) => {
       tx.role >= Role.editor.rank

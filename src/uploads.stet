@@ -24,7 +24,7 @@ data NewMessage { name: FileName = "", text: Text }
 data NewMessages is Json { messages: List<NewMessage> }
 
 fn add_texts(caller: SignedIn<Text>, request: Request, id: Str, new: NewMessages) -> Response {
-  add(caller, request, id, new.messages.map(message => new_upload(id, message.name, message.text)))
+  add(caller, request, id, new.messages.map(message => new_upload(message.name, message.text)))
 }
 
 data FileQuery is http.Query { name: FileName = "" }
@@ -37,7 +37,7 @@ fn add_file(
   query: FileQuery,
   file: http.Body,
 ) -> Response {
-  add(caller, request, id, messages_in(file.bytes).map(bytes => new_upload(id, query.name, bytes)))
+  add(caller, request, id, messages_in(file.bytes).map(bytes => new_upload(query.name, bytes)))
 }
 
 fn messages_in(file: [u8]) -> List<List<u8>> {
@@ -52,16 +52,18 @@ fn messages_in(file: [u8]) -> List<List<u8>> {
   messages
 }
 
-fn new_upload(batch: Str, name: FileName, given: [u8]) -> Upload {
+data NewUpload { name: FileName, bytes: MessageBytes }
+
+fn new_upload(name: FileName, given: [u8]) -> NewUpload {
   bytes = MessageBytes.of(copy given)
     else fail error.new(413, "a message may take 8 MiB", code: "message_too_large")
-  Upload { batch, name, bytes }
+  NewUpload { name, bytes }
 }
 
 data Added is Json { ids: List<Text> }
 
 // Saves all of the uploads or none of them.
-fn add(caller: SignedIn<Text>, request: Request, batch_id: Str, uploads: [Upload]) -> Response {
+fn add(caller: SignedIn<Text>, request: Request, batch_id: Str, uploads: [NewUpload]) -> Response {
   error.check(not uploads.is_empty(), "there are no messages", code: "no_messages")
   database.write(request, caller, (state, tx) => {
     var batch = error.found(state.batches.get(batch_id))
@@ -77,7 +79,7 @@ fn add(caller: SignedIn<Text>, request: Request, batch_id: Str, uploads: [Upload
     var ids = List<Text>()
     for upload in uploads {
       id = tx.new_id()
-      state.uploads.insert(id, upload)
+      state.uploads.insert(id, Upload { batch: batch_id, name: upload.name, bytes: upload.bytes })
       ids.push(id)
     }
 

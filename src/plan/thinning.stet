@@ -24,6 +24,19 @@ pub fn keepers(messages: [Message], sources: Sources) -> List<Place?> {
   var is_kept = List.filled(messages.size, false)
   var in_kept = List.filled(sources.all.size, List<Place>())
   for at in fullest_first(messages) {
+    invariant found.size == messages.size and is_kept.size == messages.size
+    invariant every each in 0..found.size {
+      if is_kept[each] { found[each] is none }
+    }
+
+    invariant every each, keeper in found {
+      if keeper is some(place) {
+        place.message < messages.size
+          and is_kept[place.message]
+          and messages[place.message].has_all_text(place.voice, messages[each])
+      }
+    }
+
     if is_kept[at] { continue }
     found[at] = in_kept[sources.of_upload[at]].last_items(max_tries).last_where(place => {
       is_kept[place.message] and messages[place.message].has_all_text(place.voice, messages[at])
