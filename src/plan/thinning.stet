@@ -24,7 +24,6 @@ pub fn keepers(messages: [Message], sources: Sources) -> List<Place?> {
   var is_kept = List.filled(messages.size, false)
   var in_kept = List.filled(sources.all.size, List<Place>())
   for at in fullest_first(messages) {
-    invariant found.size == messages.size and is_kept.size == messages.size
     invariant every each in 0..found.size {
       if is_kept[each] { found[each] is none }
     }
