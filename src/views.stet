@@ -43,7 +43,7 @@ pub data EntryView is Json {
 }
 
 pub const reconstruction_notice =
-  "Reconstructed from quotations. The message itself wasn't uploaded."
+  "Reconstructed from quotations. No upload was found to be this message."
 
 const partly_read_notice = "The upload may say more than is shown here."
 
