@@ -5,9 +5,11 @@
   read every batch, accepted or not.
 - **What is "all its text"?** We take it to be the body, the subject and the attachments. Sender,
   recipients and date needn't appear in the kept message, so a thread still lists them for each
-  message that's set aside.
+  message that's set aside. Other header fields are only in the upload.
 - **Does a shortened quotation "differ in wording"?** We say yes, since leaving out a "not" changes
-  the meaning. It's shown, marked as an excerpt.
+  the meaning. It's shown, marked `shortened`.
+- **May an editor turn a batch down, or overrule part of a proposal?** The spec only has accepting.
+  A batch that isn't wanted is left unaccepted, and an acceptance can't be undone.
 
 ## Rules that must always hold
 1. A message is set aside only if all its text appears in one that's kept.
@@ -17,3 +19,25 @@
 5. The reading list changes only when an editor accepts a batch, and then just as the proposal that
    the editor named said it would.
 6. Nobody outside the newsroom reads or adds anything.
+
+## Other rules
+- Case and punctuation are part of the wording. White space and `>` marks at the start of a line
+  aren't, and nor is a break after a hyphen, or between Chinese or Japanese characters.
+- A message is set aside only for one that quotes it exactly or is a copy of it, and not for one that
+  happens to have the same words. Of equal copies, the first is kept.
+- A message that couldn't be fully decoded, or whose HTML has words that its plain version lacks, is
+  always kept, with a `notice`.
+- A quotation's body is compared with its original's, and its printed header isn't. One that gives
+  another sender or time is taken to be of another message, and is reconstructed.
+- A time that names no zone may be from any zone, and 3/4/2021 may be March 4 or April 3.
+- In an unmarked (Outlook) quotation, a disclaimer that the replier's server put at the very bottom
+  counts as part of the oldest quoted message, and so shows as a difference.
+- A missing message is reconstructed from its longest quotation. Its other versions are differences.
+- A reply with neither ids nor quotations joins the latest message on its subject that was sent to
+  its writer.
+- A thread has the id of the first of its uploads to reach the reading list, so when a batch joins
+  two threads, one id goes out of use.
+- A later batch may set aside a message that was kept before.
+- An upload is saved whole or not at all. An mbox is saved as its messages, without their separator
+  lines, and with `>From` unescaped.
+- A long original with very many differences shows the later ones without `kind` and `changes`.
