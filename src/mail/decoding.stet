@@ -24,6 +24,13 @@ const raw_mail_fields: List<Text> = [
 
 pub fn decode(upload: [u8]) -> Decoded {
   bytes = (upload.strip_prefix("\u{feff}") else upload).trim_start()
+
+  // If lines end in a bare carriage return, the whole message would be taken for its first field.
+  first_line = bytes.cut('\n').0
+  if (first_line.strip_suffix("\r") else first_line).has('\r') {
+    return decode(bytes.replace("\r\r\n", "\n").replace("\r\n", "\n").replace("\r", "\n"))
+  }
+
   (mail, problems) = mime.parse(bytes, mime.Limits {})
   if raw_mail_fields.all(name => mail.headers.get(name) is none) { return decode_printed(bytes) }
 

@@ -55,3 +55,13 @@ test "the copy that has the attachment is the one that's kept" {
   with_file = mail("Ann", "09:05", request, "Subject: Bill\nAttachments: bill.pdf")
   expect stand_ins([first, with_file, mail("Bo", "10:00", answer)]) == [1, 1, 2]
 }
+
+test "a reply isn't set aside for its original, however their lines end" {
+  (line_end, last) = (each("\n", "\r\n", "\r", "\r\r\n"), each("", "\n"))
+  fields = each("Subject: Bill", "Subject: Bill\nMIME-Version: 1.0")
+  texts = [
+    mail("Ann", "09:05", request, fields),
+    mail("Ann", "10:00", "Don't.\n{quote("Ann", "09:05", request)}", fields),
+  ]
+  expect stand_ins(texts.map(text => text.replace("\n", line_end) + last)) == [1, 1]
+}
