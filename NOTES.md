@@ -25,8 +25,9 @@
   aren't, and nor is a break after a hyphen, or between Chinese or Japanese characters.
 - A message is set aside only for one that quotes it exactly or is a copy of it, and not for one that
   happens to have the same words. Of equal copies, the first is kept.
-- A message that couldn't be fully decoded, or whose HTML has words that its plain version lacks, is
-  always kept, with a `notice`.
+- A message that couldn't be fully decoded is always kept, with a `notice`. So is one whose HTML
+  differs from its plain version in words, their order or punctuation. The plain one may add
+  bullets, emphasis marks, and links and pictures' names in brackets.
 - A quotation's body is compared with its original's, and its printed header isn't. One that gives
   another sender or time is taken to be of another message, and is reconstructed.
 - A time that names no zone may be from any zone, and 3/4/2021 may be March 4 or April 3.

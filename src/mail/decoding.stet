@@ -4,6 +4,7 @@ import sha256
 import extra/mime
 import ./header { Header }
 import ./html_text
+import ./versions
 
 // An attached file. Two with the same digest have the same contents.
 pub data File { name: Text, digest: Text }
@@ -28,26 +29,24 @@ pub fn decode(upload: [u8]) -> Decoded {
   // If lines end in a bare carriage return, the whole message would be taken for its first field.
   first_line = bytes.cut('\n').0
   if (first_line.strip_suffix("\r") else first_line).has('\r') {
-    return decode(bytes.replace("\r\r\n", "\n").replace("\r\n", "\n").replace("\r", "\n"))
+    decode_lines(bytes.replace("\r\r\n", "\n").replace("\r\n", "\n").replace("\r", "\n"))
+  } else {
+    decode_lines(bytes)
   }
+}
 
+fn decode_lines(bytes: [u8]) -> Decoded {
   (mail, problems) = mime.parse(bytes, mime.Limits {})
   if raw_mail_fields.all(name => mail.headers.get(name) is none) { return decode_printed(bytes) }
 
-  var texts = List<Text>(), is_fully_read = problems.is_empty()
-  for part in mail.body_parts("text/plain") {
-    (text, is_exact) = text_of(part)
-    texts.push(if is_html(part) { html_text.plain_text(text) } else { text })
-    is_fully_read = is_fully_read and is_exact
-  }
+  shown = mail.body_parts("text/plain")
+  (text, is_exact) = joined_text(shown)
 
   // The plain version of a message may be just a stub, such as "View this in HTML".
-  text = texts.join("\n")
-  in_html =
-    mail.body_parts("text/html").filter(part => is_html(part)).map(part => part.text_lossy())
-  if not in_html.is_empty() and not html_text.adds_nothing(in_html.join("\n"), text) {
-    is_fully_read = false
-  }
+  in_html = mail.body_parts("text/html")
+  is_fully_read = problems.is_empty()
+    and is_exact
+    and (starts_of(in_html) == starts_of(shown) or adds_nothing(in_html, text))
 
   var ancestors = ids_in(mail.headers, "references")
   if ids_in(mail.headers, "in-reply-to").first() is some(parent) {
@@ -109,6 +108,26 @@ fn ids_in(fields: mime.Headers, name: Str) -> List<Text> {
 }
 
 fn is_html(part: mime.Part) -> Bool { part.headers.content_type() == "text/html" }
+
+fn starts_of(parts: [mime.Part]) -> List<Size> { parts.map(part => part.start) }
+
+// Whether these parts say just what `shown` does.
+fn adds_nothing(parts: [mime.Part], shown: Str) -> Bool {
+  (text, is_exact) = joined_text(parts)
+  is_exact and versions.adds_nothing(text, shown)
+}
+
+// Returns the parts as plain text, and whether all of them could be decoded.
+fn joined_text(parts: [mime.Part]) -> (Text, Bool) {
+  var texts = List<Text>(), are_exact = true
+  for part in parts {
+    (text, is_exact) = text_of(part)
+    texts.push(if is_html(part) { html_text.plain_text(text) } else { text })
+    are_exact = are_exact and is_exact
+  }
+
+  (texts.join("\n"), are_exact)
+}
 
 // Returns the part's text, and whether all of it could be decoded.
 fn text_of(part: mime.Part) -> (Text, Bool) {

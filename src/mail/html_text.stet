@@ -1,6 +1,5 @@
 // The text of a message that's written in HTML.
 import html
-import unicode
 
 const line_tags: List<Text> = [
   "br", "p", "div", "li", "tr", "hr", "pre", "h1", "h2", "h3", "h4", "h5", "h6",
@@ -58,14 +57,4 @@ fn separate(edit text: Text, tag: Str, depth: Int) {
   }
 
   text.add("> ".repeat(min(depth, max_marks)))
-}
-
-// Whether every word and number in the HTML version of a message is in its plain version too.
-pub fn adds_nothing(source: Str, plain: Str) -> Bool {
-  Set.of(bare_words(plain)).has_all(Set.of(bare_words(plain_text(source))))
-}
-
-fn bare_words(text: Str) -> List<Str> {
-  pieces = unicode.split_where(text, c => not unicode.is_letter(c) and not unicode.is_digit(c))
-  pieces.filter(piece => not piece.is_empty())
 }

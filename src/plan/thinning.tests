@@ -65,3 +65,19 @@ test "a reply isn't set aside for its original, however their lines end" {
   ]
   expect stand_ins(texts.map(text => text.replace("\n", line_end) + last)) == [1, 1]
 }
+
+// Raw mail from Ann, whose parts each begin with their own fields.
+fn in_parts(kind: Str, parts: [Str]) -> Text {
+  body = parts.map(part => "--b\n{part}\n").join("") + "--b--\n"
+  mail("Ann", "09:05", body, "Subject: Bill\nContent-Type: multipart/{kind}; boundary=b")
+}
+
+fn is_set_aside_for_quotation(upload: Str, quoted: Str) -> Bool {
+  stand_ins([upload, mail("Bo", "10:00", "Why?\n{quote("Ann", "09:05", quoted)}")]) == [1, 1]
+}
+
+test "a message is kept if its HTML says something that the quoted plain version doesn't" {
+  (source, is_same) = each(("do <b>not</b> pay", true), ("do pay", false), ("pay not do", false))
+  upload = in_parts("alternative", ["\ndo not pay", "Content-Type: text/html\n\n<p>{source}</p>"])
+  expect is_set_aside_for_quotation(upload, "do not pay") == is_same
+}
