@@ -25,9 +25,10 @@
   aren't, and nor is a break after a hyphen, or between Chinese or Japanese characters.
 - A message is set aside only for one that quotes it exactly or is a copy of it, and not for one that
   happens to have the same words. Of equal copies, the first is kept.
-- A message that couldn't be fully decoded is always kept, with a `notice`. So is one whose HTML
-  differs from its plain version in words, their order or punctuation. The plain one may add
-  bullets, emphasis marks, and links and pictures' names in brackets.
+- A message that couldn't be fully decoded is always kept, with a `notice`. So is one with
+  writing outside its MIME parts, or with another version, in HTML or plain, that differs from the
+  one that's shown in words, their order or punctuation. The one that's shown may add bullets,
+  emphasis marks, and links and pictures' names in brackets.
 - A quotation's body is compared with its original's, and its printed header isn't. One that gives
   another sender or time is taken to be of another message, and is reconstructed.
 - A time that names no zone may be from any zone, and 3/4/2021 may be March 4 or April 3.

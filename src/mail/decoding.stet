@@ -43,10 +43,13 @@ fn decode_lines(bytes: [u8]) -> Decoded {
   (text, is_exact) = joined_text(shown)
 
   // The plain version of a message may be just a stub, such as "View this in HTML".
-  in_html = mail.body_parts("text/html")
+  (in_html, attached) = (mail.body_parts("text/html"), mail.attachments())
+  parts = all_parts(mail)
   is_fully_read = problems.is_empty()
     and is_exact
     and (starts_of(in_html) == starts_of(shown) or adds_nothing(in_html, text))
+    and adds_nothing(passed_over(parts, Set.of(starts_of(shown + in_html + attached))), text)
+    and not parts.any(part => has_text_around(part))
 
   var ancestors = ids_in(mail.headers, "references")
   if ids_in(mail.headers, "in-reply-to").first() is some(parent) {
@@ -59,7 +62,7 @@ fn decode_lines(bytes: [u8]) -> Decoded {
     text,
     id: ids_in(mail.headers, "message-id").first(),
     ancestors,
-    files: mail.attachments().map(part => file_of(part)),
+    files: attached.map(part => file_of(part)),
     is_fully_read,
   }
 }
@@ -108,6 +111,54 @@ fn ids_in(fields: mime.Headers, name: Str) -> List<Text> {
 }
 
 fn is_html(part: mime.Part) -> Bool { part.headers.content_type() == "text/html" }
+
+// The message and its parts at any depth. An attached message is a file, so its own are left out.
+fn all_parts(mail: mime.Part) -> List<read mime.Part> {
+  var found: List<read mime.Part> = [mail], at = 0
+  while at < found.size {
+    part = found[at]
+    if part.is_multipart {
+      for inner in part.parts { found.push(inner) }
+    }
+
+    at += 1
+  }
+
+  found
+}
+
+// Whatever doesn't begin at one of the `used` offsets, such as the first of two plain alternatives.
+fn passed_over(parts: [read mime.Part], used: Set<Size>) -> List<mime.Part> {
+  parts
+    .filter(part => not part.is_multipart)
+    .flat_map(part => part.body_parts("text/plain") + part.attachments())
+    .filter(piece => not used.has(piece.start))
+}
+
+// What mail programs write before the first part, in lower case and without its last full stop.
+const stock_preambles: List<Text> = [
+  "",
+  "this is a multi-part message in mime format",
+  "this is a multipart message in mime format",
+  "this is a mime-encapsulated message",
+  "this is an openpgp/mime signed message (rfc 4880 and 3156)",
+  "this is a cryptographically signed message in mime format",
+  "> this message is in mime format. since your mail reader does not understand this format, some "
+    + "or all of this message may not be legible",
+]
+
+// Whether someone has written before a multipart's first boundary line, or after its last.
+fn has_text_around(part: mime.Part) -> Bool {
+  if not part.is_multipart { return false }
+  first = part.parts.first() else return true
+  last = part.parts[part.parts.size - 1]
+  before = part.body[..first.start - part.body_start].utf8_lossy()
+  after = part.body[last.end - part.body_start..].utf8_lossy()
+  preamble = before.first_bytes(before.trim_end().find_last('\n') else 0)
+  epilogue = after.trim_start().cut('\n').1 else ""
+  not stock_preambles.has(preamble.lower_ascii().words().list().join(" ").trim_suffix("."))
+    or not epilogue.is_blank()
+}
 
 fn starts_of(parts: [mime.Part]) -> List<Size> { parts.map(part => part.start) }
 

@@ -65,3 +65,57 @@ test "a message isn't fully read if its HTML says more than its plain version" {
 test "any text can be read as HTML" (text: Text) {
   _ = decode("Content-Type: text/html\n\n<blockquote><a href=x>{text}</blockquote></a>{text}")
 }
+
+test "nested parts, a footer and attached files are all read" {
+  mail = """
+    Content-Type: multipart/mixed; boundary=outer
+
+    --outer
+    Content-Type: multipart/alternative; boundary=inner
+
+    --inner
+
+    Pay it.
+    --inner
+    Content-Type: text/html
+
+    <p>Pay it.</p>
+    --inner--
+    --outer
+
+    Sent to the harbor list
+    begin 644 a.txt
+    #0V%T
+    `
+    end
+    --outer
+    Content-Type: message/rfc822
+
+    Subject: Bill
+
+    It's due.
+    --outer--
+    """
+  decoded = decode(mail)
+  expect decoded.text.trim() == "Pay it.\nSent to the harbor list"
+  expect decoded.files.size == 2 and decoded.is_fully_read
+  expect not decode(mail.replace("--inner--", "--inner--\nShred it.")).is_fully_read
+}
+
+table MailLine | text: Str {
+  blank        | ""
+  words        | "Pay it."
+  boundary     | "--b"
+  last         | "--b--"
+  nested       | "Content-Type: multipart/alternative; boundary=c\n\n--c"
+  inner        | "--c"
+  inner_last   | "--c--"
+  in_html      | "Content-Type: text/html"
+  attached     | "Content-Type: message/rfc822"
+}
+
+test "any arrangement of parts can be decoded" (lines: [MailLine], has_returns: Bool) {
+  body = lines.map(line => line.text).join("\n")
+  mail = "Content-Type: multipart/mixed; boundary=b\n\n{body}"
+  _ = decode(if has_returns { mail.replace("\n", "\r\n") } else { mail })
+}

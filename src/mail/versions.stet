@@ -8,9 +8,10 @@ data Token { text: Str, is_layout: Bool }
 // Whether `other` is blank, or has the same words and punctuation as `shown`, in the same order.
 // Only layout may be left out of it, since leaving out a "not" changes the meaning.
 pub fn adds_nothing(other: Str, shown: Str) -> Bool {
-  (plain_other, plain_shown) = (without_styling(other), without_styling(shown))
+  plain_other = without_styling(other)
   wanted = tokens(plain_other)
   if wanted.is_empty() { return true }
+  plain_shown = without_styling(shown)
   var found = 0
   for token in tokens(plain_shown) {
     if wanted.get(found)?.text == token.text {

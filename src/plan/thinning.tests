@@ -81,3 +81,21 @@ test "a message is kept if its HTML says something that the quoted plain version
   upload = in_parts("alternative", ["\ndo not pay", "Content-Type: text/html\n\n<p>{source}</p>"])
   expect is_set_aside_for_quotation(upload, "do not pay") == is_same
 }
+
+test "a message is kept if a version that isn't shown says something else" {
+  (other, is_same) = each(("Do not\npay.", true), ("", true), ("Shred it.", false), ("pay.", false))
+  (kind, version) = each(("", "Do not pay."), ("Content-Type: text/html\n", "<p>Do not pay.</p>"))
+  upload = in_parts("alternative", ["{kind}\n{other}", "{kind}\n{version}"])
+  expect is_set_aside_for_quotation(upload, "Do not pay.") == is_same
+}
+
+test "a message is kept if there's writing outside its parts" {
+  (before, after, is_stock) = each(
+    ("This is a multi-part message in MIME format.\n\n", "\n", true),
+    ("Shred it.\n", "", false),
+    ("This is a multi-part message in MIME format. Shred it.\n", "", false),
+    ("", "Shred it.", false),
+  )
+  upload = in_parts("mixed", ["\nDo not pay."]).replace("--b\n", "{before}--b\n") + after
+  expect is_set_aside_for_quotation(upload, "Do not pay.") == is_stock
+}
