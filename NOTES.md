@@ -5,7 +5,8 @@
   read every batch, accepted or not.
 - **What is "all its text"?** We take it to be the body, the subject and the attachments. Sender,
   recipients and date needn't appear in the kept message, so a thread still lists them for each
-  message that's set aside. Other header fields are only in the upload.
+  message that's set aside. A field that may hold a sentence counts as text (see asides, below).
+  Other header fields are only in the upload.
 - **Does a shortened quotation "differ in wording"?** We say yes, since leaving out a "not" changes
   the meaning. It's shown, marked `shortened`.
 - **May an editor turn a batch down, or overrule part of a proposal?** The spec only has accepting.
@@ -29,6 +30,10 @@
   writing outside its MIME parts, or with another version, in HTML or plain, that differs from the
   one that's shown in words, their order or punctuation. The one that's shown may add bullets,
   emphasis marks, and links and pictures' names in brackets.
+- An aside is a header field that has more than names, addresses or a date, a printed field that
+  runs on below a short line, or a raw field such as `Note:` that mail programs don't write. It has
+  to appear in the kept message. Capitalized words that continue a list of recipients are taken for
+  names.
 - A quotation's body is compared with its original's, and its printed header isn't. One that gives
   another sender or time is taken to be of another message, and is reconstructed.
 - A time that names no zone may be from any zone, and 3/4/2021 may be March 4 or April 3.

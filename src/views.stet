@@ -37,6 +37,7 @@ pub data EntryView is Json {
   header: Header,
   files: List<Text> = [],
   text: Text?,
+  asides: List<Text>? = none,
   contained_in: Text? = none,
   quoted_in: List<Text>? = none,
   differences: List<DifferenceView> = [],
@@ -82,6 +83,7 @@ pub fn entry_view(state: State, entry: Entry) -> EntryView {
     header: decoded.header,
     files: decoded.files.map(file => file.name),
     text: if is_shown { decoded.text } else { none },
+    asides: if is_shown and not decoded.asides.is_empty() { decoded.asides } else { none },
     contained_in,
     differences: if entry.differences.is_empty() {
       []

@@ -67,3 +67,9 @@ test "a thread's pages have each entry once" {
     ..,
   }
 }
+
+test "a kept message is shown with a sentence that's among its fields" {
+  state = state_with("From: Ann\nImportance: High\nShred it.\nAttachments:\n\nPay it.")
+  view = entry_view(state, Entry { id: "m0", replies_to: none, standing: :kept })
+  expect view.asides == ["High Shred it."]
+}

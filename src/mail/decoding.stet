@@ -15,6 +15,7 @@ pub data Decoded {
   id: Text? = none,
   ancestors: List<Text> = [],  // The ids of the messages that it follows, with its parent's last.
   files: List<File> = [],
+  asides: List<Text> = [],  // What its writer may have said outside `text`, as in a header field.
   is_fully_read: Bool = true,  // If not, the upload may say more than `text` does.
 }
 
@@ -63,6 +64,7 @@ fn decode_lines(bytes: [u8]) -> Decoded {
     id: ids_in(mail.headers, "message-id").first(),
     ancestors,
     files: attached.map(part => file_of(part)),
+    asides: [notes_in_fields(parts)].filter(aside => not aside.is_empty()),
     is_fully_read,
   }
 }
@@ -78,6 +80,7 @@ fn decode_printed(bytes: [u8]) -> Decoded {
     return Decoded {
       header: printed.header,
       text: lines[printed.line_count..].join("\n"),
+      asides: header.asides_in(lines[..printed.line_count]),
       is_fully_read,
     }
   }
@@ -96,6 +99,34 @@ fn header_of(fields: mime.Headers) -> Header {
     subject: field(fields, "subject"),
     attachments: field(fields, "attachments"),
   }
+}
+
+// Mail programs write these, and those that have a hyphen in their name.
+const program_fields: List<Text> = ["received", "organization", "autocrypt", "face"]
+
+// These should have just names, addresses, ids, a date or a single word.
+const short_fields: List<Text> = [
+  "from", "sender", "to", "cc", "bcc", "date", "sent", "references", "importance", "priority",
+  "precedence", "sensitivity", "status", "lines",
+]
+
+// Without a blank line above it, a line such as "Note: call me" is a field. This joins all such
+// fields, since there may be too many to search for one by one.
+fn notes_in_fields(parts: [read mime.Part]) -> Text {
+  var notes = List<Text>()
+  for at, part in parts {
+    for written in part.headers.fields() {
+      name = written.name.lower_ascii()
+      is_compared = at == 0 and name is "subject" | "attachments"
+      if is_compared or name.has('-') or program_fields.has(name) { continue }
+      value = mime.decode_header_text(written.unfolded_value())
+      if not short_fields.has(name) or header.may_be_prose(value) {
+        notes.push("{written.name}: {value}")
+      }
+    }
+  }
+
+  notes.join("\n")
 }
 
 // A field that's given twice keeps both values.

@@ -93,6 +93,59 @@ fn end_of_field(lines: [Str], start: Size, field: Field, earlier: Map<Field, Tex
   start + 1
 }
 
+// Nothing requires a message's sender, recipients or date to be in the one that's kept for it, so a
+// sentence could be lost among them. This returns each such field of a printed header that may hold
+// one. `lines` are those that `read_fields` took.
+pub fn asides_in(lines: [Str]) -> List<Text> {
+  var asides = List<Text>(), end: Size = lines.size
+  for at, line in reverse lines {
+    (field, start) = read_field(line) else continue
+    value = ([start] + lines[at + 1..end].map(more => more.trim())).join(" ")
+    is_wrapped_well = lines[at..end - 1].all(above => may_go_on(above))
+    if field is not :subject | :attachments and (may_be_prose(value) or not is_wrapped_well) {
+      asides.push(value)
+    }
+
+    end = at
+  }
+
+  asides.reversed()
+}
+
+fn may_go_on(line: Str) -> Bool {
+  line.size >= full_line_bytes or line.trim_end().bytes.last() is some(',' | ';')
+}
+
+// A name or a date has no more words than this, apart from addresses.
+const max_name_words = 10
+
+// These may be in lower case, or end in a full stop, within a date or a name.
+const small_words: List<Text> = ["at", "am", "pm", "a.m.", "p.m.", "van", "von", "de", "der"]
+
+// Whether a field has more in it than names, addresses, a date or a single word.
+pub fn may_be_prose(value: Str) -> Bool {
+  if value.chars.any(c => c is '\u{a}'..='\u{d}' | '\u{85}' | '\u{2028}' | '\u{2029}') {
+    return true
+  }
+
+  // Chinese and Japanese write a sentence without spaces.
+  all_words = unicode.words(value)
+  if all_words.any(word => word.size > 30 and not word.is_ascii()) { return true }
+  all_words.size > 1 and value.split_in(ascii_set(",;")).any(piece => {
+    words = unicode.words(piece).filter(word => not word.has('@') and not small_words.has(word))
+
+    // A name that's followed by its address may well be in lower case.
+    has_address = piece.has('@') and piece.trim_end().bytes.last() is some('>' | ']')
+    words.size > max_name_words
+      or words.any(word => ends_clause(word) or starts_in_lower_case(word) and not has_address)
+  })
+}
+
+// A short word with a full stop is an abbreviation, such as "Jr." or "Inc."
+fn ends_clause(word: Str) -> Bool {
+  word.bytes.last() is some(':' | '?' | '!') or word.ends_with(".") and word.size > 4
+}
+
 // Whether the line is one such as "-----Original Message-----" or "Begin forwarded message:".
 pub fn is_separator(line: Str) -> Bool {
   text = line.trim()

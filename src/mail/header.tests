@@ -58,3 +58,29 @@ test "a sentence isn't an attribution" {
 expect is_separator(" -----Original Message-----") and is_separator("Begin forwarded message:")
 expect not is_separator("original message") and not is_separator("-- ")
 expect is_rule("________________________________") and not is_rule("")
+
+test "names, addresses and dates aren't taken for prose" {
+  value = each(
+    "",
+    "high",
+    "Lee, Ann B.; Ray Jr., Bo; Cy van Dam",
+    "ann lee <ann@city.example>, bo@city.example",
+    "Ann Lee [mailto:ann@city.example]",
+    "undisclosed-recipients:;",
+    "Thursday, March 4, 2021 at 9:05 a.m.",
+    "Thu, 4 Mar 2021 09:05:00 -0500 (Eastern Standard Time)",
+  )
+  expect not may_be_prose(value)
+}
+
+test "a sentence is taken for prose" {
+  value = each(
+    "be clear, don't pay",
+    "Bo Ray; SHRED THE LEDGER.",
+    "Ann Sent: 3/4/21 Subject: No",
+    "Ann\u{2028}No",
+    "請求書を支払わないでください",
+    "DO NOT PAY THE BILL UNTIL THE MAYOR HAS SEEN IT",
+  )
+  expect may_be_prose(value)
+}

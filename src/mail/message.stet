@@ -10,6 +10,7 @@ pub type Message {
   pub readonly id: Text?,
   pub readonly ancestors: List<Text>,
   pub readonly files: List<File>,
+  pub readonly asides: List<Wording>,
   pub readonly is_fully_read: Bool,
   pub readonly body: Body,
   pub readonly wording: Wording,  // The whole body, with all that it quotes.
@@ -26,6 +27,7 @@ pub fn Message.new(upload: [u8]) -> Message {
     id: decoded.id,
     ancestors: decoded.ancestors,
     files: decoded.files,
+    asides: decoded.asides.map(aside => Wording(aside)),
     is_fully_read: decoded.is_fully_read,
     wording: body.wording_from(0),
     body,
@@ -49,4 +51,7 @@ pub fn Message.has_all_text(self, voice: Size, other: Message) -> Bool {
     and (@topic.contains(other.topic) or @wording.contains(other.topic))
     and (Wording(@header.attachments).contains(listed_files) or @wording.contains(listed_files))
     and other.files.all(file => @files.has(file))
+    and other.asides.all(
+      aside => @asides.any(own => own.contains(aside)) or @wording.contains(aside)
+    )
 }

@@ -70,6 +70,7 @@ fn exact_appearances(messages: [Message], sources: Sources) -> List<List<(Size, 
 fn fullest_first(messages: [Message]) -> List<Size> {
   List.filled_by(messages.size, at => Size(at)).sorted_by(at => {
     message = messages[at]
-    (-message.wording.spaced.size, -message.files.size, -message.header.attachments.size)
+    extras = message.header.attachments.size + message.asides.sum(aside => aside.spaced.size)
+    (-message.wording.spaced.size, -message.files.size, -extras)
   })
 }

@@ -99,3 +99,44 @@ test "a message is kept if there's writing outside its parts" {
   upload = in_parts("mixed", ["\nDo not pay."]).replace("--b\n", "{before}--b\n") + after
   expect is_set_aside_for_quotation(upload, "Do not pay.") == is_stock
 }
+
+const printed_fields: List<Text> = [
+  "From: Ann",
+  "Sent: 3/4/2021 9:05",
+  "To: Bo",
+  "Cc: Cy",
+  "Reply-To: Di",
+  "Subject: Bill",
+  "Importance: High",
+  "Attachments:",
+]
+
+test "a sentence among printed fields has to be in the kept message too" {
+  var lines = copy printed_fields
+  lines.insert(each(1..lines.size), each("Then shred the ledger.", "SHRED IT"))
+  upload = "{lines.join("\n")}\n\n{request}"
+  expect not is_set_aside_for_quotation(upload, request)
+  expect stand_ins([upload, mail("Bo", "10:00", "Why?\n\n{upload}")]) == [1, 1]
+  expect stand_ins([upload, upload]) == [0, 0]
+}
+
+test "a sentence that's read as a field has to be in the kept message too" {
+  fields = each(
+    "To: be safe, shred it",
+    "Importance: High, so shred it",
+    "Message-ID: <1@city>\nNote: Shred",
+    "Message-ID: <1@city>\nImportance: High\n  Then shred it.",
+  )
+  upload = mail("Ann", "09:05", request, "Subject: Bill\n{fields}")
+  expect not is_set_aside_for_quotation(upload, request)
+  expect stand_ins([first, upload]) == [1, 1]
+}
+
+test "recipients and a mail program's fields needn't be in the kept message" {
+  fields = each(
+    "To: Ray, Bo; Fox,\nCy\nImportance: High",
+    "Received: from a by b; Thu, 4 Mar 2021\nX-Mailer: our own\nTo: bo ray <bo@city.example>",
+  )
+  upload = mail("Ann", "09:05", request, "{fields}\nSubject: Bill")
+  expect is_set_aside_for_quotation(upload, request)
+}
