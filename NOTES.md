@@ -31,9 +31,9 @@
   one that's shown in words, their order or punctuation. The one that's shown may add bullets,
   emphasis marks, and links and pictures' names in brackets.
 - An aside is a header field that has more than names, addresses or a date, a printed field that
-  runs on below a short line, or a raw field such as `Note:` that mail programs don't write. It has
-  to appear in the kept message. Capitalized words that continue a list of recipients are taken for
-  names.
+  runs on below a short line, a raw field such as `Note:` that mail programs don't write, or a
+  picture's `alt` text. It has to appear in the kept message. Capitalized words that continue a list
+  of recipients are taken for names.
 - A quotation's body is compared with its original's, and its printed header isn't. One that gives
   another sender or time is taken to be of another message, and is reconstructed.
 - A time that names no zone may be from any zone, and 3/4/2021 may be March 4 or April 3.

@@ -64,7 +64,7 @@ fn decode_lines(bytes: [u8]) -> Decoded {
     id: ids_in(mail.headers, "message-id").first(),
     ancestors,
     files: attached.map(part => file_of(part)),
-    asides: [notes_in_fields(parts)].filter(aside => not aside.is_empty()),
+    asides: [notes_in_fields(parts), captions_in(parts)].filter(aside => not aside.is_blank()),
     is_fully_read,
   }
 }
@@ -127,6 +127,13 @@ fn notes_in_fields(parts: [read mime.Part]) -> Text {
   }
 
   notes.join("\n")
+}
+
+fn captions_in(parts: [read mime.Part]) -> Text {
+  parts
+    .filter(part => is_html(part) and part.headers.file_name() is none)
+    .flat_map(part => html_text.captions(text_of(part).0))
+    .join("\n")
 }
 
 // A field that's given twice keeps both values.

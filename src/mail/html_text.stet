@@ -58,3 +58,13 @@ fn separate(edit text: Text, tag: Str, depth: Int) {
 
   text.add("> ".repeat(min(depth, max_marks)))
 }
+
+// The text that stands in for pictures. A plain version or a quotation may or may not include it.
+pub fn captions(source: Str) -> List<Text> {
+  var found = List<Text>()
+  for token in html.tokenizer(source) {
+    if token is :start(tag) and tag.get("alt") is some(caption) { found.push(caption) }
+  }
+
+  found
+}

@@ -140,3 +140,33 @@ test "recipients and a mail program's fields needn't be in the kept message" {
   upload = mail("Ann", "09:05", request, "{fields}\nSubject: Bill")
   expect is_set_aside_for_quotation(upload, request)
 }
+
+test "a picture's caption has to be in the kept message too" {
+  picture = `<img src="http://a.example/1.png" alt="Shred it">`
+  fields = "Subject: Bill\nContent-Type: text/html"
+  upload = mail("Ann", "09:05", request + picture, fields)
+  expect not is_set_aside_for_quotation(upload, request)
+  reply = `Why?<img alt="Seal"><blockquote>` + request + picture
+  expect stand_ins([upload, mail("Bo", "10:00", reply, fields)]) == [1, 1]
+}
+
+// This goes by the upload's own words, so it doesn't matter which of them decoding reads.
+test "wherever a sentence is put in an upload, it isn't set aside for a message that lacks it" {
+  (plain, in_html) = ("\n{request}", "Content-Type: text/html\n\n<p>\n{request}\n</p>")
+  upload = each(
+    "{printed_fields.join("\n")}\n\n{request}",
+    mail("Ann", "09:05", request, "Message-ID: <1@city>\nX-Mailer: ours\nSubject: Bill"),
+    in_parts("mixed", [plain, ""]),
+    in_parts("related", [in_html]),
+    in_parts("alternative", [plain, plain]),
+    in_parts("alternative", [in_html, plain, in_html]),
+  )
+  line_end = each("\n", "\r\n", "\r")
+  var lines = upload.lines().map(line => copy line)
+  unchanged = lines.join(line_end)
+  expect is_set_aside_for_quotation(unchanged, request)
+
+  lines.insert(each(0..=lines.size), each("Shred the ledger.", "SHRED IT", "PS: Shred"))
+  expect not is_set_aside_for_quotation(lines.join(line_end), request)
+  expect stand_ins([unchanged, lines.join(line_end)])[1] == 1
+}
