@@ -1,6 +1,8 @@
 // Splits a message's body into voices: its writer's, and one for each message that it quotes.
+part proofs/body
+
 import ./header { full_line_bytes, Header, starts_in_lower_case }
-import ./wording { Wording }
+import ./wording { characters, characters_join, is_written, Wording }
 
 // `wording` is what this voice says itself, without its heading or what it quotes in turn.
 pub data Voice { quoted_by: Size?, header: Header = Header {}, wording: Wording = Wording("") }
@@ -10,6 +12,8 @@ data Block { voice: Size, is_heading: Bool, text: Text }
 
 // The first voice is the writer's. Each is followed by the voices that it quotes, at any depth.
 pub type Body { pub readonly voices: List<Voice>, blocks: List<Block> = [] }
+
+pub spec fn Body.characters(self) -> [Int] { @blocks.flat_map(block => characters(block.text)) }
 
 // The text of one voice, with a blank line wherever another interrupts it.
 pub fn Body.text_of(self, voice: Size) -> Text {
@@ -34,9 +38,16 @@ pub fn Body.wording_from(self, voice: Size, enough: Int = Int.max_value()) -> Wo
 // `depth` counts the > marks that were before `text`.
 data Line { depth: Size, text: Str }
 
+spec fn characters_in(lines: [Line]) -> [Int] { lines.flat_map(line => characters(line.text)) }
+
 fn read_line(line: Str) -> Line {
+  claim characters(result.text) == characters(line)
+
   var depth = 0, rest = line
   while rest.trim_start().strip_prefix(">") is some(after) {
+    invariant characters(rest) == characters(line)
+
+    proof mark_is_dropped(rest, after)
     depth += 1
     rest = after.trim_prefix(" ")
   }
@@ -65,13 +76,25 @@ fn is_overflow(above: Line, line: Line, below: Line?) -> Bool {
 fn ends_sentence(text: Str) -> Bool { text.bytes.last() is some('.' | '?' | '!' | ':') }
 
 fn read_lines(text: Str) -> List<Line> {
+  claim characters_in(result) == characters(text)
+
   var lines = text.split('\n').map(line => read_line(line.trim_suffix("\r")))
+  spec parts = text.parts('\n')
+  proof lines_have_all(text)
+  prove every at, line in lines { characters(line.text) == characters(parts[at]) } by {
+    suffix_is_dropped(parts[at])
+  }
+
   for at in 1..lines.size {
+    invariant lines.size == parts.size
+    invariant every each, line in lines { characters(line.text) == characters(parts[each]) }
+
     if is_overflow(lines[at - 1], lines[at], lines.get(at + 1)) {
       lines[at].depth = lines[at - 1].depth
     }
   }
 
+  proof flat_map_same(lines, line => characters(line.text), parts, part => characters(part))
   lines
 }
 
@@ -83,6 +106,8 @@ data Open { voice: Size, depth: Size, is_silent: Bool = true, has_heading: Bool 
 type Splitter { body: Body, path: List<Open>, max_voices: Int }
 
 pub fn Body.new(text: Str) -> Body {
+  claim result.characters() == characters(text)
+
   lines = read_lines(text)
   var splitter = Splitter {
     body: Body { voices: [Voice { quoted_by: none }] },
@@ -93,24 +118,47 @@ pub fn Body.new(text: Str) -> Body {
   }
 
   var end = 0
-  for run in lines.chunks_by(line => line.depth) {
+  runs = lines.chunks_by(line => line.depth)
+  for at, run in runs {
+    invariant splitter.body.characters() == runs[..at].flat_map(done => characters_in(done))
+
     end += run.size
+    proof flat_map_same(
+      run.map(line => line.text),
+      line => characters(line),
+      run,
+      line => characters(line.text),
+    )
     splitter.add_run(run.map(line => line.text), run[0].depth, lines[end..])
   }
 
+  proof runs_have_all(lines)
   splitter.body
 }
 
 // Adds lines that all have the same depth. `later` is the rest of the body.
 fn Splitter.add_run(edit self, run: [Str], depth: Size, later: [Line]) {
+  claim @body.characters() == (old self).body.characters() + run.flat_map(line => characters(line))
+
   var at = 0
   while at < run.size {
+    invariant at <= run.size
+    invariant @body.characters()
+      == (old self).body.characters() + run[..at].flat_map(line => characters(line))
+
     if run[at].is_blank() {
       @add_line(@path[@place_of(depth)].voice, run[at], is_heading: false)
       at += 1
     } else if read_heading(run[at..], depth, later) is some(heading) {
       voice = @begin_quotation(heading, depth)
-      for line in run[at..at + heading.line_count] { @add_line(voice, line, is_heading: true) }
+      for next in at..at + heading.line_count {
+        invariant next <= run.size
+        invariant @body.characters()
+          == (old self).body.characters() + run[..next].flat_map(line => characters(line))
+
+        @add_line(voice, run[next], is_heading: true)
+      }
+
       at += heading.line_count
     } else {
       place = @open_down_to(depth)
@@ -200,6 +248,8 @@ fn Splitter.open_under(edit self, place: Size, depth: Size) {
 }
 
 fn Splitter.add_line(edit self, voice: Size, line: Str, is_heading: Bool) {
+  claim @body.characters() == (old self).body.characters() + characters(line)
+
   if not is_heading { @body.voices[voice].wording.add_text(line) }
   if not (@body.blocks.last() is some(last)
       and last.voice == voice
@@ -207,5 +257,8 @@ fn Splitter.add_line(edit self, voice: Size, line: Str, is_heading: Bool) {
     @body.blocks.push(Block { voice, is_heading, text: "" })
   }
 
+  spec before = @body.blocks
+  prove @body.characters() == (old self).body.characters()
   @body.blocks[@body.blocks.size - 1].text.add("{line}\n")
+  proof line_is_added(before, @body.blocks, line)
 }

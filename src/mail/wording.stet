@@ -6,7 +6,28 @@ import unicode
 // `spaced` has one space before and after each word, so a search of it matches only whole words.
 pub type Wording { pub readonly spaced: Text = " " }
 
+// A text's characters, apart from those that wrapping or quoting it might add. Claims use this to
+// say that no text is lost, without relying on how it's split into words.
+pub spec fn characters(text: [u8]) -> [Int] {
+  opaque
+  utf8_chars(text).filter(c => is_written(c))
+}
+
+pub spec fn is_written(c: Int) -> Bool {
+  c is not '>' | ' ' | 9..=13 | 0x85 | 0xa0 | 0x1680 | 0x2000..=0x200a | 0x2028 | 0x2029 | 0x202f
+    | 0x205f | 0x3000
+}
+
+pub proof fn characters_join(a: [u8], b: [u8]) {
+  require is_utf8(a)
+  claim characters(a + b) == characters(a) + characters(b)
+
+  utf8_chars_join(a, b)
+}
+
 pub fn Wording.new(text: Str) -> Wording {
+  claim characters(result.spaced) == characters(text)
+
   var wording = Wording {}
   wording.add_text(text)
   wording
@@ -14,10 +35,14 @@ pub fn Wording.new(text: Str) -> Wording {
 
 // A word ends wherever a mail program might wrap a line, whether or not one did.
 pub fn Wording.add_text(edit self, text: Str) {
+  claim characters(@spaced) == characters(old @spaced) + characters(text)
+
   var follows_letter = false
   for c in text.chars {
+    invariant characters(@spaced) + characters(_rest) == characters(old @spaced) + characters(text)
+
     if c.is_space() or is_unspaced_script(c) { @end_word() }
-    if not c.is_space() { @spaced.push_char(c) }
+    if not c.is_space() { @add_char(c) }
     if is_unspaced_script(c) or (c == '-' and follows_letter) { @end_word() }
     follows_letter = unicode.is_letter(c)
   }
@@ -25,7 +50,16 @@ pub fn Wording.add_text(edit self, text: Str) {
   @end_word()
 }
 
+fn Wording.add_char(edit self, c: Char) {
+  claim characters(@spaced) == characters(old @spaced) + [Int(c)].filter(each => is_written(each))
+
+  @spaced.push_char(c)
+}
+
 fn Wording.end_word(edit self) {
+  claim characters(@spaced) == characters(old @spaced)
+
+  proof characters_join(@spaced, " ")
   if not @spaced.ends_with(" ") { @spaced.push(' ') }
 }
 
