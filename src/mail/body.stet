@@ -2,7 +2,7 @@
 part proofs/body
 
 import ./header { full_line_bytes, Header, starts_in_lower_case }
-import ./wording { characters, characters_join, is_written, Wording }
+import ./wording { appears_in_order, characters, characters_join, is_written, Wording }
 
 // `wording` is what this voice says itself, without its heading or what it quotes in turn.
 pub data Voice { quoted_by: Size?, header: Header = Header {}, wording: Wording = Wording("") }
@@ -21,13 +21,45 @@ pub fn Body.text_of(self, voice: Size) -> Text {
   own.map(block => block.text.trim()).filter(text => not text.is_empty()).join("\n\n")
 }
 
+// The whole body, with all that it quotes.
+pub fn Body.wording(self) -> Wording {
+  claim characters(result.spaced) == @characters()
+
+  var all = Wording("")
+  for at, block in @blocks {
+    invariant characters(all.spaced) == @blocks[..at].flat_map(done => characters(done.text))
+
+    all.add_text(block.text)
+  }
+
+  all
+}
+
 // The body of the message that a voice wrote: its words and all that it quotes, with their
 // headings, in the order written. This may stop early once it has `enough` bytes.
 pub fn Body.wording_from(self, voice: Size, enough: Int = Int.max_value()) -> Wording {
+  claim appears_in_order(characters(result.spaced), @characters())
+
   var end = voice + 1, all = Wording("")
   while @voices.get(end)?.quoted_by is some(quoter) and quoter >= voice { end += 1 }
-  for block in @blocks {
-    if all.spaced.size >= enough { break }
+  for at, block in @blocks {
+    invariant appears_in_order(
+      characters(all.spaced),
+      @blocks[..at].flat_map(done => characters(done.text)),
+    )
+
+    spec passed = @blocks[..at].flat_map(done => characters(done.text))
+    proof wording.grows_in_order(characters(all.spaced), passed, characters(block.text))
+    if all.spaced.size >= enough {
+      proof flat_map_join(@blocks[..at], @blocks[at..], done => characters(done.text))
+      proof wording.grows_in_order(
+        characters(all.spaced),
+        passed,
+        @blocks[at..].flat_map(done => characters(done.text)),
+      )
+      break
+    }
+
     is_own_heading = block.voice == voice and block.is_heading
     if voice <= block.voice < end and not is_own_heading { all.add_text(block.text) }
   }

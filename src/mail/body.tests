@@ -75,6 +75,7 @@ type Marks = Int where 0 <= it <= 3
 test "however a body is split, it has all of its words in order" (lines: List<(Marks, Piece)>) {
   body = Body(lines.map(((marks, piece)) => "> ".repeat(marks) + piece.text).join("\n"))
   expect body.wording_from(0) == Wording(lines.map(((_, piece)) => piece.text).join(" "))
+  expect body.wording() == body.wording_from(0)
   for at, voice in body.voices {
     expect voice.wording == Wording(body.text_of(at))
     expect if voice.quoted_by is some(quoter) { quoter < at } else { at == 0 }

@@ -3,13 +3,14 @@ import ./body { Body }
 import ./decoding { File }
 import ./header { Header }
 import ./identity
-import ./wording { Wording }
+import ./wording { appears_in_order, characters, Wording }
 
 pub type Message {
   pub readonly header: Header,
   pub readonly id: Text?,
   pub readonly ancestors: List<Text>,
   pub readonly files: List<File>,
+  pub readonly listed_files: Wording,  // A printed message only names its attachments.
   pub readonly asides: List<Wording>,
   pub readonly is_fully_read: Bool,
   pub readonly body: Body,
@@ -17,8 +18,20 @@ pub type Message {
   pub readonly topic: Wording,
   pub readonly is_reply: Bool,
 }
+  claim characters(@wording.spaced) == @body.characters()
 
 pub fn Message.new(upload: [u8]) -> Message {
+  spec upload_says = decoding.decode(upload)
+  claim result.body.characters() == characters(upload_says.text)
+  claim result.header == upload_says.header and result.files == upload_says.files
+  claim result.topic == identity.topic_of(upload_says.header.subject).0
+  claim characters(result.listed_files.spaced) == characters(upload_says.header.attachments)
+  claim result.is_fully_read == upload_says.is_fully_read
+  claim result.asides.size == upload_says.asides.size
+  claim every at, aside in result.asides {
+    characters(aside.spaced) == characters(upload_says.asides[at])
+  }
+
   decoded = decoding.decode(upload)
   body = Body(decoded.text)
   (topic, is_reply) = identity.topic_of(decoded.header.subject)
@@ -27,9 +40,10 @@ pub fn Message.new(upload: [u8]) -> Message {
     id: decoded.id,
     ancestors: decoded.ancestors,
     files: decoded.files,
+    listed_files: Wording(decoded.header.attachments),
     asides: decoded.asides.map(aside => Wording(aside)),
     is_fully_read: decoded.is_fully_read,
-    wording: body.wording_from(0),
+    wording: body.wording(),
     body,
     topic,
     is_reply,
@@ -43,13 +57,39 @@ pub fn Place.wording(self, messages: [Message]) -> read Wording {
   messages[@message].body.voices[@voice].wording
 }
 
+// What it means for a reader of this message to miss nothing that `other` says.
+pub spec fn Message.covers(self, other: Message) -> Bool {
+  opaque
+  other.is_fully_read
+    and appears_in_order(other.body.characters(), @body.characters())
+    and @mentions(other.topic, @topic)
+    and @mentions(other.listed_files, @listed_files)
+    and every aside in other.asides {
+      @wording.has_unbroken(aside) or any own in @asides { own.has_unbroken(aside) }
+    }
+    and every file in other.files {
+      any own in @files { own.name == file.name and own.digest == file.digest }
+    }
+}
+
+spec fn Message.mentions(self, words: Wording, field: Wording) -> Bool {
+  field.has_unbroken(words) or @wording.has_unbroken(words)
+}
+
 // Whether all of `other`'s text appears in this message, with its body unbroken in the given voice.
 pub fn Message.has_all_text(self, voice: Size, other: Message) -> Bool {
-  listed_files = Wording(other.header.attachments)
-  other.is_fully_read
-    and @body.wording_from(voice, other.wording.spaced.size).contains(other.wording)
-    and (@topic.contains(other.topic) or @wording.contains(other.topic))
-    and (Wording(@header.attachments).contains(listed_files) or @wording.contains(listed_files))
+  claim if result { @covers(other) }
+  claim if result {
+    @body.wording_from(voice, other.wording.spaced.size).has_unbroken(other.wording)
+  }
+
+  if not other.is_fully_read { return false }
+  quoted = @body.wording_from(voice, other.wording.spaced.size)
+  if not quoted.contains(other.wording) { return false }
+  proof wording.contained_is_in_order(quoted.spaced, other.wording.spaced, @body.characters())
+
+  (@topic.contains(other.topic) or @wording.contains(other.topic))
+    and (@listed_files.contains(other.listed_files) or @wording.contains(other.listed_files))
     and other.files.all(file => @files.has(file))
     and other.asides.all(
       aside => @asides.any(own => own.contains(aside)) or @wording.contains(aside)

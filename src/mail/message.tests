@@ -22,3 +22,9 @@ test "an attached file has to have the same contents, and not just the same name
   expect Message(mail + "500").has_all_text(0, Message(mail + "500"))
   expect not Message(mail + "500").has_all_text(0, Message(mail + "900"))
 }
+
+// The claims only say when `has_all_text` may be true, so one that always said no would meet them.
+test "any message that's fully read has all of its own text" (text: Text, has_id: Bool) {
+  message = Message(if has_id { "Message-ID: <1@city>\n{text}" } else { "From: Ann\n{text}" })
+  expect message.has_all_text(0, message) == message.is_fully_read
+}

@@ -1,4 +1,6 @@
 // The words of a text, without its line wrapping. Case and punctuation are part of a word.
+part proofs/wording
+
 import diff
 import json { Json }
 import unicode
@@ -18,11 +20,15 @@ pub spec fn is_written(c: Int) -> Bool {
     | 0x205f | 0x3000
 }
 
-pub proof fn characters_join(a: [u8], b: [u8]) {
-  require is_utf8(a)
-  claim characters(a + b) == characters(a) + characters(b)
+// Whether all of `part` is in `whole`, in the same order.
+pub spec fn appears_in_order(part: [Int], whole: [Int]) -> Bool {
+  decreases whole.size
 
-  utf8_chars_join(a, b)
+  if part.size == 0 { return true }
+  if whole.size == 0 { return false }
+  (last, earlier) = (whole[whole.size - 1], whole[..whole.size - 1])
+  appears_in_order(part, earlier)
+    or part[part.size - 1] == last and appears_in_order(part[..part.size - 1], earlier)
 }
 
 pub fn Wording.new(text: Str) -> Wording {
@@ -76,6 +82,11 @@ pub fn Wording.words(self) -> List<Str> { @spaced.split(' ').filter(word => not 
 
 // Whether all of `part`'s words are here, one after another.
 pub fn Wording.contains(self, part: Wording) -> Bool { @spaced.contains(part.spaced) }
+
+// What `contains` means. The spaces at the ends of `part` are matched too.
+pub spec fn Wording.has_unbroken(self, part: Wording) -> Bool {
+  any at in 0..@spaced.size + 1 { appears_at(@spaced, part.spaced, at) }
+}
 
 // Whether leaving out some words would make this `shorter`.
 pub fn Wording.shortens_to(self, shorter: Wording) -> Bool {

@@ -16,6 +16,7 @@ pub fn keepers(messages: [Message], sources: Sources) -> List<Place?> {
       place.message < messages.size
         and result[place.message] is none
         and messages[place.message].has_all_text(place.voice, messages[at])
+        and messages[place.message].covers(messages[at])
     }
   }
 
