@@ -1,4 +1,5 @@
-import ./samples { mail, marked, quote, read_all, request }
+import ./office { appears_in_order, Draft, most_letters, passage, words_of, write_letters }
+import ./samples { mail, quote, read_all, request }
 
 fn rebuilt(texts: [Text], gaps: Set<Text> = Set()) -> Rebuilt {
   rebuild(List.filled_by(texts.size, at => "m{at}"), read_all(texts), gaps)
@@ -46,95 +47,6 @@ test "two versions of a missing message are both shown" {
   entries = entries_of([reply, mail("Cy", "10:10", quote("Ann", "09:05", altered))])
   expect entries[0].standing is :reconstructed(found) and found.text == request
   expect entries[0].differences.map(difference => difference.text) == [altered]
-}
-
-// The rest of this file makes up an office's mail, releases some of it, and compares what's rebuilt
-// with what really happened.
-
-type Style = marks | inside_marks | outlook
-type Width = Int where 45 <= it <= 90
-
-data Draft {
-  answers: u8?,  // This picks one of the earlier messages.
-  style: Style,
-  width: Width,
-  has_ids: Bool,
-  is_released: Bool,
-  misquotes: Bool,
-}
-
-// `chain` has the messages that it quotes, and the amount that it says each one wrote.
-data Letter { body: Text, text: Text, chain: List<(Int, Int)> }
-
-const writers: List<Text> = ["Ann Lee", "Bo Ray", "Cy Fox"]
-const most_letters = 12
-
-fn passage(number: Int, amount: Int) -> Text {
-  "Item{number} needs a well-known firm, and we owe {amount} dollars for job{number} by day{number}."
-}
-
-fn words_of(text: Str) -> List<Str> { text.words().filter(word => word != ">") }
-
-fn wrap(text: Str, width: Int) -> Text {
-  var lines: List<Text> = [""]
-  for word in words_of(text) {
-    if lines[lines.size - 1].size + word.size > width { lines.push("") }
-    lines[lines.size - 1].add("{word} ")
-  }
-
-  lines.join("\n")
-}
-
-// No two are whole hours apart. One writer's near-identical letters then couldn't be told from a
-// misquotation that was made in another time zone.
-fn time_of(number: Int) -> Text { "{9 + number}:{15 + number}" }
-
-fn write_letters(drafts: [Draft]) -> List<Letter> {
-  var letters = List<Letter>()
-  for number, draft in drafts {
-    var body = wrap(passage(number, 500), draft.width), chain = List<(Int, Int)>()
-    var fields = if draft.has_ids {
-      "Subject: Bill\nMessage-ID: <{number}@city>"
-    } else {
-      "Subject: Bill"
-    }
-
-    if number > 0 and draft.answers is some(pick) {
-      parent = Int(pick) % number
-      amount = if draft.misquotes { 600 + number } else { 500 }
-      history = letters[parent].body.cut_text("\n\n").1 else ""
-      quoted = "{wrap(passage(parent, amount), draft.width)}\n\n{history}"
-      (from, time) = (writers[parent % 3], time_of(parent))
-      body.add(
-        "\n\n" + match draft.style {
-          :marks => quote(from, time, quoted)
-          :inside_marks => marked("On Mar 4, 2021, at {time}, {from} wrote:\n\n{quoted}")
-          :outlook => "-----Original Message-----\nFrom: {from}\nSent: 3/4/2021 {time}\nSubject: Bill\n\n{quoted}"
-        }
-      )
-
-      chain = [(parent, amount)] + letters[parent].chain
-      if draft.has_ids { fields.add("\nIn-Reply-To: <{parent}@city>") }
-    }
-
-    letters.push(Letter {
-      text: mail(writers[number % 3], time_of(number), body, fields),
-      body,
-      chain,
-    })
-  }
-
-  letters
-}
-
-fn appears_in_order(part: Str, whole: Str) -> Bool {
-  wanted = words_of(part)
-  var found = 0
-  for word in words_of(whole) {
-    if wanted.get(found) == word { found += 1 }
-  }
-
-  found == wanted.size
 }
 
 test "an office's mail is rebuilt as it was written" (all_drafts: List<Draft>) {
