@@ -1,5 +1,6 @@
 // Makes up an office's mail, so that a test can release some of it, and compare what's rebuilt with
 // what really happened.
+import random
 import ./samples { mail, marked, quote }
 
 pub type Style = marks | inside_marks | outlook
@@ -88,4 +89,18 @@ pub fn appears_in_order(part: Str, whole: Str) -> Bool {
   }
 
   found == wanted.size
+}
+
+// Generated lists are mostly short, so this gives a test the most letters.
+pub fn full_office(seed: u64) -> List<Draft> {
+  var rng = random.new(seed)
+  List.filled_by(most_letters, _ => Draft {
+    answers: if rng.chance(0.85) { u8(rng.below(256)) } else { none },
+    topic: Topic.all[rng.below(Topic.all.size)],
+    style: Style.all[rng.below(Style.all.size)],
+    width: rng.between(45, 90),
+    has_ids: rng.chance(0.5),
+    is_released: rng.chance(0.7),
+    misquotes: rng.chance(0.25),
+  })
 }
