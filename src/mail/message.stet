@@ -57,6 +57,15 @@ pub fn Place.wording(self, messages: [Message]) -> read Wording {
   messages[@message].body.voices[@voice].wording
 }
 
+// The same for claims, to which a place that doesn't exist has no words.
+pub spec fn Place.words(self, messages: [Message]) -> [u8] {
+  if messages.get(@message) is some(message) and message.body.voices.get(@voice) is some(voice) {
+    voice.wording.spaced
+  } else {
+    " "
+  }
+}
+
 // What it means for a reader of this message to miss nothing that `other` says.
 pub spec fn Message.covers(self, other: Message) -> Bool {
   opaque

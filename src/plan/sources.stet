@@ -27,35 +27,136 @@ pub fn Sources.differs(self, messages: [Message], quotation: Quotation) -> Bool 
   quotation.place.wording(messages) != @all[quotation.source].place.wording(messages)
 }
 
+// A source that isn't a reconstruction is read from one of its own uploads.
+pub spec fn Sources.are_uploaded(self) -> Bool {
+  every at, source in @all {
+    if source.place.voice == 0 {
+      @of_upload.get(source.place.message) is some(own) and own == at
+    }
+  }
+}
+
+pub spec fn Sources.has_source_for(self, message: Int, voice: Int) -> Bool {
+  any quotation in @quotations {
+    quotation.place.message == message and quotation.place.voice == voice
+  }
+}
+
+// Whether every quotation that has any words has been given a source.
+pub spec fn Sources.cover(self, messages: [Message]) -> Bool {
+  every at, message in messages {
+    every voice in 1..message.body.voices.size {
+      if message.body.voices[voice].wording.spaced != " " { @has_source_for(at, voice) }
+    }
+  }
+}
+
 type Finder { found: Sources, catalog: Catalog }
 
 data Unmatched { place: Place, traits: Traits }
 
 pub fn find(messages: [Message]) -> Sources {
+  claim result.of_upload.size == messages.size and result.are_uploaded()
+  claim result.cover(messages)
+
   var finder = Finder { found: Sources {}, catalog: Catalog() }
-  for at in 0..messages.size { finder.add_upload(messages, at) }
+  for at in 0..messages.size {
+    invariant finder.found.of_upload.size == at and finder.found.are_uploaded()
+
+    finder.add_upload(messages, at)
+  }
 
   var unmatched = List<Unmatched>()
-  for at, message in messages {
-    for (voice, traits) in take finder.quoted_traits(message) {
-      place = Place { message: at, voice }
-      match finder.best_match(messages, place, traits, first_source: 0) {
-        some(quotation) => finder.found.quotations.push(quotation)
-        none => unmatched.push(Unmatched { place, traits })
+  for at in 0..messages.size {
+    invariant every quoted in unmatched { quoted.place.voice != 0 }
+    invariant every done in 0..at {
+      every voice in 1..messages[done].body.voices.size {
+        if messages[done].body.voices[voice].wording.spaced != " " {
+          is_noted(finder.found, unmatched, done, voice)
+        }
       }
     }
+
+    finder.match_quotations(messages, at, edit unmatched)
   }
 
   // The longest goes first, so that a message isn't reconstructed from an excerpt.
+  spec unsorted = unmatched
+  spec matched = finder.found
   unmatched.sort_by_int(quoted => -quoted.place.wording(messages).spaced.size)
   first_reconstructed = finder.found.all.size
-  for quoted in unmatched { finder.reconstruct(messages, quoted, first_reconstructed) }
+  for at, quoted in unmatched {
+    invariant finder.found.of_upload.size == messages.size and finder.found.are_uploaded()
+    invariant every earlier in matched.quotations {
+      finder.found.has_source_for(earlier.place.message, earlier.place.voice)
+    }
 
+    invariant every done in unmatched[..at] {
+      finder.found.has_source_for(done.place.message, done.place.voice)
+    }
+
+    finder.reconstruct(messages, quoted, first_reconstructed)
+  }
+
+  prove every done in unsorted {
+    finder.found.has_source_for(done.place.message, done.place.voice)
+  }
+
+  prove finder.found.cover(messages)
   finder.found.quotations.sort_by(quotation => (quotation.place.message, quotation.place.voice))
   finder.found
 }
 
+// Whether the quotation has a source already, or is waiting for one.
+spec fn is_noted(found: Sources, unmatched: [Unmatched], message: Int, voice: Int) -> Bool {
+  found.has_source_for(message, voice) or any quoted in unmatched {
+    quoted.place.message == message and quoted.place.voice == voice
+  }
+}
+
+// Matches each of a message's quotations to an upload, or else adds it to `unmatched`.
+fn Finder.match_quotations(
+  edit self,
+  messages: [Message],
+  at: Size,
+  edit unmatched: List<Unmatched>,
+) {
+  claim identical(@found, Sources { ..(old self).found, quotations: @found.quotations })
+  claim (old self).found.quotations.is_prefix_of(@found.quotations)
+  claim (old unmatched).is_prefix_of(unmatched)
+  claim every each in (old unmatched).size..unmatched.size { unmatched[each].place.voice != 0 }
+  claim at < messages.size and every voice in 1..messages[at].body.voices.size {
+    if messages[at].body.voices[voice].wording.spaced != " " {
+      is_noted(@found, unmatched, at, voice)
+    }
+  }
+
+  quoted = @quoted_traits(messages[at])
+  spec listed = quoted
+  for next, (voice, traits) in take quoted {
+    invariant identical(@found, Sources { ..(old self).found, quotations: @found.quotations })
+    invariant (old self).found.quotations.is_prefix_of(@found.quotations)
+    invariant (old unmatched).is_prefix_of(unmatched)
+    invariant every each in (old unmatched).size..unmatched.size {
+      unmatched[each].place.voice != 0
+    }
+
+    invariant every done in 0..next { is_noted(@found, unmatched, at, listed[done].0) }
+
+    place = Place { message: at, voice }
+    match @best_match(messages, place, traits, first_source: 0) {
+      some(quotation) => @found.quotations.push(quotation)
+      none => unmatched.push(Unmatched { place, traits })
+    }
+  }
+}
+
 fn Finder.add_upload(edit self, messages: [Message], at: Size) {
+  claim @found.of_upload.size == (old self).found.of_upload.size + 1
+  claim if (old self).found.are_uploaded() and (old self).found.of_upload.size == at {
+    @found.are_uploaded()
+  }
+
   message = messages[at]
   place = Place { message: at, voice: 0 }
   traits = Traits {
@@ -92,6 +193,11 @@ fn Finder.add_source(edit self, messages: [Message], take source: Source) -> Siz
 
 // Gives the source that id, unless another has it already.
 fn Finder.name_source(edit self, messages: [Message], at: Size, id: Str) {
+  claim @found.of_upload == (old self).found.of_upload
+  claim @found.quotations == (old self).found.quotations
+  claim @found.all.size == (old self).found.all.size
+  claim every each, source in @found.all { source.place == (old self).found.all[each].place }
+
   if @found.by_id.has(id) { return }
   @found.by_id[id] = at
   edit source = @found.all[at]
@@ -103,6 +209,13 @@ fn Finder.name_source(edit self, messages: [Message], at: Size, id: Str) {
 
 // Returns each of the message's quotations that says anything, with what's known of it.
 fn Finder.quoted_traits(self, message: Message) -> List<(Size, Traits)> {
+  claim every quoted in result { quoted.0 != 0 }
+  claim every voice in 1..message.body.voices.size {
+    if message.body.voices[voice].wording.spaced != " " {
+      any quoted in result { quoted.0 == voice }
+    }
+  }
+
   voices = message.body.voices
   var quoted_count = List.filled(voices.size, 0)
   for voice in voices {
@@ -112,8 +225,16 @@ fn Finder.quoted_traits(self, message: Message) -> List<(Size, Traits)> {
   // While each voice quotes just one other, they follow the header's list of ancestors.
   var ancestors_left: Int = message.ancestors.size
   var topics: List<Wording> = [message.topic], found = List<(Size, Traits)>()
-  for at, voice in voices {
-    quoter = voice.quoted_by else continue
+  for at in 1..voices.size {
+    invariant every quoted in found { quoted.0 != 0 }
+    invariant every done in 1..at {
+      if voices[done].wording.spaced != " " {
+        any quoted in found { quoted.0 == done }
+      }
+    }
+
+    voice = voices[at]
+    quoter = voice.quoted_by else panic("only the first voice is the writer's")
     Header { from, date, subject, .. } = voice.header
     topics.push(if subject.is_empty() { topics[quoter] } else { identity.topic_of(subject).0 })
     ancestors_left = if quoted_count[quoter] == 1 { ancestors_left - 1 } else { -1 }
@@ -144,6 +265,8 @@ fn Finder.best_match(
   traits: Traits,
   first_source: Size,
 ) -> Quotation? {
+  claim if result is some(quotation) { quotation.place == place }
+
   quoted = place.wording(messages)
   var candidates = @catalog.lookup(traits, quoted).filter(source => source >= first_source)
 
@@ -168,6 +291,8 @@ fn Finder.best_of(
   traits: Traits,
   candidates: [Size],
 ) -> Quotation? {
+  claim if result is some(quotation) { quotation.place == place }
+
   quoted = place.wording(messages)
   matches = candidates.filter_map(at => {
     source = @found.all[at]
@@ -197,6 +322,11 @@ fn Finder.reconstruct(
   quoted: Unmatched,
   first_reconstructed: Size,
 ) {
+  claim @found.of_upload == (old self).found.of_upload
+  claim if (old self).found.are_uploaded() and quoted.place.voice != 0 { @found.are_uploaded() }
+  claim (old self).found.quotations.is_prefix_of(@found.quotations)
+  claim @found.has_source_for(quoted.place.message, quoted.place.voice)
+
   Unmatched { place, traits } = quoted
   header = messages[place.message].body.voices[place.voice].header
   quotation = @best_match(messages, place, traits, first_reconstructed) else {
