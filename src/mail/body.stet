@@ -12,13 +12,37 @@ data Block { voice: Size, is_heading: Bool, text: Text }
 
 // The first voice is the writer's. Each is followed by the voices that it quotes, at any depth.
 pub type Body { pub readonly voices: List<Voice>, blocks: List<Block> = [] }
+  claim every block in @blocks { block.voice < @voices.size }
+  claim every at, voice in @voices { characters(voice.wording.spaced) == said_by(at, @blocks) }
+
+spec fn said_by(voice: Int, blocks: [Block]) -> [Int] {
+  blocks.flat_map(block => if block.voice == voice and not block.is_heading {
+    characters(block.text)
+  } else {
+    []
+  })
+}
 
 pub spec fn Body.characters(self) -> [Int] { @blocks.flat_map(block => characters(block.text)) }
 
 // The text of one voice, with a blank line wherever another interrupts it.
 pub fn Body.text_of(self, voice: Size) -> Text {
-  own = @blocks.filter(block => block.voice == voice and not block.is_heading)
-  own.map(block => block.text.trim()).filter(text => not text.is_empty()).join("\n\n")
+  claim if voice < @voices.size {
+    characters(result) == characters(@voices[voice].wording.spaced)
+  }
+
+  var text = ""
+  for at, block in @blocks {
+    invariant characters(text) == said_by(voice, @blocks[..at])
+
+    if block.voice != voice or block.is_heading { continue }
+    passage = block.text.trim()
+    proof passage_is_added(text, block.text)
+    if not text.is_empty() and not passage.is_empty() { text.add("\n\n") }
+    text.add(passage)
+  }
+
+  text
 }
 
 // The whole body, with all that it quotes.
@@ -179,7 +203,7 @@ fn Splitter.add_run(edit self, run: [Str], depth: Size, later: [Line]) {
       == (old self).body.characters() + run[..at].flat_map(line => characters(line))
 
     if run[at].is_blank() {
-      @add_line(@path[@place_of(depth)].voice, run[at], is_heading: false)
+      @body.add_line(@path[@place_of(depth)].voice, run[at], is_heading: false)
       at += 1
     } else if read_heading(run[at..], depth, later) is some(heading) {
       voice = @begin_quotation(heading, depth)
@@ -188,14 +212,14 @@ fn Splitter.add_run(edit self, run: [Str], depth: Size, later: [Line]) {
         invariant @body.characters()
           == (old self).body.characters() + run[..next].flat_map(line => characters(line))
 
-        @add_line(voice, run[next], is_heading: true)
+        @body.add_line(voice, run[next], is_heading: true)
       }
 
       at += heading.line_count
     } else {
       place = @open_down_to(depth)
       @path[place].is_silent = false
-      @add_line(@path[place].voice, run[at], is_heading: false)
+      @body.add_line(@path[place].voice, run[at], is_heading: false)
       at += 1
     }
   }
@@ -275,22 +299,29 @@ fn Splitter.open_down_to(edit self, depth: Size) -> Size {
 
 fn Splitter.open_under(edit self, place: Size, depth: Size) {
   @path.truncate(place + 1)
+  proof new_voice_is_silent(@body.voices.size, @body.blocks)
   @body.voices.push(Voice { quoted_by: @path[place].voice })
   @path.push(Open { voice: @body.voices.size - 1, depth })
 }
 
-fn Splitter.add_line(edit self, voice: Size, line: Str, is_heading: Bool) {
-  claim @body.characters() == (old self).body.characters() + characters(line)
+fn Body.add_line(edit self, voice: Size, line: Str, is_heading: Bool) {
+  claim @characters() == (old self).characters() + characters(line)
 
-  if not is_heading { @body.voices[voice].wording.add_text(line) }
-  if not (@body.blocks.last() is some(last)
-      and last.voice == voice
-      and last.is_heading == is_heading) {
-    @body.blocks.push(Block { voice, is_heading, text: "" })
+  edit speaker = @voices[voice]
+  if not is_heading { speaker.wording.add_text(line) }
+  if not (@blocks.last() is some(last) and last.voice == voice and last.is_heading == is_heading) {
+    @blocks.push(Block { voice, is_heading, text: "" })
   }
 
-  spec before = @body.blocks
-  prove @body.characters() == (old self).body.characters()
-  @body.blocks[@body.blocks.size - 1].text.add("{line}\n")
-  proof line_is_added(before, @body.blocks, line)
+  spec before = @blocks
+  prove before.flat_map(block => characters(block.text)) == (old self).characters()
+  prove every at in 0..@voices.size { said_by(at, before) == said_by(at, (old self).blocks) }
+  @blocks[@blocks.size - 1].text.add("{line}\n")
+  proof line_is_added(before, @blocks, line)
+  prove every at in 0..@voices.size {
+    said_by(at, @blocks)
+      == said_by(at, before) + if at == voice and not is_heading { characters(line) } else { [] }
+  } by {
+    line_is_said(before, @blocks, line, at)
+  }
 }

@@ -54,3 +54,36 @@ proof fn line_is_added(before: [Block], after: [Block], line: Str) {
   characters_join(before[before.size - 1].text, line + "\n")
   characters_join(line, "\n")
 }
+
+proof fn line_is_said(before: [Block], after: [Block], line: Str, voice: Int) {
+  require before.size > 0, after.size == before.size
+  require after[..after.size - 1] == before[..before.size - 1]
+
+  spec (was, now) = (before[before.size - 1], after[after.size - 1])
+
+  require now.text == was.text + line + "\n",
+    now.voice == was.voice,
+    now.is_heading == was.is_heading
+
+  claim said_by(voice, after)
+    == said_by(voice, before)
+      + if now.voice == voice and not now.is_heading { characters(line) } else { [] }
+
+  characters_join(was.text, line + "\n")
+  characters_join(line, "\n")
+}
+
+proof fn new_voice_is_silent(voice: Int, blocks: [Block]) {
+  require every block in blocks { block.voice < voice }
+  claim said_by(voice, blocks) == []
+}
+
+proof fn passage_is_added(text: Str, more: Str) {
+  claim characters(text + more.trim()) == characters(text) + characters(more)
+  claim characters(text + "\n\n" + more.trim()) == characters(text) + characters(more)
+
+  utf8_chars_trimmed(more, c => is_written(c))
+  characters_join(text, more.trim())
+  characters_join(text, "\n\n")
+  characters_join(text + "\n\n", more.trim())
+}
