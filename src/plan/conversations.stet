@@ -4,7 +4,9 @@ import ../mail/identity { People }
 import ../mail/message { Message }
 import ./sources { Sources }
 
-pub data Turn { source: Size, replies_to: Size? }
+// Where a source belongs. Those of one conversation have the same number for it, and are read by
+// rising `order`.
+pub data Turn { conversation: Size, order: Size = 0, replies_to: Size? }
 
 // `trees` follows only the links in `parents`, and keeps forged headers from making a cycle.
 type Links { parents: List<Size?>, trees: UnionFind, threads: UnionFind }
@@ -14,8 +16,8 @@ fn Links.add_reply(edit self, reply: Size, parent: Size) {
   if @parents[reply] is none and @trees.union(reply, parent) { @parents[reply] = parent }
 }
 
-// Every source is in exactly one conversation, where it comes after the one that it answers.
-pub fn find(messages: [Message], sources: Sources) -> List<List<Turn>> {
+// Returns each source's turn, which comes after that of the one that it answers.
+pub fn find(messages: [Message], sources: Sources) -> List<Turn> {
   var links = Links {
     parents: List.filled(sources.all.size, none),
     trees: UnionFind(),
@@ -101,7 +103,7 @@ fn Links.add_parents_by_subject(edit self, messages: [Message], sources: Sources
 }
 
 // Each message is followed by its replies, oldest first.
-fn Links.in_reading_order(edit self, by_time: [Size]) -> List<List<Turn>> {
+fn Links.in_reading_order(edit self, by_time: [Size]) -> List<Turn> {
   var replies = List.filled(by_time.size, List<Size>()), waiting = List<Size>()
   for _, source in reverse by_time {
     if @parents[source] is some(parent) {
@@ -111,12 +113,16 @@ fn Links.in_reading_order(edit self, by_time: [Size]) -> List<List<Turn>> {
     }
   }
 
-  var threads = Map<Size, List<Turn>>()
+  var turns = List<Turn>(), order: Size = 0
+  for source in 0..by_time.size {
+    turns.push(Turn { conversation: @threads.find(source), replies_to: @parents[source] })
+  }
+
   while waiting.pop() is some(source) {
-    threads.get_or_insert(@threads.find(source), [])
-      .push(Turn { source, replies_to: @parents[source] })
+    turns[source].order = order
+    order += 1
     waiting.extend(replies[source])
   }
 
-  threads.values()
+  turns
 }

@@ -4,18 +4,20 @@ import ./samples { mail, quote, read_all, request }
 fn outline(texts: [Text]) -> List<Text> {
   messages = read_all(texts)
   found = sources.find(messages)
-  find(messages, found).map(
-    turns => turns
-      .map(turn => {
-        from = found.all[turn.source].header.from
-        if turn.replies_to is some(parent) {
-          "{from}>{found.all[parent].header.from}"
-        } else {
-          from
-        }
-      })
-      .join(" ")
-  )
+  turns = find(messages, found)
+  var outlines = Map<Size, List<Text>>()
+  for source in List.filled_by(turns.size, at => at).sorted_by(at => turns[at].order) {
+    from = found.all[source].header.from
+    outlines.get_or_insert(turns[source].conversation, []).push(
+      if turns[source].replies_to is some(parent) {
+        "{from}>{found.all[parent].header.from}"
+      } else {
+        from
+      }
+    )
+  }
+
+  outlines.values().map(senders => senders.join(" "))
 }
 
 test "headers rebuild a thread, in whatever order it's uploaded" {

@@ -52,32 +52,29 @@ pub fn Counts.add(edit self, thread: Thread) {
 // upload that each quotation is of, by the id that a reconstruction from it would have.
 pub data Rebuilt { threads: Map<Text, Thread>, originals: Map<Text, Text> }
 
-// All that's been worked out about the messages. The lists from `uploads` on are by source.
+// All that's been worked out about the messages. The lists from `turns` on are by source.
 data Findings {
   ids: [Text],
   messages: [Message],
   sources: Sources,
   keepers: List<Place?>,
-  uploads: List<List<Size>>,
+  turns: List<Turn>,
+  thread_ids: List<Text>,
   quotations: List<List<Quotation>>,
   differences: List<List<Difference>>,
 }
+
+// An entry, and what's needed to put it in its thread.
+data Placed { thread: Text, order: Size, subject: Text, entry: Entry }
 
 // `gaps` has the ids of earlier reconstructions, and only those are in the result's `originals`.
 pub fn rebuild(ids: [Text], messages: [Message], gaps: Set<Text> = Set()) -> Rebuilt {
   require ids.size == messages.size
 
   findings = Findings(ids, messages)
-  var threads = Map<Text, Thread>()
-  for turns in conversations.find(messages, findings.sources) {
-    earliest = turns.flat_map(turn => findings.uploads[turn.source]).min()
-      else panic("a reconstructed message is in the thread of an upload that quotes it")
-    subjects = turns.map(turn => findings.sources.all[turn.source].header.subject)
-    threads[ids[earliest]] = Thread {
-      subject: subjects.first_where(subject => not subject.is_empty()) else "",
-      entries: turns.flat_map(turn => findings.entries(turn)),
-    }
-  }
+  var placed = findings.upload_entries() + findings.reconstructed_entries()
+  placed.sort_by_int(each => each.order)
+  threads = gather(placed)
 
   var originals = Map<Text, Text>()
   for quotation in findings.sources.quotations {
@@ -90,11 +87,22 @@ pub fn rebuild(ids: [Text], messages: [Message], gaps: Set<Text> = Set()) -> Reb
   Rebuilt { threads, originals }
 }
 
+// A thread has the first subject among its entries.
+fn gather(take placed: List<Placed>) -> Map<Text, Thread> {
+  var threads = Map<Text, Thread>()
+  for each in take placed {
+    edit thread = threads.get_or_insert(each.thread, Thread { subject: "", entries: [] })
+    if thread.subject.is_empty() { thread.subject = each.subject }
+    thread.entries.push(each.entry)
+  }
+
+  threads
+}
+
 fn Findings.new(ids: [Text], messages: [Message]) -> Findings {
   found = sources.find(messages)
   count = found.all.size
-  var uploads = List.filled(count, List<Size>()), quotations = List.filled(count, List<Quotation>())
-  for at, source in found.of_upload { uploads[source].push(at) }
+  var quotations = List.filled(count, List<Quotation>())
   for quotation in found.quotations { quotations[quotation.source].push(quotation) }
 
   var differing = List.filled(count, List<Difference>())
@@ -109,7 +117,29 @@ fn Findings.new(ids: [Text], messages: [Message]) -> Findings {
   }
 
   keepers = thinning.keepers(messages, found)
-  Findings { ids, messages, sources: found, keepers, uploads, quotations, differences: differing }
+  turns = conversations.find(messages, found)
+  thread_ids = name_threads(ids, found, turns)
+  Findings {
+    ids,
+    messages,
+    sources: found,
+    keepers,
+    turns,
+    thread_ids,
+    quotations,
+    differences: differing,
+  }
+}
+
+fn name_threads(ids: [Text], found: Sources, turns: [Turn]) -> List<Text> {
+  var earliest = Map<Size, Size>()
+  for at, source in reverse found.of_upload { earliest[turns[source].conversation] = at }
+  turns.map(turn => {
+    ids[
+      earliest.get(turn.conversation)
+        else panic("a reconstruction is in the thread of an upload that quotes it")
+    ]
+  })
 }
 
 fn quoters(ids: [Text], quotations: [Quotation]) -> List<Text> {
@@ -122,30 +152,63 @@ fn Findings.id_at(self, place: Place) -> Text {
   if place.voice == 0 { @ids[place.message] } else { "{@ids[place.message]}.{place.voice}" }
 }
 
-// A source has an entry for each of its copies, and its differences go with the first.
-fn Findings.entries(self, turn: Turn) -> List<Entry> {
-  source = @sources.all[turn.source]
-  replies_to = turn.replies_to.map(parent => @id_at(@sources.all[parent].place))
-  var found = if source.is_reconstructed() {
-    reconstruction = Reconstruction {
-      header: source.header,
-      text: @messages[source.place.message].body.text_of(source.place.voice),
-      quoted_in: quoters(@ids, @quotations[turn.source]),
-    }
-
-    List.filled(1, Entry {
-      id: @id_at(source.place),
-      replies_to,
-      standing: :reconstructed(reconstruction),
-    })
-  } else {
-    @uploads[turn.source].map(at => Entry { id: @ids[at], replies_to, standing: @standing_of(at) })
-  }
-
-  found[0].differences = @differences[turn.source]
-  found
+fn Findings.upload_entries(self) -> List<Placed> {
+  List.filled_by(@ids.size, at => @upload_entry(at))
 }
 
+// A source has an entry for each of its copies, and its differences go with the first.
+fn Findings.upload_entry(self, at: Size) -> Placed {
+  source = @sources.of_upload[at]
+  is_first = @sources.all[source].place == Place { message: at, voice: 0 }
+  @place(source, Entry {
+    id: @ids[at],
+    replies_to: @parent_id(source),
+    standing: @standing_of(at),
+    differences: if is_first { @differences[source] } else { [] },
+  })
+}
+
+// A quotation or a copy always joins its original's thread. If one didn't, keeping both is safe.
 fn Findings.standing_of(self, upload: Size) -> Standing {
-  if @keepers[upload] is some(place) { :set_aside(@ids[place.message]) } else { :kept }
+  if @keepers[upload] is some(place)
+      and @thread_ids[@sources.of_upload[place.message]]
+        == @thread_ids[@sources.of_upload[upload]] {
+    :set_aside(@ids[place.message])
+  } else {
+    :kept
+  }
+}
+
+fn Findings.reconstructed_entries(self) -> List<Placed> {
+  var placed = List<Placed>()
+  for at, source in @sources.all {
+    if source.is_reconstructed() { placed.push(@reconstructed_entry(at)) }
+  }
+
+  placed
+}
+
+fn Findings.reconstructed_entry(self, at: Size) -> Placed {
+  source = @sources.all[at]
+  reconstruction = Reconstruction {
+    header: source.header,
+    text: @messages[source.place.message].body.text_of(source.place.voice),
+    quoted_in: quoters(@ids, @quotations[at]),
+  }
+
+  @place(at, Entry {
+    id: @id_at(source.place),
+    replies_to: @parent_id(at),
+    standing: :reconstructed(reconstruction),
+    differences: @differences[at],
+  })
+}
+
+fn Findings.parent_id(self, source: Size) -> Text? {
+  @turns[source].replies_to.map(parent => @id_at(@sources.all[parent].place))
+}
+
+fn Findings.place(self, source: Size, take entry: Entry) -> Placed {
+  subject = @sources.all[source].header.subject
+  Placed { thread: @thread_ids[source], order: @turns[source].order, subject, entry }
 }
