@@ -1,4 +1,6 @@
 // The threads that are shown to a reader, and that are stored with a proposal.
+part proofs/threads
+
 import json { Json }
 import ../mail/header { Header }
 import ../mail/message { Message, Place }
@@ -67,14 +69,42 @@ data Findings {
 // An entry, and what's needed to put it in its thread.
 data Placed { thread: Text, order: Size, subject: Text, entry: Entry }
 
+// How many entries in these threads are shown as the upload that has this id.
+pub spec fn entries_for(id: Text, threads: Map<Text, Thread>) -> Int {
+  threads.values().sum(thread => thread.entries.count(entry => stands_for(entry, id)))
+}
+
+spec fn stands_for(entry: Entry, id: Text) -> Bool {
+  entry.id == id and entry.standing is not :reconstructed(_)
+}
+
+// Rule 1: whatever is set aside names a kept entry of this thread, whose upload has all its text.
+pub spec fn Thread.loses_nothing(self, ids: [Text], messages: [Message]) -> Bool {
+  every entry in @entries {
+    if entry.standing is :set_aside(keeper) {
+      is_covered(entry.id, keeper, ids, messages)
+        and any kept in @entries { kept.id == keeper and kept.standing is :kept }
+    }
+  }
+}
+
+spec fn is_covered(id: Text, keeper: Text, ids: [Text], messages: [Message]) -> Bool {
+  ids.size == messages.size and any at in 0..ids.size {
+    ids[at] == id
+      and any kept in 0..ids.size { ids[kept] == keeper and messages[kept].covers(messages[at]) }
+  }
+}
+
 // `gaps` has the ids of earlier reconstructions, and only those are in the result's `originals`.
 pub fn rebuild(ids: [Text], messages: [Message], gaps: Set<Text> = Set()) -> Rebuilt {
   require ids.size == messages.size
 
+  // Each upload has one entry, and every other entry is a reconstruction.
+  claim every id: Text { entries_for(id, result.threads) == ids.count_of(id) }
+  claim every _, thread in result.threads { thread.loses_nothing(ids, messages) }
+
   findings = Findings(ids, messages)
-  var placed = findings.upload_entries() + findings.reconstructed_entries()
-  placed.sort_by_int(each => each.order)
-  threads = gather(placed)
+  threads = findings.threads()
 
   var originals = Map<Text, Text>()
   for quotation in findings.sources.quotations {
@@ -87,10 +117,42 @@ pub fn rebuild(ids: [Text], messages: [Message], gaps: Set<Text> = Set()) -> Reb
   Rebuilt { threads, originals }
 }
 
+fn Findings.threads(self) -> Map<Text, Thread> {
+  proved require @keeps_well()
+  claim every id: Text { entries_for(id, result) == @ids.count_of(id) }
+  claim every _, thread in result { thread.loses_nothing(@ids, @messages) }
+
+  var placed = @upload_entries()
+  spec uploads = placed
+  reconstructed = @reconstructed_entries()
+  prove every id: Text { placed_for(id, uploads + reconstructed) == @ids.count_of(id) } by {
+    counts_match(id, uploads, reconstructed, @ids)
+  }
+
+  placed.append(reconstructed)
+  prove are_kept_for(placed, @ids, @messages) by { keepers_are_placed(self, uploads, placed) }
+  spec unsorted = placed
+  placed.sort_by_int(each => each.order)
+  prove every id: Text { placed_for(id, placed) == placed_for(id, unsorted) }
+  prove are_kept_for(placed, @ids, @messages)
+  gather(placed)
+}
+
 // A thread has the first subject among its entries.
 fn gather(take placed: List<Placed>) -> Map<Text, Thread> {
+  claim every id: Text { entries_for(id, result) == placed_for(id, old placed) }
+  claim every each in old placed { is_in_thread(each, result) }
+  claim come_from(result, old placed)
+
   var threads = Map<Text, Thread>()
-  for each in take placed {
+  for at, each in take placed {
+    invariant every id: Text {
+      entries_for(id, threads) == placed_for(id, (old placed)[..at])
+    }
+
+    invariant every done in 0..at { is_in_thread((old placed)[done], threads) }
+    invariant come_from(threads, old placed)
+
     edit thread = threads.get_or_insert(each.thread, Thread { subject: "", entries: [] })
     if thread.subject.is_empty() { thread.subject = each.subject }
     thread.entries.push(each.entry)
@@ -100,6 +162,9 @@ fn gather(take placed: List<Placed>) -> Map<Text, Thread> {
 }
 
 fn Findings.new(ids: [Text], messages: [Message]) -> Findings {
+  claim result.ids == ids and identical(result.messages, messages)
+  claim if ids.size == messages.size { result.keeps_well() }
+
   found = sources.find(messages)
   count = found.all.size
   var quotations = List.filled(count, List<Quotation>())
@@ -153,11 +218,23 @@ fn Findings.id_at(self, place: Place) -> Text {
 }
 
 fn Findings.upload_entries(self) -> List<Placed> {
-  List.filled_by(@ids.size, at => @upload_entry(at))
+  claim result.size == @ids.size
+  claim every at, each in result { @is_upload_entry(at, each) }
+
+  var placed = List<Placed>()
+  for at in 0..@ids.size {
+    invariant placed.size == at and every done, each in placed { @is_upload_entry(done, each) }
+
+    placed.push(@upload_entry(at))
+  }
+
+  placed
 }
 
 // A source has an entry for each of its copies, and its differences go with the first.
 fn Findings.upload_entry(self, at: Size) -> Placed {
+  claim @is_upload_entry(at, result)
+
   source = @sources.of_upload[at]
   is_first = @sources.all[source].place == Place { message: at, voice: 0 }
   @place(source, Entry {
@@ -180,6 +257,8 @@ fn Findings.standing_of(self, upload: Size) -> Standing {
 }
 
 fn Findings.reconstructed_entries(self) -> List<Placed> {
+  claim every each in result { each.entry.standing is :reconstructed(_) }
+
   var placed = List<Placed>()
   for at, source in @sources.all {
     if source.is_reconstructed() { placed.push(@reconstructed_entry(at)) }
