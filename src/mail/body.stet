@@ -27,9 +27,8 @@ pub spec fn Body.characters(self) -> [Int] { @blocks.flat_map(block => character
 
 // The text of one voice, with a blank line wherever another interrupts it.
 pub fn Body.text_of(self, voice: Size) -> Text {
-  claim if voice < @voices.size {
-    characters(result) == characters(@voices[voice].wording.spaced)
-  }
+  require voice < @voices.size
+  claim characters(result) == characters(@voices[voice].wording.spaced)
 
   var text = ""
   for at, block in @blocks {

@@ -57,7 +57,13 @@ pub fn Place.wording(self, messages: [Message]) -> read Wording {
   messages[@message].body.voices[@voice].wording
 }
 
-// The same for claims, to which a place that doesn't exist has no words.
+pub fn Place.text(self, messages: [Message]) -> Text {
+  claim characters(result) == characters(@words(messages))
+
+  messages[@message].body.text_of(@voice)
+}
+
+// A place's wording, for claims. One that doesn't exist has no words.
 pub spec fn Place.words(self, messages: [Message]) -> [u8] {
   if messages.get(@message) is some(message) and message.body.voices.get(@voice) is some(voice) {
     voice.wording.spaced

@@ -4,6 +4,7 @@ part proofs/threads
 import json { Json }
 import ../mail/header { Header }
 import ../mail/message { Message, Place }
+import ../mail/wording { characters }
 import ./conversations { Turn }
 import ./differences
 import ./sources { Quotation, Sources }
@@ -95,6 +96,48 @@ spec fn is_covered(id: Text, keeper: Text, ids: [Text], messages: [Message]) -> 
   }
 }
 
+// Rule 2: this is the entry of the quotation's source. Either it has the very words that are
+// quoted, or it shows them as a difference.
+pub spec fn Entry.accounts_for(
+  self,
+  quotation: Quotation,
+  found: Sources,
+  ids: [Text],
+  messages: [Message],
+) -> Bool {
+  source = found.all.get(quotation.source) else return false
+  quoter = ids.get(quotation.place.message) else return false
+  (quoted, original) = (quotation.place.words(messages), source.place.words(messages))
+  is_of_source = if @standing is :reconstructed(rebuilt) {
+    source.place.voice != 0
+      and characters(rebuilt.text) == characters(original)
+      and rebuilt.quoted_in.has(quoter)
+  } else {
+    source.place.voice == 0 and ids.get(source.place.message) == @id
+  }
+
+  is_of_source and (quoted == original or show(@differences, quoted, quoter))
+}
+
+spec fn show(shown: [Difference], quoted: [u8], quoter: Text) -> Bool {
+  any difference in shown {
+    characters(difference.text) == characters(quoted) and difference.quoted_in.has(quoter)
+  }
+}
+
+pub spec fn account_for_all(
+  threads: Map<Text, Thread>,
+  found: Sources,
+  ids: [Text],
+  messages: [Message],
+) -> Bool {
+  every quotation in found.quotations {
+    any _, thread in threads {
+      any entry in thread.entries { entry.accounts_for(quotation, found, ids, messages) }
+    }
+  }
+}
+
 // `gaps` has the ids of earlier reconstructions, and only those are in the result's `originals`.
 pub fn rebuild(ids: [Text], messages: [Message], gaps: Set<Text> = Set()) -> Rebuilt {
   require ids.size == messages.size
@@ -102,6 +145,8 @@ pub fn rebuild(ids: [Text], messages: [Message], gaps: Set<Text> = Set()) -> Reb
   // Each upload has one entry, and every other entry is a reconstruction.
   claim every id: Text { entries_for(id, result.threads) == ids.count_of(id) }
   claim every _, thread in result.threads { thread.loses_nothing(ids, messages) }
+  spec found = sources.find(messages)
+  claim found.cover(messages) and account_for_all(result.threads, found, ids, messages)
 
   findings = Findings(ids, messages)
   threads = findings.threads()
@@ -118,9 +163,10 @@ pub fn rebuild(ids: [Text], messages: [Message], gaps: Set<Text> = Set()) -> Reb
 }
 
 fn Findings.threads(self) -> Map<Text, Thread> {
-  proved require @keeps_well()
+  proved require @keeps_well() and @lists_every_quotation()
   claim every id: Text { entries_for(id, result) == @ids.count_of(id) }
   claim every _, thread in result { thread.loses_nothing(@ids, @messages) }
+  claim account_for_all(result, @sources, @ids, @messages)
 
   var placed = @upload_entries()
   spec uploads = placed
@@ -131,10 +177,15 @@ fn Findings.threads(self) -> Map<Text, Thread> {
 
   placed.append(reconstructed)
   prove are_kept_for(placed, @ids, @messages) by { keepers_are_placed(self, uploads, placed) }
+  prove every quotation in @sources.quotations { @is_placed(quotation, placed) } by {
+    quotation_is_placed(self, quotation, uploads, placed[uploads.size..])
+  }
+
   spec unsorted = placed
   placed.sort_by_int(each => each.order)
   prove every id: Text { placed_for(id, placed) == placed_for(id, unsorted) }
   prove are_kept_for(placed, @ids, @messages)
+  prove every quotation in @sources.quotations { @is_placed(quotation, placed) }
   gather(placed)
 }
 
@@ -163,24 +214,12 @@ fn gather(take placed: List<Placed>) -> Map<Text, Thread> {
 
 fn Findings.new(ids: [Text], messages: [Message]) -> Findings {
   claim result.ids == ids and identical(result.messages, messages)
-  claim if ids.size == messages.size { result.keeps_well() }
+  claim identical(result.sources, sources.find(messages))
+  claim if ids.size == messages.size { result.keeps_well() and result.lists_every_quotation() }
 
   found = sources.find(messages)
-  count = found.all.size
-  var quotations = List.filled(count, List<Quotation>())
-  for quotation in found.quotations { quotations[quotation.source].push(quotation) }
-
-  var differing = List.filled(count, List<Difference>())
-  for (source, _), group in differences.find(messages, found) {
-    place = group[0].place
-    is_named = group.any(quotation => quotation.grounds is some(:headers | :headers_and_words))
-    differing[source].push(Difference {
-      text: messages[place.message].body.text_of(place.voice),
-      quoted_in: quoters(ids, group),
-      matched_by: if is_named { :headers } else { :words },
-    })
-  }
-
+  quotations = by_source(found)
+  differing = differences_by_source(ids, messages, found)
   keepers = thinning.keepers(messages, found)
   turns = conversations.find(messages, found)
   thread_ids = name_threads(ids, found, turns)
@@ -196,6 +235,61 @@ fn Findings.new(ids: [Text], messages: [Message]) -> Findings {
   }
 }
 
+fn by_source(found: Sources) -> List<List<Quotation>> {
+  claim result.size == found.all.size
+  claim every quotation in found.quotations { is_listed(quotation, result) }
+
+  var listed = List.filled(found.all.size, List<Quotation>())
+  for at, quotation in found.quotations {
+    invariant every done in 0..at { is_listed(found.quotations[done], listed) }
+
+    listed[quotation.source].push(quotation)
+  }
+
+  listed
+}
+
+fn differences_by_source(
+  ids: [Text],
+  messages: [Message],
+  found: Sources,
+) -> List<List<Difference>> {
+  claim every quotation in found.quotations { quotation.place.message < messages.size }
+  claim every quotation in found.quotations {
+    if found.all.get(quotation.source) is some(source)
+        and quotation.place.words(messages) != source.place.words(messages) {
+      is_shown(quotation, result, ids, messages)
+    }
+  }
+
+  var differing = List.filled(found.all.size, List<Difference>())
+  groups = differences.find(messages, found)
+  for key, group in groups {
+    invariant every done, members in groups {
+      if not _rest.has(done) {
+        every quotation in members { is_shown(quotation, differing, ids, messages) }
+      }
+    }
+
+    differing[key.0].push(difference_of(group, ids, messages))
+  }
+
+  differing
+}
+
+// The quotations all have the same words.
+fn difference_of(group: [Quotation], ids: [Text], messages: [Message]) -> Difference {
+  claim group.size > 0 and characters(result.text) == characters(group[0].place.words(messages))
+  claim every quotation in group { names_quoter(result.quoted_in, quotation, ids) }
+
+  is_named = group.any(quotation => quotation.grounds is some(:headers | :headers_and_words))
+  Difference {
+    text: group[0].place.text(messages),
+    quoted_in: quoters(ids, group),
+    matched_by: if is_named { :headers } else { :words },
+  }
+}
+
 fn name_threads(ids: [Text], found: Sources, turns: [Turn]) -> List<Text> {
   var earliest = Map<Size, Size>()
   for at, source in reverse found.of_upload { earliest[turns[source].conversation] = at }
@@ -208,6 +302,8 @@ fn name_threads(ids: [Text], found: Sources, turns: [Turn]) -> List<Text> {
 }
 
 fn quoters(ids: [Text], quotations: [Quotation]) -> List<Text> {
+  claim every quotation in quotations { names_quoter(result, quotation, ids) }
+
   var found = quotations.map(quotation => ids[quotation.place.message])
   found.dedup()
   found
@@ -219,11 +315,15 @@ fn Findings.id_at(self, place: Place) -> Text {
 
 fn Findings.upload_entries(self) -> List<Placed> {
   claim result.size == @ids.size
-  claim every at, each in result { @is_upload_entry(at, each) }
+  claim every at, each in result {
+    @is_upload_entry(at, each) and @has_its_differences(at, each.entry)
+  }
 
   var placed = List<Placed>()
   for at in 0..@ids.size {
-    invariant placed.size == at and every done, each in placed { @is_upload_entry(done, each) }
+    invariant placed.size == at and every done, each in placed {
+      @is_upload_entry(done, each) and @has_its_differences(done, each.entry)
+    }
 
     placed.push(@upload_entry(at))
   }
@@ -233,7 +333,7 @@ fn Findings.upload_entries(self) -> List<Placed> {
 
 // A source has an entry for each of its copies, and its differences go with the first.
 fn Findings.upload_entry(self, at: Size) -> Placed {
-  claim @is_upload_entry(at, result)
+  claim @is_upload_entry(at, result), @has_its_differences(at, result.entry)
 
   source = @sources.of_upload[at]
   is_first = @sources.all[source].place == Place { message: at, voice: 0 }
@@ -258,9 +358,20 @@ fn Findings.standing_of(self, upload: Size) -> Standing {
 
 fn Findings.reconstructed_entries(self) -> List<Placed> {
   claim every each in result { each.entry.standing is :reconstructed(_) }
+  claim every at, source in @sources.all {
+    if source.place.voice != 0 {
+      any each in result { @is_reconstruction(at, each.entry) }
+    }
+  }
 
   var placed = List<Placed>()
   for at, source in @sources.all {
+    invariant every done in 0..at {
+      if @sources.all[done].place.voice != 0 {
+        any each in placed { @is_reconstruction(done, each.entry) }
+      }
+    }
+
     if source.is_reconstructed() { placed.push(@reconstructed_entry(at)) }
   }
 
@@ -268,10 +379,12 @@ fn Findings.reconstructed_entries(self) -> List<Placed> {
 }
 
 fn Findings.reconstructed_entry(self, at: Size) -> Placed {
+  claim @is_reconstruction(at, result.entry)
+
   source = @sources.all[at]
   reconstruction = Reconstruction {
     header: source.header,
-    text: @messages[source.place.message].body.text_of(source.place.voice),
+    text: source.place.text(@messages),
     quoted_in: quoters(@ids, @quotations[at]),
   }
 

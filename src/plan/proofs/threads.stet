@@ -73,3 +73,88 @@ proof fn keepers_are_placed(findings: Findings, uploads: [Placed], placed: [Plac
     if findings.keepers[at] is some(place) { placed[place.message].entry.standing is :kept }
   }
 }
+
+spec fn names_quoter(quoted_in: [Text], quotation: Quotation, ids: [Text]) -> Bool {
+  ids.get(quotation.place.message) is some(quoter) and quoted_in.has(quoter)
+}
+
+spec fn is_listed(quotation: Quotation, listed: [List<Quotation>]) -> Bool {
+  listed.get(quotation.source) is some(group) and group.has(quotation)
+}
+
+spec fn is_shown(
+  quotation: Quotation,
+  differing: [List<Difference>],
+  ids: [Text],
+  messages: [Message],
+) -> Bool {
+  differing.get(quotation.source) is some(shown)
+    and ids.get(quotation.place.message) is some(quoter)
+    and show(shown, quotation.place.words(messages), quoter)
+}
+
+spec fn Findings.lists_every_quotation(self) -> Bool {
+  @sources.are_uploaded()
+    and @sources.of_upload.size == @ids.size
+    and every quotation in @sources.quotations {
+      is_listed(quotation, @quotations)
+        and quotation.place.message < @ids.size
+        and @sources.all.get(quotation.source) is some(source)
+        and (quotation.place.words(@messages) == source.place.words(@messages)
+          or is_shown(quotation, @differences, @ids, @messages))
+    }
+}
+
+spec fn Findings.has_its_differences(self, upload: Int, entry: Entry) -> Bool {
+  if @sources.of_upload.get(upload) is some(at)
+      and @sources.all.get(at) is some(source)
+      and source.place.message == upload
+      and source.place.voice == 0 {
+    @differences.get(at) == entry.differences
+  }
+}
+
+spec fn Findings.is_reconstruction(self, at: Int, entry: Entry) -> Bool {
+  entry.standing is :reconstructed(rebuilt)
+    and @differences.get(at) == entry.differences
+    and @sources.all.get(at) is some(source)
+    and characters(rebuilt.text) == characters(source.place.words(@messages))
+    and @quotations.get(at) is some(group)
+    and every quotation in group { names_quoter(rebuilt.quoted_in, quotation, @ids) }
+}
+
+spec fn Findings.is_placed(self, quotation: Quotation, placed: [Placed]) -> Bool {
+  any each in placed {
+    each.entry.accounts_for(quotation, @sources, @ids, @messages)
+  }
+}
+
+proof fn quotation_is_placed(
+  findings: Findings,
+  quotation: Quotation,
+  uploads: [Placed],
+  others: [Placed],
+) {
+  require findings.lists_every_quotation(), findings.sources.quotations.has(quotation)
+  require uploads.size == findings.ids.size
+  require every at, each in uploads {
+    findings.is_upload_entry(at, each) and findings.has_its_differences(at, each.entry)
+  }
+
+  require every at, source in findings.sources.all {
+    if source.place.voice != 0 {
+      any each in others { findings.is_reconstruction(at, each.entry) }
+    }
+  }
+
+  claim findings.is_placed(quotation, uploads + others)
+
+  source = findings.sources.all[quotation.source]
+  if source.place.voice == 0 {
+    prove uploads[source.place.message].entry.accounts_for(
+      quotation, findings.sources, findings.ids, findings.messages,
+    )
+  } else {
+    prove findings.is_placed(quotation, others)
+  }
+}
