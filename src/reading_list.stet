@@ -2,9 +2,11 @@
 import error
 import json { Json }
 import server/http { Request, Response, SignedIn, Staff }
+import server/store
 import server/verbs { Verbs }
 import ./batches
 import ./paging { Page, Wanted }
+import ./plan/threads { Thread }
 import ./proposals
 import ./state { Acceptance, database, Listing }
 import ./views { ThreadSummary, ThreadView }
@@ -29,12 +31,8 @@ fn accept(caller: Staff<Text>, request: Request, id: Str, decision: Decision) ->
     }
 
     if not state.is_current(id, proposal) { fail proposals.out_of_date() }
-    for thread_id in proposal.replaces { state.reading_list.remove(thread_id) }
-    for ((_, thread_id), thread) in state.threads.all().under(id).to_list() {
-      upload_count = thread.entries.count(entry => entry.is_upload())
-      state.reading_list.insert(thread_id, Listing { batch: id, upload_count })
-    }
-
+    unlist(edit state.reading_list, proposal.replaces)
+    list_proposed(edit state.reading_list, state.threads, id)
     state.acceptances.insert(id, Acceptance {
       editor: tx.user_id,
       accepted_at: tx.now,
@@ -44,6 +42,50 @@ fn accept(caller: Staff<Text>, request: Request, id: Str, decision: Decision) ->
 
     http.json_of(200, batches.batch_reply(state, id))
   })
+}
+
+fn unlist(edit listings: store.Table<Text, Listing>, ids: [Text]) {
+  claim every id: Text {
+    listings.row(id) == if ids.has(id) { none } else { (old listings).row(id) }
+  }
+
+  for at, done in ids {
+    invariant every id: Text {
+      listings.row(id) == if ids[..at].has(id) { none } else { (old listings).row(id) }
+    }
+
+    listings.remove(done)
+  }
+}
+
+// Lists each thread of the batch's proposal. None of them may be listed already.
+fn list_proposed(
+  edit listings: store.Table<Text, Listing>,
+  proposed: store.Table<(Text, Text), Frozen<Thread>>,
+  batch: Text,
+) {
+  claim every id: Text {
+    if proposed.row((batch, id)) is none {
+      listings.row(id) == (old listings).row(id)
+    } else {
+      listings.row(id)?.batch == batch and (old listings).row(id) is none
+    }
+  }
+
+  keys = proposed.keys_in(:under(batch))
+  for at, key in keys {
+    invariant every id: Text {
+      if keys[..at].has((batch, id)) {
+        listings.row(id)?.batch == batch and (old listings).row(id) is none
+      } else {
+        listings.row(id) == (old listings).row(id)
+      }
+    }
+
+    thread = proposed.get(key) else panic("the key was just found")
+    upload_count = thread.entries.count(entry => entry.is_upload())
+    listings.insert(key.1, Listing { batch, upload_count })
+  }
 }
 
 fn list(_: SignedIn<Text>, request: Request, wanted: Wanted) -> Page<ThreadSummary> {

@@ -86,6 +86,19 @@ pub fn State.require_open(self, batch_id: Str) {
   }
 }
 
+// Whether the reading list has gained each of the batch's threads since `before`, and has lost just
+// those that its proposal replaces.
+fn State.carries_out(self, batch_id: Str, before: State) -> Bool {
+  proposal = @proposals.get(batch_id) else return false
+  replaced = Set.of(proposal.replaces)
+  @threads.keys_in(:under(batch_id)).all(((_, id)) => @reading_list.get(id)?.batch == batch_id)
+    and proposal.replaces.all(id => not @reading_list.has(id) or @threads.has((batch_id, id)))
+    and @reading_list.all_changes(
+      before.reading_list,
+      (id, was, _) => was is none or replaced.has(id),
+    )
+}
+
 pub const database = saved_state.Database<State>.new()
 
 pub State is saved_state.Stored {
@@ -146,7 +159,15 @@ pub State is saved_state.Stored {
       none => after.edition() > before.edition()
     })
 
-    tx.guard_rule("the reading list changes only by a proposal that's accepted", as_proposed)
+    kept_as_proposed =
+      tx.keeps_rule("the reading list changes only by a proposal that's accepted", as_proposed)
+    proved require kept_as_proposed
+
+    carried_out =
+      acceptances.all_changes(before.acceptances, (id, _, _) => after.carries_out(id, before))
+    kept_carried_out =
+      tx.keeps_rule("an acceptance does all that its proposal said, and no more", carried_out)
+    proved require kept_carried_out
 
     none_is_dropped = reading_list.total_change(
       before.reading_list,

@@ -104,3 +104,36 @@ test "what's been accepted stays as it is" {
   expect broken_rule(state, :admin, after => after.uploads.insert("late", note("More")))
     .contains("never change")
 }
+
+test "an acceptance removes just the threads that its proposal replaces, and adds all of its own" {
+  var state = proposed()
+  state.proposals.put("harbor", Proposal { ..harbor_proposal, replaces: ["stale"] })
+  for id in ["stale", "other"] {
+    state.reading_list.insert(id, Listing { batch: "earlier", upload_count: 0 })
+  }
+
+  (removed, is_right) = each(
+    ("stale", true),
+    ("", false),
+    ("other", false),
+    ("stale other", false),
+    ("stale first", false),
+  )
+  broken = broken_rule(state, :editor, after => {
+    accept(edit after)
+    for id in removed.words() { after.reading_list.remove(id) }
+  })
+
+  expect if is_right { broken == "" } else { broken.contains("all that its proposal said") }
+}
+
+test "an acceptance doesn't write over a thread that its proposal doesn't replace" {
+  var state = proposed()
+  state.reading_list.insert("first", Listing { batch: "earlier", upload_count: 0 })
+  broken = broken_rule(state, :editor, after => {
+    after.reading_list.remove("first")
+    accept(edit after)
+  })
+
+  expect broken.contains("all that its proposal said")
+}
