@@ -4,6 +4,7 @@ import json { Json }
 import semaphore { Semaphore }
 import tasks
 import server/http { Created, Reply, Request, Response, SignedIn }
+import server/store
 import server/verbs { Verbs }
 import ./access
 import ./mail/message { Message }
@@ -31,8 +32,10 @@ pub fn add_routes(edit router: http.Router<Text>) {
   )
 }
 
+type Threads = Map<Text, Frozen<Thread>>
+
 // A proposal that isn't saved yet, and so has no id.
-data Draft { proposal: Proposal, threads: List<(Text, Frozen<Thread>)> }
+data Draft { proposal: Proposal, threads: Threads }
 
 // Rebuilds the whole reading list with the batch in it, and keeps the threads that come out
 // changed.
@@ -52,25 +55,16 @@ fn draft_for(state: State, batch_id: Str) -> Draft {
   }
 
   rebuilt = threads.rebuild(ids, messages, gaps)
-  unchanged = Set.of(listed.filter_map((id, thread) => if rebuilt.threads.get(id) == thread.value {
-    some(id)
-  } else {
-    none
-  }))
-
-  var counts = Counts {}, proposed = List<(Text, Frozen<Thread>)>()
-  for id, thread in rebuilt.threads {
-    if unchanged.has(id) { continue }
-    counts.add(thread)
-    proposed.push((id, Frozen.of(thread)))
-  }
+  (replaces, proposed) = changes(listed, rebuilt.threads)
+  var counts = Counts {}
+  for _, thread in proposed { counts.add(thread.value) }
 
   proposal = Proposal {
     id: "",
     edition: state.edition(),
     message_count: state.uploads.count_by(it => it.batch, batch_id),
     counts,
-    replaces: listed.keys().filter(id => not unchanged.has(id)),
+    replaces,
     gaps_filled: rebuilt.originals.map((reconstruction, message) => FilledGap {
       reconstruction,
       message,
@@ -78,6 +72,30 @@ fn draft_for(state: State, batch_id: Str) -> Draft {
   }
 
   Draft { proposal, threads: proposed }
+}
+
+// Returns the ids to take off the list, and the threads to add, so that it's just what was rebuilt.
+fn changes(listed: Threads, rebuilt: Map<Text, Thread>) -> (List<Text>, Threads) {
+  spec replaces = result.0
+  spec proposed = result.1
+  claim every id: Text {
+    spec remaining = if replaces.has(id) { none } else { listed.get(id) }
+    (remaining is none or not proposed.has(id))
+      and (proposed.get(id) else remaining)?.value == rebuilt.get(id)
+  }
+
+  var added = Threads()
+  for id, thread in rebuilt {
+    invariant every each: Text {
+      spec is_changed = listed.get(each)?.value != rebuilt.get(each)
+      added.get(each)?.value
+        == if is_changed and not _rest.has(each) { rebuilt.get(each) } else { none }
+    }
+
+    if listed.get(id)?.value != thread { added[id] = Frozen.of(thread) }
+  }
+
+  (listed.keys().filter(id => added.has(id) or not rebuilt.has(id)), added)
 }
 
 fn read_messages(state: State, batch_ids: [Text]) -> (List<Text>, List<Message>) {
@@ -117,10 +135,24 @@ fn propose(caller: SignedIn<Text>, request: Request, id: Str) -> Response {
     if not state.is_current(id, draft.proposal) { fail out_of_date() }
     proposal = Proposal { ..draft.proposal, id: tx.new_id() }
     state.proposals.put(id, proposal)
-    _ = state.threads.remove_range(:under(id))
-    for (thread_id, thread) in draft.threads { state.threads.put((id, thread_id), thread) }
+    save_threads(edit state.threads, id, draft.threads)
     Created(proposal_reply(state, id, proposal)).respond()
   })
+}
+
+// Nothing is left of the batch's earlier proposal.
+fn save_threads(
+  edit saved: store.Table<(Text, Text), Frozen<Thread>>,
+  batch: Text,
+  proposed: Threads,
+) {
+  claim every id: Text { saved.row((batch, id)) == proposed.get(id) }
+  claim every key: (Text, Text) {
+    key.0 == batch or identical(saved.row(key), (old saved).row(key))
+  }
+
+  for key in saved.keys_in(:under(batch)) { saved.remove(key) }
+  for id, thread in proposed { saved.put((batch, id), thread) }
 }
 
 pub fn out_of_date() -> error.Error {
