@@ -48,12 +48,40 @@ pub const reconstruction_notice =
 
 const partly_read_notice = "The upload may say more than is shown here."
 
+// Whether the reader is told all that the entry says.
+pub spec fn EntryView.shows(self, entry: Entry) -> Bool {
+  has_its_standing = match entry.standing {
+    :kept => @status is :kept and @text is not none
+    :set_aside(keeper) => @status is :set_aside and @contained_in == keeper
+    :reconstructed(found) =>
+      @status is :reconstructed and @notice == reconstruction_notice and @text == found.text
+  }
+
+  @id == entry.id
+    and has_its_standing
+    and @differences.size == entry.differences.size
+    and every at, shown in @differences {
+      shown.text == entry.differences[at].text
+        and shown.quoted_in == entry.differences[at].quoted_in
+    }
+}
+
+pub spec fn EntryView.has_text_of(self, decoded: decoding.Decoded) -> Bool {
+  @text == decoded.text
+    and @header == decoded.header
+    and (@asides else []) == decoded.asides
+    and @files == decoded.files.map(file => file.name)
+    and (decoded.is_fully_read or @notice == partly_read_notice)
+}
+
 pub fn entry_view(state: State, entry: Entry) -> EntryView {
-  claim (result.status is :reconstructed) == (entry.standing is :reconstructed(_))
-  claim if entry.standing is :reconstructed(_) { result.notice == reconstruction_notice }
-  claim if entry.standing is :kept { result.status is :kept and result.text is not none }
-  claim result.differences.size == entry.differences.size
-  claim every at, shown in result.differences { shown.text == entry.differences[at].text }
+  claim result.shows(entry)
+
+  // What's shown as kept is the upload itself, with all of its text.
+  claim if result.status is :kept {
+    state.uploads.row(entry.id) is some(upload)
+      and result.has_text_of(decoding.decode(upload.bytes))
+  }
 
   (id, replies_to) = (entry.id, entry.replies_to)
   if entry.standing is :reconstructed(found) {
@@ -125,6 +153,21 @@ const page_bytes = 4 << 20
 
 // The cursor is an entry's id, and not its position, which a new batch could change.
 pub fn thread_view(state: State, id: Str, thread: Thread, wanted: Wanted) -> ThreadView {
+  // Following `next` from the first page skips no entry.
+  spec first = if wanted.from.is_empty() {
+    some(0)
+  } else {
+    thread.entries.find_where(entry => entry.id == wanted.from)
+  }
+
+  claim succeeds == (first is not none)
+  claim if succeeds and first is some(start) {
+    (start == thread.entries.size or result.items.size > 0)
+      and start + result.items.size <= thread.entries.size
+      and result.next == thread.entries.get(start + result.items.size)?.id
+      and every at, item in result.items { item.shows(thread.entries[start + at]) }
+  }
+
   start = if wanted.from.is_empty() {
     0
   } else {
@@ -133,7 +176,10 @@ pub fn thread_view(state: State, id: Str, thread: Thread, wanted: Wanted) -> Thr
   }
 
   var items = List<EntryView>(), bytes = 0
-  for entry in thread.entries[start..].first_items(wanted.limit) {
+  for done, entry in thread.entries[start..].first_items(wanted.limit) {
+    invariant items.size == done and (done > 0 or bytes == 0)
+    invariant every at, item in items { item.shows(thread.entries[start + at]) }
+
     if bytes >= page_bytes { break }
     view = entry_view(state, entry)
     bytes += (view.text?.size else 0) + view.differences.sum(difference => difference.text.size)
