@@ -31,6 +31,10 @@ import ./uploads
 const store_options = saved_state.Options { max_change_bytes: 1 << 30 }
 
 fn add_routes(edit router: http.Router<Text>) {
+  claim before http.Router.adds(_, route, _) {
+    route.entry is :credential | :staff or route.text is "POST /login" | "GET /healthz"
+  }
+
   accounts.add_routes(edit router)
   batches.add_routes(edit router)
   uploads.add_routes(edit router)
