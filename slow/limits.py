@@ -35,6 +35,21 @@ def long_chain():
         yield history
 
 
+def in_html(number, plain, html):
+    return (
+        f"From: Ann\nMessage-ID: <{number}@city>\nSubject: Job {number // 2}\n"
+        "Content-Type: multipart/alternative; boundary=b\n\n"
+        f"--b\n\n{plain}\n--b\nContent-Type: text/html\n\n{html}<img alt=Seal>\n--b--\n"
+    )
+
+
+def html_pairs():
+    for number in range(0, 20_000, 2):
+        said = words(number, 120)
+        yield in_html(number, f"*{said}*", f"<div><b>{said}</b></div>")
+        yield in_html(number + 1, f"Why?\n> *{said}*", f"Why?<blockquote><b>{said}</b></blockquote>")
+
+
 # Each gives its messages, and how many of them are kept.
 SHAPES = {
     "copies": lambda: ([printed(0, words(0, 400))] * 20_000, 1),
@@ -55,6 +70,7 @@ SHAPES = {
     "excerpts": lambda: (
         [printed(0, words(0, 100_000))]
         + [printed(n, "No\n\n" + printed(0, f"w0x{n} is wrong")) for n in range(1, 2_000)], 2_000),
+    "html_pairs": lambda: (list(html_pairs()), 10_000),
     "blank_lines": lambda: (["\n".join(["a"] + [">", ""] * (2 * MIB))], 1),
     "many_marks": lambda: ([("Ann wrote:\n" + ">" * 1_000 + " a\n") * 8_000], 1),
 }
