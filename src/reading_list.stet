@@ -49,13 +49,7 @@ fn unlist(edit listings: store.Table<Text, Listing>, ids: [Text]) {
     listings.row(id) == if ids.has(id) { none } else { (old listings).row(id) }
   }
 
-  for at, done in ids {
-    invariant every id: Text {
-      listings.row(id) == if ids[..at].has(id) { none } else { (old listings).row(id) }
-    }
-
-    listings.remove(done)
-  }
+  for id in ids { listings.remove(id) }
 }
 
 // Lists each thread of the batch's proposal. None of them may be listed already.

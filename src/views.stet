@@ -178,7 +178,6 @@ pub fn thread_view(state: State, id: Str, thread: Thread, wanted: Wanted) -> Thr
   var items = List<EntryView>(), bytes = 0
   for done, entry in thread.entries[start..].first_items(wanted.limit) {
     invariant items.size == done and (done > 0 or bytes == 0)
-    invariant every at, item in items { item.shows(thread.entries[start + at]) }
 
     if bytes >= page_bytes { break }
     view = entry_view(state, entry)

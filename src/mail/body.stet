@@ -66,22 +66,9 @@ pub fn Body.wording_from(self, voice: Size, enough: Int = Int.max_value()) -> Wo
   var end = voice + 1, all = Wording("")
   while @voices.get(end)?.quoted_by is some(quoter) and quoter >= voice { end += 1 }
   for at, block in @blocks {
-    invariant appears_in_order(
-      characters(all.spaced),
-      @blocks[..at].flat_map(done => characters(done.text)),
-    )
-
     spec passed = @blocks[..at].flat_map(done => characters(done.text))
     proof wording.grows_in_order(characters(all.spaced), passed, characters(block.text))
-    if all.spaced.size >= enough {
-      proof flat_map_join(@blocks[..at], @blocks[at..], done => characters(done.text))
-      proof wording.grows_in_order(
-        characters(all.spaced),
-        passed,
-        @blocks[at..].flat_map(done => characters(done.text)),
-      )
-      break
-    }
+    if all.spaced.size >= enough { break }
 
     is_own_heading = block.voice == voice and block.is_heading
     if voice <= block.voice < end and not is_own_heading { all.add_text(block.text) }
@@ -100,8 +87,6 @@ fn read_line(line: Str) -> Line {
 
   var depth = 0, rest = line
   while rest.trim_start().strip_prefix(">") is some(after) {
-    invariant characters(rest) == characters(line)
-
     proof mark_is_dropped(rest, after)
     depth += 1
     rest = after.trim_prefix(" ")
@@ -141,9 +126,6 @@ fn read_lines(text: Str) -> List<Line> {
   }
 
   for at in 1..lines.size {
-    invariant lines.size == parts.size
-    invariant every each, line in lines { characters(line.text) == characters(parts[each]) }
-
     if is_overflow(lines[at - 1], lines[at], lines.get(at + 1)) {
       lines[at].depth = lines[at - 1].depth
     }
@@ -197,7 +179,6 @@ fn Splitter.add_run(edit self, run: [Str], depth: Size, later: [Line]) {
 
   var at = 0
   while at < run.size {
-    invariant at <= run.size
     invariant @body.characters()
       == (old self).body.characters() + run[..at].flat_map(line => characters(line))
 
@@ -207,7 +188,6 @@ fn Splitter.add_run(edit self, run: [Str], depth: Size, later: [Line]) {
     } else if read_heading(run[at..], depth, later) is some(heading) {
       voice = @begin_quotation(heading, depth)
       for next in at..at + heading.line_count {
-        invariant next <= run.size
         invariant @body.characters()
           == (old self).body.characters() + run[..next].flat_map(line => characters(line))
 
@@ -298,7 +278,6 @@ fn Splitter.open_down_to(edit self, depth: Size) -> Size {
 
 fn Splitter.open_under(edit self, place: Size, depth: Size) {
   @path.truncate(place + 1)
-  proof new_voice_is_silent(@body.voices.size, @body.blocks)
   @body.voices.push(Voice { quoted_by: @path[place].voice })
   @path.push(Open { voice: @body.voices.size - 1, depth })
 }

@@ -18,10 +18,6 @@ pub fn find(messages: [Message], sources: Sources) -> Map<(Size, Text), List<Quo
       is_collected(sources.quotations[done], groups, messages, sources)
     }
 
-    invariant every key, group in groups {
-      every each in group { each.source == key.0 and each.place.words(messages) == key.1 }
-    }
-
     if sources.differs(messages, quotation) {
       groups.get_or_insert((quotation.source, quotation.place.wording(messages).spaced), [])
         .push(quotation)

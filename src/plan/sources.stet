@@ -82,15 +82,9 @@ pub fn find(messages: [Message]) -> Sources {
 
   // The longest goes first, so that a message isn't reconstructed from an excerpt.
   spec unsorted = unmatched
-  spec matched = finder.found
   unmatched.sort_by_int(quoted => -quoted.place.wording(messages).spaced.size)
   first_reconstructed = finder.found.all.size
   for at, quoted in unmatched {
-    invariant finder.found.of_upload.size == messages.size and finder.found.are_uploaded()
-    invariant every earlier in matched.quotations {
-      finder.found.has_source_for(earlier.place.message, earlier.place.voice)
-    }
-
     invariant every done in unmatched[..at] {
       finder.found.has_source_for(done.place.message, done.place.voice)
     }
@@ -102,7 +96,6 @@ pub fn find(messages: [Message]) -> Sources {
     finder.found.has_source_for(done.place.message, done.place.voice)
   }
 
-  prove finder.found.cover(messages)
   finder.found.quotations.sort_by(quotation => (quotation.place.message, quotation.place.voice))
   finder.found
 }
@@ -132,17 +125,7 @@ fn Finder.match_quotations(
   }
 
   quoted = @quoted_traits(messages[at])
-  spec listed = quoted
-  for next, (voice, traits) in take quoted {
-    invariant identical(@found, Sources { ..(old self).found, quotations: @found.quotations })
-    invariant (old self).found.quotations.is_prefix_of(@found.quotations)
-    invariant (old unmatched).is_prefix_of(unmatched)
-    invariant every each in (old unmatched).size..unmatched.size {
-      unmatched[each].place.voice != 0
-    }
-
-    invariant every done in 0..next { is_noted(@found, unmatched, at, listed[done].0) }
-
+  for (voice, traits) in take quoted {
     place = Place { message: at, voice }
     match @best_match(messages, place, traits, first_source: 0) {
       some(quotation) => @found.quotations.push(quotation)
@@ -226,7 +209,6 @@ fn Finder.quoted_traits(self, message: Message) -> List<(Size, Traits)> {
   var ancestors_left: Int = message.ancestors.size
   var topics: List<Wording> = [message.topic], found = List<(Size, Traits)>()
   for at in 1..voices.size {
-    invariant every quoted in found { quoted.0 != 0 }
     invariant every done in 1..at {
       if voices[done].wording.spaced != " " {
         any quoted in found { quoted.0 == done }

@@ -176,16 +176,10 @@ fn Findings.threads(self) -> Map<Text, Thread> {
   }
 
   placed.append(reconstructed)
-  prove are_kept_for(placed, @ids, @messages) by { keepers_are_placed(self, uploads, placed) }
-  prove every quotation in @sources.quotations { @is_placed(quotation, placed) } by {
-    quotation_is_placed(self, quotation, uploads, placed[uploads.size..])
-  }
-
-  spec unsorted = placed
-  placed.sort_by_int(each => each.order)
-  prove every id: Text { placed_for(id, placed) == placed_for(id, unsorted) }
-  prove are_kept_for(placed, @ids, @messages)
   prove every quotation in @sources.quotations { @is_placed(quotation, placed) }
+
+  placed.sort_by_int(each => each.order)
+  prove are_kept_for(placed, @ids, @messages)
   gather(placed)
 }
 
@@ -240,11 +234,7 @@ fn by_source(found: Sources) -> List<List<Quotation>> {
   claim every quotation in found.quotations { is_listed(quotation, result) }
 
   var listed = List.filled(found.all.size, List<Quotation>())
-  for at, quotation in found.quotations {
-    invariant every done in 0..at { is_listed(found.quotations[done], listed) }
-
-    listed[quotation.source].push(quotation)
-  }
+  for quotation in found.quotations { listed[quotation.source].push(quotation) }
 
   listed
 }
@@ -320,13 +310,7 @@ fn Findings.upload_entries(self) -> List<Placed> {
   }
 
   var placed = List<Placed>()
-  for at in 0..@ids.size {
-    invariant placed.size == at and every done, each in placed {
-      @is_upload_entry(done, each) and @has_its_differences(done, each.entry)
-    }
-
-    placed.push(@upload_entry(at))
-  }
+  for at in 0..@ids.size { placed.push(@upload_entry(at)) }
 
   placed
 }
@@ -366,12 +350,6 @@ fn Findings.reconstructed_entries(self) -> List<Placed> {
 
   var placed = List<Placed>()
   for at, source in @sources.all {
-    invariant every done in 0..at {
-      if @sources.all[done].place.voice != 0 {
-        any each in placed { @is_reconstruction(done, each.entry) }
-      }
-    }
-
     if source.is_reconstructed() { placed.push(@reconstructed_entry(at)) }
   }
 

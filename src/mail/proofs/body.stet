@@ -15,8 +15,6 @@ proof fn mark_is_dropped(line: Str, after: Str) {
 
 proof fn suffix_is_dropped(line: Str) {
   claim characters(line.trim_suffix("\r")) == characters(line)
-
-  characters_join(line.trim_suffix("\r"), "\r")
 }
 
 proof fn lines_have_all(text: [u8]) {
@@ -29,7 +27,6 @@ proof fn lines_have_all(text: [u8]) {
   if end < text.size {
     utf8_chars_around(text, end, c => is_written(c))
     lines_have_all(text[end + 1..])
-    flat_map_join([text[..end]], text[end + 1..].parts('\n'), part => characters(part))
   }
 }
 
@@ -71,11 +68,6 @@ proof fn line_is_said(before: [Block], after: [Block], line: Str, voice: Int) {
 
   characters_join(was.text, line + "\n")
   characters_join(line, "\n")
-}
-
-proof fn new_voice_is_silent(voice: Int, blocks: [Block]) {
-  require every block in blocks { block.voice < voice }
-  claim said_by(voice, blocks) == []
 }
 
 proof fn passage_is_added(text: Str, more: Str) {

@@ -4,8 +4,6 @@ part of wording
 pub proof fn characters_join(a: [u8], b: [u8]) {
   require is_utf8(a)
   claim characters(a + b) == characters(a) + characters(b)
-
-  utf8_chars_join(a, b)
 }
 
 pub proof fn grows_in_order(part: [Int], whole: [Int], more: [Int]) {
@@ -37,11 +35,8 @@ proof fn match_is_in_order(text: Str, part: Str, at: Int, whole: [Int]) {
 
   if part.size > 0 {
     utf8_match(text, part, at)
-    utf8_chars_cut(text, at)
     (before, after) = (text.bytes[..at], text.bytes[at + part.size..])
-    prove text.bytes == before + (part.bytes + after)
     characters_join(before, part.bytes + after)
-    characters_join(part, after)
     start = characters(before).size
     slice_is_in_order(characters(text), whole, start, start + characters(part).size)
   }

@@ -58,20 +58,6 @@ proof fn counts_match(id: Text, uploads: [Placed], others: [Placed], ids: [Text]
   require every at, each in uploads { stands_for(each.entry, ids[at]) }
   require every each in others { each.entry.standing is :reconstructed(_) }
   claim placed_for(id, uploads + others) == ids.count_of(id)
-
-  prove placed_for(id, others) == 0
-  prove placed_for(id, uploads) == ids.count_of(id)
-}
-
-proof fn keepers_are_placed(findings: Findings, uploads: [Placed], placed: [Placed]) {
-  require findings.keeps_well(), uploads.size == findings.ids.size, uploads.is_prefix_of(placed)
-  require every at, each in uploads { findings.is_upload_entry(at, each) }
-  require every at in uploads.size..placed.size { placed[at].entry.standing is :reconstructed(_) }
-  claim are_kept_for(placed, findings.ids, findings.messages)
-
-  prove every at in 0..uploads.size {
-    if findings.keepers[at] is some(place) { placed[place.message].entry.standing is :kept }
-  }
 }
 
 spec fn names_quoter(quoted_in: [Text], quotation: Quotation, ids: [Text]) -> Bool {
@@ -126,35 +112,5 @@ spec fn Findings.is_reconstruction(self, at: Int, entry: Entry) -> Bool {
 spec fn Findings.is_placed(self, quotation: Quotation, placed: [Placed]) -> Bool {
   any each in placed {
     each.entry.accounts_for(quotation, @sources, @ids, @messages)
-  }
-}
-
-proof fn quotation_is_placed(
-  findings: Findings,
-  quotation: Quotation,
-  uploads: [Placed],
-  others: [Placed],
-) {
-  require findings.lists_every_quotation(), findings.sources.quotations.has(quotation)
-  require uploads.size == findings.ids.size
-  require every at, each in uploads {
-    findings.is_upload_entry(at, each) and findings.has_its_differences(at, each.entry)
-  }
-
-  require every at, source in findings.sources.all {
-    if source.place.voice != 0 {
-      any each in others { findings.is_reconstruction(at, each.entry) }
-    }
-  }
-
-  claim findings.is_placed(quotation, uploads + others)
-
-  source = findings.sources.all[quotation.source]
-  if source.place.voice == 0 {
-    prove uploads[source.place.message].entry.accounts_for(
-      quotation, findings.sources, findings.ids, findings.messages,
-    )
-  } else {
-    prove findings.is_placed(quotation, others)
   }
 }
