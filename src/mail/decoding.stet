@@ -104,11 +104,16 @@ fn header_of(fields: mime.Headers) -> Header {
 // Mail programs write these, and those that have a hyphen in their name.
 const program_fields: List<Text> = ["received", "organization", "autocrypt", "face"]
 
-// These should have just names, addresses, ids, a date or a single word.
-const short_fields: List<Text> = [
-  "from", "sender", "to", "cc", "bcc", "date", "sent", "references", "importance", "priority",
-  "precedence", "sensitivity", "status", "lines",
-]
+// Whether a field has no more than is usual for its name.
+fn is_ordinary(name: Str, value: Str) -> Bool {
+  match name {
+    "from" | "sender" | "to" | "cc" | "bcc" | "date" | "sent" | "references" =>
+      not header.may_be_prose(value)
+    "importance" | "priority" | "precedence" | "sensitivity" | "status" | "lines" =>
+      value.is_ascii() and value.words().count() <= 1
+    else => false
+  }
+}
 
 // Without a blank line above it, a line such as "Note: call me" is a field. This joins all such
 // fields, since there may be too many to search for one by one.
@@ -120,9 +125,7 @@ fn notes_in_fields(parts: [read mime.Part]) -> Text {
       is_compared = at == 0 and name is "subject" | "attachments"
       if is_compared or name.has('-') or program_fields.has(name) { continue }
       value = mime.decode_header_text(written.unfolded_value())
-      if not short_fields.has(name) or header.may_be_prose(value) {
-        notes.push("{written.name}: {value}")
-      }
+      if not is_ordinary(name, value) { notes.push("{written.name}: {value}") }
     }
   }
 

@@ -102,7 +102,8 @@ pub fn asides_in(lines: [Str]) -> List<Text> {
     (field, start) = read_field(line) else continue
     value = ([start] + lines[at + 1..end].map(more => more.trim())).join(" ")
     is_wrapped_well = lines[at..end - 1].all(above => may_go_on(above))
-    if field is not :subject | :attachments and (may_be_prose(value) or not is_wrapped_well) {
+    has_more = may_be_prose(value) or field is :importance and unicode.words(value).size > 1
+    if field is not :subject | :attachments and (has_more or not is_wrapped_well) {
       asides.push(value)
     }
 

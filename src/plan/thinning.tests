@@ -124,6 +124,8 @@ test "a sentence that's read as a field has to be in the kept message too" {
   fields = each(
     "To: be safe, shred it",
     "Importance: High, so shred it",
+    "Importance: SHRED IT",
+    "Message-ID: <1@city>\nImportance: High\n  SHRED IT",
     "Message-ID: <1@city>\nNote: Shred",
     "Message-ID: <1@city>\nImportance: High\n  Then shred it.",
   )
@@ -135,7 +137,7 @@ test "a sentence that's read as a field has to be in the kept message too" {
 test "recipients and a mail program's fields needn't be in the kept message" {
   fields = each(
     "To: Ray, Bo; Fox,\nCy\nImportance: High",
-    "Received: from a by b; Thu, 4 Mar 2021\nX-Mailer: our own\nTo: bo ray <bo@city.example>",
+    "Received: from a by b; Thu, 4 Mar 2021\nX-Mailer: our own\nImportance: high\nTo: bo ray <bo@city.example>",
   )
   upload = mail("Ann", "09:05", request, "{fields}\nSubject: Bill")
   expect is_set_aside_for_quotation(upload, request)
