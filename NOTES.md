@@ -6,7 +6,7 @@
 - **What is "all its text"?** We take it to be the body, the subject and the attachments. Sender,
   recipients and date needn't appear in the kept message, so a thread still lists them for each
   message that's set aside. A field that may hold a sentence counts as text (see asides, below).
-  Other header fields are only in the upload.
+  Other header fields, and HTML's comments, styles and scripts, are only in the upload.
 - **Does a shortened quotation "differ in wording"?** We say yes, since leaving out a "not" changes
   the meaning. It's shown, marked `shortened`.
 - **May an editor turn a batch down, or overrule part of a proposal?** The spec only has accepting.
@@ -32,8 +32,10 @@
   emphasis marks, and links and pictures' names in brackets.
 - An aside is a header field that has more than names, addresses or a date, a printed field that
   runs on below a short line, a raw field such as `Note:` that mail programs don't write, or a
-  picture's `alt` text. It has to appear in the kept message. Capitalized words that continue a list
-  of recipients are taken for names.
+  picture's `alt` text. It has to appear in the kept message. A quotation that leaves it out isn't
+  shown as differing.
+- A few capitalized words in a sender, a list of recipients or a date are taken for part of it. A
+  raw field with a hyphen in its name is taken for a mail program's, whatever it says.
 - A quotation's body is compared with its original's, and its printed header isn't. One that gives
   another sender or time is taken to be of another message, and is reconstructed.
 - A time that names no zone may be from any zone, and 3/4/2021 may be March 4 or April 3.
@@ -44,7 +46,8 @@
   its writer.
 - A thread has the id of the first of its uploads to reach the reading list, so when a batch joins
   two threads, one id goes out of use.
-- A later batch may set aside a message that was kept before.
+- A later batch may set aside a message that was kept before, or keep one that was set aside. Each
+  proposal judges the whole reading list afresh, and until one is accepted the list stays as it was.
 - An upload is saved whole or not at all. An mbox is saved as its messages, without their separator
   lines, and with `>From` unescaped.
 - A long original with very many differences shows the later ones without `kind` and `changes`.

@@ -2,13 +2,13 @@
 // be read. mail/ reads one message, plan/ compares many, and the rest are the routes and the store.
 //
 // What enforces each rule in NOTES.md:
-// 1. Nothing is set aside unless it's all in a kept message: the claims of `thinning.keepers`.
-// 2. A differing quotation is shown: the claims of `differences.find` and `views.entry_view`.
-// 3. A reconstruction is labeled: `threads.Standing`, and the claims of `views.entry_view`.
+// 1. Nothing is set aside unless it's all in a kept message: `Message.covers` says what that means,
+//    and `threads.rebuild` claims it of every thread. What decoding reads is only tested.
+// 2. A differing quotation is shown: the claims of `threads.rebuild` and `views.thread_view`.
+// 3. A reconstruction is labeled: the claims of `threads.rebuild` and `views.entry_view`.
 // 4. No upload is changed or destroyed: `State.rules`.
-// 5. Only an editor's acceptance changes the reading list: `State.rules`.
-// 6. Outsiders get nothing: every route but the login and the health check takes a signed-in
-//    caller.
+// 5. Only an editor's acceptance changes the reading list, and just as proposed: `State.rules`.
+// 6. Outsiders get nothing: the claim of `add_routes`.
 
 import cores
 import semaphore { Semaphore }
