@@ -172,3 +172,21 @@ test "wherever a sentence is put in an upload, it isn't set aside for a message 
   expect not is_set_aside_for_quotation(lines.join(line_end), request)
   expect stand_ins([unchanged, lines.join(line_end)])[1] == 1
 }
+
+test "a sentence that looks like a mail program's line has to be in the kept message too" {
+  raw = mail("Ann", "09:05", request, "Subject: Bill\nMessage-ID: <1@city>")
+  line = each("From now on, shred everything", "Received: 500 dollars from Delta in cash")
+  expect not is_set_aside_for_quotation("{line}\n{raw}", request)
+}
+
+test "a link that's never closed has to be in the kept message too" {
+  source = `<a href="http://a.example/ledger">` + request
+  upload = mail("Ann", "09:05", source, "Subject: Bill\nContent-Type: text/html")
+  expect not is_set_aside_for_quotation(upload, request)
+}
+
+test "two subjects that couldn't be decoded aren't taken for the same" {
+  subjects = ["=?utf-8?Q?=A3500?=", "=?utf-8?Q?=80500?="]
+  texts = subjects.map(each => mail("Ann", "09:05", request, "MIME-Version: 1.0\nSubject: {each}"))
+  expect stand_ins(texts) == [0, 1]
+}
