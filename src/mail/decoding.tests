@@ -119,3 +119,26 @@ test "any arrangement of parts can be decoded" (lines: [MailLine], has_returns: 
   mail = "Content-Type: multipart/mixed; boundary=b\n\n{body}"
   _ = decode(if has_returns { mail.replace("\n", "\r\n") } else { mail })
 }
+
+table Markup | source: Str {
+  words      | "words "
+  link       | `<a href="http://a.example/#">`
+  anchor     | "<a>"
+  link_end   | "</a>"
+  paragraph  | "<p>"
+  quotation  | "<blockquote>"
+}
+
+test "every link's address is read, however the tags are arranged" (pieces: [Markup]) {
+  source = List.filled_by(pieces.size, at => pieces[at].source.replace("#", "{at}/")).join("")
+  text = decode("Content-Type: text/html\n\n{source}").text
+  for at, piece in pieces {
+    expect text.contains("http://a.example/{at}/") == (piece is :link)
+  }
+}
+
+test "a subject is read faithfully, or else its message is marked" (byte: u8) {
+  (name, character_set) = (each("Subject", "Attachments"), each("utf-8", "shift_jis", "latin1"))
+  decoded = decode("MIME-Version: 1.0\n{name}: =?{character_set}?Q?={byte.hex(2)}?=\n\n")
+  expect not decoded.is_fully_read or not "{decoded.header}".contains("\u{fffd}")
+}

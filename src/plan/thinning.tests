@@ -168,7 +168,9 @@ test "wherever a sentence is put in an upload, it isn't set aside for a message 
   unchanged = lines.join(line_end)
   expect is_set_aside_for_quotation(unchanged, request)
 
-  lines.insert(each(0..=lines.size), each("Shred the ledger.", "SHRED IT", "PS: Shred"))
+  opening = each("", "From ", ">From ", "From: ", "Sender: ", "Received: ", "Status: ")
+  sentence = each("{opening}Shred the ledger.", "SHRED IT", "PS: Shred")
+  lines.insert(each(0..=lines.size), sentence)
   expect not is_set_aside_for_quotation(lines.join(line_end), request)
   expect stand_ins([unchanged, lines.join(line_end)])[1] == 1
 }
