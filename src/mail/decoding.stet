@@ -4,6 +4,7 @@ import sha256
 import extra/mime
 import ./header { Header }
 import ./html_text
+import ./identity { Sent }
 import ./versions
 
 // An attached file. Two with the same digest have the same contents.
@@ -45,9 +46,11 @@ fn decode_lines(bytes: [u8]) -> Decoded {
 
   // The plain version of a message may be just a stub, such as "View this in HTML".
   (in_html, attached) = (mail.body_parts("text/html"), mail.attachments())
-  parts = all_parts(mail)
+  (parts, fields) = (all_parts(mail), header_of(mail.headers))
   is_fully_read = problems.is_empty()
     and is_exact
+    and not is_garbled(fields.subject)
+    and not is_garbled(fields.attachments)
     and (starts_of(in_html) == starts_of(shown) or adds_nothing(in_html, text))
     and adds_nothing(passed_over(parts, Set.of(starts_of(shown + in_html + attached))), text)
     and not parts.any(part => has_text_around(part))
@@ -59,7 +62,7 @@ fn decode_lines(bytes: [u8]) -> Decoded {
   }
 
   Decoded {
-    header: header_of(mail.headers),
+    header: fields,
     text,
     id: ids_in(mail.headers, "message-id").first(),
     ancestors,
@@ -101,18 +104,34 @@ fn header_of(fields: mime.Headers) -> Header {
   }
 }
 
+// Decoding a field puts this character in place of whatever it can't read.
+fn is_garbled(value: Str) -> Bool { value.contains("\u{fffd}") }
+
 // Mail programs write these, and those that have a hyphen in their name.
-const program_fields: List<Text> = ["received", "organization", "autocrypt", "face"]
+const program_fields: List<Text> = ["organization", "autocrypt", "face"]
 
 // Whether a field has no more than is usual for its name.
 fn is_ordinary(name: Str, value: Str) -> Bool {
   match name {
     "from" | "sender" | "to" | "cc" | "bcc" | "date" | "sent" | "references" =>
       not header.may_be_prose(value)
+    "received" => is_stamped(value) or not header.may_be_prose(value)
     "importance" | "priority" | "precedence" | "sensitivity" | "status" | "lines" =>
       value.is_ascii() and value.words().count() <= 1
     else => false
   }
+}
+
+// A mail server ends its line with a semicolon and the date.
+fn is_stamped(value: Str) -> Bool {
+  value.cut_last(';').1 is some(date) and Sent.parse(date) is not none
+}
+
+// The parser takes any first line that begins with "From " for an mbox's separator, and skips it.
+fn skipped_sentence(fields: mime.Headers) -> Text? {
+  line = fields.raw.cut('\n').0.utf8_lossy()
+  sender = try line.trim_start().trim_prefix(">").strip_prefix("From ")
+  if header.may_be_prose(sender.trim()) { line } else { none }
 }
 
 // Without a blank line above it, a line such as "Note: call me" is a field. This joins all such
@@ -120,6 +139,7 @@ fn is_ordinary(name: Str, value: Str) -> Bool {
 fn notes_in_fields(parts: [read mime.Part]) -> Text {
   var notes = List<Text>()
   for at, part in parts {
+    if skipped_sentence(part.headers) is some(line) { notes.push(line) }
     for written in part.headers.fields() {
       name = written.name.lower_ascii()
       is_compared = at == 0 and name is "subject" | "attachments"

@@ -142,3 +142,6 @@ test "a subject is read faithfully, or else its message is marked" (byte: u8) {
   decoded = decode("MIME-Version: 1.0\n{name}: =?{character_set}?Q?={byte.hex(2)}?=\n\n")
   expect not decoded.is_fully_read or not "{decoded.header}".contains("\u{fffd}")
 }
+
+expect decode("From ann@city.example Thu Mar  4 09:05:00 2021\nMessage-ID: <1@city>\n\nHi").asides
+  .is_empty()

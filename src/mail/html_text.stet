@@ -17,6 +17,7 @@ pub fn plain_text(source: Str) -> Text {
         is_code = tag.name is "style" | "script"
         if tag.name == "blockquote" { depth += 1 }
         if tag.name == "a" {
+          end_link(edit text, link, label)
           link = (tag.get("href") else "").trim_prefix("mailto:")
           label = ""
         }
@@ -27,7 +28,7 @@ pub fn plain_text(source: Str) -> Text {
         is_code = false
         if name == "blockquote" and depth > 0 { depth -= 1 }
         if name == "a" {
-          if not label.contains(link) { text.add(" <{link}>") }
+          end_link(edit text, link, label)
           link = ""
         }
 
@@ -41,7 +42,12 @@ pub fn plain_text(source: Str) -> Text {
     }
   }
 
+  end_link(edit text, link, label)
   text
+}
+
+fn end_link(edit text: Text, link: Str, label: Str) {
+  if not label.contains(link) { text.add(" <{link}>") }
 }
 
 fn separate(edit text: Text, tag: Str, depth: Int) {

@@ -137,6 +137,7 @@ test "a sentence that's read as a field has to be in the kept message too" {
 test "recipients and a mail program's fields needn't be in the kept message" {
   fields = each(
     "To: Ray, Bo; Fox,\nCy\nImportance: High",
+    "Received: by b (Postfix, from userid 0)\n  id 1F; Thu, 4 Mar 2021 09:05:41 -0500",
     "Received: from a by b; Thu, 4 Mar 2021\nX-Mailer: our own\nImportance: high\nTo: bo ray <bo@city.example>",
   )
   upload = mail("Ann", "09:05", request, "{fields}\nSubject: Bill")
