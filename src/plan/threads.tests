@@ -88,3 +88,11 @@ test "an office's mail is rebuilt as it was written" (all_drafts: List<Draft>) {
   expect shown.map(text => words_of(text).join(" ")).sorted()
     == versions.map(((number, amount)) => passage(number, amount)).sorted()
 }
+
+test "a quotation that moves an answer to another question is shown" {
+  (written, moved) =
+    ("> Was it late?\nYes.\n> Was it a bribe?", "> Was it late?\n> Was it a bribe?\nYes.")
+  entries =
+    entries_of([mail("Bo", "10:00", written), mail("Cy", "10:10", quote("Bo", "10:00", moved))])
+  expect entries[1].id == "m0" and entries[1].differences.map(each => each.quoted_in) == [["m1"]]
+}
