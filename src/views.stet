@@ -19,12 +19,13 @@ pub fn summary(id: Str, thread: Thread) -> ThreadSummary {
 }
 
 pub type Status = kept | set_aside | reconstructed
-pub type DifferenceKind = shortened | reworded
+pub type DifferenceKind = shortened | reworded | rearranged
 
 pub data DifferenceView {
   kind: DifferenceKind? = none,
   text: Text,
   changes: List<Change>? = none,
+  exchange: Text? = none,
   quoted_in: List<Text>,
   matched_by: Basis,
 }
@@ -62,6 +63,7 @@ pub spec fn EntryView.shows(self, entry: Entry) -> Bool {
     and @differences.size == entry.differences.size
     and every at, shown in @differences {
       shown.text == entry.differences[at].text
+        and shown.exchange == entry.differences[at].exchange
         and shown.quoted_in == entry.differences[at].quoted_in
     }
 }
@@ -128,6 +130,7 @@ const max_compared_bytes = 32 << 20
 fn difference_views(original: Wording, differences: [Difference]) -> List<DifferenceView> {
   var shown = differences.map(difference => DifferenceView {
     text: difference.text,
+    exchange: difference.exchange,
     quoted_in: difference.quoted_in,
     matched_by: difference.matched_by,
   })
@@ -135,7 +138,14 @@ fn difference_views(original: Wording, differences: [Difference]) -> List<Differ
   for at, edit view in shown {
     if at * original.spaced.size > max_compared_bytes { break }
     quoted = Wording(view.text)
-    view.kind = if original.shortens_to(quoted) { :shortened } else { :reworded }
+    view.kind = if view.exchange is not none {
+      :rearranged
+    } else if original.shortens_to(quoted) {
+      :shortened
+    } else {
+      :reworded
+    }
+
     view.changes = wording.changes(original, quoted).map(change => change.abridged())
   }
 

@@ -73,3 +73,9 @@ test "a kept message is shown with a sentence that's among its fields" {
   view = entry_view(state, Entry { id: "m0", replies_to: none, standing: :kept })
   expect view.asides == ["High Shred it."]
 }
+
+test "a quotation that moved an answer is shown with the questions" {
+  moved = Difference { ..quoted_as("Yes."), exchange: "> Was it a bribe?\nYes." }
+  [shown] = difference_views(Wording("Yes."), [moved]) else panic("one is shown")
+  expect shown.kind == :rearranged and shown.exchange == moved.exchange
+}

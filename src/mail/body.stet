@@ -5,7 +5,24 @@ import ./header { full_line_bytes, Header, starts_in_lower_case }
 import ./wording { appears_in_order, characters, characters_join, is_written, Wording }
 
 // `wording` is what this voice says itself, without its heading or what it quotes in turn.
-pub data Voice { quoted_by: Size?, header: Header = Header {}, wording: Wording = Wording("") }
+pub data Voice {
+  quoted_by: Size?,
+  header: Header = Header {},
+  wording: Wording = Wording(""),
+  quoted_size: Int = 0,  // How much the voices that it quotes directly say.
+  answers: List<Answer> = [],
+}
+
+// Where a voice goes on below a quotation: how much it has said by then, and how much it has
+// quoted. Both count the bytes of wordings, so wrapping doesn't change them.
+pub data Answer { said: Int, quoted: Int }
+
+// Whether the two have the same words and quote as much, but take turns with it differently.
+pub fn Voice.rearranges(self, original: Voice) -> Bool {
+  @answers != original.answers
+    and @quoted_size == original.quoted_size
+    and @wording == original.wording
+}
 
 // Lines in a row from one voice, without their quote marks. A heading introduces its voice.
 data Block { voice: Size, is_heading: Bool, text: Text }
@@ -42,6 +59,20 @@ pub fn Body.text_of(self, voice: Size) -> Text {
   }
 
   text
+}
+
+// The text of one voice, with what it quotes directly in its place, behind > marks.
+pub fn Body.exchange_of(self, voice: Size) -> Text {
+  var text = ""
+  for block in @blocks {
+    if block.voice == voice and not block.is_heading {
+      text.add(block.text)
+    } else if @voices[block.voice].quoted_by == voice {
+      for line in block.text.lines() { text.add("> {line}\n") }
+    }
+  }
+
+  text.trim()
 }
 
 // The whole body, with all that it quotes.
@@ -198,7 +229,7 @@ fn Splitter.add_run(edit self, run: [Str], depth: Size, later: [Line]) {
     } else {
       place = @open_down_to(depth)
       @path[place].is_silent = false
-      @body.add_line(@path[place].voice, run[at], is_heading: false)
+      @body.add_words(@path[place].voice, run[at])
       at += 1
     }
   }
@@ -280,6 +311,21 @@ fn Splitter.open_under(edit self, place: Size, depth: Size) {
   @path.truncate(place + 1)
   @body.voices.push(Voice { quoted_by: @path[place].voice })
   @path.push(Open { voice: @body.voices.size - 1, depth })
+}
+
+// Adds a line that isn't blank or a heading, and notes where it stands among the other voices.
+fn Body.add_words(edit self, voice: Size, line: Str) {
+  claim @characters() == (old self).characters() + characters(line)
+
+  said = @voices[voice].wording.spaced.size
+  @add_line(voice, line, is_heading: false)
+  added = @voices[voice].wording.spaced.size - said
+  if @voices[voice].quoted_by is some(quoter) { @voices[quoter].quoted_size += added }
+
+  edit speaker = @voices[voice]
+  if speaker.quoted_size > (speaker.answers.last()?.quoted else 0) {
+    speaker.answers.push(Answer { said, quoted: speaker.quoted_size })
+  }
 }
 
 fn Body.add_line(edit self, voice: Size, line: Str, is_heading: Bool) {

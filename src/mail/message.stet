@@ -1,5 +1,5 @@
 // An uploaded message, ready to be compared with others.
-import ./body { Body }
+import ./body { Body, Voice }
 import ./decoding { File }
 import ./header { Header }
 import ./identity
@@ -53,6 +53,10 @@ pub fn Message.new(upload: [u8]) -> Message {
 // One voice of one message in a list. Voice 0 is the message's writer, and the rest are quotations.
 pub data Place { message: Size, voice: Size }
 
+pub fn Place.speaker(self, messages: [Message]) -> read Voice {
+  messages[@message].body.voices[@voice]
+}
+
 pub fn Place.wording(self, messages: [Message]) -> read Wording {
   messages[@message].body.voices[@voice].wording
 }
@@ -70,6 +74,18 @@ pub spec fn Place.words(self, messages: [Message]) -> [u8] {
   } else {
     " "
   }
+}
+
+// Whether the two places have the same words, in the same order among those that they quote.
+pub spec fn Place.is_exactly(self, original: Place, messages: [Message]) -> Bool {
+  quoted = voice_at(self, messages) else return false
+  written = voice_at(original, messages) else return false
+  quoted.wording.spaced == written.wording.spaced
+    and (quoted.answers == written.answers or quoted.quoted_size != written.quoted_size)
+}
+
+spec fn voice_at(place: Place, messages: [Message]) -> Voice? {
+  (try messages.get(place.message)).body.voices.get(place.voice)
 }
 
 // What it means for a reader of this message to miss nothing that `other` says.

@@ -25,6 +25,12 @@ pub data Sources {
 // Whether the quotation's wording isn't exactly its source's.
 pub fn Sources.differs(self, messages: [Message], quotation: Quotation) -> Bool {
   quotation.place.wording(messages) != @all[quotation.source].place.wording(messages)
+    or @is_rearranged(messages, quotation)
+}
+
+// Whether it has its source's words, but has moved an answer to another question.
+pub fn Sources.is_rearranged(self, messages: [Message], quotation: Quotation) -> Bool {
+  quotation.place.speaker(messages).rearranges(@all[quotation.source].place.speaker(messages))
 }
 
 // A source that isn't a reconstruction is read from one of its own uploads.

@@ -6,7 +6,7 @@ import ../mail/header { Header }
 import ../mail/message { Message, Place }
 import ../mail/wording { characters }
 import ./conversations { Turn }
-import ./differences
+import ./differences { Version }
 import ./sources { Quotation, Sources }
 import ./thinning
 
@@ -24,8 +24,9 @@ pub type Standing = kept | set_aside(keeper: Text) | reconstructed(Reconstructio
 
 pub data Reconstruction { header: Header, text: Text, quoted_in: List<Text> }
 
-// A quotation of an entry that isn't in its words.
-pub data Difference { text: Text, quoted_in: List<Text>, matched_by: Basis }
+// A quotation of an entry that isn't in its words. If it has only moved them among what the entry
+// itself quotes, `exchange` shows where they now stand.
+pub data Difference { text: Text, quoted_in: List<Text>, matched_by: Basis, exchange: Text? = none }
 
 // A match by words alone may be wrong.
 pub type Basis = headers | words
@@ -97,7 +98,7 @@ spec fn is_covered(id: Text, keeper: Text, ids: [Text], messages: [Message]) -> 
 }
 
 // Rule 2: this is the entry of the quotation's source. Either it has the very words that are
-// quoted, or it shows them as a difference.
+// quoted, in the same places, or it shows them as a difference.
 pub spec fn Entry.accounts_for(
   self,
   quotation: Quotation,
@@ -116,7 +117,8 @@ pub spec fn Entry.accounts_for(
     source.place.voice == 0 and ids.get(source.place.message) == @id
   }
 
-  is_of_source and (quoted == original or show(@differences, quoted, quoter))
+  is_of_source
+    and (quotation.place.is_exactly(source.place, messages) or show(@differences, quoted, quoter))
 }
 
 spec fn show(shown: [Difference], quoted: [u8], quoter: Text) -> Bool {
@@ -247,7 +249,7 @@ fn differences_by_source(
   claim every quotation in found.quotations { quotation.place.message < messages.size }
   claim every quotation in found.quotations {
     if found.all.get(quotation.source) is some(source)
-        and quotation.place.words(messages) != source.place.words(messages) {
+        and not quotation.place.is_exactly(source.place, messages) {
       is_shown(quotation, result, ids, messages)
     }
   }
@@ -261,22 +263,29 @@ fn differences_by_source(
       }
     }
 
-    differing[key.0].push(difference_of(group, ids, messages))
+    differing[key.source].push(difference_of(key, group, ids, messages))
   }
 
   differing
 }
 
-// The quotations all have the same words.
-fn difference_of(group: [Quotation], ids: [Text], messages: [Message]) -> Difference {
+// The quotations are all of that version.
+fn difference_of(
+  version: Version,
+  group: [Quotation],
+  ids: [Text],
+  messages: [Message],
+) -> Difference {
   claim group.size > 0 and characters(result.text) == characters(group[0].place.words(messages))
   claim every quotation in group { names_quoter(result.quoted_in, quotation, ids) }
 
   is_named = group.any(quotation => quotation.grounds is some(:headers | :headers_and_words))
+  place = group[0].place
   Difference {
-    text: group[0].place.text(messages),
+    text: place.text(messages),
     quoted_in: quoters(ids, group),
     matched_by: if is_named { :headers } else { :words },
+    exchange: version.answers.map(_ => messages[place.message].body.exchange_of(place.voice)),
   }
 }
 

@@ -95,6 +95,16 @@ test "a quotation that moves an answer to another question is shown" {
   entries =
     entries_of([mail("Bo", "10:00", written), mail("Cy", "10:10", quote("Bo", "10:00", moved))])
   expect entries[1].id == "m0" and entries[1].differences.map(each => each.quoted_in) == [["m1"]]
+  expect entries[1].differences[0].exchange == moved
+}
+
+test "a quotation that leaves out or alters an older one doesn't differ from its own original" {
+  older = each("", "> Was it early?\n")
+  texts = [
+    mail("Bo", "10:00", "> Was it late?\nYes."),
+    mail("Cy", "10:10", quote("Bo", "10:00", "{older}Yes.")),
+  ]
+  expect entries_of(texts).all(entry => not entry.is_upload() or entry.differences.is_empty())
 }
 
 type Question = Int where 0 <= it <= 3

@@ -86,7 +86,7 @@ spec fn Findings.lists_every_quotation(self) -> Bool {
       is_listed(quotation, @quotations)
         and quotation.place.message < @ids.size
         and @sources.all.get(quotation.source) is some(source)
-        and (quotation.place.words(@messages) == source.place.words(@messages)
+        and (quotation.place.is_exactly(source.place, @messages)
           or is_shown(quotation, @differences, @ids, @messages))
     }
 }
