@@ -130,3 +130,10 @@ test "a quotation differs just if its words come in another order" (moves: [(Que
   expect entries.sum(entry => entry.differences.size)
     == if words_of(written) == words_of(quoted) { 0 } else { 1 }
 }
+
+test "a sentence above \"wrote:\" is compared like any other" {
+  written = "On March 1, 2021, we paid Delta 500 dollars.\nThe auditor wrote:\n> All is well."
+  quoted = quote("Ann", "09:05", written.replace("we paid", "we never paid"))
+  entries = entries_of([mail("Ann", "09:05", written), mail("Bo", "10:00", quoted)])
+  expect entries.count(entry => entry.differences.any(each => each.text.contains("never"))) == 1
+}
