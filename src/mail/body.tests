@@ -93,3 +93,12 @@ test "a long row of marks makes few voices, and loses no word" {
 }
 
 expect Body("\u{feff}").wording_from(0) == Wording("\u{feff}")
+
+// Headings aren't compared, so words that are taken for one could be misquoted unnoticed.
+test "a writer's sentence is never taken for part of a heading" {
+  opening = each("", "On reflection ", "On Monday, ", "On March 1, 2021, ", "On 3/1/21 at 9:05 ")
+  (joint, mark) = (each(". ", ".\n", ", ", ", as\n"), each("", "> "))
+  sender = each("Ann", "Ann Lee <ann@city.example>", "ann@city.example", "the auditor")
+  body = Body("{opening}we never paid Delta{joint}{sender} wrote:\n{mark}All is well.")
+  expect body.voices[0].wording.contains(Wording("we never paid"))
+}
