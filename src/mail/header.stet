@@ -193,13 +193,30 @@ fn date_and_sender(text: Str) -> Header? {
     if not may_end_date(words[count - 1].trim_suffix(",")) { continue }
     date = words[..count].join(" ")
     if Sent.parse(date.trim_suffix(",")) is not none {
-      return Header { date: date.trim_suffix(","), from: sender_named(words[count..].join(" ")) }
+      sender = words[count..].join(" ")
+      if is_sentence(sender) { return none }
+      return Header { date: date.trim_suffix(","), from: sender_named(sender) }
     }
   }
 
   // We can't read its date, but it may end with an address, or with a name after a comma.
+  if is_sentence(text) { return none }
   last = try words.last()
   if last.has('@') { Header { from: last } } else { only_sender((try text.cut_last(',').1).trim()) }
+}
+
+// An office's name may have these in lower case.
+const linking_words: List<Text> = ["of", "the", "and", "for", "via"]
+
+// Whether there's more here than a date and a sender. A heading isn't compared, so a sentence that
+// was taken for one could be misquoted unnoticed.
+fn is_sentence(text: Str) -> Bool {
+  in_lower_case = unicode.words(text).count(word => {
+    starts_in_lower_case(word)
+      and not (word.has('@') or small_words.has(word) or linking_words.has(word))
+  })
+
+  in_lower_case > 2 or in_lower_case > 0 and may_be_prose(text)
 }
 
 // The date parser would take any last word for a zone, even a name such as Ann.

@@ -35,6 +35,9 @@ test "an attribution gives a date and a sender" {
       "Ann < a@b.example>",
     ),
     ("On 3/4/21 09:05, ann1@b.example wrote:", "3/4/21 09:05", "ann1@b.example"),
+    ("On 3/4/21, ann lee <a@b.example> wrote:", "3/4/21", "ann lee <a@b.example>"),
+    ("On 3/4/21, Capt. Ann Lee, Ph.D. wrote:", "3/4/21", "Capt. Ann Lee, Ph.D."),
+    ("On 3/4/21, Office of the Mayor wrote:", "3/4/21", "Office of the Mayor"),
     ("On 4 March 2021, you wrote:", "4 March 2021", ""),
     ("On Thursday, Ann Lee wrote:", "", "Ann Lee"),
     ("On the 4th <a@b.example> wrote:", "", "<a@b.example>"),
