@@ -14,3 +14,13 @@ pub fn quote(from: Str, time: Str, body: Str) -> Text {
 pub fn read_all(texts: [Text]) -> List<Message> { texts.map(text => Message(text)) }
 
 pub const request = "Please pay the Delta invoice of 500 dollars today."
+
+// With a byte order mark, and lines that end as on Windows. Each character has to fit in one unit.
+pub fn in_utf16(text: Str, is_big_endian: Bool) -> List<u8> {
+  var bytes = List<u8>()
+  for c in "\u{feff}{text.replace("\n", "\r\n")}".chars {
+    if is_big_endian { bytes.put_be16(u16(Int(c))) } else { bytes.put_le16(u16(Int(c))) }
+  }
+
+  bytes
+}

@@ -1,5 +1,5 @@
 import ./office { appears_in_order, Draft, most_letters, passage, words_of, write_letters }
-import ./samples { mail, quote, read_all, request }
+import ./samples { in_utf16, mail, quote, read_all, request }
 
 fn rebuilt(texts: [Text], gaps: Set<Text> = Set()) -> Rebuilt {
   rebuild(List.filled_by(texts.size, at => "m{at}"), read_all(texts), gaps)
@@ -136,4 +136,15 @@ test "a sentence above \"wrote:\" is compared like any other" {
   quoted = quote("Ann", "09:05", written.replace("we paid", "we never paid"))
   entries = entries_of([mail("Ann", "09:05", written), mail("Bo", "10:00", quoted)])
   expect entries.count(entry => entry.differences.any(each => each.text.contains("never"))) == 1
+}
+
+test "a misquotation is shown in text that Windows has saved" {
+  texts = [
+    mail("Ann", "09:05", "Pay Delta £500."),
+    mail("Bo", "10:00", quote("Ann", "09:05", "Pay Delta €500.")),
+  ]
+  in_1252 = texts.map(text => text.bytes.replace("£", [u8(0xa3)]).replace("€", [u8(0x80)]))
+  uploads = each(in_1252, texts.map(text => in_utf16(text, is_big_endian: false)))
+  threads = rebuild(["m0", "m1"], uploads.map(upload => Message(upload))).threads
+  expect threads["m0"].entries[0].differences.map(each => each.text) == ["Pay Delta €500."]
 }
