@@ -1,3 +1,5 @@
+import ../plan/samples { in_utf16 }
+
 test "raw mail is decoded" {
   mail = """
     From: =?utf-8?Q?Zo=C3=AB?= <zoe@city.example>
@@ -145,3 +147,16 @@ test "a subject is read faithfully, or else its message is marked" (byte: u8) {
 
 expect decode("From ann@city.example Thu Mar  4 09:05:00 2021\nMessage-ID: <1@city>\n\nHi").asides
   .is_empty()
+
+test "no two bytes are read as the same character, and none spoils another line" {
+  fields = each("From: Ann", "Subject: café")
+  texts =
+    List.filled_by(128, at => decode(concat([fields, "\n\ncafé\n", [u8(128 + at)], "500"])).text)
+  expect Set.of(texts).size == 128 and texts.all(text => text.contains("café"))
+}
+
+test "a message reads the same in UTF-16" (is_big_endian: Bool) {
+  text =
+    each("From: Zoë\n\nPay €500.\n> 請求書", "Message-ID: <1@city>\nSubject: Café\n\nPay €500.")
+  expect decode(in_utf16(text, is_big_endian)) == decode(text.replace("\n", "\r\n"))
+}
