@@ -30,6 +30,8 @@
   writing outside its MIME parts, or with another version, in HTML or plain, that differs from the
   one that's shown in words, their order or punctuation. The one that's shown may add bullets,
   emphasis marks, and links and pictures' names in brackets.
+- A printed message may be in UTF-8, or in UTF-16 with a byte order mark. Any other is read as
+  Windows-1252, and counts as not fully decoded.
 - An aside is a header field that has more than names, addresses or a date, a printed field that
   runs on below a short line, a raw field such as `Note:` that mail programs don't write, or a
   picture's `alt` text. It has to appear in the kept message. A quotation that leaves it out isn't

@@ -26,6 +26,17 @@ const raw_mail_fields: List<Text> = [
 ]
 
 pub fn decode(upload: [u8]) -> Decoded {
+  // A byte order mark says that it's in UTF-16.
+  if upload.be16(0) is some(0xfffe | 0xfeff) {
+    text = mime.decode_web_page_lossy(upload, "text/plain")
+    decoded = decode_bytes(text)
+    return Decoded { ..decoded, is_fully_read: decoded.is_fully_read and not is_garbled(text) }
+  }
+
+  decode_bytes(upload)
+}
+
+fn decode_bytes(upload: [u8]) -> Decoded {
   bytes = (upload.strip_prefix("\u{feff}") else upload).trim_start()
 
   // If lines end in a bare carriage return, the whole message would be taken for its first field.
@@ -75,8 +86,8 @@ fn decode_lines(bytes: [u8]) -> Decoded {
 // Only the fields that we know make a printed header, so a first line such as "Note: call me" stays
 // in the text.
 fn decode_printed(bytes: [u8]) -> Decoded {
-  text = bytes.utf8_lossy()
   is_fully_read = bytes.utf8() is not none
+  text = bytes.utf8() else bytes.split('\n').map(line => guess_text(line)).join("\n")
   lines = text.lines()
   if header.read_fields(lines) is some(printed)
       and not (printed.header.from.is_empty() and printed.header.subject.is_empty()) {
@@ -89,6 +100,13 @@ fn decode_printed(bytes: [u8]) -> Decoded {
   }
 
   Decoded { header: Header {}, text, is_fully_read }
+}
+
+// A line that isn't UTF-8 is most likely in Windows-1252. That leaves five bytes undefined, so
+// Latin-1 tells those apart.
+fn guess_text(line: [u8]) -> Text {
+  text = mime.decode_web_page_lossy(line, "text/plain")
+  if is_garbled(text) { Text.from_latin1(line) } else { text }
 }
 
 fn header_of(fields: mime.Headers) -> Header {
@@ -104,7 +122,7 @@ fn header_of(fields: mime.Headers) -> Header {
   }
 }
 
-// Decoding a field puts this character in place of whatever it can't read.
+// Decoding puts this character in place of whatever it can't read.
 fn is_garbled(value: Str) -> Bool { value.contains("\u{fffd}") }
 
 // Mail programs write these, and those that have a hyphen in their name.
