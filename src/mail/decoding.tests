@@ -160,3 +160,6 @@ test "a message reads the same in UTF-16" (is_big_endian: Bool) {
     each("From: Zoë\n\nPay €500.\n> 請求書", "Message-ID: <1@city>\nSubject: Café\n\nPay €500.")
   expect decode(in_utf16(text, is_big_endian)) == decode(text.replace("\n", "\r\n"))
 }
+
+expect decode("Content-Type: text/html\n\n<dl><dt>Lot 1</dt><dd>500</dd></dl>").text.lines()
+  == ["Lot 1", "500"]

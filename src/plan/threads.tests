@@ -148,3 +148,10 @@ test "a misquotation is shown in text that Windows has saved" {
   threads = rebuild(["m0", "m1"], uploads.map(upload => Message(upload))).threads
   expect threads["m0"].entries[0].differences.map(each => each.text) == ["Pay Delta €500."]
 }
+
+test "a misquotation is shown in preformatted HTML" {
+  altered = request.replace("500", "5000")
+  source = "<pre>Done.\n{quote("Ann", "09:05", altered).replace(">", "&gt;")}</pre>"
+  entries = entries_of([original, mail("Bo", "10:00", source, "Content-Type: text/html")])
+  expect entries[0].differences.map(difference => difference.text) == [altered]
+}
