@@ -163,3 +163,22 @@ test "a message reads the same in UTF-16" (is_big_endian: Bool) {
 
 expect decode("Content-Type: text/html\n\n<dl><dt>Lot 1</dt><dd>500</dd></dl>").text.lines()
   == ["Lot 1", "500"]
+
+test "words are on separate lines just where a browser would put them so" {
+  blocks =
+    "address article aside blockquote caption center dd details div dl dt fieldset figcaption "
+      + "figure footer form h1 h6 header legend li main nav ol p pre section summary table title tr ul"
+  spans = "a b em font i o:p span strong sub sup u"
+  tags = "{blocks} {spans}"
+  for tag in tags.words() {
+    text = decode("Content-Type: text/html\n\n1<{tag}>2\n3</{tag}>4\n5").text
+    expect text.replace("> ", "").lines().filter(line => not line.is_empty()).join("|")
+      == if tag == "pre" {
+        "1|2|3|4 5"
+      } else if blocks.words().has(tag) {
+        "1|2 3|4 5"
+      } else {
+        "12 34 5"
+      }
+  }
+}
