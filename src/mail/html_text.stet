@@ -2,7 +2,10 @@
 import html
 
 const line_tags: List<Text> = [
-  "br", "p", "div", "li", "tr", "hr", "pre", "h1", "h2", "h3", "h4", "h5", "h6",
+  "br", "p", "div", "li", "tr", "hr", "pre", "h1", "h2", "h3", "h4", "h5", "h6", "address",
+  "article", "aside", "caption", "center", "dd", "details", "dl", "dt", "fieldset", "figcaption",
+  "figure", "footer", "form", "header", "legend", "main", "nav", "ol", "section", "summary",
+  "table", "title", "ul",
 ]
 
 // Deeper quotations share a level, so that each line's marks stay few.
@@ -10,12 +13,13 @@ const max_marks = 100
 
 // Each blockquote becomes a > mark, and a link is followed by its address unless it shows that.
 pub fn plain_text(source: Str) -> Text {
-  var text = "", depth = 0, is_code = false, link = "", label = ""
+  var text = "", depth = 0, is_code = false, is_preformatted = false, link = "", label = ""
   for token in html.tokenizer(source) {
     match token {
       :start(tag) => {
         is_code = tag.name is "style" | "script"
         if tag.name == "blockquote" { depth += 1 }
+        if tag.name == "pre" { is_preformatted = true }
         if tag.name == "a" {
           end_link(edit text, link, label)
           link = (tag.get("href") else "").trim_prefix("mailto:")
@@ -27,6 +31,7 @@ pub fn plain_text(source: Str) -> Text {
       :end(name) => {
         is_code = false
         if name == "blockquote" and depth > 0 { depth -= 1 }
+        if name == "pre" { is_preformatted = false }
         if name == "a" {
           end_link(edit text, link, label)
           link = ""
@@ -35,7 +40,8 @@ pub fn plain_text(source: Str) -> Text {
         separate(edit text, name, depth)
       }
       :text(words) => if not is_code {
-        text.add(words.replace("\r", " ").replace("\n", " "))
+        line_break = if is_preformatted { "\n{marks(depth)}" } else { " " }
+        text.add(words.replace("\r", " ").replace("\n", line_break))
         if not link.is_empty() { label.add(words) }
       }
       :comment(_) => {}
@@ -62,8 +68,10 @@ fn separate(edit text: Text, tag: Str, depth: Int) {
     text.push('\n')
   }
 
-  text.add("> ".repeat(min(depth, max_marks)))
+  text.add(marks(depth))
 }
+
+fn marks(depth: Int) -> Text { "> ".repeat(min(depth, max_marks)) }
 
 // The text that stands in for pictures. A plain version or a quotation may or may not include it.
 pub fn captions(source: Str) -> List<Text> {
