@@ -60,3 +60,15 @@ test "a similar message from later that day isn't taken for the original" {
   later = mail("Ann", "15:05", request.replace("500", "700"))
   expect quoted_sources([later, mail("Bo", "10:00", quote("Ann", "09:05", request))]) == [2]
 }
+
+test "among many form letters, the one that's quoted from another zone is found" {
+  var texts = List.filled_by(40, at => mail("Voter{at}", "14:{at.zero_pad(2)}", request))
+  words = each(request, request.replace("500", "5000"))
+  texts.push(mail("Bo", "16:00", quote("Voter30", "09:30", words)))
+  expect quoted_sources(texts) == [30]
+}
+
+test "a misquotation finds its original by a time that's given in another zone" {
+  quotation = "From: Ann\nDate: March 4, 2021 at 3:05:00 PM CET\nSubject: Bill\n\nDenied."
+  expect quoted_sources([mail("Ann", "09:05", "Approved."), mail("Bo", "10:00", quotation)]) == [0]
+}
