@@ -72,3 +72,29 @@ test "a misquotation finds its original by a time that's given in another zone" 
   quotation = "From: Ann\nDate: March 4, 2021 at 3:05:00 PM CET\nSubject: Bill\n\nDenied."
   expect quoted_sources([mail("Ann", "09:05", "Approved."), mail("Bo", "10:00", quotation)]) == [0]
 }
+
+type Hours = Int where -12 <= it <= 12
+type Letter = Int where 0 <= it < 28
+
+// Either everyone sends the same letter at once, or one person sends it every day.
+test "however many messages are alike, a quotation from any zone finds its own" (
+  quoted: Letter,
+  shift: Hours,
+  hour: Hours,
+  is_daily: Bool,
+  is_altered: Bool,
+) {
+  var texts = List<Text>(), heading = ""
+  for at in 0..28 {
+    (name, days) = if is_daily { ("Clerk", 3 * at) } else { ("Voter{at}", 0) }
+    sent = Moment.from_seconds(1_614_859_500) + 24h * days + 1h * hour
+    texts.push("From: Ann {name} <{name}@city.example>\nDate: {sent}\nSubject: Bill\n\n{request}")
+    if at == quoted {
+      local = "{sent + 1h * shift}".replace("T", " ").replace("Z", "")
+      heading = "From: {each("{name}, Ann", "{name}@city.example")}\nSent: {local}\nSubject: Bill"
+    }
+  }
+
+  words = if is_altered { request.replace("500", "5000") } else { copy request }
+  expect quoted_sources(texts + ["From: Bo\n\nNo.\n\n{heading}\n\n{words}"]) == [quoted]
+}
