@@ -27,6 +27,12 @@ pub fn People.new(field: Str) -> People {
   people
 }
 
+// What to list a sender under: an address, and a name whose words may be written in any order.
+pub fn People.keys(self) -> List<Text> {
+  name = @names.keys().sorted().join(" ")
+  [@addresses.keys().first() else "", name].filter(key => not key.is_empty())
+}
+
 pub fn People.includes(self, person: People) -> Bool {
   @addresses.has_any(person.addresses)
     or (not person.names.is_empty() and @names.has_all(person.names))
@@ -93,6 +99,13 @@ fn local_minute(parsed: zone.ParsedTime) -> Int {
 // The one or two minutes that it may mean.
 pub fn Sent.readings(self) -> List<Int> {
   if @minute == @minute_if_day_first { [@minute] } else { [@minute, @minute_if_day_first] }
+}
+
+// The days that it may be on, and `margin` more on each side.
+pub fn Sent.days(self, margin: Int) -> List<Int> {
+  @readings().flat_map(minute => {
+    List.filled_by(2 * margin + 1, at => minute.floor_div(minutes_a_day) - margin + at)
+  })
 }
 
 // For sorting. A time that names no zone is taken as UTC.

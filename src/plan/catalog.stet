@@ -15,8 +15,9 @@ pub type Catalog { by_clue: Map<u64, List<Size>> = Map(), by_pair: Map<u64, List
 
 pub fn Catalog.new() -> Catalog { Catalog {} }
 
-// From the narrowest to the widest.
-fn clues(traits: Traits, wording: Wording) -> List<u64> {
+// From the narrowest to the widest. A clock in another zone shows another minute, and may show the
+// day before or after, so a lookup tries a `margin` of days.
+fn clues(traits: Traits, wording: Wording, margin: Int) -> List<u64> {
   (words, topic) = (xxh.xxh64(wording.spaced), xxh.xxh64(traits.topic.spaced))
   var found = List<u64>()
   if traits.id is some(id) { found.push(xxh.xxh64("id {id}")) }
@@ -26,6 +27,15 @@ fn clues(traits: Traits, wording: Wording) -> List<u64> {
     }
   }
 
+  days = traits.sent?.days(margin) else []
+  for sender in traits.sender.keys() {
+    for day in days {
+      for rest in [words, topic] { found.push(xxh.xxh64(sender, rest +% u64.wrap(day))) }
+    }
+
+    found.push(xxh.xxh64("from {sender}", words))
+  }
+
   found.push(xxh.xxh64("on {topic}", words))
   found.push(words)
   found
@@ -33,7 +43,7 @@ fn clues(traits: Traits, wording: Wording) -> List<u64> {
 
 // Call this again if more is learned about the source.
 pub fn Catalog.add(edit self, source: Size, traits: Traits, wording: Wording) {
-  for clue in clues(traits, wording) { list_under(edit @by_clue, clue, source) }
+  for clue in clues(traits, wording, margin: 0) { list_under(edit @by_clue, clue, source) }
 
   // Similar texts mostly share their lowest hashes.
   for pair in likeness.word_pairs(wording).keys().sorted().first_items(sample_size) {
@@ -46,10 +56,10 @@ fn list_under(edit index: Map<u64, List<Size>>, key: u64, source: Size) {
   if listed.size < max_listed { listed.push_unique(source) }
 }
 
-// The sources that have the same id, time or words.
+// The sources that have the same id, time or words, or the same sender and subject within a day.
 pub fn Catalog.lookup(self, traits: Traits, wording: Wording) -> List<Size> {
   var found = List<Size>()
-  for clue in clues(traits, wording) {
+  for clue in clues(traits, wording, margin: 1) {
     for source in @by_clue.get(clue) else continue { found.push_unique(source) }
   }
 
