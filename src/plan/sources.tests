@@ -98,3 +98,8 @@ test "however many messages are alike, a quotation from any zone finds its own" 
   words = if is_altered { request.replace("500", "5000") } else { copy request }
   expect quoted_sources(texts + ["From: Bo\n\nNo.\n\n{heading}\n\n{words}"]) == [quoted]
 }
+
+test "a misquotation finds its original by a date as Outlook on the web prints it" {
+  quotation = "From: Ann\nSent: Thu 3/4/2021 9:05 AM\nSubject: Bill\n\nDenied."
+  expect quoted_sources([mail("Ann", "09:05", "Approved."), mail("Bo", "10:00", quotation)]) == [0]
+}
