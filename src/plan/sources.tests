@@ -103,3 +103,14 @@ test "a misquotation finds its original by a date as Outlook on the web prints i
   quotation = "From: Ann\nSent: Thu 3/4/2021 9:05 AM\nSubject: Bill\n\nDenied."
   expect quoted_sources([mail("Ann", "09:05", "Approved."), mail("Bo", "10:00", quotation)]) == [0]
 }
+
+test "a date is read with any weekday, spacing and name for its zone" {
+  (weekday, space) = (each("", "Thu ", "Thursday, "), each(" ", "\t", "\u{202f}"))
+  (day, clock) = (each("3/4/2021", "2021-03-04", "March 4, 2021 at"), each("21:05", "9:05:41 PM"))
+  zone =
+    each("", " EST", " GMT-5", " Eastern Standard Time", " (UTC-05:00) Eastern Time (US & Canada)")
+  date = "{weekday}{day} {clock}{zone}".replace(" ", space)
+  quotation = "From: Ann\nSent: {date}\nSubject: Bill\n\nDenied."
+  expect quoted_sources([mail("Ann", "21:05", "Approved."), mail("Bo", "23:00", quotation)]) == [0]
+  expect quoted_sources(["From: Ann\nSent: {date}\n\nYes", quote("Ann", "21:12", "Yes")]) == [2]
+}
