@@ -62,7 +62,9 @@ pub type Sent {
 }
 
 pub fn Sent.parse(written: Str) -> Sent? {
-  text = unicode.trim(written)
+  words = unicode.words(written)
+  has_weekday = words.first() is some(first) and weekdays.has(first.first_bytes(3))
+  text = words[if has_weekday { 1 } else { 0 }..].join(" ")
   readings = spell_out_months(text).filter_map(each => zone.parse_email_date(each))
   parsed = try (readings.first() else zone.parse_iso8601(text))
   Sent {
@@ -72,6 +74,18 @@ pub fn Sent.parse(written: Str) -> Sent? {
     has_time: text.has(':'),
   }
 }
+
+// Reads a field that has nothing but a date. If its zone can't be read, it may be from any.
+pub fn Sent.in_field(field: Str) -> Sent? {
+  if Sent.parse(field) is some(sent) { return sent }
+  words = unicode.words(field)
+  clock = try words.find_where(word => word.has(':'))
+  has_half =
+    words.get(clock + 1) is some(next) and next.lower_ascii() is "am" | "pm" | "a.m." | "p.m."
+  Sent.parse(words.first_items(clock + if has_half { 2 } else { 1 }).join(" "))
+}
+
+const weekdays: List<Text> = ["Mon", "Tue", "Wed", "Thu", "Fri", "Sat", "Sun"]
 
 const months: List<Text> = [
   "Jan", "Feb", "Mar", "Apr", "May", "Jun", "Jul", "Aug", "Sep", "Oct", "Nov", "Dec",

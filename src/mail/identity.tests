@@ -39,7 +39,7 @@ expect at("31 Dec 9999 23:59").is_surely_after(at("1 Jan 1969 00:00"))
 expect not at("4 Mar 2021 23:00").is_surely_after(at("4 Mar 2021 01:00"))
 
 test "any text can be tried as a date, a sender or a subject" (text: Text) {
-  _ = (Sent.parse(text), People(text), topic_of(text))
+  _ = (Sent.parse(text), Sent.in_field(text), People(text), topic_of(text))
 }
 
 expect topic_of("RE: [EXTERNAL] Fwd:  Pier 9") == (Wording("Pier 9"), true)

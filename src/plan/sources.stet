@@ -150,7 +150,7 @@ fn Finder.add_upload(edit self, messages: [Message], at: Size) {
   place = Place { message: at, voice: 0 }
   traits = Traits {
     sender: People(message.header.from),
-    sent: Sent.parse(message.header.date),
+    sent: Sent.in_field(message.header.date),
     topic: message.topic,
     id: message.id,
   }
@@ -230,7 +230,9 @@ fn Finder.quoted_traits(self, message: Message) -> List<(Size, Traits)> {
     if voice.wording.is_empty() and subject.is_empty() and not is_only_a_forward { continue }
 
     id = message.ancestors.get(ancestors_left).map(written => @usual_id(written))
-    found.push((at, Traits { sender: People(from), sent: Sent.parse(date), topic: topics[at], id }))
+    found.push(
+      (at, Traits { sender: People(from), sent: Sent.in_field(date), topic: topics[at], id })
+    )
   }
 
   found
