@@ -193,3 +193,8 @@ test "two subjects that couldn't be decoded aren't taken for the same" {
   texts = subjects.map(each => mail("Ann", "09:05", request, "MIME-Version: 1.0\nSubject: {each}"))
   expect stand_ins(texts) == [0, 1]
 }
+
+test "a line break in \"10-year\" isn't a difference" {
+  upload = mail("Ann", "09:05", "Sign the 10-year lease.")
+  expect is_set_aside_for_quotation(upload, "Sign the 10-\nyear lease.")
+}
