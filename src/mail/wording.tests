@@ -44,3 +44,10 @@ test "both wordings can be read from their changes" (one: Text, other: Text) {
   after = runs.filter(run => run.kind != :removed).map(run => run.text).join(" ")
   expect Wording(before) == Wording(one) and Wording(after) == Wording(other)
 }
+
+test "a break after a word's hyphen or dash makes no difference" (before: Text, after: Text) {
+  (last, dash) = (each("a", "0", ")", "%", "é"), each("-", "--", "–", "—"))
+  start = "{before}{last}{dash}"
+  next = each("b", "5", "(")
+  expect Wording("{start}\n{next}{after}") == Wording("{start}{next}{after}")
+}
