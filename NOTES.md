@@ -23,7 +23,8 @@
 
 ## Other rules
 - Case and punctuation are part of the wording. White space and `>` marks at the start of a line
-  aren't, and nor is a break after a hyphen, or between Chinese or Japanese characters.
+  aren't, and nor is a break after a word's hyphen or dash, or between Chinese or Japanese
+  characters. A break anywhere else in a word, such as a long link, shows as a difference.
 - A message is set aside only for one that quotes it exactly or is a copy of it, and not for one that
   happens to have the same words. Of equal copies, the first is kept.
 - A message that couldn't be fully decoded is always kept, with a `notice`. So is one with

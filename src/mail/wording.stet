@@ -3,7 +3,6 @@ part proofs/wording
 
 import diff
 import json { Json }
-import unicode
 
 // `spaced` has one space before and after each word, so a search of it matches only whole words.
 pub type Wording { pub readonly spaced: Text = " " }
@@ -43,14 +42,15 @@ pub fn Wording.new(text: Str) -> Wording {
 pub fn Wording.add_text(edit self, text: Str) {
   claim characters(@spaced) == characters(old @spaced) + characters(text)
 
-  var follows_letter = false
+  // A dash that begins a word, such as a minus sign, stays with it.
+  var is_in_word = false
   for c in text.chars {
     invariant characters(@spaced) + characters(_rest) == characters(old @spaced) + characters(text)
 
     if c.is_space() or is_unspaced_script(c) { @end_word() }
     if not c.is_space() { @add_char(c) }
-    if is_unspaced_script(c) or (c == '-' and follows_letter) { @end_word() }
-    follows_letter = unicode.is_letter(c)
+    if is_unspaced_script(c) or (is_dash(c) and is_in_word) { @end_word() }
+    if not is_dash(c) { is_in_word = not c.is_space() }
   }
 
   @end_word()
@@ -68,6 +68,8 @@ fn Wording.end_word(edit self) {
   proof characters_join(@spaced, " ")
   if not @spaced.ends_with(" ") { @spaced.push(' ') }
 }
+
+fn is_dash(c: Char) -> Bool { c is '-' | '\u{2010}' | '–' | '—' }
 
 // Chinese and Japanese have no spaces, and are wrapped between any two characters.
 fn is_unspaced_script(c: Char) -> Bool {
