@@ -155,3 +155,18 @@ test "a misquotation is shown in preformatted HTML" {
   entries = entries_of([original, mail("Bo", "10:00", source, "Content-Type: text/html")])
   expect entries[0].differences.map(difference => difference.text) == [altered]
 }
+
+test "the wrapped recipients of a forwarded message aren't taken for its words" {
+  forward = """
+    ---------- Forwarded message ---------
+    From: Ann <ann@city.example>
+    Date: Thu, Mar 4, 2021 at 9:05 AM
+    Subject: Bill
+    To: Bo Ray <bo@city.example>, Cy Fox <cy@city.example>, Di Poe <
+    di@city.example>
+
+    {request}
+    """
+  entries = entries_of([original, mail("Bo", "10:00", forward)])
+  expect entries[0].differences == [] and entries[0].standing == :set_aside("m1")
+}
