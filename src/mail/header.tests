@@ -87,3 +87,28 @@ test "a sentence is taken for prose" {
   )
   expect may_be_prose(value)
 }
+
+type Width = Int where 72 <= it <= 100
+type Count = Int where 1 <= it <= 12
+
+test "a list that ends a header is read whole, however it's wrapped" (width: Width, count: Count) {
+  (name, item, joint) = each(
+    ("To", "Ann Lee# <ann#@city.example>", ", "),
+    ("Cc", "Lee#, Ann < ann#@city.example>", "; "),
+    ("Attachments", "Harbor invoice #.pdf", "; "),
+  )
+  value = List.filled_by(count, at => item.replace("#", "{at}")).join(joint)
+  var lines: List<Text> = ["From: Bo", "{name}:"]
+  for word in value.words() {
+    if lines[lines.size - 1].size + word.size >= width { lines.push("") }
+    lines[lines.size - 1].add(" {word}")
+  }
+
+  expect read_fields("{lines.join("\n")}\n\nPay it.".lines())?.line_count == lines.size
+}
+
+test "a body that's right below a long list isn't taken for more of it" {
+  list = each("To: " + "Ann Lee <ann@city.example>, ".repeat(2) + "Bo", "Attachments: " + "bill.pdf ".repeat(7))
+  body = each("Hi Bo,", "Thanks", "Pay it.", "Write to bo@city.example today")
+  expect read_fields("From: Cy\n{list}\n{body}\n\nCy".lines())?.line_count == 2
+}

@@ -198,3 +198,8 @@ test "a line break in \"10-year\" isn't a difference" {
   upload = mail("Ann", "09:05", "Sign the 10-year lease.")
   expect is_set_aside_for_quotation(upload, "Sign the 10-\nyear lease.")
 }
+
+test "what may be the end of a list of recipients has to be in the kept message too" {
+  upload = "From: Ann\nSent: 3/4/2021 9:05\nSubject: Bill\nTo: Bo;\nSHRED IT\n\n{request}"
+  expect not is_set_aside_for_quotation(upload, request)
+}
