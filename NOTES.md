@@ -34,7 +34,7 @@
 - A printed message may be in UTF-8, or in UTF-16 with a byte order mark. Any other is read as
   Windows-1252, and counts as not fully decoded.
 - An aside is a header field that has more than names, addresses or a date, a printed field that
-  runs on below a short line, a raw field such as `Note:` that mail programs don't write, or a
+  runs on below a short line or at the header's end, a raw field such as `Note:` that mail programs don't write, or a
   picture's `alt` text. It has to appear in the kept message. A quotation that leaves it out isn't
   shown as differing.
 - A few capitalized words in a sender, a list of recipients or a date are taken for part of it. A

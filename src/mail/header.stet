@@ -82,15 +82,25 @@ fn end_of_field(lines: [Str], start: Size, field: Field, earlier: Map<Field, Tex
     }
 
     if lines[at].is_blank() {
-      if field is :subject and at == start + 2 and lines[start].size >= full_line_bytes {
-        return at
-      }
-
+      if at > start + 1 and is_wrapped_last_field(field, lines[start..at]) { return at }
       break
     }
   }
 
   start + 1
+}
+
+// Whether all of these lines are one field, and not a field with the body right below it.
+fn is_wrapped_last_field(field: Field, lines: [Str]) -> Bool {
+  (above, last) = (lines[..lines.size - 1], lines[lines.size - 1].trim())
+  if not above.all(line => may_go_on(line)) { return false }
+  match field {
+    :subject => above.size == 1 and above[0].size >= full_line_bytes
+    :to | :cc | :bcc => (is_cut_off(above[above.size - 1]) or last.has(';') or last.has('@'))
+      and not may_be_prose(lines.map(line => line.trim()).join(" ").cut(':').1 else "")
+    :attachments => last.cut_last('.').1 is some(kind) and 2 <= kind.size <= 4 and not kind.has(' ')
+    else => false
+  }
 }
 
 // Nothing requires a message's sender, recipients or date to be in the one that's kept for it, so a
@@ -101,7 +111,9 @@ pub fn asides_in(lines: [Str]) -> List<Text> {
   for at, line in reverse lines {
     (field, start) = read_field(line) else continue
     value = ([start] + lines[at + 1..end].map(more => more.trim())).join(" ")
-    is_wrapped_well = lines[at..end - 1].all(above => may_go_on(above))
+
+    // No field follows the last, to show that its later lines aren't the start of the body.
+    is_wrapped_well = lines[at..end - 1].all(above => may_go_on(above) and end < lines.size)
     has_more = may_be_prose(value) or field is :importance and unicode.words(value).size > 1
     if field is not :subject | :attachments and (has_more or not is_wrapped_well) {
       asides.push(value)
@@ -113,9 +125,9 @@ pub fn asides_in(lines: [Str]) -> List<Text> {
   asides.reversed()
 }
 
-fn may_go_on(line: Str) -> Bool {
-  line.size >= full_line_bytes or line.trim_end().bytes.last() is some(',' | ';')
-}
+fn may_go_on(line: Str) -> Bool { line.size >= full_line_bytes or is_cut_off(line) }
+
+fn is_cut_off(line: Str) -> Bool { line.trim_end().bytes.last() is some(',' | ';' | '<') }
 
 // A name or a date has no more words than this, apart from addresses.
 const max_name_words = 10

@@ -108,7 +108,10 @@ test "a list that ends a header is read whole, however it's wrapped" (width: Wid
 }
 
 test "a body that's right below a long list isn't taken for more of it" {
-  list = each("To: " + "Ann Lee <ann@city.example>, ".repeat(2) + "Bo", "Attachments: " + "bill.pdf ".repeat(7))
+  list = each(
+    "To: " + "Ann Lee <ann@city.example>, ".repeat(2) + "Bo",
+    "Attachments: " + "bill.pdf ".repeat(7),
+  )
   body = each("Hi Bo,", "Thanks", "Pay it.", "Write to bo@city.example today")
   expect read_fields("From: Cy\n{list}\n{body}\n\nCy".lines())?.line_count == 2
 }
