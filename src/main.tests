@@ -237,6 +237,15 @@ test "a file is an mbox or one message" with scenarios {
   })
 }
 
+test "an mbox is split even if it begins with a byte order mark" with scenarios {
+  with_server(() => {
+    ann = hire("ann", :reporter)
+    separator = "From ann@city.example Thu Mar  4 09:05:00 2021"
+    mbox = "\u{feff}{separator}\n{asked}\n\n{separator}\n{questioned}\n"
+    expect ann.post("{begin_batch(ann)}/files", mbox, :text).int_at("ids.size") == 2
+  })
+}
+
 // With `only: []` there are no faults, and just the order of the server's tasks changes.
 test "of two batches that are accepted at once, one needs a new proposal" with scenarios {
   with_server(() => {
