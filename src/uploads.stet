@@ -41,7 +41,8 @@ fn add_file(
 }
 
 fn messages_in(file: [u8]) -> List<List<u8>> {
-  var reader = mbox.Reader.new(), unread = some(copy file), messages = List<List<u8>>()
+  contents = file.strip_prefix("\u{feff}") else file
+  var reader = mbox.Reader.new(), unread = some(copy contents), messages = List<List<u8>>()
 
   // A sender could choose a Content-Length that takes in the next message.
   reader.trusts_content_length = false
