@@ -37,3 +37,7 @@ test "two versions in ordinary words agree only if they're the same" (a: [Word],
 }
 
 test "any text agrees with itself" (text: Text) { expect adds_nothing(text, text) }
+
+test "a long line of pictures' names that are never closed is read in good time" {
+  expect not adds_nothing("Pay it.", "[image: ".repeat(1_000_000))
+}
