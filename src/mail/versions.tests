@@ -41,3 +41,9 @@ test "any text agrees with itself" (text: Text) { expect adds_nothing(text, text
 test "a long line of pictures' names that are never closed is read in good time" {
   expect not adds_nothing("Pay it.", "[image: ".repeat(1_000_000))
 }
+
+test "a long line is read in good time, whatever mark it repeats" {
+  set_time_limit(2m)
+  piece = each("[image: ", "[image: a] ", "a@b<c[d ", "a://b", "> ", "1. ", "*a_ ", "-")
+  expect not adds_nothing("Pay it.", piece.repeat((6 << 20) / piece.size))
+}
