@@ -45,10 +45,11 @@ fn without_styling(text: Str) -> Text {
 fn tokens(text: Str) -> List<Token> {
   var found = List<Token>()
   for line in text.lines() {
+    has_closing_bracket = line.has(']')
     var is_first = true, is_in_image = false
     for word in unicode.words(line) {
       if is_first and word.bytes.all(byte => byte == '>') { continue }
-      if word == "[image:" { is_in_image = line.has(']') }
+      if word == "[image:" { is_in_image = has_closing_bracket }
       if word.has('@') or word.contains("://") {
         add_address(edit found, word)
       } else {
