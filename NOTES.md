@@ -6,11 +6,26 @@
 - **What is "all its text"?** We take it to be the body, the subject and the attachments. Sender,
   recipients and date needn't appear in the kept message, so a thread still lists them for each
   message that's set aside. A field that may hold a sentence counts as text (see asides, below).
-  Other header fields, and HTML's comments, styles and scripts, are only in the upload.
+  Other header fields, and HTML's comments, styles and scripts, are only in the upload. So a message
+  can be set aside with a sentence in `Follow-up:` or `Organization:`, a few capitalized words in
+  `To:`, or a word that its HTML strikes through. Counting those would keep most real mail.
+- **Is a changed heading a difference in wording?** We compare only bodies. A forward that prints
+  "Subject: Do pay" for "Do not pay", or leaves out an aside, shows no difference. Comparing them
+  would also report each mail program's way of printing a header.
+- **Is an attached message a quotation?** We take it for a file, which often has no name. Its text
+  is only in the upload: it isn't shown, compared or reconstructed. The alternative is to read it
+  as a forward.
+- **Is a quotation with wholly other words, whole hours apart, of the same message?** If no id or
+  zone settles it, we say no. "Approved." at 14:05, quoted as "Denied." at 9:05, is then a
+  reconstruction in another thread. Saying yes would report some true replies as misquoting.
+- **May a printed message have a line above its header,** as Outlook prints its owner's name? We
+  take the header to begin a quotation, so the message is kept, and is also shown as reconstructed.
+  Skipping the line would take a one-line forward for the message that it forwards.
 - **Does a shortened quotation "differ in wording"?** We say yes, since leaving out a "not" changes
   the meaning. It's shown, marked `shortened`.
 - **May an editor turn a batch down, or overrule part of a proposal?** The spec only has accepting.
-  A batch that isn't wanted is left unaccepted, and an acceptance can't be undone.
+  A batch that isn't wanted is left unaccepted, and an acceptance can't be undone. So after an
+  upgrade, the reading list keeps its old decisions until another batch is accepted.
 
 ## Rules that must always hold
 1. A message is set aside only if all its text appears in one that's kept.
@@ -34,13 +49,17 @@
 - A printed message may be in UTF-8, or in UTF-16 with a byte order mark. Any other is read as
   Windows-1252, and counts as not fully decoded.
 - An aside is a header field that has more than names, addresses or a date, a printed field that
-  runs on below a short line or at the header's end, a raw field such as `Note:` that mail programs don't write, or a
-  picture's `alt` text. It has to appear in the kept message. A quotation that leaves it out isn't
-  shown as differing.
+  runs on below a short line or at the header's end, a raw field such as `Note:` that mail programs
+  don't write, a sentence in place of a `Received:` stamp or an mbox's separator, or a picture's
+  `alt` text. It has to appear in the kept message.
 - A few capitalized words in a sender, a list of recipients or a date are taken for part of it. A
   raw field with a hyphen in its name is taken for a mail program's, whatever it says.
-- A quotation's body is compared with its original's, and its printed header isn't. One that gives
-  another sender or time is taken to be of another message, and is reconstructed.
+- A quotation that gives another sender or time is taken to be of another message, and is
+  reconstructed.
+- A quotation is `rearranged` only if it has its original's words and quotes just as much in turn.
+  If it also changes or shortens what it quotes, only that is shown as a difference.
+- A line that ends in "wrote:" isn't a heading if it reads as a sentence. A name in lower case with
+  no address reads as one, so its quotation then has no sender.
 - A time that names no zone may be from any zone, and 3/4/2021 may be March 4 or April 3.
 - In an unmarked (Outlook) quotation, a disclaimer that the replier's server put at the very bottom
   counts as part of the oldest quoted message, and so shows as a difference.
@@ -52,5 +71,6 @@
 - A later batch may set aside a message that was kept before, or keep one that was set aside. Each
   proposal judges the whole reading list afresh, and until one is accepted the list stays as it was.
 - An upload is saved whole or not at all. An mbox is saved as its messages, without their separator
-  lines, and with `>From` unescaped.
+  lines, and with `>From` unescaped, even where that `>` marked a quotation. One in UTF-16 isn't
+  split.
 - A long original with very many differences shows the later ones without `kind` and `changes`.
