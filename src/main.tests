@@ -7,8 +7,8 @@ import server/request_search
 import server/scenarios { Reply, TestClient, anonymous, as_user, kill, start }
 import ./paging { Page }
 import ./plan/office { appears_in_order, Draft, Letter, passage, words_of }
-import ./plan/samples { mail, quote, request }
-import ./views { ThreadSummary, ThreadView }
+import ./plan/samples { attached, mail, quote, request, with_parts }
+import ./views { EntryView, ThreadSummary, ThreadView }
 
 fn with_server(scene: fn()) {
   scenarios.run(main, settings: ["ADMIN_NAME=chief", "ADMIN_PASSWORD=chief password"], scene)
@@ -318,6 +318,67 @@ fn read_threads(reader: TestClient, path: Str) -> Map<Text, ThreadView> {
   }
 
   threads
+}
+
+// The entries that are proposed for a batch of these, and the uploads' ids.
+fn proposed_entries(texts: [Str]) -> (List<EntryView>, List<Text>) {
+  chief = log_in("chief")
+  batch = begin_batch(chief)
+  ids = json.decode<List<Text>>(upload(chief, batch, texts).json_at("ids"))
+  expect propose(chief, batch).status() == 201
+  (read_threads(chief, "{batch}/proposal/threads").values().flat_map(thread => thread.items), ids)
+}
+
+const ann_lee = "Ann Lee <ann@city.example>"
+const warning = "Please do not pay the Delta invoice."
+const warned = mail(ann_lee, "09:05:00", warning, "Subject: Invoice\nMessage-ID: <1@city>")
+
+fn forward_of(messages: [Str]) -> Text {
+  parts = messages.map(message => attached(message))
+  with_parts("Bo Ray <bo@city.example>", "10:12:00", "See this.", "Subject: Fwd: Invoice", parts)
+}
+
+test "an attached message is shown and reconstructed, until its original comes" with scenarios {
+  with_server(() => {
+    ed = hire("ed", :editor)
+    first = batch_of(ed, [forward_of([warned])])
+    expect accept(ed, first, propose(ed, first)).status() == 200
+    items = read_threads(ed, "/reading-list").values().flat_map(thread => thread.items)
+    expect items.map(item => item.status) == [:reconstructed, :kept]
+    (gap, forward) = (items[0], items[1])
+    (text, date) = (forward.text else "", "Thu, 4 Mar 2021 09:05:00 -0500")
+    expect appears_in_order("See this. {ann_lee} {date} Invoice {warning}", text)
+    expect forward.files == [""] and forward.notice is none
+    expect gap.notice == views.reconstruction_notice and gap.quoted_in == [forward.id]
+    expect (gap.header.from, gap.header.date, gap.header.subject) == (ann_lee, date, "Invoice")
+    expect gap.text == warning and items.all(item => item.differences.is_empty())
+
+    second = batch_of(ed, [warned])
+    filling = propose(ed, second)
+    expect filling.int_at("gaps_filled.size") == 1 and accept(ed, second, filling).status() == 200
+    expect read_threads(ed, "/reading-list")[forward.id].items
+        .map(item => (item.status, item.contained_in))
+      == [(:set_aside, forward.id), (:kept, none)]
+  })
+}
+
+test "an attached copy that has lost a word is a difference" with scenarios {
+  with_server(() => {
+    (entries, ids) = proposed_entries([warned, forward_of([warned.replace("not ", "")])])
+    expect entries.map(entry => (entry.id, entry.status)) == [(ids[0], :kept), (ids[1], :kept)]
+    expect entries[0].differences.map(each => (each.kind, each.quoted_in))
+      == [(:shortened, [ids[1]])]
+  })
+}
+
+test "messages that are attached side by side don't quote one another" with scenarios {
+  with_server(() => {
+    survey = mail("Cy Fox", "08:00", "The survey is late.", "Subject: Survey")
+    (entries, _) = proposed_entries([forward_of([warned, survey.replace("Thu, 4", "Tue, 2")])])
+    expect entries.map(entry => entry.status) == [:reconstructed, :reconstructed, :kept]
+    expect entries[..2].map(entry => (entry.text, entry.replies_to))
+      == [("The survey is late.", none), (warning, none)]
+  })
 }
 
 // Rules 1 to 3. `uploaded` gives the number of the letter that each upload is a copy of.

@@ -24,3 +24,12 @@ pub fn in_utf16(text: Str, is_big_endian: Bool) -> List<u8> {
 
   bytes
 }
+
+// Raw mail that has these parts after its body. Each begins with its own fields.
+pub fn with_parts(from: Str, time: Str, body: Str, fields: Str, parts: [Text]) -> Text {
+  boundary = "b{parts.sum(part => part.size)}b"
+  mixed = (["\n{body}"] + parts).map(part => "--{boundary}\n{part}\n").join("") + "--{boundary}--\n"
+  mail(from, time, mixed, "{fields}\nContent-Type: multipart/mixed; boundary={boundary}")
+}
+
+pub fn attached(message: Str) -> Text { "Content-Type: message/rfc822\n\n{message}" }
