@@ -1,3 +1,4 @@
+import ./plan/samples { attached, in_base64, mail }
 import ./plan/threads { Reconstruction }
 import ./state { Upload }
 
@@ -78,4 +79,84 @@ test "a quotation that moved an answer is shown with the questions" {
   moved = Difference { ..quoted_as("Yes."), exchange: "> Was it a bribe?\nYes." }
   [shown] = difference_views(Wording("Yes."), [moved]) else panic("one is shown")
   expect shown.kind == :rearranged and shown.exchange == moved.exchange
+}
+
+fn kept_view(text: Str) -> EntryView {
+  entry_view(state_with(text), Entry { id: "m0", replies_to: none, standing: :kept })
+}
+
+table Wrapping | kind: Str {
+  mixed        | "mixed"
+  encoded      | "mixed"
+  related      | "related"
+  digest       | "digest"
+  whole        | ""
+}
+
+fn wrapped(message: Str, wrappings: [Wrapping]) -> Text {
+  var text = copy message
+  for wrapping in wrappings {
+    part = match wrapping {
+      :encoded => in_base64(text)
+      :digest => "\n{text}"
+      else => attached(text)
+    }
+
+    boundary = "b{part.size}b"
+    text = if wrapping is :whole {
+      "From: Bo\n{part}"
+    } else {
+      "From: Bo\nContent-Type: multipart/{wrapping.kind}; boundary={boundary}\n\n"
+        + "--{boundary}\n{part}\n--{boundary}--\n"
+    }
+  }
+
+  text
+}
+
+test "a message shows as much when it's attached as when it's uploaded" (wrappings: [Wrapping]) {
+  parts = "Content-Type: multipart/alternative; boundary=x\n\n--x\n\nPay it.\n"
+  rest = each(
+    "\nPay it.\n> Shall I?",
+    "Attachments: bill.pdf\nImportance: shred it\n\nPay it.",
+    "Message-ID: <1@city>\nNote: shred it\n\nPay it.",
+    "Content-Transfer-Encoding: base64\n\nUGF5IGl0Lg==",
+    "Content-Type: text/html\n\n<p>Pay it.<img alt=Seal>",
+    "Content-Type: application/pdf; name=bill.pdf\n\n500",
+    "{parts}--x--",
+
+    // These can't be fully read.
+    parts,
+    "{parts}--x--\nShred it.",
+    "{parts}--x--\n--x\n\nShred it.\n--x--",
+    "{parts}--x\nContent-Type: text/html\n\nShred it.\n--x--",
+    "Content-Type: multipart/mixed; boundary=x\n\nShred it.",
+    "Content-Type: message/partial; id=1; number=1\n\nShred it.",
+    "Content-Type: text/plain; charset=utf-8\nContent-Transfer-Encoding: base64\n\n/w==",
+    "Message-ID: <1@city>\nShred it\n\nPay it.",
+  )
+  message = "From: Ann\nTo: Bo\nCc: Cy\nBcc: Di\nDate: 4 Mar 2021\nSubject: Bill\n{rest}"
+  (alone, carrier) = (kept_view(message), kept_view(wrapped(message, wrappings.first_items(6))))
+  expect carrier.notice == alone.notice and alone.files.all(name => carrier.files.has(name))
+  expect (carrier.asides else []).join("\n") == (alone.asides else []).join("\n")
+  if wrappings.is_empty() { return }
+  for words in [
+    "Ann",
+    "Bo",
+    "Cy",
+    "Di",
+    "4 Mar 2021",
+    "Bill",
+    alone.header.attachments[..],
+    alone.text else "",
+  ] {
+    expect (carrier.text else "").contains(words)
+  }
+}
+
+test "however deeply a message is attached, it's shown or else there's a notice" {
+  (wrapping, depth) = each((Wrapping.mixed, 40), (:mixed, 300), (:whole, 300), (:encoded, 20))
+  view = kept_view(wrapped(mail("Ann", "09:05", "Shred it."), List.filled(depth, wrapping)))
+  expect (view.text else "").contains("Shred it.") == (view.notice is none)
+  expect view.notice is none or depth != 40
 }

@@ -1,4 +1,5 @@
 // Mail for the tests, on 4 March 2021.
+import codec
 import ../mail/message { Message }
 
 pub fn mail(from: Str, time: Str, body: Str, fields: Str = "Subject: Bill") -> Text {
@@ -33,3 +34,7 @@ pub fn with_parts(from: Str, time: Str, body: Str, fields: Str, parts: [Text]) -
 }
 
 pub fn attached(message: Str) -> Text { "Content-Type: message/rfc822\n\n{message}" }
+
+pub fn in_base64(message: Str) -> Text {
+  "Content-Type: message/rfc822\nContent-Transfer-Encoding: base64\n\n{codec.base64(message)}"
+}
