@@ -12,9 +12,6 @@
 - **Is a changed heading a difference in wording?** We compare only bodies. A forward that prints
   "Subject: Do pay" for "Do not pay", or leaves out an aside, shows no difference. Comparing them
   would also report each mail program's way of printing a header.
-- **Is an attached message a quotation?** We take it for a file, which often has no name. Its text
-  is only in the upload: it isn't shown, compared or reconstructed. The alternative is to read it
-  as a forward.
 - **Is a quotation with wholly other words, whole hours apart, of the same message?** If no id or
   zone settles it, we say no. "Approved." at 14:05, quoted as "Denied." at 9:05, is then a
   reconstruction in another thread. Saying yes would report some true replies as misquoting.
@@ -35,6 +32,8 @@
 5. The reading list changes only when an editor accepts a batch, and then just as the proposal that
    the editor named said it would.
 6. Nobody outside the newsroom reads or adds anything.
+7. An attached message is never hidden: its words can be read in the reading list, or its carrier has
+   a notice.
 
 ## Other rules
 - Case and punctuation are part of the wording. White space and `>` marks at the start of a line
@@ -46,6 +45,11 @@
   writing outside its MIME parts, or with another version, in HTML or plain, that differs from the
   one that's shown in words, their order or punctuation. The one that's shown may add bullets,
   emphasis marks, and links and pictures' names in brackets.
+- An attached message is read just as if it had been uploaded, and its files and asides count as its
+  carrier's too. It's matched by its own `Message-ID`. A carrier that quotes nothing else replies to
+  the first that it attaches.
+- A carrier has the notice if an attached message would, or if they're too many or too deep to read:
+  over about 10,000 parts, 50 forwards one within another, or 10 that are each encoded.
 - A printed message may be in UTF-8, or in UTF-16 with a byte order mark. Any other is read as
   Windows-1252, and counts as not fully decoded.
 - An aside is a header field that has more than names, addresses or a date, a printed field that

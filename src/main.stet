@@ -9,6 +9,8 @@
 // 4. No upload is changed or destroyed: `State.rules`.
 // 5. Only an editor's acceptance changes the reading list, and just as proposed: `State.rules`.
 // 6. Outsiders get nothing: the claim of `add_routes`.
+// 7. No attached message is hidden: the claims of `Message.new` and `views.entry_view` cover those
+//    that decoding returns. That it returns each one, or else marks its carrier, is only tested.
 
 import cores
 import semaphore { Semaphore }

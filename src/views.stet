@@ -112,7 +112,7 @@ pub fn entry_view(state: State, entry: Entry) -> EntryView {
     replies_to,
     header: decoded.header,
     files: decoded.files.map(file => file.name),
-    text: if is_shown { decoded.text } else { none },
+    text: if is_shown { decoded.whole_text() } else { none },
     asides: if is_shown and not decoded.asides.is_empty() { decoded.asides } else { none },
     contained_in,
     differences: if entry.differences.is_empty() {

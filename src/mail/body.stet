@@ -1,6 +1,8 @@
-// Splits a message's body into voices: its writer's, and one for each message that it quotes.
+// Splits a message's body into voices: its writer's, and one for each message that it quotes or
+// attaches.
 part proofs/body
 
+import ./decoding { Attached, Ids }
 import ./header { full_line_bytes, Header, starts_in_lower_case }
 import ./wording { appears_in_order, characters, characters_join, is_written, Wording }
 
@@ -9,7 +11,9 @@ pub data Voice {
   quoted_by: Size?,
   header: Header = Header {},
   wording: Wording = Wording(""),
-  quoted_size: Int = 0,  // How much the voices that it quotes directly say.
+  attached: Ids? = none,  // It has these if it's an attached message.
+  // How much the voices that it quotes directly say, unless they're attached.
+  quoted_size: Int = 0,
   answers: List<Answer> = [],
 }
 
@@ -173,22 +177,55 @@ data Open { voice: Size, depth: Size, is_silent: Bool = true, has_heading: Bool 
 // quotation that's broken up by answers stays one voice.
 type Splitter { body: Body, path: List<Open>, max_voices: Int }
 
-pub fn Body.new(text: Str) -> Body {
+pub fn Body.new(text: Str, attached: [Attached] = []) -> Body {
   claim result.characters() == characters(text)
 
-  lines = read_lines(text)
   var splitter = Splitter {
     body: Body { voices: [Voice { quoted_by: none }] },
-    path: [Open { voice: 0, depth: 0, is_silent: false }],
-
-    // No real mail has more. Rows of marks could otherwise make a voice for each byte.
-    max_voices: 100 + text.size / 32,
+    path: [],
+    max_voices: 100,
   }
 
+  splitter.add_text(0, text)
+
+  // The voice that a message at each depth is attached to.
+  var carriers: List<Size> = [0]
+  for message in attached {
+    voice = splitter.begin_attached(message, carriers[message.depth])
+    carriers.truncate(message.depth + 1)
+    carriers.push(voice)
+    splitter.add_text(voice, message.text)
+  }
+
+  splitter.body
+}
+
+// Returns the message's voice.
+fn Splitter.begin_attached(edit self, message: Attached, carrier: Size) -> Size {
+  claim @body.characters() == (old self).body.characters() + characters(message.heading)
+
+  voice = @body.voices.size
+  @body.voices.push(Voice { quoted_by: carrier, header: message.header, attached: message.ids })
+  @body.add_line(voice, message.heading, is_heading: true)
+  @max_voices += message.heading.size / bytes_per_voice
+  voice
+}
+
+// No real mail has more voices. Rows of marks could otherwise make one for each byte.
+const bytes_per_voice = 32
+
+// Adds the whole body of the message that this voice wrote. No earlier quotation runs on into it.
+fn Splitter.add_text(edit self, writer: Size, text: Str) {
+  claim @body.characters() == (old self).body.characters() + characters(text)
+
+  @path = [Open { voice: writer, depth: 0, is_silent: false }]
+  @max_voices += text.size / bytes_per_voice
+  lines = read_lines(text)
   var end = 0
   runs = lines.chunks_by(line => line.depth)
   for at, run in runs {
-    invariant splitter.body.characters() == runs[..at].flat_map(done => characters_in(done))
+    invariant @body.characters()
+      == (old self).body.characters() + runs[..at].flat_map(done => characters_in(done))
 
     end += run.size
     proof flat_map_same(
@@ -197,11 +234,10 @@ pub fn Body.new(text: Str) -> Body {
       run,
       line => characters(line.text),
     )
-    splitter.add_run(run.map(line => line.text), run[0].depth, lines[end..])
+    @add_run(run.map(line => line.text), run[0].depth, lines[end..])
   }
 
   proof runs_have_all(lines)
-  splitter.body
 }
 
 // Adds lines that all have the same depth. `later` is the rest of the body.
@@ -320,7 +356,9 @@ fn Body.add_words(edit self, voice: Size, line: Str) {
   said = @voices[voice].wording.spaced.size
   @add_line(voice, line, is_heading: false)
   added = @voices[voice].wording.spaced.size - said
-  if @voices[voice].quoted_by is some(quoter) { @voices[quoter].quoted_size += added }
+  if @voices[voice].quoted_by is some(quoter) and @voices[voice].attached is none {
+    @voices[quoter].quoted_size += added
+  }
 
   edit speaker = @voices[voice]
   if speaker.quoted_size > (speaker.answers.last()?.quoted else 0) {

@@ -10,9 +10,17 @@ import ./versions
 // An attached file. Two with the same digest have the same contents.
 pub data File { name: Text, digest: Text }
 
+// What an attached message's header says of its place in a thread, as an upload's does.
+pub data Ids { own: Text?, ancestors: List<Text> }
+
+// A message that's attached to the upload at `depth` 0, or else to the last one that's less deep.
+pub data Attached { depth: Size, header: Header, ids: Ids, heading: Text, text: Text }
+
+// `files`, `asides` and `is_fully_read` cover the attached messages too.
 pub data Decoded {
   header: Header,
   text: Text,
+  attached: List<Attached> = [],
   id: Text? = none,
   ancestors: List<Text> = [],  // The ids of the messages that it follows, with its parent's last.
   files: List<File> = [],
@@ -20,51 +28,74 @@ pub data Decoded {
   is_fully_read: Bool = true,  // If not, the upload may say more than `text` does.
 }
 
+// Its own text, and then each attached message under its heading.
+pub fn Decoded.whole_text(self) -> Text {
+  var text = copy @text
+  for message in @attached {
+    text.add("\n\n")
+    text.add(message.heading)
+    text.add("\n")
+    text.add(message.text)
+  }
+
+  text
+}
+
 const raw_mail_fields: List<Text> = [
   "message-id", "in-reply-to", "references", "received", "mime-version", "content-type",
   "content-transfer-encoding",
 ]
 
-pub fn decode(upload: [u8]) -> Decoded {
+pub fn decode(upload: [u8]) -> Decoded { decode_within(upload, mime.Limits {}) }
+
+// allow(may-not-terminate): each attached message lowers `max_depth`, and none is read at 0
+fn decode_within(upload: [u8], limits: mime.Limits) -> Decoded {
   // A byte order mark says that it's in UTF-16.
   if upload.be16(0) is some(0xfffe | 0xfeff) {
     text = mime.decode_web_page_lossy(upload, "text/plain")
-    decoded = decode_bytes(text)
+    decoded = decode_bytes(text, limits)
     return Decoded { ..decoded, is_fully_read: decoded.is_fully_read and not is_garbled(text) }
   }
 
-  decode_bytes(upload)
+  decode_bytes(upload, limits)
 }
 
-fn decode_bytes(upload: [u8]) -> Decoded {
+fn decode_bytes(upload: [u8], limits: mime.Limits) -> Decoded {
   bytes = (upload.strip_prefix("\u{feff}") else upload).trim_start()
 
   // If lines end in a bare carriage return, the whole message would be taken for its first field.
   first_line = bytes.cut('\n').0
   if (first_line.strip_suffix("\r") else first_line).has('\r') {
-    decode_lines(bytes.replace("\r\r\n", "\n").replace("\r\n", "\n").replace("\r", "\n"))
+    decode_lines(bytes.replace("\r\r\n", "\n").replace("\r\n", "\n").replace("\r", "\n"), limits)
   } else {
-    decode_lines(bytes)
+    decode_lines(bytes, limits)
   }
 }
 
-fn decode_lines(bytes: [u8]) -> Decoded {
-  (mail, problems) = mime.parse(bytes, mime.Limits {})
-  if raw_mail_fields.all(name => mail.headers.get(name) is none) { return decode_printed(bytes) }
+fn decode_lines(bytes: [u8], limits: mime.Limits) -> Decoded {
+  (mail, problems) = mime.parse(bytes, limits)
+  if not is_raw(mail) { return decode_printed(bytes) }
+  decoded = decode_raw(mail, limits)
+  Decoded { ..decoded, is_fully_read: decoded.is_fully_read and problems.is_empty() }
+}
 
+fn is_raw(mail: mime.Part) -> Bool {
+  raw_mail_fields.any(name => mail.headers.get(name) is not none)
+}
+
+fn decode_raw(mail: mime.Part, limits: mime.Limits) -> Decoded {
   shown = mail.body_parts("text/plain")
   (text, is_exact) = joined_text(shown)
 
   // The plain version of a message may be just a stub, such as "View this in HTML".
   (in_html, attached) = (mail.body_parts("text/html"), mail.attachments())
   (parts, fields) = (all_parts(mail), header_of(mail.headers))
-  is_fully_read = problems.is_empty()
-    and is_exact
+  is_fully_read = is_exact
     and not is_garbled(fields.subject)
     and not is_garbled(fields.attachments)
     and (starts_of(in_html) == starts_of(shown) or adds_nothing(in_html, text))
     and adds_nothing(passed_over(parts, Set.of(starts_of(shown + in_html + attached))), text)
-    and not parts.any(part => has_text_around(part))
+    and not parts.any(part => has_text_around(part) or is_cut_short(part))
 
   var ancestors = ids_in(mail.headers, "references")
   if ids_in(mail.headers, "in-reply-to").first() is some(parent) {
@@ -72,7 +103,7 @@ fn decode_lines(bytes: [u8]) -> Decoded {
     ancestors.push(parent)
   }
 
-  Decoded {
+  var decoded = Decoded {
     header: fields,
     text,
     id: ids_in(mail.headers, "message-id").first(),
@@ -81,6 +112,56 @@ fn decode_lines(bytes: [u8]) -> Decoded {
     asides: [notes_in_fields(parts), captions_in(parts)].filter(aside => not aside.is_blank()),
     is_fully_read,
   }
+
+  decoded.read_attached(attached, limits)
+  decoded
+}
+
+// Adds each of these files that's a message, with all that's attached to it in turn.
+fn Decoded.read_attached(edit self, files: [mime.Part], limits: mime.Limits) {
+  var asides = List<Text>()
+  for part in files {
+    if part.headers.content_type() != "message/rfc822" { continue }
+    if limits.max_depth <= 0 or @files.size > limits.max_parts {
+      @is_fully_read = false
+      break
+    }
+
+    message = decode_attached(part, limits)
+    @attached.push(Attached {
+      depth: 0,
+      header: message.header,
+      ids: Ids { own: message.id, ancestors: message.ancestors },
+      heading: "---------- Attached message ----------\n{message.header.printed()}",
+      text: message.text,
+    })
+
+    for inner in message.attached { @attached.push(Attached { ..inner, depth: inner.depth + 1 }) }
+    @files.extend(message.files)
+    asides.extend(message.asides)
+    @is_fully_read = @is_fully_read and message.is_fully_read
+  }
+
+  // There may be too many to search for one by one.
+  if not asides.is_empty() { @asides.push(asides.join("\n")) }
+}
+
+// A copy is held while all that's within it is read, so it counts as this many levels of nesting.
+const levels_per_copy = 10
+
+// Reads the message just as if it had been uploaded.
+fn decode_attached(part: mime.Part, limits: mime.Limits) -> Decoded {
+  // Parsing it again at each level would take very long if it's deeply nested.
+  if part.parts.first() is some(mail) and is_raw(mail) {
+    return decode_raw(mail, mime.Limits { ..limits, max_depth: limits.max_depth - 1 })
+  }
+
+  deeper = mime.Limits { ..limits, max_depth: limits.max_depth - levels_per_copy }
+  contents = part.decoded_body_strict() catch _ {
+    return Decoded { ..decode_within(part.decoded_body_lossy(), deeper), is_fully_read: false }
+  }
+
+  decode_within(contents, deeper)
 }
 
 // Only the fields that we know make a printed header, so a first line such as "Note: call me" stays
@@ -191,7 +272,8 @@ fn ids_in(fields: mime.Headers, name: Str) -> List<Text> {
 
 fn is_html(part: mime.Part) -> Bool { part.headers.content_type() == "text/html" }
 
-// The message and its parts at any depth. An attached message is a file, so its own are left out.
+// The message and its parts at any depth. An attached message's are left out, since it's read
+// apart.
 fn all_parts(mail: mime.Part) -> List<read mime.Part> {
   var found: List<read mime.Part> = [mail], at = 0
   while at < found.size {
@@ -237,6 +319,13 @@ fn has_text_around(part: mime.Part) -> Bool {
   epilogue = after.trim_start().cut('\n').1 else ""
   not stock_preambles.has(preamble.lower_ascii().words().list().join(" ").trim_suffix("."))
     or not epilogue.is_blank()
+}
+
+// The parser doesn't report this of a message that's attached to a complete one.
+fn is_cut_short(part: mime.Part) -> Bool {
+  kind = part.headers.content_type()
+  last = part.parts.last() else return kind == "message/partial" or kind.starts_with("multipart/")
+  part.is_multipart and part.body[last.end - part.body_start..].trim().is_empty()
 }
 
 fn starts_of(parts: [mime.Part]) -> List<Size> { parts.map(part => part.start) }

@@ -1,4 +1,4 @@
-import ../plan/samples { in_utf16 }
+import ../plan/samples { attached, in_base64, in_utf16, with_parts }
 
 test "raw mail is decoded" {
   mail = """
@@ -181,4 +181,36 @@ test "words are on separate lines just where a browser would put them so" {
         "12 34 5"
       }
   }
+}
+
+fn carrying(parts: [Text]) -> Decoded { decode(with_parts("Bo", "10:00", "See.", "To: Cy", parts)) }
+
+test "only a part whose type says so is read as an attached message" {
+  message = "From: Ann\nSubject: Bill\n\nPay it."
+  expect carrying([attached(message)]).whole_text()
+    == "See.\n\n---------- Attached message ----------\nFrom: Ann\nSubject: Bill\n\n\nPay it."
+  kind = each("application/octet-stream; name=a.eml", "message/delivery-status", "message/global")
+  decoded = carrying(["Content-Type: {kind}\n\n{message}"])
+  expect decoded.whole_text() == "See." and decoded.files.size == 1
+}
+
+test "a message is read even if it's attached to a version that isn't shown" {
+  in_html = "Content-Type: multipart/mixed; boundary=c\n\n--c\nContent-Type: text/html\n\nSee.\n"
+    + "--c\n{attached("From: Ann\n\nPay it.")}\n--c--"
+  decoded =
+    decode("Content-Type: multipart/alternative; boundary=b\n\n--b\n\nSee.\n--b\n{in_html}\n--b--")
+  expect decoded.whole_text().ends_with("Pay it.") and decoded.is_fully_read
+}
+
+test "a carrier is marked if an attached message's encoding is damaged or unknown" {
+  part = in_base64("From: Ann\n\nPay it.")
+  expect carrying([part]).is_fully_read
+  expect not carrying([each("{part}\n!A", part.replace("base64", "x-secret"))]).is_fully_read
+}
+
+test "encoded messages share the limit on an upload's parts" {
+  digest = "Content-Type: multipart/digest; boundary=c\n\n{"--c\n\nFrom: Ann\n".repeat(4_000)}--c--"
+  expect carrying([in_base64(digest)]).is_fully_read
+  decoded = carrying(List.filled(5, in_base64(digest)))
+  expect not decoded.is_fully_read and decoded.attached.size == 3 * 4_001
 }

@@ -16,6 +16,26 @@ pub data Header {
 
 pub Header is Json
 
+// The fields that it has, a line for each, as a forward prints them.
+pub fn Header.printed(self) -> Text {
+  fields: List<(Str, Str)> = [
+    ("From", @from),
+    ("Date", @date),
+    ("To", @to),
+    ("Cc", @cc),
+    ("Bcc", @bcc),
+    ("Subject", @subject),
+    ("Attachments", @attachments),
+  ]
+
+  var text = ""
+  for (name, value) in fields {
+    if not value.is_empty() { text.add("{name}: {value}\n") }
+  }
+
+  text
+}
+
 // A header, and how many lines it took.
 pub data Printed { header: Header, line_count: Size }
 

@@ -14,7 +14,7 @@ pub type Message {
   pub readonly asides: List<Wording>,
   pub readonly is_fully_read: Bool,
   pub readonly body: Body,
-  pub readonly wording: Wording,  // The whole body, with all that it quotes.
+  pub readonly wording: Wording,  // The whole body, with all that it quotes or attaches.
   pub readonly topic: Wording,
   pub readonly is_reply: Bool,
 }
@@ -33,7 +33,7 @@ pub fn Message.new(upload: [u8]) -> Message {
   }
 
   decoded = decoding.decode(upload)
-  body = Body(decoded.text)
+  body = Body(decoded.text, decoded.attached)
   (topic, is_reply) = identity.topic_of(decoded.header.subject)
   Message {
     header: decoded.header,

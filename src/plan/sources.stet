@@ -208,11 +208,11 @@ fn Finder.quoted_traits(self, message: Message) -> List<(Size, Traits)> {
   voices = message.body.voices
   var quoted_count = List.filled(voices.size, 0)
   for voice in voices {
-    if voice.quoted_by is some(quoter) { quoted_count[quoter] += 1 }
+    if voice.quoted_by is some(quoter) and voice.attached is none { quoted_count[quoter] += 1 }
   }
 
   // While each voice quotes just one other, they follow the header's list of ancestors.
-  var ancestors_left: Int = message.ancestors.size
+  var ancestors: [Text] = message.ancestors, ancestors_left: Int = message.ancestors.size
   var topics: List<Wording> = [message.topic], found = List<(Size, Traits)>()
   for at in 1..voices.size {
     invariant every done in 1..at {
@@ -226,10 +226,18 @@ fn Finder.quoted_traits(self, message: Message) -> List<(Size, Traits)> {
     Header { from, date, subject, .. } = voice.header
     topics.push(if subject.is_empty() { topics[quoter] } else { identity.topic_of(subject).0 })
     ancestors_left = if quoted_count[quoter] == 1 { ancestors_left - 1 } else { -1 }
-    is_only_a_forward = quoted_count[at] > 0 and not from.is_empty()
-    if voice.wording.is_empty() and subject.is_empty() and not is_only_a_forward { continue }
+    var id = ancestors.get(ancestors_left).map(written => @usual_id(written))
 
-    id = message.ancestors.get(ancestors_left).map(written => @usual_id(written))
+    // An attached message has its own id, and its own list for the voices that follow it.
+    if voice.attached is some(ids) {
+      id = ids.own.map(written => @usual_id(written))
+      ancestors = ids.ancestors
+      ancestors_left = ancestors.size
+    }
+
+    is_a_message = (quoted_count[at] > 0 or voice.attached is not none) and not from.is_empty()
+    if voice.wording.is_empty() and subject.is_empty() and not is_a_message { continue }
+
     found.push(
       (at, Traits { sender: People(from), sent: Sent.in_field(date), topic: topics[at], id })
     )

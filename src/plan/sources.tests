@@ -1,4 +1,4 @@
-import ./samples { mail, marked, quote, read_all, request }
+import ./samples { attached, mail, marked, quote, read_all, request, with_parts }
 
 fn sources_of(texts: [Text]) -> Sources { find(read_all(texts)) }
 
@@ -113,4 +113,20 @@ test "a date is read with any weekday, spacing and name for its zone" {
   quotation = "From: Ann\nSent: {date}\nSubject: Bill\n\nDenied."
   expect quoted_sources([mail("Ann", "21:05", "Approved."), mail("Bo", "23:00", quotation)]) == [0]
   expect quoted_sources(["From: Ann\nSent: {date}\n\nYes", quote("Ann", "21:12", "Yes")]) == [2]
+}
+
+test "an attached message goes by its own ids, and leaves its carrier's for the carrier's body" {
+  copied = "Message-ID: <2@city>\nIn-Reply-To: <1@city>\n\nReally?\n> No"
+  texts = [
+    mail("Ann", "09:05", "Yes", "Message-ID: <1@city>"),
+    mail("Bo", "09:10", "Sure?", "Message-ID: <2@city>"),
+    mail("Cy", "09:15", "Lunch?", "Message-ID: <3@city>"),
+    with_parts("Di", "09:20", "Oh.\n> Tea?", "In-Reply-To: <3@city>", [attached(copied)]),
+  ]
+  expect quoted_sources(texts) == [2, 1, 0]
+}
+
+test "an attached message that has only a file is still reconstructed" {
+  scan = mail("Ann", "09:05", "500", "Content-Type: application/pdf")
+  expect quoted_sources([with_parts("Bo", "10:00", "", "Subject: Bill", [attached(scan)])]) == [1]
 }
