@@ -381,6 +381,49 @@ test "messages that are attached side by side don't quote one another" with scen
   })
 }
 
+const meeting = "The board meets on Friday to look at the harbor survey."
+
+fn printed_by_ann(subject: Str, body: Str) -> Text {
+  "From: Lee, Ann\nSent: Thursday, March 4, 2021 9:05 AM\nSubject: {subject}\n\n{body}"
+}
+
+// The thread of Ann's message and of Bo's forward, which quotes it so.
+fn thread_when_forwarded_as(subject: Str, body: Str) -> Reply {
+  forward =
+    "From: Ray, Bo\nSent: Thursday, March 4, 2021 10:12 AM\nSubject: FW: Do not pay Delta\n\n"
+      + "See this.\n\n-----Original Message-----\n{printed_by_ann(subject, body)}"
+  chief = log_in("chief")
+  batch = begin_batch(chief)
+  added = upload(chief, batch, [printed_by_ann("Do not pay Delta", meeting), forward])
+  _ = propose(chief, batch)
+  thread = chief.get("{batch}/proposal/threads/{added.text_at("ids.0")}")
+  expect thread.int_at("items.size") == 2 and thread.text_at("items.1.status") == "kept"
+  thread
+}
+
+test "a quotation that changes its subject is a difference" with scenarios {
+  (day, kind) = each(("Friday", "retitled"), ("Monday", "reworded"))
+  with_server(() => {
+    thread = thread_when_forwarded_as("Do pay Delta", meeting.replace("Friday", day))
+    expect thread.text_at("items.0.status") == "kept"
+    expect thread.int_at("items.0.differences.size") == 1
+    expect thread.text_at("items.0.differences.0.kind") == kind
+    expect thread.text_at("items.0.differences.0.subject") == "Do pay Delta"
+  })
+}
+
+test "a mark in front of a subject doesn't change it" with scenarios {
+  with_server(() => {
+    exact = thread_when_forwarded_as("[EXTERNAL] Do not pay Delta", meeting)
+    expect exact.text_at("items.0.status") == "set_aside"
+    expect exact.int_at("items.0.differences.size") == 0
+
+    shortened = thread_when_forwarded_as("[EXTERNAL] Do not pay Delta", "The board meets")
+    expect shortened.text_at("items.0.differences.0.kind") == "shortened"
+    expect not shortened.json_at("items.0.differences.0").contains(`"subject"`)
+  })
+}
+
 // Rules 1 to 3. `uploaded` gives the number of the letter that each upload is a copy of.
 fn expect_whole_story(threads: [ThreadView], letters: [Letter], uploaded: Map<Text, Int>) {
   entries = threads.flat_map(thread => thread.items)
