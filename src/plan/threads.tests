@@ -259,3 +259,86 @@ test "an attached message doesn't hide that its carrier's answer was moved" {
   entries = entries_of([carrier, mail("Cy", "10:10", quote("Bo", "10:00", moved))])
   expect entries.flat_map(entry => entry.differences.map(each => each.exchange)) == [moved]
 }
+
+table Title | text: Str {
+  blank     | ""
+  forbids   | "Do not pay Delta"
+  orders    | "Do pay Delta"
+  shouts    | "Do NOT pay Delta"
+  goes_on   | "Do not pay Delta yet"
+}
+
+table Prefix | text: Str {
+  bare       | ""
+  answer     | "RE: "
+  gateway    | "Fwd: [EXTERNAL] "
+}
+
+type Heading = attribution | outlook | behind_marks | attachment
+
+data Retelling {
+  heading: Heading,
+  prefix: Prefix,
+  title: Title,
+  is_wrapped: Bool,
+  is_altered: Bool,
+}
+
+fn Retelling.subject(self) -> Text {
+  if @heading is :attribution { "" } else { "{@prefix.text}{@title.text}".trim() }
+}
+
+fn Retelling.forward(self, at: Int, own_subject: Str, body: Str) -> Text {
+  subject = if @is_wrapped { @subject().replace(" pay", "\n pay") } else { @subject() }
+  copied = mail("Ann", "09:05", body, "Subject: {subject}\nTo: Bo")
+  (text, parts): (Text, List<Text>) = match @heading {
+    :attribution => (quote("Ann", "09:05", body), [])
+    :outlook => ("-----Original Message-----\n{copied}", [])
+    :behind_marks => ("Begin forwarded message:\n\n{samples.marked(copied)}", [])
+    :attachment => ("", [attached(copied)])
+  }
+
+  with_parts("Clerk{at}", "10:{10 + at}", "See this.\n\n{text}", "Subject: {own_subject}", parts)
+}
+
+// With no title, the original isn't uploaded.
+test "a quotation differs just if its words or the subject that it prints do" (
+  uploaded: Title?,
+  drawn: [Retelling],
+  has_body: Bool,
+) {
+  // Without a body, a quotation that prints no subject has nothing to show.
+  retellings = drawn.first_items(8).filter(each => has_body or each.subject() != "")
+  body = if has_body { copy request } else { "" }
+  words = retellings.map(each => if each.is_altered { body.replace("500", "50") } else { body })
+  own_subject = "Fwd: {uploaded?.text else "Delta"}"
+  var texts =
+    List.filled_by(retellings.size, at => retellings[at].forward(at, own_subject, words[at]))
+  if uploaded is some(title) {
+    texts.push(mail("Ann", "09:05", body, "Subject: {title.text}"))
+  }
+
+  if retellings.is_empty() { return }
+  entries = entries_of(texts)
+  expect entries.size == retellings.size + 1
+
+  // A reconstruction has one of the subjects that are printed, if any is.
+  (title, text) = if entries[0].standing is :reconstructed(found) {
+    chosen = retellings.first_where(each => each.subject() == found.header.subject)
+    expect found.header.subject != "" or retellings.all(each => each.subject() == "")
+    (chosen?.title, found.text)
+  } else {
+    (uploaded, body)
+  }
+
+  var has_exact = false
+  for at, retelling in retellings {
+    is_retitled = retelling.subject() != "" and retelling.title != title
+    is_exact = not is_retitled and words[at] == text
+    has_exact = has_exact or is_exact
+    shown = entries[0].differences.filter(each => each.quoted_in.has("m{at}"))
+    expect shown.map(each => each.text) == if is_exact { [] } else { [words[at]] }
+  }
+
+  expect (entries[0].standing is :set_aside(_)) == (has_exact and uploaded is not none)
+}
