@@ -9,9 +9,6 @@
   Other header fields, and HTML's comments, styles and scripts, are only in the upload. So a message
   can be set aside with a sentence in `Follow-up:` or `Organization:`, a few capitalized words in
   `To:`, or a word that its HTML strikes through. Counting those would keep most real mail.
-- **Is a changed heading a difference in wording?** We compare only bodies. A forward that prints
-  "Subject: Do pay" for "Do not pay", or leaves out an aside, shows no difference. Comparing them
-  would also report each mail program's way of printing a header.
 - **Is a quotation with wholly other words, whole hours apart, of the same message?** If no id or
   zone settles it, we say no. "Approved." at 14:05, quoted as "Denied." at 9:05, is then a
   reconstruction in another thread. Saying yes would report some true replies as misquoting.
@@ -34,6 +31,7 @@
 6. Nobody outside the newsroom reads or adds anything.
 7. An attached message is never hidden: its words can be read in the reading list, or its carrier has
    a notice.
+8. A quotation that changes its original's subject is always shown.
 
 ## Other rules
 - Case and punctuation are part of the wording. White space and `>` marks at the start of a line
@@ -68,6 +66,10 @@
 - In an unmarked (Outlook) quotation, a disclaimer that the replier's server put at the very bottom
   counts as part of the oldest quoted message, and so shows as a difference.
 - A missing message is reconstructed from its longest quotation. Its other versions are differences.
+  It has the subject of the longest that prints one.
+- A printed subject that's only a mark, such as `Re:`, is compared like any other, and so is one
+  whose original has none. Two quotations share a difference only if they print the same marks.
+- The rest of a heading makes no difference, and nor does leaving out an aside.
 - A reply with neither ids nor quotations joins the latest message on its subject that was sent to
   its writer.
 - A thread has the id of the first of its uploads to reach the reading list, so when a batch joins

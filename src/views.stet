@@ -19,13 +19,14 @@ pub fn summary(id: Str, thread: Thread) -> ThreadSummary {
 }
 
 pub type Status = kept | set_aside | reconstructed
-pub type DifferenceKind = shortened | reworded | rearranged
+pub type DifferenceKind = shortened | reworded | rearranged | retitled
 
 pub data DifferenceView {
   kind: DifferenceKind? = none,
   text: Text,
   changes: List<Change>? = none,
   exchange: Text? = none,
+  subject: Text? = none,
   quoted_in: List<Text>,
   matched_by: Basis,
 }
@@ -64,6 +65,7 @@ pub spec fn EntryView.shows(self, entry: Entry) -> Bool {
     and every at, shown in @differences {
       shown.text == entry.differences[at].text
         and shown.exchange == entry.differences[at].exchange
+        and shown.subject == entry.differences[at].subject
         and shown.quoted_in == entry.differences[at].quoted_in
     }
 }
@@ -131,6 +133,7 @@ fn difference_views(original: Wording, differences: [Difference]) -> List<Differ
   var shown = differences.map(difference => DifferenceView {
     text: difference.text,
     exchange: difference.exchange,
+    subject: difference.subject,
     quoted_in: difference.quoted_in,
     matched_by: difference.matched_by,
   })
@@ -140,6 +143,8 @@ fn difference_views(original: Wording, differences: [Difference]) -> List<Differ
     quoted = Wording(view.text)
     view.kind = if view.exchange is not none {
       :rearranged
+    } else if view.subject is not none and quoted == original {
+      :retitled
     } else if original.shortens_to(quoted) {
       :shortened
     } else {
@@ -191,7 +196,8 @@ pub fn thread_view(state: State, id: Str, thread: Thread, wanted: Wanted) -> Thr
 
     if bytes >= page_bytes { break }
     view = entry_view(state, entry)
-    bytes += (view.text?.size else 0) + view.differences.sum(difference => difference.text.size)
+    bytes += (view.text?.size else 0)
+      + view.differences.sum(difference => difference.text.size + (difference.subject?.size else 0))
     items.push(view)
   }
 

@@ -160,3 +160,15 @@ test "however deeply a message is attached, it's shown or else there's a notice"
   expect (view.text else "").contains("Shred it.") == (view.notice is none)
   expect view.notice is none or depth != 40
 }
+
+test "a changed subject gives its kind to a difference only if nothing else differs" {
+  (text, exchange, kind): (Text, Text?, DifferenceKind) = each(
+    ("Do not\npay.", none, :retitled),
+    ("Do pay.", none, :shortened),
+    ("Do now pay.", none, :reworded),
+    ("Do not pay.", "> When?\nDo not pay.", :rearranged),
+  )
+  retitled = Difference { ..quoted_as(text), exchange, subject: "Pay" }
+  expect difference_views(Wording("Do not pay."), [retitled]).map(each => (each.kind, each.subject))
+    == [(kind, "Pay")]
+}

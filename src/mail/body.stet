@@ -4,17 +4,29 @@ part proofs/body
 
 import ./decoding { Attached, Ids }
 import ./header { full_line_bytes, Header, starts_in_lower_case }
+import ./identity
 import ./wording { appears_in_order, characters, characters_join, is_written, Wording }
 
 // `wording` is what this voice says itself, without its heading or what it quotes in turn.
 pub data Voice {
   quoted_by: Size?,
   header: Header = Header {},
+  topic: Wording? = none,  // The subject that its heading prints, without marks such as "Re:".
   wording: Wording = Wording(""),
   attached: Ids? = none,  // It has these if it's an attached message.
   // How much the voices that it quotes directly say, unless they're attached.
   quoted_size: Int = 0,
   answers: List<Answer> = [],
+}
+
+fn Voice.set_header(edit self, take printed: Header) {
+  @topic = if Wording(printed.subject).is_empty() {
+    none
+  } else {
+    identity.topic_of(printed.subject).0
+  }
+
+  @header = printed
 }
 
 // Where a voice goes on below a quotation: how much it has said by then, and how much it has
@@ -205,7 +217,8 @@ fn Splitter.begin_attached(edit self, message: Attached, carrier: Size) -> Size 
   claim @body.characters() == (old self).body.characters() + characters(message.heading)
 
   voice = @body.voices.size
-  @body.voices.push(Voice { quoted_by: carrier, header: message.header, attached: message.ids })
+  @body.voices.push(Voice { quoted_by: carrier, attached: message.ids })
+  @body.voices[voice].set_header(message.header)
   @body.add_line(voice, message.heading, is_heading: true)
   @max_voices += message.heading.size / bytes_per_voice
   voice
@@ -323,7 +336,7 @@ fn Splitter.begin_quotation(edit self, heading: Heading, depth: Size) -> Size {
   @path[place].has_heading = true
   if heading.is_marked { @path[place].depth = depth + 1 }
   voice = @path[place].voice
-  @body.voices[voice].header = heading.header
+  @body.voices[voice].set_header(heading.header)
   voice
 }
 

@@ -61,6 +61,11 @@ pub fn Place.wording(self, messages: [Message]) -> read Wording {
   messages[@message].body.voices[@voice].wording
 }
 
+// Its subject without marks such as "Re:". A quotation has none unless its heading prints one.
+pub fn Place.topic(self, messages: [Message]) -> read Wording? {
+  if @voice == 0 { messages[@message].topic } else { @speaker(messages).topic }
+}
+
 pub fn Place.text(self, messages: [Message]) -> Text {
   claim characters(result) == characters(@words(messages))
 

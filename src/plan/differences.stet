@@ -1,10 +1,12 @@
-// Collects the quotations whose wording isn't their source's.
+// Collects the quotations whose wording or subject isn't their source's.
 import ../mail/body { Answer }
 import ../mail/message { Message }
+import ../mail/wording { Wording }
 import ./sources { Quotation, Sources }
 
-// One way of misquoting a source. It has `answers` if only their places are wrong.
-pub data Version { source: Size, words: Text, answers: List<Answer>? }
+// One way of misquoting a source. It has `answers` if only their places are wrong, and a `subject`
+// if it prints another.
+pub data Version { source: Size, words: Text, answers: List<Answer>?, subject: Wording? }
 
 // A misquotation that's handed down a thread is shown once, with every message that has it.
 pub fn find(messages: [Message], sources: Sources) -> Map<Version, List<Quotation>> {
@@ -24,7 +26,13 @@ pub fn find(messages: [Message], sources: Sources) -> Map<Version, List<Quotatio
     if sources.differs(messages, quotation) {
       quoted = quotation.place.speaker(messages)
       answers = if sources.is_rearranged(messages, quotation) { some(quoted.answers) } else { none }
-      version = Version { source: quotation.source, words: quoted.wording.spaced, answers }
+      subject = if sources.is_retitled(messages, quotation) {
+        some(Wording(quoted.header.subject))
+      } else {
+        none
+      }
+
+      version = Version { source: quotation.source, words: quoted.wording.spaced, answers, subject }
       groups.get_or_insert(version, []).push(quotation)
     }
   }

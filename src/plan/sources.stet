@@ -7,8 +7,9 @@ import ../mail/wording { Wording }
 import ./catalog { Catalog }
 import ./likeness { Evidence, Grounds, Traits }
 
-// `place` is where its words are read from: its first upload, or else its longest quotation.
-pub data Source { place: Place, header: Header, traits: Traits }
+// `place` is where its words are read from: its first upload, or else its longest quotation. Its
+// subject is read from `titled`, which is the same unless only a shorter quotation prints one.
+pub data Source { place: Place, titled: Place, header: Header, traits: Traits }
 
 pub fn Source.is_reconstructed(self) -> Bool { @place.voice != 0 }
 
@@ -22,10 +23,17 @@ pub data Sources {
   by_id: Map<Text, Size> = Map(),
 }
 
-// Whether the quotation's wording isn't exactly its source's.
+// Whether the quotation's wording or subject isn't exactly its source's.
 pub fn Sources.differs(self, messages: [Message], quotation: Quotation) -> Bool {
   quotation.place.wording(messages) != @all[quotation.source].place.wording(messages)
     or @is_rearranged(messages, quotation)
+    or @is_retitled(messages, quotation)
+}
+
+// Whether it prints a subject, and that isn't its source's.
+pub fn Sources.is_retitled(self, messages: [Message], quotation: Quotation) -> Bool {
+  quotation.place.topic(messages) is some(printed)
+    and not (@all[quotation.source].titled.topic(messages) is some(own) and own == printed)
 }
 
 // Whether it has its source's words, but has moved an answer to another question.
@@ -157,7 +165,8 @@ fn Finder.add_upload(edit self, messages: [Message], at: Size) {
 
   candidates = @catalog.lookup(traits, place.wording(messages))
   earlier = candidates.first_where(source => is_copy(messages, @found.all[source], message, traits))
-  source = earlier else @add_source(messages, Source { place, header: message.header, traits })
+  source = earlier
+    else @add_source(messages, Source { place, titled: place, header: message.header, traits })
   @found.of_upload.push(source)
   if message.id is some(id) { @name_source(messages, source, id) }
 }
@@ -223,8 +232,8 @@ fn Finder.quoted_traits(self, message: Message) -> List<(Size, Traits)> {
 
     voice = voices[at]
     quoter = voice.quoted_by else panic("only the first voice is the writer's")
-    Header { from, date, subject, .. } = voice.header
-    topics.push(if subject.is_empty() { topics[quoter] } else { identity.topic_of(subject).0 })
+    Header { from, date, .. } = voice.header
+    topics.push(voice.topic else topics[quoter])
     ancestors_left = if quoted_count[quoter] == 1 { ancestors_left - 1 } else { -1 }
     var id = ancestors.get(ancestors_left).map(written => @usual_id(written))
 
@@ -236,7 +245,7 @@ fn Finder.quoted_traits(self, message: Message) -> List<(Size, Traits)> {
     }
 
     is_a_message = (quoted_count[at] > 0 or voice.attached is not none) and not from.is_empty()
-    if voice.wording.is_empty() and subject.is_empty() and not is_a_message { continue }
+    if voice.wording.is_empty() and voice.topic is none and not is_a_message { continue }
 
     found.push(
       (at, Traits { sender: People(from), sent: Sent.in_field(date), topic: topics[at], id })
@@ -328,7 +337,13 @@ fn Finder.reconstruct(
   Unmatched { place, traits } = quoted
   header = messages[place.message].body.voices[place.voice].header
   quotation = @best_match(messages, place, traits, first_reconstructed) else {
-    source = @add_source(messages, Source { place, header, traits: Traits { ..traits, id: none } })
+    source = @add_source(messages, Source {
+      place,
+      titled: place,
+      header,
+      traits: Traits { ..traits, id: none },
+    })
+
     Quotation { place, source, grounds: none }
   }
 
@@ -340,6 +355,7 @@ fn Finder.reconstruct(
     @catalog.add(quotation.source, source.traits, source.place.wording(messages))
   }
 
+  if source.titled.topic(messages) is none { source.titled = place }
   if traits.id is some(id) and source.traits.id is none {
     @name_source(messages, quotation.source, id)
   }

@@ -25,8 +25,14 @@ pub type Standing = kept | set_aside(keeper: Text) | reconstructed(Reconstructio
 pub data Reconstruction { header: Header, text: Text, quoted_in: List<Text> }
 
 // A quotation of an entry that isn't in its words. If it has only moved them among what the entry
-// itself quotes, `exchange` shows where they now stand.
-pub data Difference { text: Text, quoted_in: List<Text>, matched_by: Basis, exchange: Text? = none }
+// itself quotes, `exchange` shows where they now stand. It has a `subject` if it prints another.
+pub data Difference {
+  text: Text,
+  quoted_in: List<Text>,
+  matched_by: Basis,
+  exchange: Text? = none,
+  subject: Text? = none,
+}
 
 // A match by words alone may be wrong.
 pub type Basis = headers | words
@@ -286,6 +292,7 @@ fn difference_of(
     quoted_in: quoters(ids, group),
     matched_by: if is_named { :headers } else { :words },
     exchange: version.answers.map(_ => messages[place.message].body.exchange_of(place.voice)),
+    subject: version.subject.map(_ => place.speaker(messages).header.subject),
   }
 }
 
@@ -370,7 +377,7 @@ fn Findings.reconstructed_entry(self, at: Size) -> Placed {
 
   source = @sources.all[at]
   reconstruction = Reconstruction {
-    header: source.header,
+    header: Header { ..source.header, subject: source.titled.speaker(@messages).header.subject },
     text: source.place.text(@messages),
     quoted_in: quoters(@ids, @quotations[at]),
   }

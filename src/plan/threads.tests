@@ -338,6 +338,7 @@ test "a quotation differs just if its words or the subject that it prints do" (
     has_exact = has_exact or is_exact
     shown = entries[0].differences.filter(each => each.quoted_in.has("m{at}"))
     expect shown.map(each => each.text) == if is_exact { [] } else { [words[at]] }
+    expect shown.first()?.subject == if is_retitled { some(retelling.subject()) } else { none }
   }
 
   expect (entries[0].standing is :set_aside(_)) == (has_exact and uploaded is not none)
