@@ -203,3 +203,12 @@ test "what may be the end of a list of recipients has to be in the kept message 
   upload = "From: Ann\nSent: 3/4/2021 9:05\nSubject: Bill\nTo: Bo;\nSHRED IT\n\n{request}"
   expect not is_set_aside_for_quotation(upload, request)
 }
+
+test "a subject that's wrapped at the end of a quoted header isn't a difference" {
+  long = "Do not pay the Delta invoice for dredging the harbor at Pier 9\n"
+    + "until the board has met on Friday and has had time to look at the\nsurvey"
+  subject = each("Do not\n pay Delta", long)
+  upload = mail("Ann", "09:05", request, "Subject: {subject.replace("\n", " ")}")
+  forward = mail("Bo", "10:00", "See.\n\n{mail("Ann", "09:05", request, "Subject: {subject}")}")
+  expect stand_ins([upload, forward]) == [1, 1]
+}
