@@ -115,3 +115,32 @@ test "a body that's right below a long list isn't taken for more of it" {
   body = each("Hi Bo,", "Thanks", "Pay it.", "Write to bo@city.example today")
   expect read_fields("From: Cy\n{list}\n{body}\n\nCy".lines())?.line_count == 2
 }
+
+test "a subject that ends a header is read whole, however it's wrapped" (
+  width: Width,
+  count: Count,
+) {
+  (indent, end) = each(("", ""), (" ", "."), ("\t", ""))
+  subject = "Do not pay Delta yet ".repeat(count) + "today{end}"
+  var lines: List<Text> = ["From: Bo", "Subject:"]
+  for word in subject.words() {
+    if lines[lines.size - 1].size + word.size >= width {
+      lines.push("{indent}{word}")
+    } else {
+      lines[lines.size - 1].add(" {word}")
+    }
+  }
+
+  expect read_fields("{lines.join("\n")}\n\nPay it.".lines())?.header.subject == subject
+}
+
+test "a paragraph that's right below a subject isn't taken for more of it" {
+  long = "The harbor board has agreed to pay the whole of the invoice from"
+  text = each(
+    "Subject: {long}\n{long}\nDelta.",
+    "Subject: {long}\nHi Bo,\nThanks",
+    "Subject: Bill\n{long}\nDelta",
+    "  Subject: Bill\n  Thanks",
+  )
+  expect read_fields("{text}\n\nCy".lines())?.line_count == 1
+}
