@@ -69,6 +69,9 @@
   It has the subject of the longest that prints one.
 - A printed subject that's only a mark, such as `Re:`, is compared like any other, and so is one
   whose original has none. Two quotations share a difference only if they print the same marks.
+- A subject that ends a printed header runs on to the next blank line if it's indented, or if its
+  lines are full. Three or more that aren't indented, and that end as a sentence does, are taken for
+  a subject and a paragraph, so a quotation that wraps one so shows a difference.
 - The rest of a heading makes no difference, and nor does leaving out an aside.
 - A reply with neither ids nor quotations joins the latest message on its subject that was sent to
   its writer.

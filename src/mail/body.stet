@@ -3,7 +3,7 @@
 part proofs/body
 
 import ./decoding { Attached, Ids }
-import ./header { full_line_bytes, Header, starts_in_lower_case }
+import ./header { ends_sentence, full_line_bytes, Header, starts_in_lower_case }
 import ./identity
 import ./wording { appears_in_order, characters, characters_join, is_written, Wording }
 
@@ -159,8 +159,6 @@ fn is_overflow(above: Line, line: Line, below: Line?) -> Bool {
   if not ends_sentence(start) { return starts_in_lower_case(rest) or next is not none }
   not ends_sentence(rest) and next is some(text) and starts_in_lower_case(text)
 }
-
-fn ends_sentence(text: Str) -> Bool { text.bytes.last() is some('.' | '?' | '!' | ':') }
 
 fn read_lines(text: Str) -> List<Line> {
   claim characters_in(result) == characters(text)

@@ -113,15 +113,24 @@ fn end_of_field(lines: [Str], start: Size, field: Field, earlier: Map<Field, Tex
 // Whether all of these lines are one field, and not a field with the body right below it.
 fn is_wrapped_last_field(field: Field, lines: [Str]) -> Bool {
   (above, last) = (lines[..lines.size - 1], lines[lines.size - 1].trim())
+  if field is :subject and lines[1..].all(line => indent_of(line) > indent_of(lines[0])) {
+    return true
+  }
+
   if not above.all(line => may_go_on(line)) { return false }
   match field {
-    :subject => above.size == 1 and above[0].size >= full_line_bytes
+    :subject => above.all(line => line.size >= full_line_bytes)
+      and (above.size == 1 or not ends_sentence(last))
     :to | :cc | :bcc => (is_cut_off(above[above.size - 1]) or last.has(';') or last.has('@'))
       and not may_be_prose(lines.map(line => line.trim()).join(" ").cut(':').1 else "")
     :attachments => last.cut_last('.').1 is some(kind) and 2 <= kind.size <= 4 and not kind.has(' ')
     else => false
   }
 }
+
+fn indent_of(line: Str) -> Int { line.size - line.trim_start().size }
+
+pub fn ends_sentence(text: Str) -> Bool { text.bytes.last() is some('.' | '?' | '!' | ':') }
 
 // Nothing requires a message's sender, recipients or date to be in the one that's kept for it, so a
 // sentence could be lost among them. This returns each such field of a printed header that may hold
