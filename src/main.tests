@@ -424,6 +424,24 @@ test "a mark in front of a subject doesn't change it" with scenarios {
   })
 }
 
+// The entry of Ann's raw mail, when Bo's reply quotes those words as hers.
+fn entry_when_quoted(fields: Str, body: Str, quoted: Str) -> EntryView {
+  original = mail(ann_lee, "09:05:00", body, "Subject: Invoice\nMessage-ID: <1@city>\n{fields}")
+  reply = mail("Bo", "10:12", "Why?\n\n{quote(ann_lee, "9:05 AM", quoted)}", "Subject: Re: Invoice")
+  (entries, ids) = proposed_entries([original, reply])
+  expect entries.map(entry => entry.id) == ids and entries[1].status is :kept
+  entries[0]
+}
+
+test "a message that strikes words through is kept, with a notice" with scenarios {
+  (tag, status): (Text, views.Status) = each(("s", :kept), ("b", :set_aside))
+  with_server(() => {
+    source = "<p>Please do <{tag}>not</{tag}> pay Delta.</p>"
+    entry = entry_when_quoted("Content-Type: text/html", source, "Please do not pay Delta.")
+    expect entry.status == status and (entry.notice is not none) == (status is :kept)
+  })
+}
+
 // Rules 1 to 3. `uploaded` gives the number of the letter that each upload is a copy of.
 fn expect_whole_story(threads: [ThreadView], letters: [Letter], uploaded: Map<Text, Int>) {
   entries = threads.flat_map(thread => thread.items)
