@@ -214,3 +214,55 @@ test "encoded messages share the limit on an upload's parts" {
   decoded = carrying(List.filled(5, in_base64(digest)))
   expect not decoded.is_fully_read and decoded.attached.size == 3 * 4_001
 }
+
+table Element | name: Str | style: Str                     | strikes: Bool {
+  s           | "s"       | ""                             | true
+  strike      | "STRIKE"  | ""                             | true
+  del         | "del"     | "color: red"                   | true
+  styled      | "span"    | "text-decoration:line-through" | true
+  longhand    | "font"    | "TEXT-DECORATION-LINE: underline LINE-THROUGH" | true
+  underlined  | "span"    | "text-decoration: underline"   | false
+  from_word   | "span"    | "text-line-through:none"       | false
+  bold        | "b"       | ""                             | false
+}
+
+type Writing = open(Element) | close | word | space | struck_break
+
+test "a message is marked just if its HTML strikes a word through" (steps: [Writing]) {
+  var source = "", plain = "", open = List<Element>(), is_struck = false
+  for step in steps {
+    match step {
+      :open(element) => {
+        source.add("<{element.name} style='{element.style}'>")
+        open.push(element)
+      }
+      :close => if open.pop() is some(element) { source.add("</{element.name}>") }
+      :word => {
+        source.add(" not ")
+        plain.add("not ")
+        is_struck = is_struck or open.any(element => element.strikes)
+      }
+      :space => source.add("<o:p>&nbsp;</o:p>")
+      :struck_break => source.add("<br style='text-decoration: line-through'>")
+    }
+  }
+
+  in_html = "Content-Type: text/html\n\n{source}"
+  versions = "Content-Type: multipart/alternative; boundary=b\n\n--b\n"
+  upload = each(
+    in_html,
+    "{versions}\n{plain}\n--b\n{in_html}\n--b--",
+    "{versions}{in_html}\n--b\nContent-Type: text/html\n\n{plain}\n--b--",
+    with_parts("Bo", "10:00", "See.", "To: Cy", [attached(in_html)]),
+  )
+  expect decode(upload).is_fully_read == not is_struck
+}
+
+test "tags that are closed out of turn don't hide what's struck through" {
+  source = each("<s><del></s>not</del>", "<div><s></div>not", "<s/>not", "<s></b>not</s>")
+  expect not decode("Content-Type: text/html\n\n{source}").is_fully_read
+}
+
+expect carrying([
+  "Content-Type: text/html\nContent-Disposition: attachment\n\n<s>not</s>",
+]).is_fully_read
