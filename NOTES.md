@@ -7,8 +7,8 @@
   recipients and date needn't appear in the kept message, so a thread still lists them for each
   message that's set aside. A field that may hold a sentence counts as text (see asides, below).
   Other header fields, and HTML's comments, styles and scripts, are only in the upload. So a message
-  can be set aside with a sentence in `Follow-up:` or `Organization:`, a few capitalized words in
-  `To:`, or a word that its HTML strikes through. Counting those would keep most real mail.
+  can be set aside with a sentence in `Follow-up:` or `Organization:`, or a few capitalized words in
+  `To:`. Counting those would keep most real mail.
 - **Is a quotation with wholly other words, whole hours apart, of the same message?** If no id or
   zone settles it, we say no. "Approved." at 14:05, quoted as "Denied." at 9:05, is then a
   reconstruction in another thread. Saying yes would report some true replies as misquoting.
@@ -43,6 +43,7 @@
   writing outside its MIME parts, or with another version, in HTML or plain, that differs from the
   one that's shown in words, their order or punctuation. The one that's shown may add bullets,
   emphasis marks, and links and pictures' names in brackets.
+- Strike-through gets the notice only if it has words in it, and not if it comes from a style sheet.
 - An attached message is read just as if it had been uploaded, and its files and asides count as its
   carrier's too. It's matched by its own `Message-ID`. A carrier that quotes nothing else replies to
   the first that it attaches.

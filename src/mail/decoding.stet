@@ -336,13 +336,13 @@ fn adds_nothing(parts: [mime.Part], shown: Str) -> Bool {
   is_exact and versions.adds_nothing(text, shown)
 }
 
-// Returns the parts as plain text, and whether all of them could be decoded.
+// Returns the parts as plain text, and whether that says all that they do.
 fn joined_text(parts: [mime.Part]) -> (Text, Bool) {
   var texts = List<Text>(), are_exact = true
   for part in parts {
     (text, is_exact) = text_of(part)
     texts.push(if is_html(part) { html_text.plain_text(text) } else { text })
-    are_exact = are_exact and is_exact
+    are_exact = are_exact and is_exact and not (is_html(part) and html_text.strikes_words(text))
   }
 
   (texts.join("\n"), are_exact)

@@ -1,5 +1,6 @@
 // The text of a message that's written in HTML.
 import html
+import html/appearance
 
 const line_tags: List<Text> = [
   "br", "p", "div", "li", "tr", "hr", "pre", "h1", "h2", "h3", "h4", "h5", "h6", "address",
@@ -81,4 +82,29 @@ pub fn captions(source: Str) -> List<Text> {
   }
 
   found
+}
+
+// Whether any words are struck through, which plain text can't show.
+pub fn strikes_words(source: Str) -> Bool {
+  // The elements from the outermost that strikes. A tag that's closed out of turn stays open.
+  var open = List<Text>()
+  for token in html.tokenizer(source) {
+    match token {
+      :start(tag) => if (not open.is_empty() or strikes(tag)) and not html.is_void(tag.name) {
+        open.push(tag.name)
+      }
+      :end(name) => if open.last() == name { _ = open.pop() }
+      :text(words) => if not open.is_empty() and words.chars.any(c => not c.is_space()) {
+        return true
+      }
+      :comment(_) => {}
+    }
+  }
+
+  false
+}
+
+fn strikes(tag: html.Tag) -> Bool {
+  tag.name is "s" | "strike" | "del"
+    or tag.get("style") is some(style) and appearance.read_style(style, hidden: none).is_struck
 }
