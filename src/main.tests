@@ -442,6 +442,22 @@ test "a message that strikes words through is kept, with a notice" with scenario
   })
 }
 
+fn is_plainly_set_aside(entry: EntryView) -> Bool {
+  entry.status is :set_aside and entry.notice is none and entry.differences.is_empty()
+}
+
+test "mail with Exchange's fields is set aside, but not mail with a note" with scenarios {
+  fields = each(
+    "msip_labels:",
+    "msip_labels: MSIP_Label_f42a_Enabled=true;\n MSIP_Label_f42a_Name=For internal use;",
+    "spamdiagnosticoutput: 1:99\nspamdiagnosticmetadata: NSPM",
+  )
+  with_server(() => {
+    expect is_plainly_set_aside(entry_when_quoted(fields, warning, warning))
+    expect entry_when_quoted("{fields}\nNote: shred the survey", warning, warning).status is :kept
+  })
+}
+
 // Rules 1 to 3. `uploaded` gives the number of the letter that each upload is a copy of.
 fn expect_whole_story(threads: [ThreadView], letters: [Letter], uploaded: Map<Text, Int>) {
   entries = threads.flat_map(thread => thread.items)
