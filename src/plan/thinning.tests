@@ -212,3 +212,27 @@ test "a subject that's wrapped at the end of a quoted header isn't a difference"
   forward = mail("Bo", "10:00", "See.\n\n{mail("Ann", "09:05", request, "Subject: {subject}")}")
   expect stand_ins([upload, forward]) == [1, 1]
 }
+
+// What Exchange and Outlook write in a header. Those at the top have no hyphen in their name.
+const exchange_fields: List<(Text, Text)> = [
+  ("msip_labels", ""),
+  ("MSIP_Labels", "MSIP_Label_f42a_Enabled=True;\n MSIP_Label_f42a_Name=Public, for anyone;"),
+  ("spamdiagnosticoutput", "1:99"),
+  ("SpamDiagnosticMetadata", "NSPM"),
+  ("acceptlanguage", "en-US, es-MX"),
+  ("suggested_attachment_session_id", "0b1c52f3-7e55-4d0a"),
+  ("Importance", "high"),
+  ("Sensitivity", "company-confidential"),
+  ("Thread-Topic", "Bill"),
+  ("authentication-results", "spf=none (sender IP is ) smtp.mailfrom=ann@city.example;"),
+  ("x-ms-has-attach", ""),
+]
+
+test "no field of Exchange's keeps a message, unless it has a sentence in place of its value" {
+  (name, value) = exchange_fields[each(0..exchange_fields.size)]
+  fields = "Subject: Bill\nMessage-ID: <1@city>\n{name}:"
+  expect is_set_aside_for_quotation(mail("Ann", "09:05", request, "{fields} {value}"), request)
+  sentence = each("shred the survey", "SHRED IT", "請求書を支払わないでください")
+  expect is_set_aside_for_quotation(mail("Ann", "09:05", request, "{fields} {sentence}"), request)
+    == name.has('-')
+}
