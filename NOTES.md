@@ -56,7 +56,8 @@
   don't write, a sentence in place of a `Received:` stamp or an mbox's separator, or a picture's
   `alt` text. It has to appear in the kept message.
 - A few capitalized words in a sender, a list of recipients or a date are taken for part of it. A
-  raw field with a hyphen in its name is taken for a mail program's, whatever it says.
+  raw field with a hyphen in its name is taken for a mail program's, whatever it says. So is one of
+  Exchange's, such as `msip_labels:`, if it has settings or codes and not a sentence.
 - A quotation that gives another sender or time is taken to be of another message, and is
   reconstructed.
 - A quotation is `rearranged` only if it has its original's words and quotes just as much in turn.

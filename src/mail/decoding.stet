@@ -217,6 +217,11 @@ fn is_ordinary(name: Str, value: Str) -> Bool {
     "received" => is_stamped(value) or not header.may_be_prose(value)
     "importance" | "priority" | "precedence" | "sensitivity" | "status" | "lines" =>
       value.is_ascii() and value.words().count() <= 1
+
+    // Exchange writes these, with settings or codes.
+    "msip_labels" | "spamdiagnosticoutput" | "spamdiagnosticmetadata" | "acceptlanguage"
+      | "suggested_attachment_session_id" => value.has('=')
+        or value.is_ascii() and value.split(',').all(code => code.words().count() <= 1)
     else => false
   }
 }
