@@ -458,6 +458,13 @@ test "mail with Exchange's fields is set aside, but not mail with a note" with s
   })
 }
 
+test "mail to someone whose surname is in lower case is set aside" with scenarios {
+  recipient = `To: "de la Cruz, Maria" <m@city.example>`
+  with_server(() => {
+    expect is_plainly_set_aside(entry_when_quoted(recipient, warning, warning))
+  })
+}
+
 // Rules 1 to 3. `uploaded` gives the number of the letter that each upload is a copy of.
 fn expect_whole_story(threads: [ThreadView], letters: [Letter], uploaded: Map<Text, Int>) {
   entries = threads.flat_map(thread => thread.items)
