@@ -144,3 +144,34 @@ test "a paragraph that's right below a subject isn't taken for more of it" {
   )
   expect read_fields("{text}\n\nCy".lines())?.line_count == 1
 }
+
+test "a name isn't taken for a sentence, however it's written" {
+  surname = each(
+    "Cruz",
+    "de la Cruz",
+    "de los Santos",
+    "van den Berg",
+    "von der Leyen",
+    "Ortega y Gasset",
+    "Silva dos Reis",
+    "Lopez del Rio",
+    "Rossi di Marco",
+    "ter Horst",
+    "Saud bin Faisal",
+  )
+  name = each("Maria {surname}", "{surname}, Maria")
+  written = each(name, "{name} <m@city.example>", "\"{name}\" <m@city.example>")
+  expect not may_be_prose(each(written, "\"Lee, Ann\" <ann@city.example>, {written}; Bo"))
+  expect read_attribution(["On 3/4/21, {written} wrote:"])?.header.from == written
+}
+
+test "a comma within quotation marks may be in an office's name, but excuses no sentence" {
+  (name, is_prose) = each(
+    ("Office of the Mayor, Press", false),
+    ("Parks and Recreation, Board of", false),
+    ("Do not pay, Maria", true),
+    ("Shred the survey, Maria", true),
+  )
+  expect may_be_prose("Bo <bo@city.example>, \"{name}\" <m@city.example>") == is_prose
+  expect may_be_prose("\"{name}\" <m@city.example>, Shred the Survey")
+}
