@@ -55,7 +55,8 @@
   runs on below a short line or at the header's end, a raw field such as `Note:` that mail programs
   don't write, a sentence in place of a `Received:` stamp or an mbox's separator, or a picture's
   `alt` text. It has to appear in the kept message.
-- A few capitalized words in a sender, a list of recipients or a date are taken for part of it. A
+- A few capitalized words in a sender, a list of recipients or a date are taken for part of it, and so
+  are a surname's particles, such as "de la", and words such as "of the" in a quoted name. A
   raw field with a hyphen in its name is taken for a mail program's, whatever it says. So is one of
   Exchange's, such as `msip_labels:`, if it has settings or codes and not a sentence.
 - A quotation that gives another sender or time is taken to be of another message, and is

@@ -162,7 +162,10 @@ fn is_cut_off(line: Str) -> Bool { line.trim_end().bytes.last() is some(',' | ';
 const max_name_words = 10
 
 // These may be in lower case, or end in a full stop, within a date or a name.
-const small_words: List<Text> = ["at", "am", "pm", "a.m.", "p.m.", "van", "von", "de", "der"]
+const small_words: List<Text> = [
+  "at", "am", "pm", "a.m.", "p.m.", "al", "bin", "da", "das", "de", "del", "della", "den", "der",
+  "des", "di", "dos", "du", "el", "ibn", "la", "las", "le", "los", "ter", "van", "von", "y", "zu",
+]
 
 // Whether a field has more in it than names, addresses, a date or a single word.
 pub fn may_be_prose(value: Str) -> Bool {
@@ -173,8 +176,13 @@ pub fn may_be_prose(value: Str) -> Bool {
   // Chinese and Japanese write a sentence without spaces.
   all_words = unicode.words(value)
   if all_words.any(word => word.size > 30 and not word.is_ascii()) { return true }
+  var quotation_marks = 0
   all_words.size > 1 and value.split_in(ascii_set(",;")).any(piece => {
-    words = unicode.words(piece).filter(word => not word.has('@') and not small_words.has(word))
+    var words = unicode.words(piece).filter(word => not word.has('@') and not small_words.has(word))
+
+    // Within quotation marks, a comma doesn't end the name, so its address is yet to come.
+    quotation_marks += piece.count(`"`)
+    if quotation_marks % 2 == 1 { words.retain(word => not linking_words.has(word)) }
 
     // A name that's followed by its address may well be in lower case.
     has_address = piece.has('@') and piece.trim_end().bytes.last() is some('>' | ']')
