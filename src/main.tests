@@ -465,6 +465,17 @@ test "mail to someone whose surname is in lower case is set aside" with scenario
   })
 }
 
+test "mail with a logo is set aside if the reply has its caption" with scenarios {
+  (logo, is_quoted) = each(("[City logo]", true), ("[image: City logo]", true), ("", false))
+  plain = "{warning}\n{logo}"
+  in_html = "Content-Type: text/html\n\n<p>{warning}</p><img src='cid:1' alt='City logo'>"
+  with_server(() => {
+    fields = "Content-Type: multipart/alternative; boundary=b"
+    entry = entry_when_quoted(fields, "--b\n\n{plain}\n--b\n{in_html}\n--b--\n", plain)
+    expect if is_quoted { is_plainly_set_aside(entry) } else { entry.status is :kept }
+  })
+}
+
 // Rules 1 to 3. `uploaded` gives the number of the letter that each upload is a copy of.
 fn expect_whole_story(threads: [ThreadView], letters: [Letter], uploaded: Map<Text, Int>) {
   entries = threads.flat_map(thread => thread.items)
