@@ -1,4 +1,4 @@
-import ./samples { mail, quote, read_all, request }
+import ./samples { mail, marked, quote, read_all, request }
 
 // For each message, the one that's read for it.
 fn stand_ins(texts: [Text]) -> List<Int> {
@@ -235,4 +235,67 @@ test "no field of Exchange's keeps a message, unless it has a sentence in place 
   sentence = each("shred the survey", "SHRED IT", "請求書を支払わないでください")
   expect is_set_aside_for_quotation(mail("Ann", "09:05", request, "{fields} {sentence}"), request)
     == name.has('-')
+}
+
+table Caption | text: Str {
+  logo        | "City logo #"
+  seal        | "The well-known seal, 190#"
+  generated   | "Tree #\n\nDescription automatically generated"
+  blank       | ""
+}
+
+data Picture { caption: Caption, is_linked: Bool, is_wrapped: Bool, is_in_plain: Bool }
+
+test "a message with pictures is set aside just if the reply has every caption" (
+  drawn: [Picture],
+  is_from_gmail: Bool,
+  is_in_quotation: Bool,
+) {
+  pictures = drawn.first_items(4)
+  var plain = "", source = ""
+  for at, picture in pictures {
+    (link, caption) = ("http://city.example/{at}", picture.caption.text.replace("#", "{at}"))
+    image = "<img alt='{caption}'>"
+    source.add(
+      "Item{at}" + if picture.is_linked { "<a href='{link}'>{image}</a> " } else { "{image} " }
+    )
+    plain.add("Item{at}")
+    if picture.is_in_plain and not caption.is_empty() {
+      words = caption.words().list().join(if picture.is_wrapped { "\n" } else { " " })
+      plain.add(if is_from_gmail { " [image: {words}] " } else { "[{words}]" })
+    }
+
+    plain.add(if picture.is_linked { "<{link}> " } else { " " })
+  }
+
+  if is_in_quotation {
+    (plain, source) = (marked(plain), "<blockquote>{source}</blockquote>")
+  }
+
+  body = "{request}\n\n{plain}"
+  upload =
+    in_parts("alternative", ["\n{body}", "Content-Type: text/html\n\n<p>{request}</p>{source}"])
+  expect is_set_aside_for_quotation(upload, body)
+    == pictures.all(picture => picture.is_in_plain or picture.caption is :blank)
+}
+
+test "words in brackets are taken for a caption only where the HTML has that picture" {
+  (source, is_same) = each(
+    ("Do <img alt=not> pay.", true),
+    ("Do pay.", false),
+    ("Do pay.<img alt=not>", false),
+    ("Do <img alt=now> pay.", false),
+  )
+  upload = in_parts("alternative", ["\nDo [not] pay.", "Content-Type: text/html\n\n{source}"])
+  expect is_set_aside_for_quotation(upload, "Do [not] pay.") == is_same
+}
+
+test "a caption that's in the plain version of a reply stands in for the original's" {
+  source = "{request}<img alt='City logo'>"
+  upload = mail("Ann", "09:05", source, "Subject: Bill\nContent-Type: text/html")
+  reply = in_parts("alternative", [
+    "\nWhy? [image: City logo]\n{marked(request)}",
+    "Content-Type: text/html\n\nWhy? <img alt='City logo'><blockquote>{request}</blockquote>",
+  ])
+  expect stand_ins([upload, reply.replace("From: Ann", "From: Bo")]) == [1, 1]
 }
