@@ -54,7 +54,8 @@
 - An aside is a header field that has more than names, addresses or a date, a printed field that
   runs on below a short line or at the header's end, a raw field such as `Note:` that mail programs
   don't write, a sentence in place of a `Received:` stamp or an mbox's separator, or a picture's
-  `alt` text. It has to appear in the kept message.
+  `alt` text. It has to appear in the kept message. If the plain version has every picture's `alt`
+  text in brackets, that's part of the body, and isn't an aside.
 - A few capitalized words in a sender, a list of recipients or a date are taken for part of it, and so
   are a surname's particles, such as "de la", and words such as "of the" in a quoted name. A
   raw field with a hyphen in its name is taken for a mail program's, whatever it says. So is one of

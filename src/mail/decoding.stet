@@ -16,7 +16,7 @@ pub data Ids { own: Text?, ancestors: List<Text> }
 // A message that's attached to the upload at `depth` 0, or else to the last one that's less deep.
 pub data Attached { depth: Size, header: Header, ids: Ids, heading: Text, text: Text }
 
-// `files`, `asides` and `is_fully_read` cover the attached messages too.
+// `files` and the fields below it cover the attached messages too.
 pub data Decoded {
   header: Header,
   text: Text,
@@ -25,6 +25,7 @@ pub data Decoded {
   ancestors: List<Text> = [],  // The ids of the messages that it follows, with its parent's last.
   files: List<File> = [],
   asides: List<Text> = [],  // What its writer may have said outside `text`, as in a header field.
+  captions: Text = "",  // Its pictures' captions, if `text` has them all. If not, they're an aside.
   is_fully_read: Bool = true,  // If not, the upload may say more than `text` does.
 }
 
@@ -85,16 +86,19 @@ fn is_raw(mail: mime.Part) -> Bool {
 
 fn decode_raw(mail: mime.Part, limits: mime.Limits) -> Decoded {
   shown = mail.body_parts("text/plain")
-  (text, is_exact) = joined_text(shown)
+  (text, is_exact) = joined_text(shown, with_captions: false)
 
   // The plain version of a message may be just a stub, such as "View this in HTML".
   (in_html, attached) = (mail.body_parts("text/html"), mail.attachments())
   (parts, fields) = (all_parts(mail), header_of(mail.headers))
+  captions = captions_in(parts)
+  has_captions = not captions.is_empty() and versions.has_captions(text, captions)
+  others = passed_over(parts, Set.of(starts_of(shown + in_html + attached)))
   is_fully_read = is_exact
     and not is_garbled(fields.subject)
     and not is_garbled(fields.attachments)
-    and (starts_of(in_html) == starts_of(shown) or adds_nothing(in_html, text))
-    and adds_nothing(passed_over(parts, Set.of(starts_of(shown + in_html + attached))), text)
+    and (starts_of(in_html) == starts_of(shown) or adds_nothing(in_html, text, has_captions))
+    and adds_nothing(others, text, has_captions)
     and not parts.any(part => has_text_around(part) or is_cut_short(part))
 
   var ancestors = ids_in(mail.headers, "references")
@@ -103,13 +107,20 @@ fn decode_raw(mail: mime.Part, limits: mime.Limits) -> Decoded {
     ancestors.push(parent)
   }
 
+  (in_text, unsaid) = if has_captions {
+    (captions.join("\n"), "")
+  } else {
+    ("", captions.join("\n"))
+  }
+
   var decoded = Decoded {
     header: fields,
     text,
     id: ids_in(mail.headers, "message-id").first(),
     ancestors,
     files: attached.map(part => file_of(part)),
-    asides: [notes_in_fields(parts), captions_in(parts)].filter(aside => not aside.is_blank()),
+    asides: [notes_in_fields(parts), unsaid].filter(aside => not aside.is_blank()),
+    captions: in_text,
     is_fully_read,
   }
 
@@ -139,6 +150,7 @@ fn Decoded.read_attached(edit self, files: [mime.Part], limits: mime.Limits) {
     for inner in message.attached { @attached.push(Attached { ..inner, depth: inner.depth + 1 }) }
     @files.extend(message.files)
     asides.extend(message.asides)
+    if not message.captions.is_empty() { @captions.add("\n{message.captions}") }
     @is_fully_read = @is_fully_read and message.is_fully_read
   }
 
@@ -256,11 +268,10 @@ fn notes_in_fields(parts: [read mime.Part]) -> Text {
   notes.join("\n")
 }
 
-fn captions_in(parts: [read mime.Part]) -> Text {
+fn captions_in(parts: [read mime.Part]) -> List<Text> {
   parts
     .filter(part => is_html(part) and part.headers.file_name() is none)
     .flat_map(part => html_text.captions(text_of(part).0))
-    .join("\n")
 }
 
 // A field that's given twice keeps both values.
@@ -335,18 +346,25 @@ fn is_cut_short(part: mime.Part) -> Bool {
 
 fn starts_of(parts: [mime.Part]) -> List<Size> { parts.map(part => part.start) }
 
-// Whether these parts say just what `shown` does.
-fn adds_nothing(parts: [mime.Part], shown: Str) -> Bool {
-  (text, is_exact) = joined_text(parts)
-  is_exact and versions.adds_nothing(text, shown)
+// Whether these parts say just what `shown` does. If that has captions, they may count as said
+// where their pictures are.
+fn adds_nothing(parts: [mime.Part], shown: Str, has_captions: Bool) -> Bool {
+  (text, is_exact) = joined_text(parts, with_captions: false)
+  if not is_exact { return false }
+  if versions.adds_nothing(text, shown) { return true }
+  has_captions
+    and versions.adds_nothing(
+      versions.with_captions_alike(joined_text(parts, with_captions: true).0),
+      versions.with_captions_alike(shown),
+    )
 }
 
 // Returns the parts as plain text, and whether that says all that they do.
-fn joined_text(parts: [mime.Part]) -> (Text, Bool) {
+fn joined_text(parts: [mime.Part], with_captions: Bool) -> (Text, Bool) {
   var texts = List<Text>(), are_exact = true
   for part in parts {
     (text, is_exact) = text_of(part)
-    texts.push(if is_html(part) { html_text.plain_text(text) } else { text })
+    texts.push(if is_html(part) { html_text.plain_text(text, with_captions) } else { text })
     are_exact = are_exact and is_exact and not (is_html(part) and html_text.strikes_words(text))
   }
 

@@ -13,7 +13,7 @@ const line_tags: List<Text> = [
 const max_marks = 100
 
 // Each blockquote becomes a > mark, and a link is followed by its address unless it shows that.
-pub fn plain_text(source: Str) -> Text {
+pub fn plain_text(source: Str, with_captions: Bool) -> Text {
   var text = "", depth = 0, is_code = false, is_preformatted = false, link = "", label = ""
   for token in html.tokenizer(source) {
     match token {
@@ -28,6 +28,7 @@ pub fn plain_text(source: Str) -> Text {
         }
 
         separate(edit text, tag.name, depth)
+        if with_captions and caption_of(tag) is some(caption) { text.add("[{caption}]") }
       }
       :end(name) => {
         is_code = false
@@ -78,10 +79,15 @@ fn marks(depth: Int) -> Text { "> ".repeat(min(depth, max_marks)) }
 pub fn captions(source: Str) -> List<Text> {
   var found = List<Text>()
   for token in html.tokenizer(source) {
-    if token is :start(tag) and tag.get("alt") is some(caption) { found.push(caption) }
+    if token is :start(tag) and caption_of(tag) is some(caption) { found.push(caption) }
   }
 
   found
+}
+
+fn caption_of(tag: html.Tag) -> Str? {
+  caption = try tag.get("alt")
+  if caption.chars.all(c => c.is_space()) { none } else { caption }
 }
 
 // Whether any words are struck through, which plain text can't show.

@@ -12,6 +12,7 @@ pub type Message {
   pub readonly files: List<File>,
   pub readonly listed_files: Wording,  // A printed message only names its attachments.
   pub readonly asides: List<Wording>,
+  pub readonly captions: Wording,  // Its body has these, but between brackets.
   pub readonly is_fully_read: Bool,
   pub readonly body: Body,
   pub readonly wording: Wording,  // The whole body, with all that it quotes or attaches.
@@ -26,6 +27,7 @@ pub fn Message.new(upload: [u8]) -> Message {
   claim result.header == upload_says.header and result.files == upload_says.files
   claim result.topic == identity.topic_of(upload_says.header.subject).0
   claim characters(result.listed_files.spaced) == characters(upload_says.header.attachments)
+  claim characters(result.captions.spaced) == characters(upload_says.captions)
   claim result.is_fully_read == upload_says.is_fully_read
   claim result.asides.size == upload_says.asides.size
   claim every at, aside in result.asides {
@@ -42,6 +44,7 @@ pub fn Message.new(upload: [u8]) -> Message {
     files: decoded.files,
     listed_files: Wording(decoded.header.attachments),
     asides: decoded.asides.map(aside => Wording(aside)),
+    captions: Wording(decoded.captions),
     is_fully_read: decoded.is_fully_read,
     wording: body.wording(),
     body,
@@ -101,7 +104,7 @@ pub spec fn Message.covers(self, other: Message) -> Bool {
     and @mentions(other.topic, @topic)
     and @mentions(other.listed_files, @listed_files)
     and every aside in other.asides {
-      @wording.has_unbroken(aside) or any own in @asides { own.has_unbroken(aside) }
+      @mentions(aside, @captions) or any own in @asides { own.has_unbroken(aside) }
     }
     and every file in other.files {
       any own in @files { own.name == file.name and own.digest == file.digest }
@@ -128,6 +131,8 @@ pub fn Message.has_all_text(self, voice: Size, other: Message) -> Bool {
     and (@listed_files.contains(other.listed_files) or @wording.contains(other.listed_files))
     and other.files.all(file => @files.has(file))
     and other.asides.all(
-      aside => @asides.any(own => own.contains(aside)) or @wording.contains(aside)
+      aside => @asides.any(own => own.contains(aside))
+        or @captions.contains(aside)
+        or @wording.contains(aside)
     )
 }

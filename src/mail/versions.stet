@@ -1,5 +1,6 @@
 // Compares the version of a message that's shown with another that was sent along with it.
 import unicode
+import ./wording { Wording }
 
 // A run of letters and digits, or a punctuation mark. `is_layout` says that a mail program may have
 // added it in making a plain version.
@@ -22,6 +23,27 @@ pub fn adds_nothing(other: Str, shown: Str) -> Bool {
   }
 
   found == wanted.size
+}
+
+// Whether `shown` has each of these pictures' captions, as [City logo] or [image: City logo].
+pub fn has_captions(shown: Str, captions: [Text]) -> Bool {
+  var found = Set<Text>()
+  for at, piece in shown.split('[') {
+    if at > 0 and piece.cut(']') is (inside, some(_)) {
+      found.add(unwrapped(inside.trim_prefix("image:")))
+    }
+  }
+
+  captions.all(caption => found.has(unwrapped(caption)))
+}
+
+fn unwrapped(caption: Str) -> Text {
+  Wording(caption.lines().map(line => line.trim_chars(ascii_set("> "))).join(" ")).spaced
+}
+
+// Writes each caption in one way, and apart from any link that's next to it.
+pub fn with_captions_alike(text: Str) -> Text {
+  text.replace("[image: ", "[").replace("[image:", "[").replace("[", " [").replace("]", "] ")
 }
 
 // Plain text writes *bold* and _underlined_ words so, and may have simpler punctuation.
