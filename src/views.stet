@@ -71,7 +71,7 @@ pub spec fn EntryView.shows(self, entry: Entry) -> Bool {
 }
 
 pub spec fn EntryView.has_text_of(self, decoded: decoding.Decoded) -> Bool {
-  @text == decoded.text
+  @text == decoded.whole_text()
     and @header == decoded.header
     and (@asides else []) == decoded.asides
     and @files == decoded.files.map(file => file.name)

@@ -2,7 +2,7 @@
 // attaches.
 part proofs/body
 
-import ./decoding { Attached, Ids }
+import ./decoding { Attached, characters_with, Ids }
 import ./header { ends_sentence, full_line_bytes, Header, starts_in_lower_case }
 import ./identity
 import ./wording { appears_in_order, characters, characters_join, is_written, Wording }
@@ -188,7 +188,7 @@ data Open { voice: Size, depth: Size, is_silent: Bool = true, has_heading: Bool 
 type Splitter { body: Body, path: List<Open>, max_voices: Int }
 
 pub fn Body.new(text: Str, attached: [Attached] = []) -> Body {
-  claim result.characters() == characters(text)
+  claim result.characters() == characters_with(text, attached)
 
   var splitter = Splitter {
     body: Body { voices: [Voice { quoted_by: none }] },
@@ -200,7 +200,9 @@ pub fn Body.new(text: Str, attached: [Attached] = []) -> Body {
 
   // The voice that a message at each depth is attached to.
   var carriers: List<Size> = [0]
-  for message in attached {
+  for at, message in attached {
+    invariant splitter.body.characters() == characters_with(text, attached[..at])
+
     voice = splitter.begin_attached(message, carriers[message.depth])
     carriers.truncate(message.depth + 1)
     carriers.push(voice)

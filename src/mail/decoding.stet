@@ -6,6 +6,7 @@ import ./header { Header }
 import ./html_text
 import ./identity { Sent }
 import ./versions
+import ./wording { characters, characters_join }
 
 // An attached file. Two with the same digest have the same contents.
 pub data File { name: Text, digest: Text }
@@ -29,13 +30,23 @@ pub data Decoded {
   is_fully_read: Bool = true,  // If not, the upload may say more than `text` does.
 }
 
+// The characters of a message's own text, and of each attached message's heading and text.
+pub spec fn characters_with(text: Str, attached: [Attached]) -> [Int] {
+  characters(text)
+    + attached.flat_map(message => characters(message.heading) + characters(message.text))
+}
+
 // Its own text, and then each attached message under its heading.
 pub fn Decoded.whole_text(self) -> Text {
+  claim characters(result) == characters_with(@text, @attached)
+
   var text = copy @text
-  for message in @attached {
-    text.add("\n\n")
+  for at, message in @attached {
+    invariant characters(text) == characters_with(@text, @attached[..at])
+
+    proof characters_join(text, message.heading)
     text.add(message.heading)
-    text.add("\n")
+    proof characters_join(text, message.text)
     text.add(message.text)
   }
 
@@ -143,7 +154,7 @@ fn Decoded.read_attached(edit self, files: [mime.Part], limits: mime.Limits) {
       depth: 0,
       header: message.header,
       ids: Ids { own: message.id, ancestors: message.ancestors },
-      heading: "---------- Attached message ----------\n{message.header.printed()}",
+      heading: "\n\n---------- Attached message ----------\n{message.header.printed()}\n",
       text: message.text,
     })
 

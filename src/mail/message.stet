@@ -23,7 +23,7 @@ pub type Message {
 
 pub fn Message.new(upload: [u8]) -> Message {
   spec upload_says = decoding.decode(upload)
-  claim result.body.characters() == characters(upload_says.text)
+  claim result.body.characters() == decoding.characters_with(upload_says.text, upload_says.attached)
   claim result.header == upload_says.header and result.files == upload_says.files
   claim result.topic == identity.topic_of(upload_says.header.subject).0
   claim characters(result.listed_files.spaced) == characters(upload_says.header.attachments)
