@@ -11,6 +11,7 @@
 // 6. Outsiders get nothing: the claim of `add_routes`.
 // 7. No attached message is hidden: the claims of `Message.new` and `views.entry_view` cover those
 //    that decoding returns. That it returns each one, or else marks its carrier, is only tested.
+// 8. A changed subject is shown: the same claims as rule 2.
 
 import cores
 import semaphore { Semaphore }

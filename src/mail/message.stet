@@ -92,6 +92,24 @@ pub spec fn Place.is_exactly(self, original: Place, messages: [Message]) -> Bool
     and (quoted.answers == written.answers or quoted.quoted_size != written.quoted_size)
 }
 
+// The subject that a quotation prints, for claims.
+pub spec fn Place.printed_subject(self, messages: [Message]) -> [u8] {
+  if voice_at(self, messages) is some(voice) { voice.header.subject } else { "" }
+}
+
+// Whether this place has no subject, or the same as the original apart from its marks.
+pub spec fn Place.keeps_subject(self, original: Place, messages: [Message]) -> Bool {
+  topic_at(self, messages) is none or topic_at(self, messages) == topic_at(original, messages)
+}
+
+spec fn topic_at(place: Place, messages: [Message]) -> Wording? {
+  if place.voice == 0 {
+    (try messages.get(place.message)).topic
+  } else {
+    (try voice_at(place, messages)).topic
+  }
+}
+
 spec fn voice_at(place: Place, messages: [Message]) -> Voice? {
   (try messages.get(place.message)).body.voices.get(place.voice)
 }

@@ -6,14 +6,16 @@ import ./sources { Quotation, Sources }
 
 // One way of misquoting a source. It has `answers` if only their places are wrong, and a `subject`
 // if it prints another.
-pub data Version { source: Size, words: Text, answers: List<Answer>?, subject: Wording? }
+pub data Version { source: Size, words: Text, answers: List<Answer>?, subject: Text? }
 
 // A misquotation that's handed down a thread is shown once, with every message that has it.
 pub fn find(messages: [Message], sources: Sources) -> Map<Version, List<Quotation>> {
   claim every quotation in sources.quotations { is_collected(quotation, result, messages, sources) }
   claim every key, group in result {
     every quotation in group {
-      quotation.source == key.source and quotation.place.words(messages) == key.words
+      quotation.source == key.source
+        and quotation.place.words(messages) == key.words
+        and sources.is_new_subject(key.subject, quotation, messages)
     }
   }
 
@@ -27,7 +29,7 @@ pub fn find(messages: [Message], sources: Sources) -> Map<Version, List<Quotatio
       quoted = quotation.place.speaker(messages)
       answers = if sources.is_rearranged(messages, quotation) { some(quoted.answers) } else { none }
       subject = if sources.is_retitled(messages, quotation) {
-        some(Wording(quoted.header.subject))
+        some(Wording(quoted.header.subject).spaced)
       } else {
         none
       }
@@ -48,6 +50,6 @@ pub spec fn is_collected(
   sources: Sources,
 ) -> Bool {
   source = sources.all.get(quotation.source) else return false
-  quotation.place.is_exactly(source.place, messages)
+  quotation.is_faithful(source, messages)
     or quotation.place.message < messages.size and any _, group in groups { group.has(quotation) }
 }

@@ -1,9 +1,10 @@
 // Works out which message each upload and each quotation is of. Such a message is a source: it was
 // sent once, but may have been uploaded several times, or only quoted.
+import ../mail/body { Voice }
 import ../mail/header { Header }
 import ../mail/identity { People, Sent }
 import ../mail/message { Message, Place }
-import ../mail/wording { Wording }
+import ../mail/wording { characters, Wording }
 import ./catalog { Catalog }
 import ./likeness { Evidence, Grounds, Traits }
 
@@ -36,6 +37,23 @@ pub fn Sources.is_retitled(self, messages: [Message], quotation: Quotation) -> B
     and not (@all[quotation.source].titled.topic(messages) is some(own) and own == printed)
 }
 
+// Whether the quotation has its source's words in the same places, and prints no other subject.
+pub spec fn Quotation.is_faithful(self, source: Source, messages: [Message]) -> Bool {
+  @place.is_exactly(source.place, messages) and @place.keeps_subject(source.titled, messages)
+}
+
+// Whether `shown` is the subject that the quotation changes its source's to, or none if it doesn't.
+pub spec fn Sources.is_new_subject(
+  self,
+  shown: Text?,
+  quotation: Quotation,
+  messages: [Message],
+) -> Bool {
+  source = @all.get(quotation.source) else return false
+  if quotation.place.keeps_subject(source.titled, messages) { return shown is none }
+  shown is some(text) and characters(text) == characters(quotation.place.printed_subject(messages))
+}
+
 // Whether it has its source's words, but has moved an answer to another question.
 pub fn Sources.is_rearranged(self, messages: [Message], quotation: Quotation) -> Bool {
   quotation.place.speaker(messages).rearranges(@all[quotation.source].place.speaker(messages))
@@ -45,7 +63,9 @@ pub fn Sources.is_rearranged(self, messages: [Message], quotation: Quotation) ->
 pub spec fn Sources.are_uploaded(self) -> Bool {
   every at, source in @all {
     if source.place.voice == 0 {
-      @of_upload.get(source.place.message) is some(own) and own == at
+      @of_upload.get(source.place.message) is some(own)
+        and own == at
+        and source.titled == source.place
     }
   }
 }
@@ -56,11 +76,16 @@ pub spec fn Sources.has_source_for(self, message: Int, voice: Int) -> Bool {
   }
 }
 
-// Whether every quotation that has any words has been given a source.
+// Whether the voice has any words, or prints a subject.
+spec fn says_anything(voice: Voice) -> Bool {
+  voice.wording.spaced != " " or voice.topic is not none
+}
+
+// Whether every quotation that says anything has been given a source.
 pub spec fn Sources.cover(self, messages: [Message]) -> Bool {
   every at, message in messages {
     every voice in 1..message.body.voices.size {
-      if message.body.voices[voice].wording.spaced != " " { @has_source_for(at, voice) }
+      if says_anything(message.body.voices[voice]) { @has_source_for(at, voice) }
     }
   }
 }
@@ -85,7 +110,7 @@ pub fn find(messages: [Message]) -> Sources {
     invariant every quoted in unmatched { quoted.place.voice != 0 }
     invariant every done in 0..at {
       every voice in 1..messages[done].body.voices.size {
-        if messages[done].body.voices[voice].wording.spaced != " " {
+        if says_anything(messages[done].body.voices[voice]) {
           is_noted(finder.found, unmatched, done, voice)
         }
       }
@@ -133,9 +158,7 @@ fn Finder.match_quotations(
   claim (old unmatched).is_prefix_of(unmatched)
   claim every each in (old unmatched).size..unmatched.size { unmatched[each].place.voice != 0 }
   claim at < messages.size and every voice in 1..messages[at].body.voices.size {
-    if messages[at].body.voices[voice].wording.spaced != " " {
-      is_noted(@found, unmatched, at, voice)
-    }
+    if says_anything(messages[at].body.voices[voice]) { is_noted(@found, unmatched, at, voice) }
   }
 
   quoted = @quoted_traits(messages[at])
@@ -194,7 +217,10 @@ fn Finder.name_source(edit self, messages: [Message], at: Size, id: Str) {
   claim @found.of_upload == (old self).found.of_upload
   claim @found.quotations == (old self).found.quotations
   claim @found.all.size == (old self).found.all.size
-  claim every each, source in @found.all { source.place == (old self).found.all[each].place }
+  claim every each, source in @found.all {
+    source.place == (old self).found.all[each].place
+      and source.titled == (old self).found.all[each].titled
+  }
 
   if @found.by_id.has(id) { return }
   @found.by_id[id] = at
@@ -209,7 +235,7 @@ fn Finder.name_source(edit self, messages: [Message], at: Size, id: Str) {
 fn Finder.quoted_traits(self, message: Message) -> List<(Size, Traits)> {
   claim every quoted in result { quoted.0 != 0 }
   claim every voice in 1..message.body.voices.size {
-    if message.body.voices[voice].wording.spaced != " " {
+    if says_anything(message.body.voices[voice]) {
       any quoted in result { quoted.0 == voice }
     }
   }
@@ -225,7 +251,7 @@ fn Finder.quoted_traits(self, message: Message) -> List<(Size, Traits)> {
   var topics: List<Wording> = [message.topic], found = List<(Size, Traits)>()
   for at in 1..voices.size {
     invariant every done in 1..at {
-      if voices[done].wording.spaced != " " {
+      if says_anything(voices[done]) {
         any quoted in found { quoted.0 == done }
       }
     }

@@ -103,8 +103,8 @@ spec fn is_covered(id: Text, keeper: Text, ids: [Text], messages: [Message]) -> 
   }
 }
 
-// Rule 2: this is the entry of the quotation's source. Either it has the very words that are
-// quoted, in the same places, or it shows them as a difference.
+// Rules 2 and 8: this is the entry of the quotation's source. Either it has the very words that are
+// quoted, in the same places, and any subject that's printed, or it shows them as a difference.
 pub spec fn Entry.accounts_for(
   self,
   quotation: Quotation,
@@ -114,22 +114,33 @@ pub spec fn Entry.accounts_for(
 ) -> Bool {
   source = found.all.get(quotation.source) else return false
   quoter = ids.get(quotation.place.message) else return false
-  (quoted, original) = (quotation.place.words(messages), source.place.words(messages))
   is_of_source = if @standing is :reconstructed(rebuilt) {
     source.place.voice != 0
-      and characters(rebuilt.text) == characters(original)
+      and characters(rebuilt.text) == characters(source.place.words(messages))
+      and rebuilt.header.subject.bytes == source.titled.printed_subject(messages)
       and rebuilt.quoted_in.has(quoter)
   } else {
-    source.place.voice == 0 and ids.get(source.place.message) == @id
+    source.place.voice == 0
+      and source.titled == source.place
+      and ids.get(source.place.message) == @id
   }
 
   is_of_source
-    and (quotation.place.is_exactly(source.place, messages) or show(@differences, quoted, quoter))
+    and (quotation.is_faithful(source, messages)
+      or show(@differences, quotation, quoter, found, messages))
 }
 
-spec fn show(shown: [Difference], quoted: [u8], quoter: Text) -> Bool {
+spec fn show(
+  shown: [Difference],
+  quotation: Quotation,
+  quoter: Text,
+  found: Sources,
+  messages: [Message],
+) -> Bool {
   any difference in shown {
-    characters(difference.text) == characters(quoted) and difference.quoted_in.has(quoter)
+    characters(difference.text) == characters(quotation.place.words(messages))
+      and found.is_new_subject(difference.subject, quotation, messages)
+      and difference.quoted_in.has(quoter)
   }
 }
 
@@ -255,8 +266,8 @@ fn differences_by_source(
   claim every quotation in found.quotations { quotation.place.message < messages.size }
   claim every quotation in found.quotations {
     if found.all.get(quotation.source) is some(source)
-        and not quotation.place.is_exactly(source.place, messages) {
-      is_shown(quotation, result, ids, messages)
+        and not quotation.is_faithful(source, messages) {
+      is_shown(quotation, result, found, ids, messages)
     }
   }
 
@@ -265,7 +276,7 @@ fn differences_by_source(
   for key, group in groups {
     invariant every done, members in groups {
       if not _rest.has(done) {
-        every quotation in members { is_shown(quotation, differing, ids, messages) }
+        every quotation in members { is_shown(quotation, differing, found, ids, messages) }
       }
     }
 
@@ -283,6 +294,8 @@ fn difference_of(
   messages: [Message],
 ) -> Difference {
   claim group.size > 0 and characters(result.text) == characters(group[0].place.words(messages))
+  claim (result.subject is none) == (version.subject is none)
+  claim if result.subject is some(text) { text.bytes == group[0].place.printed_subject(messages) }
   claim every quotation in group { names_quoter(result.quoted_in, quotation, ids) }
 
   is_named = group.any(quotation => quotation.grounds is some(:headers | :headers_and_words))

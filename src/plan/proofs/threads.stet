@@ -71,12 +71,13 @@ spec fn is_listed(quotation: Quotation, listed: [List<Quotation>]) -> Bool {
 spec fn is_shown(
   quotation: Quotation,
   differing: [List<Difference>],
+  found: Sources,
   ids: [Text],
   messages: [Message],
 ) -> Bool {
   differing.get(quotation.source) is some(shown)
     and ids.get(quotation.place.message) is some(quoter)
-    and show(shown, quotation.place.words(messages), quoter)
+    and show(shown, quotation, quoter, found, messages)
 }
 
 spec fn Findings.lists_every_quotation(self) -> Bool {
@@ -86,8 +87,8 @@ spec fn Findings.lists_every_quotation(self) -> Bool {
       is_listed(quotation, @quotations)
         and quotation.place.message < @ids.size
         and @sources.all.get(quotation.source) is some(source)
-        and (quotation.place.is_exactly(source.place, @messages)
-          or is_shown(quotation, @differences, @ids, @messages))
+        and (quotation.is_faithful(source, @messages)
+          or is_shown(quotation, @differences, @sources, @ids, @messages))
     }
 }
 
@@ -105,6 +106,7 @@ spec fn Findings.is_reconstruction(self, at: Int, entry: Entry) -> Bool {
     and @differences.get(at) == entry.differences
     and @sources.all.get(at) is some(source)
     and characters(rebuilt.text) == characters(source.place.words(@messages))
+    and rebuilt.header.subject.bytes == source.titled.printed_subject(@messages)
     and @quotations.get(at) is some(group)
     and every quotation in group { names_quoter(rebuilt.quoted_in, quotation, @ids) }
 }
