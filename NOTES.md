@@ -1,25 +1,9 @@
 # Notes
 
 ## Open questions about the spec
-- **Who may see what?** One server is one newsroom. Nobody joins by themselves, and every member may
-  read every batch, accepted or not.
-- **What is "all its text"?** We take it to be the body, the subject and the attachments. Sender,
-  recipients and date needn't appear in the kept message, so a thread still lists them for each
-  message that's set aside. A field that may hold a sentence counts as text (see asides, below).
-  Other header fields, and HTML's comments, styles and scripts, are only in the upload. So a message
-  can be set aside with a sentence in `Follow-up:` or `Organization:`, or a few capitalized words in
-  `To:`. Counting those would keep most real mail.
-- **Is a quotation with wholly other words, whole hours apart, of the same message?** If no id or
-  zone settles it, we say no. "Approved." at 14:05, quoted as "Denied." at 9:05, is then a
-  reconstruction in another thread. Saying yes would report some true replies as misquoting.
-- **May a printed message have a line above its header,** as Outlook prints its owner's name? We
-  take the header to begin a quotation, so the message is kept, and is also shown as reconstructed.
-  Skipping the line would take a one-line forward for the message that it forwards.
-- **Does a shortened quotation "differ in wording"?** We say yes, since leaving out a "not" changes
-  the meaning. It's shown, marked `shortened`.
-- **May an editor turn a batch down, or overrule part of a proposal?** The spec only has accepting.
-  A batch that isn't wanted is left unaccepted, and an acceptance can't be undone. So after an
-  upgrade, the reading list keeps its old decisions until another batch is accepted.
+- **Should more marks be ignored in a subject?** We ignore only those that were already. So a
+  quotation that prints "(no subject)" for none, a list's tag, or a mark such as `TR:` or `RV:`, is
+  shown as `retitled`, and its original isn't set aside for it.
 
 ## Rules that must always hold
 1. A message is set aside only if all its text appears in one that's kept.
@@ -34,6 +18,16 @@
 8. A quotation that changes its original's subject is always shown.
 
 ## Other rules
+- One server is one newsroom. Nobody joins by themselves, and every member may read every batch,
+  accepted or not.
+- An editor can't turn a batch down or overrule part of a proposal. A batch that isn't wanted is left
+  unaccepted, and an acceptance can't be undone. So after an upgrade, the reading list keeps its old
+  decisions until another batch is accepted.
+- "All its text" is a message's body, subject, attachments and asides. Sender, recipients and date
+  needn't appear in the kept message, so a thread still lists them for each that's set aside. Other
+  header fields, and HTML's comments, styles and scripts, are only in the upload. So a message can be
+  set aside with a sentence in `Follow-up:` or `Organization:`, or a few capitalized words in `To:`.
+- A shortened quotation differs in wording, since leaving out a "not" changes the meaning.
 - Case and punctuation are part of the wording. White space and `>` marks at the start of a line
   aren't, and nor is a break after a word's hyphen or dash, or between Chinese or Japanese
   characters. A break anywhere else in a word, such as a long link, shows as a difference.
@@ -56,12 +50,15 @@
   don't write, a sentence in place of a `Received:` stamp or an mbox's separator, or a picture's
   `alt` text. It has to appear in the kept message. If the plain version has every picture's `alt`
   text in brackets, that's part of the body, and isn't an aside.
-- A few capitalized words in a sender, a list of recipients or a date are taken for part of it, and so
-  are a surname's particles, such as "de la", and words such as "of the" in a quoted name. A
-  raw field with a hyphen in its name is taken for a mail program's, whatever it says. So is one of
+- A few capitalized words in a sender, a list of recipients or a date are taken for part of it. So
+  are a surname's particles, such as "de la", and words such as "of the" in a quoted name.
+- A raw field with a hyphen in its name is taken for a mail program's, whatever it says. So is one of
   Exchange's, such as `msip_labels:`, if it has settings or codes and not a sentence.
 - A quotation that gives another sender or time is taken to be of another message, and is
-  reconstructed.
+  reconstructed. So is one with wholly other words, whole hours apart, if no id or zone settles it:
+  "Approved." at 14:05, quoted as "Denied." at 9:05, is a reconstruction in another thread.
+- If a printed message has a line above its header, as Outlook prints its owner's name, the header
+  begins a quotation. So the message is kept, and is also shown as reconstructed.
 - A quotation is `rearranged` only if it has its original's words and quotes just as much in turn.
   If it also changes or shortens what it quotes, only that is shown as a difference.
 - A line that ends in "wrote:" isn't a heading if it reads as a sentence. A name in lower case with
@@ -75,7 +72,7 @@
   whose original has none. Two quotations share a difference only if they print the same marks.
 - A subject that ends a printed header runs on to the next blank line if it's indented, or if its
   lines are full. Three or more that aren't indented, and that end as a sentence does, are taken for
-  a subject and a paragraph, so a quotation that wraps one so shows a difference.
+  a subject and a paragraph, so a faithful quotation of such a subject shows a difference.
 - The rest of a heading makes no difference, and nor does leaving out an aside.
 - A reply with neither ids nor quotations joins the latest message on its subject that was sent to
   its writer.
