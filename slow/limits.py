@@ -50,6 +50,37 @@ def html_pairs():
         yield in_html(number + 1, f"Why?\n> *{said}*", f"Why?<blockquote><b>{said}</b></blockquote>")
 
 
+def raw(number, body):
+    return f"Message-ID: <{number}@city>\nNote: box {number}\n" + printed(number, body)
+
+
+def carrying(number, messages):
+    parts = "".join(f"--b{number}b\nContent-Type: message/rfc822\n\n{each}\n" for each in messages)
+    return (
+        f"From: Bo\nSubject: Fwd: Bill\nContent-Type: multipart/mixed; boundary=b{number}b\n\n"
+        f"--b{number}b\n\nSee {number}.\n{parts}--b{number}b--\n"
+    )
+
+
+def attached_pairs():
+    for number in range(10_000):
+        original = raw(number, words(number, 290))
+        yield from [original, carrying(number, [original])]
+
+
+def attached_digest():
+    originals = [raw(number, words(number, 120)) for number in range(4_900)]
+    copies = [carrying(0, originals)] * 4
+    return copies + originals + copies
+
+
+def deeply_attached(number):
+    """Nearly 8 MiB of short lines, within 99 messages, of which up to seven are encoded."""
+    plain = "Content-Type: message/rfc822\n\n"
+    encoded = "Content-Transfer-Encoding: quoted-printable\n" + plain
+    return encoded * number + plain * (99 - number) + raw(number, "a b c d\n" * (MIB - 1_000))
+
+
 # Each gives its messages, and how many of them are kept.
 SHAPES = {
     "copies": lambda: ([printed(0, words(0, 400))] * 20_000, 1),
@@ -71,6 +102,13 @@ SHAPES = {
         [printed(0, words(0, 100_000))]
         + [printed(n, "No\n\n" + printed(0, f"w0x{n} is wrong")) for n in range(1, 2_000)], 2_000),
     "html_pairs": lambda: (list(html_pairs()), 10_000),
+    "attached_pairs": lambda: (list(attached_pairs()), 10_000),
+    "attached_digest": lambda: (attached_digest(), 1),
+    "deeply_attached": lambda: ([deeply_attached(n) for n in range(8)], 8),
+    "all_retitled": lambda: (
+        [printed(0, words(0, 400))]
+        + [printed(n, "No\n\n" + printed(0, words(0, 400)).replace("Bill", f"Bill {n}")) for n in range(1, 20_000)],
+        20_000),
     "blank_lines": lambda: (["\n".join(["a"] + [">", ""] * (2 * MIB))], 1),
     "many_marks": lambda: ([("Ann wrote:\n" + ">" * 1_000 + " a\n") * 8_000], 1),
 }
