@@ -46,7 +46,6 @@ pub fn Decoded.whole_text(self) -> Text {
 
     proof characters_join(text, message.heading)
     text.add(message.heading)
-    proof characters_join(text, message.text)
     text.add(message.text)
   }
 

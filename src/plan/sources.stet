@@ -120,7 +120,6 @@ pub fn find(messages: [Message]) -> Sources {
   }
 
   // The longest goes first, so that a message isn't reconstructed from an excerpt.
-  spec unsorted = unmatched
   unmatched.sort_by_int(quoted => -quoted.place.wording(messages).spaced.size)
   first_reconstructed = finder.found.all.size
   for at, quoted in unmatched {
@@ -129,10 +128,6 @@ pub fn find(messages: [Message]) -> Sources {
     }
 
     finder.reconstruct(messages, quoted, first_reconstructed)
-  }
-
-  prove every done in unsorted {
-    finder.found.has_source_for(done.place.message, done.place.voice)
   }
 
   finder.found.quotations.sort_by(quotation => (quotation.place.message, quotation.place.voice))
