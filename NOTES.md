@@ -1,13 +1,18 @@
 # Notes
 
 ## Open questions about the spec
-- **Should more marks be ignored in a subject?** We ignore only those that were already. So a
-  quotation that prints "(no subject)" for none, a list's tag, or a mark such as `TR:` or `RV:`, is
-  shown as `retitled`, and its original isn't set aside for it.
+- **Is a last line such as "Cc: Mayor", a blank line above a quoted `From:`, part of that header?**
+  Blank lines no longer end a header, but a heading isn't compared, so that would hide a change to
+  the line, against rule 2. We leave it in the text, unless the fields above `From:` give a date. For
+  the same reason, fields that never reach a `Subject:` aren't joined across a blank line if one of
+  them reads as a sentence.
+- **Which copy is a quotation's original, if copies differ in their passages?** We take the first that
+  was uploaded, as for differences, so only its entry has `passage_changes`.
 
 ## Rules that must always hold
-1. A message is set aside only if all its text appears in one that's kept.
-2. A quotation that differs from its original in wording is always shown.
+1. A message is set aside only if all its text, passages included, appears in one that's kept.
+2. A quotation that differs from its original in wording is always shown, as a difference or a
+   passage change.
 3. A reconstructed message is always labeled as one.
 4. No uploaded message is ever changed or destroyed.
 5. The reading list changes only when an editor accepts a batch, and then just as the proposal that
@@ -16,6 +21,7 @@
 7. An attached message is never hidden: its words can be read in the reading list, or its carrier has
    a notice.
 8. A quotation that changes its original's subject is always shown.
+9. Only what was declared is taken out, and every stamp that's taken out is on its upload's entry.
 
 ## Other rules
 - One server is one newsroom. Nobody joins by themselves, and every member may read every batch,
@@ -57,17 +63,23 @@
 - A quotation that gives another sender or time is taken to be of another message, and is
   reconstructed. So is one with wholly other words, whole hours apart, if no id or zone settles it:
   "Approved." at 14:05, quoted as "Denied." at 9:05, is a reconstruction in another thread.
-- If a printed message has a line above its header, as Outlook prints its owner's name, the header
-  begins a quotation. So the message is kept, and is also shown as reconstructed.
+- If a printed message has a line above its header, and that isn't a stamp, the header begins a
+  quotation. So the message is kept, and is also shown as reconstructed.
+- Blank lines between a printed header's fields don't end it before it has had its `Subject:`, even
+  if they lack its `>` marks. They do if the fields below them repeat one that it has, or if they
+  fall within a field.
 - A quotation is `rearranged` only if it has its original's words and quotes just as much in turn.
   If it also changes or shortens what it quotes, only that is shown as a difference.
 - A line that ends in "wrote:" isn't a heading if it reads as a sentence. A name in lower case with
   no address reads as one, so its quotation then has no sender.
 - A time that names no zone may be from any zone, and 3/4/2021 may be March 4 or April 3.
 - In an unmarked (Outlook) quotation, a disclaimer that the replier's server put at the very bottom
-  counts as part of the oldest quoted message, and so shows as a difference.
+  counts as part of the oldest quoted message. So it shows there as a difference, or as a passage
+  change if it's declared.
 - A missing message is reconstructed from its longest quotation. Its other versions are differences.
   It has the subject of the longest that prints one.
+- No more marks are ignored in a subject. So a quotation that prints "(no subject)" for none, a
+  list's tag, or a mark such as `TR:` or `RV:`, is `retitled`, and its original isn't set aside for it.
 - A printed subject that's only a mark, such as `Re:`, is compared like any other, and so is one
   whose original has none. Two quotations share a difference only if they print the same marks.
 - A subject that ends a printed header runs on to the next blank line if it's indented, or if its
@@ -84,3 +96,18 @@
   lines, and with `>From` unescaped, even where that `>` marked a quotation. One in UTF-16 isn't
   split.
 - A long original with very many differences shows the later ones without `kind` and `changes`.
+- A stamp or a passage may have blank lines within it, and is spaced and wrapped by the same rule as
+  wording. Of two stamps that match just the same lines, the first that's declared is counted.
+- A stamp is a line of the upload, or of a body that's in HTML or is encoded. Behind a `>` mark it's
+  ordinary wording. It's listed without the white space at the ends of its lines.
+- `owner_line` doesn't apply to raw mail or to an attached message. The rules of underscores around
+  the owner's line are dropped, and aren't listed.
+- A passage's lines all have to be behind as many `>` marks, so that it's one writer's. Any marks in
+  its declaration are ignored. In counting its five words, each Chinese or Japanese character is one.
+- Passages with the same words are one passage, whose `text` is the first that was accepted. Its
+  `uploads` count the whole reading list's as well as the batch's.
+- A passage change compares a quotation's own lines with its original's, and not those that they
+  quote in turn. A quotation that has nothing but a passage is still a quotation.
+- A difference's `text` and `changes` have no passages.
+- Setting a batch's boilerplate puts its proposal out of date even if nothing changes. Until there's a
+  new one, its threads are shown as they were.
