@@ -176,8 +176,26 @@ fn read_lines(text: Str) -> List<Line> {
     }
   }
 
+  mark_page_breaks(edit lines)
   proof flat_map_same(lines, line => characters(line.text), parts, part => characters(part))
   lines
+}
+
+// The blank lines of a page break have no marks. Within a quoted header, this gives them its own.
+fn mark_page_breaks(edit lines: List<Line>) {
+  claim lines.size == (old lines).size
+  claim every at, line in lines { line.text == (old lines)[at].text }
+
+  var above: Size = 0
+  for at in 1..lines.size {
+    if lines[at].text.is_blank() { continue }
+    depth = lines[at].depth
+    if at > above + 1 and lines[above].depth == depth and header.is_field(lines[at].text) {
+      for blank in above + 1..at { lines[blank].depth = depth }
+    }
+
+    above = at
+  }
 }
 
 // A voice that later lines may continue, if they have `depth` marks.
@@ -309,7 +327,7 @@ fn read_heading(run: [Str], depth: Size, later: [Line]) -> Heading? {
 
 // A memo in a body may well have "From:" or "To:", so one field isn't enough.
 fn read_quoted_fields(lines: [Str]) -> header.Printed? {
-  printed = try header.read_fields(lines)
+  printed = try header.read_fields(lines, is_quoted: true)
   Header { from, date, subject, .. } = printed.header
   if from.is_empty() or date.is_empty() and subject.is_empty() { none } else { printed }
 }

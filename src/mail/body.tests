@@ -102,3 +102,17 @@ test "a writer's sentence is never taken for part of a heading" {
   body = Body("{opening}we never paid Delta{joint}{sender} wrote:\n{mark}All is well.")
   expect body.voices[0].wording.contains(Wording("we never paid"))
 }
+
+test "a page may break within a quoted header, whatever marks its blank lines have" {
+  (mark, blank) = each(("", ""), ("> ", ">"), ("> ", ""))
+  text = "Done.\n\n{mark}From: Ann\n{blank}\n{blank}\n{mark}Sent: 3/4/21\n{blank}\n"
+    + "{mark}Subject: Bill\n{blank}\n{mark}To: Delta"
+  expect voices(text) == ["- : Done.", "0 Ann: To: Delta"]
+  expect Body(text).voices[1].header == Header { from: "Ann", date: "3/4/21", subject: "Bill" }
+}
+
+test "a writer's last line isn't taken for a field of the quoted header below it" {
+  line = each("cc: Mayor", "Date: Friday", "To: Delta", "Attachments: none")
+  expect voices("Done.\n{line}\n\nFrom: Ann\nSent: 3/4/21\nSubject: Bill\n\nIt's due.")
+    == ["- : Done. {line}", "0 Ann: It's due."]
+}

@@ -61,15 +61,40 @@ fn read_field(line: Str) -> (Field, Str)? {
   (try field_named(text[..colon].lower_ascii()), text[colon + 1..].trim_prefix("*").trim())
 }
 
+pub fn is_field(line: Str) -> Bool { read_field(line) is not none }
+
 // A line this long may have been wrapped by a mail program.
 pub const full_line_bytes = 60
 
 // How far to look past a long list of recipients for the next field.
 const max_wrapped_lines = 50
 
-// Reads the fields that `lines` begin with, if there are any.
-pub fn read_fields(lines: [Str]) -> Printed? {
-  var values = Map<Field, Text>(), at = 0
+// Reads the fields that `lines` begin with, if there are any. A page may break between two of them,
+// so blank lines don't end a header before it has had its subject. But a heading isn't compared, so
+// this doesn't join what's more likely a writer's own line.
+pub fn read_fields(lines: [Str], is_quoted: Bool = false) -> Printed? {
+  var (values, end) = read_group(lines, 0)
+  if values.is_empty() { return none }
+  var printed = Printed { header: header_of(values), line_count: end }
+  while not values.has(:subject) and next_written(lines, end) is some(start) and start > end {
+    (more, more_end) = read_group(lines, start)
+    if more.is_empty() or more.any((field, _) => values.has(field)) { break }
+
+    // The text above a quoted header may end in a line such as "Cc: Mayor".
+    if is_quoted and more.has(:from) and not values.has(:date) { break }
+    for field, value in more { values[field] = value }
+    end = more_end
+    if values.has(:subject) or not values.any((_, value) => may_be_prose(value)) {
+      printed = Printed { header: header_of(values), line_count: end }
+    }
+  }
+
+  printed
+}
+
+// Reads fields with no blank line between them, and returns the line after the last.
+fn read_group(lines: [Str], start: Size) -> (Map<Field, Text>, Size) {
+  var values = Map<Field, Text>(), at = start
   while lines.get(at) is some(line)
       and read_field(line) is some((field, value))
       and not values.has(field) {
@@ -78,8 +103,11 @@ pub fn read_fields(lines: [Str]) -> Printed? {
     at = end
   }
 
-  if values.is_empty() { return none }
-  header = Header {
+  (values, at)
+}
+
+fn header_of(values: Map<Field, Text>) -> Header {
+  Header {
     from: values.get(:from) else "",
     to: values.get(:to) else "",
     cc: values.get(:cc) else "",
@@ -88,8 +116,11 @@ pub fn read_fields(lines: [Str]) -> Printed? {
     subject: values.get(:subject) else "",
     attachments: values.get(:attachments) else "",
   }
+}
 
-  Printed { header, line_count: at }
+// The first line from `start` on that isn't blank.
+fn next_written(lines: [Str], start: Size) -> Size? {
+  start + try lines[start..].find_where(line => not line.is_blank())
 }
 
 // Returns the line after the field that begins at `start`. Rewrapping leaves the rest of a field
@@ -102,7 +133,16 @@ fn end_of_field(lines: [Str], start: Size, field: Field, earlier: Map<Field, Tex
     }
 
     if lines[at].is_blank() {
-      if at > start + 1 and is_wrapped_last_field(field, lines[start..at]) { return at }
+      if at == start + 1 { break }
+      if is_wrapped_last_field(field, lines[start..at]) { return at }
+      is_at_page_break = field is not :subject
+        and not earlier.has(:subject)
+        and next_written(lines, at) is some(below)
+        and read_field(lines[below]) is some((next, _))
+        and next is not :from
+        and next != field
+        and not earlier.has(next)
+      if is_at_page_break and is_wrapped(lines[start..at]) { return at }
       break
     }
   }
@@ -113,10 +153,7 @@ fn end_of_field(lines: [Str], start: Size, field: Field, earlier: Map<Field, Tex
 // Whether all of these lines are one field, and not a field with the body right below it.
 fn is_wrapped_last_field(field: Field, lines: [Str]) -> Bool {
   (above, last) = (lines[..lines.size - 1], lines[lines.size - 1].trim())
-  if field is :subject and lines[1..].all(line => indent_of(line) > indent_of(lines[0])) {
-    return true
-  }
-
+  if field is :subject and is_folded(lines) { return true }
   if not above.all(line => may_go_on(line)) { return false }
   match field {
     :subject => above.all(line => line.size >= full_line_bytes)
@@ -128,14 +165,23 @@ fn is_wrapped_last_field(field: Field, lines: [Str]) -> Bool {
   }
 }
 
+fn is_wrapped(lines: [Str]) -> Bool {
+  is_folded(lines) or lines[..lines.size - 1].all(line => may_go_on(line))
+}
+
+fn is_folded(lines: [Str]) -> Bool {
+  lines[1..].all(line => indent_of(line) > indent_of(lines[0]))
+}
+
 fn indent_of(line: Str) -> Int { line.size - line.trim_start().size }
 
 pub fn ends_sentence(text: Str) -> Bool { text.bytes.last() is some('.' | '?' | '!' | ':') }
 
 // Nothing requires a message's sender, recipients or date to be in the one that's kept for it, so a
 // sentence could be lost among them. This returns each such field of a printed header that may hold
-// one. `lines` are those that `read_fields` took.
-pub fn asides_in(lines: [Str]) -> List<Text> {
+// one. `taken` are the lines that `read_fields` took.
+pub fn asides_in(taken: [Str]) -> List<Text> {
+  lines = taken.filter(line => not line.is_blank())
   var asides = List<Text>(), end: Size = lines.size
   for at, line in reverse lines {
     (field, start) = read_field(line) else continue

@@ -175,3 +175,30 @@ test "a comma within quotation marks may be in an office's name, but excuses no 
   expect may_be_prose("Bo <bo@city.example>, \"{name}\" <m@city.example>") == is_prose
   expect may_be_prose("\"{name}\" <m@city.example>, Shred the Survey")
 }
+
+test "a page may break between any two fields, until the header has had its subject" {
+  recipients = each("To: Bo", "To: bo ray", "To: Ray, Bo; Fox,\nCy", "To: Bo\n  Ray", "To: Bo;\nCy")
+  fields: List<Text> = ["From: Ann", "Sent: 3/4/21", recipients, "Cc: Di", "Subject: Bill"]
+  gaps = List.filled_by(4, _ => each("\n", "\n\n \n"))
+  broken = List.filled_by(5, at => fields[at] + (gaps.get(at) else "")).join("")
+  expect read_fields("{broken}\n\nBcc: Ed".lines(), is_quoted: each(true, false)) == Printed {
+    header: read_fields(fields.join("\n").lines())?.header else panic("it's a header"),
+    line_count: broken.lines().size,
+  }
+
+  expect asides_in(broken.lines()) == asides_in(fields.join("\n").lines())
+}
+
+expect read_fields("From: Ann\nSent: 3/4/21\n\nTo: Bo\n\nPay it.".lines())?.line_count == 4
+expect read_fields("To: Bo\n\nFrom: Ann\nSubject: Bill".lines())?.line_count == 4
+
+test "a header that has no subject doesn't take in the body below it" {
+  body = each(
+    "\nPay it.\n\nSubject: Bill",
+    "Pay it.\n\nSubject: Bill",
+    "\nTo: be clear, do not pay",
+    "\nFrom: Bo\nSubject: Bill",
+    "\nTo: Staff\nFrom: Mayor\nSubject: Memo",
+  )
+  expect read_fields("From: Ann\nSent: 3/4/21\n{body}".lines())?.line_count == 2
+}
