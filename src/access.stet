@@ -35,3 +35,13 @@ pub fn require_proposer(batch: Batch, caller: SignedIn<Text>) {
     fail error.forbidden("only its reporter or an editor asks for a batch's proposal")
   }
 }
+
+pub fn may_declare(batch: Batch, tx: Tx) -> Bool {
+  batch.reporter == tx.user_id or tx.role >= Role.editor.rank
+}
+
+pub fn require_declarer(batch: Batch, tx: Tx) {
+  if not may_declare(batch, tx) {
+    fail error.forbidden("only its reporter or an editor sets a batch's boilerplate")
+  }
+}

@@ -25,6 +25,7 @@ import server/saved_state
 import ./access { Role }
 import ./accounts
 import ./batches
+import ./boilerplate
 import ./proposals { Planning }
 import ./reading_list
 import ./state { database }
@@ -41,6 +42,7 @@ fn add_routes(edit router: http.Router<Text>) {
   accounts.add_routes(edit router)
   batches.add_routes(edit router)
   uploads.add_routes(edit router)
+  boilerplate.add_routes(edit router)
   proposals.add_routes(edit router)
   reading_list.add_routes(edit router)
   router.health("/healthz", () => true)

@@ -8,6 +8,7 @@ import server/scenarios { Reply, TestClient, anonymous, as_user, kill, start }
 import ./paging { Page }
 import ./plan/office { appears_in_order, Draft, Letter, passage, words_of }
 import ./plan/samples { attached, mail, quote, request, with_parts }
+import ./state { Boilerplate }
 import ./views { EntryView, ThreadSummary, ThreadView }
 
 fn with_server(scene: fn()) {
@@ -476,6 +477,67 @@ test "mail with a logo is set aside if the reply has its caption" with scenarios
   })
 }
 
+const city = `CITY-{n}`
+const disclaimer = "This message may be a public record."
+
+fn declare(member: TestClient, batch: Str, declared: Boilerplate) -> Reply {
+  member.put("{batch}/boilerplate", json.encode(declared))
+}
+
+fn declared_in(member: TestClient, batch: Str) -> Boilerplate {
+  json.decode<Boilerplate>(member.get("{batch}/boilerplate").body)
+}
+
+test "its reporter or an editor replaces a batch's boilerplate, until it's accepted"
+    with scenarios {
+  with_server(() => {
+    (ann, bo, ed) = (hire("ann", :reporter), hire("bo", :reporter), hire("ed", :editor))
+    batch = batch_of(ann, [asked])
+    expect bo.get("{batch}/boilerplate").body == `{"stamps":[],"owner_line":false,"passages":[]}`
+    declared = Boilerplate { stamps: [city], owner_line: true, passages: [disclaimer] }
+    expect declare(bo, batch, declared).status() == 403
+    expect declare(ann, batch, declared).status() == 200 and declared_in(bo, batch) == declared
+
+    early = propose(ann, batch)
+    expect ed.put("{batch}/boilerplate", `{"owner_line":true}`).status() == 200
+    expect declared_in(bo, batch) == Boilerplate { owner_line: true }
+    expect accept(ed, batch, early).text_at("error") == "out_of_date"
+    expect accept(ed, batch, propose(ann, batch)).status() == 200
+    expect declare(ann, batch, declared).status() == 409
+    expect declare(ed, "/batches/none", declared).status() == 404
+    expect ed.get("/batches/none/boilerplate").status() == 404
+  })
+}
+
+test "boilerplate that's refused changes nothing, and the rest outlasts a restart" with scenarios {
+  with_server(() => {
+    ann = hire("ann", :reporter)
+    batch = batch_of(ann, [asked])
+    (stamp, long) = ("é".repeat(2_000), "word\u{1} ".repeat(666) + "last")
+    full = Boilerplate { stamps: List.filled(20, stamp), passages: List.filled(100, long) }
+    expect declare(ann, batch, full).status() == 200 and propose(ann, batch).status() == 201
+    for refused in [
+      Boilerplate { stamps: [`{n}`] },
+      Boilerplate { stamps: [city, `- {n}/{n} -`] },
+      Boilerplate { stamps: [""] },
+      Boilerplate { stamps: [stamp + "a"] },
+      Boilerplate { stamps: List.filled(21, city) },
+      Boilerplate { passages: ["do not pay"] },
+      Boilerplate { passages: ["do not pay Delta"] },
+      Boilerplate { passages: [long + "a"] },
+      Boilerplate { passages: List.filled(101, disclaimer) },
+    ] {
+      expect declare(ann, batch, refused).status() == 400
+    }
+
+    kill()
+    start([])
+    expect declared_in(ann, batch) == full
+    expect ann.get("{batch}/proposal").text_at("status") == "current"
+    expect declare(ann, batch, Boilerplate { passages: ["do not pay Delta yet"] }).status() == 200
+  })
+}
+
 // Rules 1 to 3. `uploaded` gives the number of the letter that each upload is a copy of.
 fn expect_whole_story(threads: [ThreadView], letters: [Letter], uploaded: Map<Text, Int>) {
   entries = threads.flat_map(thread => thread.items)
@@ -585,12 +647,13 @@ fn set_up_desk(name: Str) -> Customer {
   _ = accept(editor, done, propose(editor, done))
   pending = batch_of(editor, [text, misquoted])
   _ = editor.post("{pending}/files", asked, :text)
+  _ = declare(editor, pending, Boilerplate { stamps: [city], passages: [disclaimer] })
   _ = propose(editor, pending)
   Customer {
     people: [editor, reporter],
     staff: [log_in("chief")],
     staff_only: ["POST /members", "DELETE /members/:id"],
-    refused: [(reporter, "POST /batches/:id/accept")],
+    refused: [(reporter, "POST /batches/:id/accept"), (reporter, "PUT /batches/:id/boilerplate")],
   }
 }
 

@@ -63,6 +63,7 @@ fn draft_for(state: State, batch_id: Str) -> Draft {
     id: "",
     edition: state.edition(),
     message_count: state.uploads.count_by(it => it.batch, batch_id),
+    revision: state.revision_of(batch_id),
     counts,
     replaces,
     gaps_filled: rebuilt.originals.map((reconstruction, message) => FilledGap {

@@ -32,13 +32,24 @@ pub UploadIndexes is store.Indexes<Text, Upload> {
   fn add_keys(edit self, _id: Text, upload: Upload) { @batch.add(upload.batch) }
 }
 
+// What a batch's release has added to its pages, and what its office adds to its mail.
+pub data Boilerplate is Json {
+  stamps: List<Text> = [],
+  owner_line: Bool = false,
+  passages: List<Text> = [],
+}
+
+// `revision` counts the times that the batch's boilerplate has been set.
+pub data Declaration { boilerplate: Boilerplate, revision: Size }
+
 // What accepting a batch would do: take the threads in `replaces` off the reading list, and add the
-// proposal's own. `edition` is the list's when this was worked out, and `message_count` the
-// batch's.
+// proposal's own. `edition` is the list's when this was worked out, and `message_count` and
+// `revision` are the batch's.
 pub data Proposal {
   id: Text,
   edition: Size,
   message_count: Size,
+  revision: Size = 0,
   counts: Counts,
   replaces: List<Text>,
   gaps_filled: List<FilledGap>,
@@ -56,6 +67,7 @@ pub data Listing { batch: Text, upload_count: Size }
 pub type State {
   pub batches: store.Table<Text, Batch> = store.Table(),
   pub uploads: store.Table<Text, Upload, store.InMemory, UploadIndexes> = store.Table(),
+  pub declarations: store.Table<Text, Declaration> = store.Table(),  // by batch
 
   // Each batch's latest proposal, and that proposal's threads by batch and id.
   pub proposals: store.Table<Text, Proposal> = store.Table(),
@@ -71,6 +83,15 @@ pub fn State.is_current(self, batch_id: Str, proposal: Proposal) -> Bool {
   proposal.edition == @edition()
     and @batches.get(batch_id) is some(batch)
     and batch.message_count == proposal.message_count
+    and @revision_of(batch_id) == proposal.revision
+}
+
+pub fn State.revision_of(self, batch_id: Str) -> Size {
+  @declarations.get(batch_id)?.revision else 0
+}
+
+pub fn State.boilerplate_of(self, batch_id: Str) -> Boilerplate {
+  @declarations.get(batch_id)?.boilerplate else Boilerplate {}
 }
 
 // The reading list's edition counts the batches that have been accepted.
@@ -106,7 +127,7 @@ pub State is saved_state.Stored {
 
   fn rules(before: State, after: State, edit tx: Tx) {
     // A new table won't compile until it's listed here.
-    State { batches, uploads, proposals, threads, acceptances, reading_list } = after
+    State { batches, uploads, declarations, proposals, threads, acceptances, reading_list } = after
 
     uploads_are_fixed = uploads.all_old_rows(before.uploads, _ => false)
     kept_uploads = tx.keeps_rule("no uploaded message is changed or removed", uploads_are_fixed)
@@ -129,6 +150,19 @@ pub State is saved_state.Stored {
     )
     tx.guard_rule("only its reporter adds to a batch", into_own_batch)
 
+    by_declarer = declarations.all_changes(before.declarations, (id, _, _) => {
+      batches.get(id) is some(batch) and access.may_declare(batch, tx)
+    })
+
+    tx.guard_rule("only its reporter or an editor sets a batch's boilerplate", by_declarer)
+
+    is_revised = declarations.all_changes(before.declarations, (_, was, now) => {
+      now is some(declaration) and declaration.revision > (was?.revision else 0)
+    })
+
+    kept_revised = tx.keeps_rule("changed boilerplate has a new revision", is_revised)
+    proved require kept_revised
+
     acceptances_are_fixed = acceptances.all_old_rows(before.acceptances, _ => false)
     kept_acceptances = tx.keeps_rule("an acceptance is final", acceptances_are_fixed)
     proved require kept_acceptances
@@ -138,6 +172,7 @@ pub State is saved_state.Stored {
       upload => upload.batch,
       id => not acceptances.has(id),
     )
+      and declarations.all_changes(before.declarations, (id, _, _) => not acceptances.has(id))
       and proposals.all_changes(before.proposals, (id, _, _) => not acceptances.has(id))
       and threads.all_changes(before.threads, ((id, _), _, _) => not acceptances.has(id))
     kept_accepted =

@@ -137,3 +137,27 @@ test "an acceptance doesn't write over a thread that its proposal doesn't replac
 
   expect broken.contains("all that its proposal said")
 }
+
+fn declare(edit state: State, revision: Size = 1) {
+  boilerplate = Boilerplate { owner_line: true }
+  state.declarations.put("harbor", Declaration { boilerplate, revision })
+}
+
+test "only its reporter or an editor sets a batch's boilerplate" {
+  var state = proposed()
+  expect broken_rule(state, :reporter, after => declare(edit after)) == ""
+  state.batches.put("harbor", Batch { ..anns_batch(), reporter: "bo" })
+  expect broken_rule(state, :reporter, after => declare(edit after)).contains("only its reporter")
+  expect broken_rule(state, :editor, after => declare(edit after)) == ""
+}
+
+test "boilerplate doesn't change under a proposal, or once it's accepted" {
+  var state = proposed()
+  expect broken_rule(state, :editor, after => declare(edit after, 0)).contains("new revision")
+  declare(edit state)
+  expect broken_rule(state, :editor, after => after.declarations.remove("harbor"))
+    .contains("new revision")
+  expect broken_rule(state, :editor, after => accept(edit after)).contains("current proposal")
+  accept(edit state)
+  expect broken_rule(state, :admin, after => declare(edit after, 2)).contains("never change")
+}

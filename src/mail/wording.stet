@@ -3,6 +3,7 @@ part proofs/wording
 
 import diff
 import json { Json }
+import unicode
 
 // `spaced` has one space before and after each word, so a search of it matches only whole words.
 pub type Wording { pub readonly spaced: Text = " " }
@@ -74,6 +75,12 @@ fn is_dash(c: Char) -> Bool { c is '-' | '\u{2010}' | '–' | '—' }
 // Chinese and Japanese have no spaces, and are wrapped between any two characters.
 fn is_unspaced_script(c: Char) -> Bool {
   c is '\u{3001}'..='\u{30ff}' | '\u{3400}'..='\u{9fff}' | '\u{ff01}'..='\u{ff60}'
+}
+
+// As a reader counts them, so "well-known" is one word, and a > mark is none.
+pub fn word_count(text: Str) -> Int {
+  unicode.words(text.replace(">", ""))
+    .sum(word => max(1, word.char_list().count(c => is_unspaced_script(c))))
 }
 
 pub fn Wording.add(edit self, more: Wording) { @spaced.add(more.spaced[1..]) }

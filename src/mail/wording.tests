@@ -51,3 +51,5 @@ test "a break after a word's hyphen or dash makes no difference" (before: Text, 
   next = each("b", "5", "(")
   expect Wording("{start}\n{next}{after}") == Wording("{start}{next}{after}")
 }
+
+expect word_count("> A well-known\n> firm.") == 3 and word_count("請求書です") == 5
