@@ -5,6 +5,7 @@ import extra/mime
 import ./header { Header }
 import ./html_text
 import ./identity { Sent }
+import ./stamps { Stamp, Stamps }
 import ./versions
 import ./wording { characters, characters_join }
 
@@ -28,6 +29,7 @@ pub data Decoded {
   asides: List<Text> = [],  // What its writer may have said outside `text`, as in a header field.
   captions: Text = "",  // Its pictures' captions, if `text` has them all. If not, they're an aside.
   is_fully_read: Bool = true,  // If not, the upload may say more than `text` does.
+  stamps: List<Stamp> = [],  // What was taken out, in order.
 }
 
 // The characters of a message's own text, and of each attached message's heading and text.
@@ -57,30 +59,56 @@ const raw_mail_fields: List<Text> = [
   "content-transfer-encoding",
 ]
 
-pub fn decode(upload: [u8]) -> Decoded { decode_within(upload, mime.Limits {}) }
+pub fn decode(upload: [u8], declared: Stamps = Stamps()) -> Decoded {
+  decode_within(upload, mime.Limits {}, declared)
+}
 
 // allow(may-not-terminate): each attached message lowers `max_depth`, and none is read at 0
-fn decode_within(upload: [u8], limits: mime.Limits) -> Decoded {
+fn decode_within(upload: [u8], limits: mime.Limits, declared: Stamps = Stamps()) -> Decoded {
   // A byte order mark says that it's in UTF-16.
   if upload.be16(0) is some(0xfffe | 0xfeff) {
     text = mime.decode_web_page_lossy(upload, "text/plain")
-    decoded = decode_bytes(text, limits)
+    decoded = decode_bytes(text, limits, declared)
     return Decoded { ..decoded, is_fully_read: decoded.is_fully_read and not is_garbled(text) }
   }
 
-  decode_bytes(upload, limits)
+  decode_bytes(upload, limits, declared)
 }
 
-fn decode_bytes(upload: [u8], limits: mime.Limits) -> Decoded {
+fn decode_bytes(upload: [u8], limits: mime.Limits, declared: Stamps) -> Decoded {
   bytes = (upload.strip_prefix("\u{feff}") else upload).trim_start()
 
   // If lines end in a bare carriage return, the whole message would be taken for its first field.
   first_line = bytes.cut('\n').0
   if (first_line.strip_suffix("\r") else first_line).has('\r') {
-    decode_lines(bytes.replace("\r\r\n", "\n").replace("\r\n", "\n").replace("\r", "\n"), limits)
+    mended = bytes.replace("\r\r\n", "\n").replace("\r\n", "\n").replace("\r", "\n")
+    decode_stamped(mended, limits, declared)
   } else {
-    decode_lines(bytes, limits)
+    decode_stamped(bytes, limits, declared)
   }
+}
+
+// Reads the upload as if its stamps weren't there.
+fn decode_stamped(bytes: [u8], limits: mime.Limits, declared: Stamps) -> Decoded {
+  if declared.is_empty() { return decode_lines(bytes, limits) }
+  text = bytes.utf8() else guess_lines(bytes)
+  lines = text.split('\n').list()
+  var sorted = declared.sort_out(lines)
+  rest = sorted.rest_of(bytes)
+  if not is_raw(mime.parse(rest.trim_start(), limits).0) {
+    if declared.owner_line { sorted.take_owner_line() }
+    return Decoded {
+      ..decode_bytes(sorted.rest_of(bytes), limits, Stamps()),
+      stamps: sorted.listed(),
+    }
+  }
+
+  // In HTML or base64, a line can't be seen until it's decoded.
+  var decoded = decode_bytes(rest, limits, Stamps())
+  var encoded = declared.take_from(edit decoded.text)
+  for edit message in decoded.attached { encoded.append(declared.take_from(edit message.text)) }
+  decoded.stamps = sorted.listed(encoded)
+  decoded
 }
 
 fn decode_lines(bytes: [u8], limits: mime.Limits) -> Decoded {
@@ -190,10 +218,9 @@ fn decode_attached(part: mime.Part, limits: mime.Limits) -> Decoded {
 // in the text.
 fn decode_printed(bytes: [u8]) -> Decoded {
   is_fully_read = bytes.utf8() is not none
-  text = bytes.utf8() else bytes.split('\n').map(line => guess_text(line)).join("\n")
+  text = bytes.utf8() else guess_lines(bytes)
   lines = text.lines()
-  if header.read_fields(lines) is some(printed)
-      and not (printed.header.from.is_empty() and printed.header.subject.is_empty()) {
+  if header.read_own_fields(lines) is some(printed) {
     return Decoded {
       header: printed.header,
       text: lines[printed.line_count..].join("\n"),
@@ -204,6 +231,8 @@ fn decode_printed(bytes: [u8]) -> Decoded {
 
   Decoded { header: Header {}, text, is_fully_read }
 }
+
+fn guess_lines(bytes: [u8]) -> Text { bytes.split('\n').map(line => guess_text(line)).join("\n") }
 
 // A line that isn't UTF-8 is most likely in Windows-1252. That leaves five bytes undefined, so
 // Latin-1 tells those apart.

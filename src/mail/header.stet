@@ -92,6 +92,12 @@ pub fn read_fields(lines: [Str], is_quoted: Bool = false) -> Printed? {
   printed
 }
 
+// Reads the header of a printed message, which has a sender or a subject.
+pub fn read_own_fields(lines: [Str]) -> Printed? {
+  printed = try read_fields(lines)
+  if printed.header.from.is_empty() and printed.header.subject.is_empty() { none } else { printed }
+}
+
 // Reads fields with no blank line between them, and returns the line after the last.
 fn read_group(lines: [Str], start: Size) -> (Map<Field, Text>, Size) {
   var values = Map<Field, Text>(), at = start
