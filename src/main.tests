@@ -321,13 +321,26 @@ fn read_threads(reader: TestClient, path: Str) -> Map<Text, ThreadView> {
   threads
 }
 
+fn read_entries(reader: TestClient, path: Str) -> List<EntryView> {
+  read_threads(reader, path).values().flat_map(thread => thread.items)
+}
+
+// A batch, its uploads' ids, and its proposal with that one's entries.
+data Offer { batch: Text, ids: List<Text>, proposal: Reply, entries: List<EntryView> }
+
+fn offer_of(member: TestClient, texts: [Str], declared: Boilerplate? = none) -> Offer {
+  batch = begin_batch(member)
+  ids = json.decode<List<Text>>(upload(member, batch, texts).json_at("ids"))
+  if declared is some(boilerplate) { expect declare(member, batch, boilerplate).status() == 200 }
+  proposal = propose(member, batch)
+  expect proposal.status() == 201
+  Offer { batch, ids, proposal, entries: read_entries(member, "{batch}/proposal/threads") }
+}
+
 // The entries that are proposed for a batch of these, and the uploads' ids.
 fn proposed_entries(texts: [Str]) -> (List<EntryView>, List<Text>) {
-  chief = log_in("chief")
-  batch = begin_batch(chief)
-  ids = json.decode<List<Text>>(upload(chief, batch, texts).json_at("ids"))
-  expect propose(chief, batch).status() == 201
-  (read_threads(chief, "{batch}/proposal/threads").values().flat_map(thread => thread.items), ids)
+  offer = offer_of(log_in("chief"), texts)
+  (offer.entries, offer.ids)
 }
 
 const ann_lee = "Ann Lee <ann@city.example>"
@@ -535,6 +548,80 @@ test "boilerplate that's refused changes nothing, and the rest outlasts a restar
     expect declared_in(ann, batch) == full
     expect ann.get("{batch}/proposal").text_at("status") == "current"
     expect declare(ann, batch, Boilerplate { passages: ["do not pay Delta yet"] }).status() == 200
+  })
+}
+
+const anns =
+  "From: Lee, Ann\nSent: Thursday, March 4, 2021 9:05 AM\nTo: Ray, Bo\nSubject: Invoice\n\n"
+    + warning
+
+fn bos_quoting(quoted: Str) -> Text {
+  "From: Ray, Bo\nSent: Thursday, March 4, 2021 10:12 AM\nTo: Lee, Ann\nSubject: RE: Invoice\n\n"
+    + "I will hold it.\n\n-----Original Message-----\n{quoted}"
+}
+
+const bos = bos_quoting(anns)
+
+fn Offer.statuses(self) -> List<views.Status> { @entries.map(entry => entry.status) }
+
+fn Offer.stamps(self) -> List<List<Text>> { @entries.map(entry => entry.stamps) }
+
+// The kind of each difference, entry by entry.
+fn Offer.kinds(self) -> List<List<views.DifferenceKind?>> {
+  @entries.map(entry => entry.differences.map(difference => difference.kind))
+}
+
+test "stamps are listed, and aren't compared or shown as text" with scenarios {
+  with_server(() => {
+    chief = log_in("chief")
+    broken = bos_quoting(anns.replace("AM\nTo:", "AM\n\nCITY-000103\n\nTo:"))
+    texts: List<Str> = ["CITY-000101\n{anns}\nPage 1 of 1", "CITY-000102\n{broken}"]
+    offer = offer_of(chief, texts, Boilerplate { stamps: [city, `Page {n} of {n}`] })
+    expect offer.statuses() == [:set_aside, :kept] and offer.kinds() == [[], []]
+    expect offer.stamps() == [["CITY-000101", "Page 1 of 1"], ["CITY-000102", "CITY-000103"]]
+    expect offer.entries[1].text is some(text)
+      and text.contains(warning)
+      and not text.contains("CITY")
+    expect offer.proposal.json_at("boilerplate.stamps")
+      == `[{"text":"CITY-{n}","uploads":2},{"text":"Page {n} of {n}","uploads":1}]`
+    for at, id in offer.ids { expect chief.get("/messages/{id}").body == texts[at] }
+
+    // A proposal that's out of date still shows what it proposed.
+    expect declare(chief, offer.batch, Boilerplate {}).status() == 200
+    expect read_entries(chief, "{offer.batch}/proposal/threads") == offer.entries
+  })
+}
+
+test "a stamp's words within a line are wording" with scenarios {
+  with_server(() => {
+    citing = anns.replace(warning, "See CITY-000007 for the survey.")
+    texts: List<Str> = [citing, bos_quoting(citing.replace("000007", "000008"))]
+    offer = offer_of(log_in("chief"), texts, Boilerplate { stamps: [city] })
+    expect offer.statuses() == [:kept, :kept] and offer.stamps() == [[], []]
+    expect offer.kinds() == [[:reworded], []]
+  })
+}
+
+test "an owner's line is a stamp only if that's declared" with scenarios {
+  with_server(() => {
+    texts: List<Str> = ["Ray, Bo\n________________________________\n{anns}", "Lee, Ann\n\n{bos}"]
+    offer = offer_of(log_in("chief"), texts, Boilerplate { owner_line: true })
+    expect offer.statuses() == [:set_aside, :kept] and offer.stamps() == [["Ray, Bo"], ["Lee, Ann"]]
+    expect offer.proposal.json_at("boilerplate.owner_line") == "true"
+    expect offer_of(log_in("chief"), texts).proposal.json_at("counts")
+      == `{"kept":2,"set_aside":0,"reconstructed":2,"differences":0}`
+  })
+}
+
+test "a batch's stamps apply to its own uploads, in later proposals too" with scenarios {
+  with_server(() => {
+    chief = log_in("chief")
+    first = offer_of(chief, ["{bos}\nCITY-000102"], Boilerplate { stamps: [city] })
+    expect accept(chief, first.batch, first.proposal).status() == 200
+    second = offer_of(chief, ["{anns}\nPage 1\nCITY-000101"], Boilerplate { stamps: [`Page {n}`] })
+    expect second.stamps() == [["Page 1"], ["CITY-000102"]]
+    expect second.statuses() == [:kept, :kept] and second.kinds() == [[:shortened], []]
+    expect second.proposal.json_at("boilerplate.stamps") == `[{"text":"Page {n}","uploads":1}]`
   })
 }
 

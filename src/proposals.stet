@@ -8,9 +8,10 @@ import server/store
 import server/verbs { Verbs }
 import ./access
 import ./mail/message { Message }
+import ./mail/stamps { Stamps }
 import ./paging { Page, Wanted }
 import ./plan/threads { Counts, Thread }
-import ./state { database, FilledGap, Proposal, State }
+import ./state { Applied, Boilerplate, database, FilledGap, Proposal, State, Tally }
 import ./views { ThreadSummary, ThreadView }
 
 // Working out a proposal takes a lot of memory, so they take turns.
@@ -59,10 +60,11 @@ fn draft_for(state: State, batch_id: Str) -> Draft {
   var counts = Counts {}
   for _, thread in proposed { counts.add(thread.value) }
 
+  message_count = state.uploads.count_by(it => it.batch, batch_id)
   proposal = Proposal {
     id: "",
     edition: state.edition(),
-    message_count: state.uploads.count_by(it => it.batch, batch_id),
+    message_count,
     revision: state.revision_of(batch_id),
     counts,
     replaces,
@@ -70,9 +72,20 @@ fn draft_for(state: State, batch_id: Str) -> Draft {
       reconstruction,
       message,
     }),
+    boilerplate: applied(state.boilerplate_of(batch_id), messages.last_items(message_count)),
   }
 
   Draft { proposal, threads: proposed }
+}
+
+fn applied(declared: Boilerplate, own: [Message]) -> Applied {
+  Applied {
+    owner_line: declared.owner_line,
+    stamps: List.filled_by(declared.stamps.size, at => Tally {
+      text: declared.stamps[at],
+      uploads: own.count(message => message.stamps.has(at)),
+    }),
+  }
 }
 
 // Returns the ids to take off the list, and the threads to add, so that it's just what was rebuilt.
@@ -108,9 +121,11 @@ fn read_messages(state: State, batch_ids: [Text]) -> (List<Text>, List<Message>)
 
   var ids = List<Text>(), messages = List<Message>()
   for batch_id in batch_ids {
+    declared = state.boilerplate_of(batch_id)
+    stamps = Stamps(declared.stamps, declared.owner_line)
     for row in state.uploads.all_with_key(it => it.batch, batch_id) {
       ids.push(row.key())
-      messages.push(row.read(upload => Message(upload.bytes)))
+      messages.push(row.read(upload => Message(upload.bytes, stamps)))
     }
   }
 
@@ -169,6 +184,7 @@ data ProposalReply is Json {
   counts: Counts,
   replaces: List<Text>,
   gaps_filled: List<FilledGap>,
+  boilerplate: Applied,
 }
 
 fn proposal_reply(state: State, batch_id: Str, proposal: Proposal) -> ProposalReply {
@@ -187,6 +203,7 @@ fn proposal_reply(state: State, batch_id: Str, proposal: Proposal) -> ProposalRe
     counts: proposal.counts,
     replaces: proposal.replaces,
     gaps_filled: proposal.gaps_filled,
+    boilerplate: proposal.boilerplate,
   }
 }
 

@@ -4,6 +4,7 @@ import json { Json }
 import server/saved_state { Tx }
 import server/store
 import ./access { Role }
+import ./mail/stamps { Stamps }
 import ./plan/threads { Counts, Thread }
 
 pub const max_message_bytes = 8 << 20
@@ -53,7 +54,14 @@ pub data Proposal {
   counts: Counts,
   replaces: List<Text>,
   gaps_filled: List<FilledGap>,
+  boilerplate: Applied = Applied {},
 }
+
+// The boilerplate that a proposal was worked out with.
+pub data Applied is Json { owner_line: Bool = false, stamps: List<Tally> = [] }
+
+// A stamp or a passage as it was declared, and how many uploads it was found in.
+pub data Tally is Json { text: Text, uploads: Int }
 
 // A reconstructed message on the reading list, and the upload that takes its place.
 pub data FilledGap is Json { reconstruction: Text, message: Text }
@@ -92,6 +100,14 @@ pub fn State.revision_of(self, batch_id: Str) -> Size {
 
 pub fn State.boilerplate_of(self, batch_id: Str) -> Boilerplate {
   @declarations.get(batch_id)?.boilerplate else Boilerplate {}
+}
+
+// The stamps that the batch's uploads are shown without. These are its proposal's, which an
+// accepted batch's are too, and not any that have been declared since.
+pub fn State.proposed_stamps(self, batch_id: Str) -> Stamps {
+  @proposals.read(batch_id, proposal => {
+    Stamps(proposal.boilerplate.stamps.map(stamp => stamp.text), proposal.boilerplate.owner_line)
+  }) else Stamps()
 }
 
 // The reading list's edition counts the batches that have been accepted.

@@ -38,6 +38,7 @@ pub data EntryView is Json {
   replies_to: Text?,
   header: Header,
   files: List<Text> = [],
+  stamps: List<Text> = [],
   text: Text?,
   asides: List<Text>? = none,
   contained_in: Text? = none,
@@ -84,7 +85,15 @@ pub fn entry_view(state: State, entry: Entry) -> EntryView {
   // What's shown as kept is the upload itself, with all of its text.
   claim if result.status is :kept {
     state.uploads.row(entry.id) is some(upload)
-      and result.has_text_of(decoding.decode(upload.bytes))
+      and result.has_text_of(decoding.decode(upload.bytes, state.proposed_stamps(upload.batch)))
+  }
+
+  // Rule 9: kept or set aside, an upload is shown with each stamp that's taken out of it.
+  claim if result.status is not :reconstructed {
+    state.uploads.row(entry.id) is some(upload)
+      and result.stamps
+        == decoding.decode(upload.bytes, state.proposed_stamps(upload.batch)).stamps
+          .map(stamp => stamp.text)
   }
 
   (id, replies_to) = (entry.id, entry.replies_to)
@@ -102,7 +111,7 @@ pub fn entry_view(state: State, entry: Entry) -> EntryView {
   }
 
   upload = state.uploads.get(id) else panic("no upload is ever removed")
-  decoded = decoding.decode(upload.bytes)
+  decoded = decoding.decode(upload.bytes, state.proposed_stamps(upload.batch))
   contained_in = if entry.standing is :set_aside(keeper) { some(keeper) } else { none }
 
   // A message that's set aside is still shown beside any quotation that differs from it.
@@ -114,6 +123,7 @@ pub fn entry_view(state: State, entry: Entry) -> EntryView {
     replies_to,
     header: decoded.header,
     files: decoded.files.map(file => file.name),
+    stamps: decoded.stamps.map(stamp => stamp.text),
     text: if is_shown { decoded.whole_text() } else { none },
     asides: if is_shown and not decoded.asides.is_empty() { decoded.asides } else { none },
     contained_in,
@@ -197,6 +207,7 @@ pub fn thread_view(state: State, id: Str, thread: Thread, wanted: Wanted) -> Thr
     if bytes >= page_bytes { break }
     view = entry_view(state, entry)
     bytes += (view.text?.size else 0)
+      + view.stamps.sum(stamp => stamp.size)
       + view.differences.sum(difference => difference.text.size + (difference.subject?.size else 0))
     items.push(view)
   }

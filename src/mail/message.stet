@@ -3,6 +3,7 @@ import ./body { Body, Voice }
 import ./decoding { File }
 import ./header { Header }
 import ./identity
+import ./stamps { Stamps }
 import ./wording { appears_in_order, characters, Wording }
 
 pub type Message {
@@ -18,11 +19,12 @@ pub type Message {
   pub readonly wording: Wording,  // The whole body, with all that it quotes or attaches.
   pub readonly topic: Wording,
   pub readonly is_reply: Bool,
+  pub readonly stamps: Set<Size>,  // Which of the declared ones were taken out of it.
 }
   claim characters(@wording.spaced) == @body.characters()
 
-pub fn Message.new(upload: [u8]) -> Message {
-  spec upload_says = decoding.decode(upload)
+pub fn Message.new(upload: [u8], stamps: Stamps = Stamps()) -> Message {
+  spec upload_says = decoding.decode(upload, stamps)
   claim result.body.characters() == decoding.characters_with(upload_says.text, upload_says.attached)
   claim result.header == upload_says.header and result.files == upload_says.files
   claim result.topic == identity.topic_of(upload_says.header.subject).0
@@ -34,7 +36,7 @@ pub fn Message.new(upload: [u8]) -> Message {
     characters(aside.spaced) == characters(upload_says.asides[at])
   }
 
-  decoded = decoding.decode(upload)
+  decoded = decoding.decode(upload, stamps)
   body = Body(decoded.text, decoded.attached)
   (topic, is_reply) = identity.topic_of(decoded.header.subject)
   Message {
@@ -50,6 +52,7 @@ pub fn Message.new(upload: [u8]) -> Message {
     body,
     topic,
     is_reply,
+    stamps: Set.of(decoded.stamps.filter_map(stamp => stamp.declared)),
   }
 }
 
