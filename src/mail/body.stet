@@ -5,14 +5,17 @@ part proofs/body
 import ./decoding { Attached, characters_with, Ids }
 import ./header { ends_sentence, full_line_bytes, Header, starts_in_lower_case }
 import ./identity
+import ./passages { Passages }
 import ./wording { appears_in_order, characters, characters_join, is_written, Wording }
 
-// `wording` is what this voice says itself, without its heading or what it quotes in turn.
+// `wording` is what this voice says itself, without its heading, its `passages` or what it quotes
+// in turn.
 pub data Voice {
   quoted_by: Size?,
   header: Header = Header {},
   topic: Wording? = none,  // The subject that its heading prints, without marks such as "Re:".
   wording: Wording = Wording(""),
+  passages: List<Text> = [],
   attached: Ids? = none,  // It has these if it's an attached message.
   // How much the voices that it quotes directly say, unless they're attached.
   quoted_size: Int = 0,
@@ -40,16 +43,22 @@ pub fn Voice.rearranges(self, original: Voice) -> Bool {
     and @wording == original.wording
 }
 
-// Lines in a row from one voice, without their quote marks. A heading introduces its voice.
-data Block { voice: Size, is_heading: Bool, text: Text }
+// A heading introduces its voice. A passage is text, but isn't compared.
+type Role = words | heading | passage
+
+// Lines in a row from one voice, without their quote marks, or else one passage as it was declared.
+data Block { voice: Size, role: Role, text: Text }
 
 // The first voice is the writer's. Each is followed by the voices that it quotes, at any depth.
 pub type Body { pub readonly voices: List<Voice>, blocks: List<Block> = [] }
   claim every block in @blocks { block.voice < @voices.size }
   claim every at, voice in @voices { characters(voice.wording.spaced) == said_by(at, @blocks) }
+  claim every block in @blocks {
+    if block.role is :passage { @voices[block.voice].passages.has(block.text) }
+  }
 
 spec fn said_by(voice: Int, blocks: [Block]) -> [Int] {
-  blocks.flat_map(block => if block.voice == voice and not block.is_heading {
+  blocks.flat_map(block => if block.voice == voice and block.role is :words {
     characters(block.text)
   } else {
     []
@@ -57,6 +66,29 @@ spec fn said_by(voice: Int, blocks: [Block]) -> [Int] {
 }
 
 pub spec fn Body.characters(self) -> [Int] { @blocks.flat_map(block => characters(block.text)) }
+
+// The same, apart from its passages.
+pub spec fn Body.compared_characters(self) -> [Int] { compared_in(@blocks) }
+
+spec fn compared_in(blocks: [Block]) -> [Int] {
+  blocks.flat_map(block => if block.role is :passage { [] } else { characters(block.text) })
+}
+
+pub spec fn Body.has_passage(self, text: Text) -> Bool {
+  any block in @blocks { block.role is :passage and block.text == text }
+}
+
+// The passages of all its voices.
+pub fn Body.passages(self) -> Set<Text> {
+  claim every text: Text { result.has(text) == @has_passage(text) }
+
+  var found = Set<Text>()
+  for block in @blocks {
+    if block.role is :passage { found.add(block.text) }
+  }
+
+  found
+}
 
 // The text of one voice, with a blank line wherever another interrupts it.
 pub fn Body.text_of(self, voice: Size) -> Text {
@@ -67,11 +99,11 @@ pub fn Body.text_of(self, voice: Size) -> Text {
   for at, block in @blocks {
     invariant characters(text) == said_by(voice, @blocks[..at])
 
-    if block.voice != voice or block.is_heading { continue }
-    passage = block.text.trim()
-    proof passage_is_added(text, block.text)
-    if not text.is_empty() and not passage.is_empty() { text.add("\n\n") }
-    text.add(passage)
+    if block.voice != voice or block.role is not :words { continue }
+    piece = block.text.trim()
+    proof piece_is_added(text, block.text)
+    if not text.is_empty() and not piece.is_empty() { text.add("\n\n") }
+    text.add(piece)
   }
 
   text
@@ -81,9 +113,9 @@ pub fn Body.text_of(self, voice: Size) -> Text {
 pub fn Body.exchange_of(self, voice: Size) -> Text {
   var text = ""
   for block in @blocks {
-    if block.voice == voice and not block.is_heading {
+    if block.voice == voice and block.role is :words {
       text.add(block.text)
-    } else if @voices[block.voice].quoted_by == voice {
+    } else if @voices[block.voice].quoted_by == voice and block.role is not :passage {
       for line in block.text.lines() { text.add("> {line}\n") }
     }
   }
@@ -91,22 +123,22 @@ pub fn Body.exchange_of(self, voice: Size) -> Text {
   text.trim()
 }
 
-// The whole body, with all that it quotes.
+// The whole body, with all that it quotes, but without its passages.
 pub fn Body.wording(self) -> Wording {
-  claim characters(result.spaced) == @characters()
+  claim characters(result.spaced) == @compared_characters()
 
   var all = Wording("")
   for at, block in @blocks {
-    invariant characters(all.spaced) == @blocks[..at].flat_map(done => characters(done.text))
+    invariant characters(all.spaced) == compared_in(@blocks[..at])
 
-    all.add_text(block.text)
+    if block.role is not :passage { all.add_text(block.text) }
   }
 
   all
 }
 
 // The body of the message that a voice wrote: its words and all that it quotes, with their
-// headings, in the order written. This may stop early once it has `enough` bytes.
+// headings but no passages, in the order written. This may stop early once it has `enough` bytes.
 pub fn Body.wording_from(self, voice: Size, enough: Int = Int.max_value()) -> Wording {
   claim appears_in_order(characters(result.spaced), @characters())
 
@@ -117,15 +149,15 @@ pub fn Body.wording_from(self, voice: Size, enough: Int = Int.max_value()) -> Wo
     proof wording.grows_in_order(characters(all.spaced), passed, characters(block.text))
     if all.spaced.size >= enough { break }
 
-    is_own_heading = block.voice == voice and block.is_heading
-    if voice <= block.voice < end and not is_own_heading { all.add_text(block.text) }
+    is_left_out = block.role is :passage or block.voice == voice and block.role is :heading
+    if voice <= block.voice < end and not is_left_out { all.add_text(block.text) }
   }
 
   all
 }
 
-// `depth` counts the > marks that were before `text`.
-data Line { depth: Size, text: Str }
+// `depth` counts the > marks that were before `text`. A passage is one line, however it's wrapped.
+data Line { depth: Size, text: Str, is_passage: Bool = false }
 
 spec fn characters_in(lines: [Line]) -> [Int] { lines.flat_map(line => characters(line.text)) }
 
@@ -198,6 +230,67 @@ fn mark_page_breaks(edit lines: List<Line>) {
   }
 }
 
+fn wording_of(lines: [Line]) -> Wording {
+  claim characters(result.spaced) == characters_in(lines)
+
+  var all = Wording("")
+  for at, line in lines {
+    invariant characters(all.spaced) == characters_in(lines[..at])
+
+    all.add_text(line.text)
+  }
+
+  all
+}
+
+// The text's words, without the > marks that begin its lines.
+pub fn unmarked_wording(text: Str) -> Wording {
+  claim characters(result.spaced) == characters(text)
+
+  wording_of(read_lines(text))
+}
+
+// Puts one line in place of each passage. All of a passage has as many marks, apart from its blank
+// lines, or it could be made of two people's words.
+fn join_passages(take lines: List<Line>, declared: Passages) -> List<Line> {
+  claim characters_in(result) == characters_in(old lines)
+
+  if declared.all.is_empty() { return lines }
+  var joined = List<Line>(), start: Size = 0
+  while start < lines.size {
+    invariant start <= lines.size and characters_in(joined) == characters_in(lines[..start])
+
+    (rest, depth) = (lines[start..], lines[start].depth)
+    count = rest.find_where(line => line.depth != depth and not line.text.is_blank()) else rest.size
+    joined.append(join_level(rest[..count], declared))
+    start += count
+  }
+
+  joined
+}
+
+fn join_level(lines: [Line], declared: Passages) -> List<Line> {
+  claim characters_in(result) == characters_in(lines)
+
+  var joined = List<Line>(), done: Size = 0
+  for found in declared.find(lines.map(line => line.text)) {
+    invariant done <= lines.size and characters_in(joined) == characters_in(lines[..done])
+
+    // The claim rests on this check, and not on the search.
+    passage = declared.all[found.pattern]
+    if wording_of(lines[found.start..found.end]) != passage.wording {
+      panic("a match has its pattern's words")
+    }
+
+    joined.extend(lines[done..found.start])
+    joined.push(Line { depth: lines[found.start].depth, text: passage.text, is_passage: true })
+    done = found.end
+  }
+
+  joined.extend(lines[done..])
+  joined
+}
+
 // A voice that later lines may continue, if they have `depth` marks.
 data Open { voice: Size, depth: Size, is_silent: Bool = true, has_heading: Bool = false }
 
@@ -205,7 +298,7 @@ data Open { voice: Size, depth: Size, is_silent: Bool = true, has_heading: Bool 
 // quotation that's broken up by answers stays one voice.
 type Splitter { body: Body, path: List<Open>, max_voices: Int }
 
-pub fn Body.new(text: Str, attached: [Attached] = []) -> Body {
+pub fn Body.new(text: Str, attached: [Attached] = [], declared: Passages = Passages()) -> Body {
   claim result.characters() == characters_with(text, attached)
 
   var splitter = Splitter {
@@ -214,7 +307,7 @@ pub fn Body.new(text: Str, attached: [Attached] = []) -> Body {
     max_voices: 100,
   }
 
-  splitter.add_text(0, text)
+  splitter.add_text(0, text, declared)
 
   // The voice that a message at each depth is attached to.
   var carriers: List<Size> = [0]
@@ -224,7 +317,7 @@ pub fn Body.new(text: Str, attached: [Attached] = []) -> Body {
     voice = splitter.begin_attached(message, carriers[message.depth])
     carriers.truncate(message.depth + 1)
     carriers.push(voice)
-    splitter.add_text(voice, message.text)
+    splitter.add_text(voice, message.text, declared)
   }
 
   splitter.body
@@ -237,7 +330,7 @@ fn Splitter.begin_attached(edit self, message: Attached, carrier: Size) -> Size 
   voice = @body.voices.size
   @body.voices.push(Voice { quoted_by: carrier, attached: message.ids })
   @body.voices[voice].set_header(message.header)
-  @body.add_line(voice, message.heading, is_heading: true)
+  @body.add_line(voice, message.heading, :heading)
   @max_voices += message.heading.size / bytes_per_voice
   voice
 }
@@ -246,12 +339,12 @@ fn Splitter.begin_attached(edit self, message: Attached, carrier: Size) -> Size 
 const bytes_per_voice = 32
 
 // Adds the whole body of the message that this voice wrote. No earlier quotation runs on into it.
-fn Splitter.add_text(edit self, writer: Size, text: Str) {
+fn Splitter.add_text(edit self, writer: Size, text: Str, declared: Passages) {
   claim @body.characters() == (old self).body.characters() + characters(text)
 
   @path = [Open { voice: writer, depth: 0, is_silent: false }]
   @max_voices += text.size / bytes_per_voice
-  lines = read_lines(text)
+  lines = join_passages(read_lines(text), declared)
   var end = 0
   runs = lines.chunks_by(line => line.depth)
   for at, run in runs {
@@ -259,44 +352,46 @@ fn Splitter.add_text(edit self, writer: Size, text: Str) {
       == (old self).body.characters() + runs[..at].flat_map(done => characters_in(done))
 
     end += run.size
-    proof flat_map_same(
-      run.map(line => line.text),
-      line => characters(line),
-      run,
-      line => characters(line.text),
-    )
-    @add_run(run.map(line => line.text), run[0].depth, lines[end..])
+    @add_run(run, run[0].depth, lines[end..])
   }
 
   proof runs_have_all(lines)
 }
 
 // Adds lines that all have the same depth. `later` is the rest of the body.
-fn Splitter.add_run(edit self, run: [Str], depth: Size, later: [Line]) {
-  claim @body.characters() == (old self).body.characters() + run.flat_map(line => characters(line))
+fn Splitter.add_run(edit self, run: [Line], depth: Size, later: [Line]) {
+  claim @body.characters() == (old self).body.characters() + characters_in(run)
 
+  // Headings are read as if the passages weren't there.
+  texts = run.map(line => if line.is_passage { "" } else { line.text })
   var at = 0
   while at < run.size {
-    invariant @body.characters()
-      == (old self).body.characters() + run[..at].flat_map(line => characters(line))
+    invariant @body.characters() == (old self).body.characters() + characters_in(run[..at])
 
-    if run[at].is_blank() {
-      @body.add_line(@path[@place_of(depth)].voice, run[at], is_heading: false)
+    if run[at].is_passage {
+      place = @open_down_to(depth)
+      @body.add_passage(@path[place].voice, run[at].text)
       at += 1
-    } else if read_heading(run[at..], depth, later) is some(heading) {
+    } else if run[at].text.is_blank() {
+      @body.add_line(@path[@place_of(depth)].voice, run[at].text, :words)
+      at += 1
+    } else if read_heading(texts[at..], depth, later) is some(heading) {
       voice = @begin_quotation(heading, depth)
       for next in at..at + heading.line_count {
-        invariant @body.characters()
-          == (old self).body.characters() + run[..next].flat_map(line => characters(line))
+        invariant @body.characters() == (old self).body.characters() + characters_in(run[..next])
 
-        @body.add_line(voice, run[next], is_heading: true)
+        if run[next].is_passage {
+          @body.add_passage(voice, run[next].text)
+        } else {
+          @body.add_line(voice, run[next].text, :heading)
+        }
       }
 
       at += heading.line_count
     } else {
       place = @open_down_to(depth)
       @path[place].is_silent = false
-      @body.add_words(@path[place].voice, run[at])
+      @body.add_words(@path[place].voice, run[at].text)
       at += 1
     }
   }
@@ -385,7 +480,7 @@ fn Body.add_words(edit self, voice: Size, line: Str) {
   claim @characters() == (old self).characters() + characters(line)
 
   said = @voices[voice].wording.spaced.size
-  @add_line(voice, line, is_heading: false)
+  @add_line(voice, line, :words)
   added = @voices[voice].wording.spaced.size - said
   if @voices[voice].quoted_by is some(quoter) and @voices[voice].attached is none {
     @voices[quoter].quoted_size += added
@@ -397,13 +492,21 @@ fn Body.add_words(edit self, voice: Size, line: Str) {
   }
 }
 
-fn Body.add_line(edit self, voice: Size, line: Str, is_heading: Bool) {
+fn Body.add_passage(edit self, voice: Size, text: Str) {
+  claim @characters() == (old self).characters() + characters(text)
+
+  @voices[voice].passages.push_unique(text)
+  @blocks.push(Block { voice, role: :passage, text })
+}
+
+fn Body.add_line(edit self, voice: Size, line: Str, role: Role) {
+  require role is not :passage
   claim @characters() == (old self).characters() + characters(line)
 
   edit speaker = @voices[voice]
-  if not is_heading { speaker.wording.add_text(line) }
-  if not (@blocks.last() is some(last) and last.voice == voice and last.is_heading == is_heading) {
-    @blocks.push(Block { voice, is_heading, text: "" })
+  if role is :words { speaker.wording.add_text(line) }
+  if not (@blocks.last() is some(last) and last.voice == voice and last.role == role) {
+    @blocks.push(Block { voice, role, text: "" })
   }
 
   spec before = @blocks
@@ -413,7 +516,7 @@ fn Body.add_line(edit self, voice: Size, line: Str, is_heading: Bool) {
   proof line_is_added(before, @blocks, line)
   prove every at in 0..@voices.size {
     said_by(at, @blocks)
-      == said_by(at, before) + if at == voice and not is_heading { characters(line) } else { [] }
+      == said_by(at, before) + if at == voice and role is :words { characters(line) } else { [] }
   } by {
     line_is_said(before, @blocks, line, at)
   }

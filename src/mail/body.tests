@@ -116,3 +116,51 @@ test "a writer's last line isn't taken for a field of the quoted header below it
   expect voices("Done.\n{line}\n\nFrom: Ann\nSent: 3/4/21\nSubject: Bill\n\nIt's due.")
     == ["- : Done. {line}", "0 Ann: It's due."]
 }
+
+const notice = "This message may be a public record."
+
+fn with_notice(text: Str) -> Body { Body(text, declared: Passages([notice])) }
+
+test "a passage is its voice's, however it's wrapped or marked" {
+  (lines, voice) = each(
+    ("{notice}", 0),
+    ("  This message\nmay be a public\n\nrecord. ", 0),
+    ("> This message may\n\n\n>be a public record.", 1),
+    ("> > {notice}\n> > {notice}", 2),
+  )
+  body = with_notice("Done.\n> Pay it.\n> > It's due.\n{lines}")
+  expect body.wording() == Wording("Done. Pay it. It's due.")
+  expect body.voices.map(each => each.passages)
+    == List.filled_by(3, at => if at == voice { [notice] } else { List<Text>() })
+}
+
+test "what isn't just a passage's lines is ordinary wording" {
+  text = each(
+    "Note: {notice}",
+    "{notice} Or not.",
+    notice.replace("may", "may not"),
+    notice.lower_ascii(),
+    notice.trim_suffix("."),
+    "This message may\n> be a public record.",
+    "> This message may\nbe a public record.",
+  )
+  expect with_notice(text).voices == Body(text).voices
+}
+
+test "passages with the same words are one, whatever marks they were declared with" {
+  marked = "> This message may\n> be a public record."
+  declared = Passages([marked, notice])
+  expect declared.all.size == 1 and Body(notice, declared: declared).passages().keys() == [marked]
+}
+
+test "a passage splits a body no more than a blank line does" (lines: List<(Marks, Piece?)>) {
+  written = lines.map(((marks, piece)) => "> ".repeat(marks) + (piece?.text else notice))
+  body = with_notice(written.join("\n"))
+  expect body.wording() == Wording(lines.map(((_, piece)) => piece?.text else "").join(" "))
+  expect body.passages().has(notice) == lines.any(((_, piece)) => piece is none)
+
+  // Behind marks, it may begin a quotation.
+  unmarked = lines.map(((_, piece)) => piece?.text else notice).join("\n")
+  expect with_notice(unmarked).voices.map(voice => Voice { ..voice, passages: [] })
+    == Body(unmarked.replace(notice, "")).voices
+}

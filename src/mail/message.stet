@@ -3,6 +3,7 @@ import ./body { Body, Voice }
 import ./decoding { File }
 import ./header { Header }
 import ./identity
+import ./passages { Passages }
 import ./stamps { Stamps }
 import ./wording { appears_in_order, characters, Wording }
 
@@ -16,14 +17,20 @@ pub type Message {
   pub readonly captions: Wording,  // Its body has these, but between brackets.
   pub readonly is_fully_read: Bool,
   pub readonly body: Body,
-  pub readonly wording: Wording,  // The whole body, with all that it quotes or attaches.
+  pub readonly wording: Wording,     // The whole body, with all that it quotes or attaches.
+  pub readonly passages: Set<Text>,  // Its body has these too, but `wording` leaves them out.
   pub readonly topic: Wording,
   pub readonly is_reply: Bool,
   pub readonly stamps: Set<Size>,  // Which of the declared ones were taken out of it.
 }
-  claim characters(@wording.spaced) == @body.characters()
+  claim characters(@wording.spaced) == @body.compared_characters()
+  claim every text: Text { @passages.has(text) == @body.has_passage(text) }
 
-pub fn Message.new(upload: [u8], stamps: Stamps = Stamps()) -> Message {
+pub fn Message.new(
+  upload: [u8],
+  stamps: Stamps = Stamps(),
+  passages: Passages = Passages(),
+) -> Message {
   spec upload_says = decoding.decode(upload, stamps)
   claim result.body.characters() == decoding.characters_with(upload_says.text, upload_says.attached)
   claim result.header == upload_says.header and result.files == upload_says.files
@@ -37,7 +44,7 @@ pub fn Message.new(upload: [u8], stamps: Stamps = Stamps()) -> Message {
   }
 
   decoded = decoding.decode(upload, stamps)
-  body = Body(decoded.text, decoded.attached)
+  body = Body(decoded.text, decoded.attached, passages)
   (topic, is_reply) = identity.topic_of(decoded.header.subject)
   Message {
     header: decoded.header,
@@ -49,6 +56,7 @@ pub fn Message.new(upload: [u8], stamps: Stamps = Stamps()) -> Message {
     captions: Wording(decoded.captions),
     is_fully_read: decoded.is_fully_read,
     wording: body.wording(),
+    passages: body.passages(),
     body,
     topic,
     is_reply,
@@ -121,7 +129,10 @@ spec fn voice_at(place: Place, messages: [Message]) -> Voice? {
 pub spec fn Message.covers(self, other: Message) -> Bool {
   opaque
   other.is_fully_read
-    and appears_in_order(other.body.characters(), @body.characters())
+    and appears_in_order(other.body.compared_characters(), @body.characters())
+    and every text: Text {
+      if other.body.has_passage(text) { @body.has_passage(text) }
+    }
     and @mentions(other.topic, @topic)
     and @mentions(other.listed_files, @listed_files)
     and every aside in other.asides {
@@ -136,14 +147,15 @@ spec fn Message.mentions(self, words: Wording, field: Wording) -> Bool {
   field.has_unbroken(words) or @wording.has_unbroken(words)
 }
 
-// Whether all of `other`'s text appears in this message, with its body unbroken in the given voice.
+// Whether all of `other`'s text appears in this message, with its body unbroken in the given voice,
+// and its passages anywhere.
 pub fn Message.has_all_text(self, voice: Size, other: Message) -> Bool {
   claim if result { @covers(other) }
   claim if result {
     @body.wording_from(voice, other.wording.spaced.size).has_unbroken(other.wording)
   }
 
-  if not other.is_fully_read { return false }
+  if not other.is_fully_read or not @passages.has_all(other.passages) { return false }
   quoted = @body.wording_from(voice, other.wording.spaced.size)
   if not quoted.contains(other.wording) { return false }
   proof wording.contained_is_in_order(quoted.spaced, other.wording.spaced, @body.characters())

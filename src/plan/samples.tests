@@ -1,6 +1,7 @@
 // Mail for the tests, on 4 March 2021.
 import codec
 import ../mail/message { Message }
+import ../mail/passages { Passages }
 
 pub fn mail(from: Str, time: Str, body: Str, fields: Str = "Subject: Bill") -> Text {
   "From: {from}\nDate: Thu, 4 Mar 2021 {time} -0500\n{fields}\n\n{body}"
@@ -12,7 +13,14 @@ pub fn quote(from: Str, time: Str, body: Str) -> Text {
   "On Mar 4, 2021, at {time}, {from} wrote:\n{marked(body)}"
 }
 
-pub fn read_all(texts: [Text]) -> List<Message> { texts.map(text => Message(text)) }
+pub const disclaimer = "This message may be a public record."
+pub const banner = "CAUTION: This came from outside the city."
+
+// Those two passages are declared.
+pub fn read_all(texts: [Text]) -> List<Message> {
+  declared = Passages([disclaimer, banner])
+  texts.map(text => Message(text, passages: declared))
+}
 
 pub const request = "Please pay the Delta invoice of 500 dollars today."
 

@@ -1,4 +1,4 @@
-import ./samples { mail, marked, quote, read_all, request }
+import ./samples { banner, disclaimer, mail, marked, quote, read_all, request }
 
 // For each message, the one that's read for it.
 fn stand_ins(texts: [Text]) -> List<Int> {
@@ -298,4 +298,19 @@ test "a caption that's in the plain version of a reply stands in for the origina
     "Content-Type: text/html\n\nWhy? <img alt='City logo'><blockquote>{request}</blockquote>",
   ])
   expect stand_ins([upload, reply.replace("From: Ann", "From: Bo")]) == [1, 1]
+}
+
+test "a message is set aside just if the reply has each of its passages somewhere" {
+  (own, quoted) = (each("", disclaimer, "{disclaimer}\n{disclaimer}"), each("", banner, disclaimer))
+  replied = each("", disclaimer, "Note: {disclaimer}")
+  reply = "Why?\n{quote("Ann", "09:05", "{quoted}\n{request}")}\n\n{replied}"
+  is_covered = own == "" or quoted == disclaimer or replied == disclaimer
+  expect stand_ins([mail("Ann", "09:05", "{request}\n{own}"), mail("Bo", "10:00", reply)])
+    == [if is_covered { 1 } else { 0 }, 1]
+}
+
+test "of copies that differ in their passages, each that no other covers is kept" {
+  copies = ["", disclaimer, banner, "{banner}\n{disclaimer}"].map(end => "{first}\n{end}")
+  expect stand_ins(copies[..2]) == [1, 1] and stand_ins(copies[1..3]) == [0, 1]
+  expect stand_ins(copies) == [3, 3, 3, 3]
 }
