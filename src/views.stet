@@ -7,7 +7,7 @@ import ./mail/decoding
 import ./mail/header { Header }
 import ./mail/wording { Change, Wording }
 import ./paging { Wanted }
-import ./plan/threads { Basis, Counts, Difference, Entry, Thread }
+import ./plan/threads { Basis, Counts, Difference, Entry, PassageChange, Thread }
 import ./state { State }
 
 pub data ThreadSummary is Json { id: Text, subject: Text, counts: Counts }
@@ -44,6 +44,7 @@ pub data EntryView is Json {
   contained_in: Text? = none,
   quoted_in: List<Text>? = none,
   differences: List<DifferenceView> = [],
+  passage_changes: List<PassageChange> = [],
 }
 
 pub const reconstruction_notice =
@@ -62,6 +63,7 @@ pub spec fn EntryView.shows(self, entry: Entry) -> Bool {
 
   @id == entry.id
     and has_its_standing
+    and @passage_changes == entry.passage_changes
     and @differences.size == entry.differences.size
     and every at, shown in @differences {
       shown.text == entry.differences[at].text
@@ -107,6 +109,7 @@ pub fn entry_view(state: State, entry: Entry) -> EntryView {
       text: found.text,
       quoted_in: found.quoted_in,
       differences: difference_views(Wording(found.text), entry.differences),
+      passage_changes: entry.passage_changes,
     }
   }
 
@@ -129,9 +132,12 @@ pub fn entry_view(state: State, entry: Entry) -> EntryView {
     contained_in,
     differences: if entry.differences.is_empty() {
       []
+    } else if entry.compared_text is some(compared) {
+      difference_views(Wording(compared), entry.differences)
     } else {
       difference_views(Body(decoded.text).voices[0].wording, entry.differences)
     },
+    passage_changes: entry.passage_changes,
   }
 }
 
@@ -208,6 +214,7 @@ pub fn thread_view(state: State, id: Str, thread: Thread, wanted: Wanted) -> Thr
     view = entry_view(state, entry)
     bytes += (view.text?.size else 0)
       + view.stamps.sum(stamp => stamp.size)
+      + view.passage_changes.sum(change => change.text.size)
       + view.differences.sum(difference => difference.text.size + (difference.subject?.size else 0))
     items.push(view)
   }

@@ -95,6 +95,10 @@ pub spec fn Place.words(self, messages: [Message]) -> [u8] {
   }
 }
 
+pub spec fn Place.has_passage(self, text: Text, messages: [Message]) -> Bool {
+  voice_at(self, messages) is some(voice) and voice.passages.has(text)
+}
+
 // Whether the two places have the same words, in the same order among those that they quote.
 pub spec fn Place.is_exactly(self, original: Place, messages: [Message]) -> Bool {
   quoted = voice_at(self, messages) else return false

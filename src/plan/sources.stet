@@ -14,6 +14,11 @@ pub data Source { place: Place, titled: Place, header: Header, traits: Traits }
 
 pub fn Source.is_reconstructed(self) -> Bool { @place.voice != 0 }
 
+// A reconstruction has no passages.
+pub spec fn Source.has_passage(self, text: Text, messages: [Message]) -> Bool {
+  @place.voice == 0 and @place.has_passage(text, messages)
+}
+
 // A quotation and its source. There are no `grounds` if the source was reconstructed from it.
 pub data Quotation { place: Place, source: Size, grounds: Grounds? }
 
@@ -76,9 +81,9 @@ pub spec fn Sources.has_source_for(self, message: Int, voice: Int) -> Bool {
   }
 }
 
-// Whether the voice has any words, or prints a subject.
+// Whether the voice has any words or passages, or prints a subject.
 spec fn says_anything(voice: Voice) -> Bool {
-  voice.wording.spaced != " " or voice.topic is not none
+  voice.wording.spaced != " " or voice.passages.size > 0 or voice.topic is not none
 }
 
 // Whether every quotation that says anything has been given a source.
@@ -266,7 +271,8 @@ fn Finder.quoted_traits(self, message: Message) -> List<(Size, Traits)> {
     }
 
     is_a_message = (quoted_count[at] > 0 or voice.attached is not none) and not from.is_empty()
-    if voice.wording.is_empty() and voice.topic is none and not is_a_message { continue }
+    is_silent = voice.wording.is_empty() and voice.passages.is_empty() and voice.topic is none
+    if is_silent and not is_a_message { continue }
 
     found.push(
       (at, Traits { sender: People(from), sent: Sent.in_field(date), topic: topics[at], id })

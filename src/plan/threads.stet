@@ -7,7 +7,7 @@ import ../mail/message { Message, Place }
 import ../mail/wording { characters }
 import ./conversations { Turn }
 import ./differences { Version }
-import ./sources { Quotation, Sources }
+import ./sources { Quotation, Source, Sources }
 import ./thinning
 
 pub data Thread { subject: Text, entries: List<Entry> }
@@ -18,6 +18,10 @@ pub data Entry {
   replies_to: Text?,
   standing: Standing,
   differences: List<Difference> = [],
+  passage_changes: List<PassageChange> = [],
+
+  // What an upload's differences were compared with, if it has passages that were left out.
+  compared_text: Text? = none,
 }
 
 pub type Standing = kept | set_aside(keeper: Text) | reconstructed(Reconstruction)
@@ -33,6 +37,11 @@ pub data Difference {
   exchange: Text? = none,
   subject: Text? = none,
 }
+
+// A passage that quotations of an entry have and it lacks, or the other way round.
+pub data PassageChange is Json { text: Text, change: Alteration, quoted_in: List<Text> }
+
+pub type Alteration = added | removed
 
 // A match by words alone may be wrong.
 pub type Basis = headers | words
@@ -104,7 +113,8 @@ spec fn is_covered(id: Text, keeper: Text, ids: [Text], messages: [Message]) -> 
 }
 
 // Rules 2 and 8: this is the entry of the quotation's source. Either it has the very words that are
-// quoted, in the same places, and any subject that's printed, or it shows them as a difference.
+// quoted, in the same places, and any subject that's printed, or it shows them as a difference. It
+// also shows each passage that the quotation adds or removes.
 pub spec fn Entry.accounts_for(
   self,
   quotation: Quotation,
@@ -128,6 +138,25 @@ pub spec fn Entry.accounts_for(
   is_of_source
     and (quotation.is_faithful(source, messages)
       or show(@differences, quotation, quoter, found, messages))
+    and show_passages(@passage_changes, quotation, source, ids, messages)
+}
+
+spec fn show_passages(
+  shown: [PassageChange],
+  quotation: Quotation,
+  source: Source,
+  ids: [Text],
+  messages: [Message],
+) -> Bool {
+  every text: Text {
+    if quotation.place.has_passage(text, messages) != source.has_passage(text, messages) {
+      any each in shown {
+        each.text == text
+          and (each.change is :removed) == source.has_passage(text, messages)
+          and names_quoter(each.quoted_in, quotation, ids)
+      }
+    }
+  }
 }
 
 spec fn show(
@@ -309,6 +338,30 @@ fn difference_of(
   }
 }
 
+// The quotations are all of that source.
+fn passage_changes_of(
+  source: Source,
+  quotations: [Quotation],
+  ids: [Text],
+  messages: [Message],
+) -> List<PassageChange> {
+  claim every quotation in quotations { show_passages(result, quotation, source, ids, messages) }
+
+  own: [Text] = if source.is_reconstructed() { [] } else { source.place.speaker(messages).passages }
+  var texts = Set.of(own), changes = List<PassageChange>()
+  for quotation in quotations { texts.extend(quotation.place.speaker(messages).passages) }
+
+  for text in texts {
+    is_own = own.has(text)
+    changing = quotations.filter(each => each.place.speaker(messages).passages.has(text) != is_own)
+    if changing.is_empty() { continue }
+    change: Alteration = if is_own { :removed } else { :added }
+    changes.push(PassageChange { text, change, quoted_in: quoters(ids, changing) })
+  }
+
+  changes
+}
+
 fn name_threads(ids: [Text], found: Sources, turns: [Turn]) -> List<Text> {
   var earliest = Map<Size, Size>()
   for at, source in reverse found.of_upload { earliest[turns[source].conversation] = at }
@@ -344,18 +397,30 @@ fn Findings.upload_entries(self) -> List<Placed> {
   placed
 }
 
-// A source has an entry for each of its copies, and its differences go with the first.
+// A source has an entry for each of its copies, and its differences and passage changes go with the
+// first.
 fn Findings.upload_entry(self, at: Size) -> Placed {
   claim @is_upload_entry(at, result), @has_its_differences(at, result.entry)
 
   source = @sources.of_upload[at]
-  is_first = @sources.all[source].place == Place { message: at, voice: 0 }
-  @place(source, Entry {
-    id: @ids[at],
-    replies_to: @parent_id(source),
-    standing: @standing_of(at),
-    differences: if is_first { @differences[source] } else { [] },
-  })
+  own = Place { message: at, voice: 0 }
+  var entry = Entry { id: @ids[at], replies_to: @parent_id(source), standing: @standing_of(at) }
+  if @sources.all[source].place == own {
+    entry.differences = @differences[source]
+    entry.passage_changes = @passage_changes(source)
+  }
+
+  if not entry.differences.is_empty() and not @messages[at].passages.is_empty() {
+    entry.compared_text = own.text(@messages)
+  }
+
+  @place(source, entry)
+}
+
+fn Findings.passage_changes(self, source: Size) -> List<PassageChange> {
+  claim @shows_passages_of(source, result)
+
+  passage_changes_of(@sources.all[source], @quotations[source], @ids, @messages)
 }
 
 // A quotation or a copy always joins its original's thread. If one didn't, keeping both is safe.
@@ -400,6 +465,7 @@ fn Findings.reconstructed_entry(self, at: Size) -> Placed {
     replies_to: @parent_id(at),
     standing: :reconstructed(reconstruction),
     differences: @differences[at],
+    passage_changes: @passage_changes(at),
   })
 }
 

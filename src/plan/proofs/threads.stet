@@ -97,13 +97,20 @@ spec fn Findings.has_its_differences(self, upload: Int, entry: Entry) -> Bool {
       and @sources.all.get(at) is some(source)
       and source.place.message == upload
       and source.place.voice == 0 {
-    @differences.get(at) == entry.differences
+    @differences.get(at) == entry.differences and @shows_passages_of(at, entry.passage_changes)
   }
+}
+
+spec fn Findings.shows_passages_of(self, at: Int, shown: [PassageChange]) -> Bool {
+  @sources.all.get(at) is some(source)
+    and @quotations.get(at) is some(group)
+    and every quotation in group { show_passages(shown, quotation, source, @ids, @messages) }
 }
 
 spec fn Findings.is_reconstruction(self, at: Int, entry: Entry) -> Bool {
   entry.standing is :reconstructed(rebuilt)
     and @differences.get(at) == entry.differences
+    and @shows_passages_of(at, entry.passage_changes)
     and @sources.all.get(at) is some(source)
     and characters(rebuilt.text) == characters(source.place.words(@messages))
     and rebuilt.header.subject.bytes == source.titled.printed_subject(@messages)
