@@ -7,8 +7,9 @@ import server/request_search
 import server/scenarios { Reply, TestClient, anonymous, as_user, kill, start }
 import ./paging { Page }
 import ./plan/office { appears_in_order, Draft, Letter, passage, words_of }
-import ./plan/samples { attached, mail, quote, request, with_parts }
-import ./state { Boilerplate }
+import ./plan/samples { attached, banner, disclaimer, mail, quote, request, with_parts }
+import ./plan/threads { PassageChange }
+import ./state { Applied, Boilerplate, Tally }
 import ./views { EntryView, ThreadSummary, ThreadView }
 
 fn with_server(scene: fn()) {
@@ -491,7 +492,6 @@ test "mail with a logo is set aside if the reply has its caption" with scenarios
 }
 
 const city = `CITY-{n}`
-const disclaimer = "This message may be a public record."
 
 fn declare(member: TestClient, batch: Str, declared: Boilerplate) -> Reply {
   member.put("{batch}/boilerplate", json.encode(declared))
@@ -622,6 +622,134 @@ test "a batch's stamps apply to its own uploads, in later proposals too" with sc
     expect second.stamps() == [["Page 1"], ["CITY-000102"]]
     expect second.statuses() == [:kept, :kept] and second.kinds() == [[:shortened], []]
     expect second.proposal.json_at("boilerplate.stamps") == `[{"text":"Page {n}","uploads":1}]`
+  })
+}
+
+const with_disclaimer = Boilerplate { passages: [disclaimer] }
+const bos_disclaimed = "{bos}\n\nThis message may be\na public record."
+
+fn Offer.passage_changes(self) -> List<List<PassageChange>> {
+  @entries.map(entry => entry.passage_changes)
+}
+
+test "a disclaimer below a quotation is a passage change, unless it's altered" with scenarios {
+  with_server(() => {
+    chief = log_in("chief")
+    offer = offer_of(chief, [anns, bos_disclaimed], with_disclaimer)
+    added = PassageChange { text: disclaimer, change: :added, quoted_in: [offer.ids[1]] }
+    expect offer.statuses() == [:set_aside, :kept] and offer.kinds() == [[], []]
+    expect offer.passage_changes() == [[added], []]
+    expect offer.proposal.int_at("counts.differences") == 0
+    expect (offer.entries[1].text else "").ends_with("This message may be\na public record.")
+    thread = chief.get("{offer.batch}/proposal/threads/{offer.ids[0]}")
+    expect thread.text_at("items.0.passage_changes.0.change") == "added"
+
+    altered =
+      offer_of(chief, [anns, bos_disclaimed.replace("may be", "may not be")], with_disclaimer)
+    expect altered.statuses() == [:kept, :kept] and altered.kinds() == [[:reworded], []]
+    expect altered.passage_changes() == [[], []]
+  })
+}
+
+test "a message is kept for a disclaimer that no other has" with scenarios {
+  with_server(() => {
+    (chief, disclaimed) = (log_in("chief"), "{anns}\n\n{disclaimer}")
+    offer = offer_of(chief, [disclaimed, bos], with_disclaimer)
+    removed = PassageChange { text: disclaimer, change: :removed, quoted_in: [offer.ids[1]] }
+    expect offer.statuses() == [:kept, :kept] and offer.kinds() == [[], []]
+    expect offer.passage_changes() == [[removed], []]
+
+    copies = offer_of(chief, [anns, disclaimed], with_disclaimer)
+    expect copies.entries.map(entry => (entry.id, entry.contained_in))
+      == [(copies.ids[0], copies.ids[1]), (copies.ids[1], none)]
+  })
+}
+
+test "a difference's changes leave out the passages of both versions" with scenarios {
+  with_server(() => {
+    misquoting = bos_quoting("{anns.replace("not ", "")}\n{banner}")
+    declared = Boilerplate { passages: [banner, disclaimer] }
+    offer = offer_of(log_in("chief"), ["{anns}\n{disclaimer}", misquoting], declared)
+    expect offer.kinds() == [[:shortened], []] and offer.entries[0].passage_changes.size == 2
+    expect (offer.entries[0].differences[0].changes else []).map(change => change.text)
+      == ["Please do", "not", "pay the Delta invoice."]
+  })
+}
+
+test "an accepted batch's passages apply to later uploads, and its stamps don't" with scenarios {
+  with_server(() => {
+    chief = log_in("chief")
+    declared = Boilerplate { stamps: [city], passages: [disclaimer] }
+    first = offer_of(chief, ["{bos}\n{disclaimer}\nCITY-000102"], declared)
+    added = PassageChange { text: disclaimer, change: :added, quoted_in: first.ids }
+    expect first.statuses() == [:reconstructed, :kept] and first.entries[0].text == warning
+    expect first.passage_changes() == [[added], []]
+    expect accept(chief, first.batch, first.proposal).status() == 200
+
+    stamped = offer_of(chief, ["{anns}\nCITY-000101"])
+    expect stamped.statuses() == [:kept, :kept] and stamped.kinds() == [[:shortened], []]
+    expect stamped.stamps() == [[], ["CITY-000102"]]
+
+    second = offer_of(chief, [anns])
+    expect second.proposal.text_at("gaps_filled.0.message") == second.ids[0]
+    expect second.statuses() == [:set_aside, :kept] and second.kinds() == [[], []]
+    expect second.stamps() == [[], ["CITY-000102"]]
+    expect json.decode<Applied>(second.proposal.json_at("boilerplate"))
+      == Applied { passages: [Tally { text: disclaimer, uploads: 1 }] }
+    expect accept(chief, second.batch, second.proposal).status() == 200
+    expect read_entries(chief, "/reading-list") == second.entries
+  })
+}
+
+test "a batch's passages apply to the reading list, and each is in force once" with scenarios {
+  with_server(() => {
+    chief = log_in("chief")
+    first = offer_of(chief, [anns, bos_disclaimed], Boilerplate { passages: [banner] })
+    expect accept(chief, first.batch, first.proposal).status() == 200
+    declared = Boilerplate { passages: [disclaimer, banner.replace(" ", "\n")] }
+    second = offer_of(chief, ["Lunch?\n{disclaimer}\n{disclaimer}"], declared)
+    expect second.statuses() == [:set_aside, :kept, :kept]
+    expect json.decode<Applied>(second.proposal.json_at("boilerplate")).passages
+      == [Tally { text: banner, uploads: 0 }, Tally { text: disclaimer, uploads: 2 }]
+    expect read_entries(chief, "/reading-list") == first.entries
+  })
+}
+
+test "a passage needs a new proposal, and is no other batch's until it's accepted" with scenarios {
+  with_server(() => {
+    (ann, ed) = (hire("ann", :reporter), hire("ed", :editor))
+    offer = offer_of(ann, [anns, bos_disclaimed])
+    expect declare(ann, offer.batch, with_disclaimer).status() == 200
+    expect accept(ed, offer.batch, offer.proposal).status() == 409
+    expect ed.get("/reading-list").int_at("items.size") == 0
+
+    latest = propose(ann, offer.batch)
+    other = offer_of(ann, [anns, bos_disclaimed])
+    expect other.statuses() == [:kept, :kept] and other.kinds() == [[:reworded], []]
+    expect accept(ed, offer.batch, latest).status() == 200
+    expect ed.get("/reading-list").int_at("items.0.counts.set_aside") == 1
+  })
+}
+
+test "boilerplate that's set during an acceptance is applied, or else refused" with scenarios {
+  with_server(() => {
+    ed = hire("ed", :editor)
+    offer = offer_of(ed, [anns, bos_disclaimed])
+    replies = simulate(only: [], () => tasks.map_index(3, i => match i {
+      0 => accept(ed, offer.batch, offer.proposal)
+      1 => declare(ed, offer.batch, with_disclaimer)
+      else => propose(ed, offer.batch)
+    }))
+
+    is_declared = replies[0].status() != 200
+    expect replies[1].status() == if is_declared { 200 } else { 409 }
+
+    // A proposal that raced with it is accepted only if it has the passage.
+    if is_declared and accept(ed, offer.batch, ed.get("{offer.batch}/proposal")).status() != 200 {
+      expect accept(ed, offer.batch, propose(ed, offer.batch)).status() == 200
+    }
+
+    expect ed.get("/reading-list").int_at("items.0.counts.kept") == if is_declared { 1 } else { 2 }
   })
 }
 

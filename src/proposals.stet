@@ -8,6 +8,7 @@ import server/store
 import server/verbs { Verbs }
 import ./access
 import ./mail/message { Message }
+import ./mail/passages { Passages }
 import ./mail/stamps { Stamps }
 import ./paging { Page, Wanted }
 import ./plan/threads { Counts, Thread }
@@ -43,7 +44,9 @@ data Draft { proposal: Proposal, threads: Threads }
 fn draft_for(state: State, batch_id: Str) -> Draft {
   state.require_open(batch_id)
   accepted = state.acceptances.all().to_list().sorted_by(((_, acceptance)) => acceptance.edition)
-  (ids, messages) = read_messages(state, accepted.map(((id, _)) => id) + [batch_id])
+  batch_ids = accepted.map(((id, _)) => id) + [batch_id]
+  passages = Passages(batch_ids.flat_map(id => state.boilerplate_of(id).passages))
+  (ids, messages) = read_messages(state, batch_ids, passages)
   listed = Map.of(
     state.reading_list.all().to_list(),
     ((id, listing)) => (id, state.listed_thread(id, listing)),
@@ -72,18 +75,34 @@ fn draft_for(state: State, batch_id: Str) -> Draft {
       reconstruction,
       message,
     }),
-    boilerplate: applied(state.boilerplate_of(batch_id), messages.last_items(message_count)),
+    boilerplate: applied(state.boilerplate_of(batch_id), passages, messages, message_count),
   }
 
   Draft { proposal, threads: proposed }
 }
 
-fn applied(declared: Boilerplate, own: [Message]) -> Applied {
+// The last `own_count` of the messages are the batch's.
+fn applied(
+  declared: Boilerplate,
+  passages: Passages,
+  messages: [Message],
+  own_count: Size,
+) -> Applied {
+  own = messages.last_items(own_count)
+  var found = Map<Text, Int>()
+  for message in messages {
+    for text in message.passages { found.increment(text) }
+  }
+
   Applied {
     owner_line: declared.owner_line,
     stamps: List.filled_by(declared.stamps.size, at => Tally {
       text: declared.stamps[at],
       uploads: own.count(message => message.stamps.has(at)),
+    }),
+    passages: passages.all.map(each => Tally {
+      text: each.text,
+      uploads: found.get(each.text) else 0,
     }),
   }
 }
@@ -112,7 +131,11 @@ fn changes(listed: Threads, rebuilt: Map<Text, Thread>) -> (List<Text>, Threads)
   (listed.keys().filter(id => added.has(id) or not rebuilt.has(id)), added)
 }
 
-fn read_messages(state: State, batch_ids: [Text]) -> (List<Text>, List<Message>) {
+fn read_messages(
+  state: State,
+  batch_ids: [Text],
+  passages: Passages,
+) -> (List<Text>, List<Message>) {
   batches = batch_ids.map(id => state.batches.get(id) else panic("no batch is ever removed"))
   if batches.sum(batch => batch.message_count) > max_list_messages
       or batches.sum(batch => batch.byte_count) > max_list_bytes {
@@ -125,7 +148,7 @@ fn read_messages(state: State, batch_ids: [Text]) -> (List<Text>, List<Message>)
     stamps = Stamps(declared.stamps, declared.owner_line)
     for row in state.uploads.all_with_key(it => it.batch, batch_id) {
       ids.push(row.key())
-      messages.push(row.read(upload => Message(upload.bytes, stamps)))
+      messages.push(row.read(upload => Message(upload.bytes, stamps, passages)))
     }
   }
 

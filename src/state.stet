@@ -57,8 +57,12 @@ pub data Proposal {
   boilerplate: Applied = Applied {},
 }
 
-// The boilerplate that a proposal was worked out with.
-pub data Applied is Json { owner_line: Bool = false, stamps: List<Tally> = [] }
+// The boilerplate that a proposal was worked out with: its batch's, and every accepted passage.
+pub data Applied is Json {
+  owner_line: Bool = false,
+  stamps: List<Tally> = [],
+  passages: List<Tally> = [],
+}
 
 // A stamp or a passage as it was declared, and how many uploads it was found in.
 pub data Tally is Json { text: Text, uploads: Int }
