@@ -9,12 +9,15 @@ import tempfile
 import time
 
 sys.path.insert(0, os.path.join(os.path.dirname(__file__), "..", "test"))
-from run import MIB, Server, office_dump
+from run import MIB, Server, full_lists, office_dump
 
 
-def full_list(server):
-    for batch in range(5):
-        counts = server.accept(server.upload(office_dump(2_000 * batch, words=61))[0])["counts"]
+def full_list(server, boilerplate):
+    for number in range(5):
+        batch, _ = server.upload(office_dump(2_000 * number, words=61))
+        passages = [f"b{number} {text}" for text in boilerplate.get("passages", [])]
+        server.declare(batch, dict(boilerplate, passages=passages))
+        counts = server.accept(batch)["counts"]
         assert counts == {"kept": 2_000, "set_aside": 18_000, "reconstructed": 2_000, "differences": 0}
     assert server.refusal(server.upload(["one more"])[0] + "/proposal", {}) == "list_full"
 
@@ -114,21 +117,54 @@ SHAPES = {
 }
 
 
+def nearly(last):
+    """Lists that a text of nothing but "a" matches up to their last word, or from their second."""
+    long = "a " * 1_990
+    texts = [f"{long}{last}{at}" if at % 2 else f"{last}{at} {long}" for at in range(100)]
+    return {"stamps": [f"{text} x{{n}}" for text in texts[:20]], "passages": texts}
+
+
+# The store takes 64 MiB for a thread. With all 100, the `quoted_in` lists just pass that.
+LONG_PASSAGES = full_lists()["passages"][:95]
+
+# These have boilerplate too.
+SHAPES |= {
+    "near_misses": lambda: ([printed(n, f"{n}\n" + ("a " * 35 + "\n") * 4_700) for n in range(200)], 200, nearly("b")),
+    "short_near_misses": lambda: ([printed(n, f"{n}\n" + "a\n" * (4 * MIB - 100)) for n in range(8)], 8, nearly("b")),
+    "nested_passages": lambda: (
+        [printed(n, f"{n}\n" + ("a " * 7 + "\n") * 22_000) for n in range(200)], 200,
+        {"passages": ["a " * (7 * at + 8) for at in range(100)]}),
+    "wrong_digits": lambda: (
+        [printed(n, f"{n}\n" + ("x1 " * 20 + "\n") * 5_400) for n in range(200)], 200,
+        {"stamps": ["x1 x{n} " * 499 + f"x1 x{at + 2}" for at in range(20)]}),
+    "all_stamps": lambda: (
+        [printed(n, f"{n}\n" + "CITY-000001\n" * 270) for n in range(20_000)], 20_000, full_lists()),
+    "all_passages_removed": lambda: (
+        [printed(0, "\n".join([words(0, 300)] + LONG_PASSAGES))]
+        + [printed(n, "No\n\n" + printed(0, words(0, 300))) for n in range(1, 20_000)], 20_000, full_lists()),
+}
+
+
 def try_shape(server, name):
-    texts, kept = SHAPES[name]()
-    counts = server.accept(server.upload(texts)[0])["counts"]
+    texts, kept, *boilerplate = SHAPES[name]()
+    batch, _ = server.upload(texts)
+    if boilerplate:
+        server.declare(batch, boilerplate[0])
+    counts = server.accept(batch)["counts"]
     assert counts["kept"] + counts["set_aside"] == len(texts) and kept in (None, counts["kept"])
     began = time.monotonic()
     server.get("/reading-list/" + server.get("/reading-list")["items"][0]["id"])
     print(f"{time.monotonic() - began:.1f} s to read its first thread")
 
 
-for name in sys.argv[1:] or [*SHAPES, "full_list"]:
+LISTS = {"full_list": {}, "full_list_with_boilerplate": full_lists()}
+
+for name in sys.argv[1:] or [*SHAPES, *LISTS]:
     print(name, flush=True)
     with tempfile.TemporaryDirectory() as folder:
         os.environ.update(DATA=folder, URL="http://127.0.0.1:" + os.environ["PORT"])
         server = Server()
         try:
-            full_list(server) if name == "full_list" else try_shape(server, name)
+            full_list(server, LISTS[name]) if name in LISTS else try_shape(server, name)
         finally:
             server.kill()

@@ -10,6 +10,8 @@ import urllib.error
 import urllib.request
 
 MIB = 1 << 20
+DISCLAIMER = "This message may be a public record."
+OFFICE_COUNTS = {"kept": 2_000, "set_aside": 18_000, "reconstructed": 2_000, "differences": 0}
 
 
 class Server:
@@ -29,11 +31,11 @@ class Server:
         self.process.kill()
         self.process.wait()
 
-    def send(self, path, body=None, content_type="application/json"):
+    def send(self, path, body=None, content_type="application/json", method=None):
         headers = {"Content-Type": content_type}
         if self.token:
             headers["Authorization"] = "Bearer " + self.token
-        request = urllib.request.Request(os.environ["URL"] + path, body, headers)
+        request = urllib.request.Request(os.environ["URL"] + path, body, headers, method=method)
         with urllib.request.urlopen(request, timeout=300) as reply:
             return reply.read()
 
@@ -51,6 +53,9 @@ class Server:
             messages = [{"text": text} for text in texts[start : start + step]]
             ids += self.post(batch + "/messages", {"messages": messages})["ids"]
         return batch, ids
+
+    def declare(self, batch, boilerplate):
+        self.send(batch + "/boilerplate", json.dumps(boilerplate).encode(), method="PUT")
 
     def accept(self, batch):
         """Returns the proposal that was accepted."""
@@ -92,7 +97,45 @@ def office_dump(first_thread, words):
     return texts
 
 
-def main():
+def full_lists():
+    """20 stamps and 100 passages. Most take about 4,000 bytes, and differ only at their ends."""
+    rng = random.Random(0)
+    long = " ".join(f"w{rng.randrange(1000, 5000)}" for _ in range(664))
+    return {
+        "stamps": ["CITY-{n}", "Page {n} of {n}"] + [f"{long} w{{n}} s{at}" for at in range(18)],
+        "owner_line": True,
+        "passages": [DISCLAIMER] + [f"{long} p{at}" for at in range(99)],
+    }
+
+
+def as_released(texts, passages):
+    """Each has an owner's line, two stamps and a disclaimer, and some have a long passage too."""
+    return [
+        f"CITY-{at}\nRay, Bo\n\n{text}\n{DISCLAIMER}\n"
+        + (textwrap.fill(passages[1 + at // 100 % 99], 72) if at % 100 == 9 else "")
+        + "\nPage 1 of 1"
+        for at, text in enumerate(texts)
+    ]
+
+
+def largest_batch_with_boilerplate():
+    server = Server()
+    try:
+        lists = full_lists()
+        texts = as_released(office_dump(0, words=76), lists["passages"])
+        assert 60 * MIB < sum(map(len, texts)) <= 64 * MIB, sum(map(len, texts)) / MIB
+        batch, _ = server.upload(texts)
+        server.declare(batch, lists)
+        proposal = server.accept(batch)
+        assert (proposal["threads"], proposal["counts"]) == (2_000, OFFICE_COUNTS), proposal["counts"]
+        found = {key: [each["uploads"] for each in proposal["boilerplate"][key]] for key in ["stamps", "passages"]}
+        assert found["stamps"] == [20_000] * 2 + [0] * 18, found
+        assert found["passages"] == [20_000, 3, 3] + [2] * 97, found
+    finally:
+        server.kill()
+
+
+def largest_batch():
     server = Server()
     try:
         texts = office_dump(0, words=78)
@@ -103,8 +146,7 @@ def main():
         assert server.refusal(batch + "/messages", too_large) == "message_too_large"
 
         proposal = server.accept(batch)
-        counts = {"kept": 2_000, "set_aside": 18_000, "reconstructed": 2_000, "differences": 0}
-        assert (proposal["threads"], proposal["counts"]) == (2_000, counts), proposal["counts"]
+        assert (proposal["threads"], proposal["counts"]) == (2_000, OFFICE_COUNTS), proposal["counts"]
 
         # It's really on the disk.
         server.kill()
@@ -123,4 +165,6 @@ def main():
 
 
 if __name__ == "__main__":
-    main()
+    largest_batch()
+    os.environ["DATA"] = "stamped"
+    largest_batch_with_boilerplate()

@@ -17,7 +17,7 @@ data Node {
 }
 
 pub type Patterns {
-  all: List<Wording> = [],
+  fussy: List<List<(Size, Text)>> = [],  // For each pattern, its `fussy_words`.
   has_numbers: Bool = false,
   shapes: Set<Text> = Set(),  // Of the words that have {n}. All words of one shape share a symbol.
   symbols: Set<Text> = Set(),
@@ -28,7 +28,7 @@ pub type Patterns {
 pub const number_mark = "\{n}"
 
 // With `has_numbers`, {n} stands for a run of digits.
-pub fn Patterns.new(take all: List<Wording> = [], has_numbers: Bool = false) -> Patterns {
+pub fn Patterns.new(all: [Wording] = [], has_numbers: Bool = false) -> Patterns {
   var patterns = Patterns { has_numbers }
   words = all.map(pattern => pattern.words())
   for pattern in words {
@@ -49,11 +49,28 @@ pub fn Patterns.new(take all: List<Wording> = [], has_numbers: Bool = false) -> 
     }
   }
 
-  patterns.all = all
+  patterns.fussy = words.map(pattern => patterns.fussy_words(pattern))
   patterns
 }
 
-pub fn Patterns.is_empty(self) -> Bool { @all.is_empty() }
+pub fn Patterns.is_empty(self) -> Bool { @fussy.is_empty() }
+
+// The words that don't fit all that have their symbol, such as "20{n}", and their places. The
+// rarest come first, since they're the likeliest to rule out a text that repeats itself.
+fn Patterns.fussy_words(self, words: [Str]) -> List<(Size, Text)> {
+  if @shapes.is_empty() { return [] }
+  var found = List<(Size, Text)>(), counts = Map<Text, Int>()
+  for at, word in words {
+    example = word.replace(number_mark, "0")
+    shape = shape_of(example)
+    if @shapes.has(shape) and word != shape.replace("0", number_mark) {
+      found.push((at, word))
+      counts.increment(word)
+    }
+  }
+
+  found.sorted_by(((_, word)) => counts[word])
+}
 
 // Returns the node for this word followed by that node's, which it adds if there isn't one.
 fn Patterns.extend(edit self, node: Size, word: Str) -> Size {
@@ -144,8 +161,7 @@ fn Patterns.best_from(self, longest: Size, words: [Str], ends_line: [Bool]) -> (
   while node != 0 {
     length = @nodes[node].length
     if ends_line[length]
-        and @nodes[node].patterns.first_where(at => @has_digits_of(at, words[..length]))
-          is some(pattern) {
+        and @nodes[node].patterns.first_where(at => @has_digits_of(at, words)) is some(pattern) {
       return (pattern, length)
     }
 
@@ -155,14 +171,9 @@ fn Patterns.best_from(self, longest: Size, words: [Str], ends_line: [Bool]) -> (
   none
 }
 
-// The words have the pattern's symbols, but those don't tell one number from another.
+// `words` begin with the pattern's symbols, but those don't tell one number from another.
 fn Patterns.has_digits_of(self, pattern: Size, words: [Str]) -> Bool {
-  if @shapes.is_empty() { return true }
-  for at, wanted in @all[pattern].spaced[1..].split(' ') {
-    if at < words.size and not fits(wanted, words[at]) { return false }
-  }
-
-  true
+  @fussy[pattern].all(((at, wanted)) => fits(wanted, words[at]))
 }
 
 // Whether the word is `wanted` with one or more digits for each {n}.
