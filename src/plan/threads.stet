@@ -149,14 +149,31 @@ spec fn show_passages(
   messages: [Message],
 ) -> Bool {
   every text: Text {
-    if quotation.place.has_passage(text, messages) != source.has_passage(text, messages) {
-      any each in shown {
-        each.text == text
-          and (each.change is :removed) == source.has_passage(text, messages)
-          and names_quoter(each.quoted_in, quotation, ids)
-      }
-    }
+    show_passage(shown, text, source.has_passage(text, messages), quotation, ids, messages)
   }
+}
+
+// `is_own` says whether the quotation's source has the passage.
+spec fn show_passage(
+  shown: [PassageChange],
+  text: Text,
+  is_own: Bool,
+  quotation: Quotation,
+  ids: [Text],
+  messages: [Message],
+) -> Bool {
+  quotation.place.has_passage(text, messages) == is_own
+    or any change in shown { change.tells_of(text, is_own, quotation, ids) }
+}
+
+spec fn PassageChange.tells_of(
+  self,
+  text: Text,
+  is_own: Bool,
+  quotation: Quotation,
+  ids: [Text],
+) -> Bool {
+  @text == text and (@change is :removed) == is_own and names_quoter(@quoted_in, quotation, ids)
 }
 
 spec fn show(
@@ -349,17 +366,56 @@ fn passage_changes_of(
 
   own: [Text] = if source.is_reconstructed() { [] } else { source.place.speaker(messages).passages }
   var texts = Set.of(own), changes = List<PassageChange>()
-  for quotation in quotations { texts.extend(quotation.place.speaker(messages).passages) }
+  for at, quotation in quotations {
+    invariant every text in own { texts.has(text) }
+    invariant every done in quotations[..at] {
+      every text: Text {
+        if done.place.has_passage(text, messages) { texts.has(text) }
+      }
+    }
 
+    texts.extend(quotation.place.speaker(messages).passages)
+  }
+
+  prove every text: Text { own.has(text) == source.has_passage(text, messages) }
   for text in texts {
-    is_own = own.has(text)
-    changing = quotations.filter(each => each.place.speaker(messages).passages.has(text) != is_own)
-    if changing.is_empty() { continue }
-    change: Alteration = if is_own { :removed } else { :added }
-    changes.push(PassageChange { text, change, quoted_in: quoters(ids, changing) })
+    invariant every done in texts {
+      if not _rest.has(done) {
+        every quotation in quotations {
+          show_passage(changes, done, own.has(done), quotation, ids, messages)
+        }
+      }
+    }
+
+    if passage_change(text, own.has(text), quotations, ids, messages) is some(change) {
+      changes.push(change)
+    }
   }
 
   changes
+}
+
+// `is_own` says whether the quotations' source has the passage.
+fn passage_change(
+  text: Text,
+  is_own: Bool,
+  quotations: [Quotation],
+  ids: [Text],
+  messages: [Message],
+) -> PassageChange? {
+  claim every quotation in quotations {
+    if quotation.place.has_passage(text, messages) != is_own {
+      result is some(change) and change.tells_of(text, is_own, quotation, ids)
+    }
+  }
+
+  changing = quotations.filter(each => each.place.speaker(messages).passages.has(text) != is_own)
+  if changing.is_empty() { return none }
+  PassageChange {
+    text,
+    change: if is_own { :removed } else { :added },
+    quoted_in: quoters(ids, changing),
+  }
 }
 
 fn name_threads(ids: [Text], found: Sources, turns: [Turn]) -> List<Text> {
