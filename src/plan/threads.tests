@@ -1,3 +1,6 @@
+import random
+import ../mail/passages { Passages }
+import ../mail/stamps { Stamps }
 import ./office { appears_in_order, Draft, most_letters, passage, words_of, write_letters }
 import ./samples {
   attached, banner, disclaimer, in_base64, in_utf16, mail, quote, read_all, request, with_parts,
@@ -433,4 +436,48 @@ test "a passage at the foot of a chain is a change to the oldest message alone" 
   expect entries.map(entry => entry.standing) == [:set_aside("m2"), :set_aside("m2"), :kept]
   expect entries.map(entry => entry.passage_changes.map(each => each.quoted_in))
     == [[["m1", "m2"]], [], []]
+}
+
+// What's decided for each entry, apart from its passages and its line breaks.
+fn outline(messages: [Message]) -> List<(Text, Text?, Text, List<(Text, List<Text>)>)> {
+  threads = rebuild(List.filled_by(messages.size, at => "m{at}"), messages).threads.values()
+  threads.flat_map(thread => thread.entries).map(entry => {
+    standing = match entry.standing {
+      :kept => "kept"
+      :set_aside(keeper) => "in {keeper}"
+      :reconstructed(found) => words_of(found.text).join(" ")
+    }
+
+    differences = entry.differences.map(each => (words_of(each.text).join(" "), each.quoted_in))
+    (entry.id, entry.replies_to, standing, differences)
+  })
+}
+
+// Pages break at any line, even within a disclaimer. Raw mail has no blank line in its own header.
+fn as_released(text: Str, edit rng: random.Rng) -> Text {
+  var released = "", is_in_raw_header = text.contains("Message-ID")
+  for line in "{text}\n\n{disclaimer.replace(" a ", " a\n")}".lines() {
+    if rng.chance(0.2) {
+      margin = if is_in_raw_header { "" } else { "\n" }
+      released.add("{margin}CITY-{rng.below(1_000)}\n{margin}")
+    }
+
+    if line.is_empty() { is_in_raw_header = false }
+    released.add("{line}\n")
+  }
+
+  released
+}
+
+test "an office's mail is thinned as well with its boilerplate as without" (seed: u64) {
+  drafts = office.full_office(seed)
+  letters = write_letters(drafts)
+  clean = List
+    .filled_by(drafts.size, at => at)
+    .filter(at => drafts[at].is_released)
+    .map(at => letters[at].text)
+  var rng = random.new(seed)
+  (stamps, passages) = (Stamps([`CITY-{n}`], owner_line: true), Passages([disclaimer]))
+  released = clean.map(text => Message(as_released(text, edit rng), stamps, passages))
+  expect outline(released) == outline(read_all(clean))
 }
