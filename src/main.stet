@@ -4,7 +4,8 @@
 // What enforces each rule in NOTES.md:
 // 1. Nothing is set aside unless it's all in a kept message: `Message.covers` says what that means,
 //    and `threads.rebuild` claims it of every thread. What decoding reads is only tested.
-// 2. A differing quotation is shown: the claims of `threads.rebuild` and `views.thread_view`.
+// 2. A differing quotation is shown, as a difference or a passage change: the claims of
+//    `threads.rebuild` and `views.thread_view`.
 // 3. A reconstruction is labeled: the claims of `threads.rebuild` and `views.entry_view`.
 // 4. No upload is changed or destroyed: `State.rules`.
 // 5. Only an editor's acceptance changes the reading list, and just as proposed: `State.rules`.
@@ -12,6 +13,9 @@
 // 7. No attached message is hidden: the claims of `Message.new` and `views.entry_view` cover those
 //    that decoding returns. That it returns each one, or else marks its carrier, is only tested.
 // 8. A changed subject is shown: the same claims as rule 2.
+// 9. Only what was declared is taken out: `body.join_level` checks each passage, and
+//    `views.entry_view` claims to list each stamp that decoding reports. Finding stamps is only
+//    tested.
 
 import cores
 import semaphore { Semaphore }
