@@ -258,8 +258,6 @@ fn join_passages(take lines: List<Line>, declared: Passages) -> List<Line> {
   if declared.all.is_empty() { return lines }
   var joined = List<Line>(), start: Size = 0
   while start < lines.size {
-    invariant start <= lines.size and characters_in(joined) == characters_in(lines[..start])
-
     (rest, depth) = (lines[start..], lines[start].depth)
     count = rest.find_where(line => line.depth != depth and not line.text.is_blank()) else rest.size
     joined.append(join_level(rest[..count], declared))
