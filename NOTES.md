@@ -1,16 +1,17 @@
 # Notes
 
 ## Open questions about the spec
-- **Is a last line such as "Cc: Mayor", a blank line above a quoted `From:`, part of that header?**
-  Blank lines no longer end a header, but a heading isn't compared, so that would hide a change to
-  the line, against rule 2. We leave it in the text, unless the fields above `From:` give a date. For
-  the same reason, fields that never reach a `Subject:` aren't joined across a blank line if one of
-  them reads as a sentence.
-- **Which copy is a quotation's original, if copies differ in their passages?** We take the first that
-  was uploaded, as for differences, so only its entry has `passage_changes`.
+- **May a message be set aside for one that leaves out its link?** The ticket matches mail as if links
+  weren't there, but a link may be the only place that gives an address, and rule 1 outranks it. So
+  there's no difference, but the message is kept. It's set aside if the link only repeats the address
+  just before it, as `ann@city.example<mailto:ann@city.example>` does.
+- **Is a link that's been changed a difference?** The ticket only excuses one that's added or left out,
+  so rule 2 still applies. We show a quotation that puts another link in place of its original's, or
+  moves one to another word. Any link that's only added is excused, wherever it leads.
 
 ## Rules that must always hold
-1. A message is set aside only if all its text, passages included, appears in one that's kept.
+1. A message is set aside only if all its text, passages and links included, appears in one that's
+   kept.
 2. A quotation that differs from its original in wording is always shown, as a difference or a
    passage change.
 3. A reconstructed message is always labeled as one.
@@ -22,6 +23,8 @@
    a notice.
 8. A quotation that changes its original's subject is always shown.
 9. Only what was declared is taken out, and every stamp that's taken out is on its upload's entry.
+10. A kept message's `text` shows its links.
+11. Mail that has no links gets the same answers as if links were ordinary wording.
 
 ## Other rules
 - One server is one newsroom. Nobody joins by themselves, and every member may read every batch,
@@ -36,9 +39,13 @@
 - A shortened quotation differs in wording, since leaving out a "not" changes the meaning.
 - Case and punctuation are part of the wording. White space and `>` marks at the start of a line
   aren't, and nor is a break after a word's hyphen or dash, or between Chinese or Japanese
-  characters. A break anywhere else in a word, such as a long link, shows as a difference.
+  characters. A break anywhere else in a word, such as a long address, shows as a difference. A link
+  that's added or left out, in a body, a quotation or an attached message, doesn't.
 - A message is set aside only for one that quotes it exactly or is a copy of it, and not for one that
-  happens to have the same words. Of equal copies, the first is kept.
+  happens to have the same words. Of equal copies, the first is kept, unless a later one has more
+  links. Two that have different links in one place aren't copies.
+- If copies differ in their passages or links, the first that was uploaded is a quotation's original,
+  so only its entry has `differences` and `passage_changes`.
 - A message that couldn't be fully decoded is always kept, with a `notice`. So is one with
   writing outside its MIME parts, or with another version, in HTML or plain, that differs from the
   one that's shown in words, their order or punctuation. The one that's shown may add bullets,
@@ -68,6 +75,9 @@
 - Blank lines between a printed header's fields don't end it before it has had its `Subject:`, even
   if they lack its `>` marks. They do if the fields below them repeat one that it has, or if they
   fall within a field.
+- A last line such as "Cc: Mayor", a blank line above a quoted `From:`, stays in the writer's text,
+  unless the fields above `From:` give a date. Fields that never reach a `Subject:` aren't joined
+  across a blank line if one of them reads as a sentence.
 - A quotation is `rearranged` only if it has its original's words and quotes just as much in turn.
   If it also changes or shortens what it quotes, only that is shown as a difference.
 - A line that ends in "wrote:" isn't a heading if it reads as a sentence. A name in lower case with
@@ -77,7 +87,8 @@
   counts as part of the oldest quoted message. So it shows there as a difference, or as a passage
   change if it's declared.
 - A missing message is reconstructed from its longest quotation. Its other versions are differences.
-  It has the subject of the longest that prints one.
+  It has the subject of the longest that prints one. Links don't count toward length, but of two that
+  are as long, the one with more links that don't repeat an address is taken.
 - No more marks are ignored in a subject. So a quotation that prints "(no subject)" for none, a
   list's tag, or a mark such as `TR:` or `RV:`, is `retitled`, and its original isn't set aside for it.
 - A printed subject that's only a mark, such as `Re:`, is compared like any other, and so is one
@@ -108,6 +119,11 @@
   `uploads` count the whole reading list's as well as the batch's.
 - A passage change compares a quotation's own lines with its original's, and not those that they
   quote in turn. A quotation that has nothing but a passage is still a quotation.
-- A difference's `text` and `changes` have no passages.
+- A difference's `text` and `changes` have no passages. Its `text` has the links of the first
+  quotation that it's `quoted_in`, and its `changes` mark only those changed on a word that's the same.
+- A link's scheme may be in any case, but the rest has to be exact. Two links that both repeat the
+  address before them are the same, as with `http://` and `https://`.
+- A passage is matched without links, even those that it was declared with. If a quotation changes
+  one that its original has there, the passage is shown as `added`, with the new link after its text.
 - Setting a batch's boilerplate puts its proposal out of date even if nothing changes. Until there's a
   new one, its threads are shown as they were.
