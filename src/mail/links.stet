@@ -1,7 +1,9 @@
 // The links that a mail program writes after their labels, as in "Ann<mailto:ann@city.example>".
+import diff
+import ./wording { Wording }
 
-// `at` is where it stood in the text that's left. `target` has its scheme in lower case, and leaves
-// out any link within it. One that `is_echo` only repeats the address just before it.
+// `at` is where it stood in the text or the wording that's left. `target` has its scheme in lower
+// case, and leaves out any link within it. One that `is_echo` only repeats the address before it.
 pub data Link { at: Size, target: Text, is_echo: Bool }
 
 pub data Unlinked { text: Text = "", links: List<Link> = [] }
@@ -66,4 +68,79 @@ fn ends_in_address(text: Str, address: Str) -> Bool {
   whole = if text.ends_with("/") { address } else { address.trim_suffix("/") }
   last = last_char(text.strip_suffix(whole) else return false) else return true
   last.is_space() or last is '<' | '(' | '[' | '"' | ':'
+}
+
+// Adds the text, and returns its links as they stand in `words`: each at the end of its word.
+pub fn Unlinked.add_to(self, edit words: Wording) -> List<Link> {
+  var end = words.spaced.size - 1, done = 0, placed = copy @links
+  words.add_text(@text)
+
+  // How many bytes of words there are from `end` up to the link.
+  var ahead = 0
+  for edit link in placed {
+    for c in @text[done..link.at].chars {
+      if not c.is_space() { ahead += c.utf8_size() }
+    }
+
+    while ahead > 0 {
+      size = words.spaced.bytes[end + 1..].find_or_end(' ')
+      (end, ahead) = (end + 1 + size, ahead - size)
+    }
+
+    (done, link.at) = (link.at, end)
+  }
+
+  placed
+}
+
+// Where these links of one wording would stand in another. Those whose word is gone are left out.
+pub fn carried(links: [Link], source: Wording, other: Wording) -> List<Link> {
+  if source == other { return links }
+  (before, after) = (source.words(), other.words())
+  var ends = Map<Int, Int>(), end = 0, other_end = 0
+  ends[0] = 0
+  for step in diff.items(before, after) {
+    if step is :same(at, _) | :removed(at) { end += 1 + before[at].size }
+    if step is :same(_, at) | :added(at) { other_end += 1 + after[at].size }
+    if step is :same(_, _) { ends[end] = other_end }
+  }
+
+  links.filter_map(link => Link { ..link, at: try ends.get(link.at) })
+}
+
+// The links of `after` that aren't just added: each takes the place of one that's gone, or has been
+// moved from another word. Both lists are of one wording.
+pub fn changed(before: [Link], after: [Link]) -> List<Link> {
+  var emptied = Set<(Size, Bool)>(), loose = Set<Text>()
+  for link in not_among(before, after) {
+    emptied.add((link.at, link.is_echo))
+    if not link.is_echo { loose.add(link.target) }
+  }
+
+  not_among(after, before).filter(link => {
+    emptied.has((link.at, false))
+      or not link.is_echo and (emptied.has((link.at, true)) or loose.has(link.target))
+  })
+}
+
+// Each is given once, however often it's repeated.
+fn not_among(links: [Link], others: [Link]) -> List<Link> {
+  var seen = Set.of(others.map(link => (link.at, link.target))), found = List<Link>()
+  for link in links {
+    if seen.add((link.at, link.target)) { found.push(link) }
+  }
+
+  found
+}
+
+// The wording, with these of its links as words.
+pub fn put_back(links: [Link], words: Wording) -> Wording {
+  var all = Wording(""), done = 0
+  for link in links {
+    all.add_text("{words.spaced[done..link.at]} <{link.target}>")
+    done = link.at
+  }
+
+  all.add_text(words.spaced[done..])
+  all
 }

@@ -84,3 +84,57 @@ test "links are found as a slow search finds them" (pieces: [Piece]) {
   expect found.links.map(link => link.at).is_sorted()
   expect found.links.all(link => link.at <= found.text.size)
 }
+
+fn read(text: Str) -> (Wording, List<Link>) {
+  var words = Wording("")
+  found = take_out(text).add_to(edit words)
+  (words, found)
+}
+
+test "a link stands at the end of its word, however the text is wrapped" {
+  (words, found) = read(
+    each(
+      "<tel:0> A well-<tel:1>known 請<tel:2>求 fi<tel:3>rm.",
+      "<tel:0>A\n  well-\n<tel:1>\nknown\u{a0}請<tel:2>\n求 firm.\n<tel:3>",
+    )
+  )
+  expect put_back(found, words)
+    == Wording("<tel:0> A well- <tel:1> known 請 <tel:2> 求 firm. <tel:3>")
+}
+
+test "any text's links can be put back among its words" (pieces: [Piece], above: Text) {
+  var words = Wording(above)
+  found = take_out(pieces.map(piece => piece.text).join("")).add_to(edit words)
+  expect put_back([], words) == words and put_back(found, words).shortens_to(words)
+}
+
+fn changed_targets(original: Str, quoted: Str) -> List<Text> {
+  (before, after) = (read(original), read(quoted))
+  changed(carried(before.1, before.0, after.0), after.1).map(link => link.target)
+}
+
+test "a link that's only added, repeated or left out isn't changed" {
+  (one, other) = each(
+    ("Call Ann or Bo.", "Call Ann<tel:1> or Bo<tel:2>."),
+    ("Call Ann<tel:1> or Bo.", "Call Ann or Bo<tel:2>."),
+    ("Call Ann<tel:1>.", "Call Ann <TEL:1<tel:1>><tel:2>."),
+    ("Call Ann<tel:1>.", "Please call Ann<tel:1> or Bo<tel:2>."),
+    ("Call 1<tel:1> or 1", "Call 1 or 1<tel:1>"),
+    ("Call 5-1<tel:5-1>", "Call 5-\n1<tel:5-1>"),
+    ("See a.example<http://a.example>", "See a.example<https://a.example/>"),
+  )
+  expect changed_targets(one, other) == [] and changed_targets(other, one) == []
+}
+
+test "a link that's replaced or moved is changed" {
+  opening = each("", "Now ")
+  (one, other, targets): (Str, Str, List<Text>) = each(
+    ("Call Ann<tel:1>.", "Call Ann.<tel:2<tel:2>>", ["tel:2"]),
+    ("Call 1<tel:1>.", "Call 1<tel:2>.", ["tel:2"]),
+    ("Call 1<tel:2>.", "Call 1<tel:1>.", ["tel:1"]),
+    ("See it<http://a/b>", "See it<http://a/B>", ["http://a/B"]),
+    ("Call Ann<tel:1> or Bo<tel:2>", "Call Ann<tel:2> or Bo<tel:1>", ["tel:2", "tel:1"]),
+    ("Call Ann<tel:1>, not Bo", "Call Ann, not Bo<tel:1>", ["tel:1"]),
+  )
+  expect changed_targets(one, opening + other) == targets
+}
