@@ -753,6 +753,68 @@ test "boilerplate that's set during an acceptance is applied, or else refused" w
   })
 }
 
+const asking = "Please send the survey to ann@city.example by Friday."
+const link = "<mailto:ann@city.example>"
+
+fn anns_saying(body: Str) -> Text { anns.replace(warning, body) }
+
+// Ann's message, with this after her address.
+fn anns_with(added: Str) -> Text { anns_saying(asking.replace(".example", ".example{added}")) }
+
+fn cys_quoting(quoted: Str) -> Text {
+  "From: Fox, Cy\nSent: Thursday, March 4, 2021 11:31 AM\nTo: Lee, Ann\nSubject: RE: Invoice\n\n"
+    + "Noted, thanks.\n\n-----Original Message-----\n{quoted}"
+}
+
+test "a link that a quotation adds isn't a difference, and is still shown" with scenarios {
+  with_server(() => {
+    chief = log_in("chief")
+    for added in [link[..], " {link}", "\n{link}\n", "<MAILTO:ann@city.example>"] {
+      offer = offer_of(chief, [anns_with(""), bos_quoting(anns_with(added))])
+      expect offer.entries.map(entry => entry.contained_in) == [offer.ids[1], none]
+      expect offer.kinds() == [[], []] and (offer.entries[1].text else "").contains(added)
+    }
+
+    linked = "See www.city.example <http://www.city.example>, or call 555-0100<tel:555-0100>."
+    plain = anns_saying("See www.city.example, or call 555-0100.")
+    offer = offer_of(chief, [plain, bos_quoting(anns_saying(linked))])
+    expect offer.statuses() == [:set_aside, :kept] and offer.kinds() == [[], []]
+  })
+}
+
+test "links that pile up in a chain aren't differences" with scenarios {
+  with_server(() => {
+    for piled in ["<mailto:ann@city.example{link}>", link + link] {
+      last = cys_quoting(bos_quoting(anns_with(piled)))
+      offer = offer_of(log_in("chief"), [anns_with(""), bos_quoting(anns_with(link)), last])
+      expect offer.statuses() == [:set_aside, :set_aside, :kept] and offer.kinds() == [[], [], []]
+    }
+  })
+}
+
+test "what only looks like a link is wording" with scenarios {
+  with_server(() => {
+    chief = log_in("chief")
+    for added in [" <ann@city.example>", " <mailto: not Bo>", link.replace("@", "@\n")] {
+      offer = offer_of(chief, [anns_with(""), bos_quoting(anns_with(added))])
+      expect offer.statuses() == [:kept, :kept] and offer.kinds() == [[:reworded], []]
+    }
+  })
+}
+
+test "quotations and copies are matched without their links" with scenarios {
+  with_server(() => {
+    chief = log_in("chief")
+    quoted = offer_of(chief, [bos_quoting(anns_with("")), cys_quoting(anns_with(link))])
+    expect quoted.statuses() == [:reconstructed, :kept, :kept] and quoted.kinds() == [[], [], []]
+    expect quoted.entries[0].quoted_in == quoted.ids and quoted.entries[0].text == asking
+
+    copies = offer_of(chief, [anns_with(link), anns_with("")])
+    expect copies.entries.map(entry => (entry.id, entry.contained_in))
+      == [(copies.ids[0], none), (copies.ids[1], copies.ids[0])]
+  })
+}
+
 // Rules 1 to 3. `uploaded` gives the number of the letter that each upload is a copy of.
 fn expect_whole_story(threads: [ThreadView], letters: [Letter], uploaded: Map<Text, Int>) {
   entries = threads.flat_map(thread => thread.items)

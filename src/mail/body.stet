@@ -5,16 +5,18 @@ part proofs/body
 import ./decoding { Attached, characters_with, Ids }
 import ./header { ends_sentence, full_line_bytes, Header, starts_in_lower_case }
 import ./identity
+import ./links { Link, Unlinked }
 import ./passages { Passages }
 import ./wording { appears_in_order, characters, characters_join, is_written, Wording }
 
-// `wording` is what this voice says itself, without its heading, its `passages` or what it quotes
-// in turn.
+// `wording` is what this voice says itself, without its heading, its `links`, its `passages` or
+// what it quotes in turn.
 pub data Voice {
   quoted_by: Size?,
   header: Header = Header {},
   topic: Wording? = none,  // The subject that its heading prints, without marks such as "Re:".
   wording: Wording = Wording(""),
+  links: List<Link> = [],
   passages: List<Text> = [],
   attached: Ids? = none,  // It has these if it's an attached message.
   // How much the voices that it quotes directly say, unless they're attached.
@@ -43,11 +45,22 @@ pub fn Voice.rearranges(self, original: Voice) -> Bool {
     and @wording == original.wording
 }
 
+// Its links that take the place of the original's, or that it has moved to other words.
+pub fn Voice.changed_links(self, original: Voice) -> List<Link> {
+  if @links.is_empty() or original.links.is_empty() { return [] }
+  links.changed(links.carried(original.links, original.wording, @wording), @links)
+}
+
 // A heading introduces its voice. A passage is text, but isn't compared.
 type Role = words | heading | passage
 
 // Lines in a row from one voice, without their quote marks, or else one passage as it was declared.
-data Block { voice: Size, role: Role, text: Text }
+// It has `unlinked` if it has links.
+data Block { voice: Size, role: Role, text: Text, unlinked: Frozen<Unlinked>? = none }
+
+fn Block.compared(self) -> Str {
+  if @unlinked is some(found) { found.text } else { @text }
+}
 
 // The first voice is the writer's. Each is followed by the voices that it quotes, at any depth.
 pub type Body { pub readonly voices: List<Voice>, blocks: List<Block> = [] }
@@ -59,6 +72,17 @@ pub type Body { pub readonly voices: List<Voice>, blocks: List<Block> = [] }
 
 spec fn said_by(voice: Int, blocks: [Block]) -> [Int] {
   blocks.flat_map(block => if block.voice == voice and block.role is :words {
+    characters(block.compared())
+  } else {
+    []
+  })
+}
+
+// The characters of a voice's wording, with those of its links among them.
+pub spec fn Body.written_by(self, voice: Int) -> [Int] { written_in(voice, @blocks) }
+
+spec fn written_in(voice: Int, blocks: [Block]) -> [Int] {
+  blocks.flat_map(block => if block.voice == voice and block.role is :words {
     characters(block.text)
   } else {
     []
@@ -67,11 +91,11 @@ spec fn said_by(voice: Int, blocks: [Block]) -> [Int] {
 
 pub spec fn Body.characters(self) -> [Int] { @blocks.flat_map(block => characters(block.text)) }
 
-// The same, apart from its passages.
+// The same, apart from its passages and links.
 pub spec fn Body.compared_characters(self) -> [Int] { compared_in(@blocks) }
 
 spec fn compared_in(blocks: [Block]) -> [Int] {
-  blocks.flat_map(block => if block.role is :passage { [] } else { characters(block.text) })
+  blocks.flat_map(block => if block.role is :passage { [] } else { characters(block.compared()) })
 }
 
 pub spec fn Body.has_passage(self, text: Text) -> Bool {
@@ -90,14 +114,31 @@ pub fn Body.passages(self) -> Set<Text> {
   found
 }
 
-// The text of one voice, with a blank line wherever another interrupts it.
+pub spec fn Body.has_link(self, link: Link) -> Bool {
+  any block in @blocks { block.unlinked is some(found) and found.links.has(link) }
+}
+
+// The targets of its links, in all its voices, headings and passages.
+pub fn Body.targets(self, with_echoes: Bool) -> Set<Text> {
+  var targets = Set<Text>()
+  for block in @blocks {
+    found = block.unlinked else continue
+    for link in found.links {
+      if with_echoes or not link.is_echo { targets.add(link.target) }
+    }
+  }
+
+  targets
+}
+
+// The text of one voice, with its links, and with a blank line wherever another interrupts it.
 pub fn Body.text_of(self, voice: Size) -> Text {
   require voice < @voices.size
-  claim characters(result) == characters(@voices[voice].wording.spaced)
+  claim characters(result) == @written_by(voice)
 
   var text = ""
   for at, block in @blocks {
-    invariant characters(text) == said_by(voice, @blocks[..at])
+    invariant characters(text) == written_in(voice, @blocks[..at])
 
     if block.voice != voice or block.role is not :words { continue }
     piece = block.text.trim()
@@ -123,7 +164,7 @@ pub fn Body.exchange_of(self, voice: Size) -> Text {
   text.trim()
 }
 
-// The whole body, with all that it quotes, but without its passages.
+// The whole body, with all that it quotes, but without its passages and links.
 pub fn Body.wording(self) -> Wording {
   claim characters(result.spaced) == @compared_characters()
 
@@ -131,6 +172,16 @@ pub fn Body.wording(self) -> Wording {
   for at, block in @blocks {
     invariant characters(all.spaced) == compared_in(@blocks[..at])
 
+    if block.role is not :passage { all.add_text(block.compared()) }
+  }
+
+  all
+}
+
+// The same, with its links as words.
+pub fn Body.linked_wording(self) -> Wording {
+  var all = Wording("")
+  for block in @blocks {
     if block.role is not :passage { all.add_text(block.text) }
   }
 
@@ -138,7 +189,8 @@ pub fn Body.wording(self) -> Wording {
 }
 
 // The body of the message that a voice wrote: its words and all that it quotes, with their
-// headings but no passages, in the order written. This may stop early once it has `enough` bytes.
+// headings but no passages or links, in the order written. This may stop early once it has `enough`
+// bytes.
 pub fn Body.wording_from(self, voice: Size, enough: Int = Int.max_value()) -> Wording {
   claim appears_in_order(characters(result.spaced), @characters())
 
@@ -150,7 +202,7 @@ pub fn Body.wording_from(self, voice: Size, enough: Int = Int.max_value()) -> Wo
     if all.spaced.size >= enough { break }
 
     is_left_out = block.role is :passage or block.voice == voice and block.role is :heading
-    if voice <= block.voice < end and not is_left_out { all.add_text(block.text) }
+    if voice <= block.voice < end and not is_left_out { all.add_text(block.compared()) }
   }
 
   all
@@ -293,24 +345,24 @@ fn join_level(lines: [Line], declared: Passages) -> List<Line> {
 data Open { voice: Size, depth: Size, is_silent: Bool = true, has_heading: Bool = false }
 
 // `path` goes from the writer to the newest voice. It outlasts a return to fewer marks, so a
-// quotation that's broken up by answers stays one voice.
-type Splitter { body: Body, path: List<Open>, max_voices: Int }
+// quotation that's broken up by answers stays one voice. A link may begin a line, so the voices get
+// their words only once their blocks are whole.
+type Splitter { voices: List<Voice>, blocks: List<Block> = [], path: List<Open>, max_voices: Int }
+  claim every voice in @voices { voice.wording.spaced == " " }
+
+spec fn Splitter.characters(self) -> [Int] { @blocks.flat_map(block => characters(block.text)) }
 
 pub fn Body.new(text: Str, attached: [Attached] = [], declared: Passages = Passages()) -> Body {
   claim result.characters() == characters_with(text, attached)
 
-  var splitter = Splitter {
-    body: Body { voices: [Voice { quoted_by: none }] },
-    path: [],
-    max_voices: 100,
-  }
+  var splitter = Splitter { voices: [Voice { quoted_by: none }], path: [], max_voices: 100 }
 
   splitter.add_text(0, text, declared)
 
   // The voice that a message at each depth is attached to.
   var carriers: List<Size> = [0]
   for at, message in attached {
-    invariant splitter.body.characters() == characters_with(text, attached[..at])
+    invariant splitter.characters() == characters_with(text, attached[..at])
 
     voice = splitter.begin_attached(message, carriers[message.depth])
     carriers.truncate(message.depth + 1)
@@ -318,17 +370,17 @@ pub fn Body.new(text: Str, attached: [Attached] = [], declared: Passages = Passa
     splitter.add_text(voice, message.text, declared)
   }
 
-  splitter.body
+  splitter.into_body()
 }
 
 // Returns the message's voice.
 fn Splitter.begin_attached(edit self, message: Attached, carrier: Size) -> Size {
-  claim @body.characters() == (old self).body.characters() + characters(message.heading)
+  claim @characters() == (old self).characters() + characters(message.heading)
 
-  voice = @body.voices.size
-  @body.voices.push(Voice { quoted_by: carrier, attached: message.ids })
-  @body.voices[voice].set_header(message.header)
-  @body.add_line(voice, message.heading, :heading)
+  voice = @voices.size
+  @voices.push(Voice { quoted_by: carrier, attached: message.ids })
+  @voices[voice].set_header(message.header)
+  @add_line(voice, message.heading, :heading)
   @max_voices += message.heading.size / bytes_per_voice
   voice
 }
@@ -338,7 +390,7 @@ const bytes_per_voice = 32
 
 // Adds the whole body of the message that this voice wrote. No earlier quotation runs on into it.
 fn Splitter.add_text(edit self, writer: Size, text: Str, declared: Passages) {
-  claim @body.characters() == (old self).body.characters() + characters(text)
+  claim @characters() == (old self).characters() + characters(text)
 
   @path = [Open { voice: writer, depth: 0, is_silent: false }]
   @max_voices += text.size / bytes_per_voice
@@ -346,8 +398,8 @@ fn Splitter.add_text(edit self, writer: Size, text: Str, declared: Passages) {
   var end = 0
   runs = lines.chunks_by(line => line.depth)
   for at, run in runs {
-    invariant @body.characters()
-      == (old self).body.characters() + runs[..at].flat_map(done => characters_in(done))
+    invariant @characters()
+      == (old self).characters() + runs[..at].flat_map(done => characters_in(done))
 
     end += run.size
     @add_run(run, run[0].depth, lines[end..])
@@ -358,30 +410,30 @@ fn Splitter.add_text(edit self, writer: Size, text: Str, declared: Passages) {
 
 // Adds lines that all have the same depth. `later` is the rest of the body.
 fn Splitter.add_run(edit self, run: [Line], depth: Size, later: [Line]) {
-  claim @body.characters() == (old self).body.characters() + characters_in(run)
+  claim @characters() == (old self).characters() + characters_in(run)
 
   // Headings are read as if the passages weren't there.
   texts = run.map(line => if line.is_passage { "" } else { line.text })
   var at = 0
   while at < run.size {
-    invariant @body.characters() == (old self).body.characters() + characters_in(run[..at])
+    invariant @characters() == (old self).characters() + characters_in(run[..at])
 
     if run[at].is_passage {
       place = @open_down_to(depth)
-      @body.add_passage(@path[place].voice, run[at].text)
+      @add_passage(@path[place].voice, run[at].text)
       at += 1
     } else if run[at].text.is_blank() {
-      @body.add_line(@path[@place_of(depth)].voice, run[at].text, :words)
+      @add_line(@path[@place_of(depth)].voice, run[at].text, :words)
       at += 1
     } else if read_heading(texts[at..], depth, later) is some(heading) {
       voice = @begin_quotation(heading, depth)
       for next in at..at + heading.line_count {
-        invariant @body.characters() == (old self).body.characters() + characters_in(run[..next])
+        invariant @characters() == (old self).characters() + characters_in(run[..next])
 
         if run[next].is_passage {
-          @body.add_passage(voice, run[next].text)
+          @add_passage(voice, run[next].text)
         } else {
-          @body.add_line(voice, run[next].text, :heading)
+          @add_line(voice, run[next].text, :heading)
         }
       }
 
@@ -389,7 +441,7 @@ fn Splitter.add_run(edit self, run: [Line], depth: Size, later: [Line]) {
     } else {
       place = @open_down_to(depth)
       @path[place].is_silent = false
-      @body.add_words(@path[place].voice, run[at].text)
+      @add_line(@path[place].voice, run[at].text, :words)
       at += 1
     }
   }
@@ -437,7 +489,7 @@ fn Splitter.begin_quotation(edit self, heading: Heading, depth: Size) -> Size {
   // A separator or a > mark may have begun the voice already, and left it to be named.
   open = @path[place]
   is_begun =
-    open.is_silent and place == @path.size - 1 and @body.voices[open.voice].header.from.is_empty()
+    open.is_silent and place == @path.size - 1 and @voices[open.voice].header.from.is_empty()
   is_nested = heading.is_marked and not open.has_heading
   if not is_begun or is_nested {
     @open_under(place, depth)
@@ -447,7 +499,7 @@ fn Splitter.begin_quotation(edit self, heading: Heading, depth: Size) -> Size {
   @path[place].has_heading = true
   if heading.is_marked { @path[place].depth = depth + 1 }
   voice = @path[place].voice
-  @body.voices[voice].set_header(heading.header)
+  @voices[voice].set_header(heading.header)
   voice
 }
 
@@ -459,7 +511,7 @@ fn Splitter.place_of(self, depth: Size) -> Size {
 // The same, once a voice has been begun for each mark that hasn't one.
 fn Splitter.open_down_to(edit self, depth: Size) -> Size {
   var place = @place_of(depth)
-  while @path[place].depth < depth and @body.voices.size < @max_voices {
+  while @path[place].depth < depth and @voices.size < @max_voices {
     @open_under(place, @path[place].depth + 1)
     place += 1
   }
@@ -469,53 +521,64 @@ fn Splitter.open_down_to(edit self, depth: Size) -> Size {
 
 fn Splitter.open_under(edit self, place: Size, depth: Size) {
   @path.truncate(place + 1)
-  @body.voices.push(Voice { quoted_by: @path[place].voice })
-  @path.push(Open { voice: @body.voices.size - 1, depth })
+  @voices.push(Voice { quoted_by: @path[place].voice })
+  @path.push(Open { voice: @voices.size - 1, depth })
 }
 
-// Adds a line that isn't blank or a heading, and notes where it stands among the other voices.
-fn Body.add_words(edit self, voice: Size, line: Str) {
-  claim @characters() == (old self).characters() + characters(line)
-
-  said = @voices[voice].wording.spaced.size
-  @add_line(voice, line, :words)
-  added = @voices[voice].wording.spaced.size - said
-  if @voices[voice].quoted_by is some(quoter) and @voices[voice].attached is none {
-    @voices[quoter].quoted_size += added
-  }
-
-  edit speaker = @voices[voice]
-  if speaker.quoted_size > (speaker.answers.last()?.quoted else 0) {
-    speaker.answers.push(Answer { said, quoted: speaker.quoted_size })
-  }
-}
-
-fn Body.add_passage(edit self, voice: Size, text: Str) {
+fn Splitter.add_passage(edit self, voice: Size, text: Str) {
   claim @characters() == (old self).characters() + characters(text)
 
-  @voices[voice].passages.push_unique(text)
   @blocks.push(Block { voice, role: :passage, text })
 }
 
-fn Body.add_line(edit self, voice: Size, line: Str, role: Role) {
+fn Splitter.add_line(edit self, voice: Size, line: Str, role: Role) {
   require role is not :passage
   claim @characters() == (old self).characters() + characters(line)
 
-  edit speaker = @voices[voice]
-  if role is :words { speaker.wording.add_text(line) }
   if not (@blocks.last() is some(last) and last.voice == voice and last.role == role) {
     @blocks.push(Block { voice, role, text: "" })
   }
 
   spec before = @blocks
   prove before.flat_map(block => characters(block.text)) == (old self).characters()
-  prove every at in 0..@voices.size { said_by(at, before) == said_by(at, (old self).blocks) }
   @blocks[@blocks.size - 1].text.add("{line}\n")
   proof line_is_added(before, @blocks, line)
-  prove every at in 0..@voices.size {
-    said_by(at, @blocks)
-      == said_by(at, before) + if at == voice and role is :words { characters(line) } else { [] }
-  } by {
-    line_is_said(before, @blocks, line, at)
+}
+
+fn Splitter.into_body(take self) -> Body {
+  claim result.characters() == (old self).characters()
+
+  Splitter { voices, blocks, .. } = take self
+  var body = Body { voices }
+  for block in take blocks { body.add_block(block) }
+  body
+}
+
+fn Body.add_block(edit self, take block: Block) {
+  claim @characters() == (old self).characters() + characters((old block).text)
+
+  block.unlinked = links.found_in(block.text).map(found => Frozen.of(found))
+  if block.role is :passage { @voices[block.voice].passages.push_unique(block.text) }
+  if block.role is :words { add_words(edit @voices, block) }
+  @blocks.push(block)
+}
+
+// Gives the block's voice its words, and notes where they stand among the other voices.
+fn add_words(edit voices: List<Voice>, block: Block) {
+  edit speaker = voices[block.voice]
+  said = speaker.wording.spaced.size
+  match block.unlinked {
+    some(found) => speaker.links.append(found.add_to(edit speaker.wording))
+    none => speaker.wording.add_text(block.text)
+  }
+
+  if not block.compared().is_blank()
+      and speaker.quoted_size > (speaker.answers.last()?.quoted else 0) {
+    speaker.answers.push(Answer { said, quoted: speaker.quoted_size })
+  }
+
+  added = speaker.wording.spaced.size - said
+  if speaker.quoted_by is some(quoter) and speaker.attached is none {
+    voices[quoter].quoted_size += added
   }
 }

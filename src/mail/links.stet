@@ -43,6 +43,13 @@ pub fn take_out(text: Str) -> Unlinked {
   left
 }
 
+// The same, if the text has any.
+pub fn found_in(text: Str) -> Unlinked? {
+  if not text.has('<') { return none }
+  found = take_out(text)
+  if found.links.is_empty() { none } else { found }
+}
+
 fn scheme_size(text: Str) -> Size? {
   schemes.first_where(scheme => text.first_bytes(scheme.size).equals_no_case_ascii(scheme))?.size
 }

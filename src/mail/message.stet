@@ -3,6 +3,7 @@ import ./body { Body, Voice }
 import ./decoding { File }
 import ./header { Header }
 import ./identity
+import ./links { Link }
 import ./passages { Passages }
 import ./stamps { Stamps }
 import ./wording { appears_in_order, characters, Wording }
@@ -17,8 +18,11 @@ pub type Message {
   pub readonly captions: Wording,  // Its body has these, but between brackets.
   pub readonly is_fully_read: Bool,
   pub readonly body: Body,
-  pub readonly wording: Wording,     // The whole body, with all that it quotes or attaches.
-  pub readonly passages: Set<Text>,  // Its body has these too, but `wording` leaves them out.
+  pub readonly wording: Wording,          // The whole body, with all that it quotes or attaches.
+  pub readonly passages: Set<Text>,       // Its body has these too, but `wording` leaves them out.
+  pub readonly targets: Set<Text>,        // And so with its links.
+  pub readonly own_targets: Set<Text>,    // Those that say more than the words before them.
+  pub readonly linked_wording: Wording?,  // If it has links, `wording` with those as words.
   pub readonly topic: Wording,
   pub readonly is_reply: Bool,
   pub readonly stamps: Set<Size>,  // Which of the declared ones were taken out of it.
@@ -46,6 +50,7 @@ pub fn Message.new(
   decoded = decoding.decode(upload, stamps)
   body = Body(decoded.text, decoded.attached, passages)
   (topic, is_reply) = identity.topic_of(decoded.header.subject)
+  targets = body.targets(with_echoes: true)
   Message {
     header: decoded.header,
     id: decoded.id,
@@ -57,6 +62,9 @@ pub fn Message.new(
     is_fully_read: decoded.is_fully_read,
     wording: body.wording(),
     passages: body.passages(),
+    own_targets: body.targets(with_echoes: false),
+    linked_wording: if targets.is_empty() { none } else { body.linked_wording() },
+    targets,
     body,
     topic,
     is_reply,
@@ -78,6 +86,11 @@ pub fn Place.wording(self, messages: [Message]) -> read Wording {
 // Its subject without marks such as "Re:". A quotation has none unless its heading prints one.
 pub fn Place.topic(self, messages: [Message]) -> read Wording? {
   if @voice == 0 { messages[@message].topic } else { @speaker(messages).topic }
+}
+
+// The links that this quotation has changed in its original.
+pub fn Place.changed_links(self, original: Place, messages: [Message]) -> List<Link> {
+  @speaker(messages).changed_links(original.speaker(messages))
 }
 
 pub fn Place.text(self, messages: [Message]) -> Text {
@@ -148,11 +161,18 @@ pub spec fn Message.covers(self, other: Message) -> Bool {
 }
 
 spec fn Message.mentions(self, words: Wording, field: Wording) -> Bool {
-  field.has_unbroken(words) or @wording.has_unbroken(words)
+  field.has_unbroken(words)
+    or @wording.has_unbroken(words)
+    or @linked_wording is some(linked) and linked.has_unbroken(words)
+}
+
+// A subject or an aside keeps its links, so the body is searched both with and without its own.
+fn Message.body_has(self, words: Wording) -> Bool {
+  @wording.contains(words) or @linked_wording is some(linked) and linked.contains(words)
 }
 
 // Whether all of `other`'s text appears in this message, with its body unbroken in the given voice,
-// and its passages anywhere.
+// and its passages and links anywhere.
 pub fn Message.has_all_text(self, voice: Size, other: Message) -> Bool {
   claim if result { @covers(other) }
   claim if result {
@@ -160,16 +180,17 @@ pub fn Message.has_all_text(self, voice: Size, other: Message) -> Bool {
   }
 
   if not other.is_fully_read or not @passages.has_all(other.passages) { return false }
+  if not @targets.has_all(other.own_targets) { return false }
   quoted = @body.wording_from(voice, other.wording.spaced.size)
   if not quoted.contains(other.wording) { return false }
   proof wording.contained_is_in_order(quoted.spaced, other.wording.spaced, @body.characters())
 
-  (@topic.contains(other.topic) or @wording.contains(other.topic))
-    and (@listed_files.contains(other.listed_files) or @wording.contains(other.listed_files))
+  (@topic.contains(other.topic) or @body_has(other.topic))
+    and (@listed_files.contains(other.listed_files) or @body_has(other.listed_files))
     and other.files.all(file => @files.has(file))
     and other.asides.all(
       aside => @asides.any(own => own.contains(aside))
         or @captions.contains(aside)
-        or @wording.contains(aside)
+        or @body_has(aside)
     )
 }

@@ -1,12 +1,19 @@
 // Collects the quotations whose wording or subject isn't their source's.
 import ../mail/body { Answer }
+import ../mail/links { Link }
 import ../mail/message { Message }
 import ../mail/wording { Wording }
 import ./sources { Quotation, Sources }
 
 // One way of misquoting a source. It has `answers` if only their places are wrong, and a `subject`
-// if it prints another.
-pub data Version { source: Size, words: Text, answers: List<Answer>?, subject: Text? }
+// if it prints another. `links` are those that it changes.
+pub data Version {
+  source: Size,
+  words: Text,
+  answers: List<Answer>?,
+  subject: Text?,
+  links: List<Link>,
+}
 
 // A misquotation that's handed down a thread is shown once, with every message that has it.
 pub fn find(messages: [Message], sources: Sources) -> Map<Version, List<Quotation>> {
@@ -34,7 +41,15 @@ pub fn find(messages: [Message], sources: Sources) -> Map<Version, List<Quotatio
         none
       }
 
-      version = Version { source: quotation.source, words: quoted.wording.spaced, answers, subject }
+      links = sources.changed_links(messages, quotation)
+      version = Version {
+        source: quotation.source,
+        words: quoted.wording.spaced,
+        answers,
+        subject,
+        links,
+      }
+
       groups.get_or_insert(version, []).push(quotation)
     }
   }

@@ -3,6 +3,7 @@
 import ../mail/body { Voice }
 import ../mail/header { Header }
 import ../mail/identity { People, Sent }
+import ../mail/links { Link }
 import ../mail/message { Message, Place }
 import ../mail/wording { characters, Wording }
 import ./catalog { Catalog }
@@ -29,11 +30,16 @@ pub data Sources {
   by_id: Map<Text, Size> = Map(),
 }
 
-// Whether the quotation's wording or subject isn't exactly its source's.
+// Whether the quotation's wording or subject isn't exactly its source's, or it changes a link.
 pub fn Sources.differs(self, messages: [Message], quotation: Quotation) -> Bool {
   quotation.place.wording(messages) != @all[quotation.source].place.wording(messages)
     or @is_rearranged(messages, quotation)
     or @is_retitled(messages, quotation)
+    or not @changed_links(messages, quotation).is_empty()
+}
+
+pub fn Sources.changed_links(self, messages: [Message], quotation: Quotation) -> List<Link> {
+  quotation.place.changed_links(@all[quotation.source].place, messages)
 }
 
 // Whether it prints a subject, and that isn't its source's.
@@ -81,9 +87,12 @@ pub spec fn Sources.has_source_for(self, message: Int, voice: Int) -> Bool {
   }
 }
 
-// Whether the voice has any words or passages, or prints a subject.
+// Whether the voice has any words, links or passages, or prints a subject.
 spec fn says_anything(voice: Voice) -> Bool {
-  voice.wording.spaced != " " or voice.passages.size > 0 or voice.topic is not none
+  voice.wording.spaced != " "
+    or voice.links.size > 0
+    or voice.passages.size > 0
+    or voice.topic is not none
 }
 
 // Whether every quotation that says anything has been given a source.
@@ -124,7 +133,11 @@ pub fn find(messages: [Message]) -> Sources {
     finder.match_quotations(messages, at, edit unmatched)
   }
 
-  // The longest goes first, so that a message isn't reconstructed from an excerpt.
+  // The longest goes first, so that a message isn't reconstructed from an excerpt. Of two that are
+  // as long, it's the one whose links say more.
+  unmatched.sort_by_int(
+    quoted => -quoted.place.speaker(messages).links.count(link => not link.is_echo)
+  )
   unmatched.sort_by_int(quoted => -quoted.place.wording(messages).spaced.size)
   first_reconstructed = finder.found.all.size
   for at, quoted in unmatched {
@@ -199,6 +212,7 @@ fn is_copy(messages: [Message], source: Source, message: Message, traits: Traits
   first = source.header
   messages[source.place.message].wording == message.wording
     and source.place.wording(messages) == message.body.voices[0].wording
+    and message.body.voices[0].changed_links(source.place.speaker(messages)).is_empty()
     and source.traits.topic == traits.topic
     and (first.from == message.header.from
       or source.traits.sender.compare(traits.sender) is :agrees)
@@ -271,7 +285,10 @@ fn Finder.quoted_traits(self, message: Message) -> List<(Size, Traits)> {
     }
 
     is_a_message = (quoted_count[at] > 0 or voice.attached is not none) and not from.is_empty()
-    is_silent = voice.wording.is_empty() and voice.passages.is_empty() and voice.topic is none
+    is_silent = voice.wording.is_empty()
+      and voice.links.is_empty()
+      and voice.passages.is_empty()
+      and voice.topic is none
     if is_silent and not is_a_message { continue }
 
     found.push(
@@ -334,7 +351,8 @@ fn Finder.best_of(
     if evidence.rules_out() or not @could_quote(place.message, at) { return none }
     fit = likeness.fit(quoted, source.place.wording(messages))
     grounds = try likeness.grounds(evidence, fit, quoted)
-    rank = (Int(grounds), Int(fit), evidence.time is :agrees, evidence.is_same_topic, -at)
+    is_exact = fit is :equal and place.changed_links(source.place, messages).is_empty()
+    rank = (Int(grounds), Int(fit), is_exact, evidence.time is :agrees, evidence.is_same_topic, -at)
     some((rank, Quotation { place, source: at, grounds }))
   })
 

@@ -72,6 +72,7 @@ fn fullest_first(messages: [Message]) -> List<Size> {
   List.filled_by(messages.size, at => Size(at)).sorted_by(at => {
     message = messages[at]
     extras = message.header.attachments.size + message.asides.sum(aside => aside.spaced.size)
-    (-message.wording.spaced.size, -message.files.size, -extras, -message.passages.size)
+    links = (-message.own_targets.size, -message.targets.size)
+    (-message.wording.spaced.size, -message.files.size, -extras, -message.passages.size, links)
   })
 }

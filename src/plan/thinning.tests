@@ -314,3 +314,42 @@ test "of copies that differ in their passages, each that no other covers is kept
   expect stand_ins(copies[..2]) == [1, 1] and stand_ins(copies[1..3]) == [0, 1]
   expect stand_ins(copies) == [3, 3, 3, 3]
 }
+
+const ledger = "<https://city.example/ledger>"
+
+test "a message is kept for a link that's left out, unless that only repeats its address" {
+  (words, link, is_echo) = each(
+    ("Read the ledger", ledger, false),
+    ("", ledger, false),
+    ("Ask Ann", "<mailto:ann@city.example>", false),
+    ("Ask ann@city.example", "<mailto:ann@city.example>", true),
+  )
+  upload = mail("Ann", "09:05", "{request}\n{words}{link}")
+  expect is_set_aside_for_quotation(upload, "{request}\n{words}") == is_echo
+  expect is_set_aside_for_quotation(upload, "{request}\n{words} {link}<tel:1>")
+  expect not is_set_aside_for_quotation(upload, "{request}\n{words}<tel:1>")
+}
+
+test "a link in a quoted heading has to be in the kept message too" {
+  (plain, linked) = ("Why?\n\n{first}", "Why?\n\n{first.replace("Ann", "Ann<mailto:ann@city>")}")
+  (own, quoted) = (each(plain, linked), each(plain, linked))
+  texts = [mail("Bo", "10:00", own), mail("Cy", "10:10", quote("Bo", "10:00", quoted))]
+  expect stand_ins(texts) == [if own == linked and quoted == plain { 0 } else { 1 }, 1]
+}
+
+test "of copies that differ in their links, each that no other covers is kept" {
+  copies = ["", ledger, "<tel:1>", "{ledger}<tel:1>"].map(end => first + end)
+  expect stand_ins(copies[..2]) == [1, 1] and stand_ins(copies[1..3]) == [0, 1]
+  expect stand_ins(copies) == [3, 3, 3, 3]
+
+  // The reply is matched to the one whose link it has.
+  reply = mail("Bo", "10:00", "Why?\n{quote("Ann", "09:05", "{request}<tel:1>")}")
+  expect stand_ins([copies[1], copies[2], reply]) == [0, 2, 2]
+}
+
+test "a link in a subject is matched as wording" {
+  titled = mail("Ann", "09:05", request, "Subject: Bill{ledger}")
+  (own, quoted) = (each(first, titled), each(first, titled))
+  forward = mail("Bo", "10:00", "See.\n\n{quoted}", "Subject: News")
+  expect stand_ins([own, forward]) == [if own == quoted { 1 } else { 0 }, 1]
+}

@@ -481,3 +481,73 @@ test "an office's mail is thinned as well with its boilerplate as without" (seed
   released = clean.map(text => Message(as_released(text, edit rng), stamps, passages))
   expect outline(released) == outline(read_all(clean))
 }
+
+// Where a version of Ann's message has a link, and to what.
+table Linking | after_invoice: Str | after_dollars: Str {
+  neither     | ""                 | ""
+  first       | "<tel:1>"          | ""
+  piled       | "\n<TEL:1<tel:1>>" | ""
+  replaced    | "<tel:2>"          | ""
+  moved       | ""                 | " <tel:1>"
+  second      | ""                 | "<tel:3>"
+}
+
+fn Linking.text(self) -> Text {
+  request
+    .replace("invoice", "invoice{@after_invoice}")
+    .replace("dollars", "dollars{@after_dollars}")
+}
+
+test "a quotation's link is a difference only if it's been changed" {
+  (linking, heading) = (each(Linking.all), each(Heading.all))
+  retelling = Retelling {
+    heading,
+    prefix: :bare,
+    title: :forbids,
+    is_wrapped: false,
+    is_altered: false,
+  }
+
+  entries = entries_of([
+    mail("Ann", "09:05", Linking.first.text(), "Subject: Do not pay Delta"),
+    retelling.forward(0, "Fwd: Do not pay Delta", linking.text()),
+  ])
+  expect entries.size == 2
+  expect entries[0].differences.map(each => each.text)
+    == if linking is :replaced | :moved { [linking.text()] } else { [] }
+  expect (entries[0].standing is :set_aside(_)) == (linking is :first | :piled)
+}
+
+test "misquotations share a difference unless one of them also changes a link" {
+  quoting = [Linking.neither, :piled, :replaced, :second].map(linking => {
+    mail("Clerk{Int(linking)}", "10:00", quote("Ann", "09:05", linking.text().replace("500", "50")))
+  })
+
+  entries = entries_of([mail("Ann", "09:05", Linking.first.text())] + quoting)
+  expect entries[0].differences.map(each => each.quoted_in) == [["m1", "m2", "m4"], ["m3"]]
+}
+
+test "a missing message is reconstructed with its link, even if that's all it has" {
+  (words, link) = (each(request, ""), "<https://city.example/ledger>")
+  linked = mail("Cy", "10:10", quote("Ann", "09:05", words + link))
+  entries = entries_of([mail("Bo", "10:00", quote("Ann", "09:05", words)), linked])
+  expect entries.filter_map(entry => if entry.standing is :reconstructed(found) {
+    some(found.text)
+  } else {
+    none
+  }) == [words + link]
+
+  expect entries.all(entry => entry.differences.is_empty())
+}
+
+test "links don't hide that an answer was moved, or make it seem so" {
+  written = "> Was it late?\nYes.\n> Was it a bribe?"
+  (quoted, is_moved) = each(
+    ("> Was it late<tel:1>?\nYes.<tel:2>\n> Was it a bribe?\n<tel:3>", false),
+    ("> Was it late<tel:1>?\n> Was it a bribe?\nYes.", true),
+  )
+  entries =
+    entries_of([mail("Bo", "10:00", written), mail("Cy", "10:10", quote("Bo", "10:00", quoted))])
+  expect entries.flat_map(entry => entry.differences.map(each => each.exchange is not none))
+    == if is_moved { [true] } else { [] }
+}

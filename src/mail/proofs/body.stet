@@ -52,22 +52,6 @@ proof fn line_is_added(before: [Block], after: [Block], line: Str) {
   characters_join(line, "\n")
 }
 
-proof fn line_is_said(before: [Block], after: [Block], line: Str, voice: Int) {
-  require before.size > 0, after.size == before.size
-  require after[..after.size - 1] == before[..before.size - 1]
-
-  spec (was, now) = (before[before.size - 1], after[after.size - 1])
-
-  require now.text == was.text + line + "\n", now.voice == was.voice, now.role == was.role
-
-  claim said_by(voice, after)
-    == said_by(voice, before)
-      + if now.voice == voice and now.role is :words { characters(line) } else { [] }
-
-  characters_join(was.text, line + "\n")
-  characters_join(line, "\n")
-}
-
 proof fn piece_is_added(text: Str, more: Str) {
   claim characters(text + more.trim()) == characters(text) + characters(more)
   claim characters(text + "\n\n" + more.trim()) == characters(text) + characters(more)
