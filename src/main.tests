@@ -792,6 +792,16 @@ test "links that pile up in a chain aren't differences" with scenarios {
   })
 }
 
+test "a difference's changes leave out the links that were added" with scenarios {
+  with_server(() => {
+    misquoting = bos_quoting(anns_with(link).replace("Friday.", "Monday."))
+    offer = offer_of(log_in("chief"), [anns_with(""), misquoting])
+    expect offer.statuses() == [:kept, :kept] and offer.kinds() == [[:reworded], []]
+    expect (offer.entries[0].differences[0].changes else []).map(change => change.text)
+      == [asking.trim_suffix(" Friday."), "Friday.", "Monday."]
+  })
+}
+
 test "what only looks like a link is wording" with scenarios {
   with_server(() => {
     chief = log_in("chief")

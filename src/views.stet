@@ -5,6 +5,7 @@ import server/http
 import ./mail/body { Body }
 import ./mail/decoding
 import ./mail/header { Header }
+import ./mail/links
 import ./mail/wording { Change, Wording }
 import ./paging { Wanted }
 import ./plan/threads { Basis, Counts, Difference, Entry, PassageChange, Thread }
@@ -108,7 +109,7 @@ pub fn entry_view(state: State, entry: Entry) -> EntryView {
       header: found.header,
       text: found.text,
       quoted_in: found.quoted_in,
-      differences: difference_views(Wording(found.text), entry.differences),
+      differences: difference_views(found.text, entry.differences),
       passage_changes: entry.passage_changes,
     }
   }
@@ -133,9 +134,9 @@ pub fn entry_view(state: State, entry: Entry) -> EntryView {
     differences: if entry.differences.is_empty() {
       []
     } else if entry.compared_text is some(compared) {
-      difference_views(Wording(compared), entry.differences)
+      difference_views(compared, entry.differences)
     } else {
-      difference_views(Body(decoded.text).voices[0].wording, entry.differences)
+      difference_views(Body(decoded.text).text_of(0), entry.differences)
     },
     passage_changes: entry.passage_changes,
   }
@@ -145,7 +146,7 @@ pub fn entry_view(state: State, entry: Entry) -> EntryView {
 // ones are shown without one.
 const max_compared_bytes = 32 << 20
 
-fn difference_views(original: Wording, differences: [Difference]) -> List<DifferenceView> {
+fn difference_views(text: Str, differences: [Difference]) -> List<DifferenceView> {
   var shown = differences.map(difference => DifferenceView {
     text: difference.text,
     exchange: difference.exchange,
@@ -154,9 +155,16 @@ fn difference_views(original: Wording, differences: [Difference]) -> List<Differ
     matched_by: difference.matched_by,
   })
 
+  (written, own) = (Wording(text), links.read(text))
   for at, edit view in shown {
-    if at * original.spaced.size > max_compared_bytes { break }
-    quoted = Wording(view.text)
+    if at * written.spaced.size > max_compared_bytes { break }
+    var (original, quoted) = links.with_changed(own, links.read(view.text))
+
+    // Until the next acceptance, the reading list may have a difference that's only an added link.
+    if quoted == original and view.exchange is none and view.subject is none {
+      (original, quoted) = (written, Wording(view.text))
+    }
+
     view.kind = if view.exchange is not none {
       :rearranged
     } else if view.subject is not none and quoted == original {

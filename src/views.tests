@@ -28,15 +28,13 @@ test "a message that's set aside keeps its header, and has its text only beside 
 
 test "a long run of unchanged words is abridged" {
   long = "word ".repeat(100)
-  [shown] =
-    difference_views(Wording("{long} yes"), [quoted_as("{long} no")]) else panic("one is shown")
+  [shown] = difference_views("{long} yes", [quoted_as("{long} no")]) else panic("one is shown")
   expect shown.changes?.first()?.text == "word ".repeat(12) + "[…]" + " word".repeat(12)
   expect shown.text == "{long} no"
 }
 
 test "every difference is shown, even if there are too many to compare" {
-  shown =
-    difference_views(Wording("a".repeat(1 << 20)), List.filled_by(40, at => quoted_as("{at}")))
+  shown = difference_views("a".repeat(1 << 20), List.filled_by(40, at => quoted_as("{at}")))
   expect shown.size == 40 and shown[0].kind == :reworded
   expect shown[39].text == "39" and shown[39].changes is none
 }
@@ -77,7 +75,7 @@ test "a kept message is shown with a sentence that's among its fields" {
 
 test "a quotation that moved an answer is shown with the questions" {
   moved = Difference { ..quoted_as("Yes."), exchange: "> Was it a bribe?\nYes." }
-  [shown] = difference_views(Wording("Yes."), [moved]) else panic("one is shown")
+  [shown] = difference_views("Yes.", [moved]) else panic("one is shown")
   expect shown.kind == :rearranged and shown.exchange == moved.exchange
 }
 
@@ -169,6 +167,31 @@ test "a changed subject gives its kind to a difference only if nothing else diff
     ("Do not pay.", "> When?\nDo not pay.", :rearranged),
   )
   retitled = Difference { ..quoted_as(text), exchange, subject: "Pay" }
-  expect difference_views(Wording("Do not pay."), [retitled]).map(each => (each.kind, each.subject))
+  expect difference_views("Do not pay.", [retitled]).map(each => (each.kind, each.subject))
     == [(kind, "Pay")]
+}
+
+// A difference's kind, and the words that it marks.
+fn marks_in(original: Str, difference: Difference) -> (DifferenceKind?, List<Text>) {
+  [shown] = difference_views(original, [difference]) else panic("one is shown")
+  changes = (shown.changes else []).filter(change => change.kind != :same)
+  (shown.kind, changes.map(change => change.text))
+}
+
+test "a difference marks a link only if it's been changed" {
+  (quoted, kind, marked): (Str, DifferenceKind, List<Text>) = each(
+    ("Call Ann<tel:1<tel:1>> or Cy<tel:3>.", :reworded, ["Bo.", "Cy."]),
+    ("Call<tel:3> Ann or", :shortened, ["Bo."]),
+    ("Call<tel:3> Ann<tel:2> or Bo.", :reworded, ["<tel:1>", "<tel:2>"]),
+    ("Ann<tel:2> or Bo.", :reworded, ["Call", "<tel:1>", "<tel:2>"]),
+    ("Call Ann or Bo<tel:1>.", :reworded, ["<tel:1>", "<tel:1>"]),
+  )
+  expect marks_in("Call Ann<tel:1> or Bo.", quoted_as(quoted)) == (kind, marked)
+}
+
+expect marks_in("Call Ann.", Difference { ..quoted_as("Call Ann<tel:1>."), subject: "Pay" })
+  == (:retitled, [])
+
+test "a difference that an older build saved for an added link still marks it" {
+  expect marks_in("Call Ann", quoted_as("Call Ann <tel:1>")) == (:reworded, ["<tel:1>"])
 }

@@ -140,8 +140,25 @@ fn not_among(links: [Link], others: [Link]) -> List<Link> {
   found
 }
 
+// A text's wording, and the links that stand in it.
+pub data Linked { wording: Wording, links: List<Link> }
+
+pub fn read(text: Str) -> Linked {
+  var words = Wording("")
+  links = take_out(text).add_to(edit words)
+  Linked { wording: words, links }
+}
+
+// The two wordings, with just the links that have been changed between them as words.
+pub fn with_changed(one: Linked, other: Linked) -> (Wording, Wording) {
+  if one.links.is_empty() or other.links.is_empty() { return (one.wording, other.wording) }
+  gone = changed(carried(other.links, other.wording, one.wording), one.links)
+  new = changed(carried(one.links, one.wording, other.wording), other.links)
+  (put_back(gone, one.wording), put_back(new, other.wording))
+}
+
 // The wording, with these of its links as words.
-pub fn put_back(links: [Link], words: Wording) -> Wording {
+fn put_back(links: [Link], words: Wording) -> Wording {
   var all = Wording(""), done = 0
   for link in links {
     all.add_text("{words.spaced[done..link.at]} <{link.target}>")

@@ -85,20 +85,14 @@ test "links are found as a slow search finds them" (pieces: [Piece]) {
   expect found.links.all(link => link.at <= found.text.size)
 }
 
-fn read(text: Str) -> (Wording, List<Link>) {
-  var words = Wording("")
-  found = take_out(text).add_to(edit words)
-  (words, found)
-}
-
 test "a link stands at the end of its word, however the text is wrapped" {
-  (words, found) = read(
+  found = read(
     each(
       "<tel:0> A well-<tel:1>known 請<tel:2>求 fi<tel:3>rm.",
       "<tel:0>A\n  well-\n<tel:1>\nknown\u{a0}請<tel:2>\n求 firm.\n<tel:3>",
     )
   )
-  expect put_back(found, words)
+  expect put_back(found.links, found.wording)
     == Wording("<tel:0> A well- <tel:1> known 請 <tel:2> 求 firm. <tel:3>")
 }
 
@@ -110,7 +104,8 @@ test "any text's links can be put back among its words" (pieces: [Piece], above:
 
 fn changed_targets(original: Str, quoted: Str) -> List<Text> {
   (before, after) = (read(original), read(quoted))
-  changed(carried(before.1, before.0, after.0), after.1).map(link => link.target)
+  changed(carried(before.links, before.wording, after.wording), after.links)
+    .map(link => link.target)
 }
 
 test "a link that's only added, repeated or left out isn't changed" {
