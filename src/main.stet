@@ -13,7 +13,7 @@
 // 7. No attached message is hidden: the claims of `Message.new` and `views.entry_view` cover those
 //    that decoding returns. That it returns each one, or else marks its carrier, is only tested.
 // 8. A changed subject is shown: the same claims as rule 2.
-// 9. Only what was declared is taken out: `body.join_level` checks each passage, and
+// 9. Only what was declared is taken out: `Body.add_block` checks each passage, and
 //    `views.entry_view` claims to list each stamp that decoding reports. Finding stamps is only
 //    tested.
 

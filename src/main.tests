@@ -825,6 +825,18 @@ test "quotations and copies are matched without their links" with scenarios {
   })
 }
 
+test "a passage is found when a link has been added to it" with scenarios {
+  with_server(() => {
+    notice = "If this reached you in error, tell help@city.example at once."
+    linked = notice.replace(".example", ".example<mailto:help@city.example>")
+    texts: List<Str> = ["{anns_with("")}\n{notice}", bos_quoting("{anns_with("")}\n{linked}")]
+    offer = offer_of(log_in("chief"), texts, Boilerplate { passages: [notice] })
+    expect offer.statuses() == [:set_aside, :kept] and offer.kinds() == [[], []]
+    expect offer.passage_changes() == [[], []]
+    expect offer.proposal.int_at("boilerplate.passages.0.uploads") == 2
+  })
+}
+
 // Rules 1 to 3. `uploaded` gives the number of the letter that each upload is a copy of.
 fn expect_whole_story(threads: [ThreadView], letters: [Letter], uploaded: Map<Text, Int>) {
   entries = threads.flat_map(thread => thread.items)

@@ -6,7 +6,7 @@ import ./decoding { Attached, characters_with, Ids }
 import ./header { ends_sentence, full_line_bytes, Header, starts_in_lower_case }
 import ./identity
 import ./links { Link, Unlinked }
-import ./passages { Passages }
+import ./passages { Passage, Passages }
 import ./wording { appears_in_order, characters, characters_join, is_written, Wording }
 
 // `wording` is what this voice says itself, without its heading, its `links`, its `passages` or
@@ -52,10 +52,10 @@ pub fn Voice.changed_links(self, original: Voice) -> List<Link> {
 }
 
 // A heading introduces its voice. A passage is text, but isn't compared.
-type Role = words | heading | passage
+type Role = words | heading | passage(declared: Text)
 
-// Lines in a row from one voice, without their quote marks, or else one passage as it was declared.
-// It has `unlinked` if it has links.
+// Lines in a row from one voice, without their quote marks, or else those of one passage. It has
+// `unlinked` if it has links.
 data Block { voice: Size, role: Role, text: Text, unlinked: Frozen<Unlinked>? = none }
 
 fn Block.compared(self) -> Str {
@@ -67,7 +67,10 @@ pub type Body { pub readonly voices: List<Voice>, blocks: List<Block> = [] }
   claim every block in @blocks { block.voice < @voices.size }
   claim every at, voice in @voices { characters(voice.wording.spaced) == said_by(at, @blocks) }
   claim every block in @blocks {
-    if block.role is :passage { @voices[block.voice].passages.has(block.text) }
+    if block.role is :passage(declared) {
+      @voices[block.voice].passages.has(declared)
+        and characters(block.compared()) == characters(unmarked_wording(declared).spaced)
+    }
   }
 
 spec fn said_by(voice: Int, blocks: [Block]) -> [Int] {
@@ -95,11 +98,15 @@ pub spec fn Body.characters(self) -> [Int] { @blocks.flat_map(block => character
 pub spec fn Body.compared_characters(self) -> [Int] { compared_in(@blocks) }
 
 spec fn compared_in(blocks: [Block]) -> [Int] {
-  blocks.flat_map(block => if block.role is :passage { [] } else { characters(block.compared()) })
+  blocks.flat_map(block => if block.role is :passage(_) {
+    []
+  } else {
+    characters(block.compared())
+  })
 }
 
 pub spec fn Body.has_passage(self, text: Text) -> Bool {
-  any block in @blocks { block.role is :passage and block.text == text }
+  any block in @blocks { block.role is :passage(declared) and declared == text }
 }
 
 // The passages of all its voices.
@@ -108,7 +115,7 @@ pub fn Body.passages(self) -> Set<Text> {
 
   var found = Set<Text>()
   for block in @blocks {
-    if block.role is :passage { found.add(block.text) }
+    if block.role is :passage(declared) { found.add(declared) }
   }
 
   found
@@ -156,7 +163,7 @@ pub fn Body.exchange_of(self, voice: Size) -> Text {
   for block in @blocks {
     if block.voice == voice and block.role is :words {
       text.add(block.text)
-    } else if @voices[block.voice].quoted_by == voice and block.role is not :passage {
+    } else if @voices[block.voice].quoted_by == voice and block.role is not :passage(_) {
       for line in block.text.lines() { text.add("> {line}\n") }
     }
   }
@@ -172,7 +179,7 @@ pub fn Body.wording(self) -> Wording {
   for at, block in @blocks {
     invariant characters(all.spaced) == compared_in(@blocks[..at])
 
-    if block.role is not :passage { all.add_text(block.compared()) }
+    if block.role is not :passage(_) { all.add_text(block.compared()) }
   }
 
   all
@@ -182,7 +189,7 @@ pub fn Body.wording(self) -> Wording {
 pub fn Body.linked_wording(self) -> Wording {
   var all = Wording("")
   for block in @blocks {
-    if block.role is not :passage { all.add_text(block.text) }
+    if block.role is not :passage(_) { all.add_text(block.text) }
   }
 
   all
@@ -201,15 +208,15 @@ pub fn Body.wording_from(self, voice: Size, enough: Int = Int.max_value()) -> Wo
     proof wording.grows_in_order(characters(all.spaced), passed, characters(block.text))
     if all.spaced.size >= enough { break }
 
-    is_left_out = block.role is :passage or block.voice == voice and block.role is :heading
+    is_left_out = block.role is :passage(_) or block.voice == voice and block.role is :heading
     if voice <= block.voice < end and not is_left_out { all.add_text(block.compared()) }
   }
 
   all
 }
 
-// `depth` counts the > marks that were before `text`. A passage is one line, however it's wrapped.
-data Line { depth: Size, text: Str, is_passage: Bool = false }
+// `depth` counts the > marks that were before `text`. A passage's first line `begins` it.
+data Line { depth: Size, text: Str, is_passage: Bool = false, begins: read Passage? = none }
 
 spec fn characters_in(lines: [Line]) -> [Int] { lines.flat_map(line => characters(line.text)) }
 
@@ -282,63 +289,36 @@ fn mark_page_breaks(edit lines: List<Line>) {
   }
 }
 
-fn wording_of(lines: [Line]) -> Wording {
-  claim characters(result.spaced) == characters_in(lines)
-
-  var all = Wording("")
-  for at, line in lines {
-    invariant characters(all.spaced) == characters_in(lines[..at])
-
-    all.add_text(line.text)
-  }
-
-  all
-}
-
-// The text's words, without the > marks that begin its lines.
+// The text's words, without its links or the > marks that begin its lines.
 pub fn unmarked_wording(text: Str) -> Wording {
-  claim characters(result.spaced) == characters(text)
-
-  wording_of(read_lines(text))
+  links.read(read_lines(text).map(line => line.text).join("\n")).wording
 }
 
-// Puts one line in place of each passage. All of a passage has as many marks, apart from its blank
-// lines, or it could be made of two people's words.
-fn join_passages(take lines: List<Line>, declared: Passages) -> List<Line> {
-  claim characters_in(result) == characters_in(old lines)
+// All of a passage has as many marks, apart from its blank lines, or it could be made of two
+// people's words.
+fn mark_passages(take lines: List<Line>, declared: Passages) -> List<Line> {
+  claim result.size == (old lines).size
+  claim every at, line in result { line.text == (old lines)[at].text }
 
   if declared.all.is_empty() { return lines }
-  var joined = List<Line>(), start: Size = 0
+  var start: Size = 0
   while start < lines.size {
     (rest, depth) = (lines[start..], lines[start].depth)
     count = rest.find_where(line => line.depth != depth and not line.text.is_blank()) else rest.size
-    joined.append(join_level(rest[..count], declared))
+    matches = declared.find(rest[..count].map(line => line.text))
+    for found in matches {
+      first = start + found.start
+      lines[first].begins = declared.all[found.pattern]
+      for at in first..start + found.end {
+        lines[at].depth = lines[first].depth
+        lines[at].is_passage = true
+      }
+    }
+
     start += count
   }
 
-  joined
-}
-
-fn join_level(lines: [Line], declared: Passages) -> List<Line> {
-  claim characters_in(result) == characters_in(lines)
-
-  var joined = List<Line>(), done: Size = 0
-  for found in declared.find(lines.map(line => line.text)) {
-    invariant done <= lines.size and characters_in(joined) == characters_in(lines[..done])
-
-    // The claim rests on this check, and not on the search.
-    passage = declared.all[found.pattern]
-    if wording_of(lines[found.start..found.end]) != passage.wording {
-      panic("a match has its pattern's words")
-    }
-
-    joined.extend(lines[done..found.start])
-    joined.push(Line { depth: lines[found.start].depth, text: passage.text, is_passage: true })
-    done = found.end
-  }
-
-  joined.extend(lines[done..])
-  joined
+  lines
 }
 
 // A voice that later lines may continue, if they have `depth` marks.
@@ -394,7 +374,7 @@ fn Splitter.add_text(edit self, writer: Size, text: Str, declared: Passages) {
 
   @path = [Open { voice: writer, depth: 0, is_silent: false }]
   @max_voices += text.size / bytes_per_voice
-  lines = join_passages(read_lines(text), declared)
+  lines = mark_passages(read_lines(text), declared)
   var end = 0
   runs = lines.chunks_by(line => line.depth)
   for at, run in runs {
@@ -420,7 +400,7 @@ fn Splitter.add_run(edit self, run: [Line], depth: Size, later: [Line]) {
 
     if run[at].is_passage {
       place = @open_down_to(depth)
-      @add_passage(@path[place].voice, run[at].text)
+      @add_passage(@path[place].voice, run[at])
       at += 1
     } else if run[at].text.is_blank() {
       @add_line(@path[@place_of(depth)].voice, run[at].text, :words)
@@ -431,7 +411,7 @@ fn Splitter.add_run(edit self, run: [Line], depth: Size, later: [Line]) {
         invariant @characters() == (old self).characters() + characters_in(run[..next])
 
         if run[next].is_passage {
-          @add_passage(voice, run[next].text)
+          @add_passage(voice, run[next])
         } else {
           @add_line(voice, run[next].text, :heading)
         }
@@ -525,22 +505,31 @@ fn Splitter.open_under(edit self, place: Size, depth: Size) {
   @path.push(Open { voice: @voices.size - 1, depth })
 }
 
-fn Splitter.add_passage(edit self, voice: Size, text: Str) {
-  claim @characters() == (old self).characters() + characters(text)
+fn Splitter.add_passage(edit self, voice: Size, line: Line) {
+  claim @characters() == (old self).characters() + characters(line.text)
 
-  @blocks.push(Block { voice, role: :passage, text })
+  if line.begins is some(passage) {
+    @blocks.push(Block { voice, role: :passage(passage.text), text: "" })
+  }
+
+  @extend_block(line.text)
 }
 
 fn Splitter.add_line(edit self, voice: Size, line: Str, role: Role) {
-  require role is not :passage
+  require role is not :passage(_)
   claim @characters() == (old self).characters() + characters(line)
 
   if not (@blocks.last() is some(last) and last.voice == voice and last.role == role) {
     @blocks.push(Block { voice, role, text: "" })
   }
 
+  @extend_block(line)
+}
+
+fn Splitter.extend_block(edit self, line: Str) {
+  claim @characters() == (old self).characters() + characters(line)
+
   spec before = @blocks
-  prove before.flat_map(block => characters(block.text)) == (old self).characters()
   @blocks[@blocks.size - 1].text.add("{line}\n")
   proof line_is_added(before, @blocks, line)
 }
@@ -558,7 +547,15 @@ fn Body.add_block(edit self, take block: Block) {
   claim @characters() == (old self).characters() + characters((old block).text)
 
   block.unlinked = links.found_in(block.text).map(found => Frozen.of(found))
-  if block.role is :passage { @voices[block.voice].passages.push_unique(block.text) }
+  if block.role is :passage(declared) {
+    // The body's claim rests on this check, and not on the search.
+    if Wording(block.compared()) != unmarked_wording(declared) {
+      panic("a match has its pattern's words")
+    }
+
+    @voices[block.voice].passages.push_unique(declared)
+  }
+
   if block.role is :words { add_words(edit @voices, block) }
   @blocks.push(block)
 }

@@ -164,3 +164,16 @@ test "a passage splits a body no more than a blank line does" (lines: List<(Mark
   expect with_notice(unmarked).voices.map(voice => Voice { ..voice, passages: [] })
     == Body(unmarked.replace(notice, "")).voices
 }
+
+test "a passage is found wherever a link is added to it, or left out" {
+  (link, mark) =
+    (each("<tel:1>", " <tel:1<tel:1>>", "\n<tel:1>", "\n\n<tel:1\n<tel:1>>"), each("", "> "))
+  at = each(4, 23, notice.size - 1, notice.size)
+  linked = notice[..at] + link + notice[at..]
+  (declared, written) =
+    each((notice[..], linked[..]), (linked[..], notice[..]), (linked[..], linked[..]))
+  lines = "{written}\n<tel:2> Call me.".lines().map(line => mark + line)
+  body = Body(lines.join("\n"), declared: Passages([declared]))
+  expect body.passages().keys() == [declared] and body.wording() == Wording("Call me.")
+  expect body.targets(with_echoes: true).has("tel:1") == (written == linked)
+}

@@ -1,29 +1,41 @@
 // The links that a mail program writes after their labels, as in "Ann<mailto:ann@city.example>".
 import diff
+import unicode
 import ./wording { Wording }
 
 // `at` is where it stood in the text or the wording that's left. `target` has its scheme in lower
 // case, and leaves out any link within it. One that `is_echo` only repeats the address before it.
 pub data Link { at: Size, target: Text, is_echo: Bool }
 
-pub data Unlinked { text: Text = "", links: List<Link> = [] }
+// `joins` has the offset in the whole text of each link that carries a word on from a line above.
+pub data Unlinked { text: Text = "", links: List<Link> = [], joins: List<Size> = [] }
+
+// A link that's yet to close: where it begins in the text that's left, and in the whole.
+data Opening { start: Size, offset: Size, scheme_size: Size }
 
 const schemes: List<Text> = ["mailto:", "tel:", "http://", "https://"]
 const brackets = ascii_set("<>")
 
 // Takes out each link, with the white space just before it.
 pub fn take_out(text: Str) -> Unlinked {
-  var left = Unlinked {}, rest = text
-  var open = List<(Size, Size)>()  // Where each that's yet to close begins, and its scheme's size.
+  var left = Unlinked {}, rest = text, open = List<Opening>()
   while rest.bytes.find_in(brackets) is some(at) {
     left.text.add(rest[..at])
     (bracket, after) = (rest[at..at + 1], rest[at + 1..])
     rest = after
     if bracket == "<" {
-      if scheme_size(after) is some(size) { open.push((left.text.size, size)) }
-    } else if open.pop() is some((start, size)) {
-      if not left.text[start..].chars.any(c => c.is_space()) {
-        left.cut_link(start, size)
+      if scheme_size(after) is some(size) {
+        open.push(Opening {
+          start: left.text.size,
+          offset: text.size - after.size - 1,
+          scheme_size: size,
+        })
+      }
+    } else if open.pop() is some(opening) {
+      if not left.text[opening.start..].chars.any(c => c.is_space()) {
+        is_in_word = not open.is_empty()
+          or after.bytes.decode_char(0) is some((next, _)) and not next.is_space()
+        left.cut_link(opening, is_in_word)
         continue
       }
 
@@ -54,12 +66,14 @@ fn scheme_size(text: Str) -> Size? {
   schemes.first_where(scheme => text.first_bytes(scheme.size).equals_no_case_ascii(scheme))?.size
 }
 
-// The text from `start` on is a link, all but its closing bracket.
-fn Unlinked.cut_link(edit self, start: Size, scheme_size: Size) {
+// The rest of the text is a link, all but its closing bracket.
+fn Unlinked.cut_link(edit self, opening: Opening, is_in_word: Bool) {
+  Opening { start, offset, scheme_size } = opening
   written = @text[start + 1..]
   target = written[..scheme_size].lower_ascii() + written[scheme_size..]
   var at = start
   while last_char(@text[..at]) is some(last) and last.is_space() { at -= last.utf8_size() }
+  if is_in_word and @text[at..start].has('\n') { @joins.push(offset) }
   @text.truncate(at)
   is_echo = ends_in_address(@text, target) or ends_in_address(@text, target[scheme_size..])
   @links.push(Link { at, target, is_echo })
@@ -75,6 +89,34 @@ fn ends_in_address(text: Str, address: Str) -> Bool {
   whole = if text.ends_with("/") { address } else { address.trim_suffix("/") }
   last = last_char(text.strip_suffix(whole) else return false) else return true
   last.is_space() or last is '<' | '(' | '[' | '"' | ':'
+}
+
+// Lines from `start` up to `end` that are one line once their links are out.
+pub data Row { text: Text, start: Size, end: Size }
+
+// A line that begins with a link stays apart from the one above, unless it goes on with its word.
+pub fn rows_of(lines: [Str]) -> List<Row> {
+  joins = Set.of(take_out(lines.join("\n")).joins)
+  var rows = List<Row>(), offset = 0, last_written = 0
+  for at, line in lines {
+    if line.find('<') is some(first) and joins.has(offset + first) {
+      rows.truncate(last_written + 1)
+      rows[last_written].end = at + 1
+    } else {
+      rows.push(Row { text: take_out(line).text, start: at, end: at + 1 })
+      if not unicode.trim(rows[rows.size - 1].text).is_empty() { last_written = rows.size - 1 }
+    }
+
+    offset += line.size + 1
+  }
+
+  for edit row in rows {
+    if row.end > row.start + 1 {
+      row.text = take_out(lines[row.start..row.end].join("\n")).text
+    }
+  }
+
+  rows
 }
 
 // Adds the text, and returns its links as they stand in `words`: each at the end of its word.

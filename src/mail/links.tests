@@ -133,3 +133,19 @@ test "a link that's replaced or moved is changed" {
   )
   expect changed_targets(one, opening + other) == targets
 }
+
+test "a line is joined to the one above only if its link is within a word" {
+  rows = rows_of(["a", "", "<tel:1>", " <tel:2>, b", "<tel:3> c<tel:4", "<tel:4>> d", "<tel:5>"])
+  expect rows.map(row => (row.text, row.start)) == [("a, b", 0), (" c d", 4), ("", 6)]
+}
+
+test "any rows in a row have the words of their lines" (pieces: [Piece], one: u8, other: u8) {
+  text = pieces.map(piece => piece.text).join("")
+  lines = text.split('\n').list()
+  all = rows_of(lines)
+  expect all.sum(row => row.end - row.start) == lines.size
+  (first, last) = (Int(one) % all.size, Int(other) % all.size)
+  if first > last { return }
+  expect Wording(all[first..=last].map(row => row.text).join("\n"))
+    == read(lines[all[first].start..all[last].end].join("\n")).wording
+}

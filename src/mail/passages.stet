@@ -1,10 +1,10 @@
 // The disclaimers and banners that have been declared.
 import ./body
+import ./links
 import ./patterns { Match, Patterns }
-import ./wording { characters, Wording }
+import ./wording { Wording }
 
-pub type Passage { pub readonly text: Text, pub readonly wording: Wording }
-  claim characters(@wording.spaced) == characters(@text)
+pub data Passage { text: Text, wording: Wording }
 
 // No two have the same wording, so a passage is known by its text.
 pub type Passages { pub readonly all: List<Passage>, patterns: Patterns }
@@ -20,5 +20,11 @@ pub fn Passages.new(declared: [Text] = []) -> Passages {
   Passages { patterns: Patterns(all.map(passage => passage.wording)), all }
 }
 
-// Each match's `pattern` is a place in `all`.
-pub fn Passages.find(self, lines: [Str]) -> List<Match> { @patterns.find(lines) }
+// Each match's `pattern` is a place in `all`. Links are ignored, in the lines as in the passages.
+pub fn Passages.find(self, lines: [Str]) -> List<Match> {
+  if not lines.any(line => line.has('<')) { return @patterns.find(lines) }
+  rows = links.rows_of(lines)
+  @patterns.find(rows.map(row => row.text[..])).map(found => {
+    Match { ..found, start: rows[found.start].start, end: rows[found.end - 1].end }
+  })
+}

@@ -353,3 +353,10 @@ test "a link in a subject is matched as wording" {
   forward = mail("Bo", "10:00", "See.\n\n{quoted}", "Subject: News")
   expect stand_ins([own, forward]) == [if own == quoted { 1 } else { 0 }, 1]
 }
+
+test "a link within a passage has to be in the kept message too" {
+  linked = disclaimer.replace("record", "record{ledger}")
+  (own, quoted) = (each(disclaimer, linked), each(disclaimer, linked))
+  expect is_set_aside_for_quotation("{first}\n{own}", "{request}\n{quoted}")
+    == (own == disclaimer or quoted == linked)
+}
