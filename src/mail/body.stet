@@ -18,7 +18,8 @@ pub data Voice {
   wording: Wording = Wording(""),
   links: List<Link> = [],
   passages: List<Text> = [],
-  attached: Ids? = none,  // It has these if it's an attached message.
+  passage_links: Map<Text, List<Link>> = Map(),  // Those of each passage that has any.
+  attached: Ids? = none,                         // It has these if it's an attached message.
   // How much the voices that it quotes directly say, unless they're attached.
   quoted_size: Int = 0,
   answers: List<Answer> = [],
@@ -49,6 +50,15 @@ pub fn Voice.rearranges(self, original: Voice) -> Bool {
 pub fn Voice.changed_links(self, original: Voice) -> List<Link> {
   if @links.is_empty() or original.links.is_empty() { return [] }
   links.changed(links.carried(original.links, original.wording, @wording), @links)
+}
+
+// Each passage in which it has changed the original's links, followed by the new ones.
+pub fn Voice.relinked_passages(self, original: Voice) -> List<Text> {
+  @passage_links.filter_map((text, quoted) => {
+    changed = links.changed(try original.passage_links.get(text), quoted)
+    if changed.is_empty() { return none }
+    some(text + changed.map(link => " <{link.target}>").join(""))
+  })
 }
 
 // A heading introduces its voice. A passage is text, but isn't compared.
@@ -553,7 +563,12 @@ fn Body.add_block(edit self, take block: Block) {
       panic("a match has its pattern's words")
     }
 
-    @voices[block.voice].passages.push_unique(declared)
+    edit speaker = @voices[block.voice]
+    speaker.passages.push_unique(declared)
+    if block.unlinked is some(found) {
+      var words = Wording("")
+      speaker.passage_links.get_or_insert(declared, []).append(found.add_to(edit words))
+    }
   }
 
   if block.role is :words { add_words(edit @voices, block) }

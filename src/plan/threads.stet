@@ -392,7 +392,33 @@ fn passage_changes_of(
     }
   }
 
+  if not source.is_reconstructed() {
+    changes.append(relinkings(source, quotations, ids, messages))
+  }
+
   changes
+}
+
+// A passage whose link has been changed isn't its source's, so it's shown as added.
+fn relinkings(
+  source: Source,
+  quotations: [Quotation],
+  ids: [Text],
+  messages: [Message],
+) -> List<PassageChange> {
+  var groups = Map<Text, List<Quotation>>()
+  for quotation in quotations {
+    quoted = quotation.place.speaker(messages)
+    for text in quoted.relinked_passages(source.place.speaker(messages)) {
+      groups.get_or_insert(text, []).push(quotation)
+    }
+  }
+
+  groups.map((text, group) => PassageChange {
+    text,
+    change: :added,
+    quoted_in: quoters(ids, group),
+  })
 }
 
 // `is_own` says whether the quotations' source has the passage.

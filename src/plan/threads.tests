@@ -551,3 +551,16 @@ test "links don't hide that an answer was moved, or make it seem so" {
   expect entries.flat_map(entry => entry.differences.map(each => each.exchange is not none))
     == if is_moved { [true] } else { [] }
 }
+
+test "a link in a passage is a passage change only if it's been changed" {
+  link = each("", "<tel:1>", "<tel:1><tel:2>", "<tel:2>")
+  (own, quoted) =
+    (disclaimer.replace("record", "record<tel:1>"), disclaimer.replace("record", "record{link}"))
+  entry = entries_of([
+    "{original}\n{own}",
+    mail("Bo", "10:00", quote("Ann", "09:05", "{request}\n{quoted}")),
+  ])[0]
+  added = PassageChange { text: "{disclaimer} <tel:2>", change: :added, quoted_in: ["m1"] }
+  expect entry.passage_changes == if link == "<tel:2>" { [added] } else { [] }
+  expect entry.differences.is_empty()
+}
