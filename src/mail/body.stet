@@ -245,12 +245,14 @@ fn read_line(line: Str) -> Line {
 
 // Wrapping a quoted line that's too long leaves its last words on a line with too few marks.
 fn is_overflow(above: Line, line: Line, below: Line?) -> Bool {
-  (start, rest) = (above.text.trim(), line.text.trim())
-  if line.depth >= above.depth or rest.is_empty() or rest.size > 30 or rest.ends_with(":") {
-    return false
-  }
+  if line.depth >= above.depth or line.text.is_blank() { return false }
+  (left_above, left) = (links.take_out(above.text), links.take_out(line.text))
+  (start, rest) = (left_above.text.trim(), left.text.trim())
+  if rest.size > 30 or rest.ends_with(":") { return false }
 
-  if 2 * above.depth + start.size < full_line_bytes { return false }
+  // A line is broken early if the link that follows won't fit.
+  link_size = if left.links.first() is some(link) and link.at == 0 { link.target.size } else { 0 }
+  if 2 * above.depth + above.text.trim().size + link_size < full_line_bytes { return false }
   next = if below is some(quoted) and quoted.depth == above.depth {
     some(quoted.text)
   } else {

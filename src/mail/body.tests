@@ -177,3 +177,28 @@ test "a passage is found wherever a link is added to it, or left out" {
   expect body.passages().keys() == [declared] and body.wording() == Wording("Call me.")
   expect body.targets(with_echoes: true).has("tel:1") == (written == linked)
 }
+
+test "a link that overflows a quoted line stays in the quotation" {
+  start = "The harbor board has agreed to write to"
+  link = "<mailto:the.clerk.of.the.harbor@city.example>"
+  text = each("> {start} the clerk\n{link} about\n> it.", "> {start} the clerk{link}\nabout\n> it.")
+  expect voices(text) == ["- :", "0 : {start} the clerk about it."]
+  expect voices("> {start} the clerk.{link}\nyes\n> When?")
+    == ["- : yes", "0 : {start} the clerk. When?"]
+  expect voices("> Where is it?\n{link} has it.") == ["- : has it.", "0 : Where is it?"]
+}
+
+test "a heading is read past the links that pile up in it" {
+  (space, count) = (each("", " ", "\n"), each(1, 16))
+  address = "<ann@city.example" + "{space}<mailto:ann@city.example>".repeat(count) + ">"
+  heading = each(
+    "On Mar 4, 2021, at 9:05 AM, Ann {address} wrote:",
+    "Ann {address.replace("\n", " ")} wrote:",
+    "From: Ann {address}\nSent: 3/4/21\nSubject: Bill",
+    "From: Ann {address}\n\nSent: 3/4/21\nSubject: Bill",
+    "From: Ann\nSubject: Bill\nTo: Ann {address}",
+  )
+  body = Body("Done.\n\n{heading}\n\n> It's due.")
+  expect body.voices.map(voice => voice.wording) == [Wording("Done."), Wording("It's due.")]
+  expect body.voices[1].header.from.starts_with("Ann")
+}

@@ -2,6 +2,7 @@
 import json { Json }
 import unicode
 import ./identity { People, Sent }
+import ./links
 
 // The fields are as they were written, and are empty if they're missing.
 pub data Header {
@@ -160,7 +161,7 @@ fn end_of_field(lines: [Str], start: Size, field: Field, earlier: Map<Field, Tex
 fn is_wrapped_last_field(field: Field, lines: [Str]) -> Bool {
   (above, last) = (lines[..lines.size - 1], lines[lines.size - 1].trim())
   if field is :subject and is_folded(lines) { return true }
-  if not above.all(line => may_go_on(line)) { return false }
+  if not all_go_on(lines) { return false }
   match field {
     :subject => above.all(line => line.size >= full_line_bytes)
       and (above.size == 1 or not ends_sentence(last))
@@ -171,8 +172,15 @@ fn is_wrapped_last_field(field: Field, lines: [Str]) -> Bool {
   }
 }
 
-fn is_wrapped(lines: [Str]) -> Bool {
-  is_folded(lines) or lines[..lines.size - 1].all(line => may_go_on(line))
+fn is_wrapped(lines: [Str]) -> Bool { is_folded(lines) or all_go_on(lines) }
+
+// Whether each line but the last may have been wrapped. A long link leaves the one above it short.
+fn all_go_on(lines: [Str]) -> Bool {
+  for at in 1..lines.size {
+    if not may_go_on(lines[at - 1]) and not links.begins_with_one(lines[at]) { return false }
+  }
+
+  true
 }
 
 fn is_folded(lines: [Str]) -> Bool {
@@ -265,12 +273,20 @@ pub fn is_rule(line: Str) -> Bool {
 
 const max_attribution_bytes = 300
 
-// Reads a line such as "On March 4, 2021, Ann Lee wrote:", which may be wrapped onto three.
+// Reads a line such as "On March 4, 2021, Ann Lee wrote:", which may be wrapped onto three. Links
+// don't count toward its length, and nor do the lines that they begin.
 pub fn read_attribution(lines: [Str]) -> Printed? {
-  var text = ""
-  for at, line in lines.first_items(3) {
+  var text = "", line_count = 0, link_bytes = 0
+  for at, line in lines {
     part = line.trim()
-    if part.is_empty() or text.size + part.size > max_attribution_bytes { return none }
+    if at == 0 or not links.begins_with_one(part) { line_count += 1 }
+    if links.found_in(part) is some(left) { link_bytes += part.size - left.text.size }
+    if part.is_empty()
+        or line_count > 3
+        or text.size + part.size - link_bytes > max_attribution_bytes {
+      return none
+    }
+
     if at > 0 and (not text.starts_with("On ") or part.starts_with("On ")) { return none }
     text.add(if at == 0 { part } else { " {part}" })
     if text.strip_suffix(" wrote:") is some(start) {
@@ -330,7 +346,8 @@ fn may_end_date(word: Str) -> Bool {
 
 // Tells "Ann Lee wrote:" from a sentence such as "This is what the auditor wrote:".
 fn only_sender(text: Str) -> Header? {
-  words = unicode.words(text)
+  left = links.take_out(text)
+  words = unicode.words(left.text)
   is_name = words.all(word => word.has('@') or not starts_in_lower_case(word))
   if words.size <= 5 and is_name { Header { from: sender_named(text) } } else { none }
 }

@@ -62,6 +62,12 @@ pub fn found_in(text: Str) -> Unlinked? {
   if found.links.is_empty() { none } else { found }
 }
 
+pub fn begins_with_one(line: Str) -> Bool {
+  line.trim_start().strip_prefix("<") is some(rest)
+    and scheme_size(rest) is not none
+    and take_out(line).links.first()?.at == 0
+}
+
 fn scheme_size(text: Str) -> Size? {
   schemes.first_where(scheme => text.first_bytes(scheme.size).equals_no_case_ascii(scheme))?.size
 }
@@ -75,7 +81,7 @@ fn Unlinked.cut_link(edit self, opening: Opening, is_in_word: Bool) {
   while last_char(@text[..at]) is some(last) and last.is_space() { at -= last.utf8_size() }
   if is_in_word and @text[at..start].has('\n') { @joins.push(offset) }
   @text.truncate(at)
-  is_echo = ends_in_address(@text, target) or ends_in_address(@text, target[scheme_size..])
+  is_echo = ends_in_address(@text, target[scheme_size..])
   @links.push(Link { at, target, is_echo })
 }
 
@@ -87,8 +93,9 @@ fn last_char(text: Str) -> Char? {
 // All of the address has to be there, so "joann@city.example" doesn't end in "ann@city.example".
 fn ends_in_address(text: Str, address: Str) -> Bool {
   whole = if text.ends_with("/") { address } else { address.trim_suffix("/") }
-  last = last_char(text.strip_suffix(whole) else return false) else return true
-  last.is_space() or last is '<' | '(' | '[' | '"' | ':'
+  before = text.strip_suffix(whole) else return false
+  last = last_char(before) else return true
+  last.is_space() or last is '<' | '(' | '[' | '"' | ':' or before.ends_with("://")
 }
 
 // Lines from `start` up to `end` that are one line once their links are out.

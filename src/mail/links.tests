@@ -149,3 +149,5 @@ test "any rows in a row have the words of their lines" (pieces: [Piece], one: u8
   expect Wording(all[first..=last].map(row => row.text).join("\n"))
     == read(lines[all[first].start..all[last].end].join("\n")).wording
 }
+
+expect take_out("a.example<HTTP://a.example<http://a.example>>").links.all(link => link.is_echo)

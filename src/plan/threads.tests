@@ -1,4 +1,5 @@
 import random
+import ../mail/links
 import ../mail/passages { Passages }
 import ../mail/stamps { Stamps }
 import ./office { appears_in_order, Draft, most_letters, passage, words_of, write_letters }
@@ -438,17 +439,19 @@ test "a passage at the foot of a chain is a change to the oldest message alone" 
     == [[["m1", "m2"]], [], []]
 }
 
-// What's decided for each entry, apart from its passages and its line breaks.
+// What's decided for each entry, apart from its passages, its links and its line breaks.
 fn outline(messages: [Message]) -> List<(Text, Text?, Text, List<(Text, List<Text>)>)> {
   threads = rebuild(List.filled_by(messages.size, at => "m{at}"), messages).threads.values()
   threads.flat_map(thread => thread.entries).map(entry => {
     standing = match entry.standing {
       :kept => "kept"
       :set_aside(keeper) => "in {keeper}"
-      :reconstructed(found) => words_of(found.text).join(" ")
+      :reconstructed(found) => words_of(links.take_out(found.text).text).join(" ")
     }
 
-    differences = entry.differences.map(each => (words_of(each.text).join(" "), each.quoted_in))
+    differences = entry.differences.map(
+      each => (words_of(links.take_out(each.text).text).join(" "), each.quoted_in)
+    )
     (entry.id, entry.replies_to, standing, differences)
   })
 }
@@ -563,4 +566,49 @@ test "a link in a passage is a passage change only if it's been changed" {
   added = PassageChange { text: "{disclaimer} <tel:2>", change: :added, quoted_in: ["m1"] }
   expect entry.passage_changes == if link == "<tel:2>" { [added] } else { [] }
   expect entry.differences.is_empty()
+}
+
+// Each job and day may get a link that repeats it, in any of the ways that they pile up.
+fn with_links(text: Str, edit rng: random.Rng) -> Text {
+  var linked = ""
+  for line in text.lines() {
+    marks = line[..line.bytes.skip(0, ascii_set("> "))]
+    for at, word in line.split(' ') {
+      label = word.trim_suffix(".")
+      linked.add(if at == 0 { label } else { " {label}" })
+      if (label.starts_with("job") or label.starts_with("day")) and rng.chance(0.7) {
+        spaces = ["", " ", "\n{marks}"]
+        (one, other) = (spaces[rng.below(3)], spaces[rng.below(3)])
+        link = "<http://{label}>"
+        linked.add(one + [link, link + other + link, "<HTTP://{label}{other}{link}>"][rng.below(3)])
+      }
+
+      linked.add(word[label.size..])
+    }
+
+    linked.add("\n")
+  }
+
+  linked
+}
+
+test "an office's mail is thinned as well with links as without" (seed: u64) {
+  drafts = office.full_office(seed)
+  letters = write_letters(drafts)
+  clean = List
+    .filled_by(drafts.size, at => at)
+    .filter(at => drafts[at].is_released)
+    .map(at => letters[at].text)
+  var rng = random.new(seed)
+  linked = clean.map(text => with_links(text, edit rng))
+
+  // Of two replies that are as long, links may decide which one is named for their original.
+  var outlines = [outline(read_all(linked)), outline(read_all(clean))]
+  for edit entries in outlines {
+    for edit entry in entries {
+      if entry.2.starts_with("in ") { entry.2 = "set aside" }
+    }
+  }
+
+  expect outlines[0] == outlines[1]
 }
