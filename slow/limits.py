@@ -145,6 +145,27 @@ SHAPES |= {
 }
 
 
+def linked(seed, count):
+    return " ".join(f"w{at}<tel:{seed}x{at}>" for at in range(count))
+
+
+def quoting_each(original, quotations):
+    return [printed(0, original)] + [printed(n + 1, "No\n\n" + printed(0, each)) for n, each in enumerate(quotations)]
+
+
+# These have links.
+SHAPES |= {
+    "only_links": lambda: (quoting_each("a<tel:>" * 1_190_000, ["a<tel:>" * 1_190_000] * 7), 7),
+    "nested_links": lambda: (quoting_each("a", ["a" + "\n<tel:" * 1_190_000 + ">" * 1_190_000] * 7), 7),
+    "unclosed_links": lambda: (quoting_each("a", ["a" + "<tel:" * 800_000 + " >" * 800_000] * 7), 8),
+    "all_relinked": lambda: (quoting_each(linked(0, 150), [linked(n, 150) for n in range(1, 20_000)]), 20_000),
+    "largest_relinked": lambda: (quoting_each(linked(0, 360_000), [f"{n} {linked(n, 360_000)}" for n in range(1, 5)]), 5),
+    "linked_excerpts": lambda: (quoting_each(linked(0, 100_000), [f"w{n}<tel:1> is wrong" for n in range(1, 2_000)]), 2_000),
+    "lines_of_links": lambda: (
+        [printed(n, f"On {n}\n" + "<tel:>a\n" * 1_000_000) for n in range(8)], 8, full_lists()),
+}
+
+
 def try_shape(server, name):
     texts, kept, *boilerplate = SHAPES[name]()
     batch, _ = server.upload(texts)

@@ -181,8 +181,9 @@ fn difference_views(text: Str, differences: [Difference]) -> List<DifferenceView
   shown
 }
 
-// For the routes that show a thread, whose messages may take megabytes each.
-pub const large_reply = http.Options { memory: 2 << 30, time_limit: 2m }
+// For the routes that show a thread, whose messages may take megabytes each. Writing the
+// `changes` of millions of links takes more than the usual time.
+pub const large_reply = http.Options { memory: 2 << 30, cpu: 10s, time_limit: 2m }
 
 pub data ThreadView { id: Text, subject: Text, items: List<EntryView>, next: Text? }
 pub ThreadView is Json { writes_null = true }

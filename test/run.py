@@ -3,6 +3,7 @@
 import json
 import os
 import random
+import re
 import subprocess
 import textwrap
 import time
@@ -135,6 +136,22 @@ def largest_batch_with_boilerplate():
         server.kill()
 
 
+def with_links(texts):
+    """Each later message of a thread has more links after the words that end in 00."""
+    return [re.sub(r"\bw\d*00\b", r"\g<0>" + r"<http://\g<0>>" * (at % 10), text) for at, text in enumerate(texts)]
+
+
+def largest_batch_with_links():
+    server = Server()
+    try:
+        texts = with_links(office_dump(0, words=68))
+        assert 60 * MIB < sum(map(len, texts)) <= 64 * MIB, sum(map(len, texts)) / MIB
+        proposal = server.accept(server.upload(texts)[0])
+        assert (proposal["threads"], proposal["counts"]) == (2_000, OFFICE_COUNTS), proposal["counts"]
+    finally:
+        server.kill()
+
+
 def largest_batch():
     server = Server()
     try:
@@ -168,3 +185,5 @@ if __name__ == "__main__":
     largest_batch()
     os.environ["DATA"] = "stamped"
     largest_batch_with_boilerplate()
+    os.environ["DATA"] = "linked"
+    largest_batch_with_links()

@@ -131,17 +131,33 @@ pub fn Body.passages(self) -> Set<Text> {
   found
 }
 
-pub spec fn Body.has_link(self, link: Link) -> Bool {
-  any block in @blocks { block.unlinked is some(found) and found.links.has(link) }
+pub spec fn Body.has_link(self, target: Text) -> Bool {
+  any block in @blocks {
+    any link in links_of(block) { link.target == target }
+  }
 }
 
-// The targets of its links, in all its voices, headings and passages.
-pub fn Body.targets(self, with_echoes: Bool) -> Set<Text> {
-  var targets = Set<Text>()
+pub spec fn Body.has_own_link(self, target: Text) -> Bool {
+  any block in @blocks {
+    any link in links_of(block) { link.target == target and not link.is_echo }
+  }
+}
+
+spec fn links_of(block: Block) -> [Link] {
+  if block.unlinked is some(found) { found.links } else { [] }
+}
+
+// The target of each of its links, in any voice, heading or passage, and whether one that has it
+// says more than the words before it.
+pub fn Body.targets(self) -> Map<Text, Bool> {
+  claim every target: Text { result.has(target) == @has_link(target) }
+  claim every target: Text { (result.get(target) == true) == @has_own_link(target) }
+
+  var targets = Map<Text, Bool>()
   for block in @blocks {
     found = block.unlinked else continue
     for link in found.links {
-      if with_echoes or not link.is_echo { targets.add(link.target) }
+      targets[link.target] = not link.is_echo or targets.get(link.target) == true
     }
   }
 
@@ -195,11 +211,11 @@ pub fn Body.wording(self) -> Wording {
   all
 }
 
-// The same, with its links as words.
-pub fn Body.linked_wording(self) -> Wording {
+// The headings that have links, with those as words.
+pub fn Body.linked_headings(self) -> Wording {
   var all = Wording("")
   for block in @blocks {
-    if block.role is not :passage(_) { all.add_text(block.text) }
+    if block.role is :heading and block.unlinked is not none { all.add_text(block.text) }
   }
 
   all

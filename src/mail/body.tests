@@ -175,7 +175,7 @@ test "a passage is found wherever a link is added to it, or left out" {
   lines = "{written}\n<tel:2> Call me.".lines().map(line => mark + line)
   body = Body(lines.join("\n"), declared: Passages([declared]))
   expect body.passages().keys() == [declared] and body.wording() == Wording("Call me.")
-  expect body.targets(with_echoes: true).has("tel:1") == (written == linked)
+  expect body.targets().has("tel:1") == (written == linked)
 }
 
 test "a link that overflows a quoted line stays in the quotation" {

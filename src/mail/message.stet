@@ -20,15 +20,16 @@ pub type Message {
   pub readonly body: Body,
   pub readonly wording: Wording,          // The whole body, with all that it quotes or attaches.
   pub readonly passages: Set<Text>,       // Its body has these too, but `wording` leaves them out.
-  pub readonly targets: Set<Text>,        // And so with its links.
-  pub readonly own_targets: Set<Text>,    // Those that say more than the words before them.
-  pub readonly linked_wording: Wording?,  // If it has links, `wording` with those as words.
+  pub readonly targets: Map<Text, Bool>,  // And so with its links.
+  pub readonly linked_headings: Wording,  // A subject that's printed there keeps its links.
   pub readonly topic: Wording,
   pub readonly is_reply: Bool,
   pub readonly stamps: Set<Size>,  // Which of the declared ones were taken out of it.
 }
   claim characters(@wording.spaced) == @body.compared_characters()
   claim every text: Text { @passages.has(text) == @body.has_passage(text) }
+  claim every target: Text { @targets.has(target) == @body.has_link(target) }
+  claim every target: Text { (@targets.get(target) == true) == @body.has_own_link(target) }
 
 pub fn Message.new(
   upload: [u8],
@@ -50,7 +51,6 @@ pub fn Message.new(
   decoded = decoding.decode(upload, stamps)
   body = Body(decoded.text, decoded.attached, passages)
   (topic, is_reply) = identity.topic_of(decoded.header.subject)
-  targets = body.targets(with_echoes: true)
   Message {
     header: decoded.header,
     id: decoded.id,
@@ -62,9 +62,8 @@ pub fn Message.new(
     is_fully_read: decoded.is_fully_read,
     wording: body.wording(),
     passages: body.passages(),
-    own_targets: body.targets(with_echoes: false),
-    linked_wording: if targets.is_empty() { none } else { body.linked_wording() },
-    targets,
+    targets: body.targets(),
+    linked_headings: body.linked_headings(),
     body,
     topic,
     is_reply,
@@ -150,6 +149,9 @@ pub spec fn Message.covers(self, other: Message) -> Bool {
     and every text: Text {
       if other.body.has_passage(text) { @body.has_passage(text) }
     }
+    and every target: Text {
+      if other.body.has_own_link(target) { @body.has_link(target) }
+    }
     and @mentions(other.topic, @topic)
     and @mentions(other.listed_files, @listed_files)
     and every aside in other.asides {
@@ -161,14 +163,11 @@ pub spec fn Message.covers(self, other: Message) -> Bool {
 }
 
 spec fn Message.mentions(self, words: Wording, field: Wording) -> Bool {
-  field.has_unbroken(words)
-    or @wording.has_unbroken(words)
-    or @linked_wording is some(linked) and linked.has_unbroken(words)
+  field.has_unbroken(words) or @wording.has_unbroken(words) or @linked_headings.has_unbroken(words)
 }
 
-// A subject or an aside keeps its links, so the body is searched both with and without its own.
 fn Message.body_has(self, words: Wording) -> Bool {
-  @wording.contains(words) or @linked_wording is some(linked) and linked.contains(words)
+  @wording.contains(words) or @linked_headings.contains(words)
 }
 
 // Whether all of `other`'s text appears in this message, with its body unbroken in the given voice,
@@ -180,7 +179,7 @@ pub fn Message.has_all_text(self, voice: Size, other: Message) -> Bool {
   }
 
   if not other.is_fully_read or not @passages.has_all(other.passages) { return false }
-  if not @targets.has_all(other.own_targets) { return false }
+  if other.targets.any((target, is_own) => is_own and not @targets.has(target)) { return false }
   quoted = @body.wording_from(voice, other.wording.spaced.size)
   if not quoted.contains(other.wording) { return false }
   proof wording.contained_is_in_order(quoted.spaced, other.wording.spaced, @body.characters())

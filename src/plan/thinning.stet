@@ -69,10 +69,11 @@ fn exact_appearances(messages: [Message], sources: Sources) -> List<List<(Size, 
 
 // A message comes after any that could stand in for it. Of two that are alike, the earlier is kept.
 fn fullest_first(messages: [Message]) -> List<Size> {
+  own_links = messages.map(message => message.targets.count((_, is_own) => is_own))
   List.filled_by(messages.size, at => Size(at)).sorted_by(at => {
     message = messages[at]
     extras = message.header.attachments.size + message.asides.sum(aside => aside.spaced.size)
-    links = (-message.own_targets.size, -message.targets.size)
+    links = (-own_links[at], -message.targets.size)
     (-message.wording.spaced.size, -message.files.size, -extras, -message.passages.size, links)
   })
 }
