@@ -48,6 +48,10 @@ pub fn Voice.rearranges(self, original: Voice) -> Bool {
 
 // Its links that take the place of the original's, or that it has moved to other words.
 pub fn Voice.changed_links(self, original: Voice) -> List<Link> {
+  claim if @wording == original.wording and links.replace_one(original.links, @links) {
+    result.size > 0
+  }
+
   if @links.is_empty() or original.links.is_empty() { return [] }
   links.changed(links.carried(original.links, original.wording, @wording), @links)
 }
@@ -75,6 +79,9 @@ fn Block.compared(self) -> Str {
 // The first voice is the writer's. Each is followed by the voices that it quotes, at any depth.
 pub type Body { pub readonly voices: List<Voice>, blocks: List<Block> = [] }
   claim every block in @blocks { block.voice < @voices.size }
+  claim every block in @blocks {
+    appears_in_order(characters(block.compared()), characters(block.text))
+  }
   claim every at, voice in @voices { characters(voice.wording.spaced) == said_by(at, @blocks) }
   claim every block in @blocks {
     if block.role is :passage(declared) {
@@ -138,9 +145,11 @@ pub spec fn Body.has_link(self, target: Text) -> Bool {
 }
 
 pub spec fn Body.has_own_link(self, target: Text) -> Bool {
-  any block in @blocks {
-    any link in links_of(block) { link.target == target and not link.is_echo }
-  }
+  any block in @blocks { says_more(target, links_of(block)) }
+}
+
+spec fn says_more(target: Text, found: [Link]) -> Bool {
+  any link in found { link.target == target and not link.is_echo }
 }
 
 spec fn links_of(block: Block) -> [Link] {
@@ -154,14 +163,31 @@ pub fn Body.targets(self) -> Map<Text, Bool> {
   claim every target: Text { (result.get(target) == true) == @has_own_link(target) }
 
   var targets = Map<Text, Bool>()
-  for block in @blocks {
-    found = block.unlinked else continue
-    for link in found.links {
-      targets[link.target] = not link.is_echo or targets.get(link.target) == true
+  for at, block in @blocks {
+    invariant every target: Text {
+      (targets.get(target) == true)
+        == any done in @blocks[..at] { says_more(target, links_of(done)) }
     }
+
+    if block.unlinked is some(found) { add_targets(edit targets, found.links) }
   }
 
   targets
+}
+
+fn add_targets(edit targets: Map<Text, Bool>, found: [Link]) {
+  claim every target: Text {
+    targets.has(target)
+      == ((old targets).has(target) or any link in found { link.target == target })
+  }
+
+  claim every target: Text {
+    (targets.get(target) == true) == ((old targets).get(target) == true or says_more(target, found))
+  }
+
+  for link in found {
+    targets[link.target] = not link.is_echo or targets.get(link.target) == true
+  }
 }
 
 // The text of one voice, with its links, and with a blank line wherever another interrupts it.
@@ -232,6 +258,12 @@ pub fn Body.wording_from(self, voice: Size, enough: Int = Int.max_value()) -> Wo
   for at, block in @blocks {
     spec passed = @blocks[..at].flat_map(done => characters(done.text))
     proof wording.grows_in_order(characters(all.spaced), passed, characters(block.text))
+    proof wording.both_grow_in_order(
+      characters(all.spaced),
+      passed,
+      characters(block.compared()),
+      characters(block.text),
+    )
     if all.spaced.size >= enough { break }
 
     is_left_out = block.role is :passage(_) or block.voice == voice and block.role is :heading
@@ -567,13 +599,20 @@ fn Splitter.into_body(take self) -> Body {
 
   Splitter { voices, blocks, .. } = take self
   var body = Body { voices }
-  for block in take blocks { body.add_block(block) }
+  for at, block in take blocks {
+    invariant body.characters() == (old self).blocks[..at].flat_map(done => characters(done.text))
+
+    body.add_block(block)
+  }
+
   body
 }
 
 fn Body.add_block(edit self, take block: Block) {
+  require block.voice < @voices.size
   claim @characters() == (old self).characters() + characters((old block).text)
 
+  proof wording.grows_in_order([], [], characters(block.text))
   block.unlinked = links.found_in(block.text).map(found => Frozen.of(found))
   if block.role is :passage(declared) {
     // The body's claim rests on this check, and not on the search.
@@ -595,6 +634,15 @@ fn Body.add_block(edit self, take block: Block) {
 
 // Gives the block's voice its words, and notes where they stand among the other voices.
 fn add_words(edit voices: List<Voice>, block: Block) {
+  claim voices.size == (old voices).size
+  claim every at, voice in voices {
+    spec was = (old voices)[at]
+    voice.passages == was.passages
+      and characters(voice.wording.spaced)
+        == characters(was.wording.spaced)
+          + if at == block.voice { characters(block.compared()) } else { [] }
+  }
+
   edit speaker = voices[block.voice]
   said = speaker.wording.spaced.size
   match block.unlinked {

@@ -1,7 +1,9 @@
 // The links that a mail program writes after their labels, as in "Ann<mailto:ann@city.example>".
+part proofs/links
+
 import diff
 import unicode
-import ./wording { Wording }
+import ./wording { appears_in_order, characters, Wording }
 
 // `at` is where it stood in the text or the wording that's left. `target` has its scheme in lower
 // case, and leaves out any link within it. One that `is_echo` only repeats the address before it.
@@ -18,9 +20,15 @@ const brackets = ascii_set("<>")
 
 // Takes out each link, with the white space just before it.
 pub fn take_out(text: Str) -> Unlinked {
+  claim appears_in_order(characters(result.text), characters(text))
+
   var left = Unlinked {}, rest = text, open = List<Opening>()
   while rest.bytes.find_in(brackets) is some(at) {
+    invariant is_left_of(left.text, rest, text)
+
+    spec before = left.text
     left.text.add(rest[..at])
+    proof piece_is_kept(before, rest[..at], rest[at..], text)
     (bracket, after) = (rest[at..at + 1], rest[at + 1..])
     rest = after
     if bracket == "<" {
@@ -35,16 +43,20 @@ pub fn take_out(text: Str) -> Unlinked {
       if not left.text[opening.start..].chars.any(c => c.is_space()) {
         is_in_word = not open.is_empty()
           or after.bytes.decode_char(0) is some((next, _)) and not next.is_space()
+        spec uncut = left.text
         left.cut_link(opening, is_in_word)
+        proof link_is_cut(uncut, left.text, after, text)
         continue
       }
 
       open.clear()
     }
 
+    proof piece_is_kept(left.text, bracket, after, text)
     left.text.add(bracket)
   }
 
+  proof piece_is_kept(left.text, rest, "", text)
   left.text.add(rest)
 
   // A link within another stands where that one does.
@@ -57,6 +69,8 @@ pub fn take_out(text: Str) -> Unlinked {
 
 // The same, if the text has any.
 pub fn found_in(text: Str) -> Unlinked? {
+  claim if result is some(found) { appears_in_order(characters(found.text), characters(text)) }
+
   if not text.has('<') { return none }
   found = take_out(text)
   if found.links.is_empty() { none } else { found }
@@ -74,6 +88,8 @@ fn scheme_size(text: Str) -> Size? {
 
 // The rest of the text is a link, all but its closing bracket.
 fn Unlinked.cut_link(edit self, opening: Opening, is_in_word: Bool) {
+  claim @text.bytes.is_prefix_of(old @text)
+
   Opening { start, offset, scheme_size } = opening
   written = @text[start + 1..]
   target = written[..scheme_size].lower_ascii() + written[scheme_size..]
@@ -128,6 +144,8 @@ pub fn rows_of(lines: [Str]) -> List<Row> {
 
 // Adds the text, and returns its links as they stand in `words`: each at the end of its word.
 pub fn Unlinked.add_to(self, edit words: Wording) -> List<Link> {
+  claim characters(words.spaced) == characters((old words).spaced) + characters(@text)
+
   var end = words.spaced.size - 1, done = 0, placed = copy @links
   words.add_text(@text)
 
@@ -151,6 +169,8 @@ pub fn Unlinked.add_to(self, edit words: Wording) -> List<Link> {
 
 // Where these links of one wording would stand in another. Those whose word is gone are left out.
 pub fn carried(links: [Link], source: Wording, other: Wording) -> List<Link> {
+  claim if source == other { result == links }
+
   if source == other { return links }
   (before, after) = (source.words(), other.words())
   var ends = Map<Int, Int>(), end = 0, other_end = 0
@@ -164,29 +184,41 @@ pub fn carried(links: [Link], source: Wording, other: Wording) -> List<Link> {
   links.filter_map(link => Link { ..link, at: try ends.get(link.at) })
 }
 
+spec fn is_among(link: Link, links: [Link]) -> Bool {
+  any each in links { each.at == link.at and each.target == link.target }
+}
+
+// Whether some word has lost a link and gained another, unless both only repeat it.
+pub spec fn replace_one(before: [Link], after: [Link]) -> Bool {
+  any gone in before {
+    not is_among(gone, after) and any new in after {
+      new.at == gone.at and not is_among(new, before) and not (gone.is_echo and new.is_echo)
+    }
+  }
+}
+
 // The links of `after` that aren't just added: each takes the place of one that's gone, or has been
 // moved from another word. Both lists are of one wording.
 pub fn changed(before: [Link], after: [Link]) -> List<Link> {
-  var emptied = Set<(Size, Bool)>(), loose = Set<Text>()
-  for link in not_among(before, after) {
-    emptied.add((link.at, link.is_echo))
-    if not link.is_echo { loose.add(link.target) }
-  }
+  claim if replace_one(before, after) { result.size > 0 }
 
-  not_among(after, before).filter(link => {
+  gone = not_among(before, after)
+  emptied = Set.of(gone.map(link => (link.at, link.is_echo)))
+  loose = Set.of(gone.filter(link => not link.is_echo).map(link => link.target))
+  found = not_among(after, before).filter(link => {
     emptied.has((link.at, false))
       or not link.is_echo and (emptied.has((link.at, true)) or loose.has(link.target))
   })
+
+  // Each is given once, however often it's repeated.
+  Set.of(found.map(link => Link { ..link, is_echo: false })).keys()
 }
 
-// Each is given once, however often it's repeated.
 fn not_among(links: [Link], others: [Link]) -> List<Link> {
-  var seen = Set.of(others.map(link => (link.at, link.target))), found = List<Link>()
-  for link in links {
-    if seen.add((link.at, link.target)) { found.push(link) }
-  }
+  claim every link in links { is_among(link, others) or result.has(link) }
 
-  found
+  seen = Set.of(others.map(link => (link.at, link.target)))
+  links.filter(link => not seen.has((link.at, link.target)))
 }
 
 // A text's wording, and the links that stand in it.

@@ -93,7 +93,7 @@ pub fn Place.changed_links(self, original: Place, messages: [Message]) -> List<L
 }
 
 pub fn Place.text(self, messages: [Message]) -> Text {
-  claim characters(result) == characters(@words(messages))
+  claim characters(result) == @written(messages)
 
   messages[@message].body.text_of(@voice)
 }
@@ -107,16 +107,30 @@ pub spec fn Place.words(self, messages: [Message]) -> [u8] {
   }
 }
 
+// The characters of its words and its links.
+pub spec fn Place.written(self, messages: [Message]) -> [Int] {
+  if messages.get(@message) is some(message) { message.body.written_by(@voice) } else { [] }
+}
+
+// Whether the text is that of this place, or of one whose words differ only in their links.
+pub spec fn Place.is_shown_by(self, text: Text, messages: [Message]) -> Bool {
+  any other: Place {
+    other.words(messages) == @words(messages) and characters(text) == other.written(messages)
+  }
+}
+
 pub spec fn Place.has_passage(self, text: Text, messages: [Message]) -> Bool {
   voice_at(self, messages) is some(voice) and voice.passages.has(text)
 }
 
-// Whether the two places have the same words, in the same order among those that they quote.
+// Whether the two places have the same words, in the same order among those that they quote,
+// and no link has been replaced.
 pub spec fn Place.is_exactly(self, original: Place, messages: [Message]) -> Bool {
   quoted = voice_at(self, messages) else return false
   written = voice_at(original, messages) else return false
   quoted.wording.spaced == written.wording.spaced
     and (quoted.answers == written.answers or quoted.quoted_size != written.quoted_size)
+    and not links.replace_one(written.links, quoted.links)
 }
 
 // The subject that a quotation prints, for claims.

@@ -133,12 +133,7 @@ pub fn find(messages: [Message]) -> Sources {
     finder.match_quotations(messages, at, edit unmatched)
   }
 
-  // The longest goes first, so that a message isn't reconstructed from an excerpt. Of two that are
-  // as long, it's the one whose links say more.
-  unmatched.sort_by_int(
-    quoted => -quoted.place.speaker(messages).links.count(link => not link.is_echo)
-  )
-  unmatched.sort_by_int(quoted => -quoted.place.wording(messages).spaced.size)
+  sort_longest_first(edit unmatched, messages)
   first_reconstructed = finder.found.all.size
   for at, quoted in unmatched {
     invariant every done in unmatched[..at] {
@@ -150,6 +145,18 @@ pub fn find(messages: [Message]) -> Sources {
 
   finder.found.quotations.sort_by(quotation => (quotation.place.message, quotation.place.voice))
   finder.found
+}
+
+// So that a message isn't reconstructed from an excerpt. Of two that are as long, the one whose
+// links say more goes first.
+fn sort_longest_first(edit unmatched: List<Unmatched>, messages: [Message]) {
+  claim every quoted in old unmatched { unmatched.has(quoted) }
+  claim every quoted in unmatched { (old unmatched).has(quoted) }
+
+  unmatched.sort_by_int(
+    quoted => -quoted.place.speaker(messages).links.count(link => not link.is_echo)
+  )
+  unmatched.sort_by_int(quoted => -quoted.place.wording(messages).spaced.size)
 }
 
 // Whether the quotation has a source already, or is waiting for one.

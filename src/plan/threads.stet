@@ -126,7 +126,7 @@ pub spec fn Entry.accounts_for(
   quoter = ids.get(quotation.place.message) else return false
   is_of_source = if @standing is :reconstructed(rebuilt) {
     source.place.voice != 0
-      and characters(rebuilt.text) == characters(source.place.words(messages))
+      and characters(rebuilt.text) == source.place.written(messages)
       and rebuilt.header.subject.bytes == source.titled.printed_subject(messages)
       and rebuilt.quoted_in.has(quoter)
   } else {
@@ -184,7 +184,7 @@ spec fn show(
   messages: [Message],
 ) -> Bool {
   any difference in shown {
-    characters(difference.text) == characters(quotation.place.words(messages))
+    quotation.place.is_shown_by(difference.text, messages)
       and found.is_new_subject(difference.subject, quotation, messages)
       and difference.quoted_in.has(quoter)
   }
@@ -339,7 +339,7 @@ fn difference_of(
   ids: [Text],
   messages: [Message],
 ) -> Difference {
-  claim group.size > 0 and characters(result.text) == characters(group[0].place.words(messages))
+  claim group.size > 0 and characters(result.text) == group[0].place.written(messages)
   claim (result.subject is none) == (version.subject is none)
   claim if result.subject is some(text) { text.bytes == group[0].place.printed_subject(messages) }
   claim every quotation in group { names_quoter(result.quoted_in, quotation, ids) }

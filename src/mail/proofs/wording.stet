@@ -14,7 +14,21 @@ pub proof fn grows_in_order(part: [Int], whole: [Int], more: [Int]) {
   if more.size > 0 { grows_in_order(part, whole, more[..more.size - 1]) }
 }
 
-proof fn slice_is_in_order(part: [Int], whole: [Int], start: Int, end: Int) {
+pub proof fn both_grow_in_order(part: [Int], whole: [Int], some_more: [Int], more: [Int]) {
+  require appears_in_order(part, whole), appears_in_order(some_more, more)
+  claim appears_in_order(part + some_more, whole + more)
+  decreases more.size
+
+  if some_more.size == 0 {
+    grows_in_order(part, whole, more)
+  } else if appears_in_order(some_more, more[..more.size - 1]) {
+    both_grow_in_order(part, whole, some_more, more[..more.size - 1])
+  } else {
+    both_grow_in_order(part, whole, some_more[..some_more.size - 1], more[..more.size - 1])
+  }
+}
+
+pub proof fn slice_is_in_order(part: [Int], whole: [Int], start: Int, end: Int) {
   require appears_in_order(part, whole), 0 <= start <= end <= part.size
   claim appears_in_order(part[start..end], whole)
   decreases whole.size
