@@ -293,7 +293,7 @@ fn read_line(line: Str) -> Line {
 
 // Wrapping a quoted line that's too long leaves its last words on a line with too few marks.
 fn is_overflow(above: Line, line: Line, below: Line?) -> Bool {
-  if line.depth >= above.depth or line.text.is_blank() { return false }
+  if line.depth >= above.depth or line.text.trim().is_empty() { return false }
   (left_above, left) = (links.take_out(above.text), links.take_out(line.text))
   (start, rest) = (left_above.text.trim(), left.text.trim())
   if rest.size > 30 or rest.ends_with(":") { return false }

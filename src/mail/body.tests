@@ -202,3 +202,8 @@ test "a heading is read past the links that pile up in it" {
   expect body.voices.map(voice => voice.wording) == [Wording("Done."), Wording("It's due.")]
   expect body.voices[1].header.from.starts_with("Ann")
 }
+
+test "a line of no-break spaces may overflow, as it did before links were read" {
+  long = "The harbor board has agreed to pay the whole of the invoice from the"
+  expect Body("> {long}\n\u{a0}\n> firm.").text_of(1) == "{long}\n\u{a0}\nfirm."
+}
