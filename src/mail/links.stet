@@ -9,8 +9,10 @@ import ./wording { appears_in_order, characters, Wording }
 // case, and leaves out any link within it. One that `is_echo` only repeats the address before it.
 pub data Link { at: Size, target: Text, is_echo: Bool }
 
-// `joins` has the offset in the whole text of each link that carries a word on from a line above.
-pub data Unlinked { text: Text = "", links: List<Link> = [], joins: List<Size> = [] }
+pub type Unlinked { pub text: Text = "", pub links: List<Link> = [], breaks: List<Break> = [] }
+
+// A link that took a line break with it: its number, where it was cut, and its place in the whole.
+data Break { link: Size, at: Size, offset: Size }
 
 // A link that's yet to close: where it begins in the text that's left, and in the whole.
 data Opening { start: Size, offset: Size, scheme_size: Size }
@@ -41,10 +43,8 @@ pub fn take_out(text: Str) -> Unlinked {
       }
     } else if open.pop() is some(opening) {
       if not left.text[opening.start..].chars.any(c => c.is_space()) {
-        is_in_word = not open.is_empty()
-          or after.bytes.decode_char(0) is some((next, _)) and not next.is_space()
         spec uncut = left.text
-        left.cut_link(opening, is_in_word)
+        left.cut_link(opening)
         proof link_is_cut(uncut, left.text, after, text)
         continue
       }
@@ -87,7 +87,7 @@ fn scheme_size(text: Str) -> Size? {
 }
 
 // The rest of the text is a link, all but its closing bracket.
-fn Unlinked.cut_link(edit self, opening: Opening, is_in_word: Bool) {
+fn Unlinked.cut_link(edit self, opening: Opening) {
   claim @text.bytes.is_prefix_of(old @text)
 
   Opening { start, offset, scheme_size } = opening
@@ -95,7 +95,7 @@ fn Unlinked.cut_link(edit self, opening: Opening, is_in_word: Bool) {
   target = written[..scheme_size].lower_ascii() + written[scheme_size..]
   var at = start
   while last_char(@text[..at]) is some(last) and last.is_space() { at -= last.utf8_size() }
-  if is_in_word and @text[at..start].has('\n') { @joins.push(offset) }
+  if @text[at..start].has('\n') { @breaks.push(Break { link: @links.size, at, offset }) }
   @text.truncate(at)
   is_echo = ends_in_address(@text, target[scheme_size..])
   @links.push(Link { at, target, is_echo })
@@ -119,7 +119,8 @@ pub data Row { text: Text, start: Size, end: Size }
 
 // A line that begins with a link stays apart from the one above, unless it goes on with its word.
 pub fn rows_of(lines: [Str]) -> List<Row> {
-  joins = Set.of(take_out(lines.join("\n")).joins)
+  left = take_out(lines.join("\n"))
+  joins = Set.of(left.breaks.filter(each => left.is_within_word(each)).map(each => each.offset))
   var rows = List<Row>(), offset = 0, last_written = 0
   for at, line in lines {
     if line.find('<') is some(first) and joins.has(offset + first) {
@@ -140,6 +141,12 @@ pub fn rows_of(lines: [Str]) -> List<Row> {
   }
 
   rows
+}
+
+// A link that no longer stands where it was cut is within another.
+fn Unlinked.is_within_word(self, cut: Break) -> Bool {
+  @links[cut.link].at != cut.at
+    or @text.bytes.decode_char(cut.at) is some((next, _)) and not next.is_space()
 }
 
 // Adds the text, and returns its links as they stand in `words`: each at the end of its word.

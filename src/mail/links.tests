@@ -68,6 +68,7 @@ fn slowly_without_links(text: Str) -> (Text, Int) {
 table Piece | text: Str {
   mail      | "<mailto:"
   phone     | "<TEL:"
+  whole     | "<tel:1>"
   site      | "<https://"
   opening   | "<"
   closing   | ">"
@@ -139,6 +140,9 @@ test "a line is joined to the one above only if its link is within a word" {
   expect rows.map(row => (row.text, row.start)) == [("a, b", 0), (" c d", 4), ("", 6)]
 }
 
+expect rows_of(["a", "<tel:1> <tel:2>, b", "<tel:3><tel:4> c"]).map(row => row.text)
+  == ["a, b", " c"]
+
 test "any rows in a row have the words of their lines" (pieces: [Piece], one: u8, other: u8) {
   text = pieces.map(piece => piece.text).join("")
   lines = text.split('\n').list()
@@ -151,3 +155,13 @@ test "any rows in a row have the words of their lines" (pieces: [Piece], one: u8
 }
 
 expect take_out("a.example<HTTP://a.example<http://a.example>>").links.all(link => link.is_echo)
+
+test "rows have the words of their text, however its links and breaks are mixed" {
+  var text = "a"
+  for _ in 0..4 {
+    text.add(each("\n<tel:1>", "\n<tel:", " <tel:1>", ">", "b", "\n"))
+  }
+
+  expect Wording(rows_of(text.split('\n').list()).map(row => row.text).join("\n"))
+    == read(text).wording
+}
