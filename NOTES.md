@@ -123,6 +123,9 @@
   quotation that it's `quoted_in`, and its `changes` mark only those changed on a word that's the same.
 - A link's scheme may be in any case, but the rest has to be exact. Two links that both repeat the
   address before them are the same, as with `http://` and `https://`.
+- A line that begins with a link continues a quoted header's field, or a line such as "On …, Ann".
+  Links don't count toward such a line's length, or that of one that overflows its `>` marks.
+- A link in an upload's own header is part of its field, so one in `To:` needn't be in the kept message.
 - A passage is matched without links, even those that it was declared with. If a quotation changes
   one that its original has there, the passage is shown as `added`, with the new link after its text.
 - Setting a batch's boilerplate puts its proposal out of date even if nothing changes. Until there's a

@@ -16,6 +16,9 @@
 // 9. Only what was declared is taken out: `Body.add_block` checks each passage, and
 //    `views.entry_view` claims to list each stamp that decoding reports. Finding stamps is only
 //    tested.
+// 10. A kept message shows its links: the claim of `views.entry_view`.
+// 11. Mail without links is read as ever: `links.found_in` leaves it whole, and the tests of such
+//     mail.
 
 import cores
 import semaphore { Semaphore }
