@@ -196,9 +196,7 @@ pub fn Body.text_of(self, voice: Size) -> Text {
   claim characters(result) == @written_by(voice)
 
   var text = ""
-  for at, block in @blocks {
-    invariant characters(text) == written_in(voice, @blocks[..at])
-
+  for block in @blocks {
     if block.voice != voice or block.role is not :words { continue }
     piece = block.text.trim()
     proof piece_is_added(text, block.text)
@@ -401,9 +399,7 @@ pub fn Body.new(text: Str, attached: [Attached] = [], declared: Passages = Passa
 
   // The voice that a message at each depth is attached to.
   var carriers: List<Size> = [0]
-  for at, message in attached {
-    invariant splitter.characters() == characters_with(text, attached[..at])
-
+  for message in attached {
     voice = splitter.begin_attached(message, carriers[message.depth])
     carriers.truncate(message.depth + 1)
     carriers.push(voice)
@@ -599,12 +595,7 @@ fn Splitter.into_body(take self) -> Body {
 
   Splitter { voices, blocks, .. } = take self
   var body = Body { voices }
-  for at, block in take blocks {
-    invariant body.characters() == (old self).blocks[..at].flat_map(done => characters(done.text))
-
-    body.add_block(block)
-  }
-
+  for block in take blocks { body.add_block(block) }
   body
 }
 

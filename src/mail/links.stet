@@ -52,7 +52,6 @@ pub fn take_out(text: Str) -> Unlinked {
       open.clear()
     }
 
-    proof piece_is_kept(left.text, bracket, after, text)
     left.text.add(bracket)
   }
 

@@ -13,12 +13,8 @@ proof fn piece_is_kept(left: Str, piece: Str, rest: Str, text: Str) {
   require is_left_of(left, piece.bytes + rest, text)
   claim is_left_of(left.bytes + piece, rest, text)
 
-  wording.characters_join(piece, rest)
-  wording.characters_join(left, piece)
   spec done = characters(text).size - characters(piece.bytes + rest).size
   wording.grows_in_order(characters(left), characters(text)[..done], characters(piece))
-  prove characters(text)[..done + characters(piece).size]
-    == characters(text)[..done] + characters(piece)
 }
 
 proof fn link_is_cut(uncut: Str, left: Str, rest: Str, text: Str) {

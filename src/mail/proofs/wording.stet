@@ -19,6 +19,7 @@ pub proof fn both_grow_in_order(part: [Int], whole: [Int], some_more: [Int], mor
   claim appears_in_order(part + some_more, whole + more)
   decreases more.size
 
+  // If anything is left, the last of `more` is either passed over or matched.
   if some_more.size == 0 {
     grows_in_order(part, whole, more)
   } else if appears_in_order(some_more, more[..more.size - 1]) {
