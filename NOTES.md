@@ -8,6 +8,8 @@
 - **Is a link that's been changed a difference?** The ticket only excuses one that's added or left out,
   so rule 2 still applies. We show a quotation that puts another link in place of its original's, or
   moves one to another word. Any link that's only added is excused, wherever it leads.
+- **Is a passage that's declared with a link found in mail that lacks it?** We say yes, or leaving that
+  link out would be a difference. It's the one way in which mail without links gets a new answer.
 
 ## Rules that must always hold
 1. A message is set aside only if all its text, passages and links included, appears in one that's
@@ -24,7 +26,7 @@
 8. A quotation that changes its original's subject is always shown.
 9. Only what was declared is taken out, and every stamp that's taken out is on its upload's entry.
 10. A kept message's `text` shows its links.
-11. Mail that has no links gets the same answers as if links were ordinary wording.
+11. Reading past links changes no answer where neither the mail nor a declared passage has one.
 
 ## Other rules
 - One server is one newsroom. Nobody joins by themselves, and every member may read every batch,
@@ -126,7 +128,7 @@
 - A line that begins with a link continues a quoted header's field, or a line such as "On …, Ann".
   Links don't count toward such a line's length, or that of one that overflows its `>` marks.
 - A link in an upload's own header is part of its field, so one in `To:` needn't be in the kept message.
-- A passage is matched without links, even those that it was declared with. If a quotation changes
-  one that its original has there, the passage is shown as `added`, with the new link after its text.
+- Passages that differ only in their links are one. If a quotation changes a link that its original
+  has in one, the passage is shown as `added`, with the new link after its text.
 - Setting a batch's boilerplate puts its proposal out of date even if nothing changes. Until there's a
   new one, its threads are shown as they were.
