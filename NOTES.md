@@ -1,21 +1,13 @@
 # Notes
 
 ## Open questions about the spec
-- **May a message be set aside for one that leaves out its link?** The ticket matches mail as if links
-  weren't there, but a link may be the only place that gives an address, and rule 1 outranks it. So
-  there's no difference, but the message is kept. It's set aside if the link only repeats the address
-  just before it, as `ann@city.example<mailto:ann@city.example>` does.
-- **Is a link that's been changed a difference?** The ticket only excuses one that's added or left out,
-  so rule 2 still applies. We show a quotation that puts another link in place of its original's, or
-  moves one to another word. Any link that's only added is excused, wherever it leads.
-- **Is a passage that's declared with a link found in mail that lacks it?** We say yes, or leaving that
-  link out would be a difference. It's the one way in which mail without links gets a new answer.
+None.
 
 ## Rules that must always hold
 1. A message is set aside only if all its text, passages and links included, appears in one that's
    kept.
 2. A quotation that differs from its original in wording is always shown, as a difference or a
-   passage change.
+   passage change. So is one that puts another link in place of its original's, or moves one.
 3. A reconstructed message is always labeled as one.
 4. No uploaded message is ever changed or destroyed.
 5. The reading list changes only when an editor accepts a batch, and then just as the proposal that
@@ -123,6 +115,11 @@
   quote in turn. A quotation that has nothing but a passage is still a quotation.
 - A difference's `text` and `changes` have no passages. Its `text` has the links of the first
   quotation that it's `quoted_in`, and its `changes` mark only those changed on a word that's the same.
+- A quotation that leaves out a link has no difference, but the link may be the only place that gives
+  an address, so its message is kept. It's set aside if the link only repeats the address just before
+  it, as `ann@city.example<mailto:ann@city.example>` does.
+- Any link that's only added is excused, wherever it leads.
+- A passage that's declared with a link is found in mail that lacks it.
 - A link's scheme may be in any case, but the rest has to be exact. Two links that both repeat the
   address before them are the same, as with `http://` and `https://`.
 - A line that begins with a link continues a quoted header's field, or a line such as "On …, Ann".
