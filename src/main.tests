@@ -248,6 +248,39 @@ test "an mbox is split even if it begins with a byte order mark" with scenarios 
   })
 }
 
+const confession = "From March 8, 2021 at 9:00 the payments go to my own account."
+
+test "a file that begins with a sentence like a separator is saved whole" with scenarios {
+  with_server(() => {
+    chief = log_in("chief")
+    for file in ["{confession}\n\nAnn\n", "{confession}\n{anns}"] {
+      added = chief.post("{begin_batch(chief)}/files", file, :text)
+      expect added.int_at("ids.size") == 1
+      expect chief.get("/messages/{added.text_at("ids.0")}").body == file
+    }
+  })
+}
+
+test "a sentence like a separator doesn't cut an mbox's message in two" with scenarios {
+  body = "Bo,\n\n{confession}\n\nAnn\n"
+  length = each("", "\nContent-Length: {body.size}")
+  first = mail(ann_lee, "09:05", body, "Message-ID: <1@city>{length}")
+  with_server(() => {
+    chief = log_in("chief")
+    for separator in [
+      "From ann@city.example Thu Mar  4 09:05:00 2021",
+      "From - Thu Mar 04 09:05:00 2021",
+      "From 1693300000000000000@xxx Thu Mar 04 14:05:00 +0000 2021",
+      `From "Ann Lee" Thu Mar  4 09:05:00 2021`,
+    ] {
+      mbox = "{separator}\n{first}\n{separator}\n{questioned}\n"
+      added = chief.post("{begin_batch(chief)}/files", mbox, :text)
+      ids = json.decode<List<Text>>(added.json_at("ids"))
+      expect ids.map(id => chief.get("/messages/{id}").body) == [first, "{questioned}\n"]
+    }
+  })
+}
+
 // With `only: []` there are no faults, and just the order of the server's tasks changes.
 test "of two batches that are accepted at once, one needs a new proposal" with scenarios {
   with_server(() => {
