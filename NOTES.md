@@ -9,7 +9,8 @@ None.
 2. A quotation that differs from its original in wording is always shown, as a difference or a
    passage change. So is one that puts another link in place of its original's, or moves one.
 3. A reconstructed message is always labeled as one.
-4. No uploaded message is ever changed or destroyed.
+4. No uploaded message is ever changed or destroyed. Every line of an uploaded file can be read back,
+   apart from an mbox's separators, the blank lines before them, and its escapes.
 5. The reading list changes only when an editor accepts a batch, and then just as the proposal that
    the editor named said it would.
 6. Nobody outside the newsroom reads or adds anything.
@@ -98,8 +99,8 @@ None.
 - A later batch may set aside a message that was kept before, or keep one that was set aside. Each
   proposal judges the whole reading list afresh, and until one is accepted the list stays as it was.
 - An upload is saved whole or not at all. An mbox is saved as its messages, without their separator
-  lines, and with `>From` unescaped, even where that `>` marked a quotation. One in UTF-16 isn't
-  split.
+  lines, and with `>From` unescaped, even where that `>` marked a quotation. The empty line that ends
+  it goes too, like one before a separator. One in UTF-16 isn't split.
 - A long original with very many differences shows the later ones without `kind` and `changes`.
 - A stamp or a passage may have blank lines within it, and is spaced and wrapped by the same rule as
   wording. Of two stamps that match just the same lines, the first that's declared is counted.

@@ -7,7 +7,8 @@
 // 2. A differing quotation is shown, as a difference or a passage change: the claims of
 //    `threads.rebuild` and `views.thread_view`.
 // 3. A reconstruction is labeled: the claims of `threads.rebuild` and `views.entry_view`.
-// 4. No upload is changed or destroyed: `State.rules`.
+// 4. No upload is changed or destroyed: `State.rules`. That splitting a file loses no line is only
+//    tested, in mail/mailbox.tests.
 // 5. Only an editor's acceptance changes the reading list, and just as proposed: `State.rules`.
 // 6. Outsiders get nothing: the claim of `add_routes`.
 // 7. No attached message is hidden: the claims of `Message.new` and `views.entry_view` cover those

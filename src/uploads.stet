@@ -1,10 +1,10 @@
 // The routes that add messages to a batch, and that give them back as they were uploaded.
 import error
 import json { Json }
-import extra/mbox
 import server/http { Created, Reply, Request, Response, SignedIn }
 import server/verbs { Verbs }
 import ./access
+import ./mail/mailbox { messages_in }
 import ./paging { Page, Wanted }
 import ./state { database, FileName, max_batch_bytes, max_batch_messages, MessageBytes, Upload }
 
@@ -38,19 +38,6 @@ fn add_file(
   file: http.Body,
 ) -> Response {
   add(caller, request, id, messages_in(file.bytes).map(bytes => new_upload(query.name, bytes)))
-}
-
-fn messages_in(file: [u8]) -> List<List<u8>> {
-  contents = file.strip_prefix("\u{feff}") else file
-  var reader = mbox.Reader.new(), unread = some(copy contents), messages = List<List<u8>>()
-
-  // A sender could choose a Content-Length that takes in the next message.
-  reader.trusts_content_length = false
-  while (reader.next(() => unread.take()) catch _ { return [copy file] }) is some(message) {
-    messages.push(message.bytes)
-  }
-
-  messages
 }
 
 data NewUpload { name: FileName, bytes: MessageBytes }

@@ -85,9 +85,9 @@ pub fn Sent.in_field(field: Str) -> Sent? {
   Sent.parse(words.first_items(clock + if has_half { 2 } else { 1 }).join(" "))
 }
 
-const weekdays: List<Text> = ["Mon", "Tue", "Wed", "Thu", "Fri", "Sat", "Sun"]
+pub const weekdays: List<Text> = ["Mon", "Tue", "Wed", "Thu", "Fri", "Sat", "Sun"]
 
-const months: List<Text> = [
+pub const months: List<Text> = [
   "Jan", "Feb", "Mar", "Apr", "May", "Jun", "Jul", "Aug", "Sep", "Oct", "Nov", "Dec",
 ]
 

@@ -1,4 +1,5 @@
-import ./plan/samples { mail }
+import extra/mbox
+import ../plan/samples { mail }
 
 test "an mbox gives back the messages that were put in it" (first: Text, others: [Text]) {
   messages = ([first] + others).map(body => concat([mail("Ann", "09:05", body), "Ann\n"]))
