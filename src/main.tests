@@ -794,10 +794,12 @@ fn anns_saying(body: Str) -> Text { anns.replace(warning, body) }
 // Ann's message, with this after her address.
 fn anns_with(added: Str) -> Text { anns_saying(asking.replace(".example", ".example{added}")) }
 
-fn cys_quoting(quoted: Str) -> Text {
+fn cys_ending(last: Str) -> Text {
   "From: Fox, Cy\nSent: Thursday, March 4, 2021 11:31 AM\nTo: Lee, Ann\nSubject: RE: Invoice\n\n"
-    + "Noted, thanks.\n\n-----Original Message-----\n{quoted}"
+    + "Noted, thanks.\n\n{last}"
 }
+
+fn cys_quoting(quoted: Str) -> Text { cys_ending("-----Original Message-----\n{quoted}") }
 
 test "a link that a quotation adds isn't a difference, and is still shown" with scenarios {
   with_server(() => {
@@ -867,6 +869,42 @@ test "a passage is found when a link has been added to it" with scenarios {
     expect offer.statuses() == [:set_aside, :kept] and offer.kinds() == [[], []]
     expect offer.passage_changes() == [[], []]
     expect offer.proposal.int_at("boilerplate.passages.0.uploads") == 2
+  })
+}
+
+fn approval(from: Str, time: Str) -> Text {
+  "From: {from}\nSent: Thursday, March 4, 2021 {time}\nSubject: RE: Invoice\n\nApproved."
+}
+
+const mayors = approval("Mayor Stone", "9:05 AM")
+const of_bos_approval = cys_ending(quote("bo@city.example", "10:34 AM", "Approved."))
+
+test "the mayor's approval isn't set aside for a quotation of Bo's" with scenarios {
+  with_server(() => {
+    chief = log_in("chief")
+    of_name = cys_quoting(approval("Ray, Bo", "9:21 AM"))
+    cases: List<(Text, Text, Text)> = [
+      (mayors, of_bos_approval, "bo@city.example"),
+      (approval("mayor@city.example", "9:05 AM"), of_name, "Ray, Bo"),
+    ]
+
+    for (own, quoting, bo) in cases {
+      offer = offer_of(chief, [own, quoting])
+      expect offer.statuses() == [:kept, :reconstructed, :kept]
+      expect offer.entries[1].header.from == bo
+    }
+
+    of_mayors = cys_ending(quote("mstone@city.example", "9:05 AM", "Approved."))
+    expect offer_of(chief, [mayors, of_mayors]).statuses() == [:set_aside, :kept]
+  })
+}
+
+test "the mayor's approval doesn't fill the gap that Bo's left" with scenarios {
+  with_server(() => {
+    chief = log_in("chief")
+    first = offer_of(chief, [of_bos_approval])
+    expect accept(chief, first.batch, first.proposal).status() == 200
+    expect offer_of(chief, [mayors]).proposal.int_at("gaps_filled.size") == 0
   })
 }
 
