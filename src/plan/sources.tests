@@ -130,3 +130,37 @@ test "an attached message that has only a file is still reconstructed" {
   scan = mail("Ann", "09:05", "500", "Content-Type: application/pdf")
   expect quoted_sources([with_parts("Bo", "10:00", "", "Subject: Bill", [attached(scan)])]) == [1]
 }
+
+type Minutes = Int where -150 <= it <= 150
+
+// Neither says whose the other is, so words and subjects alone could credit the wrong person.
+test "a name and an address are one sender only if an id or the very minute says so" (
+  gap: Minutes,
+  has_id: Bool,
+  is_uploaded: Bool,
+) {
+  (name, address) = ("Stone, Mayor", "bo@city.example<mailto:bo@city.example>")
+  (one, other) = each((name, address), (address, name))
+  (words, quoted) = each(("Yes", "Yes"), (request, request), (request, request.replace("5", "6")))
+  minute = 12 * 60 + gap
+  clock = each("", " {minute / 60}:{(minute % 60).zero_pad(2)}")
+  fields = "Subject: Bill\nIn-Reply-To: <1@city>"
+  first = if is_uploaded {
+    mail(one, "12:00", words, "Subject: Bill\nMessage-ID: <1@city>")
+  } else {
+    mail("Di", "15:00", quote(one, "12:00", words), fields)
+  }
+
+  body = "From: {other}\nSent: March 4, 2021{clock}\n\n{quoted}"
+  found = quoted_sources([
+    first,
+    mail("Cy", "16:00", "See.\n\n{body}", if has_id { fields } else { "Subject: Bill" }),
+  ])
+  is_matched = found[0] == if is_uploaded { 0 } else { found[1] }
+  if has_id {
+    // An id doesn't outweigh a time that's wrong in every zone.
+    expect is_matched or clock != "" and gap % 15 != 0
+  } else {
+    expect is_matched == (clock != "" and gap == 0)
+  }
+}
