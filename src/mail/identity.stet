@@ -51,6 +51,15 @@ pub fn People.compare(self, other: People) -> Agreement {
   if both_have_addresses { :unknown } else { :agrees }
 }
 
+// Whether one is only a name and the other only an address, so that they could be any two people.
+pub fn People.cant_be_compared(self, other: People) -> Bool {
+  @is_only_name() and other.is_only_address() or @is_only_address() and other.is_only_name()
+}
+
+fn People.is_only_name(self) -> Bool { @addresses.is_empty() and not @names.is_empty() }
+
+fn People.is_only_address(self) -> Bool { @names.is_empty() and not @addresses.is_empty() }
+
 const minutes_a_day = 24 * 60
 
 // A time as the writer's clock showed it, in minutes since 1970.

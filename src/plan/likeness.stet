@@ -43,6 +43,7 @@ pub fn word_pairs(wording: Wording) -> Set<u64> {
 // What the headers say about a quotation and a message that it might be of.
 pub data Evidence {
   sender: Agreement,
+  is_name_and_address: Bool,  // One sender is only a name, and the other only an address.
   time: Agreement,
   id: Agreement,
   is_same_topic: Bool,
@@ -53,6 +54,7 @@ pub data Evidence {
 pub fn Evidence.new(quoted: Traits, original: Traits) -> Evidence {
   Evidence {
     sender: quoted.sender.compare(original.sender),
+    is_name_and_address: quoted.sender.cant_be_compared(original.sender),
     time: quoted.compare_times(original),
     id: match (quoted.id, original.id) {
       (some(mine), some(theirs)) => if mine == theirs { :agrees } else { :conflicts }
@@ -69,7 +71,11 @@ pub fn Evidence.new(quoted: Traits, original: Traits) -> Evidence {
 }
 
 // A quotation's id is only inferred from the reply's header, so a conflict there doesn't settle it.
-pub fn Evidence.rules_out(self) -> Bool { @sender is :conflicts or @time is :conflicts }
+pub fn Evidence.rules_out(self) -> Bool {
+  @sender is :conflicts
+    or @time is :conflicts
+    or @is_name_and_address and @id is not :agrees and @time is not :agrees
+}
 
 // Whether the headers single out this message, whatever the quotation says.
 pub fn Evidence.names_it(self) -> Bool {
