@@ -908,6 +908,45 @@ test "the mayor's approval doesn't fill the gap that Bo's left" with scenarios {
   })
 }
 
+fn anns_raw(kind: Str, body: Str) -> Text {
+  mail(ann_lee, "09:05:00", body, "Subject: Invoice\nContent-Type: {kind}")
+}
+
+fn anns_in_both(plain: Str, source: Str) -> Text {
+  parts = "--b\n\n{plain}\n--b\nContent-Type: text/html\n\n{source}\n--b--\n"
+  anns_raw("multipart/alternative; boundary=b", parts)
+}
+
+// The entry of Ann's upload, when Bo quotes that body as hers.
+fn anns_entry(member: TestClient, own: Str, quoted: Str) -> EntryView {
+  offer = offer_of(member, [own, bos_quoting(anns_saying(quoted))])
+  expect offer.entries.any(entry => entry.id == offer.ids[1] and entry.status is :kept)
+  offer.entries.first_where(entry => entry.id == offer.ids[0]) else panic("it has an entry")
+}
+
+test "a link's label doesn't keep mail that's in both plain and HTML" with scenarios {
+  (label, target) =
+    each(("www.city.example", "http://www.city.example"), ("budget.xlsx", "https://c.example/s"))
+  (plain, source) = ("See {label}<{target}> today.", "See <a href=\"{target}\">{label}</a> today.")
+  with_server(() => {
+    chief = log_in("chief")
+    expect is_plainly_set_aside(anns_entry(chief, anns_in_both(plain, source), plain))
+    entry = anns_entry(chief, anns_in_both(plain, source.replace("today", "tomorrow")), plain)
+    expect entry.status is :kept and entry.notice is not none
+  })
+}
+
+test "a mailto: target in HTML is a link" with scenarios {
+  source = `Please ask <a href="mailto:cy@city.example">Cy</a> for the survey.`
+  linked = "Please ask Cy<mailto:cy@city.example> for the survey."
+  plain = "Please ask Cy <cy@city.example> for the survey."
+  with_server(() => {
+    chief = log_in("chief")
+    expect is_plainly_set_aside(anns_entry(chief, anns_raw("text/html", source), linked))
+    expect is_plainly_set_aside(anns_entry(chief, anns_in_both(plain, source), plain))
+  })
+}
+
 // Rules 1 to 3. `uploaded` gives the number of the letter that each upload is a copy of.
 fn expect_whole_story(threads: [ThreadView], letters: [Letter], uploaded: Map<Text, Int>) {
   entries = threads.flat_map(thread => thread.items)
