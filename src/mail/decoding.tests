@@ -1,3 +1,4 @@
+import ./links
 import ../plan/samples { attached, in_base64, in_utf16, with_parts }
 
 test "raw mail is decoded" {
@@ -266,3 +267,45 @@ test "tags that are closed out of turn don't hide what's struck through" {
 expect carrying([
   "Content-Type: text/html\nContent-Disposition: attachment\n\n<s>not</s>",
 ]).is_fully_read
+
+table Anchor | label: Str               | target: Str {
+  word       | "this"                   | "http://a.example"
+  site       | "www.city.example"       | "http://www.city.example/"
+  whole      | "https://city.example/a" | "https://city.example/a"
+  file       | "2021_budget.xlsx"       | "https://c.example/s_1?a=b"
+  title      | "Bo's (new) follow-up"   | "HTTP://c.example"
+  name       | "Cy"                     | "mailto:cy@city.example"
+  initials   | "C.F."                   | "mailto:cy@city.example?subject=Bill"
+  address    | "cy_fox@city.example"    | "mailto:cy_fox@city.example"
+  phone      | "555-0100"               | "tel:555-0100"
+}
+
+table Joint | text: Str {
+  space     | " "
+  stop      | ". "
+  bar       | "|"
+  aside     | ", (see: "
+  words     | " city example "
+}
+
+fn in_both(plain: Str, source: Str) -> Decoded {
+  decode(
+    "Content-Type: multipart/alternative; boundary=b\n\n--b\n\n{plain}\n"
+      + "--b\nContent-Type: text/html\n\n{source}\n--b--\n"
+  )
+}
+
+test "HTML's links read as Outlook writes them in plain text" (drawn: [(Anchor, Joint)]) {
+  var plain = "", source = ""
+  for (anchor, joint) in drawn.first_items(6) {
+    plain.add("{anchor.label}<{anchor.target}>{joint.text}")
+    source.add("<a href='{anchor.target}'>{anchor.label}</a>{joint.text}")
+  }
+
+  expect links.read(decode("Content-Type: text/html\n\n{source}").text).wording
+    == links.read(plain).wording
+  expect in_both("{plain} today", "{source} today").is_fully_read
+  expect not in_both("{plain} today", "{source} tomorrow").is_fully_read
+  relinked = source.replace("'>", "x'>")
+  expect in_both(plain, relinked).is_fully_read == drawn.is_empty()
+}
