@@ -19,7 +19,8 @@ None.
 8. A quotation that changes its original's subject is always shown.
 9. Only what was declared is taken out, and every stamp that's taken out is on its upload's entry.
 10. A kept message's `text` shows its links.
-11. Reading past links changes no answer where neither the mail nor a declared passage has one.
+11. Reading past links changes no answer where neither the mail nor a declared passage has one. A
+    `mailto:` target in HTML counts as one.
 
 ## Other rules
 - One server is one newsroom. Nobody joins by themselves, and every member may read every batch,
@@ -44,7 +45,8 @@ None.
 - A message that couldn't be fully decoded is always kept, with a `notice`. So is one with
   writing outside its MIME parts, or with another version, in HTML or plain, that differs from the
   one that's shown in words, their order or punctuation. The one that's shown may add bullets,
-  emphasis marks, and links and pictures' names in brackets.
+  emphasis marks, and links and pictures' names in brackets. Either may add a link that only repeats
+  its address.
 - Strike-through gets the notice only if it has words in it, and not if it comes from a style sheet.
 - An attached message is read just as if it had been uploaded, and its files and asides count as its
   carrier's too. It's matched by its own `Message-ID`. A carrier that quotes nothing else replies to
@@ -119,6 +121,8 @@ None.
 - A quotation that leaves out a link has no difference, but the link may be the only place that gives
   an address, so its message is kept. It's set aside if the link only repeats the address just before
   it, as `ann@city.example<mailto:ann@city.example>` does.
+- An address in brackets with no `mailto:` is wording. So `Cy <cy@city.example>` differs from a
+  `mailto:` link on "Cy" in mail that's only in HTML.
 - Any link that's only added is excused, wherever it leads.
 - A passage that's declared with a link is found in mail that lacks it.
 - A link's scheme may be in any case, but the rest has to be exact. Two links that both repeat the

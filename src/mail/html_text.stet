@@ -23,7 +23,7 @@ pub fn plain_text(source: Str, with_captions: Bool) -> Text {
         if tag.name == "pre" { is_preformatted = true }
         if tag.name == "a" {
           end_link(edit text, link, label)
-          link = (tag.get("href") else "").trim_prefix("mailto:")
+          link = tag.get("href") else ""
           label = ""
         }
 
@@ -55,7 +55,7 @@ pub fn plain_text(source: Str, with_captions: Bool) -> Text {
 }
 
 fn end_link(edit text: Text, link: Str, label: Str) {
-  if not label.contains(link) { text.add(" <{link}>") }
+  if not label.contains(link.trim_prefix("mailto:")) { text.add(" <{link}>") }
 }
 
 fn separate(edit text: Text, tag: Str, depth: Int) {

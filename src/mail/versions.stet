@@ -1,5 +1,6 @@
 // Compares the version of a message that's shown with another that was sent along with it.
 import unicode
+import ./links
 import ./wording { Wording }
 
 // A run of letters and digits, or a punctuation mark. `is_layout` says that a mail program may have
@@ -9,6 +10,24 @@ data Token { text: Str, is_layout: Bool }
 // Whether `other` is blank, or has the same words and punctuation as `shown`, in the same order.
 // Only layout may be left out of it, since leaving out a "not" changes the meaning.
 pub fn adds_nothing(other: Str, shown: Str) -> Bool {
+  has_same_tokens(other, shown) or has_same_tokens(with_links_alike(other), with_links_alike(shown))
+}
+
+// Sets each link apart from its label, and leaves out those that only repeat it.
+fn with_links_alike(text: Str) -> Text {
+  left = links.take_out(text)
+  var alike = "", done = 0
+  for link in left.links {
+    alike.add(left.text[done..link.at])
+    is_in_label = left.text[..link.at].ends_with(link.target.trim_prefix("mailto:"))
+    if not link.is_echo and not is_in_label { alike.add(" <{link.target}>") }
+    done = link.at
+  }
+
+  alike + left.text[done..]
+}
+
+fn has_same_tokens(other: Str, shown: Str) -> Bool {
   plain_other = without_styling(other)
   wanted = tokens(plain_other)
   if wanted.is_empty() { return true }
@@ -46,7 +65,7 @@ pub fn with_captions_alike(text: Str) -> Text {
   text.replace("[image: ", "[").replace("[image:", "[").replace("[", " [").replace("]", "] ")
 }
 
-// Plain text writes *bold* and _underlined_ words so, and may have simpler punctuation.
+// Plain text writes *bold* and _underlined_ words so, and may have simpler punctuation or links.
 const stylings: List<(Text, Text)> = [
   ("*", " "),
   ("_", " "),
@@ -56,6 +75,7 @@ const stylings: List<(Text, Text)> = [
   ("”", `"`),
   ("–", "-"),
   ("…", "..."),
+  ("<mailto:", "<"),
 ]
 
 fn without_styling(text: Str) -> Text {
