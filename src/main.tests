@@ -947,6 +947,15 @@ test "a mailto: target in HTML is a link" with scenarios {
   })
 }
 
+test "a difference's changes keep hyphenated words whole" with scenarios {
+  body = "Send the follow-up on CITY-0001 by Friday."
+  with_server(() => {
+    entry = anns_entry(log_in("chief"), anns_saying(body), body.replace("Friday.", "Monday."))
+    expect (entry.differences[0].changes else []).map(change => "{change.kind}: {change.text}")
+      == ["same: Send the follow-up on CITY-0001 by", "removed: Friday.", "added: Monday."]
+  })
+}
+
 // Rules 1 to 3. `uploaded` gives the number of the letter that each upload is a copy of.
 fn expect_whole_story(threads: [ThreadView], letters: [Letter], uploaded: Map<Text, Int>) {
   entries = threads.flat_map(thread => thread.items)
