@@ -195,3 +195,33 @@ expect marks_in("Call Ann.", Difference { ..quoted_as("Call Ann<tel:1>."), subje
 test "a difference that an older build saved for an added link still marks it" {
   expect marks_in("Call Ann", quoted_as("Call Ann <tel:1>")) == (:reworded, ["<tel:1>"])
 }
+
+table Syllable | text: Str {
+  word         | "up"
+  hyphen       | "-"
+  dash         | "—"
+  chinese      | "請"
+  link         | "<tel:555-0100>"
+  other        | "<tel:555-0199>"
+}
+
+test "changes have no space if neither message has any" (one: [Syllable], other: [Syllable]) {
+  texts = [one, other].map(syllables => syllables.map(each => each.text).join(""))
+  for change in difference_views(texts[0], [quoted_as(texts[1])])[0].changes else [] {
+    expect not change.text.replace(" […] ", "").has(' ')
+  }
+}
+
+test "each run of changes is just as its message has it" (drawn: [(Syllable, Bool)], times: u8) {
+  text = drawn
+    .filter(each => each.0 is not :link | :other)
+    .map(((syllable, is_spaced)) => syllable.text + if is_spaced { " " } else { "" })
+    .join("")
+    .repeat(1 + Int(times) % 20)
+  (original, quoted) = each(("{text} yes", "{text} no"), (text, "no"), ("yes", text))
+  for change in difference_views(original, [quoted_as(quoted)])[0].changes else [] {
+    for part in change.text.split_text(" […] ") {
+      expect (if change.kind is :added { quoted } else { original }).contains(part)
+    }
+  }
+}
