@@ -103,6 +103,7 @@ None.
 - An upload is saved whole or not at all. An mbox is saved as its messages, without their separator
   lines, and with `>From` unescaped, even where that `>` marked a quotation. The empty line that ends
   it goes too, like one before a separator. One in UTF-16 isn't split.
+- In `changes`, a run that both versions share has a space only where both have white space.
 - A long original with very many differences shows the later ones without `kind` and `changes`.
 - A stamp or a passage may have blank lines within it, and is spaced and wrapped by the same rule as
   wording. Of two stamps that match just the same lines, the first that's declared is counted.

@@ -6,7 +6,7 @@ import ./mail/body { Body }
 import ./mail/decoding
 import ./mail/header { Header }
 import ./mail/links
-import ./mail/wording { Change, Wording }
+import ./mail/wording { Change, Spelling, Wording }
 import ./paging { Wanted }
 import ./plan/threads { Basis, Counts, Difference, Entry, PassageChange, Thread }
 import ./state { State }
@@ -158,13 +158,14 @@ fn difference_views(text: Str, differences: [Difference]) -> List<DifferenceView
   (written, own) = (Wording(text), links.read(text))
   for at, edit view in shown {
     if at * written.spaced.size > max_compared_bytes { break }
-    var (original, quoted) = links.with_changed(own, links.read(view.text))
+    var (before, after) = links.with_changed(own, links.read(view.text))
 
     // Until the next acceptance, the reading list may have a difference that's only an added link.
-    if quoted == original and view.exchange is none and view.subject is none {
-      (original, quoted) = (written, Wording(view.text))
+    if after.wording() == before.wording() and view.exchange is none and view.subject is none {
+      (before, after) = (Spelling(text), Spelling(view.text))
     }
 
+    (original, quoted) = (before.wording(), after.wording())
     view.kind = if view.exchange is not none {
       :rearranged
     } else if view.subject is not none and quoted == original {
@@ -175,7 +176,7 @@ fn difference_views(text: Str, differences: [Difference]) -> List<DifferenceView
       :reworded
     }
 
-    view.changes = wording.changes(original, quoted).map(change => change.abridged())
+    view.changes = wording.changes(before, after).map(change => change.abridged())
   }
 
   shown

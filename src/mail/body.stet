@@ -53,13 +53,13 @@ pub fn Voice.changed_links(self, original: Voice) -> List<Link> {
   }
 
   if @links.is_empty() or original.links.is_empty() { return [] }
-  links.changed(links.carried(original.links, original.wording, @wording), @links)
+  links.distinct(links.changed(links.carried(original.links, original.wording, @wording), @links))
 }
 
 // Each passage in which it has changed the original's links, followed by the new ones.
 pub fn Voice.relinked_passages(self, original: Voice) -> List<Text> {
   @passage_links.filter_map((text, quoted) => {
-    changed = links.changed(try original.passage_links.get(text), quoted)
+    changed = links.distinct(links.changed(try original.passage_links.get(text), quoted))
     if changed.is_empty() { return none }
     some(text + changed.map(link => " <{link.target}>").join(""))
   })

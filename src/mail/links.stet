@@ -3,11 +3,12 @@ part proofs/links
 
 import diff
 import unicode
-import ./wording { appears_in_order, characters, Wording }
+import ./wording { appears_in_order, characters, Spelling, Wording }
 
 // `at` is where it stood in the text or the wording that's left. `target` has its scheme in lower
-// case, and leaves out any link within it. One that `is_echo` only repeats the address before it.
-pub data Link { at: Size, target: Text, is_echo: Bool }
+// case, and leaves out any link within it. One that `is_echo` only repeats the address before it,
+// and one that `is_spaced` had white space before it.
+pub data Link { at: Size, target: Text, is_echo: Bool = false, is_spaced: Bool = false }
 
 pub type Unlinked { pub text: Text = "", pub links: List<Link> = [], breaks: List<Break> = [] }
 
@@ -97,7 +98,7 @@ fn Unlinked.cut_link(edit self, opening: Opening) {
   if @text[at..start].has('\n') { @breaks.push(Break { link: @links.size, at, offset }) }
   @text.truncate(at)
   is_echo = ends_in_address(@text, target[scheme_size..])
-  @links.push(Link { at, target, is_echo })
+  @links.push(Link { at, target, is_echo, is_spaced: at < start })
 }
 
 fn last_char(text: Str) -> Char? {
@@ -211,13 +212,20 @@ pub fn changed(before: [Link], after: [Link]) -> List<Link> {
   gone = not_among(before, after)
   emptied = Set.of(gone.map(link => (link.at, link.is_echo)))
   loose = Set.of(gone.filter(link => not link.is_echo).map(link => link.target))
-  found = not_among(after, before).filter(link => {
+  not_among(after, before).filter(link => {
     emptied.has((link.at, false))
       or not link.is_echo and (emptied.has((link.at, true)) or loose.has(link.target))
   })
+}
 
-  // Each is given once, however often it's repeated.
-  Set.of(found.map(link => Link { ..link, is_echo: false })).keys()
+// Just its place and its target, which is all that tells one changed link from another.
+fn Link.plain(self) -> Link { Link { ..self, is_echo: false, is_spaced: false } }
+
+// Gives each once, however often it's repeated and however it's wrapped.
+pub fn distinct(links: [Link]) -> List<Link> {
+  claim if links.size > 0 { result.size > 0 }
+
+  Set.of(links.map(link => link.plain())).keys()
 }
 
 fn not_among(links: [Link], others: [Link]) -> List<Link> {
@@ -227,31 +235,34 @@ fn not_among(links: [Link], others: [Link]) -> List<Link> {
   links.filter(link => not seen.has((link.at, link.target)))
 }
 
-// A text's wording, and the links that stand in it.
-pub data Linked { wording: Wording, links: List<Link> }
+// A text without its links, its wording, and the links that stand in that.
+pub data Linked { text: Text, wording: Wording, links: List<Link> }
 
 pub fn read(text: Str) -> Linked {
   var words = Wording("")
-  links = take_out(text).add_to(edit words)
-  Linked { wording: words, links }
+  left = take_out(text)
+  links = left.add_to(edit words)
+  Linked { text: left.text, wording: words, links }
 }
 
-// The two wordings, with just the links that have been changed between them as words.
-pub fn with_changed(one: Linked, other: Linked) -> (Wording, Wording) {
-  if one.links.is_empty() or other.links.is_empty() { return (one.wording, other.wording) }
-  gone = changed(carried(other.links, other.wording, one.wording), one.links)
-  new = changed(carried(one.links, one.wording, other.wording), other.links)
-  (put_back(gone, one.wording), put_back(new, other.wording))
-}
-
-// The wording, with these of its links as words.
-fn put_back(links: [Link], words: Wording) -> Wording {
-  var all = Wording(""), done = 0
-  for link in links {
-    all.add_text("{words.spaced[done..link.at]} <{link.target}>")
-    done = link.at
+// The two texts, with just the links that have been changed between them as words.
+pub fn with_changed(one: Linked, other: Linked) -> (Spelling, Spelling) {
+  if one.links.is_empty() or other.links.is_empty() {
+    return (one.put_back([]), other.put_back([]))
   }
 
-  all.add_text(words.spaced[done..])
-  all
+  gone = changed(carried(other.links, other.wording, one.wording), one.links)
+  new = changed(carried(one.links, one.wording, other.wording), other.links)
+  (one.put_back(gone), other.put_back(new))
+}
+
+// The text, with each of these of its links as words, once.
+fn Linked.put_back(self, links: [Link]) -> Spelling {
+  var seen = Set<Link>(), pieces = List<(Size, Text)>()
+  for link in links {
+    space = if link.is_spaced { " " } else { "" }
+    if seen.add(link.plain()) { pieces.push((link.at, "{space}<{link.target}>")) }
+  }
+
+  Spelling(@text).with_added(pieces)
 }

@@ -93,19 +93,22 @@ test "a link stands at the end of its word, however the text is wrapped" {
       "<tel:0>A\n  well-\n<tel:1>\nknown\u{a0}請<tel:2>\n求 firm.\n<tel:3>",
     )
   )
-  expect put_back(found.links, found.wording)
+  expect found.put_back(found.links).wording()
     == Wording("<tel:0> A well- <tel:1> known 請 <tel:2> 求 firm. <tel:3>")
 }
 
 test "any text's links can be put back among its words" (pieces: [Piece], above: Text) {
   var words = Wording(above)
-  found = take_out(pieces.map(piece => piece.text).join("")).add_to(edit words)
-  expect put_back([], words) == words and put_back(found, words).shortens_to(words)
+  left = take_out(pieces.map(piece => piece.text).join(""))
+  found = left.add_to(edit words)
+  linked = Linked { text: "{above}\n{left.text}", wording: words, links: found }
+  expect linked.put_back([]).wording() == words
+  expect linked.put_back(found).wording().shortens_to(words)
 }
 
 fn changed_targets(original: Str, quoted: Str) -> List<Text> {
   (before, after) = (read(original), read(quoted))
-  changed(carried(before.links, before.wording, after.wording), after.links)
+  distinct(changed(carried(before.links, before.wording, after.wording), after.links))
     .map(link => link.target)
 }
 

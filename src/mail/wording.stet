@@ -108,22 +108,65 @@ pub fn Wording.shortens_to(self, shorter: Wording) -> Bool {
   found == wanted.size
 }
 
+// A text's words, and how it spaces them. `broken` is like its wording's `spaced`, but has a
+// `joint` in place of each space where the text has no white space.
+pub type Spelling { broken: Text }
+
+const joint = "\n"
+
+pub fn Spelling.new(text: Str) -> Spelling {
+  var broken = "", rest = text
+  wording = Wording(text)
+  for word in wording.words() {
+    (gap, after) = unicode.split_prefix_where(rest, c => c.is_space())
+    broken.add(if gap.is_empty() { joint } else { " " })
+    broken.add(word)
+    rest = after[word.size..]
+  }
+
+  Spelling { broken: broken + " " }
+}
+
+pub fn Spelling.wording(self) -> Wording { Wording { spaced: @broken.replace(joint, " ") } }
+
+// Adds each text as words of its own, at an offset in its wording. The offsets have to be in order.
+pub fn Spelling.with_added(self, pieces: [(Size, Text)]) -> Spelling {
+  var broken = "", done = 0
+  for at, (offset, text) in pieces {
+    broken.add(@broken[done..offset])
+    broken.add(Spelling(text).broken.trim_end())
+    done = offset
+    if pieces.get(at + 1)?.0 != offset and not @broken.bytes[offset].is_space() {
+      broken.add(joint)
+    }
+  }
+
+  Spelling { broken: broken + @broken[done..] }
+}
+
+// Whether each word has white space before it.
+fn Spelling.gaps(self) -> List<Bool> {
+  @broken.bytes.filter(byte => byte.is_space()).map(byte => byte == ' ')
+}
+
 pub type ChangeKind = same | removed | added
 pub data Change is Json { kind: ChangeKind, text: Text }
 
-// The runs of words that `quoted` shares with `original`, leaves out and adds.
-pub fn changes(original: Wording, quoted: Wording) -> List<Change> {
-  (before, after) = (original.words(), quoted.words())
+// The runs of words that `quoted` shares with `original`, leaves out and adds. If just one of the
+// two has a space in a run that they share, that's likely from wrapping, and is left out.
+pub fn changes(original: Spelling, quoted: Spelling) -> List<Change> {
+  (before, after) = (original.broken.words().list(), quoted.broken.words().list())
+  (gaps_before, gaps_after) = (original.gaps(), quoted.gaps())
   var runs = List<Change>()
   for step in diff.items(before, after) {
-    (kind, word) = match step {
-      :same(at, _) => (ChangeKind.same, before[at])
-      :removed(at) => (ChangeKind.removed, before[at])
-      :added(at) => (ChangeKind.added, after[at])
+    (kind, word, is_spaced) = match step {
+      :same(at, other) => (ChangeKind.same, before[at], gaps_before[at] and gaps_after[other])
+      :removed(at) => (ChangeKind.removed, before[at], gaps_before[at])
+      :added(at) => (ChangeKind.added, after[at], gaps_after[at])
     }
 
     if runs.last()?.kind == kind {
-      runs[runs.size - 1].text.add(" {word}")
+      runs[runs.size - 1].text.add(if is_spaced { " {word}" } else { word })
     } else {
       runs.push(Change { kind, text: word })
     }
@@ -136,8 +179,14 @@ const context_words = 12
 
 // Leaves out the middle of a long run of the original's words, which the reader has already.
 pub fn Change.abridged(self) -> Change {
-  words = @text.split(' ').list()
-  if @kind is :added or words.size <= 3 * context_words { return self }
-  (start, end) = (words.first_items(context_words), words.last_items(context_words))
-  Change { kind: @kind, text: "{start.join(" ")} […] {end.join(" ")}" }
+  if @kind is :added { return self }
+  var starts = List<Size>(), is_between = true
+  for (at, c) in unicode.char_indices(@text) {
+    if c != ' ' and (is_between or is_unspaced_script(c)) { starts.push(at) }
+    is_between = c == ' ' or is_unspaced_script(c)
+  }
+
+  if starts.size <= 3 * context_words { return self }
+  (start, end) = (@text[..starts[context_words]], @text[starts[starts.size - context_words]..])
+  Change { kind: @kind, text: "{start.trim_end()} […] {end}" }
 }

@@ -30,7 +30,7 @@ test "a line break makes no difference" (first: Text, second: Text) {
   expect joined == Wording("{first} {second}") and joined == Wording("{first}\r\n{second}")
 }
 
-expect changes(Wording("Do not pay the bill"), Wording("Do pay\nthe whole bill")) == [
+expect changes(Spelling("Do not pay the bill"), Spelling("Do pay\nthe whole bill")) == [
   Change { kind: :same, text: "Do" },
   Change { kind: :removed, text: "not" },
   Change { kind: :same, text: "pay the" },
@@ -39,7 +39,7 @@ expect changes(Wording("Do not pay the bill"), Wording("Do pay\nthe whole bill")
 ]
 
 test "both wordings can be read from their changes" (one: Text, other: Text) {
-  runs = changes(Wording(one), Wording(other))
+  runs = changes(Spelling(one), Spelling(other))
   before = runs.filter(run => run.kind != :added).map(run => run.text).join(" ")
   after = runs.filter(run => run.kind != :removed).map(run => run.text).join(" ")
   expect Wording(before) == Wording(one) and Wording(after) == Wording(other)
@@ -53,3 +53,8 @@ test "a break after a word's hyphen or dash makes no difference" (before: Text, 
 }
 
 expect word_count("> A well-known\n> firm.") == 3 and word_count("請求書です") == 5
+
+expect changes(Spelling("a follow-\nup"), Spelling("a follow-up"))[0].text == "a follow-up"
+
+expect Change { kind: :same, text: "請".repeat(40) }.abridged().text
+  == "{"請".repeat(12)} […] {"請".repeat(12)}"
