@@ -956,6 +956,33 @@ test "a difference's changes keep hyphenated words whole" with scenarios {
   })
 }
 
+test "a quotation that swaps two links is a difference" with scenarios {
+  (yes, no) = ("<https://v.example/yes>", "<https://v.example/no>")
+  body = each(
+    "Vote here: Approve#1/Reject#2 by Friday.",
+    "Accounts for the deposit and the refund:\n#1\n#2",
+  )
+  own = anns_saying(body.replace("#1", yes).replace("#2", no))
+  swapped = anns_saying(body.replace("#1", no).replace("#2", yes))
+  with_server(() => {
+    offer = offer_of(log_in("chief"), [own, bos_quoting(swapped)])
+    expect offer.statuses() == [:kept, :kept] and offer.kinds() == [[:reworded], []]
+  })
+}
+
+test "a passage's last link is its own, even on the next line" with scenarios {
+  with_server(() => {
+    chief = log_in("chief")
+    own = "{anns_saying("Ask ann@city.example{link}")}\n\n{disclaimer}<tel:1>"
+    quoted = "{anns_saying("Ask ann@city.example")}\n\n{disclaimer}\n"
+    same = offer_of(chief, [own, bos_quoting("{quoted}<tel:1>")], with_disclaimer)
+    expect is_plainly_set_aside(same.entries[0]) and same.passage_changes() == [[], []]
+    other = offer_of(chief, [own, bos_quoting("{quoted}<tel:2>")], with_disclaimer)
+    expect other.statuses() == [:kept, :kept] and other.kinds() == [[], []]
+    expect other.passage_changes()[0].map(change => change.text) == ["{disclaimer} <tel:2>"]
+  })
+}
+
 // Rules 1 to 3. `uploaded` gives the number of the letter that each upload is a copy of.
 fn expect_whole_story(threads: [ThreadView], letters: [Letter], uploaded: Map<Text, Int>) {
   entries = threads.flat_map(thread => thread.items)
