@@ -612,3 +612,101 @@ test "an office's mail is thinned as well with links as without" (seed: u64) {
 
   expect outlines[0] == outlines[1]
 }
+
+// A link may stand at each #.
+const slotted = "#Vote# yes#/no# today.#\nThis message# may be a public record.#\n"
+  + "CAUTION: This came from outside the city.#\nAnn#\nThis message# may be a public record.#"
+
+type Slot = Int where 0 <= it < 11
+type Target = Int where 0 <= it < 3
+
+// Wraps it before or after any link, as the seed says.
+fn with_links_at(placed: [(Slot, Target)], seed: u64) -> Text {
+  var rng = random.new(seed), text = "", has_wrapped = false
+  for slot, piece in slotted.split('#') {
+    text.add(if has_wrapped and rng.chance(0.5) { piece.replace("\n", " ") } else { piece })
+    has_wrapped = false
+    for (_, target) in placed.filter(each => each.0 == slot) {
+      space = ["", " ", "\n"][rng.below(3)]
+      has_wrapped = has_wrapped or space == "\n"
+      text.add("{space}<tel:{target}>")
+    }
+
+    if slot == 0 { text.add(" ") }
+  }
+
+  text
+}
+
+// Where the links that a quotation is compared with are found.
+type Witness = upload | later_copy | other_quotation
+
+// The entries of a quotation's original, and whether they show that it changed anything.
+fn when_relinked(own: Str, quoted: Str, witness: Witness) -> (List<Entry>, Bool) {
+  texts: List<Text> = match witness {
+    :upload => [mail("Ann", "09:05", own)]
+    :later_copy => [mail("Ann", "09:05", with_links_at([], 0)), mail("Ann", "09:05", own)]
+    :other_quotation => [mail("Cy", "09:30", quote("Ann", "09:05", own))]
+  }
+
+  entries = entries_of(texts + [mail("Bo", "10:00", quote("Ann", "09:05", quoted))])
+    .filter(entry => entry.replies_to is none)
+  is_shown = entries.any(entry => {
+    not entry.differences.is_empty() or entry.passage_changes.any(each => each.text.has('<'))
+  })
+
+  (entries, is_shown)
+}
+
+type Tampering = replace(Target) | swap(u8) | move(Slot)
+
+test "a link that's replaced, swapped or moved is shown, wherever it is and however it's wrapped" (
+  first: (Slot, Target),
+  others: [(Slot, Target)],
+  tampering: Tampering,
+  witness: Witness,
+  seeds: (u64, u64),
+) {
+  own = [first] + others.first_items(4)
+  var quoted = copy own
+  match tampering {
+    :replace(target) => quoted[0].1 = target
+    :swap(pick) => {
+      other = Int(pick) % own.size
+      quoted[0].1 = own[other].1
+      quoted[other].1 = first.1
+    }
+    :move(slot) => {
+      // A link that's repeated in one place may pile up or thin out.
+      if own[1..].has(first) or own.has((slot, first.1)) { return }
+      quoted[0].0 = slot
+    }
+  }
+
+  if quoted == own { return }
+  (entries, is_shown) =
+    when_relinked(with_links_at(own, seeds.0), with_links_at(quoted, seeds.1), witness)
+  expect is_shown and entries[entries.size - 1].standing is not :set_aside(_)
+}
+
+test "links that are only added, or only left out, are no change however they're wrapped" (
+  drawn: [((Slot, Target), Bool)],
+  witness: Witness,
+  seeds: (u64, u64),
+) {
+  all = with_links_at(drawn.map(each => each.0), seeds.0)
+  fewer = with_links_at(drawn.filter(each => each.1).map(each => each.0), seeds.1)
+  expect not when_relinked(all, fewer, witness).1
+  (entries, is_shown) = when_relinked(fewer, all, witness)
+  expect not is_shown and entries.all(entry => entry.standing is not :kept)
+}
+
+test "a link that's replaced on a reworded word has a difference of its own" {
+  quoting = [Linking.first, :neither, :replaced].map(linking => {
+    text = linking.text().replace("invoice", "bill")
+    mail("Clerk{Int(linking)}", "10:00", quote("Ann", "09:05", text))
+  })
+
+  entries = entries_of([mail("Ann", "09:05", Linking.first.text())] + quoting)
+  expect entries[0].differences.map(each => each.quoted_in) == [["m1", "m2"], ["m3"]]
+}
