@@ -7,7 +7,7 @@ None.
 1. A message is set aside only if all its text, passages and links included, appears in one that's
    kept.
 2. A quotation that differs from its original in wording is always shown, as a difference or a
-   passage change. So is one that puts another link in place of its original's, or moves one.
+   passage change. So is one that replaces, swaps or moves a link.
 3. A reconstructed message is always labeled as one.
 4. No uploaded message is ever changed or destroyed. Every line of an uploaded file can be read back,
    apart from an mbox's separators, the blank lines before them, and its escapes.
@@ -41,7 +41,8 @@ None.
   happens to have the same words. Of equal copies, the first is kept, unless a later one has more
   links. Two that have different links in one place aren't copies.
 - If copies differ in their passages or links, the first that was uploaded is a quotation's original,
-  so only its entry has `differences` and `passage_changes`.
+  so only its entry has `differences` and `passage_changes`. Those include a change to a link that only
+  a later copy has, or only another full quotation of a missing message.
 - A message that couldn't be fully decoded is always kept, with a `notice`. So is one with
   writing outside its MIME parts, or with another version, in HTML or plain, that differs from the
   one that's shown in words, their order or punctuation. The one that's shown may add bullets,
@@ -124,7 +125,9 @@ None.
   it, as `ann@city.example<mailto:ann@city.example>` does.
 - An address in brackets with no `mailto:` is wording. So `Cy <cy@city.example>` differs from a
   `mailto:` link on "Cy" in mail that's only in HTML.
-- Any link that's only added is excused, wherever it leads.
+- Any link that's only added is excused, wherever it leads. So is one that only moves past its word's
+  closing punctuation. Each quotation is compared with its own original, so it's no difference to
+  change a link that an earlier quotation added, or one in a heading.
 - A passage that's declared with a link is found in mail that lacks it.
 - A link's scheme may be in any case, but the rest has to be exact. Two links that both repeat the
   address before them are the same, as with `http://` and `https://`.
@@ -132,6 +135,7 @@ None.
   Links don't count toward such a line's length, or that of one that overflows its `>` marks.
 - A link in an upload's own header is part of its field, so one in `To:` needn't be in the kept message.
 - Passages that differ only in their links are one. If a quotation changes a link that its original
-  has in one, the passage is shown as `added`, with the new link after its text.
+  has in one, the passage is shown as `added`, with the new link after its text. A link below a
+  passage counts as the passage's if both have that passage.
 - Setting a batch's boilerplate puts its proposal out of date even if nothing changes. Until there's a
   new one, its threads are shown as they were.

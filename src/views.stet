@@ -160,7 +160,8 @@ fn difference_views(text: Str, differences: [Difference]) -> List<DifferenceView
     if at * written.spaced.size > max_compared_bytes { break }
     var (before, after) = links.with_changed(own, links.read(view.text))
 
-    // Until the next acceptance, the reading list may have a difference that's only an added link.
+    // The link that it changes may be a passage's or another copy's. And until the next acceptance,
+    // the reading list may have a difference that's only an added link.
     if after.wording() == before.wording() and view.exchange is none and view.subject is none {
       (before, after) = (Spelling(text), Spelling(view.text))
     }
@@ -170,7 +171,7 @@ fn difference_views(text: Str, differences: [Difference]) -> List<DifferenceView
       :rearranged
     } else if view.subject is not none and quoted == original {
       :retitled
-    } else if original.shortens_to(quoted) {
+    } else if quoted != original and original.shortens_to(quoted) {
       :shortened
     } else {
       :reworded

@@ -7,6 +7,7 @@ import ./header { ends_sentence, full_line_bytes, Header, starts_in_lower_case }
 import ./identity
 import ./links { Link, Unlinked }
 import ./passages { Passage, Passages }
+import ./printings { Printing }
 import ./wording { appears_in_order, characters, characters_join, is_written, Wording }
 
 // `wording` is what this voice says itself, without its heading, its `links`, its `passages` or
@@ -18,8 +19,8 @@ pub data Voice {
   wording: Wording = Wording(""),
   links: List<Link> = [],
   passages: List<Text> = [],
-  passage_links: Map<Text, List<Link>> = Map(),  // Those of each passage that has any.
-  attached: Ids? = none,                         // It has these if it's an attached message.
+  printings: List<Printing> = [],  // Where its passages stand, with their links.
+  attached: Ids? = none,           // It has these if it's an attached message.
   // How much the voices that it quotes directly say, unless they're attached.
   quoted_size: Int = 0,
   answers: List<Answer> = [],
@@ -46,23 +47,57 @@ pub fn Voice.rearranges(self, original: Voice) -> Bool {
     and @wording == original.wording
 }
 
-// Its links that take the place of the original's, or that it has moved to other words.
-pub fn Voice.changed_links(self, original: Voice) -> List<Link> {
-  claim if @wording == original.wording and links.replace_one(original.links, @links) {
-    result.size > 0
+// Those that come right after a passage go with it.
+fn Voice.add_links(edit self, take found: List<Link>) {
+  if edit @printings.last() is some(last) {
+    later = found.split_off(found.partition_point(link => link.at == last.at))
+    last.below.append(replace(edit found, later))
   }
 
-  if @links.is_empty() or original.links.is_empty() { return [] }
-  links.distinct(links.changed(links.carried(original.links, original.wording, @wording), @links))
+  @links.append(found)
+}
+
+// Its own, and those of its passages.
+pub fn Voice.all_links(self) -> List<Link> {
+  @links + @printings.flat_map(printing => printing.links + printing.below)
+}
+
+// Whether a link begins a passage or follows one, so that the word that it's on takes working out.
+pub fn Voice.has_link_at_edge(self) -> Bool {
+  @printings.any(each => each.links.first()?.at == 0 or not each.below.is_empty())
+}
+
+// Whether it has replaced, swapped or moved any of the original's links, even in a passage.
+pub fn Voice.relinks(self, original: Voice) -> Bool {
+  not @changed_links(original).is_empty() or not @relinked_passages(original).is_empty()
+}
+
+// Its links outside passages that take the place of the original's, or that it has moved.
+pub fn Voice.changed_links(self, original: Voice) -> List<Link> {
+  claim if @wording == original.wording and links.change_one(original.links, @links) {
+    result.size > 0 or @has_link_at_edge() or original.has_link_at_edge()
+  }
+
+  found = if @has_link_at_edge() or original.has_link_at_edge() {
+    List<Link>()
+  } else {
+    links.changed_between(original.links, original.wording, @links, @wording)
+  }
+
+  others = printings.changed_links(self, original).filter(((_, passage)) => passage is none)
+  links.distinct(found + others.map(((link, _)) => link))
 }
 
 // Each passage in which it has changed the original's links, followed by the new ones.
 pub fn Voice.relinked_passages(self, original: Voice) -> List<Text> {
-  @passage_links.filter_map((text, quoted) => {
-    changed = links.distinct(links.changed(try original.passage_links.get(text), quoted))
-    if changed.is_empty() { return none }
-    some(text + changed.map(link => " <{link.target}>").join(""))
-  })
+  var changed = Map<Text, List<Link>>()
+  for (link, passage) in printings.changed_links(self, original) {
+    changed.get_or_insert(passage else continue, []).push(link)
+  }
+
+  changed.map(
+    (text, found) => text + links.distinct(found).map(link => " <{link.target}>").join("")
+  )
 }
 
 // A heading introduces its voice. A passage is text, but isn't compared.
@@ -74,6 +109,15 @@ data Block { voice: Size, role: Role, text: Text, unlinked: Frozen<Unlinked>? = 
 
 fn Block.compared(self) -> Str {
   if @unlinked is some(found) { found.text } else { @text }
+}
+
+// Adds its words, and returns its links as they stand among them.
+fn Block.add_to(self, edit words: Wording) -> List<Link> {
+  claim characters(words.spaced) == characters((old words).spaced) + characters(@compared())
+
+  if @unlinked is some(found) { return found.add_to(edit words) }
+  words.add_text(@text)
+  []
 }
 
 // The first voice is the writer's. Each is followed by the voices that it quotes, at any depth.
@@ -607,16 +651,14 @@ fn Body.add_block(edit self, take block: Block) {
   block.unlinked = links.found_in(block.text).map(found => Frozen.of(found))
   if block.role is :passage(declared) {
     // The body's claim rests on this check, and not on the search.
-    if Wording(block.compared()) != unmarked_wording(declared) {
-      panic("a match has its pattern's words")
-    }
+    var words = Wording("")
+    found = block.add_to(edit words)
+    if words != unmarked_wording(declared) { panic("a match has its pattern's words") }
 
     edit speaker = @voices[block.voice]
     speaker.passages.push_unique(declared)
-    if block.unlinked is some(found) {
-      var words = Wording("")
-      speaker.passage_links.get_or_insert(declared, []).append(found.add_to(edit words))
-    }
+    (at, end) = (speaker.wording.spaced.size - 1, words.spaced.size - 1)
+    speaker.printings.push(Printing { text: declared, at, end, links: found })
   }
 
   if block.role is :words { add_words(edit @voices, block) }
@@ -636,11 +678,7 @@ fn add_words(edit voices: List<Voice>, block: Block) {
 
   edit speaker = voices[block.voice]
   said = speaker.wording.spaced.size
-  match block.unlinked {
-    some(found) => speaker.links.append(found.add_to(edit speaker.wording))
-    none => speaker.wording.add_text(block.text)
-  }
-
+  speaker.add_links(block.add_to(edit speaker.wording))
   if not block.compared().is_blank()
       and speaker.quoted_size > (speaker.answers.last()?.quoted else 0) {
     speaker.answers.push(Answer { said, quoted: speaker.quoted_size })

@@ -161,7 +161,7 @@ test "a passage splits a body no more than a blank line does" (lines: List<(Mark
 
   // Behind marks, it may begin a quotation.
   unmarked = lines.map(((_, piece)) => piece?.text else notice).join("\n")
-  expect with_notice(unmarked).voices.map(voice => Voice { ..voice, passages: [] })
+  expect with_notice(unmarked).voices.map(voice => Voice { ..voice, passages: [], printings: [] })
     == Body(unmarked.replace(notice, "")).voices
 }
 

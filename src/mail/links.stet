@@ -5,10 +5,15 @@ import diff
 import unicode
 import ./wording { appears_in_order, characters, Spelling, Wording }
 
-// `at` is where it stood in the text or the wording that's left. `target` has its scheme in lower
-// case, and leaves out any link within it. One that `is_echo` only repeats the address before it,
-// and one that `is_spaced` had white space before it.
-pub data Link { at: Size, target: Text, is_echo: Bool = false, is_spaced: Bool = false }
+// `at` is where it stood in the text that's left, or where its word ends in the wording. `target`
+// has its scheme in lower case, and leaves out any link within it.
+pub data Link {
+  at: Size,
+  target: Text,
+  inset: u32 = 0,  // The bytes of its word that follow it, unless they're only punctuation.
+  is_echo: Bool = false,  // It only repeats the address before it.
+  is_spaced: Bool = false,  // It had white space before it.
+}
 
 pub type Unlinked { pub text: Text = "", pub links: List<Link> = [], breaks: List<Break> = [] }
 
@@ -157,7 +162,7 @@ pub fn Unlinked.add_to(self, edit words: Wording) -> List<Link> {
   words.add_text(@text)
 
   // How many bytes of words there are from `end` up to the link.
-  var ahead = 0
+  var ahead = 0, punctuation = 0
   for edit link in placed {
     for c in @text[done..link.at].chars {
       if not c.is_space() { ahead += c.utf8_size() }
@@ -166,19 +171,34 @@ pub fn Unlinked.add_to(self, edit words: Wording) -> List<Link> {
     while ahead > 0 {
       size = words.spaced.bytes[end + 1..].find_or_end(' ')
       (end, ahead) = (end + 1 + size, ahead - size)
+      if ahead < 0 {
+        punctuation = closing_punctuation(words.spaced[end - size..end]).size
+      }
     }
 
+    if -ahead > punctuation { link.inset = u32(-ahead) }
     (done, link.at) = (link.at, end)
   }
 
   placed
 }
 
+fn closing_punctuation(word: Str) -> Str {
+  unicode.split_suffix_where(word, c => c == '>' or unicode.category(c).label.starts_with("P")).1
+}
+
 // Where these links of one wording would stand in another. Those whose word is gone are left out.
 pub fn carried(links: [Link], source: Wording, other: Wording) -> List<Link> {
-  claim if source == other { result == links }
-
   if source == other { return links }
+  carried_by(shared_words(source, other), links)
+}
+
+fn carried_by(ends: Map<Int, Int>, links: [Link]) -> List<Link> {
+  links.filter_map(link => Link { ..link, at: try ends.get(link.at) })
+}
+
+// Where each word that they share ends in `other`, by where it ends in `source`.
+fn shared_words(source: Wording, other: Wording) -> Map<Int, Int> {
   (before, after) = (source.words(), other.words())
   var ends = Map<Int, Int>(), end = 0, other_end = 0
   ends[0] = 0
@@ -188,34 +208,92 @@ pub fn carried(links: [Link], source: Wording, other: Wording) -> List<Link> {
     if step is :same(_, _) { ends[end] = other_end }
   }
 
-  links.filter_map(link => Link { ..link, at: try ends.get(link.at) })
+  ends
+}
+
+// The links that a quotation has changed. If it drops a word that had one, that includes any new
+// link on a word that it adds.
+pub fn changed_between(
+  before: [Link],
+  source: Wording,
+  after: [Link],
+  quoted: Wording,
+) -> List<Link> {
+  claim if source == quoted and change_one(before, after) { result.size > 0 }
+
+  if before.is_empty() or after.is_empty() { return [] }
+  if source == quoted { return changed(before, after) }
+  ends = shared_words(source, quoted)
+  kept = carried_by(ends, before)
+  found = changed(kept, after)
+  if kept.size == before.size { return found }
+  (shared, known) = (Set.of(ends.values()), Set.of(before.map(link => link.target)))
+  found + after.filter(link => not (link.is_echo or shared.has(link.at) or known.has(link.target)))
 }
 
 spec fn is_among(link: Link, links: [Link]) -> Bool {
-  any each in links { each.at == link.at and each.target == link.target }
+  any each in links {
+    each.at == link.at and each.inset == link.inset and each.target == link.target
+  }
 }
 
-// Whether some word has lost a link and gained another, unless both only repeat it.
-pub spec fn replace_one(before: [Link], after: [Link]) -> Bool {
+// Whether some word has lost a link and gained another, or a link has left one place for another,
+// unless both only repeat an address.
+pub spec fn change_one(before: [Link], after: [Link]) -> Bool {
   any gone in before {
     not is_among(gone, after) and any new in after {
-      new.at == gone.at and not is_among(new, before) and not (gone.is_echo and new.is_echo)
+      (new.at == gone.at or new.target == gone.target)
+        and not is_among(new, before)
+        and not (gone.is_echo and new.is_echo)
     }
   }
 }
 
-// The links of `after` that aren't just added: each takes the place of one that's gone, or has been
-// moved from another word. Both lists are of one wording.
+// The links of `after` that aren't just added: each takes the place of another, or has been moved.
+// Both lists are of one wording, and in its order.
 pub fn changed(before: [Link], after: [Link]) -> List<Link> {
-  claim if replace_one(before, after) { result.size > 0 }
+  claim if change_one(before, after) { result.size > 0 }
 
+  if before == after { return [] }
   gone = not_among(before, after)
   emptied = Set.of(gone.map(link => (link.at, link.is_echo)))
-  loose = Set.of(gone.filter(link => not link.is_echo).map(link => link.target))
-  not_among(after, before).filter(link => {
+  loose = Set.of(gone.map(link => (link.target, link.is_echo)))
+  found = not_among(after, before).filter(link => {
     emptied.has((link.at, false))
-      or not link.is_echo and (emptied.has((link.at, true)) or loose.has(link.target))
+      or loose.has((link.target, false))
+      or not link.is_echo and (emptied.has((link.at, true)) or loose.has((link.target, true)))
   })
+
+  (found + out_of_turn(before, after)).sorted_by(link => (link.at, -Int(link.inset)))
+}
+
+// Where a word has several links, adding some or leaving some out keeps the rest in order. For each
+// word where it hasn't, this returns the links that have another's turn.
+fn out_of_turn(before: [Link], after: [Link]) -> List<Link> {
+  piles = before.chunks_by(link => link.at).filter(pile => pile.size > 1)
+  var found = List<Link>()
+  for pile in after.chunks_by(link => link.at) {
+    was = piles.get(piles.partition_point(each => each[0].at < pile[0].at)) else break
+    if was[0].at != pile[0].at or is_within(pile, was) or is_within(was, pile) { continue }
+    for at, link in pile.first_items(was.size) {
+      if not link.is_like(was[at]) { found.push(link) }
+    }
+  }
+
+  found
+}
+
+fn is_within(part: [Link], whole: [Link]) -> Bool {
+  var found = 0
+  for link in whole {
+    if part.get(found) is some(wanted) and wanted.is_like(link) { found += 1 }
+  }
+
+  found == part.size
+}
+
+fn Link.is_like(self, other: Link) -> Bool {
+  @is_echo and other.is_echo or @inset == other.inset and @target == other.target
 }
 
 // Just its place and its target, which is all that tells one changed link from another.
@@ -231,8 +309,8 @@ pub fn distinct(links: [Link]) -> List<Link> {
 fn not_among(links: [Link], others: [Link]) -> List<Link> {
   claim every link in links { is_among(link, others) or result.has(link) }
 
-  seen = Set.of(others.map(link => (link.at, link.target)))
-  links.filter(link => not seen.has((link.at, link.target)))
+  seen = Set.of(others.map(link => (link.at, link.inset, link.target)))
+  links.filter(link => not seen.has((link.at, link.inset, link.target)))
 }
 
 // A text without its links, its wording, and the links that stand in that.
@@ -261,7 +339,9 @@ fn Linked.put_back(self, links: [Link]) -> Spelling {
   var seen = Set<Link>(), pieces = List<(Size, Text)>()
   for link in links {
     space = if link.is_spaced { " " } else { "" }
-    if seen.add(link.plain()) { pieces.push((link.at, "{space}<{link.target}>")) }
+    if seen.add(link.plain()) {
+      pieces.push((link.at - link.inset, "{space}<{link.target}>"))
+    }
   }
 
   Spelling(@text).with_added(pieces)

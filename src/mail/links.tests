@@ -86,15 +86,15 @@ test "links are found as a slow search finds them" (pieces: [Piece]) {
   expect found.links.all(link => link.at <= found.text.size)
 }
 
-test "a link stands at the end of its word, however the text is wrapped" {
+test "a link keeps its place in its word, however the text is wrapped" {
   found = read(
     each(
-      "<tel:0> A well-<tel:1>known 請<tel:2>求 fi<tel:3>rm.",
-      "<tel:0>A\n  well-\n<tel:1>\nknown\u{a0}請<tel:2>\n求 firm.\n<tel:3>",
+      "<tel:0> A well-<tel:1>known 請<tel:2>求 fi<tel:3>rm<tel:4>.",
+      "<tel:0>A\n  well-\n<tel:1>\nknown\u{a0}請<tel:2>\n求 fi\n<tel:3>rm.\n<tel:4>",
     )
   )
   expect found.put_back(found.links).wording()
-    == Wording("<tel:0> A well- <tel:1> known 請 <tel:2> 求 firm. <tel:3>")
+    == Wording("<tel:0> A well- <tel:1> known 請 <tel:2> 求 fi <tel:3> rm. <tel:4>")
 }
 
 test "any text's links can be put back among its words" (pieces: [Piece], above: Text) {
@@ -103,7 +103,13 @@ test "any text's links can be put back among its words" (pieces: [Piece], above:
   found = left.add_to(edit words)
   linked = Linked { text: "{above}\n{left.text}", wording: words, links: found }
   expect linked.put_back([]).wording() == words
-  expect linked.put_back(found).wording().shortens_to(words)
+  at_ends = found.map(link => Link { ..link, inset: 0 })
+  expect linked.put_back(at_ends).wording().shortens_to(words)
+
+  // One within a word breaks it in two.
+  marked = linked.put_back(found.map(link => Link { ..link, target: "tel:" })).wording()
+  expect marked.spaced.replace("<tel:>", "").replace(" ", "")
+    == words.spaced.replace("<tel:>", "").replace(" ", "")
 }
 
 fn changed_targets(original: Str, quoted: Str) -> List<Text> {
@@ -133,6 +139,9 @@ test "a link that's replaced or moved is changed" {
     ("Call 1<tel:2>.", "Call 1<tel:1>.", ["tel:1"]),
     ("See it<http://a/b>", "See it<http://a/B>", ["http://a/B"]),
     ("Call Ann<tel:1> or Bo<tel:2>", "Call Ann<tel:2> or Bo<tel:1>", ["tel:2", "tel:1"]),
+    ("Call Ann<tel:1>/Bo", "Call Ann/Bo<tel:1>", ["tel:1"]),
+    ("Call 1<tel:1>, not Bo", "Call 1, not Bo<tel:1>", ["tel:1"]),
+    ("Call<tel:1><tel:2>", "Call<tel:2><tel:2>", ["tel:2"]),
     ("Call Ann<tel:1>, not Bo", "Call Ann, not Bo<tel:1>", ["tel:1"]),
   )
   expect changed_targets(one, opening + other) == targets

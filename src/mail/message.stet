@@ -87,11 +87,6 @@ pub fn Place.topic(self, messages: [Message]) -> read Wording? {
   if @voice == 0 { messages[@message].topic } else { @speaker(messages).topic }
 }
 
-// The links that this quotation has changed in its original.
-pub fn Place.changed_links(self, original: Place, messages: [Message]) -> List<Link> {
-  @speaker(messages).changed_links(original.speaker(messages))
-}
-
 pub fn Place.text(self, messages: [Message]) -> Text {
   claim characters(result) == @written(messages)
 
@@ -124,13 +119,15 @@ pub spec fn Place.has_passage(self, text: Text, messages: [Message]) -> Bool {
 }
 
 // Whether the two places have the same words, in the same order among those that they quote,
-// and no link has been replaced.
+// and no link has been replaced or moved.
 pub spec fn Place.is_exactly(self, original: Place, messages: [Message]) -> Bool {
   quoted = voice_at(self, messages) else return false
   written = voice_at(original, messages) else return false
   quoted.wording.spaced == written.wording.spaced
     and (quoted.answers == written.answers or quoted.quoted_size != written.quoted_size)
-    and not links.replace_one(written.links, quoted.links)
+    and (not links.change_one(written.links, quoted.links)
+      or quoted.has_link_at_edge()
+      or written.has_link_at_edge())
 }
 
 // The subject that a quotation prints, for claims.
@@ -185,7 +182,7 @@ fn Message.body_has(self, words: Wording) -> Bool {
 }
 
 // Whether all of `other`'s text appears in this message, with its body unbroken in the given voice,
-// and its passages and links anywhere.
+// and its passages and links anywhere, so long as that voice hasn't changed them.
 pub fn Message.has_all_text(self, voice: Size, other: Message) -> Bool {
   claim if result { @covers(other) }
   claim if result {
@@ -194,6 +191,7 @@ pub fn Message.has_all_text(self, voice: Size, other: Message) -> Bool {
 
   if not other.is_fully_read or not @passages.has_all(other.passages) { return false }
   if other.targets.any((target, is_own) => is_own and not @targets.has(target)) { return false }
+  if @body.voices[voice].relinks(other.body.voices[0]) { return false }
   quoted = @body.wording_from(voice, other.wording.spaced.size)
   if not quoted.contains(other.wording) { return false }
   proof wording.contained_is_in_order(quoted.spaced, other.wording.spaced, @body.characters())

@@ -11,7 +11,43 @@ import ./likeness { Evidence, Grounds, Traits }
 
 // `place` is where its words are read from: its first upload, or else its longest quotation. Its
 // subject is read from `titled`, which is the same unless only a shorter quotation prints one.
-pub data Source { place: Place, titled: Place, header: Header, traits: Traits }
+pub data Source {
+  place: Place,
+  titled: Place,
+  header: Header,
+  traits: Traits,
+  linked: List<Place> = [],  // Copies of it that have links which `place` lacks.
+}
+
+// The links outside passages that the voice has changed in any of its copies.
+fn Source.changed_links(self, voice: Voice, messages: [Message]) -> List<Link> {
+  voice.changed_links(@place.speaker(messages))
+    + @linked.flat_map(other => voice.changed_links(other.speaker(messages)))
+}
+
+pub fn Source.relinked_passages(self, voice: Voice, messages: [Message]) -> List<Text> {
+  (@linked + [@place]).flat_map(each => voice.relinked_passages(each.speaker(messages)))
+}
+
+fn Source.is_relinked_by(self, voice: Voice, messages: [Message]) -> Bool {
+  not @changed_links(voice, messages).is_empty()
+    or not @relinked_passages(voice, messages).is_empty()
+}
+
+// Notes another place that has its words, if that has a link which the rest lack.
+fn Source.add_copy(edit self, place: Place, messages: [Message]) {
+  own = targets_at(place, messages)
+  if own.is_empty() or (@linked + [@place]).any(each => targets_at(each, messages).has_all(own)) {
+    return
+  }
+
+  @linked.retain(each => not own.has_all(targets_at(each, messages)))
+  @linked.push(place)
+}
+
+fn targets_at(place: Place, messages: [Message]) -> Set<Text> {
+  Set.of(place.speaker(messages).all_links().map(link => link.target))
+}
 
 pub fn Source.is_reconstructed(self) -> Bool { @place.voice != 0 }
 
@@ -39,7 +75,7 @@ pub fn Sources.differs(self, messages: [Message], quotation: Quotation) -> Bool 
 }
 
 pub fn Sources.changed_links(self, messages: [Message], quotation: Quotation) -> List<Link> {
-  quotation.place.changed_links(@all[quotation.source].place, messages)
+  @all[quotation.source].changed_links(quotation.place.speaker(messages), messages)
 }
 
 // Whether it prints a subject, and that isn't its source's.
@@ -154,7 +190,7 @@ fn sort_longest_first(edit unmatched: List<Unmatched>, messages: [Message]) {
   claim every quoted in unmatched { (old unmatched).has(quoted) }
 
   unmatched.sort_by_int(
-    quoted => -quoted.place.speaker(messages).links.count(link => not link.is_echo)
+    quoted => -quoted.place.speaker(messages).all_links().count(link => not link.is_echo)
   )
   unmatched.sort_by_int(quoted => -quoted.place.wording(messages).spaced.size)
 }
@@ -211,6 +247,7 @@ fn Finder.add_upload(edit self, messages: [Message], at: Size) {
   source = earlier
     else @add_source(messages, Source { place, titled: place, header: message.header, traits })
   @found.of_upload.push(source)
+  if earlier is not none { @found.all[source].add_copy(place, messages) }
   if message.id is some(id) { @name_source(messages, source, id) }
 }
 
@@ -219,7 +256,7 @@ fn is_copy(messages: [Message], source: Source, message: Message, traits: Traits
   first = source.header
   messages[source.place.message].wording == message.wording
     and source.place.wording(messages) == message.body.voices[0].wording
-    and message.body.voices[0].changed_links(source.place.speaker(messages)).is_empty()
+    and not message.body.voices[0].relinks(source.place.speaker(messages))
     and source.traits.topic == traits.topic
     and (first.from == message.header.from
       or source.traits.sender.compare(traits.sender) is :agrees)
@@ -358,7 +395,7 @@ fn Finder.best_of(
     if evidence.rules_out() or not @could_quote(place.message, at) { return none }
     fit = likeness.fit(quoted, source.place.wording(messages))
     grounds = try likeness.grounds(evidence, fit, quoted)
-    is_exact = fit is :equal and place.changed_links(source.place, messages).is_empty()
+    is_exact = fit is :equal and not source.is_relinked_by(place.speaker(messages), messages)
     rank = (Int(grounds), Int(fit), is_exact, evidence.time is :agrees, evidence.is_same_topic, -at)
     some((rank, Quotation { place, source: at, grounds }))
   })
@@ -405,6 +442,11 @@ fn Finder.reconstruct(
     source.header = header
     source.traits = Traits { ..traits, id: source.traits.id }
     @catalog.add(quotation.source, source.traits, source.place.wording(messages))
+  }
+
+  if place.wording(messages) == source.place.wording(messages)
+      and not source.is_relinked_by(place.speaker(messages), messages) {
+    source.add_copy(place, messages)
   }
 
   if source.titled.topic(messages) is none { source.titled = place }

@@ -392,10 +392,7 @@ fn passage_changes_of(
     }
   }
 
-  if not source.is_reconstructed() {
-    changes.append(relinkings(source, quotations, ids, messages))
-  }
-
+  changes.append(relinkings(source, quotations, ids, messages))
   changes
 }
 
@@ -409,7 +406,7 @@ fn relinkings(
   var groups = Map<Text, List<Quotation>>()
   for quotation in quotations {
     quoted = quotation.place.speaker(messages)
-    for text in quoted.relinked_passages(source.place.speaker(messages)) {
+    for text in source.relinked_passages(quoted, messages) {
       groups.get_or_insert(text, []).push(quotation)
     }
   }
