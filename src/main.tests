@@ -983,6 +983,49 @@ test "a passage's last link is its own, even on the next line" with scenarios {
   })
 }
 
+// Whether Ann's upload is kept, and the kinds of its differences.
+fn verdict(
+  member: TestClient,
+  own: Str,
+  quoted: Str,
+) -> (views.Status, List<views.DifferenceKind?>) {
+  entry = anns_entry(member, own, quoted)
+  (entry.status, entry.differences.map(difference => difference.kind))
+}
+
+test "an indented paragraph counts when its message is quoted" with scenarios {
+  source = `<div>My terms:</div><blockquote style="margin:0 0 0 40px;border:none">`
+    + `<div>We pay $40,000 in cash.</div></blockquote><div>Ann</div>`
+  own = anns_raw("text/html", source)
+  with_server(() => {
+    chief = log_in("chief")
+    expect verdict(chief, own, "My terms:\nAnn") == (:kept, [:shortened])
+    expect verdict(chief, own, "My terms:\n> Nothing is owed.\nAnn") == (:kept, [:reworded])
+    for mark in ["", ">", "> "] {
+      expect verdict(chief, own, "My terms:\n{mark}We pay $40,000 in cash.\nAnn")
+        == (:set_aside, [])
+    }
+  })
+}
+
+test "a line that begins with > counts when its message is quoted" with scenarios {
+  with_server(() => {
+    chief = log_in("chief")
+    results = anns_saying("The results for lead:\n>15 ppb at the school\nAnn")
+    expect verdict(chief, results, "The results for lead:\nAnn") == (:kept, [:shortened])
+
+    bids = "Approve bids that are > 5000 dollars only."
+    wrapped = bids.replace(" >", "\n>")
+    expect verdict(chief, anns_saying(bids), wrapped) == (:set_aside, [])
+    expect verdict(chief, anns_saying(wrapped), bids) == (:set_aside, [])
+    expect verdict(chief, anns_saying(bids), bids.replace("> ", "")) == (:kept, [:shortened])
+
+    entry = anns_entry(chief, anns_saying(bids), wrapped.replace("Approve", "Reject"))
+    expect entry.differences.flat_map(each => each.changes else []).map(change => change.text)
+      == ["Approve", "Reject", "bids that are > 5000 dollars only."]
+  })
+}
+
 // Rules 1 to 3. `uploaded` gives the number of the letter that each upload is a copy of.
 fn expect_whole_story(threads: [ThreadView], letters: [Letter], uploaded: Map<Text, Int>) {
   entries = threads.flat_map(thread => thread.items)
