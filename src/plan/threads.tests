@@ -710,3 +710,71 @@ test "a link that's replaced on a reworded word has a difference of its own" {
   entries = entries_of([mail("Ann", "09:05", Linking.first.text())] + quoting)
   expect entries[0].differences.map(each => each.quoted_in) == [["m1", "m2"], ["m3"]]
 }
+
+table Margin | text: Str {
+  same_line  | " "
+  next_line  | "\n"
+  marked     | "\n> "
+  deeper     | "\n\n>> "
+}
+
+table Sign | text: Str {
+  unsigned | ""
+  spaced   | "> "
+  close    | ">"
+}
+
+// Some of Ann's words, and how they're set in her message and in a quotation of it.
+data Phrase { sign: Sign, own: Margin, quoted: Margin }
+
+type Slip = faithful | drops(u8) | alters(u8)
+
+// The slip is only in the quotation.
+fn terms(phrases: [Phrase], slip: Slip?) -> Text {
+  var text = "My terms:"
+  for at, phrase in phrases {
+    if slip is some(:drops(pick)) and Int(pick) % phrases.size == at { continue }
+    is_altered = slip is some(:alters(pick)) and Int(pick) % phrases.size == at
+    text.add(if slip is none { phrase.own.text } else { phrase.quoted.text })
+    text.add("{phrase.sign.text}{at}00 {if is_altered { "in" } else { "for" }} job{at}<tel:{at}>")
+  }
+
+  text
+}
+
+test "a quotation differs just if it drops or changes words, however either is marked" (
+  first: Phrase,
+  others: [Phrase],
+  slip: Slip,
+  heading: Heading,
+  is_uploaded: Bool,
+) {
+  phrases = [first] + others.first_items(5)
+  retelling = Retelling {
+    heading,
+    prefix: :bare,
+    title: :orders,
+    is_wrapped: false,
+    is_altered: false,
+  }
+
+  (own, subject) = (terms(phrases, none), Title.orders.text)
+  entries = entries_of([
+    if is_uploaded {
+      mail("Ann", "09:05", own, "Subject: {subject}")
+    } else {
+      retelling.forward(0, subject, own)
+    },
+    retelling.forward(1, subject, terms(phrases, slip)),
+  ])
+  [anns] = entries.filter(entry => match entry.standing {
+    :reconstructed(found) => found.header.from == "Ann"
+    else => is_uploaded and entry.id == "m0"
+  }) else panic("her message has one entry")
+
+  if slip is :faithful {
+    expect entries.all(entry => entry.differences.is_empty()) and anns.standing is not :kept
+  } else {
+    expect anns.differences.size == 1 and anns.standing is not :set_aside(_)
+  }
+}
