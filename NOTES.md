@@ -7,7 +7,8 @@ None.
 1. A message is set aside only if all its text, passages and links included, appears in one that's
    kept.
 2. A quotation that differs from its original in wording is always shown, as a difference or a
-   passage change. So is one that replaces, swaps or moves a link.
+   passage change. That includes one that changes or drops any of its original's own words, or
+   replaces, swaps or moves a link.
 3. A reconstructed message is always labeled as one.
 4. No uploaded message is ever changed or destroyed. Every line of an uploaded file can be read back,
    apart from an mbox's separators, the blank lines before them, and its escapes.
@@ -37,6 +38,8 @@ None.
   aren't, and nor is a break after a word's hyphen or dash, or between Chinese or Japanese
   characters. A break anywhere else in a word, such as a long address, shows as a difference. A link
   that's added or left out, in a body, a quotation or an attached message, doesn't.
+- A `>` within a line is wording. One that begins a line stands for it, if it's between the same two
+  words, and isn't one of the quotation's own marks.
 - A message is set aside only for one that quotes it exactly or is a copy of it, and not for one that
   happens to have the same words. Of equal copies, the first is kept, unless a later one has more
   links. Two that have different links in one place aren't copies.
@@ -78,6 +81,9 @@ None.
   across a blank line if one of them reads as a sentence.
 - A quotation is `rearranged` only if it has its original's words and quotes just as much in turn.
   If it also changes or shortens what it quotes, only that is shown as a difference.
+- Two uploads that differ only in which lines they mark are copies.
+- A change to marked lines with no heading may be shown twice: for the message that they're in, and for
+  the one that they seem to quote.
 - A line that ends in "wrote:" isn't a heading if it reads as a sentence. A name in lower case with
   no address reads as one, so its quotation then has no sender.
 - A time that names no zone may be from any zone, and 3/4/2021 may be March 4 or April 3.
@@ -117,7 +123,7 @@ None.
 - Passages with the same words are one passage, whose `text` is the first that was accepted. Its
   `uploads` count the whole reading list's as well as the batch's.
 - A passage change compares a quotation's own lines with its original's, and not those that they
-  quote in turn. A quotation that has nothing but a passage is still a quotation.
+  quote under a heading. A quotation that has nothing but a passage is still a quotation.
 - A difference's `text` and `changes` have no passages. Its `text` has the links of the first
   quotation that it's `quoted_in`, and its `changes` mark only those changed on a word that's the same.
 - A quotation that leaves out a link has no difference, but the link may be the only place that gives

@@ -6,6 +6,7 @@ Set PROGRAM to the built server, and PORT to a free port. Arguments choose among
 import os
 import sys
 import tempfile
+import textwrap
 import time
 
 sys.path.insert(0, os.path.join(os.path.dirname(__file__), "..", "test"))
@@ -163,6 +164,32 @@ SHAPES |= {
     "linked_excerpts": lambda: (quoting_each(linked(0, 100_000), [f"w{n}<tel:1> is wrong" for n in range(1, 2_000)]), 2_000),
     "lines_of_links": lambda: (
         [printed(n, f"On {n}\n" + "<tel:>a\n" * 1_000_000) for n in range(8)], 8, full_lists()),
+}
+
+
+def bare_chain(first, length, count):
+    """Each message has all of the one before behind marks, with no heading."""
+    history = []
+    for number in range(first, first + length):
+        history = textwrap.wrap(words(number, count), 72) + [">" + line for line in history]
+        yield printed(number, "\n".join(history))
+
+
+def staircase(number):
+    return "".join(">" * depth + f"w{number}y{depth}\n" for depth in range(1_000)) + ">" * 1_000 + words(0, 700_000)
+
+
+def signed(number, count):
+    return words(number, count).replace(" ", " > ")
+
+
+# These have marked lines with no heading.
+SHAPES |= {
+    "bare_chains": lambda: ([text for n in range(2_000) for text in bare_chain(10 * n, 10, 55)], 2_000),
+    "long_bare_chain": lambda: (list(bare_chain(0, 600, 8)), 1),
+    "staircases": lambda: (quoting_each(staircase(0), [staircase(0)] * 3), 3),
+    "wrapped_signs": lambda: (quoting_each(signed(0, 600_000), [signed(0, 600_000).replace(" >", "\n>")] * 7), 7),
+    "many_indents": lambda: (["Ann wrote:\n> a\n> > b\n" * 100_000], 1),
 }
 
 

@@ -2,10 +2,11 @@
 import error
 import json { Json }
 import server/http
-import ./mail/body { Body }
+import ./mail/body { Body, without_marks }
 import ./mail/decoding
 import ./mail/header { Header }
 import ./mail/links
+import ./mail/signs { Signs }
 import ./mail/wording { Change, Spelling, Wording }
 import ./paging { Wanted }
 import ./plan/threads { Basis, Counts, Difference, Entry, PassageChange, Thread }
@@ -155,15 +156,25 @@ fn difference_views(text: Str, differences: [Difference]) -> List<DifferenceView
     matched_by: difference.matched_by,
   })
 
-  (written, own) = (Wording(text), links.read(text))
+  (written, own) = (Wording(text), links.read(without_marks(text)))
   for at, edit view in shown {
     if at * written.spaced.size > max_compared_bytes { break }
-    var (before, after) = links.with_changed(own, links.read(view.text))
+    other = links.read(without_marks(view.text))
+    signs = Signs.of(own.wording, other.wording)
+    var (before, after) = if signs.is_empty() {
+      links.with_changed(own, other)
+    } else {
+      links.with_changed(
+        links.read(without_marks(text, signs)),
+        links.read(without_marks(view.text, signs)),
+      )
+    }
 
     // The link that it changes may be a passage's or another copy's. And until the next acceptance,
     // the reading list may have a difference that's only an added link.
     if after.wording() == before.wording() and view.exchange is none and view.subject is none {
-      (before, after) = (Spelling(text), Spelling(view.text))
+      (before, after) =
+        (Spelling(without_marks(text, signs)), Spelling(without_marks(view.text, signs)))
     }
 
     (original, quoted) = (before.wording(), after.wording())

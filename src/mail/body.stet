@@ -1,19 +1,22 @@
 // Splits a message's body into voices: its writer's, and one for each message that it quotes or
 // attaches.
-part proofs/body
+part marked, proofs/body
 
+import xxh
 import ./decoding { Attached, characters_with, Ids }
 import ./header { ends_sentence, full_line_bytes, Header, starts_in_lower_case }
 import ./identity
 import ./links { Link, Unlinked }
 import ./passages { Passage, Passages }
 import ./printings { Printing }
+import ./signs { behind_marks, Signs }
 import ./wording { appears_in_order, characters, characters_join, is_written, Wording }
 
 // `wording` is what this voice says itself, without its heading, its `links`, its `passages` or
 // what it quotes in turn.
 pub data Voice {
   quoted_by: Size?,
+  is_bare: Bool = false,  // It has marks, but no heading.
   header: Header = Header {},
   topic: Wording? = none,  // The subject that its heading prints, without marks such as "Re:".
   wording: Wording = Wording(""),
@@ -34,6 +37,16 @@ fn Voice.set_header(edit self, take printed: Header) {
   }
 
   @header = printed
+  @is_bare = false
+}
+
+// The voice that it counts as part of, if it's bare.
+fn Voice.part_of(self) -> Size? {
+  if @is_bare { @quoted_by } else { none }
+}
+
+pub fn Voice.has_text(self) -> Bool {
+  not (@wording.is_empty() and @links.is_empty() and @passages.is_empty())
 }
 
 // Where a voice goes on below a quotation: how much it has said by then, and how much it has
@@ -104,25 +117,41 @@ pub fn Voice.relinked_passages(self, original: Voice) -> List<Text> {
 type Role = words | heading | passage(declared: Text)
 
 // Lines in a row from one voice, without their quote marks, or else those of one passage. It has
-// `unlinked` if it has links.
-data Block { voice: Size, role: Role, text: Text, unlinked: Frozen<Unlinked>? = none }
+// `unlinked` if it has links. A bare voice's has its `words` too, since each voice around it needs
+// them.
+data Block {
+  voice: Size,
+  role: Role,
+  text: Text,
+  unlinked: Frozen<Unlinked>? = none,
+  words: Wording? = none,
+}
 
 fn Block.compared(self) -> Str {
   if @unlinked is some(found) { found.text } else { @text }
 }
 
+spec fn Block.has_own_words(self) -> Bool {
+  if @words is some(own) { characters(own.spaced) == characters(@text) }
+}
+
 // Adds its words, and returns its links as they stand among them.
 fn Block.add_to(self, edit words: Wording) -> List<Link> {
+  proved require @has_own_words()
   claim characters(words.spaced) == characters((old words).spaced) + characters(@compared())
 
   if @unlinked is some(found) { return found.add_to(edit words) }
-  words.add_text(@text)
+  if @words is some(own) { words.add(own) } else { words.add_text(@text) }
   []
 }
 
 // The first voice is the writer's. Each is followed by the voices that it quotes, at any depth.
-pub type Body { pub readonly voices: List<Voice>, blocks: List<Block> = [] }
-  claim every block in @blocks { block.voice < @voices.size }
+pub type Body {
+  pub readonly voices: List<Voice>,
+  blocks: List<Block> = [],
+  scopes: List<Scope> = [],
+}
+  claim every block in @blocks { block.voice < @voices.size and block.has_own_words() }
   claim every block in @blocks {
     appears_in_order(characters(block.compared()), characters(block.text))
   }
@@ -266,17 +295,28 @@ pub fn Body.exchange_of(self, voice: Size) -> Text {
 }
 
 // The whole body, with all that it quotes, but without its passages and links.
-pub fn Body.wording(self) -> Wording {
+pub fn Body.wording(self, signs: Signs = Signs()) -> Wording {
   claim characters(result.spaced) == @compared_characters()
 
   var all = Wording("")
   for at, block in @blocks {
     invariant characters(all.spaced) == compared_in(@blocks[..at])
 
-    if block.role is not :passage(_) { all.add_text(block.compared()) }
+    if block.role is not :passage(_) { @add_signed(edit all, block, 0, signs) }
   }
 
   all
+}
+
+// Adds the block's words as that voice has them, with any of its marks that are signs.
+fn Body.add_signed(self, edit all: Wording, block: Block, voice: Size, signs: Signs) {
+  claim characters(all.spaced) == characters((old all).spaced) + characters(block.compared())
+
+  if signs.is_empty() {
+    all.add_text(block.compared())
+  } else {
+    all.add_text(signs.restore(block.compared(), @spare_marks(block, voice), all))
+  }
 }
 
 // The headings that have links, with those as words.
@@ -292,7 +332,12 @@ pub fn Body.linked_headings(self) -> Wording {
 // The body of the message that a voice wrote: its words and all that it quotes, with their
 // headings but no passages or links, in the order written. This may stop early once it has `enough`
 // bytes.
-pub fn Body.wording_from(self, voice: Size, enough: Int = Int.max_value()) -> Wording {
+pub fn Body.wording_from(
+  self,
+  voice: Size,
+  enough: Int = Int.max_value(),
+  signs: Signs = Signs(),
+) -> Wording {
   claim appears_in_order(characters(result.spaced), @characters())
 
   var end = voice + 1, all = Wording("")
@@ -309,7 +354,7 @@ pub fn Body.wording_from(self, voice: Size, enough: Int = Int.max_value()) -> Wo
     if all.spaced.size >= enough { break }
 
     is_left_out = block.role is :passage(_) or block.voice == voice and block.role is :heading
-    if voice <= block.voice < end and not is_left_out { all.add_text(block.compared()) }
+    if voice <= block.voice < end and not is_left_out { @add_signed(edit all, block, voice, signs) }
   }
 
   all
@@ -601,7 +646,7 @@ fn Splitter.open_down_to(edit self, depth: Size) -> Size {
 
 fn Splitter.open_under(edit self, place: Size, depth: Size) {
   @path.truncate(place + 1)
-  @voices.push(Voice { quoted_by: @path[place].voice })
+  @voices.push(Voice { quoted_by: @path[place].voice, is_bare: true })
   @path.push(Open { voice: @voices.size - 1, depth })
 }
 
@@ -640,6 +685,7 @@ fn Splitter.into_body(take self) -> Body {
   Splitter { voices, blocks, .. } = take self
   var body = Body { voices }
   for block in take blocks { body.add_block(block) }
+  body.scopes = scopes_of(body.voices, body.blocks)
   body
 }
 
@@ -649,16 +695,15 @@ fn Body.add_block(edit self, take block: Block) {
 
   proof wording.grows_in_order([], [], characters(block.text))
   block.unlinked = links.found_in(block.text).map(found => Frozen.of(found))
+  block.words = if @voices[block.voice].is_bare { Wording(block.text) } else { none }
   if block.role is :passage(declared) {
-    // The body's claim rests on this check, and not on the search.
-    var words = Wording("")
-    found = block.add_to(edit words)
-    if words != unmarked_wording(declared) { panic("a match has its pattern's words") }
-
     edit speaker = @voices[block.voice]
     speaker.passages.push_unique(declared)
-    (at, end) = (speaker.wording.spaced.size - 1, words.spaced.size - 1)
-    speaker.printings.push(Printing { text: declared, at, end, links: found })
+
+    // The body's claim rests on this check, and not on the search.
+    if speaker.add_printing(declared, block) != unmarked_wording(declared) {
+      panic("a match has its pattern's words")
+    }
   }
 
   if block.role is :words { add_words(edit @voices, block) }
@@ -667,6 +712,7 @@ fn Body.add_block(edit self, take block: Block) {
 
 // Gives the block's voice its words, and notes where they stand among the other voices.
 fn add_words(edit voices: List<Voice>, block: Block) {
+  proved require block.has_own_words()
   claim voices.size == (old voices).size
   claim every at, voice in voices {
     spec was = (old voices)[at]
@@ -678,14 +724,31 @@ fn add_words(edit voices: List<Voice>, block: Block) {
 
   edit speaker = voices[block.voice]
   said = speaker.wording.spaced.size
-  speaker.add_links(block.add_to(edit speaker.wording))
-  if not block.compared().is_blank()
-      and speaker.quoted_size > (speaker.answers.last()?.quoted else 0) {
-    speaker.answers.push(Answer { said, quoted: speaker.quoted_size })
-  }
-
+  speaker.say(block)
   added = speaker.wording.spaced.size - said
   if speaker.quoted_by is some(quoter) and speaker.attached is none {
     voices[quoter].quoted_size += added
   }
+}
+
+fn Voice.say(edit self, block: Block) {
+  proved require block.has_own_words()
+  claim @passages == old @passages
+  claim characters(@wording.spaced)
+    == characters(old @wording.spaced) + characters(block.compared())
+
+  said = @wording.spaced.size
+  @add_links(block.add_to(edit @wording))
+  if @quoted_size > (@answers.last()?.quoted else 0) and not block.compared().is_blank() {
+    @answers.push(Answer { said, quoted: @quoted_size })
+  }
+}
+
+// Returns the block's words.
+fn Voice.add_printing(edit self, declared: Str, block: Block) -> Wording {
+  var words = Wording("")
+  found = block.add_to(edit words)
+  (at, end) = (@wording.spaced.size - 1, words.spaced.size - 1)
+  @printings.push(Printing { text: declared, at, end, links: found })
+  words
 }

@@ -1,10 +1,11 @@
 // An uploaded message, ready to be compared with others.
-import ./body { Body, Voice }
+import ./body { Body, Outline, Voice }
 import ./decoding { File }
 import ./header { Header }
 import ./identity
 import ./links { Link }
 import ./passages { Passages }
+import ./signs { Signs }
 import ./stamps { Stamps }
 import ./wording { appears_in_order, characters, Wording }
 
@@ -93,6 +94,41 @@ pub fn Place.text(self, messages: [Message]) -> Text {
   messages[@message].body.text_of(@voice)
 }
 
+// The same, with its marked lines.
+pub fn Place.compared_text(self, messages: [Message]) -> Text {
+  claim characters(result) == @written_with_marked(messages)
+
+  messages[@message].body.text_with_marked(@voice)
+}
+
+pub fn Place.outline(self, messages: [Message]) -> Outline {
+  messages[@message].body.outline(@voice)
+}
+
+// Its voice, with its marked lines as its own.
+pub fn Place.whole(self, messages: [Message]) -> Voice { messages[@message].body.whole(@voice) }
+
+pub fn Place.passages(self, messages: [Message]) -> List<Str> {
+  claim every text: Text { result.has(text) == @has_passage(text, messages) }
+
+  messages[@message].body.passages_in(@voice)
+}
+
+// The places that this one counts as part of, from the nearest outward.
+pub fn Place.around(self, messages: [Message]) -> List<Place> {
+  messages[@message].body.voices_around(@voice).map(voice => Place { message: @message, voice })
+}
+
+// Gives `compare` the two voices, each with its marked lines as its own.
+pub inline fn Place.against<R: Owned>(
+  self,
+  original: Place,
+  messages: [Message],
+  compare: fn(Voice, Voice) -> R,
+) -> R {
+  messages[@message].body.against(@voice, messages[original.message].body, original.voice, compare)
+}
+
 // A place's wording, for claims. One that doesn't exist has no words.
 pub spec fn Place.words(self, messages: [Message]) -> [u8] {
   if messages.get(@message) is some(message) and message.body.voices.get(@voice) is some(voice) {
@@ -107,24 +143,54 @@ pub spec fn Place.written(self, messages: [Message]) -> [Int] {
   if messages.get(@message) is some(message) { message.body.written_by(@voice) } else { [] }
 }
 
-// Whether the text is that of this place, or of one whose words differ only in their links.
-pub spec fn Place.is_shown_by(self, text: Text, messages: [Message]) -> Bool {
-  any other: Place {
-    other.words(messages) == @words(messages) and characters(text) == other.written(messages)
+pub spec fn Place.written_with_marked(self, messages: [Message]) -> [Int] {
+  if messages.get(@message) is some(message) {
+    message.body.written_with_marked(@voice)
+  } else {
+    []
   }
 }
 
-pub spec fn Place.has_passage(self, text: Text, messages: [Message]) -> Bool {
-  voice_at(self, messages) is some(voice) and voice.passages.has(text)
+spec fn Place.said_with_marked(self, messages: [Message]) -> [Int] {
+  if messages.get(@message) is some(message) { message.body.said_with_marked(@voice) } else { [] }
 }
 
-// Whether the two places have the same words, in the same order among those that they quote,
-// and no link has been replaced or moved.
+spec fn Place.has_marked(self, messages: [Message]) -> Bool {
+  messages.get(@message) is some(message) and message.body.has_marked(@voice)
+}
+
+// Whether these are its words, with those of any marked lines.
+pub spec fn Place.says(self, words: [u8], messages: [Message]) -> Bool {
+  characters(words) == @said_with_marked(messages)
+    and (@has_marked(messages) or words == @words(messages))
+}
+
+// Whether the text is that of this place, or of one whose words differ only in their links.
+pub spec fn Place.is_shown_by(self, text: Text, messages: [Message]) -> Bool {
+  any other: Place {
+    @has_words_of(other, messages) and characters(text) == other.written_with_marked(messages)
+  }
+}
+
+pub spec fn Place.has_words_of(self, other: Place, messages: [Message]) -> Bool {
+  @said_with_marked(messages) == other.said_with_marked(messages)
+    and (@has_marked(messages)
+      or other.has_marked(messages)
+      or @words(messages) == other.words(messages))
+}
+
+pub spec fn Place.has_passage(self, text: Text, messages: [Message]) -> Bool {
+  messages.get(@message) is some(message) and message.body.has_passage_in(@voice, text)
+}
+
+// Whether the two places have the same words, counting their marked lines. If neither has any, they
+// also take the same turns with what they quote, and no link has been replaced or moved.
 pub spec fn Place.is_exactly(self, original: Place, messages: [Message]) -> Bool {
+  if not @has_words_of(original, messages) { return false }
+  if @has_marked(messages) or original.has_marked(messages) { return true }
   quoted = voice_at(self, messages) else return false
   written = voice_at(original, messages) else return false
-  quoted.wording.spaced == written.wording.spaced
-    and (quoted.answers == written.answers or quoted.quoted_size != written.quoted_size)
+  (quoted.answers == written.answers or quoted.quoted_size != written.quoted_size)
     and (not links.change_one(written.links, quoted.links)
       or quoted.has_link_at_edge()
       or written.has_link_at_edge())
@@ -181,21 +247,49 @@ fn Message.body_has(self, words: Wording) -> Bool {
   @wording.contains(words) or @linked_headings.contains(words)
 }
 
+// Whether the voice has `other`'s body unbroken, though a sign in one may be a mark in the other.
+pub fn Message.has_body(self, voice: Size, other: Message) -> Bool {
+  claim if result {
+    appears_in_order(other.body.compared_characters(), @body.characters())
+  }
+
+  claim if result {
+    spec plain = @body.wording_from(voice, other.wording.spaced.size)
+    spec found = Signs.of(plain, other.wording)
+    spec signed = other.body.wording(found)
+    plain.has_unbroken(other.wording)
+      or @body.wording_from(voice, signed.spaced.size, found).has_unbroken(signed)
+  }
+
+  quoted = @body.wording_from(voice, other.wording.spaced.size)
+  if quoted.contains(other.wording) {
+    proof wording.contained_is_in_order(quoted.spaced, other.wording.spaced, @body.characters())
+    return true
+  }
+
+  signs = Signs.of(quoted, other.wording)
+  if signs.is_empty() { return false }
+  wanted = other.body.wording(signs)
+  restored = @body.wording_from(voice, wanted.spaced.size, signs)
+  if not restored.contains(wanted) { return false }
+  proof wording.contained_is_in_order(restored.spaced, wanted.spaced, @body.characters())
+  true
+}
+
 // Whether all of `other`'s text appears in this message, with its body unbroken in the given voice,
 // and its passages and links anywhere, so long as that voice hasn't changed them.
 pub fn Message.has_all_text(self, voice: Size, other: Message) -> Bool {
   claim if result { @covers(other) }
-  claim if result {
-    @body.wording_from(voice, other.wording.spaced.size).has_unbroken(other.wording)
-  }
+  claim if result { @has_body(voice, other) }
 
   if not other.is_fully_read or not @passages.has_all(other.passages) { return false }
   if other.targets.any((target, is_own) => is_own and not @targets.has(target)) { return false }
-  if @body.voices[voice].relinks(other.body.voices[0]) { return false }
-  quoted = @body.wording_from(voice, other.wording.spaced.size)
-  if not quoted.contains(other.wording) { return false }
-  proof wording.contained_is_in_order(quoted.spaced, other.wording.spaced, @body.characters())
+  if not other.targets.is_empty()
+      and @body.against(voice, other.body, 0, (quoted, own) => quoted.relinks(own)) {
+    return false
+  }
 
+  if not @has_body(voice, other) { return false }
   (@topic.contains(other.topic) or @body_has(other.topic))
     and (@listed_files.contains(other.listed_files) or @body_has(other.listed_files))
     and other.files.all(file => @files.has(file))

@@ -83,7 +83,14 @@ pub fn word_count(text: Str) -> Int {
     .sum(word => max(1, word.char_list().count(c => is_unspaced_script(c))))
 }
 
-pub fn Wording.add(edit self, more: Wording) { @spaced.add(more.spaced[1..]) }
+pub fn Wording.add(edit self, more: Wording) {
+  claim characters(@spaced) == characters(old @spaced) + characters(more.spaced)
+
+  rest = more.spaced.trim_prefix(" ")
+  proof characters_join(" ", rest)
+  proof characters_join(@spaced, rest)
+  @spaced.add(rest)
+}
 
 pub fn Wording.is_empty(self) -> Bool { @spaced == " " }
 

@@ -21,7 +21,7 @@ pub fn find(messages: [Message], sources: Sources) -> Map<Version, List<Quotatio
   claim every key, group in result {
     every quotation in group {
       quotation.source == key.source
-        and quotation.place.words(messages) == key.words
+        and quotation.place.says(key.words, messages)
         and sources.is_new_subject(key.subject, quotation, messages)
     }
   }
@@ -33,10 +33,10 @@ pub fn find(messages: [Message], sources: Sources) -> Map<Version, List<Quotatio
     }
 
     if sources.differs(messages, quotation) {
-      quoted = quotation.place.speaker(messages)
+      quoted = quotation.place.whole(messages)
       answers = if sources.is_rearranged(messages, quotation) { some(quoted.answers) } else { none }
       subject = if sources.is_retitled(messages, quotation) {
-        some(Wording(quoted.header.subject).spaced)
+        some(Wording(quotation.place.speaker(messages).header.subject).spaced)
       } else {
         none
       }

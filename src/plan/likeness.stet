@@ -82,6 +82,11 @@ pub fn Evidence.names_it(self) -> Bool {
   @id is :agrees or (@sender is :agrees and @time is :agrees)
 }
 
+// Whether they name it, or would if the quoter's clock is in another zone.
+pub fn Evidence.points_to_it(self) -> Bool {
+  @id is :agrees or (@sender is :agrees or @is_name_and_address) and @is_in_step != false
+}
+
 // Why a quotation is taken to be of a message, from the weakest reason to the strongest.
 pub type Grounds = likely_words | headers | distinctive_words | headers_and_words
 

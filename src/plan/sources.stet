@@ -1,5 +1,7 @@
 // Works out which message each upload and each quotation is of. Such a message is a source: it was
 // sent once, but may have been uploaded several times, or only quoted.
+part parts
+
 import ../mail/body { Voice }
 import ../mail/header { Header }
 import ../mail/identity { People, Sent }
@@ -7,7 +9,7 @@ import ../mail/links { Link }
 import ../mail/message { Message, Place }
 import ../mail/wording { characters, Wording }
 import ./catalog { Catalog }
-import ./likeness { Evidence, Grounds, Traits }
+import ./likeness { Evidence, Fit, Grounds, Traits }
 
 // `place` is where its words are read from: its first upload, or else its longest quotation. Its
 // subject is read from `titled`, which is the same unless only a shorter quotation prints one.
@@ -19,34 +21,42 @@ pub data Source {
   linked: List<Place> = [],  // Copies of it that have links which `place` lacks.
 }
 
-// The links outside passages that the voice has changed in any of its copies.
-fn Source.changed_links(self, voice: Voice, messages: [Message]) -> List<Link> {
-  voice.changed_links(@place.speaker(messages))
-    + @linked.flat_map(other => voice.changed_links(other.speaker(messages)))
+// The links outside passages that a quotation has changed in any of its copies.
+fn Source.changed_links(self, quoted: Place, messages: [Message]) -> List<Link> {
+  @to_compare(quoted, messages).flat_map(each => {
+    quoted.against(each, messages, (voice, own) => voice.changed_links(own))
+  })
 }
 
-pub fn Source.relinked_passages(self, voice: Voice, messages: [Message]) -> List<Text> {
-  (@linked + [@place]).flat_map(each => voice.relinked_passages(each.speaker(messages)))
+pub fn Source.relinked_passages(self, quoted: Place, messages: [Message]) -> List<Text> {
+  if messages[quoted.message].passages.is_empty() { return [] }
+  @to_compare(quoted, messages).flat_map(each => {
+    quoted.against(each, messages, (voice, own) => voice.relinked_passages(own))
+  })
 }
 
-fn Source.is_relinked_by(self, voice: Voice, messages: [Message]) -> Bool {
-  not @changed_links(voice, messages).is_empty()
-    or not @relinked_passages(voice, messages).is_empty()
+// The places whose links a quotation might have changed.
+fn Source.to_compare(self, quoted: Place, messages: [Message]) -> List<Place> {
+  if messages[quoted.message].targets.is_empty() { [] } else { [@place] + @linked }
+}
+
+fn Source.is_relinked_by(self, quoted: Place, messages: [Message]) -> Bool {
+  not @changed_links(quoted, messages).is_empty()
+    or not @relinked_passages(quoted, messages).is_empty()
 }
 
 // Notes another place that has its words, if that has a link which the rest lack.
 fn Source.add_copy(edit self, place: Place, messages: [Message]) {
+  if messages[place.message].targets.is_empty() { return }
   own = targets_at(place, messages)
-  if own.is_empty() or (@linked + [@place]).any(each => targets_at(each, messages).has_all(own)) {
-    return
-  }
+  if (@linked + [@place]).any(each => targets_at(each, messages).has_all(own)) { return }
 
   @linked.retain(each => not own.has_all(targets_at(each, messages)))
   @linked.push(place)
 }
 
 fn targets_at(place: Place, messages: [Message]) -> Set<Text> {
-  Set.of(place.speaker(messages).all_links().map(link => link.target))
+  Set.of(place.whole(messages).all_links().map(link => link.target))
 }
 
 pub fn Source.is_reconstructed(self) -> Bool { @place.voice != 0 }
@@ -64,18 +74,25 @@ pub data Sources {
   of_upload: List<Size> = [],
   quotations: List<Quotation> = [],  // in the order of their places
   by_id: Map<Text, Size> = Map(),
+
+  // Marked lines that are compared only as part of the voice around them.
+  parts: List<Place> = [],
 }
 
 // Whether the quotation's wording or subject isn't exactly its source's, or it changes a link.
 pub fn Sources.differs(self, messages: [Message], quotation: Quotation) -> Bool {
-  quotation.place.wording(messages) != @all[quotation.source].place.wording(messages)
-    or @is_rearranged(messages, quotation)
+  source = @all[quotation.source]
+  quotation.place.against(source.place, messages, (quoted, own) => {
+    quoted.wording != own.wording
+      or quoted.rearranges(own)
+      or not quoted.changed_links(own).is_empty()
+  })
     or @is_retitled(messages, quotation)
-    or not @changed_links(messages, quotation).is_empty()
+    or not source.linked.is_empty() and not @changed_links(messages, quotation).is_empty()
 }
 
 pub fn Sources.changed_links(self, messages: [Message], quotation: Quotation) -> List<Link> {
-  @all[quotation.source].changed_links(quotation.place.speaker(messages), messages)
+  @all[quotation.source].changed_links(quotation.place, messages)
 }
 
 // Whether it prints a subject, and that isn't its source's.
@@ -103,7 +120,14 @@ pub spec fn Sources.is_new_subject(
 
 // Whether it has its source's words, but has moved an answer to another question.
 pub fn Sources.is_rearranged(self, messages: [Message], quotation: Quotation) -> Bool {
-  quotation.place.speaker(messages).rearranges(@all[quotation.source].place.speaker(messages))
+  (place, original) = (quotation.place, @all[quotation.source].place)
+
+  // The questions may be among its marked lines, and then those words are in another order.
+  has_moved = place.speaker(messages).rearranges(original.speaker(messages))
+    and place.outline(messages).digest == original.outline(messages).digest
+  place.against(original, messages, (quoted, own) => {
+    quoted.rearranges(own) or has_moved and quoted.wording != own.wording
+  })
 }
 
 // A source that isn't a reconstruction is read from one of its own uploads.
@@ -131,11 +155,16 @@ spec fn says_anything(voice: Voice) -> Bool {
     or voice.topic is not none
 }
 
-// Whether every quotation that says anything has been given a source.
+// Whether every quotation that says anything has been given a source, or else has no heading and is
+// one of the `parts`.
 pub spec fn Sources.cover(self, messages: [Message]) -> Bool {
   every at, message in messages {
     every voice in 1..message.body.voices.size {
-      if says_anything(message.body.voices[voice]) { @has_source_for(at, voice) }
+      if says_anything(message.body.voices[voice]) {
+        @has_source_for(at, voice)
+          or message.body.voices[voice].is_bare
+            and any part in @parts { part.message == at and part.voice == voice }
+      }
     }
   }
 }
@@ -180,11 +209,12 @@ pub fn find(messages: [Message]) -> Sources {
   }
 
   finder.found.quotations.sort_by(quotation => (quotation.place.message, quotation.place.voice))
+  set_parts_apart(edit finder.found, messages)
   finder.found
 }
 
 // So that a message isn't reconstructed from an excerpt. Of two that are as long, the one whose
-// links say more goes first.
+// marked lines or else links say more goes first.
 fn sort_longest_first(edit unmatched: List<Unmatched>, messages: [Message]) {
   claim every quoted in old unmatched { unmatched.has(quoted) }
   claim every quoted in unmatched { (old unmatched).has(quoted) }
@@ -192,6 +222,7 @@ fn sort_longest_first(edit unmatched: List<Unmatched>, messages: [Message]) {
   unmatched.sort_by_int(
     quoted => -quoted.place.speaker(messages).all_links().count(link => not link.is_echo)
   )
+  unmatched.sort_by_int(quoted => -quoted.place.outline(messages).size)
   unmatched.sort_by_int(quoted => -quoted.place.wording(messages).spaced.size)
 }
 
@@ -242,8 +273,8 @@ fn Finder.add_upload(edit self, messages: [Message], at: Size) {
     id: message.id,
   }
 
-  candidates = @catalog.lookup(traits, place.wording(messages))
-  earlier = candidates.first_where(source => is_copy(messages, @found.all[source], message, traits))
+  candidates = @catalog.lookup(traits, place.wording(messages), place.outline(messages).digest)
+  earlier = candidates.first_where(source => is_copy(messages, @found.all[source], place, traits))
   source = earlier
     else @add_source(messages, Source { place, titled: place, header: message.header, traits })
   @found.of_upload.push(source)
@@ -252,22 +283,36 @@ fn Finder.add_upload(edit self, messages: [Message], at: Size) {
 }
 
 // A dump often has a message from both its sender's mailbox and its recipient's.
-fn is_copy(messages: [Message], source: Source, message: Message, traits: Traits) -> Bool {
-  first = source.header
-  messages[source.place.message].wording == message.wording
-    and source.place.wording(messages) == message.body.voices[0].wording
-    and not message.body.voices[0].relinks(source.place.speaker(messages))
+fn is_copy(messages: [Message], source: Source, place: Place, traits: Traits) -> Bool {
+  (first, message) = (messages[source.place.message], messages[place.message])
+  source.place.outline(messages).digest == place.outline(messages).digest
     and source.traits.topic == traits.topic
-    and (first.from == message.header.from
+    and (first.header.from == message.header.from
       or source.traits.sender.compare(traits.sender) is :agrees)
-    and (first.date == message.header.date or source.traits.compare_times(traits) is :agrees)
+    and (first.header.date == message.header.date or source.traits.compare_times(traits) is :agrees)
+    and (first.wording == message.wording
+      or first.has_body(0, message) and message.has_body(0, first))
+    and place.against(
+      source.place,
+      messages,
+      (voice, own) => voice.wording == own.wording and not voice.relinks(own),
+    )
 }
 
 fn Finder.add_source(edit self, messages: [Message], take source: Source) -> Size {
   at = @found.all.size
-  @catalog.add(at, source.traits, source.place.wording(messages))
+  list_source(edit @catalog, at, source, messages)
   @found.all.push(source)
   at
+}
+
+fn list_source(edit catalog: Catalog, at: Size, source: Source, messages: [Message]) {
+  catalog.add(
+    at,
+    source.traits,
+    source.place.wording(messages),
+    source.place.outline(messages).digest,
+  )
 }
 
 // Gives the source that id, unless another has it already.
@@ -285,7 +330,7 @@ fn Finder.name_source(edit self, messages: [Message], at: Size, id: Str) {
   edit source = @found.all[at]
   if source.traits.id is none {
     source.traits.id = id
-    @catalog.add(at, source.traits, source.place.wording(messages))
+    list_source(edit @catalog, at, source, messages)
   }
 }
 
@@ -329,10 +374,7 @@ fn Finder.quoted_traits(self, message: Message) -> List<(Size, Traits)> {
     }
 
     is_a_message = (quoted_count[at] > 0 or voice.attached is not none) and not from.is_empty()
-    is_silent = voice.wording.is_empty()
-      and voice.links.is_empty()
-      and voice.passages.is_empty()
-      and voice.topic is none
+    is_silent = not voice.has_text() and voice.topic is none
     if is_silent and not is_a_message { continue }
 
     found.push(
@@ -362,11 +404,15 @@ fn Finder.best_match(
 ) -> Quotation? {
   claim if result is some(quotation) { quotation.place == place }
 
-  quoted = place.wording(messages)
-  var candidates = @catalog.lookup(traits, quoted).filter(source => source >= first_source)
+  (quoted, digest) = (place.wording(messages), place.outline(messages).digest)
+  var candidates = @catalog.lookup(traits, quoted, digest).filter(source => source >= first_source)
 
   // Most quotations are exact, so look for that before comparing any others word by word.
-  exact = candidates.filter(source => @found.all[source].place.wording(messages) == quoted)
+  exact = candidates.filter(source => {
+    original = @found.all[source].place
+    original.wording(messages) == quoted or is_marked_otherwise(place, original, messages)
+  })
+
   if @best_of(messages, place, traits, exact) is some(quotation)
       and quotation.grounds == :headers_and_words {
     return quotation
@@ -388,19 +434,56 @@ fn Finder.best_of(
 ) -> Quotation? {
   claim if result is some(quotation) { quotation.place == place }
 
-  quoted = place.wording(messages)
   matches = candidates.filter_map(at => {
     source = @found.all[at]
     evidence = Evidence(traits, source.traits)
     if evidence.rules_out() or not @could_quote(place.message, at) { return none }
-    fit = likeness.fit(quoted, source.place.wording(messages))
-    grounds = try likeness.grounds(evidence, fit, quoted)
-    is_exact = fit is :equal and not source.is_relinked_by(place.speaker(messages), messages)
+    (judged, fit) = judge(place, source.place, evidence, messages)
+    grounds = try judged
+    if is_part_of_same(source.place, place, traits, messages) { return none }
+    is_exact = fit is :equal
+      and place.outline(messages).digest == source.place.outline(messages).digest
+      and not source.is_relinked_by(place, messages)
     rank = (Int(grounds), Int(fit), is_exact, evidence.time is :agrees, evidence.is_same_topic, -at)
     some((rank, Quotation { place, source: at, grounds }))
   })
 
   matches.max_by(((rank, _)) => rank).map(((_, quotation)) => quotation)
+}
+
+// Whether the two have the same words, once the marked lines that one of them has are counted.
+fn is_marked_otherwise(one: Place, other: Place, messages: [Message]) -> Bool {
+  (mine, theirs) = (one.outline(messages), other.outline(messages))
+  (mine.has_marked or theirs.has_marked) and mine.digest == theirs.digest
+}
+
+// Any two replies to a message may have it as their marked lines. So those help a match only if all
+// the words are the same, or if the headers point to it too.
+fn judge(
+  place: Place,
+  original: Place,
+  evidence: Evidence,
+  messages: [Message],
+) -> (Grounds?, Fit) {
+  quoted = place.wording(messages)
+  fit = likeness.fit(quoted, original.wording(messages))
+  has_marked = place.outline(messages).has_marked or original.outline(messages).has_marked
+  is_same = is_marked_otherwise(place, original, messages)
+  counts_marked = evidence.points_to_it() or is_same and not original.wording(messages).is_empty()
+  if has_marked and counts_marked and fit is not :equal {
+    whole = place.whole(messages).wording
+    whole_fit = if is_same {
+      Fit.equal
+    } else {
+      likeness.fit(whole, original.whole(messages).wording)
+    }
+
+    if Int(whole_fit) > Int(fit) {
+      return (likeness.grounds(evidence, whole_fit, whole), whole_fit)
+    }
+  }
+
+  (likeness.grounds(evidence, fit, quoted), fit)
 }
 
 // A message can't quote itself, or one that came later.
@@ -441,11 +524,11 @@ fn Finder.reconstruct(
   if source.header.from.is_empty() and not header.from.is_empty() {
     source.header = header
     source.traits = Traits { ..traits, id: source.traits.id }
-    @catalog.add(quotation.source, source.traits, source.place.wording(messages))
+    list_source(edit @catalog, quotation.source, source, messages)
   }
 
-  if place.wording(messages) == source.place.wording(messages)
-      and not source.is_relinked_by(place.speaker(messages), messages) {
+  if place.outline(messages).digest == source.place.outline(messages).digest
+      and not source.is_relinked_by(place, messages) {
     source.add_copy(place, messages)
   }
 

@@ -1,5 +1,6 @@
 // Decides which messages can be set aside.
 import ../mail/message { Message, Place }
+import ../mail/signs
 import ./sources { Sources }
 
 // How many kept messages are tried for each one. Giving up only means that it's kept too.
@@ -69,11 +70,12 @@ fn exact_appearances(messages: [Message], sources: Sources) -> List<List<(Size, 
 
 // A message comes after any that could stand in for it. Of two that are alike, the earlier is kept.
 fn fullest_first(messages: [Message]) -> List<Size> {
+  sizes = messages.map(message => signs.size_without(message.wording))
   own_links = messages.map(message => message.targets.count((_, is_own) => is_own))
   List.filled_by(messages.size, at => Size(at)).sorted_by(at => {
     message = messages[at]
     extras = message.header.attachments.size + message.asides.sum(aside => aside.spaced.size)
     links = (-own_links[at], -message.targets.size)
-    (-message.wording.spaced.size, -message.files.size, -extras, -message.passages.size, links)
+    (-sizes[at], -message.files.size, -extras, -message.passages.size, links)
   })
 }

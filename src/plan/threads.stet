@@ -20,7 +20,7 @@ pub data Entry {
   differences: List<Difference> = [],
   passage_changes: List<PassageChange> = [],
 
-  // What an upload's differences were compared with, if it has passages that were left out.
+  // What its differences were compared with, if passages were left out or marked lines counted.
   compared_text: Text? = none,
 }
 
@@ -339,7 +339,7 @@ fn difference_of(
   ids: [Text],
   messages: [Message],
 ) -> Difference {
-  claim group.size > 0 and characters(result.text) == group[0].place.written(messages)
+  claim group.size > 0 and characters(result.text) == group[0].place.written_with_marked(messages)
   claim (result.subject is none) == (version.subject is none)
   claim if result.subject is some(text) { text.bytes == group[0].place.printed_subject(messages) }
   claim every quotation in group { names_quoter(result.quoted_in, quotation, ids) }
@@ -347,7 +347,7 @@ fn difference_of(
   is_named = group.any(quotation => quotation.grounds is some(:headers | :headers_and_words))
   place = group[0].place
   Difference {
-    text: place.text(messages),
+    text: place.compared_text(messages),
     quoted_in: quoters(ids, group),
     matched_by: if is_named { :headers } else { :words },
     exchange: version.answers.map(_ => messages[place.message].body.exchange_of(place.voice)),
@@ -364,7 +364,12 @@ fn passage_changes_of(
 ) -> List<PassageChange> {
   claim every quotation in quotations { show_passages(result, quotation, source, ids, messages) }
 
-  own: [Text] = if source.is_reconstructed() { [] } else { source.place.speaker(messages).passages }
+  own: List<Text> = if source.is_reconstructed() {
+    []
+  } else {
+    source.place.passages(messages).map(text => copy text)
+  }
+
   var texts = Set.of(own), changes = List<PassageChange>()
   for at, quotation in quotations {
     invariant every text in own { texts.has(text) }
@@ -374,7 +379,7 @@ fn passage_changes_of(
       }
     }
 
-    texts.extend(quotation.place.speaker(messages).passages)
+    for text in quotation.place.passages(messages) { texts.add(text) }
   }
 
   prove every text: Text { own.has(text) == source.has_passage(text, messages) }
@@ -405,8 +410,7 @@ fn relinkings(
 ) -> List<PassageChange> {
   var groups = Map<Text, List<Quotation>>()
   for quotation in quotations {
-    quoted = quotation.place.speaker(messages)
-    for text in source.relinked_passages(quoted, messages) {
+    for text in source.relinked_passages(quotation.place, messages) {
       groups.get_or_insert(text, []).push(quotation)
     }
   }
@@ -432,7 +436,7 @@ fn passage_change(
     }
   }
 
-  changing = quotations.filter(each => each.place.speaker(messages).passages.has(text) != is_own)
+  changing = quotations.filter(each => each.place.passages(messages).has(text) != is_own)
   if changing.is_empty() { return none }
   PassageChange {
     text,
@@ -487,13 +491,21 @@ fn Findings.upload_entry(self, at: Size) -> Placed {
   if @sources.all[source].place == own {
     entry.differences = @differences[source]
     entry.passage_changes = @passage_changes(source)
-  }
-
-  if not entry.differences.is_empty() and not @messages[at].passages.is_empty() {
-    entry.compared_text = own.text(@messages)
+    entry.compared_text = @compared_text(source)
   }
 
   @place(source, entry)
+}
+
+fn Findings.compared_text(self, source: Size) -> Text? {
+  place = @sources.all[source].place
+  has_passages = place.voice == 0 and not @messages[place.message].passages.is_empty()
+  is_needed = has_passages or place.outline(@messages).has_marked
+  if is_needed and not @differences[source].is_empty() {
+    place.compared_text(@messages)
+  } else {
+    none
+  }
 }
 
 fn Findings.passage_changes(self, source: Size) -> List<PassageChange> {
@@ -545,6 +557,7 @@ fn Findings.reconstructed_entry(self, at: Size) -> Placed {
     standing: :reconstructed(reconstruction),
     differences: @differences[at],
     passage_changes: @passage_changes(at),
+    compared_text: @compared_text(at),
   })
 }
 

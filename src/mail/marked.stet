@@ -1,0 +1,256 @@
+// Lines that are marked or indented, but have no heading, may be a quotation or may be the writer's
+// own. So they're a voice of their own, and also count as part of the voice around them.
+part of body
+
+// Where a voice's marked lines are. `host` is the nearest voice, itself or around it, that isn't
+// bare, and `level` is how many more marks it has than that one.
+data Scope {
+  host: Size,
+  level: Size = 0,
+  start: Size,  // The blocks from `start` up to `end` are its own and those of all that it quotes.
+  end: Size = 0,
+  outline: Outline,
+}
+
+// What's known of a voice and its marked lines, without putting them together. `digest` stands for
+// their words in any order, apart from any signs.
+pub data Outline { has_marked: Bool = false, size: Int, digest: u64 }
+
+fn scopes_of(voices: [Voice], blocks: [Block]) -> List<Scope> {
+  var scopes = List<Scope>()
+  for at, voice in voices {
+    outline = Outline { size: voice.wording.spaced.size - 1, digest: digest_of(voice.wording) }
+    var scope = Scope { host: at, start: blocks.size, outline }
+    if voice.part_of() is some(outer) {
+      (scope.host, scope.level) = (scopes[outer].host, scopes[outer].level + 1)
+    }
+
+    scopes.push(scope)
+  }
+
+  for at, block in blocks { scopes[block.voice].widen(at, at + 1) }
+  for at, voice in reverse voices {
+    inner = copy scopes[at]
+    edit outer = scopes[voice.quoted_by else continue]
+    outer.widen(inner.start, inner.end)
+    if not voice.is_bare { continue }
+    outer.outline = Outline {
+      has_marked: outer.outline.has_marked or inner.outline.has_marked or voice.has_text(),
+      size: outer.outline.size + inner.outline.size,
+      digest: outer.outline.digest +% inner.outline.digest,
+    }
+  }
+
+  scopes
+}
+
+fn Scope.widen(edit self, start: Size, end: Size) {
+  (@start, @end) = (min(@start, start), max(@end, end))
+}
+
+fn digest_of(words: Wording) -> u64 {
+  var digest: u64 = 0
+  for word in words.spaced.bytes.split(' ') {
+    rest = word[word.skip(0, ">")..]
+    if not rest.is_empty() { digest = digest +% xxh.xxh64(rest) }
+  }
+
+  digest
+}
+
+pub fn Body.outline(self, voice: Size) -> Outline { @scopes[voice].outline }
+
+pub spec fn Body.has_marked(self, voice: Int) -> Bool {
+  @scopes.get(voice) is some(scope) and scope.outline.has_marked
+}
+
+// The blocks of a voice and of all that it quotes.
+fn Body.span(self, voice: Int) -> [Block] {
+  scope = @scopes.get(voice) else return []
+  @blocks.slice(scope.start, scope.end) else []
+}
+
+// Whether a block of that span is the voice's own, or among its marked lines.
+fn Body.counts(self, block: Block, voice: Int) -> Bool {
+  @scopes.get(block.voice) is some(scope) and scope.host <= voice <= block.voice
+}
+
+// How many of a block's marks, as that voice quotes it, could be signs.
+fn Body.spare_marks(self, block: Block, voice: Size) -> Int {
+  @scopes[block.voice].level - if @counts(block, voice) { @scopes[voice].level } else { 0 }
+}
+
+// The characters of a voice's words and of its marked lines', in the order written.
+pub spec fn Body.said_with_marked(self, voice: Int) -> [Int] {
+  if not @has_marked(voice) { return said_by(voice, @blocks) }
+  @said_in(@span(voice), voice)
+}
+
+spec fn Body.said_in(self, blocks: [Block], voice: Int) -> [Int] {
+  blocks.flat_map(block => if @counts(block, voice) and block.role is :words {
+    characters(block.compared())
+  } else {
+    []
+  })
+}
+
+// The same, with those of their links among them.
+pub spec fn Body.written_with_marked(self, voice: Int) -> [Int] {
+  if not @has_marked(voice) { return @written_by(voice) }
+  @span(voice).flat_map(block => if @counts(block, voice) and block.role is :words {
+    characters(block.text)
+  } else {
+    []
+  })
+}
+
+// The voice as it would be if its marked lines had no marks, apart from those that are signs.
+pub fn Body.whole(self, voice: Size, signs: Signs = Signs()) -> Voice {
+  claim characters(result.wording.spaced) == @said_with_marked(voice)
+  claim @has_marked(voice) or @voices.get(voice)?.wording == result.wording
+
+  if not @outline(voice).has_marked { return @voices[voice] }
+  var whole = Voice { quoted_by: none }
+  blocks = @span(voice)
+  for at, block in blocks {
+    invariant characters(whole.wording.spaced) == @said_in(blocks[..at], voice)
+
+    if block.role is :heading { continue }
+    if not @counts(block, voice) {
+      if block.role is :words and @quotes_directly(voice, block.voice) {
+        whole.quoted_size += Wording(block.compared()).spaced.size - 1
+      }
+    } else if block.role is :passage(declared) {
+      _ = whole.add_printing(declared, block)
+    } else if signs.is_empty() {
+      whole.say(block)
+    } else {
+      whole.say(block.with_signs(signs, @spare_marks(block, voice), whole.wording))
+    }
+  }
+
+  whole
+}
+
+// Gives `compare` a voice of each body, with its marked lines as its own.
+pub inline fn Body.against<R: Owned>(
+  self,
+  voice: Size,
+  other: Body,
+  other_voice: Size,
+  compare: fn(Voice, Voice) -> R,
+) -> R {
+  if not @outline(voice).has_marked and not other.outline(other_voice).has_marked {
+    return compare(@voices[voice], other.voices[other_voice])
+  }
+
+  (mine, theirs) = @wholes(voice, other, other_voice)
+  compare(mine, theirs)
+}
+
+// A mark in one is a sign if the other has one there.
+fn Body.wholes(self, voice: Size, other: Body, other_voice: Size) -> (Voice, Voice) {
+  claim characters(result.0.wording.spaced) == @said_with_marked(voice)
+  claim characters(result.1.wording.spaced) == other.said_with_marked(other_voice)
+
+  (mine, theirs) = (@whole(voice), other.whole(other_voice))
+  signs = if mine.wording == theirs.wording {
+    Signs()
+  } else {
+    Signs.of(mine.wording, theirs.wording)
+  }
+
+  if signs.is_empty() {
+    (mine, theirs)
+  } else {
+    (@whole(voice, signs), other.whole(other_voice, signs))
+  }
+}
+
+// Whether the voice, or its marked lines, quote the other one under a heading.
+fn Body.quotes_directly(self, voice: Size, other: Size) -> Bool {
+  @voices[other].attached is none
+    and @voices[other].quoted_by is some(quoter)
+    and @scopes[quoter].host <= voice <= quoter
+}
+
+fn Block.with_signs(self, signs: Signs, marks: Int, above: Wording) -> Block {
+  claim characters(result.compared()) == characters(@compared())
+
+  text = signs.restore(@text, marks, above)
+  block = Block {
+    voice: @voice,
+    role: @role,
+    unlinked: links.found_in(text).map(found => Frozen.of(found)),
+    text,
+  }
+
+  // A > that fell within a link would end it early.
+  if block.compared() == signs.restore(@compared(), marks, above) { block } else { self }
+}
+
+pub spec fn Body.has_passage_in(self, voice: Int, text: Text) -> Bool {
+  (@voices.get(voice) is some(own) and own.passages.has(text))
+    or @has_marked(voice) and any block in @span(voice) {
+      @counts(block, voice) and block.role is :passage(declared) and declared == text
+    }
+}
+
+// The passages of a voice and of its marked lines.
+pub fn Body.passages_in(self, voice: Size) -> List<Str> {
+  claim every text: Text { result.has(text) == @has_passage_in(voice, text) }
+
+  var found = @voices[voice].passages.map(text => text[..])
+  if not @outline(voice).has_marked { return found }
+  for block in @span(voice) {
+    if @counts(block, voice) and block.role is :passage(declared) { found.push(declared) }
+  }
+
+  found
+}
+
+// The voices that this one counts as part of, from the nearest outward.
+pub fn Body.voices_around(self, voice: Size) -> List<Size> {
+  var found = List<Size>()
+  while @voices[found.last() else voice].part_of() is some(outer) { found.push(outer) }
+  found
+}
+
+// Whether some of the voice's marked lines are a voice with that digest.
+pub fn Body.has_part(self, voice: Size, digest: u64) -> Bool {
+  @span(voice).any(block => @counts(block, voice) and @outline(block.voice).digest == digest)
+}
+
+// A line that overflows has no marks of its own, so all of its level's could take far more room.
+const max_shown_marks = 8
+
+// Like `text_of`, but with the voice's marked lines in their places.
+pub fn Body.text_with_marked(self, voice: Size) -> Text {
+  claim characters(result) == @written_with_marked(voice)
+
+  if not @outline(voice).has_marked { return @text_of(voice) }
+  var text = ""
+  for block in @span(voice) {
+    if not @counts(block, voice) or block.role is not :words { continue }
+    piece = behind_marks(block.text, min(@spare_marks(block, voice), max_shown_marks))
+    proof characters_join(text, piece)
+    text.add(piece)
+  }
+
+  proof piece_is_added("", text)
+  text.trim()
+}
+
+// Reads such a text back: it loses the marks that begin its lines, unless they're signs.
+pub fn without_marks(text: Str, known: Signs = Signs()) -> Text {
+  if not text.starts_with(">") and not text.contains("\n>") { return text }
+  lines = text.split('\n').map(line => read_line(line))
+  var unmarked = "", above = Wording("")
+  for run in lines.chunks_by(line => line.depth) {
+    piece = known.restore(run.map(line => line.text).join("\n"), run[0].depth, above)
+    above.add_text(links.take_out(piece).text)
+    unmarked.add("{piece}\n")
+  }
+
+  unmarked
+}
