@@ -746,6 +746,10 @@ fn Voice.say(edit self, block: Block) {
 
 // Returns the block's words.
 fn Voice.add_printing(edit self, declared: Str, block: Block) -> Wording {
+  proved require block.has_own_words()
+  claim @wording == old @wording and @passages == old @passages
+  claim characters(result.spaced) == characters(block.compared())
+
   var words = Wording("")
   found = block.add_to(edit words)
   (at, end) = (@wording.spaced.size - 1, words.spaced.size - 1)

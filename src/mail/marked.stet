@@ -83,10 +83,10 @@ fn Body.spare_marks(self, block: Block, voice: Size) -> Int {
 // The characters of a voice's words and of its marked lines', in the order written.
 pub spec fn Body.said_with_marked(self, voice: Int) -> [Int] {
   if not @has_marked(voice) { return said_by(voice, @blocks) }
-  @said_in(@span(voice), voice)
+  @said_among(@span(voice), voice)
 }
 
-spec fn Body.said_in(self, blocks: [Block], voice: Int) -> [Int] {
+spec fn Body.said_among(self, blocks: [Block], voice: Int) -> [Int] {
   blocks.flat_map(block => if @counts(block, voice) and block.role is :words {
     characters(block.compared())
   } else {
@@ -97,7 +97,11 @@ spec fn Body.said_in(self, blocks: [Block], voice: Int) -> [Int] {
 // The same, with those of their links among them.
 pub spec fn Body.written_with_marked(self, voice: Int) -> [Int] {
   if not @has_marked(voice) { return @written_by(voice) }
-  @span(voice).flat_map(block => if @counts(block, voice) and block.role is :words {
+  @written_among(@span(voice), voice)
+}
+
+spec fn Body.written_among(self, blocks: [Block], voice: Int) -> [Int] {
+  blocks.flat_map(block => if @counts(block, voice) and block.role is :words {
     characters(block.text)
   } else {
     []
@@ -113,7 +117,7 @@ pub fn Body.whole(self, voice: Size, signs: Signs = Signs()) -> Voice {
   var whole = Voice { quoted_by: none }
   blocks = @span(voice)
   for at, block in blocks {
-    invariant characters(whole.wording.spaced) == @said_in(blocks[..at], voice)
+    invariant characters(whole.wording.spaced) == @said_among(blocks[..at], voice)
 
     if block.role is :heading { continue }
     if not @counts(block, voice) {
@@ -230,7 +234,10 @@ pub fn Body.text_with_marked(self, voice: Size) -> Text {
 
   if not @outline(voice).has_marked { return @text_of(voice) }
   var text = ""
-  for block in @span(voice) {
+  blocks = @span(voice)
+  for at, block in blocks {
+    invariant characters(text) == @written_among(blocks[..at], voice)
+
     if not @counts(block, voice) or block.role is not :words { continue }
     piece = behind_marks(block.text, min(@spare_marks(block, voice), max_shown_marks))
     proof characters_join(text, piece)
