@@ -28,7 +28,8 @@ None.
   accepted or not.
 - An editor can't turn a batch down or overrule part of a proposal. A batch that isn't wanted is left
   unaccepted, and an acceptance can't be undone. So after an upgrade, the reading list keeps its old
-  decisions until another batch is accepted.
+  decisions until another batch is accepted. Each `text` and `changes` is still written afresh, so it
+  has today's spacing, and HTML's `mailto:`.
 - "All its text" is a message's body, subject, attachments and asides. Sender, recipients and date
   needn't appear in the kept message, so a thread still lists them for each that's set aside. Other
   header fields, and HTML's comments, styles and scripts, are only in the upload. So a message can be

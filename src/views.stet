@@ -5,7 +5,7 @@ import server/http
 import ./mail/body { Body, without_marks }
 import ./mail/decoding
 import ./mail/header { Header }
-import ./mail/links
+import ./mail/links { Linked }
 import ./mail/signs { Signs }
 import ./mail/wording { Change, Spelling, Wording }
 import ./paging { Wanted }
@@ -159,24 +159,7 @@ fn difference_views(text: Str, differences: [Difference]) -> List<DifferenceView
   (written, own) = (Wording(text), links.read(without_marks(text)))
   for at, edit view in shown {
     if at * written.spaced.size > max_compared_bytes { break }
-    other = links.read(without_marks(view.text))
-    signs = Signs.of(own.wording, other.wording)
-    var (before, after) = if signs.is_empty() {
-      links.with_changed(own, other)
-    } else {
-      links.with_changed(
-        links.read(without_marks(text, signs)),
-        links.read(without_marks(view.text, signs)),
-      )
-    }
-
-    // The link that it changes may be a passage's or another copy's. And until the next acceptance,
-    // the reading list may have a difference that's only an added link.
-    if after.wording() == before.wording() and view.exchange is none and view.subject is none {
-      (before, after) =
-        (Spelling(without_marks(text, signs)), Spelling(without_marks(view.text, signs)))
-    }
-
+    (before, after) = versions_of(text, own, view)
     (original, quoted) = (before.wording(), after.wording())
     view.kind = if view.exchange is not none {
       :rearranged
@@ -192,6 +175,32 @@ fn difference_views(text: Str, differences: [Difference]) -> List<DifferenceView
   }
 
   shown
+}
+
+// The original and the quotation, as their changes show them. `own` is what `text` reads as.
+fn versions_of(text: Str, own: Linked, view: DifferenceView) -> (Spelling, Spelling) {
+  other = links.read(without_marks(view.text))
+  signs = Signs.of(own.wording, other.wording)
+  (original, quoted) = (without_marks(text, signs), without_marks(view.text, signs))
+  (before, after) = if signs.is_empty() {
+    links.with_changed(own, other)
+  } else {
+    links.with_changed(links.read(original), links.read(quoted))
+  }
+
+  if after.wording() != before.wording() or view.exchange is not none or view.subject is not none {
+    return (before, after)
+  }
+
+  // Until the next acceptance, the reading list may have an older build's difference, for a link
+  // that was read from HTML without its mailto:.
+  if links.distinct(own.links) == links.distinct(other.links) and original.contains(" <mailto:") {
+    return links.with_changed(links.read(original.replace(" <mailto:", " <")), other)
+  }
+
+  // It may also have one for a link that's only added. Otherwise the link that's been changed is a
+  // passage's or another copy's.
+  (Spelling(original), Spelling(quoted))
 }
 
 // For the routes that show a thread, whose messages may take megabytes each. Writing the

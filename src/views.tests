@@ -225,3 +225,8 @@ test "each run of changes is just as its message has it" (drawn: [(Syllable, Boo
     }
   }
 }
+
+test "a difference that an older build saved for a mailto: in HTML reads as it did" {
+  expect marks_in("Ask Cy <mailto:cy@city> now.", quoted_as("Ask Cy<mailto:cy@city> now."))
+    == (:shortened, ["<cy@city>"])
+}
