@@ -1026,6 +1026,19 @@ test "a line that begins with > counts when its message is quoted" with scenario
   })
 }
 
+test "a reconstruction's changes count its marked lines" with scenarios {
+  texts: List<Text> = [
+    bos_quoting(anns_saying("Terms:\n> Cash only.\nAnn")),
+    cys_quoting(anns_saying("Terms:\nAnn")),
+  ]
+  with_server(() => {
+    entries = offer_of(log_in("chief"), texts.map(text => text[..])).entries
+    [shown] = entries.flat_map(entry => entry.differences) else panic("one is shown")
+    expect shown.kind == :shortened
+    expect (shown.changes else []).map(change => change.text) == ["Terms:", "Cash only.", "Ann"]
+  })
+}
+
 // Rules 1 to 3. `uploaded` gives the number of the letter that each upload is a copy of.
 fn expect_whole_story(threads: [ThreadView], letters: [Letter], uploaded: Map<Text, Int>) {
   entries = threads.flat_map(thread => thread.items)

@@ -110,7 +110,7 @@ pub fn entry_view(state: State, entry: Entry) -> EntryView {
       header: found.header,
       text: found.text,
       quoted_in: found.quoted_in,
-      differences: difference_views(found.text, entry.differences),
+      differences: difference_views(entry.compared_text else found.text, entry.differences),
       passage_changes: entry.passage_changes,
     }
   }
