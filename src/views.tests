@@ -230,3 +230,6 @@ test "a difference that an older build saved for a mailto: in HTML reads as it d
   expect marks_in("Ask Cy <mailto:cy@city> now.", quoted_as("Ask Cy<mailto:cy@city> now."))
     == (:shortened, ["<cy@city>"])
 }
+
+expect marks_in("Yes<tel:5-1>/No<tel:5-2>", quoted_as("Yes<tel:5-2>/No<tel:5-1>"))
+  == (:reworded, ["<tel:5-1>", "<tel:5-2>", "<tel:5-2>", "<tel:5-1>"])

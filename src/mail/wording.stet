@@ -117,7 +117,10 @@ pub fn Wording.shortens_to(self, shorter: Wording) -> Bool {
 
 // A text's words, and how it spaces them. `broken` is like its wording's `spaced`, but has a
 // `joint` in place of each space where the text has no white space.
-pub type Spelling { broken: Text }
+pub type Spelling {
+  broken: Text,
+  changed: List<Size> = [],  // Which of its words are known to have been changed.
+}
 
 const joint = "\n"
 
@@ -136,19 +139,22 @@ pub fn Spelling.new(text: Str) -> Spelling {
 
 pub fn Spelling.wording(self) -> Wording { Wording { spaced: @broken.replace(joint, " ") } }
 
-// Adds each text as words of its own, at an offset in its wording. The offsets have to be in order.
+// Adds each text as a word that's been changed, at an offset in its wording. The offsets have to be
+// in order, and a text may begin with a space.
 pub fn Spelling.with_added(self, pieces: [(Size, Text)]) -> Spelling {
-  var broken = "", done = 0
+  var broken = "", changed = List<Size>(), done = 0, counted = 0, count = 0
   for at, (offset, text) in pieces {
     broken.add(@broken[done..offset])
-    broken.add(Spelling(text).broken.trim_end())
-    done = offset
+    count += broken[counted..].words().count()
+    changed.push(count)
+    (done, counted) = (offset, broken.size)
+    broken.add(if text.starts_with(" ") { text } else { joint + text })
     if pieces.get(at + 1)?.0 != offset and not @broken.bytes[offset].is_space() {
       broken.add(joint)
     }
   }
 
-  Spelling { broken: broken + @broken[done..] }
+  Spelling { broken: broken + @broken[done..], changed }
 }
 
 // Whether each word has white space before it.
@@ -164,8 +170,10 @@ pub data Change is Json { kind: ChangeKind, text: Text }
 pub fn changes(original: Spelling, quoted: Spelling) -> List<Change> {
   (before, after) = (original.broken.words().list(), quoted.broken.words().list())
   (gaps_before, gaps_after) = (original.gaps(), quoted.gaps())
+  var keys = copy before
+  for at in original.changed { keys[at] = " " }  // That's no word, so it matches none.
   var runs = List<Change>()
-  for step in diff.items(before, after) {
+  for step in diff.items(keys, after) {
     (kind, word, is_spaced) = match step {
       :same(at, other) => (ChangeKind.same, before[at], gaps_before[at] and gaps_after[other])
       :removed(at) => (ChangeKind.removed, before[at], gaps_before[at])
