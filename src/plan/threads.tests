@@ -842,3 +842,19 @@ test "two replies that say the same don't hide that their marked lines differ" {
   ])
   expect entries[0].differences.map(each => each.text) == [other]
 }
+
+test "an HTML link is compared even if its label shows its address" {
+  (label, target) = each(
+    ("https://city.example/pay-17/", "https://city.example/pay-17/"),
+    ("cy@city.example", "mailto:cy@city.example"),
+  )
+  (opening, closing) = each(("Use ", " now."), ("Use (", ")."), ("Use:", ""))
+  link = each("", "<{target}>", "<{target}><tel:1>", "<tel:1>")
+  source = "{opening}<a href='{target}'>{label}</a>{closing}"
+  entry = entries_of([
+    mail("Ann", "09:05", source, "Subject: Bill\nContent-Type: text/html"),
+    mail("Bo", "10:00", quote("Ann", "09:05", opening + label + link + closing)),
+  ])[0]
+  expect entry.differences.size == if link == "<tel:1>" { 1 } else { 0 }
+  expect (entry.standing is :kept) == (link == "<tel:1>")
+}
