@@ -150,6 +150,7 @@ pub type Body {
   pub readonly voices: List<Voice>,
   blocks: List<Block> = [],
   scopes: List<Scope> = [],
+  html_targets: Set<Text>,
 }
   claim every block in @blocks { block.voice < @voices.size and block.has_own_words() }
   claim every block in @blocks {
@@ -479,7 +480,12 @@ type Splitter { voices: List<Voice>, blocks: List<Block> = [], path: List<Open>,
 
 spec fn Splitter.characters(self) -> [Int] { @blocks.flat_map(block => characters(block.text)) }
 
-pub fn Body.new(text: Str, attached: [Attached] = [], declared: Passages = Passages()) -> Body {
+pub fn Body.new(
+  text: Str,
+  attached: [Attached] = [],
+  declared: Passages = Passages(),
+  html_targets: Set<Text> = Set(),
+) -> Body {
   claim result.characters() == characters_with(text, attached)
 
   var splitter = Splitter { voices: [Voice { quoted_by: none }], path: [], max_voices: 100 }
@@ -495,7 +501,7 @@ pub fn Body.new(text: Str, attached: [Attached] = [], declared: Passages = Passa
     splitter.add_text(voice, message.text, declared)
   }
 
-  splitter.into_body()
+  splitter.into_body(html_targets)
 }
 
 // Returns the message's voice.
@@ -679,11 +685,11 @@ fn Splitter.extend_block(edit self, line: Str) {
   proof line_is_added(before, @blocks, line)
 }
 
-fn Splitter.into_body(take self) -> Body {
+fn Splitter.into_body(take self, html_targets: Set<Text>) -> Body {
   claim result.characters() == (old self).characters()
 
   Splitter { voices, blocks, .. } = take self
-  var body = Body { voices }
+  var body = Body { voices, html_targets }
   for block in take blocks { body.add_block(block) }
   body.scopes = scopes_of(body.voices, body.blocks)
   body
@@ -694,7 +700,7 @@ fn Body.add_block(edit self, take block: Block) {
   claim @characters() == (old self).characters() + characters((old block).text)
 
   proof wording.grows_in_order([], [], characters(block.text))
-  block.unlinked = links.found_in(block.text).map(found => Frozen.of(found))
+  block.unlinked = links.found_or_implied(block.text, @html_targets).map(found => Frozen.of(found))
   block.words = if @voices[block.voice].is_bare { Wording(block.text) } else { none }
   if block.role is :passage(declared) {
     edit speaker = @voices[block.voice]

@@ -28,6 +28,7 @@ pub data Decoded {
   files: List<File> = [],
   asides: List<Text> = [],  // What its writer may have said outside `text`, as in a header field.
   captions: Text = "",  // Its pictures' captions, if `text` has them all. If not, they're an aside.
+  targets: List<Text> = [],  // Of the links in any HTML that `text` was read from.
   is_fully_read: Bool = true,  // If not, the upload may say more than `text` does.
   stamps: List<Stamp> = [],  // What was taken out, in order.
 }
@@ -159,6 +160,9 @@ fn decode_raw(mail: mime.Part, limits: mime.Limits) -> Decoded {
     files: attached.map(part => file_of(part)),
     asides: [notes_in_fields(parts), unsaid].filter(aside => not aside.is_blank()),
     captions: in_text,
+    targets: shown
+      .filter(part => is_html(part))
+      .flat_map(part => html_text.targets(text_of(part).0)),
     is_fully_read,
   }
 
@@ -187,6 +191,7 @@ fn Decoded.read_attached(edit self, files: [mime.Part], limits: mime.Limits) {
 
     for inner in message.attached { @attached.push(Attached { ..inner, depth: inner.depth + 1 }) }
     @files.extend(message.files)
+    @targets.extend(message.targets)
     asides.extend(message.asides)
     if not message.captions.is_empty() { @captions.add("\n{message.captions}") }
     @is_fully_read = @is_fully_read and message.is_fully_read

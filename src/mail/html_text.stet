@@ -58,6 +58,18 @@ fn end_link(edit text: Text, link: Str, label: Str) {
   if not label.contains(link.trim_prefix("mailto:")) { text.add(" <{link}>") }
 }
 
+// Every link's target, whether or not the text has it after its label.
+pub fn targets(source: Str) -> List<Text> {
+  var found = List<Text>()
+  for token in html.tokenizer(source) {
+    if token is :start(tag) and tag.name == "a" and tag.get("href") is some(target) {
+      found.push(target)
+    }
+  }
+
+  found
+}
+
 fn separate(edit text: Text, tag: Str, depth: Int) {
   if tag is "td" | "th" { text.push(' ') }
   if tag != "blockquote" and line_tags.all(name => name != tag) { return }

@@ -81,6 +81,44 @@ pub fn found_in(text: Str) -> Unlinked? {
   if found.links.is_empty() { none } else { found }
 }
 
+// The same, for a text that was read from HTML with links to those targets. None is written after a
+// label that shows its address, so this gives each such address a link that repeats it.
+pub fn found_or_implied(text: Str, targets: Set<Text>) -> Unlinked? {
+  claim if result is some(found) { appears_in_order(characters(found.text), characters(text)) }
+
+  if targets.is_empty() { return found_in(text) }
+  var found = take_out(text)
+  linked = Set.of(found.links.map(link => link.at))
+  implied = implied_in(found.text, targets).filter(link => not linked.has(link.at))
+  found.links = (implied + found.links).sorted_by(link => link.at)
+  if found.links.is_empty() { none } else { found }
+}
+
+fn implied_in(text: Str, targets: Set<Text>) -> List<Link> {
+  var found = List<Link>(), rest = text
+  while not rest.is_empty() {
+    (word, after) = unicode.split_prefix_where(rest, c => not is_around_address(c))
+    label = word.trim_end_chars(ascii_set(".,:!?"))
+    target = if label.find_bytes("http") is some(at) and label.contains("://") {
+      copy label[at..]
+    } else {
+      "mailto:{label.cut_last(':').1 else label}"
+    }
+
+    if label != "" and targets.has(target) {
+      found.push(Link { at: text.size - rest.size + label.size, target, is_echo: true })
+    }
+
+    rest = unicode.split_prefix_where(after, is_around_address).1
+  }
+
+  found
+}
+
+fn is_around_address(c: Char) -> Bool {
+  c.is_space() or c is '<' | '>' | '(' | ')' | '[' | ']' | '"' | '“' | '”' | ';' | '|'
+}
+
 pub fn begins_with_one(line: Str) -> Bool {
   line.trim_start().strip_prefix("<") is some(rest)
     and scheme_size(rest) is not none

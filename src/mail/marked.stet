@@ -129,7 +129,7 @@ pub fn Body.whole(self, voice: Size, signs: Signs = Signs()) -> Voice {
     } else if signs.is_empty() {
       whole.say(block)
     } else {
-      whole.say(block.with_signs(signs, @spare_marks(block, voice), whole.wording))
+      whole.say(@with_signs(block, signs, @spare_marks(block, voice), whole.wording))
     }
   }
 
@@ -178,19 +178,15 @@ fn Body.quotes_directly(self, voice: Size, other: Size) -> Bool {
     and @scopes[quoter].host <= voice <= quoter
 }
 
-fn Block.with_signs(self, signs: Signs, marks: Int, above: Wording) -> Block {
-  claim characters(result.compared()) == characters(@compared())
+fn Body.with_signs(self, block: Block, signs: Signs, marks: Int, above: Wording) -> Block {
+  claim characters(result.compared()) == characters(block.compared())
 
-  text = signs.restore(@text, marks, above)
-  block = Block {
-    voice: @voice,
-    role: @role,
-    unlinked: links.found_in(text).map(found => Frozen.of(found)),
-    text,
-  }
+  text = signs.restore(block.text, marks, above)
+  unlinked = links.found_or_implied(text, @html_targets).map(found => Frozen.of(found))
+  signed = Block { voice: block.voice, role: block.role, text, unlinked }
 
   // A > that fell within a link would end it early.
-  if block.compared() == signs.restore(@compared(), marks, above) { block } else { self }
+  if signed.compared() == signs.restore(block.compared(), marks, above) { signed } else { block }
 }
 
 pub spec fn Body.has_passage_in(self, voice: Int, text: Text) -> Bool {

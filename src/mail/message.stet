@@ -50,7 +50,7 @@ pub fn Message.new(
   }
 
   decoded = decoding.decode(upload, stamps)
-  body = Body(decoded.text, decoded.attached, passages)
+  body = Body(decoded.text, decoded.attached, passages, Set.of(decoded.targets))
   (topic, is_reply) = identity.topic_of(decoded.header.subject)
   Message {
     header: decoded.header,
