@@ -5,13 +5,14 @@ part of sources
 
 fn set_parts_apart(edit found: Sources, messages: [Message]) {
   claim found.all == (old found).all and found.of_upload == (old found).of_upload
+  claim if (old found).cover(messages) { found.cover(messages) }
   claim every quotation in (old found).quotations {
     found.quotations.has(quotation)
       or is_bare(quotation.place, messages) and found.parts.has(quotation.place)
   }
 
   source_at = Map.of(found.quotations, quotation => (quotation.place, quotation.source))
-  var kept = List<Quotation>(), parts = List<Place>()
+  var kept = List<Quotation>(), parts = copy found.parts
   for quotation in found.quotations {
     if quotation.place.speaker(messages).is_bare and found.is_part(messages, quotation, source_at) {
       parts.push(quotation.place)
