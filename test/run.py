@@ -181,9 +181,25 @@ def largest_batch():
         server.kill()
 
 
+def largest_mbox():
+    server = Server()
+    try:
+        body = "From March 8, 2021 at 9:00 we pay.\nNote: in cash\n" * 32
+        texts = [f"From: Ann\nSubject: Job {number}\n\n{body}" for number in range(20_000)]
+        file = "".join(f"From - Thu Mar  4 09:05:00 2021\n{text}\n" for text in texts).encode()
+        assert 30 * MIB < len(file) <= 32 * MIB, len(file) / MIB
+        batch = "/batches/" + server.post("/batches", {"title": "Harbor"})["id"]
+        ids = json.loads(server.send(batch + "/files", file, "application/mbox"))["ids"]
+        assert len(ids) == len(texts) and server.send("/messages/" + ids[-1]).decode() == texts[-1]
+    finally:
+        server.kill()
+
+
 if __name__ == "__main__":
     largest_batch()
     os.environ["DATA"] = "stamped"
     largest_batch_with_boilerplate()
     os.environ["DATA"] = "linked"
     largest_batch_with_links()
+    os.environ["DATA"] = "mbox"
+    largest_mbox()

@@ -265,8 +265,11 @@ pub fn changed_between(
   kept = carried_by(ends, before)
   found = changed(kept, after)
   if kept.size == before.size { return found }
-  (shared, known) = (Set.of(ends.values()), Set.of(before.map(link => link.target)))
-  found + after.filter(link => not (link.is_echo or shared.has(link.at) or known.has(link.target)))
+  shared = Set.of(ends.values())
+  new = after.filter(link => not link.is_echo and not shared.has(link.at))
+  if new.is_empty() { return found }
+  known = Set.of(before.map(link => link.target))
+  found + new.filter(link => not known.has(link.target))
 }
 
 spec fn is_among(link: Link, links: [Link]) -> Bool {
