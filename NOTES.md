@@ -1,7 +1,13 @@
 # Notes
 
 ## Open questions about the spec
-None.
+- **Whose are marked lines right below an Outlook header?** The ticket wants no difference for lines
+  that are only marked otherwise, but leaves quotations under a heading as they were. We take those
+  lines for the whole quotation, and what follows for the replier's. So if Ann's begins ">15 ppb" and
+  goes on unmarked, a faithful quotation of it is `shortened`, and hers is kept.
+- **Should a quotation's link be compared with one that an earlier quotation added?** We say no, since
+  the original has none, and any added link is excused. So if Cy swaps two links that Bo added to Ann's
+  words, there's no difference, and Bo's may be set aside for Cy's.
 
 ## Rules that must always hold
 1. A message is set aside only if all its text, passages and links included, appears in one that's
@@ -91,9 +97,10 @@ None.
 - In an unmarked (Outlook) quotation, a disclaimer that the replier's server put at the very bottom
   counts as part of the oldest quoted message. So it shows there as a difference, or as a passage
   change if it's declared.
-- A missing message is reconstructed from its longest quotation. Its other versions are differences.
-  It has the subject of the longest that prints one. Links don't count toward length, but of two that
-  are as long, the one with more links that don't repeat an address is taken.
+- A missing message is reconstructed from its longest quotation, apart from marked lines. Its other
+  versions are differences. It has the subject of the longest that prints one. Links don't count toward
+  length, but of two that are as long, the one with more in its marked lines is taken, and then the one
+  with more links that don't repeat an address.
 - No more marks are ignored in a subject. So a quotation that prints "(no subject)" for none, a
   list's tag, or a mark such as `TR:` or `RV:`, is `retitled`, and its original isn't set aside for it.
 - A printed subject that's only a mark, such as `Re:`, is compared like any other, and so is one
@@ -133,8 +140,7 @@ None.
 - An address in brackets with no `mailto:` is wording. So `Cy <cy@city.example>` differs from a
   `mailto:` link on "Cy" in mail that's only in HTML.
 - Any link that's only added is excused, wherever it leads. So is one that only moves past its word's
-  closing punctuation. Each quotation is compared with its own original, so it's no difference to
-  change a link that an earlier quotation added, or one in a heading.
+  closing punctuation. A link in a heading isn't compared, unless it's in the subject.
 - A passage that's declared with a link is found in mail that lacks it.
 - A link's scheme may be in any case, but the rest has to be exact. Two links that both repeat the
   address before them are the same, as with `http://` and `https://`.

@@ -1,5 +1,8 @@
 # Reviews
 
+Of the bugs below, those that are still open are the first review's 7, and the second's 4 to 8, apart
+from the wrapped `>` in its 7. The first review's first two gaps are closed too.
+
 ## 2027-01-07, at df05aee
 
 Tried on the built server: the ticket's eight cases; links with passages, headings, copies, inline

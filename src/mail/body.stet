@@ -117,8 +117,7 @@ pub fn Voice.relinked_passages(self, original: Voice) -> List<Text> {
 type Role = words | heading | passage(declared: Text)
 
 // Lines in a row from one voice, without their quote marks, or else those of one passage. It has
-// `unlinked` if it has links. A bare voice's has its `words` too, since each voice around it needs
-// them.
+// `unlinked` if it has links. A bare voice's has its `words` too, for each voice around it.
 data Block {
   voice: Size,
   role: Role,
