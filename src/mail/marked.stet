@@ -236,7 +236,6 @@ pub fn Body.text_with_marked(self, voice: Size) -> Text {
 
     if not @counts(block, voice) or block.role is not :words { continue }
     piece = behind_marks(block.text, min(@spare_marks(block, voice), max_shown_marks))
-    proof characters_join(text, piece)
     text.add(piece)
   }
 

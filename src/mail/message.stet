@@ -270,10 +270,7 @@ pub fn Message.has_body(self, voice: Size, other: Message) -> Bool {
   signs = Signs.of(quoted, other.wording)
   if signs.is_empty() { return false }
   wanted = other.body.wording(signs)
-  restored = @body.wording_from(voice, wanted.spaced.size, signs)
-  if not restored.contains(wanted) { return false }
-  proof wording.contained_is_in_order(restored.spaced, wanted.spaced, @body.characters())
-  true
+  @body.wording_from(voice, wanted.spaced.size, signs).contains(wanted)
 }
 
 // Whether all of `other`'s text appears in this message, with its body unbroken in the given voice,

@@ -78,7 +78,6 @@ fn behind(runs: [Text], text: Str) -> Text {
 
     end = if rest.find('\n') is some(at) { at + 1 } else { rest.size }
     add_run(edit marked, runs[line])
-    proof characters_join(marked, rest[..end])
     proof characters_join(rest[..end], rest[end..])
     marked.add(rest[..end])
     (rest, line) = (rest[end..], line + 1)

@@ -88,7 +88,6 @@ pub fn Wording.add(edit self, more: Wording) {
 
   rest = more.spaced.trim_prefix(" ")
   proof characters_join(" ", rest)
-  proof characters_join(@spaced, rest)
   @spaced.add(rest)
 }
 
