@@ -227,6 +227,8 @@ fn closing_punctuation(word: Str) -> Str {
 
 // Where these links of one wording would stand in another. Those whose word is gone are left out.
 pub fn carried(links: [Link], source: Wording, other: Wording) -> List<Link> {
+  claim if source == other { result == links }
+
   if source == other { return links }
   carried_by(shared_words(source, other), links)
 }
