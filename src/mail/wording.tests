@@ -38,12 +38,25 @@ expect changes(Spelling("Do not pay the bill"), Spelling("Do pay\nthe whole bill
   Change { kind: :same, text: "bill" },
 ]
 
+// Whether the runs have just the text's words, in order. Some may have no space between them.
+fn spell_out(runs: [Change], text: Str) -> Bool {
+  (joined, wanted) = (runs.map(run => run.text).join(" "), Wording(text))
+  var rest = joined[..]
+  for word in wanted.words() {
+    rest = rest.trim_prefix(" ").strip_prefix(word) else return false
+  }
+
+  rest.is_empty()
+}
+
 test "both wordings can be read from their changes" (one: Text, other: Text) {
   runs = changes(Spelling(one), Spelling(other))
-  before = runs.filter(run => run.kind != :added).map(run => run.text).join(" ")
-  after = runs.filter(run => run.kind != :removed).map(run => run.text).join(" ")
-  expect Wording(before) == Wording(one) and Wording(after) == Wording(other)
+  expect spell_out(runs.filter(run => run.kind != :added), one)
+  expect spell_out(runs.filter(run => run.kind != :removed), other)
 }
+
+// A run may begin within a row of dashes.
+expect changes(Spelling("a-"), Spelling("a--a")).map(run => run.text) == ["a-", "-a"]
 
 test "a break after a word's hyphen or dash makes no difference" (before: Text, after: Text) {
   (last, dash) = (each("a", "0", ")", "%", "é"), each("-", "--", "–", "—"))
