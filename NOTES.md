@@ -1,19 +1,10 @@
 # Notes
 
-## Open questions about the spec
-- **Whose are marked lines right below an Outlook header?** The ticket wants no difference for lines
-  that are only marked otherwise, but leaves quotations under a heading as they were. We take those
-  lines for the whole quotation, and what follows for the replier's. So if Ann's begins ">15 ppb" and
-  goes on unmarked, a faithful quotation of it is `shortened`, and hers is kept.
-- **Should a quotation's link be compared with one that an earlier quotation added?** We say no, since
-  the original has none, and any added link is excused. So if Cy swaps two links that Bo added to Ann's
-  words, there's no difference, and Bo's may be set aside for Cy's.
-
 ## Rules that must always hold
 1. A message is set aside only if all its text, passages and links included, appears in one that's
    kept.
-2. A quotation that differs from its original in wording is always shown, as a difference or a
-   passage change. That includes one that changes or drops any of its original's own words, or
+2. A quotation that differs from its original in wording or subject is always shown, as a difference
+   or a passage change. That includes one that changes or drops any of its original's own words, or
    replaces, swaps or moves a link.
 3. A reconstructed message is always labeled as one.
 4. No uploaded message is ever changed or destroyed. Every line of an uploaded file can be read back,
@@ -21,13 +12,9 @@
 5. The reading list changes only when an editor accepts a batch, and then just as the proposal that
    the editor named said it would.
 6. Nobody outside the newsroom reads or adds anything.
-7. An attached message is never hidden: its words can be read in the reading list, or its carrier has
-   a notice.
-8. A quotation that changes its original's subject is always shown.
-9. Only what was declared is taken out, and every stamp that's taken out is on its upload's entry.
-10. A kept message's `text` shows its links.
-11. Reading past links changes no answer where neither the mail nor a declared passage has one. A
-    `mailto:` target in HTML counts as one.
+7. The reading list hides no link and no attached message. A kept message's `text` shows its links,
+   and an attached message's words can be read there, or else its carrier has a notice.
+8. Only what was declared is taken out, and every stamp that's taken out is on its upload's entry.
 
 ## Other rules
 - One server is one newsroom. Nobody joins by themselves, and every member may read every batch,

@@ -12,15 +12,12 @@
 //    tested, in mail/mailbox.tests.
 // 5. Only an editor's acceptance changes the reading list, and just as proposed: `State.rules`.
 // 6. Outsiders get nothing: the claim of `add_routes`.
-// 7. No attached message is hidden: the claims of `Message.new` and `views.entry_view` cover those
-//    that decoding returns. That it returns each one, or else marks its carrier, is only tested.
-// 8. A changed subject is shown: the same claims as rule 2.
-// 9. Only what was declared is taken out: `Body.add_block` checks each passage, and
+// 7. No link or attached message is hidden: the claims of `Message.new` and `views.entry_view`
+//    cover what decoding returns. That it returns each attached message, or else marks its carrier,
+//    is only tested.
+// 8. Only what was declared is taken out: `Body.add_block` checks each passage, and
 //    `views.entry_view` claims to list each stamp that decoding reports. Finding stamps is only
 //    tested.
-// 10. A kept message shows its links: the claim of `views.entry_view`.
-// 11. Mail without links is read as ever: `links.found_in` leaves it whole, and the tests of such
-//     mail.
 
 import cores
 import semaphore { Semaphore }

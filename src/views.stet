@@ -92,7 +92,7 @@ pub fn entry_view(state: State, entry: Entry) -> EntryView {
       and result.has_text_of(decoding.decode(upload.bytes, state.proposed_stamps(upload.batch)))
   }
 
-  // Rule 9: kept or set aside, an upload is shown with each stamp that's taken out of it.
+  // Rule 8: kept or set aside, an upload is shown with each stamp that's taken out of it.
   claim if result.status is not :reconstructed {
     state.uploads.row(entry.id) is some(upload)
       and result.stamps

@@ -112,7 +112,7 @@ spec fn is_covered(id: Text, keeper: Text, ids: [Text], messages: [Message]) -> 
   }
 }
 
-// Rules 2 and 8: this is the entry of the quotation's source. Either it has the very words that are
+// Rule 2: this is the entry of the quotation's source. Either it has the very words that are
 // quoted, in the same places, and any subject that's printed, or it shows them as a difference. It
 // also shows each passage that the quotation adds or removes.
 pub spec fn Entry.accounts_for(
