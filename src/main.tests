@@ -56,6 +56,14 @@ test "a member replaces the password that the admin chose" with scenarios {
   })
 }
 
+test "logging out ends just that session" with scenarios {
+  with_server(() => {
+    (first, second) = (hire("ann", :reporter), log_in("ann"))
+    expect second.post("/logout", "").status() == 204
+    expect second.get("/batches").status() == 401 and first.get("/batches").status() == 200
+  })
+}
+
 test "a batch is begun once for each idempotency key, even across a crash" with scenarios {
   with_server(() => {
     chief = log_in("chief").with_header("idempotency-key", "k")
@@ -216,6 +224,51 @@ test "only the latest proposal is accepted, while it's current, and that's final
     for reply in [accept(ed, batch, latest), propose(ed, batch), upload(ed, batch, [answered])] {
       expect reply.status() == 409 and reply.text_at("error") == "accepted"
     }
+  })
+}
+
+test "a batch says who accepted it and when, and can't be accepted with no proposal"
+    with scenarios {
+  with_server(() => {
+    (ann, ed) = (hire("ann", :reporter), hire("ed", :editor))
+    batch = batch_of(ann, [asked])
+    refused = ed.post("{batch}/accept", `{"proposal":"none"}`)
+    expect refused.status() == 409 and refused.text_at("error") == "no_proposal"
+    expect not ed.get(batch).body.contains("accepted_")
+
+    (proposal, before) = (propose(ann, batch), Clock.now())
+    expect accept(ed, batch, proposal).status() == 200
+    shown = json.decode<batches.BatchReply>(ann.get(batch).body)
+    expect shown.accepted_by == ann.get("/members").text_at("members.2.id")
+    expect shown.accepted_at is some(time) and before - 1s <= time <= Clock.now()
+  })
+}
+
+test "a batch that joins two threads replaces both, and the first one's id stays" with scenarios {
+  with_server(() => {
+    ed = hire("ed", :editor)
+    first = offer_of(ed, [
+      mail("Ann", "09:05", "Pay it.", "Message-ID: <1@x>"),
+      mail("Cy", "11:31", "Noted, thanks.", "Message-ID: <3@x>\nIn-Reply-To: <2@x>"),
+    ])
+    expect accept(ed, first.batch, first.proposal).status() == 200
+    expect read_threads(ed, "/reading-list").keys() == first.ids
+
+    second = offer_of(ed, [mail("Bo", "10:12", "Why?", "Message-ID: <2@x>\nIn-Reply-To: <1@x>")])
+    expect second.proposal.json_at("replaces") == json.encode(first.ids)
+    expect accept(ed, second.batch, second.proposal).status() == 200
+    expect read_threads(ed, "/reading-list").keys() == [first.ids[0]]
+    expect read_entries(ed, "/reading-list").map(entry => entry.id)
+      == [first.ids[0], second.ids[0], first.ids[1]]
+    expect ed.get("/reading-list/{first.ids[1]}").status() == 404
+  })
+}
+
+test "a page has from 1 to 500 items" with scenarios {
+  with_server(() => {
+    chief = log_in("chief")
+    expect [0, 1, 500, 501].map(limit => chief.get("/reading-list?limit={limit}").status())
+      == [400, 200, 200, 400]
   })
 }
 
@@ -970,6 +1023,20 @@ test "a quotation that swaps two links is a difference" with scenarios {
   })
 }
 
+test "links that one quotation adds aren't compared with a later one's" with scenarios {
+  (pay, evil) = ("<https://pay.city.example/17>", "<https://evil.example/17>")
+  texts: List<Text> = [
+    anns_saying("Approve or Reject by Friday."),
+    bos_quoting(anns_saying("Approve{pay} or Reject{evil} by Friday.")),
+    cys_quoting(bos_quoting(anns_saying("Approve{evil} or Reject{pay} by Friday."))),
+  ]
+  with_server(() => {
+    offer = offer_of(log_in("chief"), texts.map(text => text[..]))
+    expect offer.entries.map(entry => entry.contained_in) == [offer.ids[2], offer.ids[2], none]
+    expect offer.kinds() == [[], [], []]
+  })
+}
+
 test "a passage's last link is its own, even on the next line" with scenarios {
   with_server(() => {
     chief = log_in("chief")
@@ -1023,6 +1090,45 @@ test "a line that begins with > counts when its message is quoted" with scenario
     entry = anns_entry(chief, anns_saying(bids), wrapped.replace("Approve", "Reject"))
     expect entry.differences.flat_map(each => each.changes else []).map(change => change.text)
       == ["Approve", "Reject", "bids that are > 5000 dollars only."]
+  })
+}
+
+// Each difference's kind, with the words that it removes and adds.
+fn EntryView.edits(self) -> List<(views.DifferenceKind?, List<Text>)> {
+  @differences.map(difference => {
+    edits = (difference.changes else []).filter(change => change.kind is not :same)
+    (difference.kind, edits.map(change => "{change.kind}: {change.text}"))
+  })
+}
+
+test "marked lines right below an Outlook header are taken for the whole quotation" with scenarios {
+  body = ">15 ppb at the school\nPlease retest.\nAnn"
+  with_server(() => {
+    entry = anns_entry(log_in("chief"), anns_saying(body), body)
+    expect entry.status is :kept
+    expect entry.edits() == [(:shortened, ["removed: Please retest. Ann"])]
+  })
+}
+
+test "a space or a > within a line counts in a message that has marked lines" with scenarios {
+  (own, quoted, kind, edits): (Str, Str, views.DifferenceKind, List<Text>) = each(
+    ("Pay nowhere.", "Pay now here.", :reworded, ["removed: nowhere.", "added: now here."]),
+    ("Bids > 5000 only.", "Bids 5000 only.", :shortened, ["removed: >"]),
+  )
+  rest = "\n> Cash only.\nAnn"
+  with_server(() => {
+    entry = anns_entry(log_in("chief"), anns_saying(own + rest), quoted + rest)
+    expect entry.status is :kept and entry.edits() == [(kind, edits)]
+  })
+}
+
+test "a misquotation with no heading is matched by its words" with scenarios {
+  body = "Please do not pay the Delta invoice until the board has met."
+  reply = bos.replace("-----Original Message-----\n{anns}", "> {body.replace("not ", "")}")
+  with_server(() => {
+    entry = offer_of(log_in("chief"), [anns_saying(body), reply]).entries[0]
+    expect entry.status is :kept and entry.edits() == [(:shortened, ["removed: not"])]
+    expect entry.differences[0].matched_by is :words
   })
 }
 
