@@ -6,6 +6,7 @@ import ./mail/body { Body, without_marks }
 import ./mail/decoding
 import ./mail/header { Header }
 import ./mail/links { Linked }
+import ./mail/redline
 import ./mail/signs { Signs }
 import ./mail/wording { Change, Spelling, Wording }
 import ./paging { Wanted }
@@ -183,9 +184,9 @@ fn versions_of(text: Str, own: Linked, view: DifferenceView) -> (Spelling, Spell
   signs = Signs.of(own.wording, other.wording)
   (original, quoted) = (without_marks(text, signs), without_marks(view.text, signs))
   (before, after) = if signs.is_empty() {
-    links.with_changed(own, other)
+    redline.with_changed_links(own, other)
   } else {
-    links.with_changed(links.read(original), links.read(quoted))
+    redline.with_changed_links(links.read(original), links.read(quoted))
   }
 
   if after.wording() != before.wording() or view.exchange is not none or view.subject is not none {
@@ -195,7 +196,7 @@ fn versions_of(text: Str, own: Linked, view: DifferenceView) -> (Spelling, Spell
   // Until the next acceptance, the reading list may have an older build's difference, for a link
   // that was read from HTML without its mailto:.
   if links.distinct(own.links) == links.distinct(other.links) and original.contains(" <mailto:") {
-    return links.with_changed(links.read(original.replace(" <mailto:", " <")), other)
+    return redline.with_changed_links(links.read(original.replace(" <mailto:", " <")), other)
   }
 
   // It may also have one for a link that's only added. Otherwise the link that's been changed is a

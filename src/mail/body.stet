@@ -5,6 +5,7 @@ part marked, proofs/body
 import xxh
 import ./decoding { Attached, characters_with, Ids }
 import ./header { ends_sentence, full_line_bytes, Header, starts_in_lower_case }
+import ./html_links
 import ./identity
 import ./links { Link, Unlinked }
 import ./passages { Passage, Passages }
@@ -699,7 +700,7 @@ fn Body.add_block(edit self, take block: Block) {
   claim @characters() == (old self).characters() + characters((old block).text)
 
   proof wording.grows_in_order([], [], characters(block.text))
-  block.unlinked = links.found_or_implied(block.text, @html_targets).map(found => Frozen.of(found))
+  block.unlinked = html_links.found_in(block.text, @html_targets).map(found => Frozen.of(found))
   block.words = if @voices[block.voice].is_bare { Wording(block.text) } else { none }
   if block.role is :passage(declared) {
     edit speaker = @voices[block.voice]

@@ -3,7 +3,7 @@ part proofs/links
 
 import diff
 import unicode
-import ./wording { appears_in_order, characters, Spelling, Wording }
+import ./wording { appears_in_order, characters, Wording }
 
 // `at` is where it stood in the text that's left, or where its word ends in the wording. `target`
 // has its scheme in lower case, and leaves out any link within it.
@@ -81,44 +81,6 @@ pub fn found_in(text: Str) -> Unlinked? {
   if found.links.is_empty() { none } else { found }
 }
 
-// The same, for a text that was read from HTML with links to those targets. None is written after a
-// label that shows its address, so this gives each such address a link that repeats it.
-pub fn found_or_implied(text: Str, targets: Set<Text>) -> Unlinked? {
-  claim if result is some(found) { appears_in_order(characters(found.text), characters(text)) }
-
-  if targets.is_empty() { return found_in(text) }
-  var found = take_out(text)
-  linked = Set.of(found.links.map(link => link.at))
-  implied = implied_in(found.text, targets).filter(link => not linked.has(link.at))
-  found.links = (implied + found.links).sorted_by(link => link.at)
-  if found.links.is_empty() { none } else { found }
-}
-
-fn implied_in(text: Str, targets: Set<Text>) -> List<Link> {
-  var found = List<Link>(), rest = text
-  while not rest.is_empty() {
-    (word, after) = unicode.split_prefix_where(rest, c => not is_around_address(c))
-    label = word.trim_end_chars(ascii_set(".,:!?"))
-    target = if label.find_bytes("http") is some(at) and label.contains("://") {
-      copy label[at..]
-    } else {
-      "mailto:{label.cut_last(':').1 else label}"
-    }
-
-    if label != "" and targets.has(target) {
-      found.push(Link { at: text.size - rest.size + label.size, target, is_echo: true })
-    }
-
-    rest = unicode.split_prefix_where(after, is_around_address).1
-  }
-
-  found
-}
-
-fn is_around_address(c: Char) -> Bool {
-  c.is_space() or c is '<' | '>' | '(' | ')' | '[' | ']' | '"' | '“' | '”' | ';' | '|'
-}
-
 pub fn begins_with_one(line: Str) -> Bool {
   line.trim_start().strip_prefix("<") is some(rest)
     and scheme_size(rest) is not none
@@ -157,33 +119,9 @@ fn ends_in_address(text: Str, address: Str) -> Bool {
   last.is_space() or last is '<' | '(' | '[' | '"' | ':' or before.ends_with("://")
 }
 
-// Lines from `start` up to `end` that are one line once their links are out.
-pub data Row { text: Text, start: Size, end: Size }
-
-// A line that begins with a link stays apart from the one above, unless it goes on with its word.
-pub fn rows_of(lines: [Str]) -> List<Row> {
-  left = take_out(lines.join("\n"))
-  joins = Set.of(left.breaks.filter(each => left.is_within_word(each)).map(each => each.offset))
-  var rows = List<Row>(), offset = 0, last_written = 0
-  for at, line in lines {
-    if line.find('<') is some(first) and joins.has(offset + first) {
-      rows.truncate(last_written + 1)
-      rows[last_written].end = at + 1
-    } else {
-      rows.push(Row { text: take_out(line).text, start: at, end: at + 1 })
-      if not unicode.trim(rows[rows.size - 1].text).is_empty() { last_written = rows.size - 1 }
-    }
-
-    offset += line.size + 1
-  }
-
-  for edit row in rows {
-    if row.end > row.start + 1 {
-      row.text = take_out(lines[row.start..row.end].join("\n")).text
-    }
-  }
-
-  rows
+// The offset in the whole text of each link that begins a line, and is within a word from above.
+pub fn Unlinked.line_joins(self) -> Set<Size> {
+  Set.of(@breaks.filter(each => @is_within_word(each)).map(each => each.offset))
 }
 
 // A link that no longer stands where it was cut is within another.
@@ -340,7 +278,7 @@ fn Link.is_like(self, other: Link) -> Bool {
 }
 
 // Just its place and its target, which is all that tells one changed link from another.
-fn Link.plain(self) -> Link { Link { ..self, is_echo: false, is_spaced: false } }
+pub fn Link.plain(self) -> Link { Link { ..self, is_echo: false, is_spaced: false } }
 
 // Gives each once, however often it's repeated and however it's wrapped.
 pub fn distinct(links: [Link]) -> List<Link> {
@@ -364,28 +302,4 @@ pub fn read(text: Str) -> Linked {
   left = take_out(text)
   links = left.add_to(edit words)
   Linked { text: left.text, wording: words, links }
-}
-
-// The two texts, with just the links that have been changed between them as words.
-pub fn with_changed(one: Linked, other: Linked) -> (Spelling, Spelling) {
-  if one.links.is_empty() or other.links.is_empty() {
-    return (one.put_back([]), other.put_back([]))
-  }
-
-  gone = changed(carried(other.links, other.wording, one.wording), one.links)
-  new = changed(carried(one.links, one.wording, other.wording), other.links)
-  (one.put_back(gone), other.put_back(new))
-}
-
-// The text, with each of these of its links as words, once.
-fn Linked.put_back(self, links: [Link]) -> Spelling {
-  var seen = Set<Link>(), pieces = List<(Size, Text)>()
-  for link in links {
-    space = if link.is_spaced { " " } else { "" }
-    if seen.add(link.plain()) {
-      pieces.push((link.at - link.inset, "{space}<{link.target}>"))
-    }
-  }
-
-  Spelling(@text).with_added(pieces)
 }

@@ -1,3 +1,5 @@
+import ../plan/samples { LinkPiece }
+
 fn targets_in(text: Str) -> List<Text> { take_out(text).links.map(link => link.target) }
 
 test "a link goes, with the white space before it" {
@@ -46,7 +48,10 @@ test "a link is an echo only if all of its address is just before it" {
   expect take_out(text).links.map(link => link.is_echo) == [is_echo]
 }
 
-// Goes by the ticket's words: takes out the last link, which has no other within it, and repeats.
+expect take_out("a.example<HTTP://a.example<http://a.example>>").links.all(link => link.is_echo)
+
+// A slow model of the search. It takes out the last link, which has no other within it, and
+// repeats.
 fn slowly_without_links(text: Str) -> (Text, Int) {
   var chars = text.char_list(), count = 0
   for start in reverse 0..chars.size {
@@ -65,51 +70,12 @@ fn slowly_without_links(text: Str) -> (Text, Int) {
   (chars.map(c => "{c}").join(""), count)
 }
 
-table Piece | text: Str {
-  mail      | "<mailto:"
-  phone     | "<TEL:"
-  whole     | "<tel:1>"
-  site      | "<https://"
-  opening   | "<"
-  closing   | ">"
-  word      | "é-1"
-  space     | " "
-  new_line  | "\n"
-  wide      | "\u{3000}"
-}
-
-test "links are found as a slow search finds them" (pieces: [Piece]) {
+test "links are found as a slow search finds them" (pieces: [LinkPiece]) {
   text = pieces.first_items(40).map(piece => piece.text).join("")
   found = take_out(text)
   expect (found.text, found.links.size) == slowly_without_links(text)
   expect found.links.map(link => link.at).is_sorted()
   expect found.links.all(link => link.at <= found.text.size)
-}
-
-test "a link keeps its place in its word, however the text is wrapped" {
-  found = read(
-    each(
-      "<tel:0> A well-<tel:1>known 請<tel:2>求 fi<tel:3>rm<tel:4>.",
-      "<tel:0>A\n  well-\n<tel:1>\nknown\u{a0}請<tel:2>\n求 fi\n<tel:3>rm.\n<tel:4>",
-    )
-  )
-  expect found.put_back(found.links).wording()
-    == Wording("<tel:0> A well- <tel:1> known 請 <tel:2> 求 fi <tel:3> rm. <tel:4>")
-}
-
-test "any text's links can be put back among its words" (pieces: [Piece], above: Text) {
-  var words = Wording(above)
-  left = take_out(pieces.map(piece => piece.text).join(""))
-  found = left.add_to(edit words)
-  linked = Linked { text: "{above}\n{left.text}", wording: words, links: found }
-  expect linked.put_back([]).wording() == words
-  at_ends = found.map(link => Link { ..link, inset: 0 })
-  expect linked.put_back(at_ends).wording().shortens_to(words)
-
-  // One within a word breaks it in two.
-  marked = linked.put_back(found.map(link => Link { ..link, target: "tel:" })).wording()
-  expect marked.spaced.replace("<tel:>", "").replace(" ", "")
-    == words.spaced.replace("<tel:>", "").replace(" ", "")
 }
 
 fn changed_targets(original: Str, quoted: Str) -> List<Text> {
@@ -145,35 +111,4 @@ test "a link that's replaced or moved is changed" {
     ("Call Ann<tel:1>, not Bo", "Call Ann, not Bo<tel:1>", ["tel:1"]),
   )
   expect changed_targets(one, opening + other) == targets
-}
-
-test "a line is joined to the one above only if its link is within a word" {
-  rows = rows_of(["a", "", "<tel:1>", " <tel:2>, b", "<tel:3> c<tel:4", "<tel:4>> d", "<tel:5>"])
-  expect rows.map(row => (row.text, row.start)) == [("a, b", 0), (" c d", 4), ("", 6)]
-}
-
-expect rows_of(["a", "<tel:1> <tel:2>, b", "<tel:3><tel:4> c"]).map(row => row.text)
-  == ["a, b", " c"]
-
-test "any rows in a row have the words of their lines" (pieces: [Piece], one: u8, other: u8) {
-  text = pieces.map(piece => piece.text).join("")
-  lines = text.split('\n').list()
-  all = rows_of(lines)
-  expect all.sum(row => row.end - row.start) == lines.size
-  (first, last) = (Int(one) % all.size, Int(other) % all.size)
-  if first > last { return }
-  expect Wording(all[first..=last].map(row => row.text).join("\n"))
-    == read(lines[all[first].start..all[last].end].join("\n")).wording
-}
-
-expect take_out("a.example<HTTP://a.example<http://a.example>>").links.all(link => link.is_echo)
-
-test "rows have the words of their text, however its links and breaks are mixed" {
-  var text = "a"
-  for _ in 0..4 {
-    text.add(each("\n<tel:1>", "\n<tel:", " <tel:1>", ">", "b", "\n"))
-  }
-
-  expect Wording(rows_of(text.split('\n').list()).map(row => row.text).join("\n"))
-    == read(text).wording
 }

@@ -182,7 +182,7 @@ fn Body.with_signs(self, block: Block, signs: Signs, marks: Int, above: Wording)
   claim characters(result.compared()) == characters(block.compared())
 
   text = signs.restore(block.text, marks, above)
-  unlinked = links.found_or_implied(text, @html_targets).map(found => Frozen.of(found))
+  unlinked = html_links.found_in(text, @html_targets).map(found => Frozen.of(found))
   signed = Block { voice: block.voice, role: block.role, text, unlinked }
 
   // A > that fell within a link would end it early.

@@ -1,7 +1,7 @@
 // The disclaimers and banners that have been declared.
 import ./body
-import ./links
 import ./patterns { Match, Patterns }
+import ./rows { rows_of }
 import ./wording { Wording }
 
 pub data Passage { text: Text, wording: Wording }
@@ -23,8 +23,8 @@ pub fn Passages.new(declared: [Text] = []) -> Passages {
 // Each match's `pattern` is a place in `all`. Links are ignored, in the lines as in the passages.
 pub fn Passages.find(self, lines: [Str]) -> List<Match> {
   if not lines.any(line => line.has('<')) { return @patterns.find(lines) }
-  rows = links.rows_of(lines)
-  @patterns.find(rows.map(row => row.text[..])).map(found => {
-    Match { ..found, start: rows[found.start].start, end: rows[found.end - 1].end }
+  joined = rows_of(lines)
+  @patterns.find(joined.map(row => row.text[..])).map(found => {
+    Match { ..found, start: joined[found.start].start, end: joined[found.end - 1].end }
   })
 }

@@ -46,3 +46,17 @@ pub fn attached(message: Str) -> Text { "Content-Type: message/rfc822\n\n{messag
 pub fn in_base64(message: Str) -> Text {
   "Content-Type: message/rfc822\nContent-Transfer-Encoding: base64\n\n{codec.base64(message)}"
 }
+
+// The parts that links are made of, to be drawn in any order.
+pub table LinkPiece | text: Str {
+  mail              | "<mailto:"
+  phone             | "<TEL:"
+  whole             | "<tel:1>"
+  site              | "<https://"
+  opening           | "<"
+  closing           | ">"
+  word              | "é-1"
+  space             | " "
+  new_line          | "\n"
+  wide              | "\u{3000}"
+}
