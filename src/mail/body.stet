@@ -10,6 +10,7 @@ import ./identity
 import ./links { Link, Unlinked }
 import ./passages { Passage, Passages }
 import ./printings { Printing }
+import ./relinking
 import ./signs { behind_marks, Signs }
 import ./wording { appears_in_order, characters, characters_join, is_written, Wording }
 
@@ -61,6 +62,13 @@ pub fn Voice.rearranges(self, original: Voice) -> Bool {
     and @wording == original.wording
 }
 
+// Whether it has other words than the original, or has moved an answer or changed a link of theirs.
+pub fn Voice.misquotes(self, original: Voice) -> Bool {
+  @wording != original.wording
+    or @rearranges(original)
+    or not relinking.between(original, self).on_words.is_empty()
+}
+
 // Those that come right after a passage go with it.
 fn Voice.add_links(edit self, take found: List<Link>) {
   if edit @printings.last() is some(last) {
@@ -71,6 +79,10 @@ fn Voice.add_links(edit self, take found: List<Link>) {
   @links.append(found)
 }
 
+pub fn Voice.has_links(self) -> Bool {
+  not @links.is_empty() or @printings.any(printing => printing.has_links())
+}
+
 // Its own, and those of its passages.
 pub fn Voice.all_links(self) -> List<Link> {
   @links + @printings.flat_map(printing => printing.links + printing.below)
@@ -79,39 +91,6 @@ pub fn Voice.all_links(self) -> List<Link> {
 // Whether a link begins a passage or follows one, so that the word that it's on takes working out.
 pub fn Voice.has_link_at_edge(self) -> Bool {
   @printings.any(each => each.links.first()?.at == 0 or not each.below.is_empty())
-}
-
-// Whether it has replaced, swapped or moved any of the original's links, even in a passage.
-pub fn Voice.relinks(self, original: Voice) -> Bool {
-  not @changed_links(original).is_empty() or not @relinked_passages(original).is_empty()
-}
-
-// Its links outside passages that take the place of the original's, or that it has moved.
-pub fn Voice.changed_links(self, original: Voice) -> List<Link> {
-  claim if @wording == original.wording and links.change_one(original.links, @links) {
-    result.size > 0 or @has_link_at_edge() or original.has_link_at_edge()
-  }
-
-  found = if @has_link_at_edge() or original.has_link_at_edge() {
-    List<Link>()
-  } else {
-    links.changed_between(original.links, original.wording, @links, @wording)
-  }
-
-  others = printings.changed_links(self, original).filter(((_, passage)) => passage is none)
-  links.distinct(found + others.map(((link, _)) => link))
-}
-
-// Each passage in which it has changed the original's links, followed by the new ones.
-pub fn Voice.relinked_passages(self, original: Voice) -> List<Text> {
-  var changed = Map<Text, List<Link>>()
-  for (link, passage) in printings.changed_links(self, original) {
-    changed.get_or_insert(passage else continue, []).push(link)
-  }
-
-  changed.map(
-    (text, found) => text + links.distinct(found).map(link => " <{link.target}>").join("")
-  )
 }
 
 // A heading introduces its voice. A passage is text, but isn't compared.

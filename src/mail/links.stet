@@ -1,7 +1,6 @@
 // The links that a mail program writes after their labels, as in "Ann<mailto:ann@city.example>".
 part proofs/links
 
-import diff
 import unicode
 import ./wording { appears_in_order, characters, Wording }
 
@@ -163,120 +162,6 @@ fn closing_punctuation(word: Str) -> Str {
   unicode.split_suffix_where(word, c => c == '>' or unicode.category(c).label.starts_with("P")).1
 }
 
-// Where these links of one wording would stand in another. Those whose word is gone are left out.
-pub fn carried(links: [Link], source: Wording, other: Wording) -> List<Link> {
-  claim if source == other { result == links }
-
-  if source == other { return links }
-  carried_by(shared_words(source, other), links)
-}
-
-fn carried_by(ends: Map<Int, Int>, links: [Link]) -> List<Link> {
-  links.filter_map(link => Link { ..link, at: try ends.get(link.at) })
-}
-
-// Where each word that they share ends in `other`, by where it ends in `source`.
-fn shared_words(source: Wording, other: Wording) -> Map<Int, Int> {
-  (before, after) = (source.words(), other.words())
-  var ends = Map<Int, Int>(), end = 0, other_end = 0
-  ends[0] = 0
-  for step in diff.items(before, after) {
-    if step is :same(at, _) | :removed(at) { end += 1 + before[at].size }
-    if step is :same(_, at) | :added(at) { other_end += 1 + after[at].size }
-    if step is :same(_, _) { ends[end] = other_end }
-  }
-
-  ends
-}
-
-// The links that a quotation has changed. If it drops a word that had one, that includes any new
-// link on a word that it adds.
-pub fn changed_between(
-  before: [Link],
-  source: Wording,
-  after: [Link],
-  quoted: Wording,
-) -> List<Link> {
-  claim if source == quoted and change_one(before, after) { result.size > 0 }
-
-  if before.is_empty() or after.is_empty() { return [] }
-  if source == quoted { return changed(before, after) }
-  ends = shared_words(source, quoted)
-  kept = carried_by(ends, before)
-  found = changed(kept, after)
-  if kept.size == before.size { return found }
-  shared = Set.of(ends.values())
-  new = after.filter(link => not link.is_echo and not shared.has(link.at))
-  if new.is_empty() { return found }
-  known = Set.of(before.map(link => link.target))
-  found + new.filter(link => not known.has(link.target))
-}
-
-spec fn is_among(link: Link, links: [Link]) -> Bool {
-  any each in links {
-    each.at == link.at and each.inset == link.inset and each.target == link.target
-  }
-}
-
-// Whether some word has lost a link and gained another, or a link has left one place for another,
-// unless both only repeat an address.
-pub spec fn change_one(before: [Link], after: [Link]) -> Bool {
-  any gone in before {
-    not is_among(gone, after) and any new in after {
-      (new.at == gone.at or new.target == gone.target)
-        and not is_among(new, before)
-        and not (gone.is_echo and new.is_echo)
-    }
-  }
-}
-
-// The links of `after` that aren't just added: each takes the place of another, or has been moved.
-// Both lists are of one wording, and in its order.
-pub fn changed(before: [Link], after: [Link]) -> List<Link> {
-  claim if change_one(before, after) { result.size > 0 }
-
-  if before == after { return [] }
-  gone = not_among(before, after)
-  emptied = Set.of(gone.map(link => (link.at, link.is_echo)))
-  loose = Set.of(gone.map(link => (link.target, link.is_echo)))
-  found = not_among(after, before).filter(link => {
-    emptied.has((link.at, false))
-      or loose.has((link.target, false))
-      or not link.is_echo and (emptied.has((link.at, true)) or loose.has((link.target, true)))
-  })
-
-  (found + out_of_turn(before, after)).sorted_by(link => (link.at, -Int(link.inset)))
-}
-
-// Where a word has several links, adding some or leaving some out keeps the rest in order. For each
-// word where it hasn't, this returns the links that have another's turn.
-fn out_of_turn(before: [Link], after: [Link]) -> List<Link> {
-  piles = before.chunks_by(link => link.at).filter(pile => pile.size > 1)
-  var found = List<Link>()
-  for pile in after.chunks_by(link => link.at) {
-    was = piles.get(piles.partition_point(each => each[0].at < pile[0].at)) else break
-    if was[0].at != pile[0].at or is_within(pile, was) or is_within(was, pile) { continue }
-    for at, link in pile.first_items(was.size) {
-      if not link.is_like(was[at]) { found.push(link) }
-    }
-  }
-
-  found
-}
-
-fn is_within(part: [Link], whole: [Link]) -> Bool {
-  var found = 0
-  for link in whole {
-    if part.get(found) is some(wanted) and wanted.is_like(link) { found += 1 }
-  }
-
-  found == part.size
-}
-
-fn Link.is_like(self, other: Link) -> Bool {
-  @is_echo and other.is_echo or @inset == other.inset and @target == other.target
-}
-
 // Just its place and its target, which is all that tells one changed link from another.
 pub fn Link.plain(self) -> Link { Link { ..self, is_echo: false, is_spaced: false } }
 
@@ -285,13 +170,6 @@ pub fn distinct(links: [Link]) -> List<Link> {
   claim if links.size > 0 { result.size > 0 }
 
   Set.of(links.map(link => link.plain())).keys()
-}
-
-fn not_among(links: [Link], others: [Link]) -> List<Link> {
-  claim every link in links { is_among(link, others) or result.has(link) }
-
-  seen = Set.of(others.map(link => (link.at, link.inset, link.target)))
-  links.filter(link => not seen.has((link.at, link.inset, link.target)))
 }
 
 // A text without its links, its wording, and the links that stand in that.

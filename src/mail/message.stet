@@ -1,10 +1,11 @@
 // An uploaded message, ready to be compared with others.
+import ../rules/changed_links
 import ./body { Body, Outline, Voice }
 import ./decoding { File }
 import ./header { Header }
 import ./identity
-import ./links { Link }
 import ./passages { Passages }
+import ./relinking { Relinking }
 import ./signs { Signs }
 import ./stamps { Stamps }
 import ./wording { appears_in_order, characters, Wording }
@@ -129,6 +130,12 @@ pub inline fn Place.against<R: Owned>(
   messages[@message].body.against(@voice, messages[original.message].body, original.voice, compare)
 }
 
+// The links of the original that this quotation has changed.
+pub fn Place.relinking(self, original: Place, messages: [Message]) -> Relinking {
+  if messages[@message].targets.is_empty() { return Relinking {} }
+  @against(original, messages, (quoted, own) => relinking.between(own, quoted))
+}
+
 // A place's wording, for claims. One that doesn't exist has no words.
 pub spec fn Place.words(self, messages: [Message]) -> [u8] {
   if messages.get(@message) is some(message) and message.body.voices.get(@voice) is some(voice) {
@@ -191,9 +198,7 @@ pub spec fn Place.is_exactly(self, original: Place, messages: [Message]) -> Bool
   quoted = voice_at(self, messages) else return false
   written = voice_at(original, messages) else return false
   (quoted.answers == written.answers or quoted.quoted_size != written.quoted_size)
-    and (not links.change_one(written.links, quoted.links)
-      or quoted.has_link_at_edge()
-      or written.has_link_at_edge())
+    and not changed_links.has_any_outside_passages(written, quoted)
 }
 
 // The subject that a quotation prints, for claims.
@@ -281,9 +286,9 @@ pub fn Message.has_all_text(self, voice: Size, other: Message) -> Bool {
 
   if not other.is_fully_read or not @passages.has_all(other.passages) { return false }
   if other.targets.any((target, is_own) => is_own and not @targets.has(target)) { return false }
-  if not other.targets.is_empty()
-      and @body.against(voice, other.body, 0, (quoted, own) => quoted.relinks(own)) {
-    return false
+  if not other.targets.is_empty() {
+    changed = @body.against(voice, other.body, 0, (quoted, own) => relinking.between(own, quoted))
+    if not changed.is_empty() { return false }
   }
 
   if not @has_body(voice, other) { return false }

@@ -1,4 +1,6 @@
-// Compares the links of two voices that have passages, which needn't stand in the same places.
+// Works out which word each link of two voices is on, so that they can be compared. That takes some
+// care if they have passages, which needn't stand in the same places.
+import ../rules/changed_links { passage_links, placed_links, word_above }
 import ./body { Voice }
 import ./links { Link }
 
@@ -8,44 +10,41 @@ pub data Printing { text: Text, at: Size, end: Size, links: List<Link>, below: L
 
 pub fn Printing.has_links(self) -> Bool { not @links.is_empty() or not @below.is_empty() }
 
-// Each link that `quoted` has changed, with its passage if it's in one. There are none unless some
-// passage has a link.
-pub fn changed_links(quoted: Voice, original: Voice) -> List<(Link, Str?)> {
-  from quoted
+// Where a word ends: in the printing with that number, or in its voice's own wording if that's 0.
+pub data Spot { printing: Size = 0, at: Size }
 
-  if not has_links(quoted) and not has_links(original) { return [] }
+pub fn Spot.is_own_word(self) -> Bool { @printing == 0 }
 
-  // Each printing is given offsets past the end of the wording, which it shares with its partner.
-  var starts: List<Size> = [quoted.wording.spaced.size]
-  for end in original.printings.map(each => each.end) + quoted.printings.map(each => each.end) {
-    starts.push(starts[starts.size - 1] + end + 1)
+// A link and its word. If it has a `passage`, a change to it is shown as a change to that.
+pub data Placed { link: read Link, spot: Spot, passage: Str? = none }
+
+// A printing has the same number as its partner in the other voice, if it has one.
+pub data Pairing { number: Size, has_partner: Bool }
+
+// Returns one for each printing of the original, and one for each of the quotation.
+pub fn pair(original: [Printing], quoted: [Printing]) -> (List<Pairing>, List<Pairing>) {
+  // Partners make no difference unless there's a link to place.
+  partners: List<Size?> = if original.any(each => each.has_links())
+      or quoted.any(each => each.has_links()) {
+    partners_of(quoted, original)
+  } else {
+    List.filled(quoted.size, none)
   }
 
-  partners = partners_of(quoted.printings, original.printings)
-  taken = Set.of(partners)
-  var before = List<Link>(), on_words = copy original.links
-  for (link, _, is_on_word) in placed(original, at => (starts[at], taken.has(at))) {
-    if is_on_word { on_words.push(link) } else { before.push(link) }
+  var originals =
+    List.filled_by(original.size, at => Pairing { number: at + 1, has_partner: false })
+  var quotations = List<Pairing>()
+  for at, partner in partners {
+    if partner is some(found) {
+      originals[found].has_partner = true
+      quotations.push(originals[found])
+    } else {
+      quotations.push(Pairing { number: original.size + at + 1, has_partner: false })
+    }
   }
 
-  var after = copy quoted.links, owners = Map<(Size, Text), Size?>()
-  for (link, owner, _) in placed(quoted, at => {
-    (starts[partners[at] else (original.printings.size + at)], partners[at] is not none)
-  }) {
-    after.push(link)
-    owners[(link.at, link.target)] = owner
-  }
-
-  before.append(links.carried(on_words, original.wording, quoted.wording))
-  before.sort_by_int(link => link.at)
-  after.sort_by_int(link => link.at)
-  links.changed(before, after).map(link => {
-    owner = owners.get((link.at, link.target)) else none
-    (link, owner.map(at => quoted.printings[at].text[..]))
-  })
+  (originals, quotations)
 }
-
-fn has_links(voice: Voice) -> Bool { voice.printings.any(printing => printing.has_links()) }
 
 // Which of the original's each one is. That's one in the same place, or else the first that's left.
 fn partners_of(quoted: [Printing], original: [Printing]) -> List<Size?> {
@@ -71,30 +70,48 @@ fn Printing.key(self, is_by_place: Bool) -> (Text, Size) {
   (@text, if is_by_place { @at } else { 0 })
 }
 
-// The links in and below a voice's passages, each with the printing that it's shown with, and
-// whether it's on one of the voice's own words. `slot_of` gives where a printing's offsets start,
-// and whether it has a partner.
-//
-// Wrapping may put a link on the next line, so one that begins a passage or follows it is on the
-// word before. That isn't a word of a passage that the other voice lacks.
-fn placed(voice: Voice, slot_of: fn(Size) -> (Size, Bool)) -> List<(Link, Size?, Bool)> {
-  var found = List<(Link, Size?, Bool)>(), last_word: Size = 0, last_owner: Size? = none
+// Places links that are outside any passage.
+pub fn on_own_words(links: [Link]) -> List<Placed> {
+  links.map(link => Placed { link, spot: Spot { at: link.at } })
+}
+
+// Places all of the voice's links. Wrapping may put one on the next line, so one that begins a
+// passage or follows it is on the word before. That isn't a word of a passage that has no partner.
+pub fn place_links(voice: Voice, pairings: [Pairing]) -> List<Placed> {
+  from voice
+  claim result == placed_links(voice, pairings)
+
+  var placed = on_own_words(voice.links), last_word = Spot { at: 0 }, last_passage: Str? = none
   for at, printing in voice.printings {
+    invariant placed
+      == voice.links.map(link => Placed { link, spot: Spot { at: link.at } })
+        + passage_links(voice.printings[..at], pairings)
+    invariant if at > 0 {
+      (last_word, last_passage)
+        == word_above(voice.printings[at - 1].at, voice.printings[..at], pairings)
+    }
+
     if voice.printings.get(at - 1)?.at != printing.at {
-      (last_word, last_owner) = (printing.at, none)
+      (last_word, last_passage) = (Spot { at: printing.at }, none)
     }
 
-    (start, has_partner) = slot_of(at)
-    for link in printing.links {
-      word = if link.at == 0 { last_word } else { start + link.at }
-      found.push((Link { ..link, at: word }, at, link.at == 0 and last_owner is none))
+    Pairing { number, has_partner } = pairings[at]
+    placed.append(printing.links.map(link => Placed {
+      link,
+      spot: if link.at == 0 { last_word } else { Spot { printing: number, at: link.at } },
+      passage: printing.text,
+    }))
+
+    if has_partner {
+      (last_word, last_passage) = (Spot { printing: number, at: printing.end }, printing.text)
     }
 
-    if has_partner { (last_word, last_owner) = (start + printing.end, at) }
-    for link in printing.below {
-      found.push((Link { ..link, at: last_word }, last_owner, last_owner is none))
-    }
+    placed.append(printing.below.map(link => Placed {
+      link,
+      spot: last_word,
+      passage: last_passage,
+    }))
   }
 
-  found
+  placed
 }

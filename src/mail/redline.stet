@@ -1,15 +1,11 @@
 // Prepares a message and a quotation of it for showing what has changed, word by word.
 import ./links { Link, Linked }
+import ./relinking
 import ./wording { Spelling }
 
 // The two texts, with just the links that have been changed between them as words.
 pub fn with_changed_links(one: Linked, other: Linked) -> (Spelling, Spelling) {
-  if one.links.is_empty() or other.links.is_empty() {
-    return (put_back(one, []), put_back(other, []))
-  }
-
-  gone = links.changed(links.carried(other.links, other.wording, one.wording), one.links)
-  new = links.changed(links.carried(one.links, one.wording, other.wording), other.links)
+  (gone, new) = (relinking.between_texts(other, one), relinking.between_texts(one, other))
   (put_back(one, gone), put_back(other, new))
 }
 

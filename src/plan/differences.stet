@@ -41,7 +41,7 @@ pub fn find(messages: [Message], sources: Sources) -> Map<Version, List<Quotatio
         none
       }
 
-      links = sources.changed_links(messages, quotation)
+      links = sources.all[quotation.source].relinking(quotation.place, messages).on_words
       version = Version {
         source: quotation.source,
         words: quoted.wording.spaced,

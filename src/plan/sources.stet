@@ -5,8 +5,8 @@ part parts
 import ../mail/body { Voice }
 import ../mail/header { Header }
 import ../mail/identity { People, Sent }
-import ../mail/links { Link }
 import ../mail/message { Message, Place }
+import ../mail/relinking { Relinking }
 import ../mail/wording { characters, Wording }
 import ./catalog { Catalog }
 import ./likeness { Evidence, Fit, Grounds, Traits }
@@ -21,28 +21,16 @@ pub data Source {
   linked: List<Place> = [],  // Copies of it that have links which `place` lacks.
 }
 
-// The links outside passages that a quotation has changed in any of its copies.
-fn Source.changed_links(self, quoted: Place, messages: [Message]) -> List<Link> {
-  @to_compare(quoted, messages).flat_map(each => {
-    quoted.against(each, messages, (voice, own) => voice.changed_links(own))
-  })
-}
+// The links that a quotation has changed in any of its copies.
+pub fn Source.relinking(self, quoted: Place, messages: [Message]) -> Relinking {
+  var found = quoted.relinking(@place, messages)
+  for other in @linked {
+    more = quoted.relinking(other, messages)
+    found.on_words.append(more.on_words)
+    found.passages.append(more.passages)
+  }
 
-pub fn Source.relinked_passages(self, quoted: Place, messages: [Message]) -> List<Text> {
-  if messages[quoted.message].passages.is_empty() { return [] }
-  @to_compare(quoted, messages).flat_map(each => {
-    quoted.against(each, messages, (voice, own) => voice.relinked_passages(own))
-  })
-}
-
-// The places whose links a quotation might have changed.
-fn Source.to_compare(self, quoted: Place, messages: [Message]) -> List<Place> {
-  if messages[quoted.message].targets.is_empty() { [] } else { [@place] + @linked }
-}
-
-fn Source.is_relinked_by(self, quoted: Place, messages: [Message]) -> Bool {
-  not @changed_links(quoted, messages).is_empty()
-    or not @relinked_passages(quoted, messages).is_empty()
+  found
 }
 
 // Notes another place that has its words, if that has a link which the rest lack.
@@ -79,20 +67,13 @@ pub data Sources {
   parts: List<Place> = [],
 }
 
-// Whether the quotation's wording or subject isn't exactly its source's, or it changes a link.
+// Whether the quotation's wording or subject isn't exactly its source's, or it changes a link
+// outside any passage. The source's later copies add nothing to compare but their links.
 pub fn Sources.differs(self, messages: [Message], quotation: Quotation) -> Bool {
-  source = @all[quotation.source]
-  quotation.place.against(source.place, messages, (quoted, own) => {
-    quoted.wording != own.wording
-      or quoted.rearranges(own)
-      or not quoted.changed_links(own).is_empty()
-  })
+  (place, source) = (quotation.place, @all[quotation.source])
+  place.against(source.place, messages, (quoted, own) => quoted.misquotes(own))
     or @is_retitled(messages, quotation)
-    or not source.linked.is_empty() and not @changed_links(messages, quotation).is_empty()
-}
-
-pub fn Sources.changed_links(self, messages: [Message], quotation: Quotation) -> List<Link> {
-  @all[quotation.source].changed_links(quotation.place, messages)
+    or source.linked.any(other => not place.relinking(other, messages).on_words.is_empty())
 }
 
 // Whether it prints a subject, and that isn't its source's.
@@ -295,7 +276,7 @@ fn is_copy(messages: [Message], source: Source, place: Place, traits: Traits) ->
     and place.against(
       source.place,
       messages,
-      (voice, own) => voice.wording == own.wording and not voice.relinks(own),
+      (voice, own) => voice.wording == own.wording and relinking.between(own, voice).is_empty(),
     )
 }
 
@@ -443,7 +424,7 @@ fn Finder.best_of(
     if is_part_of_same(source.place, place, traits, messages) { return none }
     is_exact = fit is :equal
       and place.outline(messages).digest == source.place.outline(messages).digest
-      and not source.is_relinked_by(place, messages)
+      and source.relinking(place, messages).is_empty()
     rank = (Int(grounds), Int(fit), is_exact, evidence.time is :agrees, evidence.is_same_topic, -at)
     some((rank, Quotation { place, source: at, grounds }))
   })
@@ -528,7 +509,7 @@ fn Finder.reconstruct(
   }
 
   if place.outline(messages).digest == source.place.outline(messages).digest
-      and not source.is_relinked_by(place, messages) {
+      and source.relinking(place, messages).is_empty() {
     source.add_copy(place, messages)
   }
 

@@ -410,7 +410,8 @@ fn relinkings(
 ) -> List<PassageChange> {
   var groups = Map<Text, List<Quotation>>()
   for quotation in quotations {
-    for text in source.relinked_passages(quotation.place, messages) {
+    if messages[quotation.place.message].passages.is_empty() { continue }
+    for text in source.relinking(quotation.place, messages).passages {
       groups.get_or_insert(text, []).push(quotation)
     }
   }
