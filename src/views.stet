@@ -2,7 +2,8 @@
 import error
 import json { Json }
 import server/http
-import ./mail/body { Body, without_marks }
+import ./mail/body { Body }
+import ./mail/body_lines { without_marks }
 import ./mail/decoding
 import ./mail/header { Header }
 import ./mail/links { Linked }

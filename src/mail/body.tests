@@ -1,3 +1,5 @@
+import ./header { Header }
+
 // Each voice as "who quotes it, its sender: its words".
 fn voices(text: Str) -> List<Text> {
   Body(text).voices.map(voice => {

@@ -242,17 +242,3 @@ pub fn Body.text_with_marked(self, voice: Size) -> Text {
   proof piece_is_added("", text)
   text.trim()
 }
-
-// Reads such a text back: it loses the marks that begin its lines, unless they're signs.
-pub fn without_marks(text: Str, known: Signs = Signs()) -> Text {
-  if not text.starts_with(">") and not text.contains("\n>") { return text }
-  lines = text.split('\n').map(line => read_line(line))
-  var unmarked = "", above = Wording("")
-  for run in lines.chunks_by(line => line.depth) {
-    piece = known.restore(run.map(line => line.text).join("\n"), run[0].depth, above)
-    above.add_text(links.take_out(piece).text)
-    unmarked.add("{piece}\n")
-  }
-
-  unmarked
-}

@@ -1,6 +1,6 @@
 // An uploaded message, ready to be compared with others.
 import ../rules/changed_links
-import ./body { Body, Outline, Voice }
+import ./body { Body, Outline }
 import ./decoding { File }
 import ./header { Header }
 import ./identity
@@ -8,6 +8,7 @@ import ./passages { Passages }
 import ./relinking { Relinking }
 import ./signs { Signs }
 import ./stamps { Stamps }
+import ./voices { Voice }
 import ./wording { appears_in_order, characters, Wording }
 
 pub type Message {

@@ -1,5 +1,5 @@
 // The disclaimers and banners that have been declared.
-import ./body
+import ./body_lines { unmarked_wording }
 import ./patterns { Match, Patterns }
 import ./rows { rows_of }
 import ./wording { Wording }
@@ -13,7 +13,7 @@ pub type Passages { pub readonly all: List<Passage>, patterns: Patterns }
 pub fn Passages.new(declared: [Text] = []) -> Passages {
   var all = List<Passage>(), seen = Set<Text>()
   for text in declared {
-    words = body.unmarked_wording(text)
+    words = unmarked_wording(text)
     if seen.add(words.spaced) { all.push(Passage { text, wording: words }) }
   }
 

@@ -1,8 +1,8 @@
 // Works out which word each link of two voices is on, so that they can be compared. That takes some
 // care if they have passages, which needn't stand in the same places.
 import ../rules/changed_links { passage_links, placed_links, word_above }
-import ./body { Voice }
 import ./links { Link }
+import ./voices { Voice }
 
 // One appearance of a passage, `at` an offset in its voice's wording. Its `links` stand in its own
 // wording, whose last word ends at `end`. Those `below` it come before the voice's next word.

@@ -2,9 +2,9 @@
 // putting one in another's place, swapping two or moving one is.
 import diff
 import ../rules/changed_links { is_among, is_changed, is_outside_passages }
-import ./body { Voice }
 import ./links { Link, Linked }
 import ./printings { on_own_words, place_links, Placed, Spot }
+import ./voices { Voice }
 import ./wording { Wording }
 
 pub data Relinking {

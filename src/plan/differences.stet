@@ -1,7 +1,7 @@
 // Collects the quotations whose wording or subject isn't their source's.
-import ../mail/body { Answer }
 import ../mail/links { Link }
 import ../mail/message { Message }
+import ../mail/voices { Answer }
 import ../mail/wording { Wording }
 import ./sources { Quotation, Sources }
 

@@ -2,11 +2,11 @@
 // sent once, but may have been uploaded several times, or only quoted.
 part parts
 
-import ../mail/body { Voice }
 import ../mail/header { Header }
 import ../mail/identity { People, Sent }
 import ../mail/message { Message, Place }
 import ../mail/relinking { Relinking }
+import ../mail/voices { Voice }
 import ../mail/wording { characters, Wording }
 import ./catalog { Catalog }
 import ./likeness { Evidence, Fit, Grounds, Traits }

@@ -1,6 +1,6 @@
 // Rule 2 on links: what it means for a quotation with its original's words to have changed one.
-import ../mail/body { Voice }
 import ../mail/printings { Pairing, Placed, Printing, Spot }
+import ../mail/voices { Voice }
 
 // Whether some link has been replaced, swapped or moved, in a passage or outside one.
 pub spec fn has_any(original: Voice, quoted: Voice) -> Bool {
