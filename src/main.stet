@@ -2,12 +2,12 @@
 // be read. mail/ reads one message, plan/ compares many, and the rest are the routes and the store.
 //
 // What enforces each rule in NOTES.md:
-// 1. Nothing is set aside unless it's all in a kept message: `Message.covers` says what that means,
-//    and `threads.rebuild` claims it of every thread. What decoding reads is only tested.
+// 1. Nothing is set aside unless it's all in a kept message: rules/nothing_lost.stet says what that
+//    means, and `rebuilding.rebuild` claims it of every thread. What decoding reads is only tested.
 // 2. A differing quotation is shown, as a difference or a passage change: the claims of
-//    `threads.rebuild` and `views.thread_view`. `Place.is_exactly` says which changes those cover,
-//    and plan/threads.tests draws the other ways to change a link or to mark a line.
-// 3. A reconstruction is labeled: the claims of `threads.rebuild` and `views.entry_view`.
+//    `rebuilding.rebuild` and `views.thread_view`. rules/faithfulness.stet says which changes those
+//    cover, and plan/rebuilding.tests draws the other ways to change a link or to mark a line.
+// 3. A reconstruction is labeled: the claims of `rebuilding.rebuild` and `views.entry_view`.
 // 4. No upload is changed or destroyed: `State.rules`. That splitting a file loses no line is only
 //    tested, in mail/mailbox.tests.
 // 5. Only an editor's acceptance changes the reading list, and just as proposed: `State.rules`.

@@ -11,6 +11,7 @@ import ./mail/message { Message }
 import ./mail/passages { Passages }
 import ./mail/stamps { Stamps }
 import ./paging { Page, Wanted }
+import ./plan/rebuilding
 import ./plan/threads { Counts, Thread }
 import ./state { Applied, Boilerplate, database, FilledGap, Proposal, State, Tally }
 import ./views { ThreadSummary, ThreadView }
@@ -58,7 +59,7 @@ fn draft_for(state: State, batch_id: Str) -> Draft {
     }
   }
 
-  rebuilt = threads.rebuild(ids, messages, gaps)
+  rebuilt = rebuilding.rebuild(ids, messages, gaps)
   (replaces, proposed) = changes(listed, rebuilt.threads)
   var counts = Counts {}
   for _, thread in proposed { counts.add(thread.value) }

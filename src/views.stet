@@ -12,6 +12,7 @@ import ./mail/signs { Signs }
 import ./mail/wording { Change, Spelling, Wording }
 import ./paging { Wanted }
 import ./plan/threads { Basis, Counts, Difference, Entry, PassageChange, Thread }
+import ./rules/reader_told { has_text_of, shows }
 import ./state { State }
 
 pub data ThreadSummary is Json { id: Text, subject: Text, counts: Counts }
@@ -54,44 +55,15 @@ pub data EntryView is Json {
 pub const reconstruction_notice =
   "Reconstructed from quotations. No upload was found to be this message."
 
-const partly_read_notice = "The upload may say more than is shown here."
-
-// Whether the reader is told all that the entry says.
-pub spec fn EntryView.shows(self, entry: Entry) -> Bool {
-  has_its_standing = match entry.standing {
-    :kept => @status is :kept and @text is not none
-    :set_aside(keeper) => @status is :set_aside and @contained_in == keeper
-    :reconstructed(found) =>
-      @status is :reconstructed and @notice == reconstruction_notice and @text == found.text
-  }
-
-  @id == entry.id
-    and has_its_standing
-    and @passage_changes == entry.passage_changes
-    and @differences.size == entry.differences.size
-    and every at, shown in @differences {
-      shown.text == entry.differences[at].text
-        and shown.exchange == entry.differences[at].exchange
-        and shown.subject == entry.differences[at].subject
-        and shown.quoted_in == entry.differences[at].quoted_in
-    }
-}
-
-pub spec fn EntryView.has_text_of(self, decoded: decoding.Decoded) -> Bool {
-  @text == decoded.whole_text()
-    and @header == decoded.header
-    and (@asides else []) == decoded.asides
-    and @files == decoded.files.map(file => file.name)
-    and (decoded.is_fully_read or @notice == partly_read_notice)
-}
+pub const partly_read_notice = "The upload may say more than is shown here."
 
 pub fn entry_view(state: State, entry: Entry) -> EntryView {
-  claim result.shows(entry)
+  claim shows(result, entry)
 
   // What's shown as kept is the upload itself, with all of its text.
   claim if result.status is :kept {
     state.uploads.row(entry.id) is some(upload)
-      and result.has_text_of(decoding.decode(upload.bytes, state.proposed_stamps(upload.batch)))
+      and has_text_of(result, decoding.decode(upload.bytes, state.proposed_stamps(upload.batch)))
   }
 
   // Rule 8: kept or set aside, an upload is shown with each stamp that's taken out of it.
@@ -229,7 +201,7 @@ pub fn thread_view(state: State, id: Str, thread: Thread, wanted: Wanted) -> Thr
     (start == thread.entries.size or result.items.size > 0)
       and start + result.items.size <= thread.entries.size
       and result.next == thread.entries.get(start + result.items.size)?.id
-      and every at, item in result.items { item.shows(thread.entries[start + at]) }
+      and every at, item in result.items { shows(item, thread.entries[start + at]) }
   }
 
   start = if wanted.from.is_empty() {

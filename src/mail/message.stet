@@ -1,5 +1,5 @@
 // An uploaded message, ready to be compared with others.
-import ../rules/changed_links
+import ../rules/nothing_lost { covers }
 import ./body { Body, Outline }
 import ./decoding { File }
 import ./header { Header }
@@ -159,11 +159,11 @@ pub spec fn Place.written_with_marked(self, messages: [Message]) -> [Int] {
   }
 }
 
-spec fn Place.said_with_marked(self, messages: [Message]) -> [Int] {
+pub spec fn Place.said_with_marked(self, messages: [Message]) -> [Int] {
   if messages.get(@message) is some(message) { message.body.said_with_marked(@voice) } else { [] }
 }
 
-spec fn Place.has_marked(self, messages: [Message]) -> Bool {
+pub spec fn Place.has_marked(self, messages: [Message]) -> Bool {
   messages.get(@message) is some(message) and message.body.has_marked(@voice)
 }
 
@@ -173,33 +173,8 @@ pub spec fn Place.says(self, words: [u8], messages: [Message]) -> Bool {
     and (@has_marked(messages) or words == @words(messages))
 }
 
-// Whether the text is that of this place, or of one whose words differ only in their links.
-pub spec fn Place.is_shown_by(self, text: Text, messages: [Message]) -> Bool {
-  any other: Place {
-    @has_words_of(other, messages) and characters(text) == other.written_with_marked(messages)
-  }
-}
-
-pub spec fn Place.has_words_of(self, other: Place, messages: [Message]) -> Bool {
-  @said_with_marked(messages) == other.said_with_marked(messages)
-    and (@has_marked(messages)
-      or other.has_marked(messages)
-      or @words(messages) == other.words(messages))
-}
-
 pub spec fn Place.has_passage(self, text: Text, messages: [Message]) -> Bool {
   messages.get(@message) is some(message) and message.body.has_passage_in(@voice, text)
-}
-
-// Whether the two places have the same words, counting their marked lines. If neither has any, they
-// also take the same turns with what they quote, and no link has been replaced or moved.
-pub spec fn Place.is_exactly(self, original: Place, messages: [Message]) -> Bool {
-  if not @has_words_of(original, messages) { return false }
-  if @has_marked(messages) or original.has_marked(messages) { return true }
-  quoted = voice_at(self, messages) else return false
-  written = voice_at(original, messages) else return false
-  (quoted.answers == written.answers or quoted.quoted_size != written.quoted_size)
-    and not changed_links.has_any_outside_passages(written, quoted)
 }
 
 // The subject that a quotation prints, for claims.
@@ -207,46 +182,8 @@ pub spec fn Place.printed_subject(self, messages: [Message]) -> [u8] {
   if voice_at(self, messages) is some(voice) { voice.header.subject } else { "" }
 }
 
-// Whether this place has no subject, or the same as the original apart from its marks.
-pub spec fn Place.keeps_subject(self, original: Place, messages: [Message]) -> Bool {
-  topic_at(self, messages) is none or topic_at(self, messages) == topic_at(original, messages)
-}
-
-spec fn topic_at(place: Place, messages: [Message]) -> Wording? {
-  if place.voice == 0 {
-    (try messages.get(place.message)).topic
-  } else {
-    (try voice_at(place, messages)).topic
-  }
-}
-
-spec fn voice_at(place: Place, messages: [Message]) -> Voice? {
+pub spec fn voice_at(place: Place, messages: [Message]) -> Voice? {
   (try messages.get(place.message)).body.voices.get(place.voice)
-}
-
-// What it means for a reader of this message to miss nothing that `other` says.
-pub spec fn Message.covers(self, other: Message) -> Bool {
-  opaque
-  other.is_fully_read
-    and appears_in_order(other.body.compared_characters(), @body.characters())
-    and every text: Text {
-      if other.body.has_passage(text) { @body.has_passage(text) }
-    }
-    and every target: Text {
-      if other.body.has_own_link(target) { @body.has_link(target) }
-    }
-    and @mentions(other.topic, @topic)
-    and @mentions(other.listed_files, @listed_files)
-    and every aside in other.asides {
-      @mentions(aside, @captions) or any own in @asides { own.has_unbroken(aside) }
-    }
-    and every file in other.files {
-      any own in @files { own.name == file.name and own.digest == file.digest }
-    }
-}
-
-spec fn Message.mentions(self, words: Wording, field: Wording) -> Bool {
-  field.has_unbroken(words) or @wording.has_unbroken(words) or @linked_headings.has_unbroken(words)
 }
 
 fn Message.body_has(self, words: Wording) -> Bool {
@@ -282,7 +219,7 @@ pub fn Message.has_body(self, voice: Size, other: Message) -> Bool {
 // Whether all of `other`'s text appears in this message, with its body unbroken in the given voice,
 // and its passages and links anywhere, so long as that voice hasn't changed them.
 pub fn Message.has_all_text(self, voice: Size, other: Message) -> Bool {
-  claim if result { @covers(other) }
+  claim if result { covers(self, other) }
   claim if result { @has_body(voice, other) }
 
   if not other.is_fully_read or not @passages.has_all(other.passages) { return false }

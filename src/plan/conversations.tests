@@ -1,9 +1,10 @@
 import ./samples { mail, quote, read_all, request }
+import ./search
 
 // Each conversation as its senders, with whom each one answers.
 fn outline(texts: [Text]) -> List<Text> {
   messages = read_all(texts)
-  found = sources.find(messages)
+  found = search.find(messages)
   turns = find(messages, found)
   var outlines = Map<Size, List<Text>>()
   for source in List.filled_by(turns.size, at => at).sorted_by(at => turns[at].order) {

@@ -3,6 +3,8 @@ import ../mail/links { Link }
 import ../mail/message { Message }
 import ../mail/voices { Answer }
 import ../mail/wording { Wording }
+import ../rules/differences_shown { is_new_subject }
+import ../rules/faithfulness { is_faithful }
 import ./sources { Quotation, Sources }
 
 // One way of misquoting a source. It has `answers` if only their places are wrong, and a `subject`
@@ -22,7 +24,7 @@ pub fn find(messages: [Message], sources: Sources) -> Map<Version, List<Quotatio
     every quotation in group {
       quotation.source == key.source
         and quotation.place.says(key.words, messages)
-        and sources.is_new_subject(key.subject, quotation, messages)
+        and is_new_subject(sources, key.subject, quotation, messages)
     }
   }
 
@@ -65,6 +67,6 @@ pub spec fn is_collected(
   sources: Sources,
 ) -> Bool {
   source = sources.all.get(quotation.source) else return false
-  quotation.is_faithful(source, messages)
+  is_faithful(quotation, source, messages)
     or quotation.place.message < messages.size and any _, group in groups { group.has(quotation) }
 }

@@ -1,11 +1,11 @@
 // Two versions of a message may mark different lines of it. Those lines then look like a
 // misquotation of that message, or of each other, but they're only a part of it, and it's compared
 // as a whole.
-part of sources
+part of search
 
 fn set_parts_apart(edit found: Sources, messages: [Message]) {
   claim found.all == (old found).all and found.of_upload == (old found).of_upload
-  claim if (old found).cover(messages) { found.cover(messages) }
+  claim if all_have_sources((old found), messages) { all_have_sources(found, messages) }
   claim every quotation in (old found).quotations {
     found.quotations.has(quotation)
       or is_bare(quotation.place, messages) and found.parts.has(quotation.place)
@@ -14,7 +14,8 @@ fn set_parts_apart(edit found: Sources, messages: [Message]) {
   source_at = Map.of(found.quotations, quotation => (quotation.place, quotation.source))
   var kept = List<Quotation>(), parts = copy found.parts
   for quotation in found.quotations {
-    if quotation.place.speaker(messages).is_bare and found.is_part(messages, quotation, source_at) {
+    if quotation.place.speaker(messages).is_bare
+        and is_part(found, messages, quotation, source_at) {
       parts.push(quotation.place)
     } else {
       kept.push(quotation)
@@ -38,26 +39,31 @@ fn Holder.has_same_words(self, messages: [Message]) -> Bool {
 }
 
 // From the nearest outward.
-fn Sources.holders(
-  self,
+fn holders_of(
+  found: Sources,
   messages: [Message],
   lines: Place,
   source_at: Map<Place, Size>,
 ) -> List<Holder> {
   lines.around(messages).filter_map(place => {
-    source = if place.voice == 0 { @of_upload[place.message] } else { try source_at.get(place) }
-    Holder { place, original: @all[source].place }
+    source = if place.voice == 0 {
+      found.of_upload[place.message]
+    } else {
+      try source_at.get(place)
+    }
+
+    Holder { place, original: found.all[source].place }
   })
 }
 
-fn Sources.is_part(
-  self,
+fn is_part(
+  found: Sources,
   messages: [Message],
   quotation: Quotation,
   source_at: Map<Place, Size>,
 ) -> Bool {
-  (place, original) = (quotation.place, @all[quotation.source].place)
-  holders = @holders(messages, place, source_at)
+  (place, original) = (quotation.place, found.all[quotation.source].place)
+  holders = holders_of(found, messages, place, source_at)
   compared = holders.filter(holder => holder.place != holder.original)
 
   // It's been matched to the very message that it's in.
@@ -71,10 +77,10 @@ fn Sources.is_part(
   faithful =
     Set.of(holders.filter(each => each.has_same_words(messages)).map(each => each.original))
   is_of_other_part = place.message != original.message
-    and @holders(messages, original, source_at)
+    and holders_of(found, messages, original, source_at)
       .any(other => other.has_same_words(messages) and faithful.has(other.original))
 
-  (is_of_holder or is_new or is_of_other_part) and @differs(messages, quotation)
+  (is_of_holder or is_new or is_of_other_part) and found.differs(messages, quotation)
 }
 
 // Whether these are marked lines of another quotation of the message that `quoted` is of. If so,

@@ -1,6 +1,7 @@
 // Decides which messages can be set aside.
 import ../mail/message { Message, Place }
 import ../mail/signs
+import ../rules/nothing_lost { covers }
 import ./sources { Sources }
 
 // How many kept messages are tried for each one. Giving up only means that it's kept too.
@@ -17,7 +18,7 @@ pub fn keepers(messages: [Message], sources: Sources) -> List<Place?> {
       place.message < messages.size
         and result[place.message] is none
         and messages[place.message].has_all_text(place.voice, messages[at])
-        and messages[place.message].covers(messages[at])
+        and covers(messages[place.message], messages[at])
     }
   }
 

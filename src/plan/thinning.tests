@@ -1,9 +1,10 @@
 import ./samples { banner, disclaimer, mail, marked, quote, read_all, request }
+import ./search
 
 // For each message, the one that's read for it.
 fn stand_ins(texts: [Text]) -> List<Int> {
   messages = read_all(texts)
-  found = keepers(messages, sources.find(messages))
+  found = keepers(messages, search.find(messages))
   List.filled_by(texts.size, at => found[at]?.message else at)
 }
 

@@ -1,12 +1,12 @@
 // The terms and lemmas that carry the claims of `rebuild` from the findings to the threads.
-part of threads
+part of rebuilding
 
 spec fn Findings.keeps_well(self) -> Bool {
   @ids.size == @messages.size and @keepers.size == @ids.size and every at, keeper in @keepers {
     if keeper is some(place) {
       place.message < @ids.size
         and @keepers[place.message] is none
-        and @messages[place.message].covers(@messages[at])
+        and covers(@messages[place.message], @messages[at])
     }
   }
 }
@@ -60,10 +60,6 @@ proof fn counts_match(id: Text, uploads: [Placed], others: [Placed], ids: [Text]
   claim placed_for(id, uploads + others) == ids.count_of(id)
 }
 
-spec fn names_quoter(quoted_in: [Text], quotation: Quotation, ids: [Text]) -> Bool {
-  ids.get(quotation.place.message) is some(quoter) and quoted_in.has(quoter)
-}
-
 spec fn is_listed(quotation: Quotation, listed: [List<Quotation>]) -> Bool {
   listed.get(quotation.source) is some(group) and group.has(quotation)
 }
@@ -77,7 +73,7 @@ spec fn is_shown(
 ) -> Bool {
   differing.get(quotation.source) is some(shown)
     and ids.get(quotation.place.message) is some(quoter)
-    and show(shown, quotation, quoter, found, messages)
+    and show_quotation(shown, quotation, quoter, found, messages)
 }
 
 spec fn Findings.lists_every_quotation(self) -> Bool {
@@ -87,7 +83,7 @@ spec fn Findings.lists_every_quotation(self) -> Bool {
       is_listed(quotation, @quotations)
         and quotation.place.message < @ids.size
         and @sources.all.get(quotation.source) is some(source)
-        and (quotation.is_faithful(source, @messages)
+        and (is_faithful(quotation, source, @messages)
           or is_shown(quotation, @differences, @sources, @ids, @messages))
     }
 }
@@ -120,6 +116,6 @@ spec fn Findings.is_reconstruction(self, at: Int, entry: Entry) -> Bool {
 
 spec fn Findings.is_placed(self, quotation: Quotation, placed: [Placed]) -> Bool {
   any each in placed {
-    each.entry.accounts_for(quotation, @sources, @ids, @messages)
+    accounts_for(each.entry, quotation, @sources, @ids, @messages)
   }
 }

@@ -6,6 +6,7 @@ import ./office { appears_in_order, Draft, most_letters, passage, words_of, writ
 import ./samples {
   attached, banner, disclaimer, in_base64, in_utf16, mail, quote, read_all, request, with_parts,
 }
+import ./threads { Alteration }
 
 fn rebuilt(texts: [Text], gaps: Set<Text> = Set()) -> Rebuilt {
   rebuild(List.filled_by(texts.size, at => "m{at}"), read_all(texts), gaps)
