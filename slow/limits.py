@@ -167,7 +167,7 @@ SHAPES |= {
 }
 
 
-def bare_chain(first, length, count):
+def marked_chain(first, length, count):
     """Each message has all of the one before behind marks, with no heading."""
     history = []
     for number in range(first, first + length):
@@ -185,8 +185,8 @@ def signed(number, count):
 
 # These have marked lines with no heading.
 SHAPES |= {
-    "bare_chains": lambda: ([text for n in range(2_000) for text in bare_chain(10 * n, 10, 55)], 2_000),
-    "long_bare_chain": lambda: (list(bare_chain(0, 600, 8)), 1),
+    "marked_chains": lambda: ([text for n in range(2_000) for text in marked_chain(10 * n, 10, 55)], 2_000),
+    "long_marked_chain": lambda: (list(marked_chain(0, 600, 8)), 1),
     "staircases": lambda: (quoting_each(staircase(0), [staircase(0)] * 3), 3),
     "wrapped_signs": lambda: (quoting_each(signed(0, 600_000), [signed(0, 600_000).replace(" >", "\n>")] * 7), 7),
     "many_indents": lambda: (["Ann wrote:\n> a\n> > b\n" * 100_000], 1),

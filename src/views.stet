@@ -111,7 +111,7 @@ pub fn entry_view(state: State, entry: Entry) -> EntryView {
     } else if entry.compared_text is some(compared) {
       difference_views(compared, entry.differences)
     } else {
-      difference_views(Body(decoded.text).text_of(0), entry.differences)
+      difference_views(Body(decoded.text).own_text(0), entry.differences)
     },
     passage_changes: entry.passage_changes,
   }

@@ -6,7 +6,8 @@ import ./wording { characters, Wording }
 pub type Role = words | heading | passage(declared: Text)
 
 // Lines in a row from one voice, without their quote marks, or else those of one passage. It has
-// `unlinked` if it has links. A bare voice's has its `words` too, for each voice around it.
+// `unlinked` if it has links. Marked lines keep their `words` too, since each voice around them
+// reads them again.
 pub data Block {
   voice: Size,
   role: Role,

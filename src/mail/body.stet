@@ -1,12 +1,12 @@
 // A message's body, as voices: its writer's, and one for each message that it quotes or attaches.
 part marked, proofs/body
 
-import xxh
 import ./blocks { Block }
 import ./body_lines { unmarked_wording }
 import ./decoding { Attached, characters_with }
 import ./html_links
 import ./links { Link }
+import ./outlines { Outline }
 import ./passages { Passages }
 import ./signs { behind_marks, Signs }
 import ./splitter
@@ -53,7 +53,7 @@ fn Body.add_block(edit self, take block: Block) {
 
   proof wording.grows_in_order([], [], characters(block.text))
   block.unlinked = html_links.found_in(block.text, @html_targets).map(found => Frozen.of(found))
-  block.words = if @voices[block.voice].is_bare { Wording(block.text) } else { none }
+  block.words = if @voices[block.voice].is_marked_lines { Wording(block.text) } else { none }
   if block.role is :passage(declared) {
     edit speaker = @voices[block.voice]
     speaker.passages.push_unique(declared)
@@ -98,7 +98,7 @@ spec fn said_by(voice: Int, blocks: [Block]) -> [Int] {
 }
 
 // The characters of a voice's wording, with those of its links among them.
-pub spec fn Body.written_by(self, voice: Int) -> [Int] { written_in(voice, @blocks) }
+pub spec fn Body.own_written(self, voice: Int) -> [Int] { written_in(voice, @blocks) }
 
 spec fn written_in(voice: Int, blocks: [Block]) -> [Int] {
   blocks.flat_map(block => if block.voice == voice and block.role is :words {
@@ -190,9 +190,9 @@ fn add_targets(edit targets: Map<Text, Bool>, found: [Link]) {
 }
 
 // The text of one voice, with its links, and with a blank line wherever another interrupts it.
-pub fn Body.text_of(self, voice: Size) -> Text {
+pub fn Body.own_text(self, voice: Size) -> Text {
   require voice < @voices.size
-  claim characters(result) == @written_by(voice)
+  claim characters(result) == @own_written(voice)
 
   var text = ""
   for block in @blocks {

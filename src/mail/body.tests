@@ -21,7 +21,7 @@ test "marks nest, and the writer may go on below them" {
     Cy
     """
   expect voices(text) == ["- : Done. Cy", "0 Bo: Pay it.", "1 Ann: It's due."]
-  expect Body(text).text_of(0) == "Done.\n\nCy"
+  expect Body(text).own_text(0) == "Done.\n\nCy"
   expect Body(text).wording_from(1) == Wording("Pay it. Ann wrote: It's due.")
 }
 
@@ -79,7 +79,7 @@ test "however a body is split, it has all of its words in order" (lines: List<(M
   expect body.wording_from(0) == Wording(lines.map(((_, piece)) => piece.text).join(" "))
   expect body.wording() == body.wording_from(0)
   for at, voice in body.voices {
-    expect voice.wording == Wording(body.text_of(at))
+    expect voice.wording == Wording(body.own_text(at))
     expect if voice.quoted_by is some(quoter) { quoter < at } else { at == 0 }
   }
 }
@@ -207,5 +207,5 @@ test "a heading is read past the links that pile up in it" {
 
 test "a line of no-break spaces may overflow, as it did before links were read" {
   long = "The harbor board has agreed to pay the whole of the invoice from the"
-  expect Body("> {long}\n\u{a0}\n> firm.").text_of(1) == "{long}\n\u{a0}\nfirm."
+  expect Body("> {long}\n\u{a0}\n> firm.").own_text(1) == "{long}\n\u{a0}\nfirm."
 }

@@ -1,9 +1,10 @@
-// Lines that are marked or indented, but have no heading, may be a quotation or may be the writer's
-// own. So they're a voice of their own, and also count as part of the voice around them.
+// "Marked lines" are those that are marked or indented, but have no heading. They may be a
+// quotation, or may be the writer's own. So they're a voice by themselves, and the voice around
+// them also counts them when it's read in full. places.stet says when to do that.
 part of body
 
 // Where a voice's marked lines are. `host` is the nearest voice, itself or around it, that isn't
-// bare, and `level` is how many more marks it has than that one.
+// marked lines, and `level` is how many more marks it has than that one.
 data Scope {
   host: Size,
   level: Size = 0,
@@ -12,16 +13,11 @@ data Scope {
   outline: Outline,
 }
 
-// What's known of a voice and its marked lines, without putting them together. `digest` stands for
-// their words in any order, apart from any signs.
-pub data Outline { has_marked: Bool = false, size: Int, digest: u64 }
-
 fn scopes_of(voices: [Voice], blocks: [Block]) -> List<Scope> {
   var scopes = List<Scope>()
   for at, voice in voices {
-    outline = Outline { size: voice.wording.spaced.size - 1, digest: digest_of(voice.wording) }
-    var scope = Scope { host: at, start: blocks.size, outline }
-    if voice.part_of() is some(outer) {
+    var scope = Scope { host: at, start: blocks.size, outline: Outline(voice.wording) }
+    if voice.marked_in() is some(outer) {
       (scope.host, scope.level) = (scopes[outer].host, scopes[outer].level + 1)
     }
 
@@ -33,12 +29,7 @@ fn scopes_of(voices: [Voice], blocks: [Block]) -> List<Scope> {
     inner = copy scopes[at]
     edit outer = scopes[voice.quoted_by else continue]
     outer.widen(inner.start, inner.end)
-    if not voice.is_bare { continue }
-    outer.outline = Outline {
-      has_marked: outer.outline.has_marked or inner.outline.has_marked or voice.has_text(),
-      size: outer.outline.size + inner.outline.size,
-      digest: outer.outline.digest +% inner.outline.digest,
-    }
+    if voice.is_marked_lines { outer.outline.add_marked(inner.outline, voice.has_text()) }
   }
 
   scopes
@@ -46,16 +37,6 @@ fn scopes_of(voices: [Voice], blocks: [Block]) -> List<Scope> {
 
 fn Scope.widen(edit self, start: Size, end: Size) {
   (@start, @end) = (min(@start, start), max(@end, end))
-}
-
-fn digest_of(words: Wording) -> u64 {
-  var digest: u64 = 0
-  for word in words.spaced.bytes.split(' ') {
-    rest = word[word.skip(0, ">")..]
-    if not rest.is_empty() { digest = digest +% xxh.xxh64(rest) }
-  }
-
-  digest
 }
 
 pub fn Body.outline(self, voice: Size) -> Outline { @scopes[voice].outline }
@@ -81,7 +62,7 @@ fn Body.spare_marks(self, block: Block, voice: Size) -> Int {
 }
 
 // The characters of a voice's words and of its marked lines', in the order written.
-pub spec fn Body.said_with_marked(self, voice: Int) -> [Int] {
+pub spec fn Body.full_said(self, voice: Int) -> [Int] {
   if not @has_marked(voice) { return said_by(voice, @blocks) }
   @said_among(@span(voice), voice)
 }
@@ -95,8 +76,8 @@ spec fn Body.said_among(self, blocks: [Block], voice: Int) -> [Int] {
 }
 
 // The same, with those of their links among them.
-pub spec fn Body.written_with_marked(self, voice: Int) -> [Int] {
-  if not @has_marked(voice) { return @written_by(voice) }
+pub spec fn Body.full_written(self, voice: Int) -> [Int] {
+  if not @has_marked(voice) { return @own_written(voice) }
   @written_among(@span(voice), voice)
 }
 
@@ -109,35 +90,35 @@ spec fn Body.written_among(self, blocks: [Block], voice: Int) -> [Int] {
 }
 
 // The voice as it would be if its marked lines had no marks, apart from those that are signs.
-pub fn Body.whole(self, voice: Size, signs: Signs = Signs()) -> Voice {
-  claim characters(result.wording.spaced) == @said_with_marked(voice)
+pub fn Body.full_voice(self, voice: Size, signs: Signs = Signs()) -> Voice {
+  claim characters(result.wording.spaced) == @full_said(voice)
   claim @has_marked(voice) or @voices.get(voice)?.wording == result.wording
 
   if not @outline(voice).has_marked { return @voices[voice] }
-  var whole = Voice { quoted_by: none }
+  var full = Voice { quoted_by: none }
   blocks = @span(voice)
   for at, block in blocks {
-    invariant characters(whole.wording.spaced) == @said_among(blocks[..at], voice)
+    invariant characters(full.wording.spaced) == @said_among(blocks[..at], voice)
 
     if block.role is :heading { continue }
     if not @counts(block, voice) {
       if block.role is :words and @quotes_directly(voice, block.voice) {
-        whole.quoted_size += Wording(block.compared()).spaced.size - 1
+        full.quoted_size += Wording(block.compared()).spaced.size - 1
       }
     } else if block.role is :passage(declared) {
-      _ = whole.add_printing(declared, block)
+      _ = full.add_printing(declared, block)
     } else if signs.is_empty() {
-      whole.say(block)
+      full.say(block)
     } else {
-      whole.say(@with_signs(block, signs, @spare_marks(block, voice), whole.wording))
+      full.say(@with_signs(block, signs, @spare_marks(block, voice), full.wording))
     }
   }
 
-  whole
+  full
 }
 
-// Gives `compare` a voice of each body, with its marked lines as its own.
-pub inline fn Body.against<R: Owned>(
+// Gives `compare` a full voice of each body.
+pub inline fn Body.compare_in_full<R: Owned>(
   self,
   voice: Size,
   other: Body,
@@ -148,16 +129,16 @@ pub inline fn Body.against<R: Owned>(
     return compare(@voices[voice], other.voices[other_voice])
   }
 
-  (mine, theirs) = @wholes(voice, other, other_voice)
+  (mine, theirs) = @full_voices(voice, other, other_voice)
   compare(mine, theirs)
 }
 
 // A mark in one is a sign if the other has one there.
-fn Body.wholes(self, voice: Size, other: Body, other_voice: Size) -> (Voice, Voice) {
-  claim characters(result.0.wording.spaced) == @said_with_marked(voice)
-  claim characters(result.1.wording.spaced) == other.said_with_marked(other_voice)
+fn Body.full_voices(self, voice: Size, other: Body, other_voice: Size) -> (Voice, Voice) {
+  claim characters(result.0.wording.spaced) == @full_said(voice)
+  claim characters(result.1.wording.spaced) == other.full_said(other_voice)
 
-  (mine, theirs) = (@whole(voice), other.whole(other_voice))
+  (mine, theirs) = (@full_voice(voice), other.full_voice(other_voice))
   signs = if mine.wording == theirs.wording {
     Signs()
   } else {
@@ -167,7 +148,7 @@ fn Body.wholes(self, voice: Size, other: Body, other_voice: Size) -> (Voice, Voi
   if signs.is_empty() {
     (mine, theirs)
   } else {
-    (@whole(voice, signs), other.whole(other_voice, signs))
+    (@full_voice(voice, signs), other.full_voice(other_voice, signs))
   }
 }
 
@@ -189,7 +170,7 @@ fn Body.with_signs(self, block: Block, signs: Signs, marks: Int, above: Wording)
   if signed.compared() == signs.restore(block.compared(), marks, above) { signed } else { block }
 }
 
-pub spec fn Body.has_passage_in(self, voice: Int, text: Text) -> Bool {
+pub spec fn Body.has_full_passage(self, voice: Int, text: Text) -> Bool {
   (@voices.get(voice) is some(own) and own.passages.has(text))
     or @has_marked(voice) and any block in @span(voice) {
       @counts(block, voice) and block.role is :passage(declared) and declared == text
@@ -197,8 +178,8 @@ pub spec fn Body.has_passage_in(self, voice: Int, text: Text) -> Bool {
 }
 
 // The passages of a voice and of its marked lines.
-pub fn Body.passages_in(self, voice: Size) -> List<Str> {
-  claim every text: Text { result.has(text) == @has_passage_in(voice, text) }
+pub fn Body.full_passages(self, voice: Size) -> List<Str> {
+  claim every text: Text { result.has(text) == @has_full_passage(voice, text) }
 
   var found = @voices[voice].passages.map(text => text[..])
   if not @outline(voice).has_marked { return found }
@@ -209,26 +190,28 @@ pub fn Body.passages_in(self, voice: Size) -> List<Str> {
   found
 }
 
-// The voices that this one counts as part of, from the nearest outward.
+// The voices that count this one among their marked lines, from the nearest outward.
 pub fn Body.voices_around(self, voice: Size) -> List<Size> {
   var found = List<Size>()
-  while @voices[found.last() else voice].part_of() is some(outer) { found.push(outer) }
+  while @voices[found.last() else voice].marked_in() is some(outer) { found.push(outer) }
   found
 }
 
-// Whether some of the voice's marked lines are a voice with that digest.
-pub fn Body.has_part(self, voice: Size, digest: u64) -> Bool {
-  @span(voice).any(block => @counts(block, voice) and @outline(block.voice).digest == digest)
+// Whether the voice, or some of its marked lines, have that outline's words in any order.
+pub fn Body.has_lines_like(self, voice: Size, lines: Outline) -> Bool {
+  @span(voice).any(
+    block => @counts(block, voice) and @outline(block.voice).has_same_words_in_any_order(lines)
+  )
 }
 
 // A line that overflows has no marks of its own, so all of its level's could take far more room.
 const max_shown_marks = 8
 
-// Like `text_of`, but with the voice's marked lines in their places.
-pub fn Body.text_with_marked(self, voice: Size) -> Text {
-  claim characters(result) == @written_with_marked(voice)
+// Like `own_text`, but with the voice's marked lines in their places.
+pub fn Body.full_text(self, voice: Size) -> Text {
+  claim characters(result) == @full_written(voice)
 
-  if not @outline(voice).has_marked { return @text_of(voice) }
+  if not @outline(voice).has_marked { return @own_text(voice) }
   var text = ""
   blocks = @span(voice)
   for at, block in blocks {

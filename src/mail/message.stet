@@ -1,14 +1,13 @@
 // An uploaded message, ready to be compared with others.
 import ../rules/nothing_lost { covers }
-import ./body { Body, Outline }
+import ./body { Body }
 import ./decoding { File }
 import ./header { Header }
 import ./identity
 import ./passages { Passages }
-import ./relinking { Relinking }
+import ./relinking
 import ./signs { Signs }
 import ./stamps { Stamps }
-import ./voices { Voice }
 import ./wording { appears_in_order, characters, Wording }
 
 pub type Message {
@@ -74,118 +73,6 @@ pub fn Message.new(
   }
 }
 
-// One voice of one message in a list. Voice 0 is the message's writer, and the rest are quotations.
-pub data Place { message: Size, voice: Size }
-
-pub fn Place.speaker(self, messages: [Message]) -> read Voice {
-  messages[@message].body.voices[@voice]
-}
-
-pub fn Place.wording(self, messages: [Message]) -> read Wording {
-  messages[@message].body.voices[@voice].wording
-}
-
-// Its subject without marks such as "Re:". A quotation has none unless its heading prints one.
-pub fn Place.topic(self, messages: [Message]) -> read Wording? {
-  if @voice == 0 { messages[@message].topic } else { @speaker(messages).topic }
-}
-
-pub fn Place.text(self, messages: [Message]) -> Text {
-  claim characters(result) == @written(messages)
-
-  messages[@message].body.text_of(@voice)
-}
-
-// The same, with its marked lines.
-pub fn Place.compared_text(self, messages: [Message]) -> Text {
-  claim characters(result) == @written_with_marked(messages)
-
-  messages[@message].body.text_with_marked(@voice)
-}
-
-pub fn Place.outline(self, messages: [Message]) -> Outline {
-  messages[@message].body.outline(@voice)
-}
-
-// Its voice, with its marked lines as its own.
-pub fn Place.whole(self, messages: [Message]) -> Voice { messages[@message].body.whole(@voice) }
-
-pub fn Place.passages(self, messages: [Message]) -> List<Str> {
-  claim every text: Text { result.has(text) == @has_passage(text, messages) }
-
-  messages[@message].body.passages_in(@voice)
-}
-
-// The places that this one counts as part of, from the nearest outward.
-pub fn Place.around(self, messages: [Message]) -> List<Place> {
-  messages[@message].body.voices_around(@voice).map(voice => Place { message: @message, voice })
-}
-
-// Gives `compare` the two voices, each with its marked lines as its own.
-pub inline fn Place.against<R: Owned>(
-  self,
-  original: Place,
-  messages: [Message],
-  compare: fn(Voice, Voice) -> R,
-) -> R {
-  messages[@message].body.against(@voice, messages[original.message].body, original.voice, compare)
-}
-
-// The links of the original that this quotation has changed.
-pub fn Place.relinking(self, original: Place, messages: [Message]) -> Relinking {
-  if messages[@message].targets.is_empty() { return Relinking {} }
-  @against(original, messages, (quoted, own) => relinking.between(own, quoted))
-}
-
-// A place's wording, for claims. One that doesn't exist has no words.
-pub spec fn Place.words(self, messages: [Message]) -> [u8] {
-  if messages.get(@message) is some(message) and message.body.voices.get(@voice) is some(voice) {
-    voice.wording.spaced
-  } else {
-    " "
-  }
-}
-
-// The characters of its words and its links.
-pub spec fn Place.written(self, messages: [Message]) -> [Int] {
-  if messages.get(@message) is some(message) { message.body.written_by(@voice) } else { [] }
-}
-
-pub spec fn Place.written_with_marked(self, messages: [Message]) -> [Int] {
-  if messages.get(@message) is some(message) {
-    message.body.written_with_marked(@voice)
-  } else {
-    []
-  }
-}
-
-pub spec fn Place.said_with_marked(self, messages: [Message]) -> [Int] {
-  if messages.get(@message) is some(message) { message.body.said_with_marked(@voice) } else { [] }
-}
-
-pub spec fn Place.has_marked(self, messages: [Message]) -> Bool {
-  messages.get(@message) is some(message) and message.body.has_marked(@voice)
-}
-
-// Whether these are its words, with those of any marked lines.
-pub spec fn Place.says(self, words: [u8], messages: [Message]) -> Bool {
-  characters(words) == @said_with_marked(messages)
-    and (@has_marked(messages) or words == @words(messages))
-}
-
-pub spec fn Place.has_passage(self, text: Text, messages: [Message]) -> Bool {
-  messages.get(@message) is some(message) and message.body.has_passage_in(@voice, text)
-}
-
-// The subject that a quotation prints, for claims.
-pub spec fn Place.printed_subject(self, messages: [Message]) -> [u8] {
-  if voice_at(self, messages) is some(voice) { voice.header.subject } else { "" }
-}
-
-pub spec fn voice_at(place: Place, messages: [Message]) -> Voice? {
-  (try messages.get(place.message)).body.voices.get(place.voice)
-}
-
 fn Message.body_has(self, words: Wording) -> Bool {
   @wording.contains(words) or @linked_headings.contains(words)
 }
@@ -225,7 +112,8 @@ pub fn Message.has_all_text(self, voice: Size, other: Message) -> Bool {
   if not other.is_fully_read or not @passages.has_all(other.passages) { return false }
   if other.targets.any((target, is_own) => is_own and not @targets.has(target)) { return false }
   if not other.targets.is_empty() {
-    changed = @body.against(voice, other.body, 0, (quoted, own) => relinking.between(own, quoted))
+    changed =
+      @body.compare_in_full(voice, other.body, 0, (quoted, own) => relinking.between(own, quoted))
     if not changed.is_empty() { return false }
   }
 

@@ -116,9 +116,9 @@ fn Splitter.add_run(edit self, run: [Line], depth: Size, later: [Line]) {
   }
 }
 
-// `is_marked` says that the quotation has more marks than its heading. If it hasn't, as in Outlook,
-// it takes all the later lines at that depth.
-data Heading { header: Header, line_count: Size, is_marked: Bool }
+// `quotes_deeper` says that the quotation has more marks than its heading. If it hasn't, as in
+// Outlook, it takes all the later lines at that depth.
+data Heading { header: Header, line_count: Size, quotes_deeper: Bool }
 
 fn read_heading(run: [Str], depth: Size, later: [Line]) -> Heading? {
   (printed, needs_marks) = if header.is_separator(run[0])
@@ -132,11 +132,11 @@ fn read_heading(run: [Str], depth: Size, later: [Line]) -> Heading? {
     (attribution, attribution.header.date.is_empty())
   }
 
-  is_marked = run[printed.line_count..].all(line => line.is_blank())
+  quotes_deeper = run[printed.line_count..].all(line => line.is_blank())
     and later.first_where(line => not line.text.is_blank()) is some(next)
     and next.depth > depth
-  if needs_marks and not is_marked { return none }
-  Heading { header: printed.header, line_count: printed.line_count, is_marked }
+  if needs_marks and not quotes_deeper { return none }
+  Heading { header: printed.header, line_count: printed.line_count, quotes_deeper }
 }
 
 // A memo in a body may well have "From:" or "To:", so one field isn't enough.
@@ -159,14 +159,14 @@ fn Splitter.begin_quotation(edit self, heading: Heading, depth: Size) -> Size {
   open = @path[place]
   is_begun =
     open.is_silent and place == @path.size - 1 and @voices[open.voice].header.from.is_empty()
-  is_nested = heading.is_marked and not open.has_heading
+  is_nested = heading.quotes_deeper and not open.has_heading
   if not is_begun or is_nested {
     @open_under(place, depth)
     place += 1
   }
 
   @path[place].has_heading = true
-  if heading.is_marked { @path[place].depth = depth + 1 }
+  if heading.quotes_deeper { @path[place].depth = depth + 1 }
   voice = @path[place].voice
   @voices[voice].set_header(heading.header)
   voice
@@ -190,7 +190,7 @@ fn Splitter.open_down_to(edit self, depth: Size) -> Size {
 
 fn Splitter.open_under(edit self, place: Size, depth: Size) {
   @path.truncate(place + 1)
-  @voices.push(Voice { quoted_by: @path[place].voice, is_bare: true })
+  @voices.push(Voice { quoted_by: @path[place].voice, is_marked_lines: true })
   @path.push(Open { voice: @voices.size - 1, depth })
 }
 

@@ -12,7 +12,7 @@ import ./wording { characters, Wording }
 // what it quotes in turn.
 pub data Voice {
   quoted_by: Size?,
-  is_bare: Bool = false,  // It has marks, but no heading.
+  is_marked_lines: Bool = false,  // It has marks, but no heading.
   header: Header = Header {},
   topic: Wording? = none,  // The subject that its heading prints, without marks such as "Re:".
   wording: Wording = Wording(""),
@@ -33,12 +33,12 @@ pub fn Voice.set_header(edit self, take printed: Header) {
   }
 
   @header = printed
-  @is_bare = false
+  @is_marked_lines = false
 }
 
-// The voice that it counts as part of, if it's bare.
-pub fn Voice.part_of(self) -> Size? {
-  if @is_bare { @quoted_by } else { none }
+// The voice that counts it among its marked lines, if any does.
+pub fn Voice.marked_in(self) -> Size? {
+  if @is_marked_lines { @quoted_by } else { none }
 }
 
 pub fn Voice.has_text(self) -> Bool {

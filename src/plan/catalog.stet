@@ -1,5 +1,6 @@
 // Finds the few messages that a quotation might be of, so that it needn't be compared with all.
 import xxh
+import ../mail/outlines { Outline }
 import ../mail/wording { Wording }
 import ./likeness { Traits }
 
@@ -16,8 +17,8 @@ pub type Catalog { by_clue: Map<u64, List<Size>> = Map(), by_pair: Map<u64, List
 pub fn Catalog.new() -> Catalog { Catalog {} }
 
 // From the narrowest to the widest. A clock in another zone shows another minute, and may show the
-// day before or after, so a lookup tries a `margin` of days. The `digest` counts marked lines too.
-fn clues(traits: Traits, wording: Wording, digest: u64, margin: Int) -> List<u64> {
+// day before or after, so a lookup tries a `margin` of days. The `outline` counts marked lines too.
+fn clues(traits: Traits, wording: Wording, outline: Outline, margin: Int) -> List<u64> {
   (words, topic) = (xxh.xxh64(wording.spaced), xxh.xxh64(traits.topic.spaced))
   var found = List<u64>()
   if traits.id is some(id) { found.push(xxh.xxh64("id {id}")) }
@@ -38,13 +39,13 @@ fn clues(traits: Traits, wording: Wording, digest: u64, margin: Int) -> List<u64
 
   found.push(xxh.xxh64("on {topic}", words))
   found.push(words)
-  found.push(digest)
+  found.push(outline.clue())
   found
 }
 
 // Call this again if more is learned about the source.
-pub fn Catalog.add(edit self, source: Size, traits: Traits, wording: Wording, digest: u64) {
-  for clue in clues(traits, wording, digest, margin: 0) { list_under(edit @by_clue, clue, source) }
+pub fn Catalog.add(edit self, source: Size, traits: Traits, wording: Wording, outline: Outline) {
+  for clue in clues(traits, wording, outline, margin: 0) { list_under(edit @by_clue, clue, source) }
 
   // Similar texts mostly share their lowest hashes.
   for pair in likeness.word_pairs(wording).keys().sorted().first_items(sample_size) {
@@ -58,9 +59,9 @@ fn list_under(edit index: Map<u64, List<Size>>, key: u64, source: Size) {
 }
 
 // The sources that have the same id, time or words, or the same sender and subject within a day.
-pub fn Catalog.lookup(self, traits: Traits, wording: Wording, digest: u64) -> List<Size> {
+pub fn Catalog.lookup(self, traits: Traits, wording: Wording, outline: Outline) -> List<Size> {
   var found = List<Size>()
-  for clue in clues(traits, wording, digest, margin: 1) {
+  for clue in clues(traits, wording, outline, margin: 1) {
     for source in @by_clue.get(clue) else continue { found.push_unique(source) }
   }
 

@@ -35,10 +35,10 @@ pub fn find(messages: [Message], sources: Sources) -> Map<Version, List<Quotatio
     }
 
     if sources.differs(messages, quotation) {
-      quoted = quotation.place.whole(messages)
+      quoted = quotation.place.full_voice(messages)
       answers = if sources.is_rearranged(messages, quotation) { some(quoted.answers) } else { none }
       subject = if sources.is_retitled(messages, quotation) {
-        some(Wording(quotation.place.speaker(messages).header.subject).spaced)
+        some(Wording(quotation.place.own_voice(messages).header.subject).spaced)
       } else {
         none
       }

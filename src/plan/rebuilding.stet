@@ -2,7 +2,8 @@
 part proofs/rebuilding
 
 import ../mail/header { Header }
-import ../mail/message { Message, Place }
+import ../mail/message { Message }
+import ../mail/places { Place }
 import ../mail/wording { characters }
 import ../rules/differences_shown {
   account_for_all, accounts_for, all_have_sources, names_quoter, show_passage, show_passages,
@@ -172,7 +173,7 @@ fn difference_of(
   ids: [Text],
   messages: [Message],
 ) -> Difference {
-  claim group.size > 0 and characters(result.text) == group[0].place.written_with_marked(messages)
+  claim group.size > 0 and characters(result.text) == group[0].place.full_written(messages)
   claim (result.subject is none) == (version.subject is none)
   claim if result.subject is some(text) { text.bytes == group[0].place.printed_subject(messages) }
   claim every quotation in group { names_quoter(result.quoted_in, quotation, ids) }
@@ -180,11 +181,11 @@ fn difference_of(
   is_named = group.any(quotation => quotation.grounds is some(:headers | :headers_and_words))
   place = group[0].place
   Difference {
-    text: place.compared_text(messages),
+    text: place.full_text(messages),
     quoted_in: quoters(ids, group),
     matched_by: if is_named { :headers } else { :words },
     exchange: version.answers.map(_ => messages[place.message].body.exchange_of(place.voice)),
-    subject: version.subject.map(_ => place.speaker(messages).header.subject),
+    subject: version.subject.map(_ => place.own_voice(messages).header.subject),
   }
 }
 
@@ -200,7 +201,7 @@ fn passage_changes_of(
   own: List<Text> = if source.is_reconstructed() {
     []
   } else {
-    source.place.passages(messages).map(text => copy text)
+    source.place.full_passages(messages).map(text => copy text)
   }
 
   var texts = Set.of(own), changes = List<PassageChange>()
@@ -208,11 +209,11 @@ fn passage_changes_of(
     invariant every text in own { texts.has(text) }
     invariant every done in quotations[..at] {
       every text: Text {
-        if done.place.has_passage(text, messages) { texts.has(text) }
+        if done.place.has_full_passage(text, messages) { texts.has(text) }
       }
     }
 
-    for text in quotation.place.passages(messages) { texts.add(text) }
+    for text in quotation.place.full_passages(messages) { texts.add(text) }
   }
 
   prove every text: Text { own.has(text) == source.has_passage(text, messages) }
@@ -265,12 +266,12 @@ fn passage_change(
   messages: [Message],
 ) -> PassageChange? {
   claim every quotation in quotations {
-    if quotation.place.has_passage(text, messages) != is_own {
+    if quotation.place.has_full_passage(text, messages) != is_own {
       result is some(change) and tells_of(change, text, is_own, quotation, ids)
     }
   }
 
-  changing = quotations.filter(each => each.place.passages(messages).has(text) != is_own)
+  changing = quotations.filter(each => each.place.full_passages(messages).has(text) != is_own)
   if changing.is_empty() { return none }
   PassageChange {
     text,
@@ -335,11 +336,7 @@ fn Findings.compared_text(self, source: Size) -> Text? {
   place = @sources.all[source].place
   has_passages = place.voice == 0 and not @messages[place.message].passages.is_empty()
   is_needed = has_passages or place.outline(@messages).has_marked
-  if is_needed and not @differences[source].is_empty() {
-    place.compared_text(@messages)
-  } else {
-    none
-  }
+  if is_needed and not @differences[source].is_empty() { place.full_text(@messages) } else { none }
 }
 
 fn Findings.passage_changes(self, source: Size) -> List<PassageChange> {
@@ -380,8 +377,8 @@ fn Findings.reconstructed_entry(self, at: Size) -> Placed {
 
   source = @sources.all[at]
   reconstruction = Reconstruction {
-    header: Header { ..source.header, subject: source.titled.speaker(@messages).header.subject },
-    text: source.place.text(@messages),
+    header: Header { ..source.header, subject: source.titled.own_voice(@messages).header.subject },
+    text: source.place.own_text(@messages),
     quoted_in: quoters(@ids, @quotations[at]),
   }
 

@@ -1,9 +1,10 @@
 // Works out which source each upload and each quotation is of.
-part parts
+part marked_lines
 
 import ../mail/header { Header }
 import ../mail/identity { People, Sent }
-import ../mail/message { Message, Place }
+import ../mail/message { Message }
+import ../mail/places { Place }
 import ../mail/relinking
 import ../mail/wording { Wording }
 import ../rules/differences_shown { all_have_sources, has_source_for, says_anything }
@@ -51,7 +52,7 @@ pub fn find(messages: [Message]) -> Sources {
   }
 
   finder.found.quotations.sort_by(quotation => (quotation.place.message, quotation.place.voice))
-  set_parts_apart(edit finder.found, messages)
+  unmatch_marked_lines(edit finder.found, messages)
   finder.found
 }
 
@@ -62,10 +63,10 @@ fn sort_longest_first(edit unmatched: List<Unmatched>, messages: [Message]) {
   claim every quoted in unmatched { (old unmatched).has(quoted) }
 
   unmatched.sort_by_int(
-    quoted => -quoted.place.speaker(messages).all_links().count(link => not link.is_echo)
+    quoted => -quoted.place.own_voice(messages).all_links().count(link => not link.is_echo)
   )
   unmatched.sort_by_int(quoted => -quoted.place.outline(messages).size)
-  unmatched.sort_by_int(quoted => -quoted.place.wording(messages).spaced.size)
+  unmatched.sort_by_int(quoted => -quoted.place.own_wording(messages).spaced.size)
 }
 
 // Whether the quotation has a source already, or is waiting for one.
@@ -115,7 +116,7 @@ fn Finder.add_upload(edit self, messages: [Message], at: Size) {
     id: message.id,
   }
 
-  candidates = @catalog.lookup(traits, place.wording(messages), place.outline(messages).digest)
+  candidates = @catalog.lookup(traits, place.own_wording(messages), place.outline(messages))
   earlier = candidates.first_where(source => is_copy(messages, @found.all[source], place, traits))
   source = earlier
     else @add_source(messages, Source { place, titled: place, header: message.header, traits })
@@ -127,14 +128,14 @@ fn Finder.add_upload(edit self, messages: [Message], at: Size) {
 // A dump often has a message from both its sender's mailbox and its recipient's.
 fn is_copy(messages: [Message], source: Source, place: Place, traits: Traits) -> Bool {
   (first, message) = (messages[source.place.message], messages[place.message])
-  source.place.outline(messages).digest == place.outline(messages).digest
+  source.place.has_same_words_in_any_order(place, messages)
     and source.traits.topic == traits.topic
     and (first.header.from == message.header.from
       or source.traits.sender.compare(traits.sender) is :agrees)
     and (first.header.date == message.header.date or source.traits.compare_times(traits) is :agrees)
     and (first.wording == message.wording
       or first.has_body(0, message) and message.has_body(0, first))
-    and place.against(
+    and place.compare_in_full(
       source.place,
       messages,
       (voice, own) => voice.wording == own.wording and relinking.between(own, voice).is_empty(),
@@ -149,12 +150,7 @@ fn Finder.add_source(edit self, messages: [Message], take source: Source) -> Siz
 }
 
 fn list_source(edit catalog: Catalog, at: Size, source: Source, messages: [Message]) {
-  catalog.add(
-    at,
-    source.traits,
-    source.place.wording(messages),
-    source.place.outline(messages).digest,
-  )
+  catalog.add(at, source.traits, source.place.own_wording(messages), source.place.outline(messages))
 }
 
 // Gives the source that id, unless another has it already.
@@ -246,13 +242,13 @@ fn Finder.best_match(
 ) -> Quotation? {
   claim if result is some(quotation) { quotation.place == place }
 
-  (quoted, digest) = (place.wording(messages), place.outline(messages).digest)
-  var candidates = @catalog.lookup(traits, quoted, digest).filter(source => source >= first_source)
+  (quoted, outline) = (place.own_wording(messages), place.outline(messages))
+  var candidates = @catalog.lookup(traits, quoted, outline).filter(source => source >= first_source)
 
   // Most quotations are exact, so look for that before comparing any others word by word.
   exact = candidates.filter(source => {
     original = @found.all[source].place
-    original.wording(messages) == quoted or is_marked_otherwise(place, original, messages)
+    original.own_wording(messages) == quoted or is_marked_otherwise(place, original, messages)
   })
 
   if @best_of(messages, place, traits, exact) is some(quotation)
@@ -282,9 +278,9 @@ fn Finder.best_of(
     if evidence.rules_out() or not @could_quote(place.message, at) { return none }
     (judged, fit) = judge(place, source.place, evidence, messages)
     grounds = try judged
-    if is_part_of_same(source.place, place, traits, messages) { return none }
+    if are_marked_in_same(source.place, place, traits, messages) { return none }
     is_exact = fit is :equal
-      and place.outline(messages).digest == source.place.outline(messages).digest
+      and place.has_same_words_in_any_order(source.place, messages)
       and source.relinking(place, messages).is_empty()
     rank = (Int(grounds), Int(fit), is_exact, evidence.time is :agrees, evidence.is_same_topic, -at)
     some((rank, Quotation { place, source: at, grounds }))
@@ -293,10 +289,11 @@ fn Finder.best_of(
   matches.max_by(((rank, _)) => rank).map(((_, quotation)) => quotation)
 }
 
-// Whether the two have the same words, once the marked lines that one of them has are counted.
+// Whether the two have the same words in any order, once the marked lines that one of them has are
+// counted.
 fn is_marked_otherwise(one: Place, other: Place, messages: [Message]) -> Bool {
   (mine, theirs) = (one.outline(messages), other.outline(messages))
-  (mine.has_marked or theirs.has_marked) and mine.digest == theirs.digest
+  (mine.has_marked or theirs.has_marked) and mine.has_same_words_in_any_order(theirs)
 }
 
 // Any two replies to a message may have it as their marked lines. So those help a match only if all
@@ -307,17 +304,18 @@ fn judge(
   evidence: Evidence,
   messages: [Message],
 ) -> (Grounds?, Fit) {
-  quoted = place.wording(messages)
-  fit = likeness.fit(quoted, original.wording(messages))
+  quoted = place.own_wording(messages)
+  fit = likeness.fit(quoted, original.own_wording(messages))
   has_marked = place.outline(messages).has_marked or original.outline(messages).has_marked
   is_same = is_marked_otherwise(place, original, messages)
-  counts_marked = evidence.points_to_it() or is_same and not original.wording(messages).is_empty()
+  counts_marked =
+    evidence.points_to_it() or is_same and not original.own_wording(messages).is_empty()
   if has_marked and counts_marked and fit is not :equal {
-    whole = place.whole(messages).wording
+    whole = place.full_voice(messages).wording
     whole_fit = if is_same {
       Fit.equal
     } else {
-      likeness.fit(whole, original.whole(messages).wording)
+      likeness.fit(whole, original.full_voice(messages).wording)
     }
 
     if Int(whole_fit) > Int(fit) {
@@ -369,7 +367,7 @@ fn Finder.reconstruct(
     list_source(edit @catalog, quotation.source, source, messages)
   }
 
-  if place.outline(messages).digest == source.place.outline(messages).digest
+  if place.has_same_words_in_any_order(source.place, messages)
       and source.relinking(place, messages).is_empty() {
     source.add_copy(place, messages)
   }

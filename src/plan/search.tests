@@ -14,7 +14,7 @@ test "a quotation finds its original, whether it's rewrapped, shortened or alter
     == [1]
 }
 
-test "In-Reply-To and References name the originals of bare quotations" {
+test "In-Reply-To and References name the originals of marked lines" {
   texts = [
     mail("Ann", "09:05", "Yes", "Message-ID: <1@city>"),
     mail("Bo", "09:10", "Sure?", "Message-ID: <2@city>"),

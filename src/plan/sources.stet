@@ -1,7 +1,8 @@
 // Which message each upload and each quotation is of. Such a message is a source: it was sent once,
 // but may have been uploaded several times, or only quoted.
 import ../mail/header { Header }
-import ../mail/message { Message, Place }
+import ../mail/message { Message }
+import ../mail/places { Place }
 import ../mail/relinking { Relinking }
 import ./likeness { Grounds, Traits }
 
@@ -38,14 +39,14 @@ pub fn Source.add_copy(edit self, place: Place, messages: [Message]) {
 }
 
 fn targets_at(place: Place, messages: [Message]) -> Set<Text> {
-  Set.of(place.whole(messages).all_links().map(link => link.target))
+  Set.of(place.full_voice(messages).all_links().map(link => link.target))
 }
 
 pub fn Source.is_reconstructed(self) -> Bool { @place.voice != 0 }
 
 // A reconstruction has no passages.
 pub spec fn Source.has_passage(self, text: Text, messages: [Message]) -> Bool {
-  @place.voice == 0 and @place.has_passage(text, messages)
+  @place.voice == 0 and @place.has_full_passage(text, messages)
 }
 
 // A quotation and its source. There are no `grounds` if the source was reconstructed from it.
@@ -57,15 +58,15 @@ pub data Sources {
   quotations: List<Quotation> = [],  // in the order of their places
   by_id: Map<Text, Size> = Map(),
 
-  // Marked lines that are compared only as part of the voice around them.
-  parts: List<Place> = [],
+  // Marked lines that are compared only when the voice around them is read in full.
+  marked_without_source: List<Place> = [],
 }
 
 // Whether the quotation's wording or subject isn't exactly its source's, or it changes a link
 // outside any passage. The source's later copies add nothing to compare but their links.
 pub fn Sources.differs(self, messages: [Message], quotation: Quotation) -> Bool {
   (place, source) = (quotation.place, @all[quotation.source])
-  place.against(source.place, messages, (quoted, own) => quoted.misquotes(own))
+  place.compare_in_full(source.place, messages, (quoted, own) => quoted.misquotes(own))
     or @is_retitled(messages, quotation)
     or source.linked.any(other => not place.relinking(other, messages).on_words.is_empty())
 }
@@ -81,9 +82,9 @@ pub fn Sources.is_rearranged(self, messages: [Message], quotation: Quotation) ->
   (place, original) = (quotation.place, @all[quotation.source].place)
 
   // The questions may be among its marked lines, and then those words are in another order.
-  has_moved = place.speaker(messages).rearranges(original.speaker(messages))
-    and place.outline(messages).digest == original.outline(messages).digest
-  place.against(original, messages, (quoted, own) => {
+  has_moved = place.own_voice(messages).rearranges(original.own_voice(messages))
+    and place.has_same_words_in_any_order(original, messages)
+  place.compare_in_full(original, messages, (quoted, own) => {
     quoted.rearranges(own) or has_moved and quoted.wording != own.wording
   })
 }

@@ -1,5 +1,6 @@
 // Decides which messages can be set aside.
-import ../mail/message { Message, Place }
+import ../mail/message { Message }
+import ../mail/places { Place }
 import ../mail/signs
 import ../rules/nothing_lost { covers }
 import ./sources { Sources }

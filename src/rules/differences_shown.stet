@@ -1,21 +1,24 @@
 // Rule 2: a quotation that differs from its original is always shown. faithfulness.stet says when
 // one doesn't differ.
-import ../mail/message { Message, Place }
+import ../mail/message { Message }
+import ../mail/places { Place }
 import ../mail/voices { Voice }
 import ../mail/wording { characters }
 import ../plan/sources { Quotation, Source, Sources }
 import ../plan/threads { Difference, Entry, PassageChange, Thread }
 import ./faithfulness { has_words_of, is_faithful, keeps_subject }
 
-// Whether every quotation that says anything has been given a source, or else has no heading and is
-// one of the `parts`.
+// Whether every quotation that says anything has been given a source, or else is marked lines that
+// are listed as needing none.
 pub spec fn all_have_sources(found: Sources, messages: [Message]) -> Bool {
   every at, message in messages {
     every voice in 1..message.body.voices.size {
       if says_anything(message.body.voices[voice]) {
         has_source_for(found, at, voice)
-          or message.body.voices[voice].is_bare
-            and any part in found.parts { part.message == at and part.voice == voice }
+          or message.body.voices[voice].is_marked_lines
+            and any lines in found.marked_without_source {
+              lines.message == at and lines.voice == voice
+            }
       }
     }
   }
@@ -62,7 +65,7 @@ pub spec fn accounts_for(
   quoter = ids.get(quotation.place.message) else return false
   is_of_source = if entry.standing is :reconstructed(rebuilt) {
     source.place.voice != 0
-      and characters(rebuilt.text) == source.place.written(messages)
+      and characters(rebuilt.text) == source.place.own_written(messages)
       and rebuilt.header.subject.bytes == source.titled.printed_subject(messages)
       and rebuilt.quoted_in.has(quoter)
   } else {
@@ -98,7 +101,7 @@ pub spec fn show_passage(
   ids: [Text],
   messages: [Message],
 ) -> Bool {
-  quotation.place.has_passage(text, messages) == is_own
+  quotation.place.has_full_passage(text, messages) == is_own
     or any change in shown { tells_of(change, text, is_own, quotation, ids) }
 }
 
@@ -131,7 +134,7 @@ pub spec fn show_quotation(
 // Whether the text is that of the place, or of one whose words differ only in their links.
 spec fn is_shown_by(place: Place, text: Text, messages: [Message]) -> Bool {
   any other: Place {
-    has_words_of(place, other, messages) and characters(text) == other.written_with_marked(messages)
+    has_words_of(place, other, messages) and characters(text) == other.full_written(messages)
   }
 }
 

@@ -1,5 +1,6 @@
 // Rule 2: what it means for a quotation not to differ from its original.
-import ../mail/message { Message, Place, voice_at }
+import ../mail/message { Message }
+import ../mail/places { Place, voice_at }
 import ../mail/wording { Wording }
 import ../plan/sources { Quotation, Source }
 import ./changed_links
@@ -22,10 +23,10 @@ pub spec fn is_exactly(place: Place, original: Place, messages: [Message]) -> Bo
 }
 
 pub spec fn has_words_of(place: Place, other: Place, messages: [Message]) -> Bool {
-  place.said_with_marked(messages) == other.said_with_marked(messages)
+  place.full_said(messages) == other.full_said(messages)
     and (place.has_marked(messages)
       or other.has_marked(messages)
-      or place.words(messages) == other.words(messages))
+      or place.own_words(messages) == other.own_words(messages))
 }
 
 // Whether the place has no subject, or the same as the original apart from its marks.

@@ -108,7 +108,7 @@ spec fn Findings.is_reconstruction(self, at: Int, entry: Entry) -> Bool {
     and @differences.get(at) == entry.differences
     and @shows_passages_of(at, entry.passage_changes)
     and @sources.all.get(at) is some(source)
-    and characters(rebuilt.text) == source.place.written(@messages)
+    and characters(rebuilt.text) == source.place.own_written(@messages)
     and rebuilt.header.subject.bytes == source.titled.printed_subject(@messages)
     and @quotations.get(at) is some(group)
     and every quotation in group { names_quoter(rebuilt.quoted_in, quotation, @ids) }
