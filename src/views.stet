@@ -3,13 +3,10 @@ import error
 import json { Json }
 import server/http
 import ./mail/body { Body }
-import ./mail/body_lines { without_marks }
 import ./mail/decoding
 import ./mail/header { Header }
-import ./mail/links { Linked }
-import ./mail/redline
-import ./mail/signs { Signs }
-import ./mail/wording { Change, Spelling, Wording }
+import ./mail/redline { Original }
+import ./mail/wording { Change, Wording }
 import ./paging { Wanted }
 import ./plan/threads { Basis, Counts, Difference, Entry, PassageChange, Thread }
 import ./rules/reader_told { has_text_of, shows }
@@ -130,10 +127,11 @@ fn difference_views(text: Str, differences: [Difference]) -> List<DifferenceView
     matched_by: difference.matched_by,
   })
 
-  (written, own) = (Wording(text), links.read(without_marks(text)))
+  (written, own) = (Wording(text), Original(text))
   for at, edit view in shown {
     if at * written.spaced.size > max_compared_bytes { break }
-    (before, after) = versions_of(text, own, view)
+    is_about_text = view.exchange is none and view.subject is none
+    (before, after) = own.beside(view.text, must_differ: is_about_text)
     (original, quoted) = (before.wording(), after.wording())
     view.kind = if view.exchange is not none {
       :rearranged
@@ -149,32 +147,6 @@ fn difference_views(text: Str, differences: [Difference]) -> List<DifferenceView
   }
 
   shown
-}
-
-// The original and the quotation, as their changes show them. `own` is what `text` reads as.
-fn versions_of(text: Str, own: Linked, view: DifferenceView) -> (Spelling, Spelling) {
-  other = links.read(without_marks(view.text))
-  signs = Signs.of(own.wording, other.wording)
-  (original, quoted) = (without_marks(text, signs), without_marks(view.text, signs))
-  (before, after) = if signs.is_empty() {
-    redline.with_changed_links(own, other)
-  } else {
-    redline.with_changed_links(links.read(original), links.read(quoted))
-  }
-
-  if after.wording() != before.wording() or view.exchange is not none or view.subject is not none {
-    return (before, after)
-  }
-
-  // Until the next acceptance, the reading list may have an older build's difference, for a link
-  // that was read from HTML without its mailto:.
-  if links.distinct(own.links) == links.distinct(other.links) and original.contains(" <mailto:") {
-    return redline.with_changed_links(links.read(original.replace(" <mailto:", " <")), other)
-  }
-
-  // It may also have one for a link that's only added. Otherwise the link that's been changed is a
-  // passage's or another copy's.
-  (Spelling(original), Spelling(quoted))
 }
 
 // For the routes that show a thread, whose messages may take megabytes each. Writing the

@@ -8,7 +8,7 @@ import ./html_links
 import ./links { Link }
 import ./outlines { Outline }
 import ./passages { Passages }
-import ./signs { behind_marks, Signs }
+import ./signs { behind_marks, read_both, Signs }
 import ./splitter
 import ./voices { Voice }
 import ./wording { appears_in_order, characters, characters_join, is_written, Wording }

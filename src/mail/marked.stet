@@ -138,18 +138,10 @@ fn Body.full_voices(self, voice: Size, other: Body, other_voice: Size) -> (Voice
   claim characters(result.0.wording.spaced) == @full_said(voice)
   claim characters(result.1.wording.spaced) == other.full_said(other_voice)
 
-  (mine, theirs) = (@full_voice(voice), other.full_voice(other_voice))
-  signs = if mine.wording == theirs.wording {
-    Signs()
-  } else {
-    Signs.of(mine.wording, theirs.wording)
-  }
-
-  if signs.is_empty() {
-    (mine, theirs)
-  } else {
-    (@full_voice(voice, signs), other.full_voice(other_voice, signs))
-  }
+  read_both(
+    known => (@full_voice(voice, known), other.full_voice(other_voice, known)),
+    agree: (mine, theirs) => mine == theirs,
+  )
 }
 
 // Whether the voice, or its marked lines, quote the other one under a heading.

@@ -6,7 +6,7 @@ import ./header { Header }
 import ./identity
 import ./passages { Passages }
 import ./relinking
-import ./signs { Signs }
+import ./signs { read_both, Signs }
 import ./stamps { Stamps }
 import ./wording { appears_in_order, characters, Wording }
 
@@ -73,12 +73,13 @@ pub fn Message.new(
   }
 }
 
-fn Message.body_has(self, words: Wording) -> Bool {
+// Whether those words stand together anywhere in its body, in any voice or heading.
+fn Message.has_phrase(self, words: Wording) -> Bool {
   @wording.contains(words) or @linked_headings.contains(words)
 }
 
 // Whether the voice has `other`'s body unbroken, though a sign in one may be a mark in the other.
-pub fn Message.has_body(self, voice: Size, other: Message) -> Bool {
+pub fn Message.repeats_body_of(self, voice: Size, other: Message) -> Bool {
   claim if result {
     appears_in_order(other.body.compared_characters(), @body.characters())
   }
@@ -91,23 +92,24 @@ pub fn Message.has_body(self, voice: Size, other: Message) -> Bool {
       or @body.wording_from(voice, signed.spaced.size, found).has_unbroken(signed)
   }
 
-  quoted = @body.wording_from(voice, other.wording.spaced.size)
-  if quoted.contains(other.wording) {
-    proof wording.contained_is_in_order(quoted.spaced, other.wording.spaced, @body.characters())
-    return true
-  }
+  (quoted, wanted) = read_both(
+    known => {
+      own = if known.is_empty() { copy other.wording } else { other.body.wording(known) }
+      (@body.wording_from(voice, own.spaced.size, known), own)
+    },
+    agree: (mine, theirs) => mine.contains(theirs),
+  )
 
-  signs = Signs.of(quoted, other.wording)
-  if signs.is_empty() { return false }
-  wanted = other.body.wording(signs)
-  @body.wording_from(voice, wanted.spaced.size, signs).contains(wanted)
+  if not quoted.contains(wanted) { return false }
+  proof wording.contained_is_in_order(quoted.spaced, wanted.spaced, @body.characters())
+  true
 }
 
 // Whether all of `other`'s text appears in this message, with its body unbroken in the given voice,
 // and its passages and links anywhere, so long as that voice hasn't changed them.
 pub fn Message.has_all_text(self, voice: Size, other: Message) -> Bool {
   claim if result { covers(self, other) }
-  claim if result { @has_body(voice, other) }
+  claim if result { @repeats_body_of(voice, other) }
 
   if not other.is_fully_read or not @passages.has_all(other.passages) { return false }
   if other.targets.any((target, is_own) => is_own and not @targets.has(target)) { return false }
@@ -117,13 +119,13 @@ pub fn Message.has_all_text(self, voice: Size, other: Message) -> Bool {
     if not changed.is_empty() { return false }
   }
 
-  if not @has_body(voice, other) { return false }
-  (@topic.contains(other.topic) or @body_has(other.topic))
-    and (@listed_files.contains(other.listed_files) or @body_has(other.listed_files))
+  if not @repeats_body_of(voice, other) { return false }
+  (@topic.contains(other.topic) or @has_phrase(other.topic))
+    and (@listed_files.contains(other.listed_files) or @has_phrase(other.listed_files))
     and other.files.all(file => @files.has(file))
     and other.asides.all(
       aside => @asides.any(own => own.contains(aside))
         or @captions.contains(aside)
-        or @body_has(aside)
+        or @has_phrase(aside)
     )
 }

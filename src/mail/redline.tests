@@ -1,6 +1,5 @@
 import ../plan/samples { LinkPiece }
 import ./links { read, take_out }
-import ./wording { Wording }
 
 test "a link keeps its place in its word, however the text is wrapped" {
   found = read(

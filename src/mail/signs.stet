@@ -1,7 +1,8 @@
 // A > within a line is a sign, as in "bids > 5000", and is wording. Wrapping may bring it to the
 // start of a line, where it's read as a mark. It's told from one by another version, which has a
 // sign between the same two words.
-import ./links
+import ./links { read }
+import ./voices { Voice }
 import ./wording { characters, characters_join, Wording }
 
 // Each run of signs, with its spaces, by the word before it and the rest of the word after it.
@@ -18,6 +19,30 @@ pub fn Signs.of(one: Wording, other: Wording) -> Signs {
   }
 
   signs
+}
+
+// A version of a text, in any form that has its wording.
+pub trait Worded { as_wording(self) -> read Wording }
+
+pub Wording is Worded {
+  fn as_wording(self) -> read Wording { self }
+}
+
+pub Voice is Worded {
+  fn as_wording(self) -> read Wording { @wording }
+}
+
+// Gets two versions ready to compare. `read` gives both, with the marks that it's told are signs
+// put back. At first it's told of none. Unless the two then `agree`, it's told of those that either
+// has.
+pub inline fn read_both<T: Worded + Owned>(
+  read: fn(Signs) -> (T, T),
+  agree: fn(Wording, Wording) -> Bool,
+) -> (T, T) {
+  plain = read(Signs())
+  if agree(plain.0.as_wording(), plain.1.as_wording()) { return plain }
+  found = Signs.of(plain.0.as_wording(), plain.1.as_wording())
+  if found.is_empty() { plain } else { read(found) }
 }
 
 // A wording's size without its signs, which wrapping can't change.

@@ -134,7 +134,7 @@ fn is_copy(messages: [Message], source: Source, place: Place, traits: Traits) ->
       or source.traits.sender.compare(traits.sender) is :agrees)
     and (first.header.date == message.header.date or source.traits.compare_times(traits) is :agrees)
     and (first.wording == message.wording
-      or first.has_body(0, message) and message.has_body(0, first))
+      or first.repeats_body_of(0, message) and message.repeats_body_of(0, first))
     and place.compare_in_full(
       source.place,
       messages,
