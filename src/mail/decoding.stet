@@ -2,9 +2,13 @@
 import codec
 import sha256
 import extra/mime
+import ./encodings { from_utf16, guess_lines, is_garbled, with_plain_lines }
 import ./header { Header }
-import ./html_text
-import ./identity { Sent }
+import ./mime_parts {
+  add_nothing, all_parts, captions_in, has_text_around, is_cut_short, joined_text, passed_over,
+  starts_of, targets_in,
+}
+import ./raw_fields { ancestors_in, header_of, ids_in, is_raw, notes_in_fields }
 import ./stamps { Stamp, Stamps }
 import ./versions
 import ./wording { characters, characters_join }
@@ -55,43 +59,26 @@ pub fn Decoded.whole_text(self) -> Text {
   text
 }
 
-const raw_mail_fields: List<Text> = [
-  "message-id", "in-reply-to", "references", "received", "mime-version", "content-type",
-  "content-transfer-encoding",
-]
-
+// This makes plain lines of the upload, takes out its stamps, and parses the rest.
 pub fn decode(upload: [u8], declared: Stamps = Stamps()) -> Decoded {
-  decode_within(upload, mime.Limits {}, declared)
+  if declared.is_empty() { return decode_unstamped(upload, mime.Limits {}) }
+  in_any_encoding(upload, bytes => parse_without_stamps(bytes, declared))
 }
 
 // allow(may-not-terminate): each attached message lowers `max_depth`, and none is read at 0
-fn decode_within(upload: [u8], limits: mime.Limits, declared: Stamps = Stamps()) -> Decoded {
-  // A byte order mark says that it's in UTF-16.
-  if upload.be16(0) is some(0xfffe | 0xfeff) {
-    text = mime.decode_web_page_lossy(upload, "text/plain")
-    decoded = decode_bytes(text, limits, declared)
-    return Decoded { ..decoded, is_fully_read: decoded.is_fully_read and not is_garbled(text) }
-  }
-
-  decode_bytes(upload, limits, declared)
+fn decode_unstamped(upload: [u8], limits: mime.Limits) -> Decoded {
+  in_any_encoding(upload, bytes => parse(bytes, limits))
 }
 
-fn decode_bytes(upload: [u8], limits: mime.Limits, declared: Stamps) -> Decoded {
-  bytes = (upload.strip_prefix("\u{feff}") else upload).trim_start()
-
-  // If lines end in a bare carriage return, the whole message would be taken for its first field.
-  first_line = bytes.cut('\n').0
-  if (first_line.strip_suffix("\r") else first_line).has('\r') {
-    mended = bytes.replace("\r\r\n", "\n").replace("\r\n", "\n").replace("\r", "\n")
-    decode_stamped(mended, limits, declared)
-  } else {
-    decode_stamped(bytes, limits, declared)
-  }
+inline fn in_any_encoding(upload: [u8], parse_lines: fn([u8]) -> Decoded) -> Decoded {
+  text = from_utf16(upload) else return with_plain_lines(upload, parse_lines)
+  decoded = with_plain_lines(text, parse_lines)
+  Decoded { ..decoded, is_fully_read: decoded.is_fully_read and not is_garbled(text) }
 }
 
-// Reads the upload as if its stamps weren't there.
-fn decode_stamped(bytes: [u8], limits: mime.Limits, declared: Stamps) -> Decoded {
-  if declared.is_empty() { return decode_lines(bytes, limits) }
+// A stamp may have been the first line, so what's left has to be made plain again.
+fn parse_without_stamps(bytes: [u8], declared: Stamps) -> Decoded {
+  limits = mime.Limits {}
   text = bytes.utf8() else guess_lines(bytes)
   lines = text.split('\n').list()
   var sorted = declared.sort_out(lines)
@@ -99,31 +86,27 @@ fn decode_stamped(bytes: [u8], limits: mime.Limits, declared: Stamps) -> Decoded
   if not is_raw(mime.parse(rest.trim_start(), limits).0) {
     if declared.owner_line { sorted.take_owner_line() }
     return Decoded {
-      ..decode_bytes(sorted.rest_of(bytes), limits, Stamps()),
+      ..with_plain_lines(sorted.rest_of(bytes), left => parse(left, limits)),
       stamps: sorted.listed(),
     }
   }
 
   // In HTML or base64, a line can't be seen until it's decoded.
-  var decoded = decode_bytes(rest, limits, Stamps())
+  var decoded = with_plain_lines(rest, left => parse(left, limits))
   var encoded = declared.take_from(edit decoded.text)
   for edit message in decoded.attached { encoded.append(declared.take_from(edit message.text)) }
   decoded.stamps = sorted.listed(encoded)
   decoded
 }
 
-fn decode_lines(bytes: [u8], limits: mime.Limits) -> Decoded {
+fn parse(bytes: [u8], limits: mime.Limits) -> Decoded {
   (mail, problems) = mime.parse(bytes, limits)
-  if not is_raw(mail) { return decode_printed(bytes) }
-  decoded = decode_raw(mail, limits)
+  if not is_raw(mail) { return read_printed(bytes) }
+  decoded = read_raw(mail, limits)
   Decoded { ..decoded, is_fully_read: decoded.is_fully_read and problems.is_empty() }
 }
 
-fn is_raw(mail: mime.Part) -> Bool {
-  raw_mail_fields.any(name => mail.headers.get(name) is not none)
-}
-
-fn decode_raw(mail: mime.Part, limits: mime.Limits) -> Decoded {
+fn read_raw(mail: mime.Part, limits: mime.Limits) -> Decoded {
   shown = mail.body_parts("text/plain")
   (text, is_exact) = joined_text(shown, with_captions: false)
 
@@ -136,15 +119,9 @@ fn decode_raw(mail: mime.Part, limits: mime.Limits) -> Decoded {
   is_fully_read = is_exact
     and not is_garbled(fields.subject)
     and not is_garbled(fields.attachments)
-    and (starts_of(in_html) == starts_of(shown) or adds_nothing(in_html, text, has_captions))
-    and adds_nothing(others, text, has_captions)
+    and (starts_of(in_html) == starts_of(shown) or add_nothing(in_html, text, has_captions))
+    and add_nothing(others, text, has_captions)
     and not parts.any(part => has_text_around(part) or is_cut_short(part))
-
-  var ancestors = ids_in(mail.headers, "references")
-  if ids_in(mail.headers, "in-reply-to").first() is some(parent) {
-    ancestors.retain(id => id != parent)
-    ancestors.push(parent)
-  }
 
   (in_text, unsaid) = if has_captions {
     (captions.join("\n"), "")
@@ -156,22 +133,20 @@ fn decode_raw(mail: mime.Part, limits: mime.Limits) -> Decoded {
     header: fields,
     text,
     id: ids_in(mail.headers, "message-id").first(),
-    ancestors,
+    ancestors: ancestors_in(mail.headers),
     files: attached.map(part => file_of(part)),
     asides: [notes_in_fields(parts), unsaid].filter(aside => not aside.is_blank()),
     captions: in_text,
-    targets: shown
-      .filter(part => is_html(part))
-      .flat_map(part => html_text.targets(text_of(part).0)),
+    targets: targets_in(shown),
     is_fully_read,
   }
 
-  decoded.read_attached(attached, limits)
+  decoded.add_attached(attached, limits)
   decoded
 }
 
 // Adds each of these files that's a message, with all that's attached to it in turn.
-fn Decoded.read_attached(edit self, files: [mime.Part], limits: mime.Limits) {
+fn Decoded.add_attached(edit self, files: [mime.Part], limits: mime.Limits) {
   var asides = List<Text>()
   for part in files {
     if part.headers.content_type() != "message/rfc822" { continue }
@@ -180,7 +155,7 @@ fn Decoded.read_attached(edit self, files: [mime.Part], limits: mime.Limits) {
       break
     }
 
-    message = decode_attached(part, limits)
+    message = read_attached(part, limits)
     @attached.push(Attached {
       depth: 0,
       header: message.header,
@@ -204,24 +179,24 @@ fn Decoded.read_attached(edit self, files: [mime.Part], limits: mime.Limits) {
 // A copy is held while all that's within it is read, so it counts as this many levels of nesting.
 const levels_per_copy = 10
 
-// Reads the message just as if it had been uploaded.
-fn decode_attached(part: mime.Part, limits: mime.Limits) -> Decoded {
+// Reads the message just as if it had been uploaded. This is the only way back to the steps above.
+fn read_attached(part: mime.Part, limits: mime.Limits) -> Decoded {
   // Parsing it again at each level would take very long if it's deeply nested.
   if part.parts.first() is some(mail) and is_raw(mail) {
-    return decode_raw(mail, mime.Limits { ..limits, max_depth: limits.max_depth - 1 })
+    return read_raw(mail, mime.Limits { ..limits, max_depth: limits.max_depth - 1 })
   }
 
   deeper = mime.Limits { ..limits, max_depth: limits.max_depth - levels_per_copy }
   contents = part.decoded_body_strict() catch _ {
-    return Decoded { ..decode_within(part.decoded_body_lossy(), deeper), is_fully_read: false }
+    return Decoded { ..decode_unstamped(part.decoded_body_lossy(), deeper), is_fully_read: false }
   }
 
-  decode_within(contents, deeper)
+  decode_unstamped(contents, deeper)
 }
 
 // Only the fields that we know make a printed header, so a first line such as "Note: call me" stays
 // in the text.
-fn decode_printed(bytes: [u8]) -> Decoded {
+fn read_printed(bytes: [u8]) -> Decoded {
   is_fully_read = bytes.utf8() is not none
   text = bytes.utf8() else guess_lines(bytes)
   lines = text.lines()
@@ -235,197 +210,6 @@ fn decode_printed(bytes: [u8]) -> Decoded {
   }
 
   Decoded { header: Header {}, text, is_fully_read }
-}
-
-fn guess_lines(bytes: [u8]) -> Text { bytes.split('\n').map(line => guess_text(line)).join("\n") }
-
-// A line that isn't UTF-8 is most likely in Windows-1252. That leaves five bytes undefined, so
-// Latin-1 tells those apart.
-fn guess_text(line: [u8]) -> Text {
-  text = mime.decode_web_page_lossy(line, "text/plain")
-  if is_garbled(text) { Text.from_latin1(line) } else { text }
-}
-
-fn header_of(fields: mime.Headers) -> Header {
-  date = field(fields, "date")
-  Header {
-    from: field(fields, "from"),
-    to: field(fields, "to"),
-    cc: field(fields, "cc"),
-    bcc: field(fields, "bcc"),
-    date: if date.is_empty() { field(fields, "sent") } else { date },
-    subject: field(fields, "subject"),
-    attachments: field(fields, "attachments"),
-  }
-}
-
-// Decoding puts this character in place of whatever it can't read.
-fn is_garbled(value: Str) -> Bool { value.contains("\u{fffd}") }
-
-// Mail programs write these, and those that have a hyphen in their name.
-const program_fields: List<Text> = ["organization", "autocrypt", "face"]
-
-// Whether a field has no more than is usual for its name.
-fn is_ordinary(name: Str, value: Str) -> Bool {
-  match name {
-    "from" | "sender" | "to" | "cc" | "bcc" | "date" | "sent" | "references" =>
-      not header.may_be_prose(value)
-    "received" => is_stamped(value) or not header.may_be_prose(value)
-    "importance" | "priority" | "precedence" | "sensitivity" | "status" | "lines" =>
-      value.is_ascii() and value.words().count() <= 1
-
-    // Exchange writes these, with settings or codes.
-    "msip_labels" | "spamdiagnosticoutput" | "spamdiagnosticmetadata" | "acceptlanguage"
-      | "suggested_attachment_session_id" => value.has('=')
-        or value.is_ascii() and value.split(',').all(code => code.words().count() <= 1)
-    else => false
-  }
-}
-
-// A mail server ends its line with a semicolon and the date.
-fn is_stamped(value: Str) -> Bool {
-  value.cut_last(';').1 is some(date) and Sent.parse(date) is not none
-}
-
-// The parser takes any first line that begins with "From " for an mbox's separator, and skips it.
-fn skipped_sentence(fields: mime.Headers) -> Text? {
-  line = fields.raw.cut('\n').0.utf8_lossy()
-  sender = try line.trim_start().trim_prefix(">").strip_prefix("From ")
-  if header.may_be_prose(sender.trim()) { line } else { none }
-}
-
-// Without a blank line above it, a line such as "Note: call me" is a field. This joins all such
-// fields, since there may be too many to search for one by one.
-fn notes_in_fields(parts: [read mime.Part]) -> Text {
-  var notes = List<Text>()
-  for at, part in parts {
-    if skipped_sentence(part.headers) is some(line) { notes.push(line) }
-    for written in part.headers.fields() {
-      name = written.name.lower_ascii()
-      is_compared = at == 0 and name is "subject" | "attachments"
-      if is_compared or name.has('-') or program_fields.has(name) { continue }
-      value = mime.decode_header_text(written.unfolded_value())
-      if not is_ordinary(name, value) { notes.push("{written.name}: {value}") }
-    }
-  }
-
-  notes.join("\n")
-}
-
-fn captions_in(parts: [read mime.Part]) -> List<Text> {
-  parts
-    .filter(part => is_html(part) and part.headers.file_name() is none)
-    .flat_map(part => html_text.captions(text_of(part).0))
-}
-
-// A field that's given twice keeps both values.
-fn field(fields: mime.Headers, name: Str) -> Text {
-  fields.get_all(name).map(value => mime.decode_header_text(value)).join(", ")
-}
-
-fn ids_in(fields: mime.Headers, name: Str) -> List<Text> {
-  value = fields.get(name) else return []
-  bracketed = mime.parse_message_ids(value).filter(id => not id.is_empty())
-  if not bracketed.is_empty() { return bracketed }
-  value.words().filter(word => word.has('@')).map(word => word.utf8_lossy())
-}
-
-fn is_html(part: mime.Part) -> Bool { part.headers.content_type() == "text/html" }
-
-// The message and its parts at any depth. An attached message's are left out, since it's read
-// apart.
-fn all_parts(mail: mime.Part) -> List<read mime.Part> {
-  var found: List<read mime.Part> = [mail], at = 0
-  while at < found.size {
-    part = found[at]
-    if part.is_multipart {
-      for inner in part.parts { found.push(inner) }
-    }
-
-    at += 1
-  }
-
-  found
-}
-
-// Whatever doesn't begin at one of the `used` offsets, such as the first of two plain alternatives.
-fn passed_over(parts: [read mime.Part], used: Set<Size>) -> List<mime.Part> {
-  parts
-    .filter(part => not part.is_multipart)
-    .flat_map(part => part.body_parts("text/plain") + part.attachments())
-    .filter(piece => not used.has(piece.start))
-}
-
-// What mail programs write before the first part, in lower case and without its last full stop.
-const stock_preambles: List<Text> = [
-  "",
-  "this is a multi-part message in mime format",
-  "this is a multipart message in mime format",
-  "this is a mime-encapsulated message",
-  "this is an openpgp/mime signed message (rfc 4880 and 3156)",
-  "this is a cryptographically signed message in mime format",
-  "> this message is in mime format. since your mail reader does not understand this format, some "
-    + "or all of this message may not be legible",
-]
-
-// Whether someone has written before a multipart's first boundary line, or after its last.
-fn has_text_around(part: mime.Part) -> Bool {
-  if not part.is_multipart { return false }
-  first = part.parts.first() else return true
-  last = part.parts[part.parts.size - 1]
-  before = part.body[..first.start - part.body_start].utf8_lossy()
-  after = part.body[last.end - part.body_start..].utf8_lossy()
-  preamble = before.first_bytes(before.trim_end().find_last('\n') else 0)
-  epilogue = after.trim_start().cut('\n').1 else ""
-  not stock_preambles.has(preamble.lower_ascii().words().list().join(" ").trim_suffix("."))
-    or not epilogue.is_blank()
-}
-
-// The parser doesn't report this of a message that's attached to a complete one.
-fn is_cut_short(part: mime.Part) -> Bool {
-  kind = part.headers.content_type()
-  last = part.parts.last() else return kind == "message/partial" or kind.starts_with("multipart/")
-  part.is_multipart and part.body[last.end - part.body_start..].trim().is_empty()
-}
-
-fn starts_of(parts: [mime.Part]) -> List<Size> { parts.map(part => part.start) }
-
-// Whether these parts say just what `shown` does. If that has captions, they may count as said
-// where their pictures are.
-fn adds_nothing(parts: [mime.Part], shown: Str, has_captions: Bool) -> Bool {
-  (text, is_exact) = joined_text(parts, with_captions: false)
-  if not is_exact { return false }
-  if versions.adds_nothing(text, shown) { return true }
-  has_captions
-    and versions.adds_nothing(
-      versions.with_captions_alike(joined_text(parts, with_captions: true).0),
-      versions.with_captions_alike(shown),
-    )
-}
-
-// Returns the parts as plain text, and whether that says all that they do.
-fn joined_text(parts: [mime.Part], with_captions: Bool) -> (Text, Bool) {
-  var texts = List<Text>(), are_exact = true
-  for part in parts {
-    (text, is_exact) = text_of(part)
-    texts.push(if is_html(part) { html_text.plain_text(text, with_captions) } else { text })
-    are_exact = are_exact and is_exact and not (is_html(part) and html_text.strikes_words(text))
-  }
-
-  (texts.join("\n"), are_exact)
-}
-
-// Returns the part's text, and whether all of it could be decoded.
-fn text_of(part: mime.Part) -> (Text, Bool) {
-  // Mail that's pasted into JSON has become UTF-8, whatever charset its header names.
-  if part.headers.transfer_encoding() is :identity
-      and not part.body.is_ascii()
-      and part.body.utf8() is some(text) {
-    return (text, true)
-  }
-
-  text = part.text_strict() catch _ { return (part.text_lossy(), false) }
-  (text, true)
 }
 
 fn file_of(part: mime.Part) -> File {
