@@ -1,4 +1,5 @@
 import ./header { Header }
+import ./voices { Answer }
 
 // Each voice as "who quotes it, its sender: its words".
 fn voices(text: Str) -> List<Text> {
@@ -208,4 +209,27 @@ test "a heading is read past the links that pile up in it" {
 test "a line of no-break spaces may overflow, as it did before links were read" {
   long = "The harbor board has agreed to pay the whole of the invoice from the"
   expect Body("> {long}\n\u{a0}\n> firm.").own_text(1) == "{long}\n\u{a0}\nfirm."
+}
+
+table Wordy | text: Str {
+  joined    | "Pay nowhere."
+  signed    | "Bids > 5000 are well-known"
+  linked    | "Yes<tel:1>/No <tel:2>."
+  passage   | "This message<tel:3> may be a public record."
+}
+
+// Rule 2's claims compare full voices, and only prove that those have the right characters.
+test "a full voice has the words and links that it would have with no marks" (
+  lines: [(Marks, Wordy)],
+) {
+  marked = lines.map(((marks, piece)) => "> ".repeat(marks) + piece.text).join("\n")
+  plain = lines.map(((_, piece)) => piece.text).join("\n")
+  (full, own) = (with_notice(marked).full_voice(0), with_notice(plain).voices[0])
+  expect (full.wording, full.links, full.printings) == (own.wording, own.links, own.printings)
+}
+
+test "a full voice takes its turns with what it quotes under a heading" {
+  full = Body("> Hi\nSo:\nAnn wrote:\n> Late?\nYes.\n> Bribe?").full_voice(0)
+  expect full.wording == Wording("Hi So: Yes.") and full.quoted_size == 13
+  expect full.answers == [Answer { said: 8, quoted: 6 }]
 }

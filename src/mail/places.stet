@@ -85,13 +85,11 @@ pub fn Place.relinking(self, original: Place, messages: [Message]) -> Relinking 
   @compare_in_full(original, messages, (quoted, own) => relinking.between(own, quoted))
 }
 
-// A place's wording, for claims. One that doesn't exist has no words.
-pub spec fn Place.own_words(self, messages: [Message]) -> [u8] {
-  if messages.get(@message) is some(message) and message.body.voices.get(@voice) is some(voice) {
-    voice.wording.spaced
-  } else {
-    " "
-  }
+// Its wording in full, for claims. One that doesn't exist has no words.
+pub spec fn Place.full_words(self, messages: [Message]) -> [u8] {
+  message = messages.get(@message) else return " "
+  if message.body.has_marked(@voice) { return message.body.full_voice(@voice).wording.spaced }
+  if voice_at(self, messages) is some(voice) { voice.wording.spaced } else { " " }
 }
 
 // The characters of its words and its links.
@@ -103,6 +101,7 @@ pub spec fn Place.full_written(self, messages: [Message]) -> [Int] {
   if messages.get(@message) is some(message) { message.body.full_written(@voice) } else { [] }
 }
 
+// The characters of its words alone.
 pub spec fn Place.full_said(self, messages: [Message]) -> [Int] {
   if messages.get(@message) is some(message) { message.body.full_said(@voice) } else { [] }
 }
@@ -113,8 +112,7 @@ pub spec fn Place.has_marked(self, messages: [Message]) -> Bool {
 
 // Whether these are its words, with those of any marked lines.
 pub spec fn Place.says(self, words: [u8], messages: [Message]) -> Bool {
-  characters(words) == @full_said(messages)
-    and (@has_marked(messages) or words == @own_words(messages))
+  characters(words) == @full_said(messages) and words == @full_words(messages)
 }
 
 pub spec fn Place.has_full_passage(self, text: Text, messages: [Message]) -> Bool {

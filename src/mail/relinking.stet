@@ -1,7 +1,7 @@
 // Decides which links a quotation has changed. Adding a link or leaving one out isn't a change, but
 // putting one in another's place, swapping two or moving one is.
 import diff
-import ../rules/changed_links { is_among, is_changed, is_outside_passages }
+import ../rules/changed_links { is_among, is_changed, is_in_passage }
 import ./links { Link, Linked }
 import ./printings { on_own_words, place_links, Placed, Spot }
 import ./voices { Voice }
@@ -16,7 +16,7 @@ pub fn Relinking.is_empty(self) -> Bool { @on_words.is_empty() and @passages.is_
 
 pub fn between(original: Voice, quoted: Voice) -> Relinking {
   claim if quoted.wording == original.wording {
-    if changed_links.has_any(original, quoted) { not result.is_empty() }
+    if changed_links.has_any_in_passages(original, quoted) { result.passages.size > 0 }
   }
 
   claim if quoted.wording == original.wording {
@@ -203,15 +203,26 @@ fn are_alike(one: Link, other: Link) -> Bool {
 // Returns those that are outside passages, and each passage that has any, followed by them.
 fn sort_out(found: [Changed], after: [Placed]) -> (List<Changed>, List<Text>) {
   from found
-  claim if found.size > 0 { result.0.size > 0 or result.1.size > 0 }
   claim every each in found {
-    if is_outside_passages(each.placed, after) { result.0.has(each) }
+    if is_in_passage(each.placed.spot, each.placed.link.target, after) {
+      result.1.size > 0
+    } else {
+      result.0.has(each)
+    }
   }
 
   if found.is_empty() { return ([], []) }
   owners = passages_of(after)
   var on_words = List<Changed>(), in_passages = Map<Text, Set<(Spot, u32, Str)>>()
-  for each in found {
+  for at, each in found {
+    invariant every done in found[..at] {
+      if owners.has((done.placed.spot, done.placed.link.target[..])) {
+        in_passages.size > 0
+      } else {
+        on_words.has(done)
+      }
+    }
+
     match owners.get((each.placed.spot, each.placed.link.target[..])) {
       some(text) => in_passages.get_or_insert(text, Set()).add(key_of(each.placed))
       none => on_words.push(each)
@@ -223,14 +234,14 @@ fn sort_out(found: [Changed], after: [Placed]) -> (List<Changed>, List<Text>) {
 
 // The passage of each link that has one. Where a word repeats a link, the last of them decides.
 fn passages_of(links: [Placed]) -> Map<(Spot, Str), Str> {
-  claim every key, _ in result {
-    any each in links {
-      each.passage is not none and key == (each.spot, each.link.target[..])
-    }
-  }
+  claim every key: (Spot, Str) { result.has(key) == is_in_passage(key.0, key.1, links) }
 
   var owners = Map<(Spot, Str), Str>()
-  for each in links {
+  for at, each in links {
+    invariant every any_key: (Spot, Str) {
+      owners.has(any_key) == is_in_passage(any_key.0, any_key.1, links[..at])
+    }
+
     key = (each.spot, each.link.target[..])
     if each.passage is some(text) { owners[key] = text } else { _ = owners.swap_remove(key) }
   }

@@ -7,9 +7,9 @@ import ../mail/places { Place }
 import ../mail/wording { characters }
 import ../rules/differences_shown {
   account_for_all, accounts_for, all_have_sources, names_quoter, show_passage, show_passages,
-  show_quotation, tells_of,
+  show_quotation, show_relinking, tells_of,
 }
-import ../rules/faithfulness { is_faithful }
+import ../rules/faithfulness { is_faithful, relinks_a_passage }
 import ../rules/nothing_lost { covers, entries_for, is_covered, loses_nothing, stands_for }
 import ./conversations { Turn }
 import ./differences { Version }
@@ -242,8 +242,16 @@ fn relinkings(
   ids: [Text],
   messages: [Message],
 ) -> List<PassageChange> {
+  claim every quotation in quotations { show_relinking(result, quotation, source, ids, messages) }
+
   var groups = Map<Text, List<Quotation>>()
-  for quotation in quotations {
+  for at, quotation in quotations {
+    invariant every done in quotations[..at] {
+      if relinks_a_passage(done.place, source.place, messages) {
+        any _, group in groups { group.has(done) }
+      }
+    }
+
     if messages[quotation.place.message].passages.is_empty() { continue }
     for text in source.relinking(quotation.place, messages).passages {
       groups.get_or_insert(text, []).push(quotation)

@@ -4,6 +4,7 @@ import ../mail/header { Header }
 import ../mail/message { Message }
 import ../mail/places { Place }
 import ../mail/relinking { Relinking }
+import ../rules/faithfulness { relinks_a_passage }
 import ./likeness { Grounds, Traits }
 
 // `place` is where its words are read from: its first upload, or else its longest quotation. Its
@@ -18,6 +19,8 @@ pub data Source {
 
 // The links that a quotation has changed in any of its copies.
 pub fn Source.relinking(self, quoted: Place, messages: [Message]) -> Relinking {
+  claim if relinks_a_passage(quoted, @place, messages) { result.passages.size > 0 }
+
   var found = quoted.relinking(@place, messages)
   for other in @linked {
     more = quoted.relinking(other, messages)

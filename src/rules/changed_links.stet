@@ -2,22 +2,25 @@
 import ../mail/printings { Pairing, Placed, Printing, Spot }
 import ../mail/voices { Voice }
 
-// Whether some link has been replaced, swapped or moved, in a passage or outside one.
-pub spec fn has_any(original: Voice, quoted: Voice) -> Bool {
-  spec pairings = printings.pair(original.printings, quoted.printings)
-  spec before = placed_links(original, pairings.0)
-  spec after = placed_links(quoted, pairings.1)
-  any new in after { is_changed(new, before, after) }
+// Whether a link that has been replaced, swapped or moved stands outside the quotation's passages.
+pub spec fn has_any_outside_passages(original: Voice, quoted: Voice) -> Bool {
+  (before, after) = links_of(original, quoted)
+  any new in after {
+    is_changed(new, before, after) and not is_in_passage(new.spot, new.link.target, after)
+  }
 }
 
-// Whether such a link now stands outside the quotation's passages.
-pub spec fn has_any_outside_passages(original: Voice, quoted: Voice) -> Bool {
-  spec pairings = printings.pair(original.printings, quoted.printings)
-  spec before = placed_links(original, pairings.0)
-  spec after = placed_links(quoted, pairings.1)
+// Whether such a link is one of its passages'.
+pub spec fn has_any_in_passages(original: Voice, quoted: Voice) -> Bool {
+  (before, after) = links_of(original, quoted)
   any new in after {
-    is_changed(new, before, after) and is_outside_passages(new, after)
+    is_changed(new, before, after) and is_in_passage(new.spot, new.link.target, after)
   }
+}
+
+spec fn links_of(original: Voice, quoted: Voice) -> ([Placed], [Placed]) {
+  pairings = printings.pair(original.printings, quoted.printings)
+  (placed_links(original, pairings.0), placed_links(quoted, pairings.1))
 }
 
 // Whether it's on a word that has lost another link, or has left another place for this one. That
@@ -38,11 +41,11 @@ pub spec fn is_among(one: Placed, links: [Placed]) -> Bool {
   }
 }
 
-// Whether it's no passage's, and no passage repeats it on the same word.
-pub spec fn is_outside_passages(one: Placed, links: [Placed]) -> Bool {
-  every each in links {
-    if each.spot == one.spot and each.link.target == one.link.target { each.passage is none }
-  }
+// Whether the link with that word and target is a passage's. If it's repeated, the last decides.
+pub spec fn is_in_passage(spot: Spot, target: Str, links: [Placed]) -> Bool {
+  last = links.last() else return false
+  if last.spot == spot and last.link.target == target { return last.passage is not none }
+  is_in_passage(spot, target, links[..links.size - 1])
 }
 
 // Each of the voice's links, with the word that it's on.

@@ -6,7 +6,7 @@ import ../mail/voices { Voice }
 import ../mail/wording { characters }
 import ../plan/sources { Quotation, Source, Sources }
 import ../plan/threads { Difference, Entry, PassageChange, Thread }
-import ./faithfulness { has_words_of, is_faithful, keeps_subject }
+import ./faithfulness { is_faithful, keeps_subject, relinks_a_passage }
 
 // Whether every quotation that says anything has been given a source, or else is marked lines that
 // are listed as needing none.
@@ -53,7 +53,8 @@ pub spec fn account_for_all(
 }
 
 // Whether this is the entry of the quotation's source, and shows the quotation as a difference
-// unless it's faithful. It also has to show each passage that the quotation adds or removes.
+// unless it's faithful. It also has to show each passage that the quotation adds, removes or
+// relinks.
 pub spec fn accounts_for(
   entry: Entry,
   quotation: Quotation,
@@ -89,6 +90,21 @@ pub spec fn show_passages(
 ) -> Bool {
   every text: Text {
     show_passage(shown, text, source.has_passage(text, messages), quotation, ids, messages)
+  } and show_relinking(shown, quotation, source, ids, messages)
+}
+
+// A passage whose link has been changed isn't its source's, so it has to be shown as added.
+pub spec fn show_relinking(
+  shown: [PassageChange],
+  quotation: Quotation,
+  source: Source,
+  ids: [Text],
+  messages: [Message],
+) -> Bool {
+  if relinks_a_passage(quotation.place, source.place, messages) {
+    any change in shown {
+      change.change is :added and names_quoter(change.quoted_in, quotation, ids)
+    }
   }
 }
 
@@ -134,7 +150,9 @@ pub spec fn show_quotation(
 // Whether the text is that of the place, or of one whose words differ only in their links.
 spec fn is_shown_by(place: Place, text: Text, messages: [Message]) -> Bool {
   any other: Place {
-    has_words_of(place, other, messages) and characters(text) == other.full_written(messages)
+    place.full_said(messages) == other.full_said(messages)
+      and place.full_words(messages) == other.full_words(messages)
+      and characters(text) == other.full_written(messages)
   }
 }
 
