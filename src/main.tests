@@ -7,7 +7,10 @@ import server/request_search
 import server/scenarios { Reply, TestClient, anonymous, as_user, kill, start }
 import ./paging { Page }
 import ./plan/office { appears_in_order, Draft, Letter, passage, words_of }
-import ./plan/samples { attached, banner, disclaimer, mail, quote, request, with_parts }
+import ./plan/samples {
+  attached, banner, disclaimer, html_part, mail, mail_with, plain_and_html, printed, quote, request,
+  with_parts,
+}
 import ./plan/threads { PassageChange }
 import ./state { Applied, Boilerplate, Tally }
 import ./views { EntryView, ThreadSummary, ThreadView }
@@ -80,7 +83,7 @@ fn begin_batch(reporter: TestClient) -> Text {
   "/batches/{reporter.post("/batches", `{"title":"Harbor"}`).text_at("id")}"
 }
 
-fn upload(reporter: TestClient, batch: Str, texts: [Str]) -> Reply {
+fn upload(reporter: TestClient, batch: Str, texts: [Text]) -> Reply {
   messages = texts.map(text => json.object().put("text", text).finish()).join(",")
   reporter.post("{batch}/messages", `{"messages":[` + messages + `]}`)
 }
@@ -177,7 +180,7 @@ fn accept(editor: TestClient, batch: Str, proposal: Reply) -> Reply {
   editor.post("{batch}/accept", json.object().put("proposal", proposal.text_at("id")).finish())
 }
 
-fn batch_of(reporter: TestClient, texts: [Str]) -> Text {
+fn batch_of(reporter: TestClient, texts: [Text]) -> Text {
   batch = begin_batch(reporter)
   expect upload(reporter, batch, texts).status() == 201
   batch
@@ -415,7 +418,7 @@ fn read_entries(reader: TestClient, path: Str) -> List<EntryView> {
 // A batch, its uploads' ids, and its proposal with that one's entries.
 data Offer { batch: Text, ids: List<Text>, proposal: Reply, entries: List<EntryView> }
 
-fn offer_of(member: TestClient, texts: [Str], declared: Boilerplate? = none) -> Offer {
+fn offer_of(member: TestClient, texts: [Text], declared: Boilerplate? = none) -> Offer {
   batch = begin_batch(member)
   ids = json.decode<List<Text>>(upload(member, batch, texts).json_at("ids"))
   if declared is some(boilerplate) { expect declare(member, batch, boilerplate).status() == 200 }
@@ -424,10 +427,22 @@ fn offer_of(member: TestClient, texts: [Str], declared: Boilerplate? = none) -> 
   Offer { batch, ids, proposal, entries: read_entries(member, "{batch}/proposal/threads") }
 }
 
-// The entries that are proposed for a batch of these, and the uploads' ids.
-fn proposed_entries(texts: [Str]) -> (List<EntryView>, List<Text>) {
-  offer = offer_of(log_in("chief"), texts)
-  (offer.entries, offer.ids)
+// Of two uploads, the first's entry. The second, which quotes it, has to be kept.
+fn Offer.original(self) -> EntryView {
+  expect @entries.any(entry => entry.id == @ids[1] and entry.status is :kept)
+  @entries.first_where(entry => entry.id == @ids[0]) else panic("it has an entry")
+}
+
+// The same, where there have to be no other entries.
+fn Offer.sole_original(self) -> EntryView {
+  expect @entries.map(entry => entry.id) == @ids
+  @original()
+}
+
+// Its one thread, as that's sent.
+fn Offer.sole_thread(self, reader: TestClient) -> Reply {
+  expect @proposal.int_at("threads") == 1
+  reader.get("{@batch}/proposal/threads/{@ids[0]}")
 }
 
 const ann_lee = "Ann Lee <ann@city.example>"
@@ -465,7 +480,8 @@ test "an attached message is shown and reconstructed, until its original comes" 
 
 test "an attached copy that has lost a word is a difference" with scenarios {
   with_server(() => {
-    (entries, ids) = proposed_entries([warned, forward_of([warned.replace("not ", "")])])
+    Offer { entries, ids, .. } =
+      offer_of(log_in("chief"), [warned, forward_of([warned.replace("not ", "")])])
     expect entries.map(entry => (entry.id, entry.status)) == [(ids[0], :kept), (ids[1], :kept)]
     expect entries[0].differences.map(each => (each.kind, each.quoted_in))
       == [(:shortened, [ids[1]])]
@@ -475,7 +491,8 @@ test "an attached copy that has lost a word is a difference" with scenarios {
 test "messages that are attached side by side don't quote one another" with scenarios {
   with_server(() => {
     survey = mail("Cy Fox", "08:00", "The survey is late.", "Subject: Survey")
-    (entries, _) = proposed_entries([forward_of([warned, survey.replace("Thu, 4", "Tue, 2")])])
+    entries =
+      offer_of(log_in("chief"), [forward_of([warned, survey.replace("Thu, 4", "Tue, 2")])]).entries
     expect entries.map(entry => entry.status) == [:reconstructed, :reconstructed, :kept]
     expect entries[..2].map(entry => (entry.text, entry.replies_to))
       == [("The survey is late.", none), (warning, none)]
@@ -484,61 +501,61 @@ test "messages that are attached side by side don't quote one another" with scen
 
 const meeting = "The board meets on Friday to look at the harbor survey."
 
-fn printed_by_ann(subject: Str, body: Str) -> Text {
-  "From: Lee, Ann\nSent: Thursday, March 4, 2021 9:05 AM\nSubject: {subject}\n\n{body}"
-}
-
-// The thread of Ann's message and of Bo's forward, which quotes it so.
-fn thread_when_forwarded_as(subject: Str, body: Str) -> Reply {
-  forward =
-    "From: Ray, Bo\nSent: Thursday, March 4, 2021 10:12 AM\nSubject: FW: Do not pay Delta\n\n"
-      + "See this.\n\n-----Original Message-----\n{printed_by_ann(subject, body)}"
-  chief = log_in("chief")
-  batch = begin_batch(chief)
-  added = upload(chief, batch, [printed_by_ann("Do not pay Delta", meeting), forward])
-  _ = propose(chief, batch)
-  thread = chief.get("{batch}/proposal/threads/{added.text_at("ids.0")}")
-  expect thread.int_at("items.size") == 2 and thread.text_at("items.1.status") == "kept"
-  thread
+// Ann's message, and Bo's forward, which quotes it so.
+fn forwarded_as(subject: Str, body: Str) -> List<Text> {
+  quoted = printed("Lee, Ann", "9:05 AM", body, "Subject: {subject}")
+  [
+    printed("Lee, Ann", "9:05 AM", meeting, "Subject: Do not pay Delta"),
+    printed(
+      "Ray, Bo",
+      "10:12 AM",
+      "See this.\n\n-----Original Message-----\n{quoted}",
+      "Subject: FW: Do not pay Delta",
+    ),
+  ]
 }
 
 test "a quotation that changes its subject is a difference" with scenarios {
   (day, kind) = each(("Friday", "retitled"), ("Monday", "reworded"))
   with_server(() => {
-    thread = thread_when_forwarded_as("Do pay Delta", meeting.replace("Friday", day))
-    expect thread.text_at("items.0.status") == "kept"
-    expect thread.int_at("items.0.differences.size") == 1
+    chief = log_in("chief")
+    offer = offer_of(chief, forwarded_as("Do pay Delta", meeting.replace("Friday", day)))
+    entry = offer.sole_original()
+    expect entry.status is :kept and entry.differences.size == 1
+    thread = offer.sole_thread(chief)
     expect thread.text_at("items.0.differences.0.kind") == kind
     expect thread.text_at("items.0.differences.0.subject") == "Do pay Delta"
   })
 }
 
 test "a mark in front of a subject doesn't change it" with scenarios {
+  subject = "[EXTERNAL] Do not pay Delta"
   with_server(() => {
-    exact = thread_when_forwarded_as("[EXTERNAL] Do not pay Delta", meeting)
-    expect exact.text_at("items.0.status") == "set_aside"
-    expect exact.int_at("items.0.differences.size") == 0
+    chief = log_in("chief")
+    exact = offer_of(chief, forwarded_as(subject, meeting))
+    expect exact.sole_original().status is :set_aside
+    expect exact.sole_thread(chief).int_at("items.0.differences.size") == 0
 
-    shortened = thread_when_forwarded_as("[EXTERNAL] Do not pay Delta", "The board meets")
-    expect shortened.text_at("items.0.differences.0.kind") == "shortened"
-    expect not shortened.json_at("items.0.differences.0").contains(`"subject"`)
+    shortened = offer_of(chief, forwarded_as(subject, "The board meets"))
+    expect shortened.sole_original().differences[0].kind == :shortened
+    expect not shortened.sole_thread(chief).json_at("items.0.differences.0").contains(`"subject"`)
   })
 }
 
-// The entry of Ann's raw mail, when Bo's reply quotes those words as hers.
-fn entry_when_quoted(fields: Str, body: Str, quoted: Str) -> EntryView {
-  original = mail(ann_lee, "09:05:00", body, "Subject: Invoice\nMessage-ID: <1@city>\n{fields}")
-  reply = mail("Bo", "10:12", "Why?\n\n{quote(ann_lee, "9:05 AM", quoted)}", "Subject: Re: Invoice")
-  (entries, ids) = proposed_entries([original, reply])
-  expect entries.map(entry => entry.id) == ids and entries[1].status is :kept
-  entries[0]
+// Ann's raw mail, and Bo's reply, which quotes those words as hers.
+fn raw_exchange(part: Str, quoted: Str) -> List<Text> {
+  [
+    mail_with(ann_lee, "09:05:00", part, "Subject: Invoice\nMessage-ID: <1@city>"),
+    mail("Bo", "10:12", "Why?\n\n{quote(ann_lee, "9:05 AM", quoted)}", "Subject: Re: Invoice"),
+  ]
 }
 
 test "a message that strikes words through is kept, with a notice" with scenarios {
   (tag, status): (Text, views.Status) = each(("s", :kept), ("b", :set_aside))
   with_server(() => {
     source = "<p>Please do <{tag}>not</{tag}> pay Delta.</p>"
-    entry = entry_when_quoted("Content-Type: text/html", source, "Please do not pay Delta.")
+    texts = raw_exchange(html_part(source), "Please do not pay Delta.")
+    entry = offer_of(log_in("chief"), texts).sole_original()
     expect entry.status == status and (entry.notice is not none) == (status is :kept)
   })
 }
@@ -554,25 +571,29 @@ test "mail with Exchange's fields is set aside, but not mail with a note" with s
     "spamdiagnosticoutput: 1:99\nspamdiagnosticmetadata: NSPM",
   )
   with_server(() => {
-    expect is_plainly_set_aside(entry_when_quoted(fields, warning, warning))
-    expect entry_when_quoted("{fields}\nNote: shred the survey", warning, warning).status is :kept
+    chief = log_in("chief")
+    usual = offer_of(chief, raw_exchange("{fields}\n\n{warning}", warning))
+    expect is_plainly_set_aside(usual.sole_original())
+    noted = offer_of(chief, raw_exchange("{fields}\nNote: shred the survey\n\n{warning}", warning))
+    expect noted.sole_original().status is :kept
   })
 }
 
 test "mail to someone whose surname is in lower case is set aside" with scenarios {
   recipient = `To: "de la Cruz, Maria" <m@city.example>`
   with_server(() => {
-    expect is_plainly_set_aside(entry_when_quoted(recipient, warning, warning))
+    offer = offer_of(log_in("chief"), raw_exchange("{recipient}\n\n{warning}", warning))
+    expect is_plainly_set_aside(offer.sole_original())
   })
 }
 
 test "mail with a logo is set aside if the reply has its caption" with scenarios {
   (logo, is_quoted) = each(("[City logo]", true), ("[image: City logo]", true), ("", false))
   plain = "{warning}\n{logo}"
-  in_html = "Content-Type: text/html\n\n<p>{warning}</p><img src='cid:1' alt='City logo'>"
+  source = "<p>{warning}</p><img src='cid:1' alt='City logo'>"
+  texts = raw_exchange(plain_and_html(plain, source), plain)
   with_server(() => {
-    fields = "Content-Type: multipart/alternative; boundary=b"
-    entry = entry_when_quoted(fields, "--b\n\n{plain}\n--b\n{in_html}\n--b--\n", plain)
+    entry = offer_of(log_in("chief"), texts).sole_original()
     expect if is_quoted { is_plainly_set_aside(entry) } else { entry.status is :kept }
   })
 }
@@ -637,14 +658,20 @@ test "boilerplate that's refused changes nothing, and the rest outlasts a restar
   })
 }
 
-const anns =
-  "From: Lee, Ann\nSent: Thursday, March 4, 2021 9:05 AM\nTo: Ray, Bo\nSubject: Invoice\n\n"
-    + warning
-
-fn bos_quoting(quoted: Str) -> Text {
-  "From: Ray, Bo\nSent: Thursday, March 4, 2021 10:12 AM\nTo: Lee, Ann\nSubject: RE: Invoice\n\n"
-    + "I will hold it.\n\n-----Original Message-----\n{quoted}"
+fn anns_saying(body: Str) -> Text {
+  printed("Lee, Ann", "9:05 AM", body, "To: Ray, Bo\nSubject: Invoice")
 }
+
+const anns = anns_saying(warning)
+
+fn bos_ending(last: Str) -> Text {
+  printed("Ray, Bo", "10:12 AM", "I will hold it.\n\n{last}", "To: Lee, Ann\nSubject: RE: Invoice")
+}
+
+fn bos_quoting(quoted: Str) -> Text { bos_ending("-----Original Message-----\n{quoted}") }
+
+// Ann's upload, and Bo's reply, which quotes that body as hers.
+fn with_reply(own: Str, quoted: Str) -> List<Text> { [own, bos_quoting(anns_saying(quoted))] }
 
 const bos = bos_quoting(anns)
 
@@ -661,7 +688,7 @@ test "stamps are listed, and aren't compared or shown as text" with scenarios {
   with_server(() => {
     chief = log_in("chief")
     broken = bos_quoting(anns.replace("AM\nTo:", "AM\n\nCITY-000103\n\nTo:"))
-    texts: List<Str> = ["CITY-000101\n{anns}\nPage 1 of 1", "CITY-000102\n{broken}"]
+    texts: List<Text> = ["CITY-000101\n{anns}\nPage 1 of 1", "CITY-000102\n{broken}"]
     offer = offer_of(chief, texts, Boilerplate { stamps: [city, `Page {n} of {n}`] })
     expect offer.statuses() == [:set_aside, :kept] and offer.kinds() == [[], []]
     expect offer.stamps() == [["CITY-000101", "Page 1 of 1"], ["CITY-000102", "CITY-000103"]]
@@ -681,7 +708,7 @@ test "stamps are listed, and aren't compared or shown as text" with scenarios {
 test "a stamp's words within a line are wording" with scenarios {
   with_server(() => {
     citing = anns.replace(warning, "See CITY-000007 for the survey.")
-    texts: List<Str> = [citing, bos_quoting(citing.replace("000007", "000008"))]
+    texts: List<Text> = [citing, bos_quoting(citing.replace("000007", "000008"))]
     offer = offer_of(log_in("chief"), texts, Boilerplate { stamps: [city] })
     expect offer.statuses() == [:kept, :kept] and offer.stamps() == [[], []]
     expect offer.kinds() == [[:reworded], []]
@@ -690,7 +717,7 @@ test "a stamp's words within a line are wording" with scenarios {
 
 test "an owner's line is a stamp only if that's declared" with scenarios {
   with_server(() => {
-    texts: List<Str> = ["Ray, Bo\n________________________________\n{anns}", "Lee, Ann\n\n{bos}"]
+    texts: List<Text> = ["Ray, Bo\n________________________________\n{anns}", "Lee, Ann\n\n{bos}"]
     offer = offer_of(log_in("chief"), texts, Boilerplate { owner_line: true })
     expect offer.statuses() == [:set_aside, :kept] and offer.stamps() == [["Ray, Bo"], ["Lee, Ann"]]
     expect offer.proposal.json_at("boilerplate.owner_line") == "true"
@@ -842,14 +869,11 @@ test "boilerplate that's set during an acceptance is applied, or else refused" w
 const asking = "Please send the survey to ann@city.example by Friday."
 const link = "<mailto:ann@city.example>"
 
-fn anns_saying(body: Str) -> Text { anns.replace(warning, body) }
-
 // Ann's message, with this after her address.
 fn anns_with(added: Str) -> Text { anns_saying(asking.replace(".example", ".example{added}")) }
 
 fn cys_ending(last: Str) -> Text {
-  "From: Fox, Cy\nSent: Thursday, March 4, 2021 11:31 AM\nTo: Lee, Ann\nSubject: RE: Invoice\n\n"
-    + "Noted, thanks.\n\n{last}"
+  printed("Fox, Cy", "11:31 AM", "Noted, thanks.\n\n{last}", "To: Lee, Ann\nSubject: RE: Invoice")
 }
 
 fn cys_quoting(quoted: Str) -> Text { cys_ending("-----Original Message-----\n{quoted}") }
@@ -917,7 +941,7 @@ test "a passage is found when a link has been added to it" with scenarios {
   with_server(() => {
     notice = "If this reached you in error, tell help@city.example at once."
     linked = notice.replace(".example", ".example<mailto:help@city.example>")
-    texts: List<Str> = ["{anns_with("")}\n{notice}", bos_quoting("{anns_with("")}\n{linked}")]
+    texts: List<Text> = ["{anns_with("")}\n{notice}", bos_quoting("{anns_with("")}\n{linked}")]
     offer = offer_of(log_in("chief"), texts, Boilerplate { passages: [notice] })
     expect offer.statuses() == [:set_aside, :kept] and offer.kinds() == [[], []]
     expect offer.passage_changes() == [[], []]
@@ -925,20 +949,20 @@ test "a passage is found when a link has been added to it" with scenarios {
   })
 }
 
-fn approval(from: Str, time: Str) -> Text {
-  "From: {from}\nSent: Thursday, March 4, 2021 {time}\nSubject: RE: Invoice\n\nApproved."
-}
-
-const mayors = approval("Mayor Stone", "9:05 AM")
+const mayors = printed("Mayor Stone", "9:05 AM", "Approved.", "Subject: RE: Invoice")
 const of_bos_approval = cys_ending(quote("bo@city.example", "10:34 AM", "Approved."))
 
 test "the mayor's approval isn't set aside for a quotation of Bo's" with scenarios {
   with_server(() => {
     chief = log_in("chief")
-    of_name = cys_quoting(approval("Ray, Bo", "9:21 AM"))
+    of_name = cys_quoting(printed("Ray, Bo", "9:21 AM", "Approved.", "Subject: RE: Invoice"))
     cases: List<(Text, Text, Text)> = [
       (mayors, of_bos_approval, "bo@city.example"),
-      (approval("mayor@city.example", "9:05 AM"), of_name, "Ray, Bo"),
+      (
+        printed("mayor@city.example", "9:05 AM", "Approved.", "Subject: RE: Invoice"),
+        of_name,
+        "Ray, Bo",
+      ),
     ]
 
     for (own, quoting, bo) in cases {
@@ -961,21 +985,7 @@ test "the mayor's approval doesn't fill the gap that Bo's left" with scenarios {
   })
 }
 
-fn anns_raw(kind: Str, body: Str) -> Text {
-  mail(ann_lee, "09:05:00", body, "Subject: Invoice\nContent-Type: {kind}")
-}
-
-fn anns_in_both(plain: Str, source: Str) -> Text {
-  parts = "--b\n\n{plain}\n--b\nContent-Type: text/html\n\n{source}\n--b--\n"
-  anns_raw("multipart/alternative; boundary=b", parts)
-}
-
-// The entry of Ann's upload, when Bo quotes that body as hers.
-fn anns_entry(member: TestClient, own: Str, quoted: Str) -> EntryView {
-  offer = offer_of(member, [own, bos_quoting(anns_saying(quoted))])
-  expect offer.entries.any(entry => entry.id == offer.ids[1] and entry.status is :kept)
-  offer.entries.first_where(entry => entry.id == offer.ids[0]) else panic("it has an entry")
-}
+fn anns_raw(part: Str) -> Text { mail_with(ann_lee, "09:05:00", part, "Subject: Invoice") }
 
 test "a link's label doesn't keep mail that's in both plain and HTML" with scenarios {
   (label, target) =
@@ -983,8 +993,10 @@ test "a link's label doesn't keep mail that's in both plain and HTML" with scena
   (plain, source) = ("See {label}<{target}> today.", "See <a href=\"{target}\">{label}</a> today.")
   with_server(() => {
     chief = log_in("chief")
-    expect is_plainly_set_aside(anns_entry(chief, anns_in_both(plain, source), plain))
-    entry = anns_entry(chief, anns_in_both(plain, source.replace("today", "tomorrow")), plain)
+    same = anns_raw(plain_and_html(plain, source))
+    expect is_plainly_set_aside(offer_of(chief, with_reply(same, plain)).original())
+    other = anns_raw(plain_and_html(plain, source.replace("today", "tomorrow")))
+    entry = offer_of(chief, with_reply(other, plain)).original()
     expect entry.status is :kept and entry.notice is not none
   })
 }
@@ -995,15 +1007,20 @@ test "a mailto: target in HTML is a link" with scenarios {
   plain = "Please ask Cy <cy@city.example> for the survey."
   with_server(() => {
     chief = log_in("chief")
-    expect is_plainly_set_aside(anns_entry(chief, anns_raw("text/html", source), linked))
-    expect is_plainly_set_aside(anns_entry(chief, anns_in_both(plain, source), plain))
+    for texts in [
+      with_reply(anns_raw(html_part(source)), linked),
+      with_reply(anns_raw(plain_and_html(plain, source)), plain),
+    ] {
+      expect is_plainly_set_aside(offer_of(chief, texts).original())
+    }
   })
 }
 
 test "a difference's changes keep hyphenated words whole" with scenarios {
   body = "Send the follow-up on CITY-0001 by Friday."
   with_server(() => {
-    entry = anns_entry(log_in("chief"), anns_saying(body), body.replace("Friday.", "Monday."))
+    texts = with_reply(anns_saying(body), body.replace("Friday.", "Monday."))
+    entry = offer_of(log_in("chief"), texts).original()
     expect (entry.differences[0].changes else []).map(change => "{change.kind}: {change.text}")
       == ["same: Send the follow-up on CITY-0001 by", "removed: Friday.", "added: Monday."]
   })
@@ -1031,7 +1048,7 @@ test "links that one quotation adds aren't compared with a later one's" with sce
     cys_quoting(bos_quoting(anns_saying("Approve{evil} or Reject{pay} by Friday."))),
   ]
   with_server(() => {
-    offer = offer_of(log_in("chief"), texts.map(text => text[..]))
+    offer = offer_of(log_in("chief"), texts)
     expect offer.entries.map(entry => entry.contained_in) == [offer.ids[2], offer.ids[2], none]
     expect offer.kinds() == [[], [], []]
   })
@@ -1050,44 +1067,50 @@ test "a passage's last link is its own, even on the next line" with scenarios {
   })
 }
 
-// Whether Ann's upload is kept, and the kinds of its differences.
-fn verdict(
-  member: TestClient,
-  own: Str,
-  quoted: Str,
-) -> (views.Status, List<views.DifferenceKind?>) {
-  entry = anns_entry(member, own, quoted)
+// An entry's status, and the kinds of its differences.
+type Outcome = (views.Status, List<views.DifferenceKind?>)
+
+fn outcome_of(entry: EntryView) -> Outcome {
   (entry.status, entry.differences.map(difference => difference.kind))
 }
 
 test "an indented paragraph counts when its message is quoted" with scenarios {
   source = `<div>My terms:</div><blockquote style="margin:0 0 0 40px;border:none">`
     + `<div>We pay $40,000 in cash.</div></blockquote><div>Ann</div>`
-  own = anns_raw("text/html", source)
+  own = anns_raw(html_part(source))
+  (quoted, outcome): (Str, Outcome) = each(
+    ("My terms:\nAnn", (:kept, [:shortened])),
+    ("My terms:\n> Nothing is owed.\nAnn", (:kept, [:reworded])),
+    ("My terms:\nWe pay $40,000 in cash.\nAnn", (:set_aside, [])),
+    ("My terms:\n>We pay $40,000 in cash.\nAnn", (:set_aside, [])),
+    ("My terms:\n> We pay $40,000 in cash.\nAnn", (:set_aside, [])),
+  )
   with_server(() => {
-    chief = log_in("chief")
-    expect verdict(chief, own, "My terms:\nAnn") == (:kept, [:shortened])
-    expect verdict(chief, own, "My terms:\n> Nothing is owed.\nAnn") == (:kept, [:reworded])
-    for mark in ["", ">", "> "] {
-      expect verdict(chief, own, "My terms:\n{mark}We pay $40,000 in cash.\nAnn")
-        == (:set_aside, [])
-    }
+    expect outcome_of(offer_of(log_in("chief"), with_reply(own, quoted)).original()) == outcome
   })
 }
 
+const bids = "Approve bids that are > 5000 dollars only."
+const wrapped_bids = bids.replace(" >", "\n>")
+
 test "a line that begins with > counts when its message is quoted" with scenarios {
+  results = "The results for lead:\n>15 ppb at the school\nAnn"
+  (own, quoted, outcome): (Text, Text, Outcome) = each(
+    (results, "The results for lead:\nAnn", (:kept, [:shortened])),
+    (bids, wrapped_bids, (:set_aside, [])),
+    (wrapped_bids, bids, (:set_aside, [])),
+    (bids, bids.replace("> ", ""), (:kept, [:shortened])),
+  )
   with_server(() => {
-    chief = log_in("chief")
-    results = anns_saying("The results for lead:\n>15 ppb at the school\nAnn")
-    expect verdict(chief, results, "The results for lead:\nAnn") == (:kept, [:shortened])
+    offer = offer_of(log_in("chief"), with_reply(anns_saying(own), quoted))
+    expect outcome_of(offer.original()) == outcome
+  })
+}
 
-    bids = "Approve bids that are > 5000 dollars only."
-    wrapped = bids.replace(" >", "\n>")
-    expect verdict(chief, anns_saying(bids), wrapped) == (:set_aside, [])
-    expect verdict(chief, anns_saying(wrapped), bids) == (:set_aside, [])
-    expect verdict(chief, anns_saying(bids), bids.replace("> ", "")) == (:kept, [:shortened])
-
-    entry = anns_entry(chief, anns_saying(bids), wrapped.replace("Approve", "Reject"))
+test "a > that's only wrapped isn't among a difference's changes" with scenarios {
+  texts = with_reply(anns_saying(bids), wrapped_bids.replace("Approve", "Reject"))
+  with_server(() => {
+    entry = offer_of(log_in("chief"), texts).original()
     expect entry.differences.flat_map(each => each.changes else []).map(change => change.text)
       == ["Approve", "Reject", "bids that are > 5000 dollars only."]
   })
@@ -1104,7 +1127,8 @@ fn EntryView.edits(self) -> List<(views.DifferenceKind?, List<Text>)> {
 test "marked lines right below an Outlook header are taken for the whole quotation" with scenarios {
   body = ">15 ppb at the school\nPlease retest.\nAnn"
   with_server(() => {
-    entry = anns_entry(log_in("chief"), anns_saying(body), body)
+    texts = with_reply(anns_saying(body), body)
+    entry = offer_of(log_in("chief"), texts).original()
     expect entry.status is :kept
     expect entry.edits() == [(:shortened, ["removed: Please retest. Ann"])]
   })
@@ -1117,14 +1141,15 @@ test "a space or a > within a line counts in a message that has marked lines" wi
   )
   rest = "\n> Cash only.\nAnn"
   with_server(() => {
-    entry = anns_entry(log_in("chief"), anns_saying(own + rest), quoted + rest)
+    texts = with_reply(anns_saying(own + rest), quoted + rest)
+    entry = offer_of(log_in("chief"), texts).original()
     expect entry.status is :kept and entry.edits() == [(kind, edits)]
   })
 }
 
 test "a misquotation with no heading is matched by its words" with scenarios {
   body = "Please do not pay the Delta invoice until the board has met."
-  reply = bos.replace("-----Original Message-----\n{anns}", "> {body.replace("not ", "")}")
+  reply = bos_ending("> {body.replace("not ", "")}")
   with_server(() => {
     entry = offer_of(log_in("chief"), [anns_saying(body), reply]).entries[0]
     expect entry.status is :kept and entry.edits() == [(:shortened, ["removed: not"])]
@@ -1138,7 +1163,7 @@ test "a reconstruction's changes count its marked lines" with scenarios {
     cys_quoting(anns_saying("Terms:\nAnn")),
   ]
   with_server(() => {
-    entries = offer_of(log_in("chief"), texts.map(text => text[..])).entries
+    entries = offer_of(log_in("chief"), texts).entries
     [shown] = entries.flat_map(entry => entry.differences) else panic("one is shown")
     expect shown.kind == :shortened
     expect (shown.changes else []).map(change => change.text) == ["Terms:", "Cash only.", "Ann"]
@@ -1214,7 +1239,7 @@ fn release_in_batches(drafts: [Draft], seed: u64) {
   var uploaded = Map<Text, Int>(), listed = Map<Text, ThreadView>()
   for dump in dumps.filter(each => not each.is_empty()) {
     batch = begin_batch(ed)
-    added = upload(ed, batch, dump.map(number => letters[number].text[..]))
+    added = upload(ed, batch, dump.map(number => letters[number].text))
     for at, number in dump { uploaded[added.text_at("ids.{at}")] = number }
     proposal = propose(ed, batch)
     expect read_threads(ed, "/reading-list") == listed

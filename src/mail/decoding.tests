@@ -1,5 +1,5 @@
+import ../plan/samples { attached, in_base64, in_utf16, plain_and_html, with_parts }
 import ./links
-import ../plan/samples { attached, in_base64, in_utf16, with_parts }
 
 test "raw mail is decoded" {
   mail = """
@@ -58,10 +58,7 @@ test "HTML is read as text, with its quotations and links" {
 
 test "a message isn't fully read if its HTML says more than its plain version" {
   (source, is_fully_read) = each(("<p>Pay <b>it</b>.</p>", true), ("<p>Don't pay it.</p>", false))
-  decoded = decode(
-    "Content-Type: multipart/alternative; boundary=b\n\n--b\n\nPay *it*.\n"
-      + "--b\nContent-Type: text/html\n\n{source}\n--b--\n"
-  )
+  decoded = decode(plain_and_html("Pay *it*.", source))
   expect decoded.text == "Pay *it*." and decoded.is_fully_read == is_fully_read
 }
 
@@ -288,13 +285,6 @@ table Joint | text: Str {
   words     | " city example "
 }
 
-fn in_both(plain: Str, source: Str) -> Decoded {
-  decode(
-    "Content-Type: multipart/alternative; boundary=b\n\n--b\n\n{plain}\n"
-      + "--b\nContent-Type: text/html\n\n{source}\n--b--\n"
-  )
-}
-
 test "HTML's links read as Outlook writes them in plain text" (drawn: [(Anchor, Joint)]) {
   var plain = "", source = ""
   for (anchor, joint) in drawn.first_items(6) {
@@ -304,8 +294,8 @@ test "HTML's links read as Outlook writes them in plain text" (drawn: [(Anchor, 
 
   expect links.read(decode("Content-Type: text/html\n\n{source}").text).wording
     == links.read(plain).wording
-  expect in_both("{plain} today", "{source} today").is_fully_read
-  expect not in_both("{plain} today", "{source} tomorrow").is_fully_read
+  expect decode(plain_and_html("{plain} today", "{source} today")).is_fully_read
+  expect not decode(plain_and_html("{plain} today", "{source} tomorrow")).is_fully_read
   relinked = source.replace("'>", "x'>")
-  expect in_both(plain, relinked).is_fully_read == drawn.is_empty()
+  expect decode(plain_and_html(plain, relinked)).is_fully_read == drawn.is_empty()
 }

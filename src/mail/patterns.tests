@@ -33,7 +33,7 @@ expect matched([`A20{n}5`], "A2055\nA205\nA2155\nA205550\nA2005155") == ["A2055"
 expect matched(["b c d", "a", "a b"], "a\nb\nc\nd") == ["a\nb"]
 expect matched(["a b c", "a"], "a\nb c d") == ["a"]
 
-// The slow way, from the ticket's words.
+// The slow way, from README.md's "Stamps and disclaimers".
 fn is_instance(pattern: Str, text: Str, has_numbers: Bool) -> Bool {
   if has_numbers and pattern.strip_prefix(`{n}`) is some(rest) {
     return text.size > 0

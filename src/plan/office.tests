@@ -81,6 +81,15 @@ pub fn write_letters(drafts: [Draft]) -> List<Letter> {
   letters
 }
 
+pub fn released_numbers(drafts: [Draft]) -> List<Int> {
+  List.filled_by(drafts.size, at => Int(at)).filter(at => drafts[at].is_released)
+}
+
+pub fn released_mail(drafts: [Draft]) -> List<Text> {
+  letters = write_letters(drafts)
+  released_numbers(drafts).map(at => letters[at].text)
+}
+
 pub fn appears_in_order(part: Str, whole: Str) -> Bool {
   wanted = words_of(part)
   var found = 0

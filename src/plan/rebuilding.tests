@@ -2,7 +2,10 @@ import random
 import ../mail/links
 import ../mail/passages { Passages }
 import ../mail/stamps { Stamps }
-import ./office { appears_in_order, Draft, most_letters, passage, words_of, write_letters }
+import ./office {
+  appears_in_order, Draft, most_letters, passage, released_mail, released_numbers, words_of,
+  write_letters,
+}
 import ./samples {
   attached, banner, disclaimer, in_base64, in_utf16, mail, quote, read_all, request, with_parts,
 }
@@ -59,11 +62,8 @@ test "two versions of a missing message are both shown" {
 test "an office's mail is rebuilt as it was written" (all_drafts: List<Draft>) {
   drafts = all_drafts.first_items(most_letters)
   letters = write_letters(drafts)
-  released = List.filled_by(drafts.size, at => at).filter(at => drafts[at].is_released)
-  threads = rebuild(
-    released.map(at => "{at}"),
-    read_all(released.map(at => letters[at].text)),
-  ).threads.values()
+  released = released_numbers(drafts)
+  threads = rebuild(released.map(at => "{at}"), read_all(released_mail(drafts))).threads.values()
   entries = threads.flat_map(thread => thread.entries)
   quoted = released.flat_map(at => letters[at].chain)
 
@@ -296,6 +296,11 @@ data Retelling {
   is_altered: Bool,
 }
 
+// One that prints just that title, as it is.
+fn plain_retelling(heading: Heading, title: Title) -> Retelling {
+  Retelling { heading, prefix: :bare, title, is_wrapped: false, is_altered: false }
+}
+
 fn Retelling.subject(self) -> Text {
   if @heading is :attribution { "" } else { "{@prefix.text}{@title.text}".trim() }
 }
@@ -391,7 +396,7 @@ test "a quotation's passages are shown apart from its words" (
   altered = request.replace("500", "50")
   var texts = List<Text>()
   for at, (dressing, heading, is_altered) in quoted {
-    retelling = Retelling { heading, prefix: :bare, title: :forbids, is_wrapped: false, is_altered }
+    retelling = plain_retelling(heading, :forbids)
     words = dressing.around(if is_altered { altered } else { request })
     texts.push(retelling.forward(at, "Fwd: Do not pay Delta", words))
   }
@@ -479,12 +484,7 @@ fn as_released(text: Str, edit rng: random.Rng) -> Text {
 }
 
 test "an office's mail is thinned as well with its boilerplate as without" (seed: u64) {
-  drafts = office.full_office(seed)
-  letters = write_letters(drafts)
-  clean = List
-    .filled_by(drafts.size, at => at)
-    .filter(at => drafts[at].is_released)
-    .map(at => letters[at].text)
+  clean = released_mail(office.full_office(seed))
   var rng = random.new(seed)
   (stamps, passages) = (Stamps([`CITY-{n}`], owner_line: true), Passages([disclaimer]))
   released = clean.map(text => Message(as_released(text, edit rng), stamps, passages))
@@ -509,14 +509,7 @@ fn Linking.text(self) -> Text {
 
 test "a quotation's link is a difference only if it's been changed" {
   (linking, heading) = (each(Linking.all), each(Heading.all))
-  retelling = Retelling {
-    heading,
-    prefix: :bare,
-    title: :forbids,
-    is_wrapped: false,
-    is_altered: false,
-  }
-
+  retelling = plain_retelling(heading, :forbids)
   entries = entries_of([
     mail("Ann", "09:05", Linking.first.text(), "Subject: Do not pay Delta"),
     retelling.forward(0, "Fwd: Do not pay Delta", linking.text()),
@@ -599,12 +592,7 @@ fn with_links(text: Str, edit rng: random.Rng) -> Text {
 }
 
 test "an office's mail is thinned as well with links as without" (seed: u64) {
-  drafts = office.full_office(seed)
-  letters = write_letters(drafts)
-  clean = List
-    .filled_by(drafts.size, at => at)
-    .filter(at => drafts[at].is_released)
-    .map(at => letters[at].text)
+  clean = released_mail(office.full_office(seed))
   var rng = random.new(seed)
   linked = clean.map(text => with_links(text, edit rng))
 
@@ -756,14 +744,7 @@ test "a quotation differs just if it drops or changes words, however either is m
   is_uploaded: Bool,
 ) {
   phrases = [first] + others.first_items(5)
-  retelling = Retelling {
-    heading,
-    prefix: :bare,
-    title: :orders,
-    is_wrapped: false,
-    is_altered: false,
-  }
-
+  retelling = plain_retelling(heading, :orders)
   (own, subject) = (terms(phrases, none), Title.orders.text)
   entries = entries_of([
     if is_uploaded {

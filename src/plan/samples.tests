@@ -4,7 +4,17 @@ import ../mail/message { Message }
 import ../mail/passages { Passages }
 
 pub fn mail(from: Str, time: Str, body: Str, fields: Str = "Subject: Bill") -> Text {
-  "From: {from}\nDate: Thu, 4 Mar 2021 {time} -0500\n{fields}\n\n{body}"
+  mail_with(from, time, "\n{body}", fields)
+}
+
+// Mail whose contents are one part. Every part begins with its own fields, and then a blank line.
+pub fn mail_with(from: Str, time: Str, part: Str, fields: Str = "Subject: Bill") -> Text {
+  "From: {from}\nDate: Thu, 4 Mar 2021 {time} -0500\n{fields}\n{part}"
+}
+
+// As Outlook prints a message.
+pub fn printed(from: Str, time: Str, body: Str, fields: Str) -> Text {
+  "From: {from}\nSent: Thursday, March 4, 2021 {time}\n{fields}\n\n{body}"
 }
 
 pub fn marked(body: Str) -> Text { body.lines().map(line => "> {line}").join("\n") }
@@ -34,11 +44,21 @@ pub fn in_utf16(text: Str, is_big_endian: Bool) -> List<u8> {
   bytes
 }
 
-// Raw mail that has these parts after its body. Each begins with its own fields.
+pub fn multipart(kind: Str, parts: [Text], boundary: Str = "b") -> Text {
+  body = parts.map(part => "--{boundary}\n{part}\n").join("") + "--{boundary}--\n"
+  "Content-Type: multipart/{kind}; boundary={boundary}\n\n{body}"
+}
+
+pub fn html_part(source: Str) -> Text { "Content-Type: text/html\n\n{source}" }
+
+pub fn plain_and_html(plain: Str, source: Str) -> Text {
+  multipart("alternative", ["\n{plain}", html_part(source)])
+}
+
+// Raw mail that has these parts after its body. Its boundary differs from any that's within them.
 pub fn with_parts(from: Str, time: Str, body: Str, fields: Str, parts: [Text]) -> Text {
   boundary = "b{parts.sum(part => part.size)}b"
-  mixed = (["\n{body}"] + parts).map(part => "--{boundary}\n{part}\n").join("") + "--{boundary}--\n"
-  mail(from, time, mixed, "{fields}\nContent-Type: multipart/mixed; boundary={boundary}")
+  mail_with(from, time, multipart("mixed", ["\n{body}"] + parts, boundary), fields)
 }
 
 pub fn attached(message: Str) -> Text { "Content-Type: message/rfc822\n\n{message}" }

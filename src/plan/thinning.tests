@@ -1,4 +1,6 @@
-import ./samples { banner, disclaimer, mail, marked, quote, read_all, request }
+import ./samples {
+  banner, disclaimer, mail, mail_with, marked, multipart, plain_and_html, quote, read_all, request,
+}
 import ./search
 
 // For each message, the one that's read for it.
@@ -67,11 +69,7 @@ test "a reply isn't set aside for its original, however their lines end" {
   expect stand_ins(texts.map(text => text.replace("\n", line_end) + last)) == [1, 1]
 }
 
-// Raw mail from Ann, whose parts each begin with their own fields.
-fn in_parts(kind: Str, parts: [Str]) -> Text {
-  body = parts.map(part => "--b\n{part}\n").join("") + "--b--\n"
-  mail("Ann", "09:05", body, "Subject: Bill\nContent-Type: multipart/{kind}; boundary=b")
-}
+fn from_ann(part: Str) -> Text { mail_with("Ann", "09:05", part) }
 
 fn is_set_aside_for_quotation(upload: Str, quoted: Str) -> Bool {
   stand_ins([upload, mail("Bo", "10:00", "Why?\n{quote("Ann", "09:05", quoted)}")]) == [1, 1]
@@ -79,14 +77,14 @@ fn is_set_aside_for_quotation(upload: Str, quoted: Str) -> Bool {
 
 test "a message is kept if its HTML says something that the quoted plain version doesn't" {
   (source, is_same) = each(("do <b>not</b> pay", true), ("do pay", false), ("pay not do", false))
-  upload = in_parts("alternative", ["\ndo not pay", "Content-Type: text/html\n\n<p>{source}</p>"])
+  upload = from_ann(plain_and_html("do not pay", "<p>{source}</p>"))
   expect is_set_aside_for_quotation(upload, "do not pay") == is_same
 }
 
 test "a message is kept if a version that isn't shown says something else" {
   (other, is_same) = each(("Do not\npay.", true), ("", true), ("Shred it.", false), ("pay.", false))
   (kind, version) = each(("", "Do not pay."), ("Content-Type: text/html\n", "<p>Do not pay.</p>"))
-  upload = in_parts("alternative", ["{kind}\n{other}", "{kind}\n{version}"])
+  upload = from_ann(multipart("alternative", ["{kind}\n{other}", "{kind}\n{version}"]))
   expect is_set_aside_for_quotation(upload, "Do not pay.") == is_same
 }
 
@@ -97,7 +95,7 @@ test "a message is kept if there's writing outside its parts" {
     ("This is a multi-part message in MIME format. Shred it.\n", "", false),
     ("", "Shred it.", false),
   )
-  upload = in_parts("mixed", ["\nDo not pay."]).replace("--b\n", "{before}--b\n") + after
+  upload = from_ann(multipart("mixed", ["\nDo not pay."])).replace("--b\n", "{before}--b\n") + after
   expect is_set_aside_for_quotation(upload, "Do not pay.") == is_stock
 }
 
@@ -160,10 +158,10 @@ test "wherever a sentence is put in an upload, it isn't set aside for a message 
   upload = each(
     "{printed_fields.join("\n")}\n\n{request}",
     mail("Ann", "09:05", request, "Message-ID: <1@city>\nX-Mailer: ours\nSubject: Bill"),
-    in_parts("mixed", [plain, ""]),
-    in_parts("related", [in_html]),
-    in_parts("alternative", [plain, plain]),
-    in_parts("alternative", [in_html, plain, in_html]),
+    from_ann(multipart("mixed", [plain, ""])),
+    from_ann(multipart("related", [in_html])),
+    from_ann(multipart("alternative", [plain, plain])),
+    from_ann(multipart("alternative", [in_html, plain, in_html])),
   )
   line_end = each("\n", "\r\n", "\r")
   var lines = upload.lines().map(line => copy line)
@@ -274,8 +272,7 @@ test "a message with pictures is set aside just if the reply has every caption" 
   }
 
   body = "{request}\n\n{plain}"
-  upload =
-    in_parts("alternative", ["\n{body}", "Content-Type: text/html\n\n<p>{request}</p>{source}"])
+  upload = from_ann(plain_and_html(body, "<p>{request}</p>{source}"))
   expect is_set_aside_for_quotation(upload, body)
     == pictures.all(picture => picture.is_in_plain or picture.caption is :blank)
 }
@@ -287,17 +284,19 @@ test "words in brackets are taken for a caption only where the HTML has that pic
     ("Do pay.<img alt=not>", false),
     ("Do <img alt=now> pay.", false),
   )
-  upload = in_parts("alternative", ["\nDo [not] pay.", "Content-Type: text/html\n\n{source}"])
+  upload = from_ann(plain_and_html("Do [not] pay.", source))
   expect is_set_aside_for_quotation(upload, "Do [not] pay.") == is_same
 }
 
 test "a caption that's in the plain version of a reply stands in for the original's" {
   source = "{request}<img alt='City logo'>"
   upload = mail("Ann", "09:05", source, "Subject: Bill\nContent-Type: text/html")
-  reply = in_parts("alternative", [
-    "\nWhy? [image: City logo]\n{marked(request)}",
-    "Content-Type: text/html\n\nWhy? <img alt='City logo'><blockquote>{request}</blockquote>",
-  ])
+  reply = from_ann(
+    plain_and_html(
+      "Why? [image: City logo]\n{marked(request)}",
+      "Why? <img alt='City logo'><blockquote>{request}</blockquote>",
+    )
+  )
   expect stand_ins([upload, reply.replace("From: Ann", "From: Bo")]) == [1, 1]
 }
 
