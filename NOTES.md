@@ -16,126 +16,151 @@
    and an attached message's words can be read there, or else its carrier has a notice.
 8. Only what was declared is taken out, and every stamp that's taken out is on its upload's entry.
 
-## Other rules
+## Batches and the reading list
 - One server is one newsroom. Nobody joins by themselves, and every member may read every batch,
   accepted or not.
+- A proposal goes out of date when its batch grows, another batch is accepted, or its boilerplate is
+  set, even to what it was. Until there's a new one, its threads are shown as they were. Accepting one
+  that's out of date gets 409, and so does accepting a batch that has none.
 - An editor can't turn a batch down or overrule part of a proposal. A batch that isn't wanted is left
-  unaccepted, and an acceptance can't be undone. So after an upgrade, the reading list keeps its old
-  decisions until another batch is accepted. Each `text` and `changes` is still written afresh, so it
-  has today's spacing, and HTML's `mailto:`.
-- "All its text" is a message's body, subject, attachments and asides. Sender, recipients and date
-  needn't appear in the kept message, so a thread still lists them for each that's set aside. Other
-  header fields, and HTML's comments, styles and scripts, are only in the upload. So a message can be
-  set aside with a sentence in `Follow-up:` or `Organization:`, or a few capitalized words in `To:`.
-- A shortened quotation differs in wording, since leaving out a "not" changes the meaning.
-- Case and punctuation are part of the wording. White space and `>` marks at the start of a line
-  aren't, and nor is a break after a word's hyphen or dash, or between Chinese or Japanese
-  characters. A break anywhere else in a word, such as a long address, shows as a difference. A link
-  that's added or left out, in a body, a quotation or an attached message, doesn't.
-- A `>` within a line is wording. One that begins a line stands for it, if it's between the same two
-  words, and isn't one of the quotation's own marks.
-- A message is set aside only for one that quotes it exactly or is a copy of it, and not for one that
-  happens to have the same words. Of equal copies, the first is kept, unless a later one has more
-  links. Two that have different links in one place aren't copies.
-- If copies differ in their passages or links, the first that was uploaded is a quotation's original,
-  so only its entry has `differences` and `passage_changes`. Those include a change to a link that only
-  a later copy has, or only another full quotation of a missing message.
-- A message that couldn't be fully decoded is always kept, with a `notice`. So is one with
-  writing outside its MIME parts, or with another version, in HTML or plain, that differs from the
-  one that's shown in words, their order or punctuation. The one that's shown may add bullets,
-  emphasis marks, and links and pictures' names in brackets. Either may add a link that only repeats
-  its address.
-- Strike-through gets the notice only if it has words in it, and not if it comes from a style sheet.
-- An attached message is read just as if it had been uploaded, and its files and asides count as its
-  carrier's too. It's matched by its own `Message-ID`. A carrier that quotes nothing else replies to
-  the first that it attaches.
-- A carrier has the notice if an attached message would, or if they're too many or too deep to read:
-  over about 10,000 parts, 50 forwards one within another, or 10 that are each encoded.
+  unaccepted. One that's accepted says by whom and when.
+- Each proposal judges the whole reading list afresh, so it may set aside a message that was kept
+  before, or keep one that was set aside. Until one is accepted, the list keeps its old decisions, even
+  after an upgrade. Each `text` and `changes` is still written afresh.
+- A thread has the id of the first of its uploads to reach the reading list, so when a batch joins
+  two threads, one id goes out of use.
+
+## Uploads
+- An upload is saved whole or not at all.
+- A file is an mbox if it begins with a separator, and isn't in UTF-16. A separator is a line that begins
+  with `From `, ends in a date such as `Thu Mar  4 09:05:00 2021`, with or without seconds or a zone, and
+  has a header field right below it.
+- An mbox is saved as its messages, without the separators, the empty line before each, or the one that
+  ends it. `>From` is unescaped, even where that `>` marked a quotation.
 - A printed message may be in UTF-8, or in UTF-16 with a byte order mark. Any other is read as
   Windows-1252, and counts as not fully decoded.
+
+## A message's text
+- "All its text" is a message's body, subject, attachments and asides. Sender, recipients and date
+  needn't appear in the kept message, and nor need a link in them, so a thread still lists them for each
+  that's set aside. Other header fields, and HTML's comments, styles and scripts, are only in the upload.
 - An aside is a header field that has more than names, addresses or a date, a printed field that
   runs on below a short line or at the header's end, a raw field such as `Note:` that mail programs
   don't write, a sentence in place of a `Received:` stamp or an mbox's separator, or a picture's
-  `alt` text. It has to appear in the kept message. If the plain version has every picture's `alt`
-  text in brackets, that's part of the body, and isn't an aside.
+  `alt` text. If the plain version has every picture's `alt` text in brackets, that's part of the body
+  instead. A quotation that leaves out an aside has no difference.
 - A few capitalized words in a sender, a list of recipients or a date are taken for part of it. So
   are a surname's particles, such as "de la", and words such as "of the" in a quoted name.
-- A raw field with a hyphen in its name is taken for a mail program's, whatever it says. So is one of
-  Exchange's, such as `msip_labels:`, if it has settings or codes and not a sentence.
-- A quotation that gives another sender or time is taken to be of another message, and is
-  reconstructed. So is one with wholly other words, whole hours apart, if no id or zone settles it:
-  "Approved." at 14:05, quoted as "Denied." at 9:05, is a reconstruction in another thread.
+- `Organization:` is taken for a mail program's field, whatever it says. So is one of Exchange's, such as
+  `msip_labels:`, if it has settings or codes and not a sentence.
+- A message is always kept, with a `notice`, if:
+  - it couldn't be fully decoded, or has writing outside its MIME parts;
+  - it has another version, in HTML or plain, that differs from the one that's shown in words, their
+    order or punctuation. The one that's shown may add bullets, emphasis marks, and links and pictures'
+    names in brackets. Either may add a link that only repeats its address;
+  - its HTML strikes words through, by `<s>`, `<strike>`, `<del>` or an element's own `line-through`;
+  - an attached message would have the notice, or they're too many or too deep to read: over about
+    10,000 parts, 50 forwards one within another, or 10 that are each encoded.
+- A `message/rfc822` part is a quotation, and so is whatever it quotes or attaches. It's read just as if
+  it had been uploaded, and its files and asides count as its carrier's too. Its header and body follow
+  its carrier's own in `text`, and it's still listed in `files`. Every other attachment is only a file.
+
+## Headings
+- A heading is a line such as "On …, Ann wrote:", or an Outlook or forwarding header. A line that ends in
+  "wrote:" isn't one if it reads as a sentence. A name in lower case with no address reads as one, so its
+  quotation then has no sender.
 - If a printed message has a line above its header, and that isn't a stamp, the header begins a
   quotation. So the message is kept, and is also shown as reconstructed.
 - Blank lines between a printed header's fields don't end it before it has had its `Subject:`, even
   if they lack its `>` marks. They do if the fields below them repeat one that it has, or if they
-  fall within a field.
+  fall within a field. Fields that never reach a `Subject:` aren't joined across a blank line if one of
+  them reads as a sentence.
 - A last line such as "Cc: Mayor", a blank line above a quoted `From:`, stays in the writer's text,
-  unless the fields above `From:` give a date. Fields that never reach a `Subject:` aren't joined
-  across a blank line if one of them reads as a sentence.
-- A quotation is `rearranged` only if it has its original's words and quotes just as much in turn.
-  If it also changes or shortens what it quotes, only that is shown as a difference.
-- Two uploads that differ only in which lines they mark are copies.
-- A change to marked lines with no heading may be shown twice: for the message that they're in, and for
-  the one that they seem to quote.
-- A line that ends in "wrote:" isn't a heading if it reads as a sentence. A name in lower case with
-  no address reads as one, so its quotation then has no sender.
+  unless the fields above `From:` give a date.
+- A subject that ends a printed header runs on to the next blank line if it's indented, or if its
+  lines are full. Three or more that aren't indented, and that end as a sentence does, are taken for
+  a subject and a paragraph, so a faithful quotation of such a subject shows a difference.
+- A line that begins with a link continues a quoted header's field, or a line such as "On …, Ann".
+  Links don't count toward such a line's length, or that of one that overflows its `>` marks.
+
+## Originals, copies and reconstructions
+- A message is set aside only for one that quotes it exactly or is a copy of it, and not for one that
+  happens to have the same words, retitles it or changes one of its links.
+- Of equal copies, the first is kept, unless a later one has more links. Two uploads that differ only in
+  which lines they mark are copies, but two that have different links in one place aren't.
+- If copies differ in their passages or links, the first that was uploaded is a quotation's original,
+  so only its entry has `differences` and `passage_changes`. Those include a change to a link that only
+  a later copy has, or only another full quotation of a missing message.
+- A quotation that gives another sender or time is taken to be of another message, and is
+  reconstructed. Where one sender is only a name and the other only an address, it's matched only if an
+  id names the message, or their times agree to the minute, as those from two zones don't.
 - A time that names no zone may be from any zone, and 3/4/2021 may be March 4 or April 3.
-- In an unmarked (Outlook) quotation, a disclaimer that the replier's server put at the very bottom
-  counts as part of the oldest quoted message. So it shows there as a difference, or as a passage
-  change if it's declared.
+- An attached message is matched by its own `Message-ID`. A carrier that quotes nothing else replies to
+  the first that it attaches. A reply with neither ids nor quotations joins the latest message on its
+  subject that was sent to its writer.
 - A missing message is reconstructed from its longest quotation, apart from marked lines. Its other
   versions are differences. It has the subject of the longest that prints one. Links don't count toward
   length, but of two that are as long, the one with more in its marked lines is taken, and then the one
   with more links that don't repeat an address.
-- No more marks are ignored in a subject. So a quotation that prints "(no subject)" for none, a
-  list's tag, or a mark such as `TR:` or `RV:`, is `retitled`, and its original isn't set aside for it.
-- A printed subject that's only a mark, such as `Re:`, is compared like any other, and so is one
-  whose original has none. Two quotations share a difference only if they print the same marks.
-- A subject that ends a printed header runs on to the next blank line if it's indented, or if its
-  lines are full. Three or more that aren't indented, and that end as a sentence does, are taken for
-  a subject and a paragraph, so a faithful quotation of such a subject shows a difference.
-- The rest of a heading makes no difference, and nor does leaving out an aside.
-- A reply with neither ids nor quotations joins the latest message on its subject that was sent to
-  its writer.
-- A thread has the id of the first of its uploads to reach the reading list, so when a batch joins
-  two threads, one id goes out of use.
-- A later batch may set aside a message that was kept before, or keep one that was set aside. Each
-  proposal judges the whole reading list afresh, and until one is accepted the list stays as it was.
-- An upload is saved whole or not at all. An mbox is saved as its messages, without their separator
-  lines, and with `>From` unescaped, even where that `>` marked a quotation. The empty line that ends
-  it goes too, like one before a separator. One in UTF-16 isn't split.
-- In `changes`, a run that both versions share has a space only where both have white space.
-- A long original with very many differences shows the later ones without `kind` and `changes`.
-- A stamp or a passage may have blank lines within it, and is spaced and wrapped by the same rule as
-  wording. Of two stamps that match just the same lines, the first that's declared is counted.
-- A stamp is a line of the upload, or of a body that's in HTML or is encoded. Behind a `>` mark it's
-  ordinary wording. It's listed without the white space at the ends of its lines.
-- `owner_line` doesn't apply to raw mail or to an attached message. The rules of underscores around
-  the owner's line are dropped, and aren't listed.
-- A passage's lines all have to be behind as many `>` marks, so that it's one writer's. Any marks in
-  its declaration are ignored. In counting its five words, each Chinese or Japanese character is one.
-- Passages with the same words are one passage, whose `text` is the first that was accepted. Its
-  `uploads` count the whole reading list's as well as the batch's.
-- A passage change compares a quotation's own lines with its original's, and not those that they
-  quote under a heading. A quotation that has nothing but a passage is still a quotation.
+
+## Wording and differences
+- Case and punctuation are part of the wording, and a shortened quotation differs in it. White space and
+  `>` marks at the start of a line aren't wording, and nor is a break after a word's hyphen or dash, or
+  between Chinese or Japanese characters. A break anywhere else in a word shows as a difference.
+- A `>` within a line is wording. One that begins a line stands for it, if it's between the same two
+  words, and isn't one of the quotation's own marks.
+- Marked lines are those behind `>`, or indented by `<blockquote>`, that have no heading. Dropping or
+  changing them is a difference, whose `text` has them behind their marks. The same words, marked or
+  not, are none.
+- Marked lines are also read as a quotation. So they may be reconstructed, as from nobody, and are left
+  out of the reconstruction around them. A change to them may be shown twice: for the message that
+  they're in, and for the one that they seem to quote.
+- A quotation is `rearranged` only if it has its original's words and quotes just as much in turn.
+  If it also changes or shortens what it quotes, only that is shown as a difference.
+- A printed subject is compared without its wrapping and marks such as `Re:`, `Fwd:` and `[EXTERNAL]`,
+  even if it's only a mark or its original has none. "(no subject)", a list's tag, and marks such as `TR:`
+  and `RV:` make it another subject. Two quotations share a difference only if they print the same marks.
 - A difference's `text` and `changes` have no passages. Its `text` has the links of the first
   quotation that it's `quoted_in`, and its `changes` mark only those changed on a word that's the same.
-- A quotation that leaves out a link has no difference, but the link may be the only place that gives
-  an address, so its message is kept. It's set aside if the link only repeats the address just before
-  it, as `ann@city.example<mailto:ann@city.example>` does.
-- An address in brackets with no `mailto:` is wording. So `Cy <cy@city.example>` differs from a
-  `mailto:` link on "Cy" in mail that's only in HTML.
-- Any link that's only added is excused, wherever it leads. So is one that only moves past its word's
-  closing punctuation. A link in a heading isn't compared, unless it's in the subject.
-- A passage that's declared with a link is found in mail that lacks it.
-- A link's scheme may be in any case, but the rest has to be exact. Two links that both repeat the
-  address before them are the same, as with `http://` and `https://`.
-- A line that begins with a link continues a quoted header's field, or a line such as "On …, Ann".
-  Links don't count toward such a line's length, or that of one that overflows its `>` marks.
-- A link in an upload's own header is part of its field, so one in `To:` needn't be in the kept message.
-- Passages that differ only in their links are one. If a quotation changes a link that its original
-  has in one, the passage is shown as `added`, with the new link after its text. A link below a
-  passage counts as the passage's if both have that passage.
-- Setting a batch's boilerplate puts its proposal out of date even if nothing changes. Until there's a
-  new one, its threads are shown as they were.
+  A run that both versions share has a space only where both have white space.
+- A long original with very many differences shows the later ones without `kind` and `changes`.
+
+## Links
+- A link is `<`, then `mailto:`, `tel:`, `http://` or `https://` in any case, and then anything but white
+  space, up to its `>`. The white space just before it goes with it, and it may follow another or stand
+  within one. Anything else is wording, such as a link that's broken across lines, or `<cy@city.example>`.
+- In a subject or a stamp, a link is wording. In the rest of a heading, it isn't compared.
+- In HTML, each `href`, a `mailto:` included, is written as a link after its label, unless the label
+  has it already. Then that address counts as having a link that repeats it.
+- Two links are the same if they differ only in their scheme's case, or if both repeat the address
+  before them, as with `http://` and `https://`.
+- Adding or leaving out a link, in a body, a quotation, an attached message or a passage, is no change.
+  Nor is moving one past its word's closing punctuation. Any other move is, even within a word. A
+  changed link outside passages is a `reworded` difference.
+- If a quotation changes a link that its original has in a passage, the passage is shown as `added`, with
+  the new link after its text. A link below a passage counts as the passage's if both have that passage.
+
+## Stamps and passages
+- A field that's left out of a batch's boilerplate is empty or false.
+- A stamp or a passage matches only whole lines, which may have blank lines among them, by the same rule
+  as wording. Where matches overlap, the earliest wins, and then the longest. Of two stamps that match
+  just the same lines, the first that's declared is counted.
+- Stamps apply only to their own batch, whose uploads are read as if those lines weren't there. A stamp
+  needs a letter outside `{n}`, since a bare page number couldn't be told from an amount.
+- A stamp is a line of the upload, or of a body that's in HTML or is encoded. Behind a `>` mark it's
+  ordinary wording. It's listed as it was printed, without the white space at the ends of its lines.
+- With `owner_line`, a single line above a printed header is a stamp, but not in raw mail or an attached
+  message. Blank lines and rules of underscores around it are dropped, and aren't listed.
+- A proposal applies its batch's passages, and every accepted batch's, to all uploads.
+- A passage has five words or more, and each Chinese or Japanese character counts as one. Its lines all
+  have to be behind as many `>` marks, so that it's one writer's.
+- Marks and links in a passage's declaration are ignored. Passages with the same words are one, whose
+  `text` is the first that was accepted.
+- A passage change compares a quotation's lines with its original's, and not those that they quote under
+  a heading. It isn't counted as a difference. A quotation that has nothing but a passage is still a
+  quotation. A reconstruction has no passages, so any in its quotations are `added`.
+- In an unmarked (Outlook) quotation, a disclaimer that the replier's server put at the very bottom
+  shows as a difference of the oldest quoted message, or as its passage change if it's declared.
+- A proposal's `boilerplate` has its batch's `owner_line` and `stamps`, and all the `passages` in force.
+  Each has its `text`, and the number of `uploads` in which it was found. For a passage, that counts the
+  whole reading list's as well as the batch's.

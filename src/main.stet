@@ -1,13 +1,16 @@
 // A service that rebuilds conversations from released messages, and proposes which of them needn't
-// be read. mail/ reads one message, plan/ compares many, and the rest are the routes and the store.
+// be read. mail/ reads one message, plan/ compares many, and rules/ states what's proved of
+// them. The rest are the routes and the store.
 //
 // What enforces each rule in NOTES.md:
 // 1. Nothing is set aside unless it's all in a kept message: rules/nothing_lost.stet says what that
 //    means, and `rebuilding.rebuild` claims it of every thread. What decoding reads is only tested.
-// 2. A differing quotation is shown, as a difference or a passage change: the claims of
-//    `rebuilding.rebuild` and `views.thread_view`. rules/faithfulness.stet says which changes those
-//    cover, and plan/rebuilding.tests draws the other ways to change a link or to mark a line.
-// 3. A reconstruction is labeled: the claims of `rebuilding.rebuild` and `views.entry_view`.
+// 2. A differing quotation is shown, as a difference or a passage change: rules/faithfulness.stet
+//    says when one differs, and rules/differences_shown.stet what it is to be shown.
+//    `rebuilding.rebuild` claims that, and `views.thread_view` that the reader is told. The links
+//    that rules/changed_links.stet leaves out are only tested, in plan/quotations/with_links.tests.
+// 3. A reconstruction is labeled: the claims of `rebuilding.rebuild` and `views.entry_view`, in the
+//    terms of rules/reader_told.stet.
 // 4. No upload is changed or destroyed: `State.rules`. That splitting a file loses no line is only
 //    tested, in mail/mailbox.tests.
 // 5. Only an editor's acceptance changes the reading list, and just as proposed: `State.rules`.
