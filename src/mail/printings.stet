@@ -83,9 +83,6 @@ pub fn place_links(voice: Voice, pairings: [Pairing]) -> List<Placed> {
 
   var placed = on_own_words(voice.links), last_word = Spot { at: 0 }, last_passage: Str? = none
   for at, printing in voice.printings {
-    invariant placed
-      == voice.links.map(link => Placed { link, spot: Spot { at: link.at } })
-        + passage_links(voice.printings[..at], pairings)
     invariant if at > 0 {
       (last_word, last_passage)
         == word_above(voice.printings[at - 1].at, voice.printings[..at], pairings)

@@ -130,6 +130,13 @@ fn changed(before: [Placed], after: [Placed]) -> List<Changed> {
         and not stands_in(off_words, new.link.target[..], new.link),
     })
 
+  // The claim's links are all found by now. Saying so spares the prover a long search.
+  prove every new in after {
+    if is_changed(new, before, after) {
+      any each in found { each.placed == new }
+    }
+  }
+
   found.append(out_of_turn(before, after).map(placed => Changed { placed }))
   found.sort_by(
     each => (each.placed.spot.printing, each.placed.spot.at, -Int(each.placed.link.inset))
@@ -237,11 +244,7 @@ fn passages_of(links: [Placed]) -> Map<(Spot, Str), Str> {
   claim every key: (Spot, Str) { result.has(key) == is_in_passage(key.0, key.1, links) }
 
   var owners = Map<(Spot, Str), Str>()
-  for at, each in links {
-    invariant every any_key: (Spot, Str) {
-      owners.has(any_key) == is_in_passage(any_key.0, any_key.1, links[..at])
-    }
-
+  for each in links {
     key = (each.spot, each.link.target[..])
     if each.passage is some(text) { owners[key] = text } else { _ = owners.swap_remove(key) }
   }
