@@ -32,9 +32,12 @@ spec fn is_marked_lines(place: Place, messages: [Message]) -> Bool {
     and voice.is_marked_lines
 }
 
-// A voice that some marked lines are in, and the place of its source. It `is_alike` if the two have
-// the same words in any order.
-data Holder { place: Place, original: Place, is_alike: Bool }
+// A voice that some marked lines are in, and the place of its source.
+data Holder { place: Place, original: Place }
+
+fn Holder.is_alike(self, messages: [Message]) -> Bool {
+  @place.has_same_words_in_any_order(@original, messages)
+}
 
 // From the nearest outward.
 fn holders_of(
@@ -50,8 +53,7 @@ fn holders_of(
       try source_at.get(place)
     }
 
-    original = found.all[source].place
-    Holder { place, original, is_alike: place.has_same_words_in_any_order(original, messages) }
+    Holder { place, original: found.all[source].place }
   })
 }
 
@@ -69,14 +71,14 @@ fn needs_no_source(
   is_of_holder = compared.any(holder => holder.original == original)
 
   // That message is quoted with all of its words, and has no such quotation itself.
-  is_new = compared.first_where(each => each.is_alike)?.original is some(own)
+  is_new = compared.first_where(each => each.is_alike(messages))?.original is some(own)
     and not messages[own.message].body.has_lines_like(own.voice, place.outline(messages))
 
   // It's been matched to what another version of that message marks.
-  originals = Set.of(holders.filter(each => each.is_alike).map(each => each.original))
+  originals = Set.of(holders.filter(each => each.is_alike(messages)).map(each => each.original))
   is_of_other_version = place.message != original.message
     and holders_of(found, messages, original, source_at)
-      .any(other => other.is_alike and originals.has(other.original))
+      .any(other => other.is_alike(messages) and originals.has(other.original))
 
   (is_of_holder or is_new or is_of_other_version) and found.differs(messages, quotation)
 }
